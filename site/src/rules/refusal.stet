@@ -1,0 +1,25 @@
+// Why a change wasn't made. Each reason prints as a sentence for the driver.
+pub type Refusal =
+  | unknown_stop
+  | unknown_reader
+  | stop_not_ahead
+  | stop_not_behind
+  | stop_in_use
+  | visit_in_the_past
+  | beyond_the_calendar
+  | run_unfinished
+
+pub Refusal is Shown {
+  fn text(self) -> Text {
+    match self {
+      :unknown_stop => "That stop isn't on the route."
+      :unknown_reader => "That reader isn't on the list."
+      :stop_not_ahead => "That stop isn't ahead on today's route."
+      :stop_not_behind => "That stop hasn't been visited or missed today."
+      :stop_in_use => "That stop still has readers, or books in its crate."
+      :visit_in_the_past => "The next visit can't be earlier than the run that you're on."
+      :beyond_the_calendar => "That date is too far in the future."
+      :run_unfinished => "There are still stops ahead on today's route."
+    }
+  }
+}
