@@ -8,6 +8,10 @@ pub type Refusal =
   | visit_in_the_past
   | beyond_the_calendar
   | run_unfinished
+  | unknown_copy
+  | unknown_reservation
+  | barcode_taken
+  | already_reserved
 
 pub Refusal is Shown {
   fn text(self) -> Text {
@@ -20,6 +24,10 @@ pub Refusal is Shown {
       :visit_in_the_past => "The next visit can't be earlier than the run that you're on."
       :beyond_the_calendar => "That date is too far in the future."
       :run_unfinished => "There are still stops ahead on today's route."
+      :unknown_copy => "No book has that barcode."
+      :unknown_reservation => "That reservation has already been filled or canceled."
+      :barcode_taken => "Another book already has that barcode."
+      :already_reserved => "That reader is already in line for this title."
     }
   }
 }

@@ -1,0 +1,126 @@
+// Everything that the page knows, and the rules that no change to it may break.
+import json { Json }
+import time { Date }
+import ./line { Barcode, Book, Line, Reservation, Ticket, next_in_line }
+import ./refusal { Refusal }
+import ./route { ReaderId, Route, StopId }
+
+pub data Loan { reader: ReaderId, due: Date }
+pub type Place = shelves | crate(StopId) | with_reader(Loan)
+
+// A copy has one field for its place, and crates keep no lists of their own. So there's no way to
+// write down a copy that's in two places, or in none.
+pub data BookCopy { book: Book, place: Place }
+
+pub fn BookCopy.is_aboard(self) -> Bool { @place is not :with_reader(_) }
+
+fn Place.exists_on(self, route: Route) -> Bool {
+  match self {
+    :shelves => true
+    :crate(stop) => route.stops.has(stop)
+    :with_reader(loan) => route.readers.has(loan.reader)
+  }
+}
+
+pub type Bookmobile {
+  pub readonly route: Route,
+  pub readonly copies: Map<Barcode, BookCopy> = Map(),
+  pub readonly line: Line = Map(),
+  next_ticket: Ticket = 1,
+}
+  // Every copy is in a real place, and every reservation has a real reader.
+  claim every _, item in @copies { item.place.exists_on(@route) }
+  claim every ticket, wish in @line { @route.readers.has(wish.reader) and ticket < @next_ticket }
+  // What's set aside is a copy of the right book, and is on the van.
+  claim every _, wish in @line {
+    if wish.set_aside is some(barcode) {
+      @copies.has(barcode) and @copies[barcode].book == wish.book and @copies[barcode].is_aboard()
+    }
+  }
+  // No copy is promised to two readers.
+  claim every ticket, wish in @line {
+    every other, rival in @line {
+      ticket == other or wish.set_aside is none or wish.set_aside != rival.set_aside
+    }
+  }
+  // Nobody waits for a book while the van carries a spare copy of it.
+  claim every _, wish in @line {
+    if wish.set_aside is none {
+      every barcode, item in @copies {
+        if item.book == wish.book and item.is_aboard() {
+          any _, other in @line { other.set_aside == barcode }
+        }
+      }
+    }
+  }
+
+pub Bookmobile is Json
+
+pub fn Bookmobile.new(take route: Route) -> Bookmobile { Bookmobile { route } }
+
+// Returns the reservation that a copy is set aside for.
+pub fn Bookmobile.ticket_for(self, barcode: Str) -> Ticket? {
+  claim if result is some(ticket) { @line.has(ticket) and @line[ticket].set_aside == barcode }
+  claim if result is none {
+    every _, wish in @line { wish.set_aside != barcode }
+  }
+
+  @line.keys().first_where(ticket => @line[ticket].set_aside == barcode)
+}
+
+pub fn Bookmobile.has_reserved(self, reader: ReaderId, book: Book) -> Bool {
+  @line.any((_, wish) => wish.reader == reader and wish.book == book)
+}
+
+fn Bookmobile.spare_copy(self, book: Book) -> Barcode? {
+  @copies.keys().first_where(barcode => {
+    item = @copies[barcode]
+    item.book == book and item.is_aboard() and @ticket_for(barcode) is none
+  })
+}
+
+pub fn Bookmobile.reserve(edit self, reader: ReaderId, book: Book, since: Date) -> Ticket {
+  claim every ticket, wish in old @line { @line.get(ticket) == wish }
+
+  if not @route.readers.has(reader) { fail Refusal.unknown_reader }
+  if @has_reserved(reader, book) { fail Refusal.already_reserved }
+  ticket = @next_ticket
+  set_aside = @spare_copy(book)
+  @next_ticket += 1
+  @line[ticket] = Reservation { reader, book, since, set_aside }
+  ticket
+}
+
+// If a copy was set aside for the reservation, it passes to the next in line.
+pub fn Bookmobile.cancel(edit self, ticket: Ticket) {
+  wish = @line.swap_remove(ticket) else fail Refusal.unknown_reservation
+  barcode = wish.set_aside else return
+  if next_in_line(@line, @route, wish.book) is some(next) { @line[next].set_aside = barcode }
+}
+
+// Adds a copy that's out on `loan`, or else is on the shelves.
+pub fn Bookmobile.add_copy(edit self, barcode: Str, book: Book, loan: Loan? = none) {
+  claim every other, item in old @copies { @copies.get(other) == item }
+
+  if @copies.has(barcode) { fail Refusal.barcode_taken }
+  if loan is some(lent) {
+    if not @route.readers.has(lent.reader) { fail Refusal.unknown_reader }
+    @copies[barcode] = BookCopy { book, place: :with_reader(lent) }
+    return
+  }
+
+  @copies[barcode] = BookCopy { book, place: :shelves }
+  if next_in_line(@line, @route, book) is some(next) { @line[next].set_aside = barcode }
+}
+
+// Strikes off a copy that's lost, or has gone back to the main library. A reader that it was set
+// aside for gets a spare, or goes on waiting from the date of their reservation.
+pub fn Bookmobile.remove_copy(edit self, barcode: Str) {
+  if not @copies.has(barcode) { fail Refusal.unknown_copy }
+  if @ticket_for(barcode) is some(ticket) {
+    spare = @spare_copy(@line[ticket].book)
+    @line[ticket].set_aside = spare
+  }
+
+  @copies.swap_remove(barcode)
+}

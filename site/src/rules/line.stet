@@ -1,0 +1,49 @@
+// Reservations, and who is next in line for a copy.
+import time { Date }
+import ./route { ReaderId, Route }
+
+pub type Barcode = Text
+pub data Book { title: Text, author: Text = "" }
+
+// Tickets are numbered in the order that reservations were entered, which settles ties.
+pub type Ticket = Int
+
+// A reservation lasts until its book is handed over, so setting a copy aside doesn't end it.
+pub data Reservation { reader: ReaderId, book: Book, since: Date, set_aside: Barcode? = none }
+pub type Line = Map<Ticket, Reservation>
+
+pub fn Reservation.is_waiting_for(self, book: Book) -> Bool { @book == book and @set_aside is none }
+
+pub spec fn has_waited_longest(line: Line, first: Ticket, other: Ticket) -> Bool {
+  line[first].since < line[other].since
+    or (line[first].since == line[other].since and first <= other)
+}
+
+// The rule for a copy that comes free. It goes to the longest-waiting reader who is still ahead
+// today. If there's nobody ahead, it goes to the longest-waiting reader of all.
+pub spec fn is_next(line: Line, route: Route, book: Book, ticket: Ticket) -> Bool {
+  line.has(ticket)
+    and line[ticket].book == book
+    and line[ticket].set_aside is none
+    and every other, rival in line {
+      if rival.book == book and rival.set_aside is none {
+        if route.is_reader_ahead(line[ticket].reader) {
+          not route.is_reader_ahead(rival.reader) or has_waited_longest(line, ticket, other)
+        } else {
+          not route.is_reader_ahead(rival.reader) and has_waited_longest(line, ticket, other)
+        }
+      }
+    }
+}
+
+pub fn next_in_line(line: Line, route: Route, book: Book) -> Ticket? {
+  claim if result is some(ticket) { is_next(line, route, book, ticket) }
+  claim if result is none {
+    every _, other in line { not other.is_waiting_for(book) }
+  }
+
+  waiting = line.keys().filter(ticket => line[ticket].is_waiting_for(book))
+  waiting.min_by(
+    ticket => (not route.is_reader_ahead(line[ticket].reader), line[ticket].since, ticket)
+  )
+}
