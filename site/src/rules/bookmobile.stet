@@ -1,9 +1,11 @@
 // Everything that the page knows, and the rules that no change to it may break.
 import json { Json }
 import time { Date }
-import ./line { Barcode, Book, Line, Reservation, Ticket, next_in_line }
+import ./line { Barcode, Book, Line, Reservation, Ticket, is_next, next_in_line, same_places }
 import ./refusal { Refusal }
 import ./route { ReaderId, Route, StopId }
+
+part lending
 
 pub data Loan { reader: ReaderId, due: Date }
 pub type Place = shelves | crate(StopId) | with_reader(Loan)

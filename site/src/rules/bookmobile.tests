@@ -1,4 +1,4 @@
-import ./fixtures { ann, bo, ed, january, valley }
+import ./fixtures { ann, bo, cy, ed, ford, january, mill, ridge, valley }
 
 const emma = Book { title: "Emma" }
 const dune = Book { title: "Dune" }
@@ -35,4 +35,60 @@ test "a reader whose copy is lost gets a spare, or keeps waiting from the same d
   expect van.line[ticket].set_aside == "E2"
   van.remove_copy("E2")
   expect van.line[ticket] == Reservation { reader: ann, book: emma, since: january(1) }
+}
+
+// Ed has the only copy of Emma. Each reader has waited for it since the given day of January.
+fn waiting_for_emma(waiting: [(ReaderId, Int)]) -> Bookmobile {
+  var van = Bookmobile(valley())
+  van.add_copy("E1", emma, loan: Loan { reader: ed, due: january(8) })
+  for (reader, day) in waiting { _ = van.reserve(reader, emma, january(day)) }
+  van
+}
+
+fn kept_for(van: Bookmobile, barcode: Str) -> ReaderId? {
+  van.line[try van.ticket_for(barcode)].reader
+}
+
+test "a return goes to the longest wait, and not to the nearest stop or the first entered" {
+  var van = waiting_for_emma([(ann, 5), (bo, 2)])
+  van.take_back("E1")
+  expect kept_for(van, "E1") == bo and van.copies["E1"].place == :crate(mill)
+  expect van.take_back("E1") fails Refusal.not_on_loan
+}
+
+test "a tie goes to the reservation that was entered first" {
+  var van = waiting_for_emma([(ed, 1), (cy, 2), (ann, 2), (bo, 2)])
+  van.cancel(1)
+  van.take_back("E1")
+  expect kept_for(van, "E1") == cy
+}
+
+test "a return passes over a reader whom the van has left behind" {
+  var route = valley()
+  route.close_stop(ford, :served)
+  var van = Bookmobile { ..waiting_for_emma([(ann, 1), (bo, 7)]), route }
+  van.take_back("E1")
+  expect kept_for(van, "E1") == bo
+  van.cancel(2)
+  expect kept_for(van, "E1") == ann
+}
+
+test "a return that nobody wants is shelved, and can be lent" {
+  var van = waiting_for_emma([])
+  _ = van.reserve(bo, dune, january(1))
+  van.take_back("E1")
+  expect van.copies["E1"].place == :shelves
+  van.lend("E1", ann)
+  expect van.copies["E1"].place == :with_reader(Loan { reader: ann, due: january(22) })
+  expect van.lend("E1", bo) fails Refusal.on_loan
+}
+
+test "a copy that's set aside goes to its reader alone, and only once" {
+  var van = waiting_for_emma([(bo, 1)])
+  expect van.hand_over(1) fails Refusal.no_copy_ready
+  van.take_back("E1")
+  expect van.lend("E1", ann) fails Refusal.set_aside
+  expect van.hand_over(1) == "E1"
+  expect van.copies["E1"].place == :with_reader(Loan { reader: bo, due: january(22) })
+  expect van.hand_over(1) fails Refusal.unknown_reservation
 }

@@ -47,3 +47,13 @@ pub fn next_in_line(line: Line, route: Route, book: Book) -> Ticket? {
     ticket => (not route.is_reader_ahead(line[ticket].reader), line[ticket].since, ticket)
   )
 }
+
+// The same readers are in line for the same books from the same dates, and nobody has lost a copy
+// that was set aside for them.
+pub spec fn same_places(earlier: Line, later: Line) -> Bool {
+  later.size == earlier.size and every ticket, wish in earlier {
+    later.has(ticket)
+      and later[ticket] == Reservation { ..wish, set_aside: later[ticket].set_aside }
+      and (wish.set_aside is none or later[ticket].set_aside == wish.set_aside)
+  }
+}

@@ -12,6 +12,10 @@ pub type Refusal =
   | unknown_reservation
   | barcode_taken
   | already_reserved
+  | not_on_loan
+  | on_loan
+  | no_copy_ready
+  | set_aside
 
 pub Refusal is Shown {
   fn text(self) -> Text {
@@ -28,6 +32,10 @@ pub Refusal is Shown {
       :unknown_reservation => "That reservation has already been filled or canceled."
       :barcode_taken => "Another book already has that barcode."
       :already_reserved => "That reader is already in line for this title."
+      :not_on_loan => "That book is already on the van."
+      :on_loan => "That book is out with a reader."
+      :no_copy_ready => "No copy has been set aside for that reservation yet."
+      :set_aside => "That copy is set aside for a reservation."
     }
   }
 }

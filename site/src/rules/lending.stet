@@ -1,0 +1,96 @@
+// Books crossing the counter, in both directions.
+part of bookmobile
+
+// Takes a copy back from its reader, and puts it where it should go next.
+pub fn Bookmobile.take_back(edit self, barcode: Str) {
+  spec was = old self
+  claim succeeds == (was.copies.has(barcode) and was.copies[barcode].place is :with_reader(_))
+  claim if fails { identical(self, was) }
+
+  // It's in the crate of whoever was next in line, or on the shelves if nobody was waiting.
+  claim if succeeds {
+    book = was.copies[barcode].book
+    if @ticket_for(barcode) is some(ticket) {
+      is_next(was.line, was.route, book, ticket)
+        and @copies[barcode].place == :crate(@route.meeting_stop(@line[ticket].reader))
+    } else {
+      @copies[barcode].place == :shelves
+        and every _, wish in was.line { wish.book != book or wish.set_aside is not none }
+    }
+  }
+
+  // The van never carries it past a reader who's waiting for it, to keep it for another day.
+  claim if succeeds {
+    every _, wish in was.line {
+      if wish.is_waiting_for(@copies[barcode].book) and @route.is_reader_ahead(wish.reader) {
+        @copies[barcode].place is :crate(stop) and @route.stops[stop].next_visit == @route.today
+      }
+    }
+  }
+
+  claim same_places(was.line, @line) and identical(@route, was.route)
+  claim @only_moved(barcode, was)
+
+  item = @copies.get(barcode) else fail Refusal.unknown_copy
+  if item.is_aboard() { fail Refusal.not_on_loan }
+  if next_in_line(@line, @route, item.book) is some(ticket) {
+    @line[ticket].set_aside = barcode
+    @copies[barcode].place = :crate(@route.meeting_stop(@line[ticket].reader))
+  } else {
+    @copies[barcode].place = :shelves
+  }
+}
+
+// Gives a reader the copy that was set aside for them, which ends their reservation.
+pub fn Bookmobile.hand_over(edit self, ticket: Ticket) -> Barcode {
+  spec was = old self
+  claim if fails { identical(self, was) }
+  claim if succeeds {
+    was.line[ticket].set_aside == result
+      and not @line.has(ticket)
+      and @only_moved(result, was)
+      and @copies[result].place is :with_reader(loan)
+      and loan.reader == was.line[ticket].reader
+  }
+
+  claim every other, wish in was.line { other == ticket or @line.get(other) == wish }
+
+  wish = @line.get(ticket) else fail Refusal.unknown_reservation
+  barcode = copy (wish.set_aside else fail Refusal.no_copy_ready)
+  loan = Loan { reader: wish.reader, due: @route.in_two_weeks() }
+  @copies[barcode].place = :with_reader(loan)
+  @line.swap_remove(ticket)
+  barcode
+}
+
+// Lends a spare copy to a reader who has picked it out.
+pub fn Bookmobile.lend(edit self, barcode: Str, reader: ReaderId) {
+  spec was = old self
+  claim if fails { identical(self, was) }
+
+  // Nobody walks off with a book that someone else has been promised, or is waiting for.
+  claim if succeeds {
+    every _, wish in @line {
+      wish.set_aside != barcode and not wish.is_waiting_for(@copies[barcode].book)
+    }
+  }
+
+  claim identical(@line, was.line) and @only_moved(barcode, was)
+
+  item = @copies.get(barcode) else fail Refusal.unknown_copy
+  if not @route.readers.has(reader) { fail Refusal.unknown_reader }
+  if not item.is_aboard() { fail Refusal.on_loan }
+  if @ticket_for(barcode) is not none { fail Refusal.set_aside }
+  if @has_reserved(reader, item.book) { fail Refusal.already_reserved }
+  loan = Loan { reader, due: @route.in_two_weeks() }
+  @copies[barcode].place = :with_reader(loan)
+}
+
+// No copy has come or gone, and none but this one has changed its place.
+spec fn Bookmobile.only_moved(self, barcode: Str, was: Bookmobile) -> Bool {
+  @copies.size == was.copies.size and every other, item in was.copies {
+    @copies.has(other)
+      and @copies[other].book == item.book
+      and (other == barcode or @copies[other].place == item.place)
+  }
+}
