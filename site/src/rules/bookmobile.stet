@@ -5,7 +5,7 @@ import ./line { Barcode, Book, Line, Reservation, Ticket, is_next, next_in_line,
 import ./refusal { Refusal }
 import ./route { ReaderId, Route, StopId }
 
-part lending
+part driving, lending
 
 pub data Loan { reader: ReaderId, due: Date }
 pub type Place = shelves | crate(StopId) | with_reader(Loan)

@@ -1,4 +1,4 @@
-import ./fixtures { ann, bo, cy, ed, ford, january, mill, ridge, valley }
+import ./fixtures { ann, bo, cy, di, ed, ford, january, lake, mill, ridge, valley }
 
 const emma = Book { title: "Emma" }
 const dune = Book { title: "Dune" }
@@ -64,9 +64,8 @@ test "a tie goes to the reservation that was entered first" {
 }
 
 test "a return passes over a reader whom the van has left behind" {
-  var route = valley()
-  route.close_stop(ford, :served)
-  var van = Bookmobile { ..waiting_for_emma([(ann, 1), (bo, 7)]), route }
+  var van = waiting_for_emma([(ann, 1), (bo, 7)])
+  van.change_route(it => it.close_stop(ford, :served))
   van.take_back("E1")
   expect kept_for(van, "E1") == bo
   van.cancel(2)
@@ -91,4 +90,49 @@ test "a copy that's set aside goes to its reader alone, and only once" {
   expect van.hand_over(1) == "E1"
   expect van.copies["E1"].place == :with_reader(Loan { reader: bo, due: january(22) })
   expect van.hand_over(1) fails Refusal.unknown_reservation
+}
+
+test "a missed stop's books belong at alternates, or stay for the next visit" {
+  var van = Bookmobile(valley())
+  barcodes = ["E1", "E2", "E3"]
+  for at, reader in [bo, cy, di] {
+    van.add_copy(barcodes[at], emma)
+    _ = van.reserve(reader, emma, january(1))
+    van.repack(barcodes[at])
+  }
+
+  van.change_route(it => it.close_stop(ford, :served))
+  van.miss_stop(mill)
+  expect barcodes.all(barcode => van.copies[barcode].place == :crate(mill))
+  expect barcodes.map(barcode => van.proper_place(barcode))
+    == [:crate(ridge), :crate(mill), :crate(lake)]
+}
+
+test "a reader who was missed is still first when the van comes again" {
+  var van = waiting_for_emma([(ann, 1), (bo, 2)])
+  van.miss_stop(ford)
+  for stop in [mill, ridge] { van.change_route(it => it.close_stop(stop, :served)) }
+  van.change_route(it => it.start_next_run())
+  van.miss_stop(lake)
+  van.change_route(it => it.start_next_run())
+  van.take_back("E1")
+  expect kept_for(van, "E1") == ann
+}
+
+test "a reader with a loan or a reservation can't be removed" {
+  var van = waiting_for_emma([(ann, 1)])
+  expect van.change_route(it => it.remove_reader(ann)) fails Refusal.reader_in_use
+  expect van.change_route(it => it.remove_reader(ed)) fails Refusal.reader_in_use
+  van.change_route(it => it.remove_reader(bo))
+  expect not van.route.readers.has(bo)
+}
+
+test "a stop can't be removed until its crate is empty" {
+  var van = waiting_for_emma([(ann, 1)])
+  van.take_back("E1")
+  van.cancel(1)
+  for reader in [ann, cy] { van.change_route(it => it.remove_reader(reader)) }
+  expect van.change_route(it => it.remove_stop(ford)) fails Refusal.stop_in_use
+  van.repack("E1")
+  van.change_route(it => it.remove_stop(ford))
 }

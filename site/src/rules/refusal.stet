@@ -5,6 +5,7 @@ pub type Refusal =
   | stop_not_ahead
   | stop_not_behind
   | stop_in_use
+  | reader_in_use
   | visit_in_the_past
   | beyond_the_calendar
   | run_unfinished
@@ -25,6 +26,7 @@ pub Refusal is Shown {
       :stop_not_ahead => "That stop isn't ahead on today's route."
       :stop_not_behind => "That stop hasn't been visited or missed today."
       :stop_in_use => "That stop still has readers, or books in its crate."
+      :reader_in_use => "That reader still has a book out, or a reservation."
       :visit_in_the_past => "The next visit can't be earlier than the run that you're on."
       :beyond_the_calendar => "That date is too far in the future."
       :run_unfinished => "There are still stops ahead on today's route."
