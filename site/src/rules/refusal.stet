@@ -17,6 +17,14 @@ pub type Refusal =
   | on_loan
   | no_copy_ready
   | set_aside
+  | blank(field: Text)
+  | no_stop_named(Text)
+  | no_reader_named(Text)
+  | name_taken(Text)
+  | several_authors(title: Text)
+  | alternate_is_home
+  | reserved_in_the_future
+  | not_a_date(Text)
 
 pub Refusal is Shown {
   fn text(self) -> Text {
@@ -38,6 +46,14 @@ pub Refusal is Shown {
       :on_loan => "That book is out with a reader."
       :no_copy_ready => "No copy has been set aside for that reservation yet."
       :set_aside => "That copy is set aside for a reservation."
+      :blank(field) => "The {field} is missing."
+      :no_stop_named(name) => "There's no stop called “{name}” on the route."
+      :no_reader_named(name) => "There's no reader called “{name}”."
+      :name_taken(name) => "“{name}” is already on the list."
+      :several_authors(title) => "Several books are called “{title}”, so give the author too."
+      :alternate_is_home => "The alternate has to be a different stop."
+      :reserved_in_the_future => "A reservation can't be dated in the future."
+      :not_a_date(text) => "“{text}” isn't a date. Write it as 2027-03-09."
     }
   }
 }

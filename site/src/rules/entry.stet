@@ -1,0 +1,102 @@
+// Adds records from names as people write them. The forms and the spreadsheets both come through
+// here, so they accept the same things.
+import time { Date }
+import unicode
+import ./bookmobile { Bookmobile, Loan }
+import ./line { Barcode, Book, Ticket }
+import ./refusal { Refusal }
+import ./route { Reader, ReaderId, Route, StopId }
+
+pub data ReaderDetails { name: Text = "", phone: Text = "", home: Text = "", alternate: Text = "" }
+
+fn is_same_name(a: Str, b: Str) -> Bool { unicode.name_key(a) == unicode.name_key(b) }
+
+fn required(text: Str, field: Str) -> Text {
+  trimmed = unicode.trim(text)
+  if trimmed.is_empty() { fail Refusal.blank(field) }
+  trimmed
+}
+
+fn find_stop(route: Route, typed: Str) -> StopId {
+  name = required(typed, "stop")
+  route.stops.keys().first_where(id => is_same_name(route.stops[id].name, name))
+    else fail Refusal.no_stop_named(name)
+}
+
+pub fn find_reader(route: Route, typed: Str) -> ReaderId {
+  name = required(typed, "reader")
+  route.readers.keys().first_where(id => is_same_name(route.readers[id].name, name))
+    else fail Refusal.no_reader_named(name)
+}
+
+// Barcodes are kept in capitals, so that one that's typed matches one that's scanned.
+pub fn read_barcode(typed: Str) -> Barcode { unicode.trim(typed).upper_ascii() }
+
+pub fn known_books(van: Bookmobile) -> List<Book> {
+  var seen = Set<Book>()
+  books = van.copies.map((_, item) => item.book) + van.line.map((_, wish) => wish.book)
+  books.filter(book => seen.add(book))
+}
+
+// A returned copy only finds its readers if they're waiting for the very same Book. So a title
+// that's already known keeps its first spelling, and a blank author matches any.
+fn find_book(van: Bookmobile, typed: Book) -> Book {
+  book = Book { title: required(typed.title, "title"), author: unicode.trim(typed.author) }
+  namesakes = known_books(van).filter(known => is_same_name(known.title, book.title))
+  if book.author.is_empty() {
+    if namesakes.size > 1 { fail Refusal.several_authors(book.title) }
+    return namesakes.first() else book
+  }
+
+  namesakes.first_where(known => known.author.is_empty() or is_same_name(known.author, book.author))
+    else book
+}
+
+// Changes the stop `id`, or adds one if that's none.
+pub fn save_stop(edit van: Bookmobile, id: StopId?, typed_name: Str, note: Str, next_visit: Date) {
+  name = required(typed_name, "stop's name")
+  if van.route.stops.any((other, stop) => other != id and is_same_name(stop.name, name)) {
+    fail Refusal.name_taken(name)
+  }
+
+  van.change_route(it => match id {
+    some(stop) => it.edit_stop(stop, name, unicode.trim(note), next_visit)
+    none => _ = it.add_stop(name, unicode.trim(note), next_visit)
+  })
+}
+
+// Changes the reader `id`, or adds one if that's none.
+pub fn save_reader(edit van: Bookmobile, id: ReaderId?, details: ReaderDetails) {
+  name = required(details.name, "reader's name")
+  if van.route.readers.any((other, reader) => other != id and is_same_name(reader.name, name)) {
+    fail Refusal.name_taken(name)
+  }
+
+  home = find_stop(van.route, details.home)
+  alternate = if details.alternate.is_blank() {
+    none
+  } else {
+    some(find_stop(van.route, details.alternate))
+  }
+
+  if alternate == home { fail Refusal.alternate_is_home }
+  reader = Reader { name, phone: unicode.trim(details.phone), home, alternate }
+  van.change_route(it => it.put_reader(id else it.unused_reader_id(), reader))
+}
+
+// A mistyped year would put a reader behind everyone who comes later, so `since` can't be after
+// the date on the clock.
+pub fn add_reservation(
+  edit van: Bookmobile,
+  reader: Str,
+  book: Book,
+  since: Date,
+  clock_date: Date,
+) -> Ticket {
+  if since > clock_date { fail Refusal.reserved_in_the_future }
+  van.reserve(find_reader(van.route, reader), find_book(van, book), since)
+}
+
+pub fn add_copy(edit van: Bookmobile, barcode: Str, book: Book, loan: Loan? = none) {
+  van.add_copy(required(read_barcode(barcode), "barcode"), find_book(van, book), loan: loan)
+}
