@@ -39,17 +39,16 @@ pub fn known_books(van: Bookmobile) -> List<Book> {
 }
 
 // A returned copy only finds its readers if they're waiting for the very same Book. So a title
-// that's already known keeps its first spelling, and a blank author matches any.
+// that's already known keeps its first spelling, and only a new one needs its author.
 fn find_book(van: Bookmobile, typed: Book) -> Book {
   book = Book { title: required(typed.title, "title"), author: unicode.trim(typed.author) }
   namesakes = known_books(van).filter(known => is_same_name(known.title, book.title))
   if book.author.is_empty() {
     if namesakes.size > 1 { fail Refusal.several_authors(book.title) }
-    return namesakes.first() else book
+    return namesakes.first() else fail Refusal.needs_author(book.title)
   }
 
-  namesakes.first_where(known => known.author.is_empty() or is_same_name(known.author, book.author))
-    else book
+  namesakes.first_where(known => is_same_name(known.author, book.author)) else book
 }
 
 // Changes the stop `id`, or adds one if that's none.

@@ -5,7 +5,7 @@ test "names match whatever their case and spacing" {
   add_copy(edit van, " e1 ", Book { title: "Émile", author: "Rousseau" })
   ticket = add_reservation(edit van, " ANN", Book { title: "émile " }, january(1), january(8))
   expect van.line[ticket].reader == ann and van.line[ticket].set_aside == "E1"
-  expect add_copy(edit van, "E1", Book { title: "Dune" }) fails Refusal.barcode_taken
+  expect add_copy(edit van, "E1", Book { title: "Émile" }) fails Refusal.barcode_taken
 }
 
 test "two books with one title are told apart by their authors" {
@@ -43,6 +43,7 @@ test "blank, unknown and future entries are refused" {
     january(9),
     january(8),
   ) fails Refusal.reserved_in_the_future
+  expect add_copy(edit van, "1", emma) fails Refusal.needs_author("Emma")
   expect van == Bookmobile(valley())
 }
 

@@ -22,6 +22,7 @@ pub type Refusal =
   | no_reader_named(Text)
   | name_taken(Text)
   | several_authors(title: Text)
+  | needs_author(title: Text)
   | alternate_is_home
   | reserved_in_the_future
   | not_a_date(Text)
@@ -51,6 +52,7 @@ pub Refusal is Shown {
       :no_reader_named(name) => "There's no reader called “{name}”."
       :name_taken(name) => "“{name}” is already on the list."
       :several_authors(title) => "Several books are called “{title}”, so give the author too."
+      :needs_author(title) => "“{title}” is a new title, so give its author too."
       :alternate_is_home => "The alternate has to be a different stop."
       :reserved_in_the_future => "A reservation can't be dated in the future."
       :not_a_date(text) => "“{text}” isn't a date. Write it as 2027-03-09."
