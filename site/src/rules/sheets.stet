@@ -1,0 +1,108 @@
+// Loads rows from a spreadsheet. Loading only adds, so a sheet that's loaded twice, or is out of
+// date, can't move a book or change anyone's place in line.
+import csv
+import time { Date }
+import ./bookmobile { Bookmobile, Loan }
+import ./entry { ReaderDetails }
+import ./line { Book }
+import ./refusal { Refusal }
+
+// These are in the order of loading, since each may name what's in those above it.
+pub table Sheet | label: Str     | required: Str                 | optional: Str {
+  route         | "Route"        | "stop, date"                  | "note"
+  readers       | "Readers"      | "reader, stop"                | "alternate, phone"
+  reservations  | "Reservations" | "reader, title, reserved"     | "author"
+  due_back      | "Due back"     | "barcode, title, reader, due" | "author"
+  shelves       | "On the van"   | "barcode, title"              | "author"
+}
+
+pub data Skipped { key row: Int, reason: Text }
+pub data Report { loaded: Int = 0, skipped: List<Skipped> = [] }
+
+// The failure for a sheet that can't be read at all.
+pub data Unreadable { reason: Text }
+
+data Row { number: Int, cells: Map<Text, Text> }
+
+fn Row.text(self, column: Str) -> Text { @cells.get(column) else "" }
+fn Row.book(self) -> Book { Book { title: @text("title"), author: @text("author") } }
+
+fn Row.date(self, column: Str) -> Date {
+  text = @text(column)
+  if text.is_empty() { fail Refusal.blank("date") }
+  Date.parse(text) else fail Refusal.not_a_date(text)
+}
+
+fn read_rows(sheet: Sheet, text: Str) -> List<Row> {
+  separator = csv.guess_separator(text)
+  repaired = csv.repair(text, separator)
+  var reader = csv.reader(repaired, separator)
+  if not reader.next() { fail Unreadable { reason: "There are no rows." } }
+  columns = reader.row.map(name => name.trim().lower_ascii())
+  for column in sheet.required.split_text(", ") {
+    if not columns.has(column) {
+      fail Unreadable { reason: "The first row needs a column called “{column}”." }
+    }
+  }
+
+  var rows = List<Row>()
+  while reader.next() {
+    var cells = Map<Text, Text>()
+    for at, cell in reader.row {
+      if cell.is_blank() { continue }
+      column = columns.get(at) else fail Unreadable {
+        reason: "Row {reader.row_number} has too many cells. Put a title with a comma in quotes.",
+      }
+
+      cells[column] = cell.trim()
+    }
+
+    if not cells.is_empty() { rows.push(Row { number: reader.row_number, cells }) }
+  }
+
+  rows
+}
+
+fn add_row(edit van: Bookmobile, sheet: Sheet, row: Row, clock_date: Date) {
+  match sheet {
+    :route => entry.save_stop(edit van, none, row.text("stop"), row.text("note"), row.date("date"))
+    :readers => entry.save_reader(edit van, none, ReaderDetails {
+      name: row.text("reader"),
+      phone: row.text("phone"),
+      home: row.text("stop"),
+      alternate: row.text("alternate"),
+    })
+    :reservations => {
+      since = row.date("reserved")
+      _ = entry.add_reservation(edit van, row.text("reader"), row.book(), since, clock_date)
+    }
+    :due_back => {
+      loan = Loan { reader: entry.find_reader(van.route, row.text("reader")), due: row.date("due") }
+      entry.add_copy(edit van, row.text("barcode"), row.book(), loan: loan)
+    }
+    :shelves => entry.add_copy(edit van, row.text("barcode"), row.book())
+  }
+}
+
+// Adds each row that's valid, and reports the rest.
+pub fn load(edit van: Bookmobile, sheet: Sheet, text: Str, clock_date: Date) -> Report {
+  var rows = read_rows(sheet, text) catch csv.ParseError(error) {
+    fail Unreadable { reason: "Line {error.line} can't be read: {error.kind.message()}." }
+  }
+
+  // The oldest reservations go in first, so that they get any spare copies.
+  if sheet == :reservations { rows.sort_by(row => row.text("reserved")) }
+
+  var report = Report {}
+  for row in rows {
+    add_row(edit van, sheet, row, clock_date) catch refusal {
+      report.skipped.push(Skipped { row: row.number, reason: "{refusal}" })
+      continue
+    }
+
+    report.loaded += 1
+  }
+
+  report.skipped.sort_by(skipped => skipped.row)
+  report
+}

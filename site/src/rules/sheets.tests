@@ -1,0 +1,55 @@
+import ./fixtures { bo, january, valley }
+import ./route { Route }
+
+fn load_today(edit van: Bookmobile, sheet: Sheet, text: Str) -> Report {
+  load(edit van, sheet, text, january(8))
+}
+
+test "cells pasted from a spreadsheet are found by their headings" {
+  var van = Bookmobile(Route(january(8)))
+  pasted = "Miles\t Date \tSTOP\r\n4\t2027-01-08\tFord, Upper\r\n\t\t\r\n9\t2027-01-15\tLake\r\n"
+  expect load_today(edit van, :route, pasted) == Report { loaded: 2 }
+  expect van.route.stops.map((_, stop) => "{stop.name} {stop.next_visit}")
+    == ["Ford, Upper 2027-01-08", "Lake 2027-01-15"]
+  expect load_today(edit van, :readers, "reader,stop,alternate,phone\nAnn,Lake").loaded == 1
+}
+
+test "a spare copy goes to the oldest reservation, wherever that is in the sheet" {
+  var van = Bookmobile(valley())
+  _ = load_today(edit van, :shelves, "barcode,title,author\nE1,Emma,Austen")
+  unsorted = "reader,title,reserved\nAnn,Emma,2027-01-02\nBo,Emma,2026-12-30"
+  expect load_today(edit van, :reservations, unsorted).loaded == 2
+  expect van.line.any((_, wish) => wish.reader == bo and wish.set_aside == "E1")
+}
+
+test "bad rows are skipped and named, and a second load changes nothing" {
+  var van = Bookmobile(valley())
+  text = """
+    barcode,title,author,reader,due
+    E1,Emma,Austen,Zed,2027-01-08
+    E2,Emma,Austen,Bo,2027-01-09
+    E3,Emma,Austen,Bo,8/1/27
+    """
+  expect load_today(edit van, :due_back, text).skipped == [
+    Skipped { row: 2, reason: "There's no reader called “Zed”." },
+    Skipped { row: 4, reason: "“8/1/27” isn't a date. Write it as 2027-03-09." },
+  ]
+  expect van.copies.keys() == ["E2"]
+  expect van.copies["E2"].place == :with_reader(Loan { reader: bo, due: january(9) })
+
+  van.take_back("E2")
+  before = copy van
+  expect load_today(edit van, :due_back, text).loaded == 0 and van == before
+}
+
+test "a sheet that can't be read adds nothing" {
+  var van = Bookmobile(valley())
+  text = each(
+    "",
+    "title\nEmma",
+    "barcode,title\n1,\"Emma",
+    "barcode,title,author\n1,A,B\n2,I, Robot,Asimov",
+  )
+  expect load_today(edit van, :shelves, text) fails Unreadable { .. }
+  expect van.copies.is_empty()
+}
