@@ -1,0 +1,39 @@
+// The names and colors that every screen uses for stops, readers, books and places.
+import icons { Icon }
+import locale
+import time { Date }
+import ../rules/bookmobile { Place }
+import ../rules/route { ReaderId, StopId }
+import ../state
+
+const hues = [30, 245, 85, 190, 325, 140, 55, 285, 0, 215, 110]
+
+pub fn hue(stop: StopId) -> Int { hues[(Int(stop) - 1).floor_mod(hues.size)] }
+
+pub fn short_date(day: Date) -> Text { locale.date(day, :month_and_day) }
+
+pub fn long_date(day: Date) -> Text { "{locale.weekday_name(day.weekday())}, {short_date(day)}" }
+
+pub fn stop_name(stop: StopId) -> Text { state.route.stops[stop].name }
+
+pub fn reader_name(reader: ReaderId) -> Text { state.route.readers[reader].name }
+
+pub fn place_name(place: Place) -> Text {
+  match place {
+    :shelves => "Shelves"
+    :crate(stop) => "{stop_name(stop)} crate"
+    :with_reader(loan) => "With {reader_name(loan.reader)}"
+  }
+}
+
+pub view PlaceTag(place: Place) {
+  match place {
+    :shelves => <span class="tag unpainted"><Icon name={icons.library}/>{place_name(place)}</span>
+    :crate(stop) => <span class="tag painted" style.--hue="{hue(stop)}">
+      <Icon name={icons.archive}/>{place_name(place)}
+    </span>
+    :with_reader(_) => <span class="tag unpainted">
+      <Icon name={icons.user}/>{place_name(place)}
+    </span>
+  }
+}

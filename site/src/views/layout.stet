@@ -1,0 +1,45 @@
+import icons { Icon }
+import router
+import widgets/dialog
+import widgets/toasts
+import ../state
+
+pub view Layout(children: view()) {
+  live section = router.segments().first() else ""
+
+  <div class="shell">
+    <header>
+      <a class="brand" href="/">
+        <img src="/icon.svg" alt="" width="28" height="28"/>"Stop Companion"
+      </a>
+      <nav>
+        <a href="/" aria-current={if @section == "" { "page" }}>
+          <Icon name={icons.map_pin}/>"Today"
+        </a>
+      </nav>
+      <div class="row">
+        <button class="ghost" disabled={not state.can_undo} on.click={state.undo_change()}>
+          <Icon name={icons.undo_2}/>"Undo"
+        </button>
+        <button
+          class="ghost icon"
+          aria-label="Redo"
+          disabled={not state.can_redo}
+          on.click={state.redo_change()}
+        >
+          <Icon name={icons.redo_2}/>
+        </button>
+      </div>
+    </header>
+    <main class="flow">
+      if state.is_unreadable {
+        <p class="alert danger" role="alert">
+          "The records saved in this browser can't be read, so this is the sample. Restore a backup to carry on."
+        </p>
+      }
+      children()
+    </main>
+    <dialog.ConfirmDialog/>
+    <toasts.ToastList/>
+  </div>
+}
