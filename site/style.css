@@ -26,3 +26,25 @@ cite { font: 600 1.12em/1.25 var(--font-heading) }
 }
 
 .unpainted { --paint: #6b6257; --wash: var(--muted); --ink: var(--foreground) }
+
+/* A list of books, each with its buttons at the end of the row. */
+.rows { margin: 0; padding: 0; list-style: none }
+
+.rows > li {
+  display: flex;
+  flex-wrap: wrap;
+  align-items: center;
+  gap: 0.5rem 0.75rem;
+  margin: 0;
+  padding: 0.6rem 0;
+  border-top: 1px solid var(--border);
+}
+
+.rows > li > :first-child { flex: 1 1 9rem }
+
+.eyebrow {
+  color: var(--muted-foreground);
+  font: 700 0.78rem var(--font-sans);
+  letter-spacing: 0.08em;
+  text-transform: uppercase;
+}

@@ -3,6 +3,7 @@ import icons { Icon }
 import locale
 import time { Date }
 import ../rules/bookmobile { Place }
+import ../rules/line { Book }
 import ../rules/route { ReaderId, StopId }
 import ../state
 
@@ -36,4 +37,15 @@ pub view PlaceTag(place: Place) {
       <Icon name={icons.user}/>{place_name(place)}
     </span>
   }
+}
+
+// Returns a number that's always the same for a title, from which its cover is drawn.
+pub fn cover_seed(book: Book) -> Int { book.title.bytes.sum(byte => Int(byte) * 31) }
+
+// A small cover and the title, with `children` as the line under it.
+pub view BookLine(book: Book, children: view()) {
+  <div class="book">
+    <span class="cover painted" style.--hue="{cover_seed(book) % 360}"></span>
+    <div><cite>{book.title}</cite><small>children()</small></div>
+  </div>
 }

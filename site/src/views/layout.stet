@@ -3,6 +3,7 @@ import router
 import widgets/dialog
 import widgets/toasts
 import ../state
+import ./slip { ReturnSlip }
 
 pub view Layout(children: view()) {
   live section = router.segments().first() else ""
@@ -39,6 +40,7 @@ pub view Layout(children: view()) {
       }
       children()
     </main>
+    <ReturnSlip/>
     <dialog.ConfirmDialog/>
     <toasts.ToastList/>
   </div>

@@ -8,7 +8,7 @@
 
 .scene {
   position: relative;
-  min-width: calc(var(--places) * 136px);
+  min-width: calc(var(--places) * var(--stop-width));
   background:
     radial-gradient(circle at 78% 30px, light-dark(#ffe49a, #e9e6d2) 15px, transparent 16px),
     linear-gradient(light-dark(#cfe6ee, #141d30), light-dark(#fbf0d4, #2b3550) var(--horizon), transparent 0),

@@ -6,13 +6,22 @@ import ../state
 import ./labels { hue, stop_name }
 import ./scenery { Hamlet, Hills, MainLibrary, Van, Washout }
 
+// In pixels. On a narrow screen the road scrolls sideways.
+const least_stop_width = 136
+
 // The road ends at the main library, and none stands for that.
 pub view Road(shown: StopId?, on.pick: StopId?) {
   live stops = state.route.todays_stops()
   live position = @stops.find_where(stop => state.route.is_stop_ahead(stop)) else @stops.size
 
+  task keep_the_van_in_view {
+    restart on @position
+
+    Window.scroll("landscape", @position * least_stop_width - least_stop_width / 2, 0)
+  }
+
   <div class="landscape" id="landscape">
-    <div class="scene" style.--places="{@stops.size + 1}">
+    <div class="scene" style.--places="{@stops.size + 1}" style.--stop-width="{least_stop_width}px">
       <Hills/>
       <ol aria-label="Today's route">
         for stop in @stops {

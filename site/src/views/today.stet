@@ -4,10 +4,18 @@ import ../state
 import ./labels { long_date }
 import ./layout { Layout }
 import ./road { Road }
+import ./run_end { RunEnd }
+import ./stop { StopCard }
 
 view Today() at "/" in Layout {
   live current = state.route.current_stop()
   var shown: StopId? = @current
+
+  task follow_the_van {
+    restart on @current, state.route.today
+
+    @shown = @current
+  }
 
   <title>"Today · Stop Companion"</title>
   <header>
@@ -17,6 +25,7 @@ view Today() at "/" in Layout {
     </hgroup>
   </header>
   <Road shown={@shown} on.pick={@shown = value}/>
+  if @shown is some(stop) { <StopCard stop={stop}/> } else { <RunEnd/> }
 }
 
 fn progress() -> Text {

@@ -1,0 +1,16 @@
+// Steps that several page tests take. The tests' clock starts on Monday, March 1.
+import test_tabs { BrowserTab, css }
+
+pub fn take_back(tab: BrowserTab, title: Str, reader: Str) {
+  tab.click("Take back {title} from {reader}")
+  tab.click("Done, it's there")
+}
+
+pub fn drive_on(tab: BrowserTab, stops: Int = 1) {
+  for _ in 0..stops {
+    tab.click("Drive on")
+    if tab.is_visible("Leave anyway") { tab.click("Leave anyway") }
+  }
+}
+
+pub fn look_at(tab: BrowserTab, stop: Str) { tab.click(css(".sign b", text: stop)) }

@@ -1,0 +1,37 @@
+// The card for the end of the road: the day's figures, and the way on to the next run.
+import icons { Icon }
+import locale
+import ../rules/logbook { Deed }
+import ../state
+import ./labels { long_date, stop_name }
+
+pub view RunEnd() {
+  live missed = state.route.todays_stops().count(stop => state.route.outcome_today(stop) == :missed)
+  live is_over = state.route.current_stop() is none
+
+  <article class="run-end card stack">
+    <h2>
+      if @is_over { "Back at the library" } else { "The day so far" }
+    </h2>
+    <dl class="stats">
+      for deed in Deed.all {
+        <div><dt>{deed.label}</dt><dd>{state.log.tally(deed)}</dd></div>
+      }
+      <div><dt>"Stops missed"</dt><dd>{@missed}</dd></div>
+    </dl>
+    if @is_over and state.route.next_run() is some(day) {
+      stops = state.route.in_order().filter(stop => state.route.stops[stop].next_visit == day)
+      <p>
+        "The next run is on {long_date(day)}, to {locale.list(stops.map(stop => stop_name(stop)))}."
+      </p>
+      <footer class="row">
+        <button
+          class="primary end"
+          on.click={state.attempt("starting the next run", it => it.start_next_run())}
+        >
+          "Start the next run"<Icon name={icons.arrow_right}/>
+        </button>
+      </footer>
+    }
+  </article>
+}

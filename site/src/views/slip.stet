@@ -1,0 +1,79 @@
+// The slip that says where a book goes once it's been taken back, and why.
+import icons { Icon }
+import widgets/dialog
+import ../rules/line { Barcode, Reservation, Ticket }
+import ../rules/lists
+import ../state
+import ./labels { BookLine, hue, long_date, place_name, reader_name, short_date }
+
+var returned: Barcode? = none
+
+pub fn take_back(barcode: Str) {
+  if state.attempt("taking back {barcode}", it => it.take_back(barcode)) { @returned = barcode }
+}
+
+pub fn hand_over(ticket: Ticket) { state.attempt("a handover", it => it.hand_over(ticket)) }
+
+// A click outside doesn't close this, or a double tap on "Take back" would hide it unread.
+pub view ReturnSlip() {
+  barcode = @returned else return
+  item = state.van.copies.get(barcode) else return
+
+  if not item.is_aboard() { return }
+
+  <dialog.AlertDialog aria-label="Where this book goes" on.close={@returned = none}>
+    <div class="slip stack">
+      <BookLine book={item.book}>"{item.book.author} · {barcode}"</BookLine>
+      if state.van.ticket_for(barcode) is some(ticket) {
+        <ToCrate wish={state.van.line[ticket]}/>
+        <OthersInLine chosen={ticket}/>
+      } else {
+        <div class="destination unpainted">
+          <Icon name={icons.library}/>
+          <p>"Put it on the"</p>
+          <h2>"Shelves"</h2>
+          <p>"Nobody is waiting for it."</p>
+        </div>
+      }
+      <button class="primary" autofocus on.click={@returned = none}>"Done, it's there"</button>
+    </div>
+  </dialog.AlertDialog>
+}
+
+view ToCrate(wish: Reservation) {
+  stop = state.route.meeting_stop(wish.reader)
+
+  <div class="destination painted" style.--hue="{hue(stop)}">
+    <Icon name={icons.archive}/>
+    <p>"Put it in the"</p>
+    <h2>{place_name(:crate(stop))}</h2>
+    <p>"for {reader_name(wish.reader)}, waiting since {short_date(wish.since)}"</p>
+  </div>
+  if stop == state.route.current_stop() {
+    <p>"That's this stop, so it's now on your list to hand over."</p>
+  } else if not state.route.is_stop_ahead(stop) {
+    day = long_date(state.route.stops[stop].next_visit)
+    <p>"Nobody ahead today is waiting for it, so it's kept for {day}."</p>
+  }
+}
+
+view OthersInLine(chosen: Ticket) {
+  winner = state.van.line[chosen]
+  others = lists.waiting_for(state.van, winner.book)
+
+  if others.is_empty() { return }
+
+  <h3 class="eyebrow">"Still in line"</h3>
+  <ol class="others">
+    for ticket in others {
+      wish = state.van.line[ticket]
+      <li>
+        <b>{reader_name(wish.reader)}</b>
+        ", since {short_date(wish.since)}"
+        if (wish.since, ticket) < (winner.since, chosen) {
+          ", isn't ahead today, and keeps this place"
+        }
+      </li>
+    }
+  </ol>
+}
