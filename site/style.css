@@ -48,3 +48,6 @@ cite { font: 600 1.12em/1.25 var(--font-heading) }
   letter-spacing: 0.08em;
   text-transform: uppercase;
 }
+
+dialog.roomy { width: 38rem }
+dialog h2 { font: 700 1.4rem var(--font-heading) }

@@ -14,3 +14,9 @@ pub fn drive_on(tab: BrowserTab, stops: Int = 1) {
 }
 
 pub fn look_at(tab: BrowserTab, stop: Str) { tab.click(css(".sign b", text: stop)) }
+
+pub fn miss_stop(tab: BrowserTab, stop: Str) {
+  look_at(tab, stop)
+  tab.click("Road closed…")
+  tab.click("Miss this stop")
+}

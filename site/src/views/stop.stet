@@ -6,6 +6,7 @@ import ../rules/route { StopId }
 import ../state
 import ./handover { HandoverList }
 import ./labels { hue, long_date, stop_name }
+import ./missed { Diversions, MissDialog }
 
 action drive_on(stop: StopId) {
   skip if running
@@ -49,7 +50,7 @@ fn standing(stop: StopId) -> Text {
   }
 }
 
-pub view StopCard(stop: StopId) {
+pub view StopCard(stop: StopId, on.find_van) {
   details = state.route.stops.get(stop) else return
 
   <article class="stop card stack painted" style.--hue="{hue(stop)}" tabindex="-1">
@@ -58,13 +59,31 @@ pub view StopCard(stop: StopId) {
       <h2>{details.name}</h2>
       <p class="muted">{details.note}</p>
     </div>
-    <HandoverList stop={stop}/>
-    <footer class="row"><StopButtons stop={stop}/></footer>
+    if state.route.outcome_today(stop) == :missed {
+      <Diversions van={state.van} stop={stop}/>
+    } else {
+      <HandoverList stop={stop}/>
+    }
+    <footer class="row">
+      <RoadButton stop={stop}/>
+      current = state.route.current_stop()
+      if stop == current {
+        <button class="primary end" on.click={drive_on(stop)}>
+          "Drive on"<Icon name={icons.arrow_right}/>
+        </button>
+      } else {
+        <button class="primary end" on.click={on.find_van()}>
+          <Icon name={icons.map_pin}/>
+          "Show {current.map(id => stop_name(id)) else "the day's figures"}"
+        </button>
+      }
+    </footer>
   </article>
 }
 
-// The next stop's button appears in the same place, so the second click of a pair is ignored.
-view StopButtons(stop: StopId) {
+view RoadButton(stop: StopId) {
+  var is_asking = false
+
   if not state.route.is_stop_ahead(stop) {
     <button on.click={reopen(stop)}>
       <Icon name={icons.rotate_ccw}/>"Put back on today's route"
@@ -72,9 +91,6 @@ view StopButtons(stop: StopId) {
     return
   }
 
-  if stop == state.route.current_stop() {
-    <button class="primary end" on.click={if event.click_count < 2 { drive_on(stop) }}>
-      "Drive on"<Icon name={icons.arrow_right}/>
-    </button>
-  }
+  <button on.click={@is_asking = true}><Icon name={icons.construction}/>"Road closed…"</button>
+  if @is_asking { <MissDialog stop={stop} on.close={@is_asking = false}/> }
 }

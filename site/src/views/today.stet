@@ -3,6 +3,7 @@ import ../rules/route { StopId }
 import ../state
 import ./labels { long_date }
 import ./layout { Layout }
+import ./repack { RepackList }
 import ./road { Road }
 import ./run_end { RunEnd }
 import ./stop { StopCard }
@@ -14,6 +15,8 @@ view Today() at "/" in Layout {
   task follow_the_van {
     restart on @current, state.route.today
 
+    // A stop that has just been missed stays in view, since it lists the readers to phone.
+    if @shown is some(stop) and state.route.outcome_today(stop) == :missed { return }
     @shown = @current
   }
 
@@ -25,7 +28,16 @@ view Today() at "/" in Layout {
     </hgroup>
   </header>
   <Road shown={@shown} on.pick={@shown = value}/>
-  if @shown is some(stop) { <StopCard stop={stop}/> } else { <RunEnd/> }
+  <div class="desk">
+    if @shown is some(stop) {
+      <StopCard key={stop} stop={stop} on.find_van={@shown = @current}/>
+    } else {
+      <RunEnd/>
+    }
+    <aside class="stack">
+      <RepackList/>
+    </aside>
+  </div>
 }
 
 fn progress() -> Text {

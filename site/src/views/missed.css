@@ -1,0 +1,1 @@
+.instead { display: grid; justify-items: end; gap: 2px; margin-inline-start: auto }

@@ -1,0 +1,75 @@
+import test_tabs { css, open_tab }
+import ./driver { drive_on, look_at, miss_stop }
+
+with test_tabs
+
+test "the dialog shows where each book would go, and Cancel changes nothing" {
+  tab = open_tab("/")
+  look_at(tab, "Quarry Hill")
+  tab.click("Road closed…")
+  expect tab.texts(css(".diversions cite")) == ["Piranesi", "The Overstory", "Kindred"]
+  expect tab.texts(css(".instead .tag"))
+    == ["Two Churches crate", "Quarry Hill crate", "Pine Hollow crate"]
+  expect tab.texts(css(".instead small"))
+    == ["Alternate stop, today", "Next visit, Mar 15", "Alternate stop, Mar 8"]
+  tab.click("Cancel")
+  expect tab.is_disabled("Undo") and tab.is_visible("Every book is where it belongs.")
+}
+
+test "a missed stop's books stay in their crate until they've been moved" {
+  tab = open_tab("/")
+  miss_stop(tab, "Quarry Hill")
+  expect tab.count(css(".washout")) == 1 and tab.is_visible("Hattie Boone · 555-0106")
+  expect tab.texts(css(".way .tag"))
+    == ["Quarry Hill crate", "Two Churches crate", "Quarry Hill crate", "Pine Hollow crate"]
+
+  look_at(tab, "Two Churches")
+  expect tab.texts(css(".incoming cite")) == ["Hatchet", "Rebecca"]
+  expect tab.texts(css(".outgoing .tag")) == ["Quarry Hill crate"]
+  tab.click("Moved Piranesi")
+  expect tab.count(css(".outgoing .tag")) == 0 and tab.texts(css(".repack cite")) == ["Kindred"]
+}
+
+test "when the road clears, a book that was moved has to be moved back" {
+  tab = open_tab("/")
+  miss_stop(tab, "Quarry Hill")
+  tab.click("Moved Kindred")
+  tab.click("Put back on today's route")
+  expect tab.texts(css(".way .tag")) == ["Pine Hollow crate", "Quarry Hill crate"]
+  expect tab.count(css(".washout")) == 0 and tab.count(css(".outgoing li")) == 3
+}
+
+test "a reader whose stop is missed still wins a return, at their alternate" {
+  tab = open_tab("/")
+  miss_stop(tab, "Heron Landing")
+  tab.click("Show Alder Ford")
+  tab.click("Take back Braiding Sweetgrass from Mabel Okafor")
+  expect tab.texts(css(".destination h2")) == ["Larkspur crate"]
+  expect tab.is_visible("for Cal Yazzie, waiting since Jan 18")
+}
+
+test "a missed stop's books are delivered over the next two weeks" {
+  tab = open_tab("/")
+  miss_stop(tab, "Quarry Hill")
+  tab.click("I've moved them all")
+  tab.click("Show Alder Ford")
+  drive_on(tab, stops: 3)
+  tab.click("Hand over Piranesi to Hattie Boone")
+  drive_on(tab, stops: 2)
+  expect tab.texts(css(".stats dd")) == ["0", "1", "0", "1"]
+  tab.click("Start the next run")
+  tab.click("Hand over Kindred to Priya Raman")
+  drive_on(tab, stops: 2)
+  tab.click("Start the next run")
+  look_at(tab, "Quarry Hill")
+  expect tab.texts(css(".outgoing cite")) == ["The Overstory"]
+  expect tab.texts(css(".incoming cite")) == ["Piranesi", "Rebecca", "Kindred"]
+}
+
+test "missing the next stop leaves its readers' numbers in view" {
+  tab = open_tab("/")
+  miss_stop(tab, "Alder Ford")
+  expect tab.is_visible("Mabel Okafor · 555-0101")
+  tab.click("Show Millrace")
+  tab.click("Hand over Gilead to Mabel Okafor")
+}
