@@ -20,3 +20,8 @@ pub fn miss_stop(tab: BrowserTab, stop: Str) {
   tab.click("Road closed…")
   tab.click("Miss this stop")
 }
+
+pub fn scan(tab: BrowserTab, barcode: Str) {
+  tab.type("Return or lend any book", barcode)
+  tab.press("enter")
+}

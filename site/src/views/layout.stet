@@ -3,6 +3,7 @@ import router
 import widgets/dialog
 import widgets/toasts
 import ../state
+import ./copy_card { CopyCard }
 import ./slip { ReturnSlip }
 
 pub view Layout(children: view()) {
@@ -40,6 +41,7 @@ pub view Layout(children: view()) {
       }
       children()
     </main>
+    <CopyCard/>
     <ReturnSlip/>
     <dialog.ConfirmDialog/>
     <toasts.ToastList/>

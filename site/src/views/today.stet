@@ -1,6 +1,7 @@
 // The screen that the driver keeps open on the road.
 import ../rules/route { StopId }
 import ../state
+import ./counter { Counter }
 import ./labels { long_date }
 import ./layout { Layout }
 import ./repack { RepackList }
@@ -36,6 +37,7 @@ view Today() at "/" in Layout {
     }
     <aside class="stack">
       <RepackList/>
+      <Counter/>
     </aside>
   </div>
 }
