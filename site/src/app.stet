@@ -1,5 +1,6 @@
 import calls { CallError }
 import site
+import ./views/crates
 import ./views/layout { Layout }
 import ./views/today
 

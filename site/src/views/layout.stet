@@ -18,6 +18,9 @@ pub view Layout(children: view()) {
         <a href="/" aria-current={if @section == "" { "page" }}>
           <Icon name={icons.map_pin}/>"Today"
         </a>
+        <a href="/crates" aria-current={if @section == "crates" { "page" }}>
+          <Icon name={icons.archive}/>"Crates"
+        </a>
       </nav>
       <div class="row">
         <button class="ghost" disabled={not state.can_undo} on.click={state.undo_change()}>

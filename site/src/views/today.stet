@@ -2,6 +2,7 @@
 import ../rules/route { StopId }
 import ../state
 import ./counter { Counter }
+import ./crates { Crate }
 import ./labels { long_date }
 import ./layout { Layout }
 import ./repack { RepackList }
@@ -38,6 +39,7 @@ view Today() at "/" in Layout {
     <aside class="stack">
       <RepackList/>
       <Counter/>
+      if @shown is some(stop) { <Crate stop={stop}/> }
     </aside>
   </div>
 }
