@@ -2,6 +2,7 @@ import calls { CallError }
 import site
 import ./views/crates
 import ./views/layout { Layout }
+import ./views/records
 import ./views/today
 
 // There's often no signal on the road.

@@ -2,6 +2,9 @@
 import locale
 import text_search
 import widgets/combobox
+import widgets/dialog
+import ../rules/entry
+import ../rules/line { Book }
 import ../state
 
 const most_suggestions = 8
@@ -42,4 +45,28 @@ pub view ReaderField(edit name: Text) {
     text={edit @name}
     choices={state.route.readers.map((_, reader) => reader.name)}
   />
+}
+
+pub view BookFields(edit book: Book) {
+  live titles = entry.known_books(state.van).map(known => known.title)
+
+  <SuggestingField label="Title" text={edit @book.title} choices={@titles}/>
+  <label>
+    "Author" <input placeholder="Only needed for a new title" value={edit @book.author}/>
+  </label>
+}
+
+// A click outside doesn't close this, since that would lose what has been typed.
+pub view FormDialog(title: Str, problem: Str, on.save, on.close, children: view()) {
+  <dialog.AlertDialog aria-label={title} on.close={on.close()}>
+    <form on.submit={on.save()}>
+      <h2>{title}</h2>
+      children()
+      <Problem text={problem}/>
+      <footer>
+        <button type="button" on.click={on.close()}>"Cancel"</button>
+        <button class="primary">"Save"</button>
+      </footer>
+    </form>
+  </dialog.AlertDialog>
 }

@@ -21,6 +21,9 @@ pub view Layout(children: view()) {
         <a href="/crates" aria-current={if @section == "crates" { "page" }}>
           <Icon name={icons.archive}/>"Crates"
         </a>
+        <a href="/records" aria-current={if @section == "records" { "page" }}>
+          <Icon name={icons.book_open}/>"Records"
+        </a>
       </nav>
       <div class="row">
         <button class="ghost" disabled={not state.can_undo} on.click={state.undo_change()}>
