@@ -1,9 +1,13 @@
 import widgets/tabs
+import ./copies { Copies }
 import ./layout { Layout }
+import ./readers { Readers }
 import ./reservations { Reservations }
 
 table Ledger   | label: Str {
   reservations | "Reservations"
+  books        | "Books"
+  readers      | "Readers"
 }
 
 view Records(edit show: Ledger = :reservations) at "/records" in Layout {
@@ -21,6 +25,8 @@ view Records(edit show: Ledger = :reservations) at "/records" in Layout {
   <tabs.Panel id="ledgers">
     match @show {
       :reservations => <Reservations/>
+      :books => <Copies/>
+      :readers => <Readers/>
     }
   </tabs.Panel>
 }

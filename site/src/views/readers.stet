@@ -1,0 +1,112 @@
+import fields
+import icons { Icon }
+import extra/data_table { DataTable, actions_column, column }
+import widgets/toasts
+import ../rules/entry { ReaderDetails }
+import ../rules/route { ReaderId }
+import ../state
+import ./forms { FormDialog }
+import ./labels { stop_name }
+
+// A reader who's being added has no id yet.
+data Row { id: ReaderId? = none, details: ReaderDetails = ReaderDetails {} }
+Row is fields.Fields
+
+fn rows() -> List<Row> {
+  state.route.readers.map((id, reader) => Row {
+    id,
+    details: ReaderDetails {
+      name: reader.name,
+      phone: reader.phone,
+      home: stop_name(reader.home),
+      alternate: reader.alternate.map(stop => stop_name(stop)) else "",
+    },
+  })
+}
+
+fn remove(row: Row) {
+  id = row.id else return
+  if state.attempt(
+    "removing a reader",
+    it => it.van.change_route(route => route.remove_reader(id)),
+  ) {
+    toasts.show("Removed {row.details.name}.")
+  }
+}
+
+pub view Readers() {
+  var editing: Row? = none
+  live columns = [
+    column("details.name", "Reader"),
+    column("details.home", "Stop", filter: true),
+    column("details.alternate", "Alternate"),
+    column("details.phone", "Phone"),
+    actions_column("Remove"),
+  ]
+  live table =
+    data_table.table(rows(), row => row.details.name, @columns, default_sort: "details.name")
+
+  <DataTable table={@table} label="All readers" empty="There are no readers yet.">
+    view buttons() {
+      <button class="primary" on.click={@editing = Row {}}>
+        <Icon name={icons.plus}/>"Add a reader"
+      </button>
+    }
+    view cell(row, field) {
+      match field {
+        "details.name" => <button class="link" on.click={@editing = row}>{row.details.name}</button>
+        "actions" => <button
+          class="ghost icon"
+          aria-label="Remove {row.details.name}"
+          on.click={remove(row)}
+        >
+          <Icon name={icons.trash_2}/>
+        </button>
+        else => "{@table.cell_text(row, field)}"
+      }
+    }
+  </DataTable>
+  if @editing is some(row) { <ReaderForm row={row} on.close={@editing = none}/> }
+}
+
+fn save_reader(id: ReaderId?, details: ReaderDetails) {
+  state.change("saving a reader", it => entry.save_reader(edit it.van, id, details))
+}
+
+view ReaderForm(row: Row, on.close) {
+  var details = row.details
+  var problem = ""
+
+  fn save() {
+    save_reader(row.id, @details)
+    on.close()
+  }
+
+  <FormDialog
+    title={if row.id is none { "New reader" } else { "Edit reader" }}
+    problem={@problem}
+    on.save={save() catch refusal { @problem = "{refusal}" }}
+    on.close={on.close()}
+  >
+    <label>"Name" <input value={edit @details.name}/></label>
+    <label>"Phone number" <input type="tel" value={edit @details.phone}/></label>
+    <StopField label="Usual stop" blank="Choose a stop" name={edit @details.home}/>
+    <StopField
+      label="If that stop is missed"
+      blank="Wait for the next visit"
+      name={edit @details.alternate}
+    />
+  </FormDialog>
+}
+
+view StopField(label: Str, blank: Str, edit name: Text) {
+  <label>
+    {label}
+    <select value={edit @name}>
+      <option value="">{blank}</option>
+      for stop in state.route.in_order() {
+        <option value={stop_name(stop)}>{stop_name(stop)}</option>
+      }
+    </select>
+  </label>
+}
