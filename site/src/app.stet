@@ -1,6 +1,7 @@
 import calls { CallError }
 import site
 import ./views/crates
+import ./views/fortnight
 import ./views/layout { Layout }
 import ./views/records
 import ./views/today

@@ -24,6 +24,9 @@ pub view Layout(children: view()) {
         <a href="/records" aria-current={if @section == "records" { "page" }}>
           <Icon name={icons.book_open}/>"Records"
         </a>
+        <a href="/route" aria-current={if @section == "route" { "page" }}>
+          <Icon name={icons.route}/>"Route"
+        </a>
       </nav>
       <div class="row">
         <button class="ghost" disabled={not state.can_undo} on.click={state.undo_change()}>
