@@ -51,3 +51,10 @@ cite { font: 600 1.12em/1.25 var(--font-heading) }
 
 dialog.roomy { width: 38rem }
 dialog h2 { font: 700 1.4rem var(--font-heading) }
+
+/* A main card, with a narrower column beside it. */
+.desk { display: grid; grid-template-columns: minmax(0, 1fr); gap: 1rem; align-items: start }
+
+@media (min-width: 900px) {
+  .desk { grid-template-columns: minmax(0, 1fr) 24.5rem }
+}

@@ -3,6 +3,7 @@ import site
 import ./views/crates
 import ./views/fortnight
 import ./views/layout { Layout }
+import ./views/loading
 import ./views/records
 import ./views/today
 

@@ -1,5 +1,5 @@
 // Steps that several page tests take. The tests' clock starts on Monday, March 1.
-import test_tabs { BrowserTab, css }
+import test_tabs { BrowserTab, css, open_tab }
 
 pub fn take_back(tab: BrowserTab, title: Str, reader: Str) {
   tab.click("Take back {title} from {reader}")
@@ -24,4 +24,11 @@ pub fn miss_stop(tab: BrowserTab, stop: Str) {
 pub fn scan(tab: BrowserTab, barcode: Str) {
   tab.type("Return or lend any book", barcode)
   tab.press("enter")
+}
+
+pub fn open_empty() -> BrowserTab {
+  tab = open_tab("/load")
+  tab.click("Clear the sample")
+  tab.click("Replace")
+  tab
 }

@@ -27,6 +27,9 @@ pub view Layout(children: view()) {
         <a href="/route" aria-current={if @section == "route" { "page" }}>
           <Icon name={icons.route}/>"Route"
         </a>
+        <a href="/load" aria-current={if @section == "load" { "page" }}>
+          <Icon name={icons.clipboard_paste}/>"Load"
+        </a>
       </nav>
       <div class="row">
         <button class="ghost" disabled={not state.can_undo} on.click={state.undo_change()}>

@@ -9,6 +9,15 @@ pub view RunEnd() {
   live missed = state.route.todays_stops().count(stop => state.route.outcome_today(stop) == :missed)
   live is_over = state.route.current_stop() is none
 
+  if state.route.stops.is_empty() {
+    <div class="card empty">
+      <h2>"The van has nowhere to go yet"</h2>
+      <p>"Load your route, your readers, their reservations and the books that are due back."</p>
+      <a class="button primary" href="/load">"Load the van"</a>
+    </div>
+    return
+  }
+
   <article class="run-end card stack">
     <h2>
       if @is_over { "Back at the library" } else { "The day so far" }

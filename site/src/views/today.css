@@ -1,5 +1,1 @@
-.desk { display: grid; grid-template-columns: minmax(0, 1fr); gap: 1rem; align-items: start }
-
-@media (min-width: 900px) {
-  .desk { grid-template-columns: minmax(0, 1fr) 24.5rem }
-}
+.sample-note { max-width: 24.5rem; color: var(--muted-foreground); font-size: 0.92rem }

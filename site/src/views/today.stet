@@ -28,6 +28,13 @@ view Today() at "/" in Layout {
       <h1>{long_date(state.route.today)}</h1>
       <p>{progress()}</p>
     </hgroup>
+    if state.log.is_sample {
+      <p class="sample-note">
+        "This valley is a sample. Take back a book, or pick Quarry Hill and close its road. Then "
+        <a href="/load">"load your own route"</a>
+        "."
+      </p>
+    }
   </header>
   <Road shown={@shown} on.pick={@shown = value}/>
   <div class="desk">

@@ -1,0 +1,82 @@
+import test_tabs { BrowserTab, css, open_tab }
+import ./driver { open_empty }
+
+with test_tabs
+
+fn paste_sheet(tab: BrowserTab, label: Str, text: Str) {
+  tab.click(css("[role=tab]", showing: label))
+  tab.type("Rows to load", text)
+}
+
+test "a driver loads her own lists, packs, and passes a return on" {
+  tab = open_empty()
+  paste_sheet(tab, "Route", "stop,date\nFord,2027-03-02\nMill,2027-03-02")
+  tab.click("Load 2 rows")
+  paste_sheet(tab, "Readers", "reader,stop\nAnn,Ford\nBo,Mill\nCy,Mil")
+  expect tab.texts(css(".skipped li")) == ["Row 4: There's no stop called “Mil” on the route."]
+  tab.click("Load 2 rows")
+  paste_sheet(
+    tab,
+    "Reservations",
+    "reader,title,author,reserved\nBo,Emma,Austen,2027-02-01\nAnn,Dune,Herbert,2027-02-02",
+  )
+  tab.click("Load 2 rows")
+  paste_sheet(tab, "Due back", "barcode,title,reader,due\n1,emma,ann,2027-03-02")
+  tab.click("Load 1 row")
+  paste_sheet(tab, "On the van", "barcode,title\n2,Dune\n3,Dune\n4,Dune")
+  tab.click("Load 3 rows")
+  expect tab.texts(css("[role=tab] .badge")) == ["2", "2", "2", "1", "3"]
+
+  tab.click("Today")
+  expect tab.is_visible("No stops on this day")
+  expect tab.texts(css(".way .tag")) == ["Shelves", "Ford crate"]
+  tab.click("Start the next run")
+  tab.click("Take back Emma from Ann")
+  expect tab.texts(css(".destination h2")) == ["Mill crate"]
+}
+
+test "a file is previewed and not loaded, and its rows stay with their own list" {
+  tab = open_tab("/load")
+  tab.add_file("route.csv", "text/csv", "stop;date\nCrow Gap;2027-03-01".bytes)
+  tab.type(css("input[accept^='.csv']"), "route.csv")
+  paste_sheet(tab, "Readers", "name,stop\nAnn,Ford")
+  expect tab.is_visible("The first row needs a column called “reader”.")
+  expect tab.is_disabled("Load 0 rows")
+  tab.click(css("[role=tab]", showing: "Route"))
+  expect tab.is_visible("Load 1 row") and tab.is_disabled("Undo")
+}
+
+test "each screen of an empty van says so" {
+  tab = open_empty()
+  for (link, sentence) in [
+    ("Today", "The van has nowhere to go yet"),
+    ("Crates", "The shelves are bare."),
+    ("Route", "There are no stops yet."),
+    ("Records", "Nobody is waiting for a book."),
+    ("Books", "There are no books yet."),
+    ("Readers", "There are no readers yet."),
+  ] {
+    tab.click(link)
+    expect tab.is_visible(sentence)
+  }
+}
+
+test "a backup carries the run to another device, and a damaged one is refused" {
+  tab = open_tab("/")
+  tab.click("Hand over Gilead to Mabel Okafor")
+  tab.click("Load")
+  tab.click("Download a backup")
+  saved = tab.downloads()[0].body
+
+  phone = open_tab("/load", browser: "phone")
+  phone.add_file("cut.json", "application/json", saved[..900])
+  phone.click("Restore a backup")
+  phone.type(css("input[accept='.json']"), "cut.json")
+  expect phone.is_visible("That file isn't a backup from this page, or it's damaged.")
+  phone.add_file("whole.json", "application/json", saved)
+  phone.click("Restore a backup")
+  phone.type(css("input[accept='.json']"), "whole.json")
+  phone.click("Replace")
+  phone.click("Today")
+  expect phone.texts(css(".done cite")) == ["Gilead"]
+}
