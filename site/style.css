@@ -11,12 +11,12 @@
 
 body { background: var(--paper) }
 h1 { font-size: 2.1rem }
-h2 { font-size: 1.45rem }
-h3 { font-size: 1.2rem }
+h2 { margin: 0; font: 700 1.4rem var(--font-heading) }
 cite { font: 600 1.12em/1.25 var(--font-heading) }
 
 .brand { font: 700 1.25rem var(--font-heading) }
 .card { background: var(--card) }
+.card > p { margin: 0 }
 
 /* Each stop has a color, which marks its crate wherever that's mentioned. */
 .painted {
@@ -50,7 +50,6 @@ cite { font: 600 1.12em/1.25 var(--font-heading) }
 }
 
 dialog.roomy { width: 38rem }
-dialog h2 { font: 700 1.4rem var(--font-heading) }
 
 /* A main card, with a narrower column beside it. */
 .desk { display: grid; grid-template-columns: minmax(0, 1fr); gap: 1rem; align-items: start }

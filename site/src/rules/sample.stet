@@ -91,6 +91,18 @@ const shelves_sheet = """
   B211,Watership Down,Richard Adams
   B212,"Salt, Fat, Acid, Heat",Samin Nosrat
   B213,Plainsong,Kent Haruf
+  B214,Housekeeping,Marilynne Robinson
+  B215,The Snowy Day,Ezra Jack Keats
+  B216,Dune,Frank Herbert
+  B217,Middlemarch,George Eliot
+  B218,Silent Spring,Rachel Carson
+  B219,Holes,Louis Sachar
+  B220,The Big Sleep,Raymond Chandler
+  B221,Ceremony,Leslie Marmon Silko
+  B222,Matilda,Roald Dahl
+  B223,Cannery Row,John Steinbeck
+  B224,Circe,Madeline Miller
+  B225,Owl Moon,Jane Yolen
   """
 
 pub fn sheet_text(sheet: Sheet, today: Date) -> Text {

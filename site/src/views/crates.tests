@@ -15,10 +15,11 @@ test "the crates, the shelves and the totals follow each exchange" {
   expect crate_titles(tab, "Alder Ford") == ["Charlotte's Web"]
 
   tab.click("Crates")
-  expect tab.texts(css(".stats dd")) == ["9", "5", "7", "21"]
+  expect tab.texts(css(".stats dd")) == ["9", "17", "7", "33"]
   expect crate_titles(tab, "Heron Landing") == ["Braiding Sweetgrass", "H Is for Hawk"]
-  expect tab.texts(css(".shelf .spine"))
+  expect tab.texts(css(".shelf .spine"))[..5]
     == ["The Hobbit", "Persuasion", "Watership Down", "Salt, Fat, Acid, Heat", "Plainsong"]
+  expect tab.count(css(".shelf .spine")) == 17
   tab.click("Braiding Sweetgrass, B101")
   expect tab.is_visible("Hand over to Cal Yazzie")
 }

@@ -16,3 +16,7 @@
   border-radius: 6px;
   background: light-dark(#cfe6ee, #2b3550);
 }
+
+@media (max-width: 520px) {
+  .stop-row :global(.hamlet) { display: none }
+}

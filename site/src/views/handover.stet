@@ -21,8 +21,8 @@ view Tasks(stop: StopId, heading: Str, tasks: [Task], ...div) {
       for at, task in tasks key at {
         <li class.done={task.job is :done(_)}>
           <BookLine book={task.book}><b>{task.reader}</b>" · {task.barcode}"</BookLine>
-          <Remark stop={stop} task={task}/>
-          if stop == state.route.current_stop() { <TaskButton task={task}/> }
+          <div class="remark"><Remark stop={stop} task={task}/></div>
+          <TaskButton task={task} is_here={stop == state.route.current_stop()}/>
         </li>
       }
     </ul>
@@ -42,15 +42,14 @@ view Remark(stop: StopId, task: Task) {
     :hand_over(_) => if place is some(actual) and actual != :crate(stop) {
       <span class="muted">"Look in " <PlaceTag place={actual}/></span>
     }
-    :done(deed) => {
-      if deed == :returned and place is some(actual) { <PlaceTag place={actual}/> }
-      <span class="deed success"><Icon name={icons.circle_check}/>{deed.label}</span>
-    }
+    :done(deed) => if deed == :returned and place is some(actual) { <PlaceTag place={actual}/> }
   }
 }
 
-view TaskButton(task: Task) {
+view TaskButton(task: Task, is_here: Bool) {
   match task.job {
+    :done(deed) => <span class="deed success"><Icon name={icons.circle_check}/>{deed.label}</span>
+    _ if not is_here => {}
     :take_back(_) => {
       <button
         aria-label="Take back {task.book.title} from {task.reader}"
@@ -67,6 +66,5 @@ view TaskButton(task: Task) {
         <Icon name={icons.hand_helping}/>"Hand over"
       </button>
     }
-    :done(_) => {}
   }
 }

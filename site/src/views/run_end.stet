@@ -18,7 +18,7 @@ pub view RunEnd() {
     return
   }
 
-  <article class="run-end card stack">
+  <div class="run-end card stack">
     <h2>
       if @is_over { "Back at the library" } else { "The day so far" }
     </h2>
@@ -42,5 +42,5 @@ pub view RunEnd() {
         </button>
       </footer>
     }
-  </article>
+  </div>
 }

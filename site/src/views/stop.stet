@@ -53,7 +53,7 @@ fn standing(stop: StopId) -> Text {
 pub view StopCard(stop: StopId, on.find_van) {
   details = state.route.stops.get(stop) else return
 
-  <article class="stop card stack painted" style.--hue="{hue(stop)}" tabindex="-1">
+  <div class="stop card stack painted" style.--hue="{hue(stop)}" tabindex="-1">
     <div class="heading">
       <p class="eyebrow">{standing(stop)}</p>
       <h2>{details.name}</h2>
@@ -78,7 +78,7 @@ pub view StopCard(stop: StopId, on.find_van) {
         </button>
       }
     </footer>
-  </article>
+  </div>
 }
 
 view RoadButton(stop: StopId) {

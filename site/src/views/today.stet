@@ -1,4 +1,5 @@
 // The screen that the driver keeps open on the road.
+import ../rules/lists
 import ../rules/route { StopId }
 import ../state
 import ./counter { Counter }
@@ -12,6 +13,7 @@ import ./stop { StopCard }
 
 view Today() at "/" in Layout {
   live current = state.route.current_stop()
+  live to_move = lists.misplaced(state.van).size
   var shown: StopId? = @current
 
   task follow_the_van {
@@ -37,6 +39,13 @@ view Today() at "/" in Layout {
     }
   </header>
   <Road shown={@shown} on.pick={@shown = value}/>
+
+  // On a narrow screen, the list of moves is below the stop's card and easy to overlook.
+  if @to_move > 0 {
+    <a class="alert warning reminder" href="/crates">
+      "Move {@to_move.with_noun("book", "books")} in the van"
+    </a>
+  }
   <div class="desk">
     if @shown is some(stop) {
       <StopCard key={stop} stop={stop} on.find_van={@shown = @current}/>
