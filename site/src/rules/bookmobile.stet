@@ -40,12 +40,14 @@ pub type Bookmobile {
     }
   }
   // No copy is promised to two readers.
+  // allow(slow-guard): One van has a few hundred reservations, which size.tests tries.
   claim every ticket, wish in @line {
     every other, rival in @line {
       ticket == other or wish.set_aside is none or wish.set_aside != rival.set_aside
     }
   }
   // Nobody waits for a book while the van carries a spare copy of it.
+  // allow(slow-guard): One van has a few hundred reservations, which size.tests tries.
   claim every _, wish in @line {
     if wish.set_aside is none {
       every barcode, item in @copies {

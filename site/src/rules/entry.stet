@@ -3,6 +3,7 @@
 import time { Date }
 import unicode
 import ./bookmobile { Bookmobile, Loan }
+import ./catalog { Catalog }
 import ./line { Barcode, Book, Ticket }
 import ./refusal { Refusal }
 import ./route { Reader, ReaderId, Route, StopId }
@@ -31,25 +32,6 @@ pub fn find_reader(route: Route, typed: Str) -> ReaderId {
 
 // Barcodes are kept in capitals, so that one that's typed matches one that's scanned.
 pub fn read_barcode(typed: Str) -> Barcode { unicode.trim(typed).upper_ascii() }
-
-pub fn known_books(van: Bookmobile) -> List<Book> {
-  var seen = Set<Book>()
-  books = van.copies.map((_, item) => item.book) + van.line.map((_, wish) => wish.book)
-  books.filter(book => seen.add(book))
-}
-
-// A returned copy only finds its readers if they're waiting for the very same Book. So a title
-// that's already known keeps its first spelling, and only a new one needs its author.
-fn find_book(van: Bookmobile, typed: Book) -> Book {
-  book = Book { title: required(typed.title, "title"), author: unicode.trim(typed.author) }
-  namesakes = known_books(van).filter(known => is_same_name(known.title, book.title))
-  if book.author.is_empty() {
-    if namesakes.size > 1 { fail Refusal.several_authors(book.title) }
-    return namesakes.first() else fail Refusal.needs_author(book.title)
-  }
-
-  namesakes.first_where(known => is_same_name(known.author, book.author)) else book
-}
 
 // Changes the stop `id`, or adds one if that's none.
 pub fn save_stop(edit van: Bookmobile, id: StopId?, typed_name: Str, note: Str, next_visit: Date) {
@@ -87,15 +69,22 @@ pub fn save_reader(edit van: Bookmobile, id: ReaderId?, details: ReaderDetails) 
 // the date on the clock.
 pub fn add_reservation(
   edit van: Bookmobile,
+  edit titles: Catalog,
   reader: Str,
   book: Book,
   since: Date,
   clock_date: Date,
 ) -> Ticket {
   if since > clock_date { fail Refusal.reserved_in_the_future }
-  van.reserve(find_reader(van.route, reader), find_book(van, book), since)
+  van.reserve(find_reader(van.route, reader), titles.find_or_add(book), since)
 }
 
-pub fn add_copy(edit van: Bookmobile, barcode: Str, book: Book, loan: Loan? = none) {
-  van.add_copy(required(read_barcode(barcode), "barcode"), find_book(van, book), loan: loan)
+pub fn add_copy(
+  edit van: Bookmobile,
+  edit titles: Catalog,
+  barcode: Str,
+  book: Book,
+  loan: Loan? = none,
+) {
+  van.add_copy(required(read_barcode(barcode), "barcode"), titles.find_or_add(book), loan: loan)
 }

@@ -1,36 +1,39 @@
 import ./fixtures { ann, january, lake, mill, valley }
 
 test "names match whatever their case and spacing" {
-  var van = Bookmobile(valley())
-  add_copy(edit van, " e1 ", Book { title: "Émile", author: "Rousseau" })
-  ticket = add_reservation(edit van, " ANN", Book { title: "émile " }, january(1), january(8))
+  var van = Bookmobile(valley()), titles = Catalog(van)
+  add_copy(edit van, edit titles, " e1 ", Book { title: "Émile", author: "Rousseau" })
+  ticket =
+    add_reservation(edit van, edit titles, " ANN", Book { title: "émile " }, january(1), january(8))
   expect van.line[ticket].reader == ann and van.line[ticket].set_aside == "E1"
-  expect add_copy(edit van, "E1", Book { title: "Émile" }) fails Refusal.barcode_taken
+  expect add_copy(edit van, edit titles, "E1", Book { title: "Émile" }) fails Refusal.barcode_taken
 }
 
 test "two books with one title are told apart by their authors" {
-  var van = Bookmobile(valley())
-  add_copy(edit van, "1", Book { title: "Poems", author: "Frost" })
-  add_copy(edit van, "2", Book { title: "Poems", author: "Bishop" })
+  var van = Bookmobile(valley()), titles = Catalog(van)
+  add_copy(edit van, edit titles, "1", Book { title: "Poems", author: "Frost" })
+  add_copy(edit van, edit titles, "2", Book { title: "Poems", author: "Bishop" })
   expect add_reservation(
     edit van,
+    edit titles,
     "Ann",
     Book { title: "Poems" },
     january(1),
     january(8),
   ) fails Refusal.several_authors("Poems")
   bishop = Book { title: "poems", author: "bishop" }
-  ticket = add_reservation(edit van, "Ann", bishop, january(8), january(8))
+  ticket = add_reservation(edit van, edit titles, "Ann", bishop, january(8), january(8))
   expect van.line[ticket].set_aside == "2"
 }
 
 test "blank, unknown and future entries are refused" {
-  var van = Bookmobile(valley())
+  var van = Bookmobile(valley()), titles = Catalog(van)
   emma = Book { title: "Emma" }
-  expect add_copy(edit van, " ", emma) fails Refusal.blank("barcode")
-  expect add_copy(edit van, "1", Book { title: "" }) fails Refusal.blank("title")
+  expect add_copy(edit van, edit titles, " ", emma) fails Refusal.blank("barcode")
+  expect add_copy(edit van, edit titles, "1", Book { title: "" }) fails Refusal.blank("title")
   expect add_reservation(
     edit van,
+    edit titles,
     "Zed",
     emma,
     january(1),
@@ -38,12 +41,13 @@ test "blank, unknown and future entries are refused" {
   ) fails Refusal.no_reader_named("Zed")
   expect add_reservation(
     edit van,
+    edit titles,
     "Ann",
     emma,
     january(9),
     january(8),
   ) fails Refusal.reserved_in_the_future
-  expect add_copy(edit van, "1", emma) fails Refusal.needs_author("Emma")
+  expect add_copy(edit van, edit titles, "1", emma) fails Refusal.needs_author("Emma")
   expect van == Bookmobile(valley())
 }
 

@@ -3,6 +3,7 @@
 import csv
 import time { Date }
 import ./bookmobile { Bookmobile, Loan }
+import ./catalog { Catalog }
 import ./entry { ReaderDetails }
 import ./line { Book }
 import ./refusal { Refusal }
@@ -63,7 +64,7 @@ fn read_rows(sheet: Sheet, text: Str) -> List<Row> {
   rows
 }
 
-fn add_row(edit van: Bookmobile, sheet: Sheet, row: Row, clock_date: Date) {
+fn add_row(edit van: Bookmobile, edit titles: Catalog, sheet: Sheet, row: Row, clock_date: Date) {
   match sheet {
     :route => entry.save_stop(edit van, none, row.text("stop"), row.text("note"), row.date("date"))
     :readers => entry.save_reader(edit van, none, ReaderDetails {
@@ -74,13 +75,20 @@ fn add_row(edit van: Bookmobile, sheet: Sheet, row: Row, clock_date: Date) {
     })
     :reservations => {
       since = row.date("reserved")
-      _ = entry.add_reservation(edit van, row.text("reader"), row.book(), since, clock_date)
+      _ = entry.add_reservation(
+        edit van,
+        edit titles,
+        row.text("reader"),
+        row.book(),
+        since,
+        clock_date,
+      )
     }
     :due_back => {
       loan = Loan { reader: entry.find_reader(van.route, row.text("reader")), due: row.date("due") }
-      entry.add_copy(edit van, row.text("barcode"), row.book(), loan: loan)
+      entry.add_copy(edit van, edit titles, row.text("barcode"), row.book(), loan: loan)
     }
-    :shelves => entry.add_copy(edit van, row.text("barcode"), row.book())
+    :shelves => entry.add_copy(edit van, edit titles, row.text("barcode"), row.book())
   }
 }
 
@@ -93,9 +101,9 @@ pub fn load(edit van: Bookmobile, sheet: Sheet, text: Str, clock_date: Date) -> 
   // The oldest reservations go in first, so that they get any spare copies.
   if sheet == :reservations { rows.sort_by(row => row.text("reserved")) }
 
-  var report = Report {}
+  var report = Report {}, titles = Catalog(van)
   for row in rows {
-    add_row(edit van, sheet, row, clock_date) catch refusal {
+    add_row(edit van, edit titles, sheet, row, clock_date) catch refusal {
       report.skipped.push(Skipped { row: row.number, reason: "{refusal}" })
       continue
     }

@@ -5,6 +5,7 @@ import time { Date }
 import extra/data_table { DataTable, column }
 import widgets/toasts
 import ../rules/bookmobile { Loan }
+import ../rules/catalog { Catalog }
 import ../rules/entry
 import ../rules/line { Barcode, Book }
 import ../rules/refusal { Refusal }
@@ -60,7 +61,11 @@ pub view Copies() {
 }
 
 fn add_copy(barcode: Str, book: Book, loan: Loan?) {
-  state.change("adding a book", it => entry.add_copy(edit it.van, barcode, book, loan: loan))
+  state.change("adding a book", it => {
+    var titles = Catalog(it.van)
+    entry.add_copy(edit it.van, edit titles, barcode, book, loan: loan)
+  })
+
   toasts.show("Added {book.title}.", kind: :success)
 }
 

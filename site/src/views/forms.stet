@@ -3,7 +3,7 @@ import locale
 import text_search
 import widgets/combobox
 import widgets/dialog
-import ../rules/entry
+import ../rules/catalog { known_books }
 import ../rules/line { Book }
 import ../state
 
@@ -48,7 +48,7 @@ pub view ReaderField(edit name: Text) {
 }
 
 pub view BookFields(edit book: Book) {
-  live titles = entry.known_books(state.van).map(known => known.title)
+  live titles = known_books(state.van).map(known => known.title)
 
   <SuggestingField label="Title" text={edit @book.title} choices={@titles}/>
   <label>

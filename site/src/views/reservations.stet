@@ -5,6 +5,7 @@ import time { Date }
 import extra/data_table { DataTable, actions_column, column }
 import widgets/dialog
 import widgets/toasts
+import ../rules/catalog { Catalog }
 import ../rules/entry
 import ../rules/line { Book, Ticket }
 import ../rules/lists
@@ -93,10 +94,11 @@ pub view Reservations() {
 fn reserve(reader: Str, book: Book, date: Date?) {
   since = date else fail Refusal.blank("date")
   today = state.clock_date()
-  state.change(
-    "a reservation",
-    it => _ = entry.add_reservation(edit it.van, reader, book, since, today),
-  )
+  state.change("a reservation", it => {
+    var titles = Catalog(it.van)
+    _ = entry.add_reservation(edit it.van, edit titles, reader, book, since, today)
+  })
+
   toasts.show("Reserved {book.title} for {reader}.", kind: :success)
 }
 

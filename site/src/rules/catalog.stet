@@ -1,0 +1,43 @@
+// A returned copy only finds its readers if they're waiting for the very same Book. So each title
+// that's entered is looked up here, and keeps its first spelling.
+import unicode
+import ./bookmobile { Bookmobile }
+import ./line { Book }
+import ./refusal { Refusal }
+
+pub fn known_books(van: Bookmobile) -> List<Book> {
+  var seen = Set<Book>()
+  books = van.copies.map((_, item) => item.book) + van.line.map((_, wish) => wish.book)
+  books.filter(book => seen.add(book))
+}
+
+// One of these serves a whole sheet, so that a row's lookup doesn't search every book.
+pub type Catalog { by_title: Map<Text, List<Book>> }
+
+pub fn Catalog.new(van: Bookmobile) -> Catalog {
+  var by_title = Map<Text, List<Book>>()
+  for book in known_books(van) {
+    by_title.get_or_insert(unicode.name_key(book.title), []).push(book)
+  }
+
+  Catalog { by_title }
+}
+
+// The author may be left blank if just one known book has the title.
+pub fn Catalog.find_or_add(edit self, typed: Book) -> Book {
+  book = Book { title: unicode.trim(typed.title), author: unicode.trim(typed.author) }
+  if book.title.is_empty() { fail Refusal.blank("title") }
+  edit namesakes = @by_title.get_or_insert(unicode.name_key(book.title), [])
+  if book.author.is_empty() {
+    if namesakes.size > 1 { fail Refusal.several_authors(book.title) }
+    return namesakes.first() else fail Refusal.needs_author(book.title)
+  }
+
+  author = unicode.name_key(book.author)
+  if namesakes.first_where(other => unicode.name_key(other.author) == author) is some(known) {
+    return known
+  }
+
+  namesakes.push(book)
+  book
+}

@@ -1,0 +1,46 @@
+import test_tabs { BrowserTab, css, open_tab }
+import ./views/driver { open_empty, scan }
+
+with test_tabs
+
+fn load_rows(tab: BrowserTab, sheet: Str, columns: Str, count: Size, row: fn(Int) -> Text) {
+  text = "{columns}\n{List.filled_by(count, n => row(n)).join("\n")}"
+  tab.click(css("[role=tab]", showing: sheet))
+  tab.add_file("{sheet}.csv", "text/csv", text.bytes)
+  tab.type(css("input[accept^='.csv']"), "{sheet}.csv")
+  tab.click(css("form .primary"))
+}
+
+// There are two copies of each title.
+fn book(n: Int) -> Text { "The Collected Almanac Volume {n % 1500},Author {n % 1500}" }
+
+test "a full-sized van can be loaded, reopened and driven" {
+  set_time_limit(120s)
+  tab = open_empty()
+  load_rows(tab, "Route", "stop,date", 36, n => "Stop {n},2027-03-0{n / 9 + 1}")
+  load_rows(tab, "Readers", "reader,stop", 400, n => "Reader {n},Stop {n % 36}")
+  load_rows(
+    tab,
+    "Reservations",
+    "reader,title,author,reserved",
+    400,
+    n => "Reader {n},{book(n % 200)},2027-02-01",
+  )
+  load_rows(
+    tab,
+    "Due back",
+    "barcode,title,author,reader,due",
+    800,
+    n => "{n},{book(n)},Reader {(n + 7) % 400},2027-03-01",
+  )
+  load_rows(tab, "On the van", "barcode,title,author", 2200, n => "{n + 800},{book(n + 800)}")
+  tab.click("Crates")
+  tab.click("I've moved them all")
+  tab.reload()
+  expect tab.texts(css(".stats dd")) == ["200", "2000", "800", "3000"]
+
+  // Reader 220 is ahead today, and got the shelves' copy of volume 20. That leaves Reader 20.
+  tab.click("Today")
+  scan(tab, "20")
+  expect tab.texts(css(".destination h2")) == ["Stop 20 crate"]
+}
