@@ -72,8 +72,14 @@ pub fn Bookmobile.ticket_for(self, barcode: Str) -> Ticket? {
   @line.keys().first_where(ticket => @line[ticket].set_aside == barcode)
 }
 
-pub fn Bookmobile.has_reserved(self, reader: ReaderId, book: Book) -> Bool {
+fn Bookmobile.has_reserved(self, reader: ReaderId, book: Book) -> Bool {
   @line.any((_, wish) => wish.reader == reader and wish.book == book)
+}
+
+fn Bookmobile.has_borrowed(self, reader: ReaderId, book: Book) -> Bool {
+  @copies.any(
+    (_, item) => item.place is :with_reader(loan) and loan.reader == reader and item.book == book
+  )
 }
 
 fn Bookmobile.spare_copy(self, book: Book) -> Barcode? {
@@ -88,6 +94,7 @@ pub fn Bookmobile.reserve(edit self, reader: ReaderId, book: Book, since: Date) 
 
   if not @route.readers.has(reader) { fail Refusal.unknown_reader }
   if @has_reserved(reader, book) { fail Refusal.already_reserved }
+  if @has_borrowed(reader, book) { fail Refusal.already_borrowed }
   ticket = @next_ticket
   set_aside = @spare_copy(book)
   @next_ticket += 1

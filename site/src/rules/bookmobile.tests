@@ -57,7 +57,7 @@ test "a return goes to the longest wait, and not to the nearest stop or the firs
 }
 
 test "a tie goes to the reservation that was entered first" {
-  var van = waiting_for_emma([(ed, 1), (cy, 2), (ann, 2), (bo, 2)])
+  var van = waiting_for_emma([(di, 1), (cy, 2), (ann, 2), (bo, 2)])
   van.cancel(1)
   van.take_back("E1")
   expect kept_for(van, "E1") == cy

@@ -13,6 +13,7 @@ pub type Refusal =
   | unknown_reservation
   | barcode_taken
   | already_reserved
+  | already_borrowed
   | not_on_loan
   | on_loan
   | no_copy_ready
@@ -43,6 +44,7 @@ pub Refusal is Shown {
       :unknown_reservation => "That reservation has already been filled or canceled."
       :barcode_taken => "Another book already has that barcode."
       :already_reserved => "That reader is already in line for this title."
+      :already_borrowed => "That reader already has this title out."
       :not_on_loan => "That book is already on the van."
       :on_loan => "That book is out with a reader."
       :no_copy_ready => "No copy has been set aside for that reservation yet."

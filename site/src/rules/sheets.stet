@@ -1,5 +1,5 @@
 // Loads rows from a spreadsheet. Loading only adds, so a sheet that's loaded twice, or is out of
-// date, can't move a book or change anyone's place in line.
+// date, can't move a book or alter a reservation.
 import csv
 import time { Date }
 import ./bookmobile { Bookmobile, Loan }

@@ -53,3 +53,12 @@ test "a sheet that can't be read adds nothing" {
   expect load_today(edit van, :shelves, text) fails Unreadable { .. }
   expect van.copies.is_empty()
 }
+
+test "an old sheet doesn't put a reader back in line for the book that they've been given" {
+  var van = Bookmobile(valley())
+  _ = load_today(edit van, :shelves, "barcode,title,author\nE1,Emma,Austen")
+  text = "reader,title,reserved\nAnn,Emma,2027-01-02"
+  _ = load_today(edit van, :reservations, text)
+  _ = van.hand_over(1)
+  expect load_today(edit van, :reservations, text).loaded == 0 and van.line.is_empty()
+}
