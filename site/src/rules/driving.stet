@@ -32,6 +32,15 @@ pub fn Bookmobile.miss_stop(edit self, stop: StopId) {
   @route.close_stop(stop, :missed)
 }
 
+// Misses every stop that's still ahead, as after a breakdown.
+pub fn Bookmobile.call_off_run(edit self) {
+  claim identical(@line, old @line) and identical(@copies, old @copies)
+
+  for stop in @route.todays_stops() {
+    if @route.is_stop_ahead(stop) { @miss_stop(stop) }
+  }
+}
+
 // Makes any other change to the stops or the readers, unless it would strand a book.
 pub fn Bookmobile.change_route(edit self, change: fn(edit Route) fails Refusal) fails Refusal {
   claim identical(@line, old @line) and identical(@copies, old @copies)

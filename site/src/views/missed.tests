@@ -73,3 +73,13 @@ test "missing the next stop leaves its readers' numbers in view" {
   tab.click("Show Millrace")
   tab.click("Hand over Gilead to Mabel Okafor")
 }
+
+test "calling off a run misses just the stops that were still ahead" {
+  tab = open_tab("/")
+  drive_on(tab, stops: 2)
+  look_at(tab, "Library")
+  tab.click("Call off the rest of the run…")
+  tab.click("Call it off")
+  expect tab.texts(css(".stats dd")).last() == "4" and tab.is_visible("The run is over")
+  expect tab.texts(css(".repack cite")) == ["Kindred", "Beloved"]
+}

@@ -1,9 +1,19 @@
 // The card for the end of the road: the day's figures, and the way on to the next run.
 import icons { Icon }
 import locale
+import widgets/dialog
 import ../rules/logbook { Deed }
 import ../state
 import ./labels { long_date, stop_name }
+
+action call_off() {
+  skip if running
+
+  detail = "Every stop that's still ahead counts as missed. Nobody loses their place in line."
+  if await dialog.confirm("Call off the rest of the run?", detail: detail, accept: "Call it off") {
+    state.attempt("calling off the run", it => it.van.call_off_run())
+  }
+}
 
 pub view RunEnd() {
   live missed = state.route.todays_stops().count(stop => state.route.outcome_today(stop) == :missed)
@@ -28,7 +38,11 @@ pub view RunEnd() {
       }
       <div><dt>"Stops missed"</dt><dd>{@missed}</dd></div>
     </dl>
-    if @is_over and state.route.next_run() is some(day) {
+    if not @is_over {
+      <button on.click={call_off()}>
+        <Icon name={icons.construction}/>"Call off the rest of the run…"
+      </button>
+    } else if state.route.next_run() is some(day) {
       stops = state.route.in_order().filter(stop => state.route.stops[stop].next_visit == day)
       <p>
         "The next run is on {long_date(day)}, to {locale.list(stops.map(stop => stop_name(stop)))}."
