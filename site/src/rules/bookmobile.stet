@@ -104,6 +104,9 @@ pub fn Bookmobile.reserve(edit self, reader: ReaderId, book: Book, since: Date) 
 
 // If a copy was set aside for the reservation, it passes to the next in line.
 pub fn Bookmobile.cancel(edit self, ticket: Ticket) {
+  claim identical(@copies, old @copies) and not @line.has(ticket)
+  claim every other, wish in old @line { other == ticket or @line.get(other)?.since == wish.since }
+
   wish = @line.swap_remove(ticket) else fail Refusal.unknown_reservation
   barcode = wish.set_aside else return
   if next_in_line(@line, @route, wish.book) is some(next) { @line[next].set_aside = barcode }
@@ -127,6 +130,9 @@ pub fn Bookmobile.add_copy(edit self, barcode: Str, book: Book, loan: Loan? = no
 // Strikes off a copy that's lost, or has gone back to the main library. A reader that it was set
 // aside for gets a spare, or goes on waiting from the date of their reservation.
 pub fn Bookmobile.remove_copy(edit self, barcode: Str) {
+  claim every other, item in old @copies { other == barcode or @copies.get(other) == item }
+  claim every ticket, wish in old @line { @line.get(ticket)?.since == wish.since }
+
   if not @copies.has(barcode) { fail Refusal.unknown_copy }
   if @ticket_for(barcode) is some(ticket) {
     spare = @spare_copy(@line[ticket].book)

@@ -1,5 +1,5 @@
 import test_tabs { css, open_tab }
-import ./driver { drive_on, look_at, take_back }
+import ./driver { drive_on, look_at, open_empty, scan, take_back }
 
 with test_tabs
 
@@ -98,4 +98,23 @@ test "two tabs share the run, and neither can undo the other's work" {
   first.click("Leave anyway")
   expect first.is_visible("That stop isn't ahead on today's route.")
   expect first.is_visible("5 of 6 stops to go")
+}
+
+test "a double click drives on by one stop" {
+  tab = open_empty()
+  tab.type("Rows to load", "stop,date\nFord,2027-03-01\nMill,2027-03-01\nRidge,2027-03-01")
+  tab.click("Load 3 rows")
+  tab.click("Today")
+  tab.double_click("Drive on")
+  expect tab.texts(css(".stop h2")) == ["Mill"]
+}
+
+test "a return that's wanted at the same stop can be handed straight over" {
+  tab = open_tab("/")
+  drive_on(tab, stops: 3)
+  scan(tab, "B101")
+  expect tab.is_visible("That's this stop, so it's now on your list to hand over.")
+  tab.click("Done, it's there")
+  tab.click("Hand over Braiding Sweetgrass to Cal Yazzie")
+  expect tab.texts(css(".incoming .tag")) == ["With Cal Yazzie"]
 }
