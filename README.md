@@ -54,7 +54,7 @@ The claims are in [site/src/rules](site/src/rules). They say nothing of a call t
 - **Missed stops.** Missing a stop, or any other change to the route, leaves every reservation and
   every copy as it was. A missed stop's readers are met at their alternate if that's sooner than
   two weeks, and otherwise at their own stop in two weeks. Nobody who was to be met elsewhere is
-  affected.
+  sent to a different stop.
 
 ## What's only tested
 

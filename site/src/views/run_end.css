@@ -1,0 +1,1 @@
+.stats { grid-template-columns: repeat(auto-fit, minmax(7rem, 1fr)) }
