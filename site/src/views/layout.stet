@@ -11,8 +11,8 @@ pub view Layout(children: view()) {
 
   <div class="shell">
     <header>
-      <a class="brand" href="/">
-        <img src="/icon.svg" alt="" width="28" height="28"/>"Stop Companion"
+      <a class="brand" href="/" aria-label="Stop Companion">
+        <img src="/icon.svg" alt="" width="28" height="28"/><span>"Stop Companion"</span>
       </a>
       <nav>
         <a href="/" aria-current={if @section == "" { "page" }}>
