@@ -26,6 +26,12 @@ pub fn scan(tab: BrowserTab, barcode: Str) {
   tab.press("enter")
 }
 
+// A real scanner doesn't look for the field. Its keys go to wherever the focus is.
+pub fn scan_at_focus(tab: BrowserTab, barcode: Str) {
+  for char in barcode.chars { tab.press(if char == ' ' { "space" } else { "{char}" }) }
+  tab.press("enter")
+}
+
 pub fn open_empty() -> BrowserTab {
   tab = open_tab("/load")
   tab.click("Clear the sample")
