@@ -11,8 +11,9 @@ It's written in Stet. Stet's pages are experimental, and this one has been tried
 Run `stet run --watch`, and open the address that it prints. The page starts with a sample valley.
 
 - **Today** has each stop's handover list. **Take back** a book, and a slip says which crate it goes
-  in. Scan or search for any other book to return or lend it. For a washed-out road, pick the stop
-  and press **Road closed…**, which shows where its books will go and whom to phone.
+  in. Scan or search for any other book to return or lend it. A stack of returns can be scanned one
+  after another. For a washed-out road, pick the stop and press **Road closed…**, which shows where
+  its books will go and whom to phone.
 - **Crates** draws what's in the van, and lists any books that have to be moved.
 - **Records** and **Route** edit the reservations, books, readers and stops.
 - **Load** takes your own lists, pasted from a spreadsheet or as CSV files, and makes backups.
@@ -33,6 +34,9 @@ Where the brief is silent, these choices were made.
   before it's back at their own. It may be on another day.
 - A missed reader with no alternate ahead is passed over for that day's returns, as rule 2 demands,
   but keeps the date of their reservation. If the road reopens, those returns aren't taken back.
+- On Today, a scan while a slip is showing counts as "Done, it's there", and then as a scan in the
+  field, which gets the focus. Scanning the slip's own book changes nothing, and Enter alone closes
+  it. Each return is one step of Undo. A book's card has to be closed before the next scan.
 - A copy that's set aside stays its reader's until it's collected, canceled or struck off.
 - A book stays in its old crate until the driver says that she has moved it.
 - Loans last two weeks. A stop asks for each book that would be overdue by its next visit.
@@ -61,6 +65,7 @@ The claims are in [site/src/rules](site/src/rules). They say nothing of a call t
 - All that the page draws, and that its buttons call the right rule. Which reservations belong to a
   stop, what's in a crate and what needs moving are proved, but the lists made from them are tested.
 - The books due back, the numbered places in line, the order of stops and the change of day.
+- Scanning, and that a stack ends up as it would with "Done, it's there" pressed between its books.
 - Reading sheets, and matching the names and titles that people type.
 - Saving, backups, Undo, and two tabs at once.
 - A van with 36 stops, 400 readers, 400 reservations and 3,000 copies.

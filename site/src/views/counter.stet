@@ -7,7 +7,7 @@ import ../state
 import ./copy_card
 import ./forms { Problem }
 import ./labels { BookLine, place_name }
-import ./slip
+import ./slip { ReturnSlip }
 
 const most_matches = 6
 
@@ -40,10 +40,21 @@ pub view Counter() {
     }
   }
 
+  // The field takes the focus between one dialog and the next, so that it has the focus again once
+  // they've closed. Otherwise a stack that began with "Take back" would lose its next scan.
+  action serve_after_slip(barcode: Text) {
+    queue if running
+
+    Window.focus("counter")
+    await next_draw()
+    serve(barcode)
+  }
+
   <form class="card" on.submit={serve(entry.read_barcode(@typed))}>
     <label>
       "Return or lend any book"
       <combobox.Combobox
+        id="counter"
         aria-label="Return or lend any book"
         placeholder="Scan a barcode, or type a title"
         text={@typed}
@@ -59,4 +70,5 @@ pub view Counter() {
     </label>
     <Problem text={@problem}/>
   </form>
+  <ReturnSlip on.scan={serve_after_slip(value)}/>
 }

@@ -54,7 +54,8 @@ pub view Layout(children: view()) {
       children()
     </main>
     <CopyCard/>
-    <ReturnSlip/>
+    // Today's counter draws the slip itself, so that it hears the next scan.
+    if @section != "" { <ReturnSlip/> }
     <dialog.ConfirmDialog/>
     <toasts.ToastList/>
   </div>

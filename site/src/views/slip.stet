@@ -1,7 +1,8 @@
 // The slip that says where a book goes once it's been taken back, and why.
 import icons { Icon }
 import widgets/dialog
-import ../rules/line { Barcode, Reservation, Ticket }
+import ../rules/entry
+import ../rules/line { Barcode, Book, Reservation, Ticket }
 import ../rules/lists
 import ../state
 import ./labels { BookLine, hue, long_date, place_name, reader_name, short_date }
@@ -14,16 +15,47 @@ pub fn take_back(barcode: Str) {
 
 pub fn hand_over(ticket: Ticket) { state.attempt("a handover", it => it.hand_over(ticket)) }
 
-// A click outside doesn't close this, or a double tap on "Take back" would hide it unread.
-pub view ReturnSlip() {
+// Scanning another book closes the slip, and sends that book's barcode to `on.scan`.
+pub view ReturnSlip(on.scan: Barcode) {
   barcode = @returned else return
   item = state.van.copies.get(barcode) else return
 
-  if not item.is_aboard() { return }
+  if item.is_aboard() {
+    <Slip key={barcode} barcode={barcode} book={item.book} on.scan={on.scan(value)}/>
+  }
+}
 
-  <dialog.AlertDialog aria-label="Where this book goes" on.close={@returned = none}>
+// A click outside doesn't close this, or a double tap on "Take back" would hide it unread.
+view Slip(barcode: Str, book: Book, on.scan: Barcode) {
+  var typed = ""
+
+  // The slip has the focus, so a scanner's keys come here, and mustn't press its button.
+  fn hear(key: KeyEvent) {
+    match key.key {
+      "Enter" => if not key.repeat { finish_scan() }
+      " " if @typed.is_empty() => return
+      _ if is_character(key) => @typed += key.key
+      else => return
+    }
+
+    key.prevent_default()
+  }
+
+  fn finish_scan() {
+    scanned = entry.read_barcode(@typed)
+    @typed = ""
+    if scanned == barcode { return }
+    @returned = none
+    if not scanned.is_empty() { on.scan(scanned) }
+  }
+
+  <dialog.AlertDialog
+    aria-label="Where this book goes"
+    on.close={@returned = none}
+    on.keydown={hear(event)}
+  >
     <div class="slip stack">
-      <BookLine book={item.book}>"{item.book.author} · {barcode}"</BookLine>
+      <BookLine book={book}>"{book.author} · {barcode}"</BookLine>
       if state.van.ticket_for(barcode) is some(ticket) {
         <ToCrate wish={state.van.line[ticket]}/>
         <OthersInLine chosen={ticket}/>
@@ -38,6 +70,11 @@ pub view ReturnSlip() {
       <button class="primary" autofocus on.click={@returned = none}>"Done, it's there"</button>
     </div>
   </dialog.AlertDialog>
+}
+
+// Some layouts type a character with AltGr, which Windows reports as Ctrl and Alt together.
+fn is_character(key: KeyEvent) -> Bool {
+  key.key.char_count() == 1 and not key.meta and (key.alt or not key.ctrl)
 }
 
 view ToCrate(wish: Reservation) {

@@ -1,5 +1,5 @@
 import test_tabs { BrowserTab, css, open_tab }
-import ./driver { scan, scan_at_focus }
+import ./driver { look_at, scan, scan_at_focus }
 
 with test_tabs
 
@@ -27,6 +27,76 @@ test "each book of a stack is taken back, with nothing pressed between the scans
   tab.press("enter")
   tab.click("Crates")
   expect tab.texts(css(".stats dd")) == ["12", "19", "2", "33"]
+}
+
+test "a scan follows on from Take back, and each return is one step of Undo" {
+  tab = open_tab("/")
+  tab.click("Take back The Hobbit from Tom Reddick")
+  scan_at_focus(tab, "B101")
+  expect destination(tab) == ["Heron Landing crate"]
+  expect tab.is_visible("for Cal Yazzie, waiting since Jan 18")
+  tab.press("enter")
+  expect destination(tab) == [] and tab.is_focused(field)
+  tab.click("Undo")
+  expect tab.is_visible("Take back Braiding Sweetgrass from Mabel Okafor")
+  expect tab.texts(css(".incoming .done cite, .incoming .tag")) == ["The Hobbit", "Shelves"]
+}
+
+test "scanning the slip's own book again changes nothing" {
+  tab = open_tab("/")
+  tab.click(field)
+  for barcode in ["B101", "B101", "b101 "] {
+    scan_at_focus(tab, barcode)
+    expect destination(tab) == ["Heron Landing crate"]
+  }
+
+  tab.press("enter")
+  look_at(tab, "Library")
+  expect tab.texts(css(".stats dd")) == ["1", "0", "0", "0"]
+}
+
+test "an unknown barcode closes the slip, and gets the usual message" {
+  tab = open_tab("/")
+  tab.click(field)
+  for barcode in ["B102", "B999"] { scan_at_focus(tab, barcode) }
+  expect tab.has_text(css(".alert.danger"), "No book has the barcode B999.")
+  expect destination(tab) == [] and tab.texts(css(".incoming .tag")) == ["Shelves"]
+}
+
+test "a book on the van closes the slip and opens its card, and isn't handed over" {
+  tab = open_tab("/")
+  tab.click(field)
+  for barcode in ["B102", "B204"] { scan_at_focus(tab, barcode) }
+  expect tab.texts(css("dialog cite, dialog .tag")) == ["Piranesi", "Quarry Hill crate"]
+  expect tab.is_visible("This copy is set aside for Hattie Boone, so nobody else can borrow it.")
+}
+
+test "Enter, Space or Escape alone closes the slip" {
+  tab = open_tab("/")
+  scan(tab, "B101")
+  tab.press(each("enter", "space", "escape"))
+  expect tab.count(css("dialog, .alert.danger")) == 0
+}
+
+test "a held Enter doesn't close the slip that it opened" {
+  tab = open_tab("/")
+  tab.type(field, "B102")
+  tab.key_down("enter")
+  tab.key_repeat("enter")
+  tab.key_up("enter")
+  expect destination(tab) == ["Shelves"]
+}
+
+test "a scan isn't spoiled by a click on the slip, a shortcut, or an earlier slip's stray key" {
+  tab = open_tab("/")
+  scan(tab, "B101")
+  tab.press("x")
+  tab.click("Done, it's there")
+  scan(tab, "B102")
+  tab.click(css(".destination h2"))
+  for key in ["ctrl+c", "shift+b"] { tab.press(key) }
+  scan_at_focus(tab, "103")
+  expect destination(tab) == ["Two Churches crate"]
 }
 
 table Label     | barcode: Str {
