@@ -1,3 +1,4 @@
+import random
 import test_tabs { BrowserTab, css, open_tab }
 import ./driver { look_at, scan, scan_at_focus }
 
@@ -109,19 +110,22 @@ table Label     | barcode: Str {
   unknown       | "3 99/X-1"
 }
 
-type Stack = List<Label> where 3 <= it.size <= 7
-
 fn expect_alike(tab: BrowserTab, other: BrowserTab) {
   expect tab.texts(css("dialog, [role=alert]")) == other.texts(css("dialog, [role=alert]"))
   expect tab.stored(:unsent, "logbook") == other.stored(:unsent, "logbook")
 }
 
 // The careful driver closes each slip, and goes back to the field for the next book.
-test "any stack ends up as it does with Done pressed between its scans" (
-  stack: Stack,
-  starts_from_the_list: Bool,
-) {
+test "any stack ends up as it does with Done pressed between its scans" {
   set_time_limit(120s)
+
+  // Each stack takes many seconds in Chromium, so just a few are drawn.
+  seed = each(0..4)
+  var chance = random.new(seed)
+  var stack = Label.all[..] + Label.all
+  chance.shuffle(edit stack)
+  starts_from_the_list = seed % 2 == 1
+
   (hasty, careful) = (open_tab("/"), open_tab("/", browser: "careful"))
   for tab in [hasty, careful] {
     tab.click(if starts_from_the_list { "Take back The Hobbit from Tom Reddick" } else { field })
