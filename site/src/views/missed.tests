@@ -1,5 +1,5 @@
 import test_tabs { css, open_tab }
-import ./driver { drive_on, look_at, miss_stop }
+import ./driver { drive_on, look_at, miss_stop, scan }
 
 with test_tabs
 
@@ -82,4 +82,33 @@ test "calling off a run misses just the stops that were still ahead" {
   tab.click("Call it off")
   expect tab.texts(css(".stats dd")).last() == "4" and tab.is_visible("The run is over")
   expect tab.texts(css(".repack cite")) == ["Kindred", "Beloved"]
+}
+
+test "a reader who only has a book to bring back is named" {
+  tab = open_tab("/")
+  look_at(tab, "Two Churches")
+  for (button, place) in [("Road closed…", "dialog"), ("Miss this stop", ".stop")] {
+    tab.click(button)
+    expect tab.texts(css("{place} h3, {place} li"))
+      == ["Coming back", "Hatchet Eli Stoltz · 555-0111 Larkspur Alternate stop, today"]
+    expect not tab.has_text(css(place), "No books")
+  }
+
+  expect tab.is_visible("Every book is where it belongs.")
+}
+
+test "a slip says to phone a reader who'll be met at their alternate" {
+  tab = open_tab("/")
+  scan(tab, "B103")
+  expect tab.texts(css(".destination h2")) == ["Two Churches crate"]
+  expect not tab.has_text(css(".slip"), "alternate") and not tab.has_text(css(".slip"), "555")
+  tab.click("Done, it's there")
+  tab.click("Undo")
+
+  miss_stop(tab, "Two Churches")
+  scan(tab, "B103")
+  expect tab.texts(css(".destination h2")) == ["Larkspur crate"]
+  expect tab.is_visible("for Eli Stoltz, waiting since Feb 9")
+  expect tab.texts(css(".slip .alert"))
+    == ["Larkspur is Eli Stoltz's alternate stop, so let them know at 555-0111."]
 }
