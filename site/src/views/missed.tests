@@ -1,4 +1,7 @@
-import test_tabs { css, open_tab }
+import random
+import test_tabs { BrowserTab, css, open_tab }
+import ../rules/fixtures { january }
+import ../rules/sample
 import ./driver { drive_on, look_at, miss_stop, scan }
 
 with test_tabs
@@ -111,4 +114,65 @@ test "a slip says to phone a reader who'll be met at their alternate" {
   expect tab.is_visible("for Eli Stoltz, waiting since Feb 9")
   expect tab.texts(css(".slip .alert"))
     == ["Larkspur is Eli Stoltz's alternate stop, so let them know at 555-0111."]
+}
+
+const todays_stops: List<Text> = [
+  "Alder Ford", "Millrace", "Quarry Hill", "Heron Landing", "Two Churches", "Larkspur",
+]
+
+data Call { phone: Text, stop: Text, day: Text, is_alternate: Bool }
+
+// What a reader has to be told, worked out from the sample's sheet and the stops that were missed.
+fn call_for(name: Str, missed: [Text]) -> Call {
+  rows = sample.sheet_text(:readers, january(1))
+  row = rows.lines().first_where(line => line.starts_with(name)) else panic("a sample's reader")
+  [_, home, alternate, phone] = row.split(',').list() else panic("four columns")
+  is_alternate = missed.has(home) and alternate != "" and not missed.has(alternate)
+  stop = if is_alternate { alternate } else { home }
+  day = if missed.has(stop) { "Mar 15" } else if todays_stops.has(stop) { "today" } else { "Mar 8" }
+  Call { phone, stop, day, is_alternate }
+}
+
+fn expect_named(tab: BrowserTab, place: Str, titles: [Text], readers: [Text], missed: [Text]) {
+  rows = tab.texts(css("{place} li"))
+  expect rows.size == titles.size and tab.has_text(css(place), "No books") == titles.is_empty()
+  for at, title in titles {
+    call = call_for(readers[at], missed)
+    expect rows.any(row => {
+      row.starts_with("{title} {readers[at]} · {call.phone} {call.stop}")
+        and row.ends_with(call.day)
+    })
+  }
+}
+
+test "in any order of misses and returns, the page names each reader who has to be told" {
+  set_time_limit(120s)
+
+  // Each day takes many seconds in Chromium, so just a few are drawn.
+  var chance = random.new(each(0..4))
+  var stops = copy todays_stops, barcodes = List.filled_by(8, n => "B{101 + n}")
+  chance.shuffle(edit stops)
+  chance.shuffle(edit barcodes)
+
+  tab = open_tab("/")
+  for at, stop in stops {
+    missed = stops[..at + 1]
+    look_at(tab, stop)
+    titles = tab.texts(css(".stop li:not(.done) cite"))
+    readers = tab.texts(css(".stop li:not(.done) b"))
+    tab.click("Road closed…")
+    expect_named(tab, "dialog", titles, readers, missed)
+    tab.click("Miss this stop")
+    expect_named(tab, ".stop", titles, readers, missed)
+
+    scan(tab, barcodes[at])
+    if tab.texts(css(".destination p")).last()?.strip_prefix("for ") is some(line) {
+      call = call_for(line.cut(',').0, missed)
+      for word in ["alternate", call.phone] {
+        expect tab.has_text(css(".slip"), word) == call.is_alternate
+      }
+    }
+
+    tab.click("Done, it's there")
+  }
 }
