@@ -12,8 +12,8 @@ Run `stet run --watch`, and open the address that it prints. The page starts wit
 
 - **Today** has each stop's handover list. **Take back** a book, and a slip says which crate it goes
   in. Scan or search for any other book to return or lend it. A stack of returns can be scanned one
-  after another. For a washed-out road, pick the stop and press **Road closed…**, which shows where
-  its books will go and whom to phone.
+  after another. For a washed-out road, pick the stop and press **Road closed…**, which shows whom
+  to phone, and where their books will now come back or go out.
 - **Crates** draws what's in the van, and lists any books that have to be moved.
 - **Records** and **Route** edit the reservations, books, readers and stops.
 - **Load** takes your own lists, pasted from a spreadsheet or as CSV files, and makes backups.
@@ -34,6 +34,9 @@ Where the brief is silent, these choices were made.
   before it's back at their own. It may be on another day.
 - A missed reader with no alternate ahead is passed over for that day's returns, as rule 2 demands,
   but keeps the date of their reservation. If the road reopens, those returns aren't taken back.
+- A missed stop names every reader with a book still to come back or go out, with any phone number,
+  and where and when they'll now be met. A book leaves its card once it's returned or handed over.
+- A slip for a reader who'll be met at their alternate says so, and gives any phone number.
 - On Today, a scan while a slip is showing counts as "Done, it's there", and then as a scan in the
   field, which gets the focus. Scanning the slip's own book changes nothing, and Enter alone closes
   it. Each return is one step of Undo. A book's card has to be closed before the next scan.

@@ -32,10 +32,25 @@ pub fn deliveries(van: Bookmobile, stop: StopId) -> List<Ticket> {
   })
 }
 
+// Returns the copies to ask for at a stop, which are those that would be overdue by the next visit.
+pub fn collections(van: Bookmobile, stop: StopId) -> List<Barcode> {
+  van.copies.keys().filter(barcode => {
+    van.copies[barcode].place is :with_reader(loan)
+      and van.route.meeting_stop(loan.reader) == stop
+      and time.days_between(van.route.today, loan.due) < days_between_visits
+  })
+}
+
 // Returns the reservations that a missed stop would have filled if the van had got there.
 pub fn missed_deliveries(take van: Bookmobile, stop: StopId) -> List<Ticket> {
   van.change_route(it => it.reopen_stop(stop)) catch _ { return [] }
   deliveries(van, stop)
+}
+
+// Returns the copies that a missed stop would have asked for if the van had got there.
+pub fn missed_collections(take van: Bookmobile, stop: StopId) -> List<Barcode> {
+  van.change_route(it => it.reopen_stop(stop)) catch _ { return [] }
+  collections(van, stop)
 }
 
 // Returns the reservations for a book that have no copy yet, with the longest wait first.
@@ -71,18 +86,13 @@ fn to_hand_over(van: Bookmobile, stop: StopId) -> List<Task> {
   })
 }
 
-// A book is asked for today if it would be overdue by the next visit.
 fn due_back(van: Bookmobile, stop: StopId) -> List<Task> {
-  var tasks = List<Task>()
-  for barcode, item in van.copies {
-    :with_reader(loan) = item.place else continue
-    if van.route.meeting_stop(loan.reader) != stop { continue }
-    if time.days_between(van.route.today, loan.due) >= days_between_visits { continue }
+  collections(van, stop).filter_map(barcode => {
+    item = van.copies[barcode]
+    :with_reader(loan) = item.place else return none
     reader = van.route.readers[loan.reader].name
-    tasks.push(Task { barcode, book: item.book, reader, job: :take_back(loan.due) })
-  }
-
-  tasks
+    some(Task { barcode, book: item.book, reader, job: :take_back(loan.due) })
+  })
 }
 
 fn finished(log: Logbook, stop: StopId) -> List<Task> {

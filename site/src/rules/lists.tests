@@ -25,4 +25,5 @@ test "a missed stop's returns and deliveries move to the alternate's list" {
   expect handover(log, mill).unfinished().is_empty()
   expect handover(log, ridge).unfinished().map(task => task.barcode) == ["D1", "E1"]
   expect missed_deliveries(log.van, mill) == [ticket]
+  expect missed_collections(log.van, mill) == ["D1"]
 }

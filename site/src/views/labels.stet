@@ -39,6 +39,12 @@ pub view PlaceTag(place: Place) {
   }
 }
 
+pub view StopTag(stop: StopId) {
+  <span class="tag painted" style.--hue="{hue(stop)}">
+    <Icon name={icons.map_pin}/>{stop_name(stop)}
+  </span>
+}
+
 // Returns a number that's always the same for a title, from which its cover is drawn.
 pub fn cover_seed(book: Book) -> Int { book.title.bytes.sum(byte => Int(byte) * 31) }
 

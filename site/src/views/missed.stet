@@ -2,10 +2,11 @@
 import icons { Icon }
 import widgets/dialog
 import ../rules/bookmobile { Bookmobile }
+import ../rules/line { Barcode, Book, Ticket }
 import ../rules/lists
-import ../rules/route { StopId }
+import ../rules/route { Reader, ReaderId, Route, StopId }
 import ../state
-import ./labels { BookLine, PlaceTag, short_date, stop_name }
+import ./labels { BookLine, PlaceTag, StopTag, short_date, stop_name }
 
 fn if_missed(take van: Bookmobile, stop: StopId) -> Bookmobile? {
   van.miss_stop(stop) catch _ { return none }
@@ -27,7 +28,7 @@ pub view MissDialog(stop: StopId, on.close) {
       }
     >
       <h2>"Can't get to {stop_name(stop)}?"</h2>
-      <Diversions van={preview} stop={stop}/>
+      <Diversions van={preview} stop={stop} empty="No books were waiting for this stop."/>
       <footer>
         <button type="button" on.click={on.close()}>"Cancel"</button>
         <button class="primary">"Miss this stop"</button>
@@ -37,36 +38,71 @@ pub view MissDialog(stop: StopId, on.close) {
 }
 
 // In `van`, the stop has already been missed.
-pub view Diversions(van: Bookmobile, stop: StopId) {
+pub view Diversions(van: Bookmobile, stop: StopId, empty: Str) {
+  live barcodes = lists.missed_collections(van, stop)
   live tickets = lists.missed_deliveries(van, stop)
 
   <p class="alert success">
     <Icon name={icons.shield_check}/>
     "Everyone keeps their place in line, and any book that's set aside for them."
   </p>
-  if @tickets.is_empty() { <p class="muted">"No books were waiting for this stop."</p> }
-  <ul class="rows diversions">
-    for ticket in @tickets {
-      wish = van.line[ticket]
-      reader = van.route.readers[wish.reader]
-      meeting = van.route.meeting_stop(wish.reader)
-      day = if van.route.is_stop_ahead(meeting) {
-        "today"
-      } else {
-        short_date(van.route.stops[meeting].next_visit)
+  if @barcodes.is_empty() and @tickets.is_empty() { <p class="muted">{empty}</p> }
+  if not @barcodes.is_empty() { <ComingBack van={van} barcodes={@barcodes}/> }
+  if not @tickets.is_empty() { <GoingOut van={van} tickets={@tickets}/> }
+}
+
+view ComingBack(van: Bookmobile, barcodes: [Barcode]) {
+  <div>
+    <h3 class="eyebrow">"Coming back"</h3>
+    <ul class="rows">
+      for barcode in barcodes {
+        item = van.copies[barcode]
+        :with_reader(loan) = item.place else continue
+        <li>
+          <BookAndReader book={item.book} reader={van.route.readers[loan.reader]}/>
+          <div class="meeting">
+            <StopTag stop={van.route.meeting_stop(loan.reader)}/>
+            <small>{occasion(van.route, loan.reader)}</small>
+          </div>
+        </li>
       }
-      <li>
-        <BookLine book={wish.book}>
-          <b>{reader.name}</b>
-          if not reader.phone.is_empty() { " · {reader.phone}" }
-        </BookLine>
-        <div class="instead">
-          <PlaceTag place={:crate(meeting)}/>
-          <small>
-            if meeting == reader.home { "Next visit, {day}" } else { "Alternate stop, {day}" }
-          </small>
-        </div>
-      </li>
-    }
-  </ul>
+    </ul>
+  </div>
+}
+
+view GoingOut(van: Bookmobile, tickets: [Ticket]) {
+  <div>
+    <h3 class="eyebrow">"Going out"</h3>
+    <ul class="rows diversions">
+      for ticket in tickets {
+        wish = van.line[ticket]
+        <li>
+          <BookAndReader book={wish.book} reader={van.route.readers[wish.reader]}/>
+          <div class="instead">
+            <PlaceTag place={:crate(van.route.meeting_stop(wish.reader))}/>
+            <small>{occasion(van.route, wish.reader)}</small>
+          </div>
+        </li>
+      }
+    </ul>
+  </div>
+}
+
+view BookAndReader(book: Book, reader: Reader) {
+  <BookLine book={book}>
+    <b>{reader.name}</b>
+    if not reader.phone.is_empty() { " · {reader.phone}" }
+  </BookLine>
+}
+
+// Says when the van will next meet a reader, and whether that's at their own stop.
+fn occasion(route: Route, reader: ReaderId) -> Text {
+  meeting = route.meeting_stop(reader)
+  day = if route.is_stop_ahead(meeting) {
+    "today"
+  } else {
+    short_date(route.stops[meeting].next_visit)
+  }
+
+  if meeting == route.readers[reader].home { "Next visit, {day}" } else { "Alternate stop, {day}" }
 }

@@ -2,7 +2,7 @@ import random
 import test_tabs { BrowserTab, css, open_tab }
 import ../rules/fixtures { january }
 import ../rules/sample
-import ./driver { drive_on, look_at, miss_stop, scan }
+import ./driver { drive_on, look_at, miss_stop, scan, take_back }
 
 with test_tabs
 
@@ -114,6 +114,61 @@ test "a slip says to phone a reader who'll be met at their alternate" {
   expect tab.is_visible("for Eli Stoltz, waiting since Feb 9")
   expect tab.texts(css(".slip .alert"))
     == ["Larkspur is Eli Stoltz's alternate stop, so let them know at 555-0111."]
+}
+
+test "books that are coming back are listed apart from those that are going out" {
+  tab = open_tab("/")
+  var rows: List<Text> = [
+    "Coming back",
+    "Braiding Sweetgrass Mabel Okafor · 555-0101 Millrace Alternate stop, today",
+    "The Hobbit Tom Reddick · 555-0102 Alder Ford Next visit, Mar 15",
+    "Going out",
+    "Gilead Mabel Okafor · 555-0101 Millrace crate Alternate stop, today",
+    "Charlotte's Web June Whitlock · 555-0103 Pine Hollow crate Alternate stop, Mar 8",
+  ]
+  if each(false, true) {
+    take_back(tab, "The Hobbit", "Tom Reddick")
+    rows.remove(2)
+  }
+
+  for (button, place) in [("Road closed…", "dialog"), ("Miss this stop", ".stop")] {
+    tab.click(button)
+    expect tab.texts(css("{place} h3, {place} li")) == rows
+  }
+}
+
+test "the page says that no books were waiting only if none was" {
+  tab = open_tab("/")
+  miss_stop(tab, "Two Churches")
+  scan(tab, "B106")
+  tab.click("Done, it's there")
+  expect tab.texts(css(".stop > .muted")) == ["No books are left to go out or come back."]
+  tab.click("Put back on today's route")
+  tab.click("Road closed…")
+  expect tab.texts(css("dialog .muted")) == ["No books were waiting for this stop."]
+}
+
+test "each stop of a run that was called off names its readers" {
+  tab = open_tab("/")
+  look_at(tab, "Library")
+  tab.click("Call off the rest of the run…")
+  tab.click("Call it off")
+  look_at(tab, "Two Churches")
+  expect tab.texts(css(".stop li"))
+    .has("Hatchet Eli Stoltz · 555-0111 Two Churches Next visit, Mar 15")
+}
+
+test "a reader with no phone is still named, and their slip still mentions the alternate" {
+  tab = open_tab("/records")
+  tab.click("Readers")
+  tab.click("Eli Stoltz")
+  tab.type("Phone number", "")
+  tab.click("Save")
+  tab.click("Today")
+  miss_stop(tab, "Two Churches")
+  expect tab.texts(css(".stop li")) == ["Hatchet Eli Stoltz Larkspur Alternate stop, today"]
+  scan(tab, "B103")
+  expect tab.is_visible("Larkspur is Eli Stoltz's alternate stop, so let them know.")
 }
 
 const todays_stops: List<Text> = [

@@ -5,7 +5,7 @@ import ../rules/entry
 import ../rules/line { Barcode, Book, Reservation, Ticket }
 import ../rules/lists
 import ../state
-import ./labels { BookLine, hue, long_date, place_name, reader_name, short_date }
+import ./labels { BookLine, hue, long_date, place_name, reader_name, short_date, stop_name }
 
 var returned: Barcode? = none
 
@@ -79,13 +79,21 @@ fn is_character(key: KeyEvent) -> Bool {
 
 view ToCrate(wish: Reservation) {
   stop = state.route.meeting_stop(wish.reader)
+  reader = state.route.readers[wish.reader]
 
   <div class="destination painted" style.--hue="{hue(stop)}">
     <Icon name={icons.archive}/>
     <p>"Put it in the"</p>
     <h2>{place_name(:crate(stop))}</h2>
-    <p>"for {reader_name(wish.reader)}, waiting since {short_date(wish.since)}"</p>
+    <p>"for {reader.name}, waiting since {short_date(wish.since)}"</p>
   </div>
+  if stop != reader.home {
+    number = if reader.phone.is_empty() { "" } else { " at {reader.phone}" }
+    <p class="alert warning">
+      <Icon name={icons.phone}/>
+      "{stop_name(stop)} is {reader.name}'s alternate stop, so let them know{number}."
+    </p>
+  }
   if stop == state.route.current_stop() {
     <p>"That's this stop, so it's now on your list to hand over."</p>
   } else if not state.route.is_stop_ahead(stop) {

@@ -60,7 +60,8 @@ pub view StopCard(stop: StopId, on.find_van) {
       <p class="muted">{details.note}</p>
     </div>
     if state.route.outcome_today(stop) == :missed {
-      <Diversions van={state.van} stop={stop}/>
+      // A book leaves these lists once it changes hands, so they can't say that none was waiting.
+      <Diversions van={state.van} stop={stop} empty="No books are left to go out or come back."/>
     } else {
       <HandoverList stop={stop}/>
     }
