@@ -27,7 +27,8 @@ pub view MissDialog(stop: StopId, on.close) {
         on.close()
       }
     >
-      <h2>"Can't get to {stop_name(stop)}?"</h2>
+      // With the focus on a button, a long list would open scrolled past its first readers.
+      <h2 tabindex="-1" autofocus>"Can't get to {stop_name(stop)}?"</h2>
       <Diversions van={preview} stop={stop} empty="No books were waiting for this stop."/>
       <footer>
         <button type="button" on.click={on.close()}>"Cancel"</button>

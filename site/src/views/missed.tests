@@ -137,6 +137,13 @@ test "books that are coming back are listed apart from those that are going out"
   }
 }
 
+test "a preview that's too long for a phone opens at its top" {
+  tab = open_tab("/")
+  tab.resize(360, 600)
+  tab.click("Road closed…")
+  expect tab.bounding_box(css("dialog h2")).y >= 0.0
+}
+
 test "the page says that no books were waiting only if none was" {
   tab = open_tab("/")
   miss_stop(tab, "Two Churches")
