@@ -62,12 +62,16 @@ The claims are in [site/src/rules](site/src/rules). They say nothing of a call t
   every copy as it was. A missed stop's readers are met at their alternate if that's sooner than
   two weeks, and otherwise at their own stop in two weeks. Nobody who was to be met elsewhere is
   sent to a different stop.
+- **Readers to phone.** When a stop is missed, every book that was to go out or come back there is
+  among those found for its preview and its card. Drawing their readers and days is only tested.
 
 ## What's only tested
 
-- All that the page draws, and that its buttons call the right rule. Which reservations belong to a
-  stop, what's in a crate and what needs moving are proved, but the lists made from them are tested.
-- The books due back, the numbered places in line, the order of stops and the change of day.
+- All that the page draws, and that its buttons call the right rule. Which reservations and books
+  due back belong to a stop, what's in a crate and what needs moving are proved, but the lists made
+  from them are tested.
+- That every reader is named when the rest of a run is called off.
+- The numbered places in line, the order of stops and the change of day.
 - Scanning, and that a stack ends up as it would with "Done, it's there" pressed between its books.
 - Reading sheets, and matching the names and titles that people type.
 - Saving, backups, Undo, and two tabs at once.

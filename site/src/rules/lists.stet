@@ -3,7 +3,7 @@ import time { Date }
 import ./bookmobile { Bookmobile, Place }
 import ./line { Barcode, Book, Ticket }
 import ./logbook { Deed, Logbook }
-import ./route { StopId, days_between_visits }
+import ./route { ReaderId, Route, StopId, days_between_visits }
 
 pub fn contents(van: Bookmobile, place: Place) -> List<Barcode> {
   claim every barcode, item in van.copies { result.has(barcode) == (item.place == place) }
@@ -34,6 +34,13 @@ pub fn deliveries(van: Bookmobile, stop: StopId) -> List<Ticket> {
 
 // Returns the copies to ask for at a stop, which are those that would be overdue by the next visit.
 pub fn collections(van: Bookmobile, stop: StopId) -> List<Barcode> {
+  claim every barcode, item in van.copies {
+    result.has(barcode)
+      == (item.place is :with_reader(loan)
+        and van.route.meeting_stop(loan.reader) == stop
+        and time.days_between(van.route.today, loan.due) < 14)
+  }
+
   van.copies.keys().filter(barcode => {
     van.copies[barcode].place is :with_reader(loan)
       and van.route.meeting_stop(loan.reader) == stop
@@ -41,16 +48,86 @@ pub fn collections(van: Bookmobile, stop: StopId) -> List<Barcode> {
   })
 }
 
+// Returns the van as it would be after missing a stop, or none if the stop can't be missed.
+pub fn if_missed(take van: Bookmobile, stop: StopId) -> Bookmobile? {
+  spec was = old van
+
+  // Nobody who was expected at the stop is left off its lists of readers to phone.
+  claim if result is some(later) {
+    every ticket, _ in was.line {
+      if deliveries(was, stop).has(ticket) { missed_deliveries(later, stop).has(ticket) }
+    }
+  }
+
+  claim if result is some(later) {
+    every barcode, _ in was.copies {
+      if collections(was, stop).has(barcode) { missed_collections(later, stop).has(barcode) }
+    }
+  }
+
+  van.miss_stop(stop) catch _ { return none }
+  prove van.route.outcome_today(stop) is not none
+  prove every id, _ in was.route.readers {
+    if was.route.meeting_stop(id) == stop { would_meet_at(van.route, id, stop) }
+  }
+
+  van
+}
+
+// The van would meet this reader at the stop, if it went there today.
+spec fn would_meet_at(route: Route, id: ReaderId, stop: StopId) -> Bool {
+  reader = route.readers[id]
+  home = route.stops[reader.home]
+  (reader.home == stop)
+    or (reader.alternate == stop and home.was_missed() and route.today < home.next_visit)
+}
+
+fn if_reopened(take van: Bookmobile, stop: StopId) -> Bookmobile? {
+  spec was = old van
+  claim (result is none) == (was.route.outcome_today(stop) is none)
+  claim if result is some(later) {
+    identical(later.line, was.line)
+      and identical(later.copies, was.copies)
+      and later.route.today == was.route.today
+      and identical(later.route.readers, was.route.readers)
+  }
+
+  claim if result is some(later) {
+    every id, _ in was.route.readers {
+      (later.route.meeting_stop(id) == stop) == would_meet_at(was.route, id, stop)
+    }
+  }
+
+  van.change_route(it => it.reopen_stop(stop)) catch _ { return none }
+  van
+}
+
 // Returns the reservations that a missed stop would have filled if the van had got there.
-pub fn missed_deliveries(take van: Bookmobile, stop: StopId) -> List<Ticket> {
-  van.change_route(it => it.reopen_stop(stop)) catch _ { return [] }
-  deliveries(van, stop)
+pub fn missed_deliveries(van: Bookmobile, stop: StopId) -> List<Ticket> {
+  claim if van.route.outcome_today(stop) is not none {
+    every ticket, wish in van.line {
+      result.has(ticket)
+        == (wish.set_aside is not none and would_meet_at(van.route, wish.reader, stop))
+    }
+  }
+
+  reopened = if_reopened(van, stop) else return []
+  deliveries(reopened, stop)
 }
 
 // Returns the copies that a missed stop would have asked for if the van had got there.
-pub fn missed_collections(take van: Bookmobile, stop: StopId) -> List<Barcode> {
-  van.change_route(it => it.reopen_stop(stop)) catch _ { return [] }
-  collections(van, stop)
+pub fn missed_collections(van: Bookmobile, stop: StopId) -> List<Barcode> {
+  claim if van.route.outcome_today(stop) is not none {
+    every barcode, item in van.copies {
+      result.has(barcode)
+        == (item.place is :with_reader(loan)
+          and would_meet_at(van.route, loan.reader, stop)
+          and time.days_between(van.route.today, loan.due) < 14)
+    }
+  }
+
+  reopened = if_reopened(van, stop) else return []
+  collections(reopened, stop)
 }
 
 // Returns the reservations for a book that have no copy yet, with the longest wait first.

@@ -28,7 +28,10 @@ pub fn scan(tab: BrowserTab, barcode: Str) {
 
 // A real scanner doesn't look for the field. Its keys go to wherever the focus is.
 pub fn scan_at_focus(tab: BrowserTab, barcode: Str) {
-  for char in barcode.chars { tab.press(if char == ' ' { "space" } else { "{char}" }) }
+  for char in barcode.chars {
+    tab.press(if char == ' ' { "space" } else { "{char}" })
+  }
+
   tab.press("enter")
 }
 

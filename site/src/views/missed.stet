@@ -8,17 +8,12 @@ import ../rules/route { Reader, ReaderId, Route, StopId }
 import ../state
 import ./labels { BookLine, PlaceTag, StopTag, short_date, stop_name }
 
-fn if_missed(take van: Bookmobile, stop: StopId) -> Bookmobile? {
-  van.miss_stop(stop) catch _ { return none }
-  van
-}
-
 fn miss(stop: StopId) {
   state.attempt("missing {stop_name(stop)}", it => it.van.miss_stop(stop))
 }
 
 pub view MissDialog(stop: StopId, on.close) {
-  preview = if_missed(state.van, stop) else return
+  preview = lists.if_missed(state.van, stop) else return
 
   <dialog.Dialog class="roomy" aria-label="Miss a stop" on.close={on.close()}>
     <form
