@@ -1,5 +1,5 @@
 import test_tabs { BrowserTab, css, open_tab }
-import ./views/driver { open_empty, scan }
+import ./views/driver { miss_stop, open_empty, scan, scan_at_focus }
 
 with test_tabs
 
@@ -43,4 +43,11 @@ test "a full-sized van can be loaded, reopened and driven" {
   tab.click("Today")
   scan(tab, "20")
   expect tab.texts(css(".destination h2")) == ["Stop 20 crate"]
+  scan_at_focus(tab, "21")
+  expect tab.texts(css(".destination h2")) == ["Stop 21 crate"]
+  tab.press("enter")
+
+  // Stop 0 has twelve readers, with two books out each.
+  miss_stop(tab, "Stop 0")
+  expect tab.count(css(".meeting")) == 24
 }
