@@ -88,3 +88,4 @@ writes the site to `site/dist`. Serve that at the top of a site, with `index.htm
 It uses Stet's look, icons, dialogs, toasts, tabs, combobox, data table, sortable list, undo history
 and file button. It leaves the upload queue, since files are only read on the device, and the
 combobox's `SearchableSelect`, since a typed name goes through the same matching as one in a sheet.
+The slip reads a scanner's keys itself, since the shortcuts widget only matches keys from a list.
