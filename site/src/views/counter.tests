@@ -1,5 +1,5 @@
-import test_tabs { css, open_tab, role }
-import ./driver { scan }
+import test_tabs { BrowserTab, css, open_tab, role }
+import ./driver { destination, field, places, sample_log, saved, scan, scan_at_focus }
 
 with test_tabs
 
@@ -40,4 +40,84 @@ test "a lost copy leaves the handover list" {
   tab.click("Lost or withdrawn…")
   tab.click("Strike off")
   expect tab.texts(css(".outgoing cite")) == ["Charlotte's Web"]
+}
+
+test "a scan counts on a page that has just been opened" {
+  tab = open_tab("/")
+  scan_at_focus(tab, "B101")
+  expect destination(tab) == ["Heron Landing crate"]
+  expect tab.is_visible("for Cal Yazzie, waiting since Jan 18")
+}
+
+test "a scan after Undo takes its book back, and undoes nothing more" {
+  tab = open_tab("/")
+  tab.click("Hand over Gilead to Mabel Okafor")
+  scan_at_focus(tab, "B102")
+  tab.click("Done, it's there")
+  expect not tab.is_focused(field)
+  tab.click("Undo")
+  scan_at_focus(tab, "B103")
+  expect destination(tab) == ["Two Churches crate"] and tab.has_text(css(".slip"), "for Eli Stoltz")
+  expect places(tab, ["B201", "B102"]) == ["Mabel Okafor", "Tom Reddick"]
+  tab.click("Done, it's there")
+  tab.click("Undo")
+  expect places(tab, ["B201", "B102", "B103"]) == ["Mabel Okafor", "Tom Reddick", "Ines Carvalho"]
+}
+
+test "a scan counts after Drive on, whatever the answer was" {
+  (answer, stop) = each(("Leave anyway", "Millrace"), ("Stay", "Alder Ford"))
+  tab = open_tab("/")
+  tab.click("Drive on")
+  tab.click(answer)
+  expect not tab.is_focused(field)
+  scan_at_focus(tab, "B103")
+  expect destination(tab) == ["Two Churches crate"] and tab.count(css("dialog")) == 1
+  tab.click("Done, it's there")
+  expect tab.texts(css(".stop .heading .eyebrow, .stop h2")) == ["You are here", stop]
+}
+
+fn open_with_focus_on_undo() -> BrowserTab {
+  tab = open_tab("/")
+  tab.click("Hand over Gilead to Mabel Okafor")
+  tab.click("Hand over Charlotte's Web to June Whitlock")
+  tab.click("Undo")
+  tab
+}
+
+test "Enter or Space alone presses the button that has the focus" {
+  tab = open_with_focus_on_undo()
+  tab.press(each("enter", "space"))
+  expect places(tab, ["B201", "B202"]) == ["Alder Ford crate", "Alder Ford crate"]
+}
+
+test "an unknown barcode gets its message, and presses no button" {
+  barcode = each("B999", "3 99/X-1")
+  tab = open_with_focus_on_undo()
+  scan_at_focus(tab, barcode)
+  expect tab.has_text(css(".alert.danger"), "No book has the barcode {barcode}.")
+  expect places(tab, ["B201"]) == ["Mabel Okafor"]
+}
+
+test "a scan changes nothing until the closed road's question has been answered" {
+  tab = open_tab("/")
+  tab.click("Road closed…")
+  scan_at_focus(tab, "B101")
+  expect tab.count(css(".washout")) == 0 and places(tab, ["B101"]) == ["Mabel Okafor"]
+  tab.click("Cancel")
+  scan_at_focus(tab, "B101")
+  expect destination(tab) == ["Heron Landing crate"] and tab.count(css("dialog")) == 1
+}
+
+test "a scan doesn't answer a question, even with the focus on its yes" {
+  (presses, yes) = each(
+    (["Drive on"][..], "Leave anyway"),
+    (["Road closed…"][..], "Miss this stop"),
+    (["End of the run", "Call off the rest of the run…"][..], "Call it off"),
+    (["Gilead, B201", "Lost or withdrawn…"][..], "Strike off"),
+  )
+  tab = open_tab("/")
+  for label in presses { tab.click(label) }
+  tab.focus(yes)
+  scan_at_focus(tab, "B101")
+  expect tab.is_focused(yes) and saved(tab) == sample_log()
 }

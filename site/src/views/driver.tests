@@ -1,5 +1,11 @@
 // Steps that several page tests take. The tests' clock starts on Monday, March 1.
+import json
 import test_tabs { BrowserTab, css, open_tab }
+import time { Date }
+import ../rules/logbook { Logbook }
+import ../rules/sample
+
+pub const field = "Return or lend any book"
 
 pub fn take_back(tab: BrowserTab, title: Str, reader: Str) {
   tab.click("Take back {title} from {reader}")
@@ -22,7 +28,7 @@ pub fn miss_stop(tab: BrowserTab, stop: Str) {
 }
 
 pub fn scan(tab: BrowserTab, barcode: Str) {
-  tab.type("Return or lend any book", barcode)
+  tab.type(field, barcode)
   tab.press("enter")
 }
 
@@ -40,4 +46,25 @@ pub fn open_empty() -> BrowserTab {
   tab.click("Clear the sample")
   tab.click("Replace")
   tab
+}
+
+pub fn destination(tab: BrowserTab) -> List<Text> { tab.texts(css(".destination h2")) }
+
+pub fn sample_log() -> Logbook {
+  Logbook { van: sample.packed_van(Date { year: 2027, month: 3, day: 1 }), is_sample: true }
+}
+
+// Nothing is stored until the first change.
+pub fn saved(tab: BrowserTab) -> Logbook {
+  json.decode<Logbook>(tab.stored(:unsent, "logbook") else return sample_log())
+}
+
+// Where the saved records have each copy. Reading them doesn't move the focus.
+pub fn places(tab: BrowserTab, barcodes: [Str]) -> List<Text> {
+  van = saved(tab).van
+  barcodes.map(barcode => match van.copies[barcode].place {
+    :shelves => "Shelves"
+    :crate(stop) => "{van.route.stops[stop].name} crate"
+    :with_reader(loan) => van.route.readers[loan.reader].name
+  })
 }

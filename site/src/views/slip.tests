@@ -1,12 +1,8 @@
 import random
 import test_tabs { BrowserTab, css, open_tab }
-import ./driver { look_at, scan, scan_at_focus }
+import ./driver { destination, field, look_at, scan, scan_at_focus }
 
 with test_tabs
-
-const field = "Return or lend any book"
-
-fn destination(tab: BrowserTab) -> List<Text> { tab.texts(css(".destination h2")) }
 
 test "each book of a stack is taken back, with nothing pressed between the scans" {
   tab = open_tab("/")
