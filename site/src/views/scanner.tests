@@ -1,0 +1,80 @@
+import random
+import test_tabs { BrowserTab, css, open_tab }
+import ./driver { field, saved, scan_at_focus }
+
+with test_tabs
+
+// Every kind of button that Today and its dialogs have.
+const buttons: List<Text> = [
+  "Undo", "Redo", "Today", "Drive on", "Road closed…", "Put back on today's route",
+  "End of the run", "Call off the rest of the run…", "Start the next run", "I've moved them all",
+  "Hand over Gilead to Mabel Okafor", "Hand over True Grit to Walt Dunning",
+  "Take back The Hobbit from Tom Reddick", "Charlotte's Web, B202",
+]
+
+const dialog_buttons: List<Text> = ["Done, it's there", "Close", "Lost or withdrawn…"]
+
+const answers: List<Text> = [
+  "Leave anyway", "Stay", "Miss this stop", "Call it off", "Strike off", "Cancel",
+]
+
+const barcodes: List<Text> = [
+  "B101", "B102", "b103", "B104", "B105", "B106", "B107", "B108", "B201", "B204", "B210", "B999",
+  "3 99/X-1",
+]
+
+fn is_asking(tab: BrowserTab) -> Bool { tab.is_visible("Cancel") or tab.is_visible("Stay") }
+
+fn press_something(tab: BrowserTab, edit chance: random.Rng) {
+  if chance.below(4) == 0 {
+    tab.press(["tab", "shift+tab", "escape"][chance.below(3)])
+    return
+  }
+
+  is_modal = tab.count(css("dialog")) > 0
+  var labels = if is_asking(tab) { answers } else if is_modal { dialog_buttons } else { buttons }
+  chance.shuffle(edit labels)
+  label = labels.first_where(it => tab.is_visible(it) and tab.is_enabled(it)) else return
+  had_focus = tab.is_focused(field)
+  tab.click(label)
+
+  // A dialog hands the focus back to wherever it was.
+  expect is_modal or had_focus or not tab.is_focused(field)
+}
+
+// What's expected comes from the saved records, and takes no notice of the focus.
+fn expect_scan_to_count(tab: BrowserTab, keys: Str) {
+  barcode = keys.upper_ascii()
+  var expected = saved(tab)
+  is_aboard = expected.van.copies.get(barcode)?.is_aboard()
+  (was_asking, dialogs) = (is_asking(tab), tab.texts(css("dialog")))
+  scan_at_focus(tab, keys)
+
+  if was_asking {
+    expect tab.texts(css("dialog")) == dialogs
+  } else if is_aboard is none {
+    expect tab.count(css("dialog")) == 0
+    expect tab.has_text(css("form .alert"), "No book has the barcode {barcode}.")
+  } else {
+    expect tab.count(css("dialog")) == 1 and tab.has_text(css("dialog"), barcode)
+    if is_aboard == false {
+      expect tab.is_visible(css(".slip"))
+      expected.take_back(barcode)
+    }
+  }
+
+  expect saved(tab) == expected
+}
+
+test "whatever came before, a scan takes back its own book if that's out, and changes nothing else" {
+  set_time_limit(120s)
+
+  // Each day takes many seconds in Chromium, so just a few are drawn.
+  var chance = random.new(each(0..6))
+  tab = open_tab("/")
+  for _ in 0..14 {
+    for _ in 0..chance.below(4) { press_something(tab, edit chance) }
+    if tab.is_visible("Close") and not is_asking(tab) { tab.click("Close") }
+    expect_scan_to_count(tab, barcodes[chance.below(barcodes.size)])
+  }
+}
