@@ -37,6 +37,11 @@ Where the brief is silent, these choices were made.
 - A missed stop names every reader with a book still to come back or go out, with any phone number,
   and where and when they'll now be met. A book leaves its card once it's returned or handed over.
 - A slip for a reader who'll be met at their alternate says so, and gives any phone number.
+- On Today, a scan does what it does in the field, wherever the focus is, and presses no button.
+  Enter or Space alone still does. No button puts the focus in the field, which would raise a
+  phone's keyboard. While a question is open, a scan is ignored.
+- Scanning is for Today alone. On other screens a scanner is just a keyboard, so its Enter presses
+  whatever has the focus, and scanning another book over a slip only closes the slip.
 - On Today, a scan while a slip is showing counts as "Done, it's there", and then as a scan in the
   field, which gets the focus. Scanning the slip's own book changes nothing, and Enter alone closes
   it. Each return is one step of Undo. A book's card has to be closed before the next scan.
@@ -88,4 +93,4 @@ writes the site to `site/dist`. Serve that at the top of a site, with `index.htm
 It uses Stet's look, icons, dialogs, toasts, tabs, combobox, data table, sortable list, undo history
 and file button. It leaves the upload queue, since files are only read on the device, and the
 combobox's `SearchableSelect`, since a typed name goes through the same matching as one in a sheet.
-The slip reads a scanner's keys itself, since the shortcuts widget only matches keys from a list.
+It reads a scanner's keys at the window, since the shortcuts widget only matches keys from a list.

@@ -25,6 +25,8 @@ pub live is_unreadable = @saved.is_unreadable
 pub live can_undo = @history.can_undo()
 pub live can_redo = @history.can_redo()
 
+pub fn is_aboard(barcode: Str) -> Bool { @van.copies.get(barcode)?.is_aboard() == true }
+
 pub fn clock_date() -> Date {
   now = Clock.now()
   locale.local_date(now) else time.date(now)

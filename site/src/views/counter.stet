@@ -7,7 +7,8 @@ import ../state
 import ./copy_card
 import ./forms { Problem }
 import ./labels { BookLine, place_name }
-import ./slip { ReturnSlip }
+import ./scanner { Scanner }
+import ./slip
 
 const most_matches = 6
 
@@ -25,6 +26,11 @@ fn matching_copies(typed: Str) -> List<Barcode> {
   matches
 }
 
+// Any dialog counts as a question, unless it says otherwise.
+fn is_question_open() -> Bool {
+  not Window.find("dialog[open]:not([data-hears-scans])", "open").is_empty()
+}
+
 pub view Counter() {
   var typed = ""
   var problem = ""
@@ -36,21 +42,26 @@ pub view Counter() {
     match state.van.copies.get(barcode)?.is_aboard() {
       some(true) => copy_card.open(barcode)
       some(false) => slip.take_back(barcode)
-      none => @problem = "No book has the barcode {barcode}. For a title, pick it from the list."
+      none => {
+        @problem = "No book has the barcode {barcode}. For a title, pick it from the list."
+        Window.scroll_into_view("counter-card")
+      }
     }
   }
 
-  // The field takes the focus between one dialog and the next, so that it has the focus again once
-  // they've closed. Otherwise a stack that began with "Take back" would lose its next scan.
-  action serve_after_slip(barcode: Text) {
+  action serve_from_outside(barcode: Text) {
     queue if running
 
-    Window.focus("counter")
+    if is_question_open() or barcode == slip.shown { return }
+
+    // The field takes the focus between a slip and the next dialog, which then hands it back.
+    if slip.shown is not none { Window.focus("counter") }
+    slip.close()
     await next_draw()
     serve(barcode)
   }
 
-  <form class="card" on.submit={serve(entry.read_barcode(@typed))}>
+  <form id="counter-card" class="card" on.submit={serve(entry.read_barcode(@typed))}>
     <label>
       "Return or lend any book"
       <combobox.Combobox
@@ -70,5 +81,5 @@ pub view Counter() {
     </label>
     <Problem text={@problem}/>
   </form>
-  <ReturnSlip on.scan={serve_after_slip(value)}/>
+  <Scanner on.scan={serve_from_outside(value)}/>
 }

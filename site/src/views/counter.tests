@@ -112,7 +112,7 @@ test "a scan doesn't answer a question, even with the focus on its yes" {
   (presses, yes) = each(
     (["Drive on"][..], "Leave anyway"),
     (["Road closed…"][..], "Miss this stop"),
-    (["End of the run", "Call off the rest of the run…"][..], "Call it off"),
+    (["Library End of the run", "Call off the rest of the run…"][..], "Call it off"),
     (["Gilead, B201", "Lost or withdrawn…"][..], "Strike off"),
   )
   tab = open_tab("/")
@@ -120,4 +120,36 @@ test "a scan doesn't answer a question, even with the focus on its yes" {
   tab.focus(yes)
   scan_at_focus(tab, "B101")
   expect tab.is_focused(yes) and saved(tab) == sample_log()
+}
+
+test "a phone is scrolled to an unknown barcode's message" {
+  tab = open_tab("/")
+  tab.resize(360, 740)
+  scan_at_focus(tab, "B999")
+  message = tab.bounding_box(css(".alert.danger"))
+  expect 0.0 < message.y and message.y + message.height <= tab.bounding_box(css("nav")).y
+  expect not tab.is_focused(field)
+}
+
+test "a scan's Enter presses nothing if it's held" {
+  tab = open_with_focus_on_undo()
+  tab.press("x")
+  tab.key_down("enter")
+  tab.key_repeat("enter")
+  tab.key_up("enter")
+  expect places(tab, ["B201"]) == ["Mabel Okafor"]
+}
+
+test "other screens don't act on a scan, which only closes another book's slip" {
+  tab = open_tab("/")
+  for link in ["Records", "Books"] { tab.click(link) }
+  tab.click(css("h1"))
+  scan_at_focus(tab, "B102")
+  expect tab.count(css("dialog")) == 0
+  tab.click("Hatchet")
+  tab.click("Take back")
+  scan_at_focus(tab, "B106")
+  expect destination(tab) == ["Shelves"]
+  scan_at_focus(tab, "B102")
+  expect tab.count(css("dialog")) == 0 and places(tab, ["B102"]) == ["Tom Reddick"]
 }

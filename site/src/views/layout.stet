@@ -4,6 +4,7 @@ import widgets/dialog
 import widgets/toasts
 import ../state
 import ./copy_card { CopyCard }
+import ./scanner { Scanner }
 import ./slip { ReturnSlip }
 
 pub view Layout(children: view()) {
@@ -54,8 +55,11 @@ pub view Layout(children: view()) {
       children()
     </main>
     <CopyCard/>
-    // Today's counter draws the slip itself, so that it hears the next scan.
-    if @section != "" { <ReturnSlip/> }
+    <ReturnSlip/>
+    // Only Today acts on a scan. Elsewhere, scanning another book just closes the slip.
+    if @section != "" and slip.shown is not none {
+      <Scanner on.scan={if value != slip.shown { slip.close() }}/>
+    }
     <dialog.ConfirmDialog/>
     <toasts.ToastList/>
   </div>

@@ -6,10 +6,20 @@ with test_tabs
 
 // Every kind of button that Today and its dialogs have.
 const buttons: List<Text> = [
-  "Undo", "Redo", "Today", "Drive on", "Road closed…", "Put back on today's route",
-  "End of the run", "Call off the rest of the run…", "Start the next run", "I've moved them all",
-  "Hand over Gilead to Mabel Okafor", "Hand over True Grit to Walt Dunning",
-  "Take back The Hobbit from Tom Reddick", "Charlotte's Web, B202",
+  "Undo",
+  "Redo",
+  "Today",
+  "Drive on",
+  "Road closed…",
+  "Put back on today's route",
+  "Library End of the run",
+  "Call off the rest of the run…",
+  "Start the next run",
+  "I've moved them all",
+  "Hand over Gilead to Mabel Okafor",
+  "Hand over True Grit to Walt Dunning",
+  "Take back The Hobbit from Tom Reddick",
+  "Charlotte's Web, B202",
 ]
 
 const dialog_buttons: List<Text> = ["Done, it's there", "Close", "Lost or withdrawn…"]

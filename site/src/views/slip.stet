@@ -1,7 +1,6 @@
 // The slip that says where a book goes once it's been taken back, and why.
 import icons { Icon }
 import widgets/dialog
-import ../rules/entry
 import ../rules/line { Barcode, Book, Reservation, Ticket }
 import ../rules/lists
 import ../state
@@ -9,50 +8,34 @@ import ./labels { BookLine, hue, long_date, place_name, reader_name, short_date,
 
 var returned: Barcode? = none
 
+// The book whose slip is showing. Another tab may have undone its return.
+pub live shown = if @returned is some(barcode) and state.is_aboard(barcode) {
+  @returned
+} else {
+  none
+}
+
+pub fn close() { @returned = none }
+
 pub fn take_back(barcode: Str) {
   if state.attempt("taking back {barcode}", it => it.take_back(barcode)) { @returned = barcode }
 }
 
 pub fn hand_over(ticket: Ticket) { state.attempt("a handover", it => it.hand_over(ticket)) }
 
-// Scanning another book closes the slip, and sends that book's barcode to `on.scan`.
-pub view ReturnSlip(on.scan: Barcode) {
-  barcode = @returned else return
-  item = state.van.copies.get(barcode) else return
+pub view ReturnSlip() {
+  barcode = @shown else return
 
-  if item.is_aboard() {
-    <Slip key={barcode} barcode={barcode} book={item.book} on.scan={on.scan(value)}/>
-  }
+  <Slip key={barcode} barcode={barcode} book={state.van.copies[barcode].book}/>
 }
 
 // A click outside doesn't close this, or a double tap on "Take back" would hide it unread.
-view Slip(barcode: Str, book: Book, on.scan: Barcode) {
-  var typed = ""
-
-  // The slip has the focus, so a scanner's keys come here, and mustn't press its button.
-  fn hear(key: KeyEvent) {
-    match key.key {
-      "Enter" => if not key.repeat { finish_scan() }
-      " " if @typed.is_empty() => return
-      _ if is_character(key) => @typed += key.key
-      else => return
-    }
-
-    key.prevent_default()
-  }
-
-  fn finish_scan() {
-    scanned = entry.read_barcode(@typed)
-    @typed = ""
-    if scanned == barcode { return }
-    @returned = none
-    if not scanned.is_empty() { on.scan(scanned) }
-  }
-
+view Slip(barcode: Str, book: Book) {
   <dialog.AlertDialog
     aria-label="Where this book goes"
-    on.close={@returned = none}
-    on.keydown={hear(event)}
+    data-hears-scans=""
+    on.close={close()}
+    on.keydown.enter.prevent={if not event.repeat { close() }}
   >
     <div class="slip stack">
       <BookLine book={book}>"{book.author} · {barcode}"</BookLine>
@@ -67,14 +50,9 @@ view Slip(barcode: Str, book: Book, on.scan: Barcode) {
           <p>"Nobody is waiting for it."</p>
         </div>
       }
-      <button class="primary" autofocus on.click={@returned = none}>"Done, it's there"</button>
+      <button class="primary" autofocus on.click={close()}>"Done, it's there"</button>
     </div>
   </dialog.AlertDialog>
-}
-
-// Some layouts type a character with AltGr, which Windows reports as Ctrl and Alt together.
-fn is_character(key: KeyEvent) -> Bool {
-  key.key.char_count() == 1 and not key.meta and (key.alt or not key.ctrl)
 }
 
 view ToCrate(wish: Reservation) {
