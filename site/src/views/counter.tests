@@ -49,6 +49,14 @@ test "a scan counts on a page that has just been opened" {
   expect tab.is_visible("for Cal Yazzie, waiting since Jan 18")
 }
 
+test "a scan counts on coming back from another screen" {
+  tab = open_tab("/")
+  tab.click("Crates")
+  if each(true, false) { tab.click("Today") } else { tab.back() }
+  scan_at_focus(tab, "B101")
+  expect destination(tab) == ["Heron Landing crate"]
+}
+
 test "a scan after Undo takes its book back, and undoes nothing more" {
   tab = open_tab("/")
   tab.click("Hand over Gilead to Mabel Okafor")

@@ -14,6 +14,9 @@ pub view Scanner(on.scan: Barcode) {
   }
 
   fn hear(key: KeyboardEvent) {
+    // After a change of screen, Stet sends a copy of each key ahead of the real one.
+    if not key.is_trusted { return }
+
     match key.key {
       _ if key.in_text_field => @keys = ""
       "Tab" | "Escape" => @keys = ""

@@ -9,6 +9,7 @@ const buttons: List<Text> = [
   "Undo",
   "Redo",
   "Today",
+  "Crates",
   "Drive on",
   "Road closed…",
   "Put back on today's route",
@@ -47,6 +48,7 @@ fn press_something(tab: BrowserTab, edit chance: random.Rng) {
   label = labels.first_where(it => tab.is_visible(it) and tab.is_enabled(it)) else return
   had_focus = tab.is_focused(field)
   tab.click(label)
+  if label == "Crates" { tab.click("Today") }
 
   // A dialog hands the focus back to wherever it was.
   expect is_modal or had_focus or not tab.is_focused(field)
