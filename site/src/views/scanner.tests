@@ -30,8 +30,8 @@ const answers: List<Text> = [
 ]
 
 const barcodes: List<Text> = [
-  "B101", "B102", "b103", "B104", "B105", "B106", "B107", "B108", "B201", "B204", "B210", "B999",
-  "3 99/X-1",
+  "B101", "B102", "b103", "B104", "B105", "B106", "B107", "B108", "B201", "B204", "B210", "B211",
+  "B999", "3 99/X-1",
 ]
 
 fn is_asking(tab: BrowserTab) -> Bool { tab.is_visible("Cancel") or tab.is_visible("Stay") }
@@ -60,15 +60,25 @@ fn expect_scan_to_count(tab: BrowserTab, keys: Str) {
   var expected = saved(tab)
   is_aboard = expected.van.copies.get(barcode)?.is_aboard()
   (was_asking, dialogs) = (is_asking(tab), tab.texts(css("dialog")))
+  is_showing = is_aboard == true and dialogs.any(text => text.contains("· {barcode}"))
+  name = if tab.is_visible("Reader") and tab.is_focused("Reader") {
+    some(tab.value("Reader"))
+  } else {
+    none
+  }
+
   scan_at_focus(tab, keys)
 
-  if was_asking {
+  if was_asking or is_showing {
     expect tab.texts(css("dialog")) == dialogs
+    expect name is none or tab.value("Reader") == name
+  } else if is_aboard is none and name is some(typed) {
+    expect tab.is_visible("There's no reader called “{typed}{keys}”.")
   } else if is_aboard is none {
     expect tab.count(css("dialog")) == 0
     expect tab.has_text(css("form .alert"), "No book has the barcode {barcode}.")
   } else {
-    expect tab.count(css("dialog")) == 1 and tab.has_text(css("dialog"), barcode)
+    expect tab.count(css("dialog")) == 1 and tab.has_text(css("dialog"), "· {barcode}")
     if is_aboard == false {
       expect tab.is_visible(css(".slip"))
       expected.take_back(barcode)
@@ -86,7 +96,6 @@ test "whatever came before, a scan takes back its own book if that's out, and ch
   tab = open_tab("/")
   for _ in 0..14 {
     for _ in 0..chance.below(4) { press_something(tab, edit chance) }
-    if tab.is_visible("Close") and not is_asking(tab) { tab.click("Close") }
     expect_scan_to_count(tab, barcodes[chance.below(barcodes.size)])
   }
 }
