@@ -44,7 +44,12 @@ Where the brief is silent, these choices were made.
   whatever has the focus, and scanning another book over a slip only closes the slip.
 - On Today, a scan while a slip is showing counts as "Done, it's there", and then as a scan in the
   field, which gets the focus. Scanning the slip's own book changes nothing, and Enter alone closes
-  it. Each return is one step of Undo. A book's card has to be closed before the next scan.
+  it. Each return is one step of Undo.
+- On Today, a scan over a book's card closes it without lending or handing over, and then acts as in
+  the field. Scanning the card's own book changes nothing, unless that book is out.
+- In a card's Reader field, text is a scan only if it's a known barcode and names no reader. So a
+  barcode that's also a reader's name lends them the book. A refused name stays in the field, and a
+  scan after it still counts.
 - A copy that's set aside stays its reader's until it's collected, canceled or struck off.
 - A book stays in its old crate until the driver says that she has moved it.
 - Loans last two weeks. A stop asks for each book that would be overdue by its next visit.

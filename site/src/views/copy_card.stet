@@ -12,6 +12,10 @@ var opened: Barcode? = none
 
 pub fn open(barcode: Str) { @opened = barcode }
 
+pub fn close() { @opened = none }
+
+pub fn is_open(barcode: Str) -> Bool { @opened == barcode }
+
 action strike_off(barcode: Text) {
   skip if running
 
@@ -24,14 +28,15 @@ action strike_off(barcode: Text) {
   )
   if not is_sure { return }
   state.attempt("striking off {barcode}", it => it.van.remove_copy(barcode))
-  @opened = none
+  close()
 }
 
-pub view CopyCard() {
+// With `hears_scans`, a scan in the Reader field goes to `on.scan`.
+pub view CopyCard(hears_scans: Bool = false, on.scan: Barcode) {
   barcode = @opened else return
   item = state.van.copies.get(barcode) else return
 
-  <dialog.Dialog aria-label="Copy {barcode}" on.close={@opened = none}>
+  <dialog.Dialog key={barcode} aria-label="Copy {barcode}" data-hears-scans="" on.close={close()}>
     <div class="stack">
       <BookLine book={item.book}>"{item.book.author} · {barcode}"</BookLine>
       <p><PlaceTag place={item.place}/></p>
@@ -41,7 +46,7 @@ pub view CopyCard() {
           class="primary"
           on.click={
             slip.take_back(barcode)
-            @opened = none
+            close()
           }
         >
           "Take back"
@@ -49,11 +54,11 @@ pub view CopyCard() {
       } else if state.van.ticket_for(barcode) is some(ticket) {
         <SetAside ticket={ticket}/>
       } else {
-        <LendForm barcode={barcode}/>
+        <LendForm barcode={barcode} hears_scans={hears_scans} on.scan={on.scan(value)}/>
       }
       <div class="row">
         <button class="link" on.click={strike_off(barcode)}>"Lost or withdrawn…"</button>
-        <button class="end" on.click={@opened = none}>"Close"</button>
+        <button class="end" on.click={close()}>"Close"</button>
       </div>
     </div>
   </dialog.Dialog>
@@ -68,7 +73,7 @@ view SetAside(ticket: Ticket) {
     class="primary"
     on.click={
       slip.hand_over(ticket)
-      @opened = none
+      close()
     }
   >
     "Hand over to {name}"
@@ -80,14 +85,27 @@ fn lend(barcode: Str, typed_name: Str) {
   state.change("lending {barcode}", it => it.lend(barcode, reader))
   due = short_date(state.route.in_two_weeks())
   toasts.show("Lent to {reader_name(reader)} until {due}.", kind: :success)
-  @opened = none
+  close()
 }
 
-view LendForm(barcode: Str) {
+view LendForm(barcode: Str, hears_scans: Bool, on.scan: Barcode) {
   var name = ""
   var problem = ""
+  var refused = ""
 
-  <form on.submit={lend(barcode, @name) catch refusal { @problem = "{refusal}" }}>
+  // A name that was refused stays in the field to be corrected, so a scan may come after it.
+  fn hear_enter(enter: KeyEvent) {
+    added = @name.strip_prefix(@refused) else ""
+    keys = entry.scan_in_name(state.van, @name, [@name, added]) else return
+    enter.prevent_default()
+    @name = if keys == @name { "" } else { @refused }
+    on.scan(entry.read_barcode(keys))
+  }
+
+  <form
+    on.keydown.enter={if hears_scans and event.in_text_field { hear_enter(event) }}
+    on.submit={lend(barcode, @name) catch refusal { (@problem, @refused) = ("{refusal}", @name) }}
+  >
     <ReaderField name={edit @name}/>
     <Problem text={@problem}/>
     <button class="primary">"Lend for two weeks"</button>

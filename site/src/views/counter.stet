@@ -4,7 +4,7 @@ import widgets/combobox
 import ../rules/entry
 import ../rules/line { Barcode }
 import ../state
-import ./copy_card
+import ./copy_card { CopyCard }
 import ./forms { Problem }
 import ./labels { BookLine, place_name }
 import ./scanner { Scanner }
@@ -54,9 +54,13 @@ pub view Counter() {
 
     if is_question_open() or barcode == slip.shown { return }
 
+    // A card's own book changes nothing either, unless it's out, as when another tab has lent it.
+    if copy_card.is_open(barcode) and state.is_aboard(barcode) { return }
+
     // The field takes the focus between a slip and the next dialog, which then hands it back.
     if slip.shown is not none { Window.focus("counter") }
     slip.close()
+    copy_card.close()
     await next_draw()
     serve(barcode)
   }
@@ -81,5 +85,6 @@ pub view Counter() {
     </label>
     <Problem text={@problem}/>
   </form>
+  <CopyCard hears_scans on.scan={serve_from_outside(value)}/>
   <Scanner on.scan={serve_from_outside(value)}/>
 }

@@ -54,7 +54,8 @@ pub view Layout(children: view()) {
       }
       children()
     </main>
-    <CopyCard/>
+    // Today's counter draws the card itself, so that it hears a scan in the Reader field.
+    if @section != "" { <CopyCard/> }
     <ReturnSlip/>
     // Only Today acts on a scan. Elsewhere, scanning another book just closes the slip.
     if @section != "" and slip.shown is not none {
