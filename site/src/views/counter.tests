@@ -1,4 +1,4 @@
-import test_tabs { BrowserTab, css, open_tab, role }
+import test_tabs { BrowserTab, css, open_tab, role, wait }
 import ./driver { destination, field, places, sample_log, saved, scan, scan_at_focus }
 
 with test_tabs
@@ -160,4 +160,33 @@ test "other screens don't act on a scan, which only closes another book's slip" 
   expect destination(tab) == ["Shelves"]
   scan_at_focus(tab, "B102")
   expect tab.count(css("dialog")) == 0 and places(tab, ["B102"]) == ["Tom Reddick"]
+}
+
+test "a scan counts after a stray key, or a title or name that was left half typed" {
+  tab = open_tab("/")
+  match each("nowhere", "field", "slip", "card") {
+    "field" => tab.click(field)
+    "slip" => scan_at_focus(tab, "B102")
+    "card" => scan_at_focus(tab, "B210")
+    else => {}
+  }
+
+  for key in ["t", "o"] { tab.press(key) }
+  wait(2s)
+  scan_at_focus(tab, "B101")
+  expect destination(tab) == ["Heron Landing crate"]
+}
+
+test "a barcode that's typed slowly is read whole, even if it ends with another" {
+  tab = open_tab("/")
+  if each(true, false) { tab.click(field) }
+  tab.press("9")
+  wait(2s)
+  for key in ["b", "1", "0", "1"] {
+    tab.press(key)
+    wait(150ms)
+  }
+
+  tab.press("enter")
+  expect tab.has_text(css(".alert.danger"), "No book has the barcode 9B101.")
 }
