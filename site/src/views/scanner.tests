@@ -1,5 +1,5 @@
 import random
-import test_tabs { BrowserTab, css, open_tab }
+import test_tabs { BrowserTab, css, open_tab, wait }
 import ./driver { field, saved, scan_at_focus }
 
 with test_tabs
@@ -54,6 +54,12 @@ fn press_something(tab: BrowserTab, edit chance: random.Rng) {
   expect is_modal or had_focus or not tab.is_focused(field)
 }
 
+fn leave_keys(tab: BrowserTab, edit chance: random.Rng) {
+  if tab.count(css("dialog")) == 0 and chance.below(2) == 0 { tab.click(field) }
+  for _ in 0..=chance.below(3) { tab.press(["b", "1", "x"][chance.below(3)]) }
+  wait(1s)
+}
+
 // What's expected comes from the saved records, and takes no notice of the focus.
 fn expect_scan_to_count(tab: BrowserTab, keys: Str) {
   barcode = keys.upper_ascii()
@@ -96,6 +102,10 @@ test "whatever came before, a scan takes back its own book if that's out, and ch
   tab = open_tab("/")
   for _ in 0..14 {
     for _ in 0..chance.below(4) { press_something(tab, edit chance) }
-    expect_scan_to_count(tab, barcodes[chance.below(barcodes.size)])
+    keys = barcodes[chance.below(barcodes.size)]
+
+    // Only a known barcode can be told from the keys before it.
+    if chance.below(3) == 0 and saved(tab).van.copies.has(keys) { leave_keys(tab, edit chance) }
+    expect_scan_to_count(tab, keys)
   }
 }
