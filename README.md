@@ -40,6 +40,9 @@ Where the brief is silent, these choices were made.
 - On Today, a scan does what it does in the field, wherever the focus is, and presses no button.
   Enter or Space alone still does. No button puts the focus in the field, which would raise a
   phone's keyboard. While a question is open, a scan is ignored.
+- Keys and then Enter are a scan, however slowly they come. Outside a field, a click, Tab or Escape
+  drops stray keys. Anywhere, a known barcode is told from keys that were left before it if it comes
+  after a pause of a second, and at a scanner's speed, which is 80 ms a key or less.
 - Scanning is for Today alone. On other screens a scanner is just a keyboard, so its Enter presses
   whatever has the focus, and scanning another book over a slip only closes the slip.
 - On Today, a scan while a slip is showing counts as "Done, it's there", and then as a scan in the

@@ -6,6 +6,7 @@ import ../rules/line { Barcode, Ticket }
 import ../state
 import ./forms { Problem, ReaderField }
 import ./labels { BookLine, PlaceTag, reader_name, short_date }
+import ./scanner
 import ./slip
 
 var opened: Barcode? = none
@@ -96,9 +97,10 @@ view LendForm(barcode: Str, hears_scans: Bool, on.scan: Barcode) {
   // A name that was refused stays in the field to be corrected, so a scan may come after it.
   fn hear_enter(enter: KeyEvent) {
     added = @name.strip_prefix(@refused) else ""
-    keys = entry.scan_in_name(state.van, @name, [@name, added]) else return
+    keys = entry.scan_in_name(state.van, @name, [scanner.burst_in(@name) else "", @name, added])
+      else return
     enter.prevent_default()
-    @name = if keys == @name { "" } else { @refused }
+    @name = @name.replace(keys, "")
     on.scan(entry.read_barcode(keys))
   }
 

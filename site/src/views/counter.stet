@@ -65,7 +65,11 @@ pub view Counter() {
     serve(barcode)
   }
 
-  <form id="counter-card" class="card" on.submit={serve(entry.read_barcode(@typed))}>
+  <form
+    id="counter-card"
+    class="card"
+    on.submit={serve(entry.read_barcode(scanner.burst_in(@typed) else @typed))}
+  >
     <label>
       "Return or lend any book"
       <combobox.Combobox

@@ -1,16 +1,28 @@
 // A barcode scanner is a keyboard, so its keys and its Enter go to wherever the focus is.
 import browser
 import ../rules/entry
+import ../rules/keying { Keying }
 import ../rules/line { Barcode }
+import ../state
+
+// The keys before the latest Enter, if they were a known barcode at a scanner's speed.
+var burst: Text? = none
+
+// For a field that has just had an Enter, finds a scan among whatever else was left in it.
+pub fn burst_in(typed: Str) -> Text? {
+  keys = try @burst
+  if typed.contains(keys) { keys } else { none }
+}
 
 // While this is drawn, a scan outside a text field goes to `on.scan`, and presses nothing.
 pub view Scanner(on.scan: Barcode) {
-  var keys = ""
+  var keying = Keying()
+  var last_key_at = Clock.monotonic()
 
   // A key never leaves a dialog, so only the window can hear them all, on their way in.
   task listen {
     window.on_keydown(key => hear(key), capture: true)
-    window.on_pointerdown(_ => @keys = "", capture: true)
+    window.on_pointerdown(_ => @keying = Keying(), capture: true)
   }
 
   fn hear(key: KeyboardEvent) {
@@ -18,24 +30,26 @@ pub view Scanner(on.scan: Barcode) {
     if not key.is_trusted { return }
 
     match key.key {
-      _ if key.in_text_field => @keys = ""
-      "Tab" | "Escape" => @keys = ""
+      "Tab" | "Escape" => @keying = Keying()
       "Enter" => finish(key)
-      " " if @keys.is_empty() => {}
+      " " if @keying.text.is_empty() => {}
       _ if is_character(key) => {
-        @keys += key.key
+        @keying.add(key.key, Clock.monotonic() - @last_key_at)
+        @last_key_at = Clock.monotonic()
 
         // Alt and a letter may be one of the browser's own shortcuts.
-        if not key.alt_key { key.prevent_default() }
+        if not key.in_text_field and not key.alt_key { key.prevent_default() }
       }
       else => {}
     }
   }
 
   fn finish(enter: KeyboardEvent) {
-    barcode = entry.read_barcode(@keys)
-    @keys = ""
-    if barcode.is_empty() { return }
+    quick = @keying.burst(Clock.monotonic() - @last_key_at) else ""
+    @burst = if state.van.copies.has(entry.read_barcode(quick)) { quick } else { none }
+    barcode = entry.read_barcode(@burst else @keying.text)
+    @keying = Keying()
+    if enter.in_text_field or barcode.is_empty() { return }
     enter.prevent_default()
     enter.stop_propagation()
     on.scan(barcode)
