@@ -45,6 +45,9 @@ test "a full-sized van can be loaded, reopened and driven" {
   expect tab.texts(css(".destination h2")) == ["Stop 20 crate"]
   scan_at_focus(tab, "21")
   expect tab.texts(css(".destination h2")) == ["Stop 21 crate"]
+  for barcode in ["2999", "122"] { scan_at_focus(tab, barcode) }
+  expect tab.texts(css("dialog cite")) == ["The Collected Almanac Volume 122"]
+  expect tab.count(css(".slip")) == 1
   tab.press("enter")
 
   // Stop 0 has twelve readers, with two books out each.

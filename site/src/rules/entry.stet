@@ -41,7 +41,9 @@ pub fn read_barcode(typed: Str) -> Barcode { unicode.trim(typed).upper_ascii() }
 // wins, even if it's a barcode too.
 pub fn scan_in_name(van: Bookmobile, typed: Str, parts: [Text]) -> Text? {
   if names_reader(van.route, typed) { return none }
-  parts.first_where(part => van.copies.has(read_barcode(part)) and not names_reader(van.route, part))
+  parts.first_where(
+    part => van.copies.has(read_barcode(part)) and not names_reader(van.route, part)
+  )
 }
 
 // Changes the stop `id`, or adds one if that's none.

@@ -1,4 +1,4 @@
-import test_tabs { BrowserTab, css, open_tab }
+import test_tabs { BrowserTab, css, open_tab, wait }
 import ./driver { destination, look_at, places, sample_log, saved, scan_at_focus }
 
 with test_tabs
@@ -53,6 +53,17 @@ test "an unknown barcode in the Reader field is a name, and doesn't spoil the ne
   }
 
   scan_at_focus(tab, "B102")
+  expect tab.texts(css("dialog cite, .destination h2")) == ["The Hobbit", "Shelves"]
+}
+
+test "a slow scan counts in the Reader field, even after a refused name" {
+  tab = open_persuasion()
+  if each(true, false) { scan_at_focus(tab, "Nobody") }
+  for key in ["b", "1", "0", "2", "enter"] {
+    wait(1500ms)
+    tab.press(key)
+  }
+
   expect tab.texts(css("dialog cite, .destination h2")) == ["The Hobbit", "Shelves"]
 }
 
