@@ -11,9 +11,9 @@ It's written in Stet. Stet's pages are experimental, and this one has been tried
 Run `stet run --watch`, and open the address that it prints. The page starts with a sample valley.
 
 - **Today** has each stop's handover list. **Take back** a book, and a slip says which crate it goes
-  in. Scan or search for any other book to return or lend it. A stack of returns can be scanned one
-  after another. For a washed-out road, pick the stop and press **Road closed…**, which shows whom
-  to phone, and where their books will now come back or go out.
+  in. Scan or search for any other book to return or lend it. A stack can be scanned one book after
+  another, with no need to click the field. For a washed-out road, pick the stop and press **Road
+  closed…**, which shows whom to phone, and where their books will now come back or go out.
 - **Crates** draws what's in the van, and lists any books that have to be moved.
 - **Records** and **Route** edit the reservations, books, readers and stops.
 - **Load** takes your own lists, pasted from a spreadsheet or as CSV files, and makes backups.
@@ -37,28 +37,36 @@ Where the brief is silent, these choices were made.
 - A missed stop names every reader with a book still to come back or go out, with any phone number,
   and where and when they'll now be met. A book leaves its card once it's returned or handed over.
 - A slip for a reader who'll be met at their alternate says so, and gives any phone number.
-- On Today, a scan does what it does in the field, wherever the focus is, and presses no button.
-  Enter or Space alone still does. No button puts the focus in the field, which would raise a
-  phone's keyboard. While a question is open, a scan is ignored.
-- Keys and then Enter are a scan, however slowly they come. Outside a field, a click, Tab or Escape
-  drops stray keys. Anywhere, a known barcode is told from keys that were left before it if it comes
-  after a pause of a second, and at a scanner's speed, which is 80 ms a key or less.
-- Scanning is for Today alone. On other screens a scanner is just a keyboard, so its Enter presses
-  whatever has the focus, and scanning another book over a slip only closes the slip.
-- On Today, a scan while a slip is showing counts as "Done, it's there", and then as a scan in the
-  field, which gets the focus. Scanning the slip's own book changes nothing, and Enter alone closes
-  it. Each return is one step of Undo.
-- On Today, a scan over a book's card closes it without lending or handing over, and then acts as in
-  the field. Scanning the card's own book changes nothing, unless that book is out.
-- In a card's Reader field, text is a scan only if it's a known barcode and names no reader. So a
-  barcode that's also a reader's name lends them the book. A refused name stays in the field, and a
-  scan after it still counts.
 - A copy that's set aside stays its reader's until it's collected, canceled or struck off.
 - A book stays in its old crate until the driver says that she has moved it.
 - Loans last two weeks. A stop asks for each book that would be overdue by its next visit.
 - The day changes when the driver starts the next run, and not with the clock.
 - Loading a sheet only adds. Rows that are invalid or already known are listed and skipped.
 - Readers need distinct names, and can't reserve a title that they have out.
+
+## Scanning
+
+Scanning is for Today alone. On other screens a scanner is just a keyboard, so its Enter presses
+whatever has the focus, and scanning another book over a slip only closes the slip.
+
+On Today, with no question open, scanning a book that's out takes it back, and a scan changes no
+other record. The last two points below give the limits of that.
+
+- A scan does what it does in the field, wherever the focus is, and presses no button. Enter or
+  Space alone still does. Pressing a button doesn't put the focus in the field, since that would
+  raise a phone's keyboard. A dialog that closes only hands the focus back.
+- While a question is open, a scan is ignored, and doesn't answer it.
+- A scan while a slip is showing counts as "Done, it's there", and then as a scan in the field,
+  which gets the focus. Scanning the slip's own book changes nothing, and Enter alone closes it.
+  Each return is one step of Undo.
+- A scan over a book's card closes it without lending or handing over, and then acts as in the
+  field. Scanning the card's own book changes nothing, unless that book is out.
+- In a card's Reader field, text is a scan only if it's a known barcode and names no reader. So a
+  barcode that's also a reader's name lends them the book. A refused name stays in the field, and a
+  scan after it still counts.
+- A barcode may be keyed at any speed. Stray keys or half-typed text before it are passed over if
+  it's a known one, and comes after a second's pause at a scanner's speed, which is 80 ms a key or
+  less. Otherwise they're read as part of it. Outside a field, a click, Tab or Escape drops them.
 
 ## What's proved
 
@@ -85,7 +93,8 @@ The claims are in [site/src/rules](site/src/rules). They say nothing of a call t
   from them are tested.
 - That every reader is named when the rest of a run is called off.
 - The numbered places in line, the order of stops and the change of day.
-- Scanning, and that a stack ends up as it would with "Done, it's there" pressed between its books.
+- Scanning. Drawn days of presses, stray keys and scans check the saved records after each scan, and
+  a stack has to end up as it would with "Done, it's there" pressed between its books.
 - Reading sheets, and matching the names and titles that people type.
 - Saving, backups, Undo, and two tabs at once.
 - A van with 36 stops, 400 readers, 400 reservations and 3,000 copies.
