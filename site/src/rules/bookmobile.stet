@@ -1,7 +1,9 @@
 // Everything that the page knows, and the rules that no change to it may break.
 import json { Json }
 import time { Date }
-import ./line { Barcode, Book, Line, Reservation, Ticket, is_next, next_in_line, same_places }
+import ./line {
+  Barcode, Book, Line, Reservation, Ticket, is_next, keeps_place, next_in_line, same_places,
+}
 import ./refusal { Refusal }
 import ./route { ReaderId, Route, StopId }
 
@@ -72,6 +74,21 @@ pub fn Bookmobile.ticket_for(self, barcode: Str) -> Ticket? {
   @line.keys().first_where(ticket => @line[ticket].set_aside == barcode)
 }
 
+// A copy that was free in `was` is now set aside for whoever was next in line, if anyone was
+// waiting. Returns, new copies and cancellations all claim this.
+pub spec fn Bookmobile.went_to_next(self, barcode: Str, was: Bookmobile) -> Bool {
+  book = @copies[barcode].book
+  if @ticket_for(barcode) is some(ticket) {
+    is_next(was.line, was.route, book, ticket)
+  } else {
+    every _, wish in was.line { wish.book != book or wish.set_aside is not none }
+  }
+}
+
+pub spec fn Bookmobile.is_in_line(self, reader: ReaderId, book: Book) -> Bool {
+  any _, wish in @line { wish.reader == reader and wish.book == book }
+}
+
 fn Bookmobile.has_reserved(self, reader: ReaderId, book: Book) -> Bool {
   @line.any((_, wish) => wish.reader == reader and wish.book == book)
 }
@@ -90,7 +107,31 @@ fn Bookmobile.spare_copy(self, book: Book) -> Barcode? {
 }
 
 pub fn Bookmobile.reserve(edit self, reader: ReaderId, book: Book, since: Date) -> Ticket {
-  claim every ticket, wish in old @line { @line.get(ticket) == wish }
+  spec was = old self
+  claim succeeds
+    == (was.route.readers.has(reader)
+      and not was.is_in_line(reader, book)
+      and every _, item in was.copies {
+        if item.place is :with_reader(loan) { loan.reader != reader or item.book != book }
+      })
+
+  claim if fails { identical(self, was) }
+
+  // The type's own claims say which copy it gets: a spare of the right book, if there is one.
+  claim if succeeds {
+    not was.line.has(result)
+      and @line.size == was.line.size + 1
+      and @line.get(result) is some(wish)
+      and (wish.reader, wish.book, wish.since) == (reader, book, since)
+  }
+
+  // It loses any tie with a reservation that was entered before it.
+  claim if succeeds {
+    every ticket, _ in was.line { ticket < result }
+  }
+
+  claim every ticket, wish in was.line { @line.get(ticket) == wish }
+  claim identical(@copies, was.copies) and identical(@route, was.route)
 
   if not @route.readers.has(reader) { fail Refusal.unknown_reader }
   if @has_reserved(reader, book) { fail Refusal.already_reserved }
@@ -104,8 +145,13 @@ pub fn Bookmobile.reserve(edit self, reader: ReaderId, book: Book, since: Date) 
 
 // If a copy was set aside for the reservation, it passes to the next in line.
 pub fn Bookmobile.cancel(edit self, ticket: Ticket) {
-  claim identical(@copies, old @copies) and not @line.has(ticket)
-  claim every other, wish in old @line { other == ticket or @line.get(other)?.since == wish.since }
+  spec was = old self
+  claim succeeds == was.line.has(ticket)
+  claim if fails { identical(self, was) }
+  claim if succeeds { not @line.has(ticket) and @line.size == was.line.size - 1 }
+  claim if was.line.get(ticket)?.set_aside is some(barcode) { @went_to_next(barcode, was) }
+  claim every other, wish in was.line { other == ticket or keeps_place(@line, other, wish) }
+  claim identical(@copies, was.copies) and identical(@route, was.route)
 
   wish = @line.swap_remove(ticket) else fail Refusal.unknown_reservation
   barcode = wish.set_aside else return
@@ -114,7 +160,23 @@ pub fn Bookmobile.cancel(edit self, ticket: Ticket) {
 
 // Adds a copy that's out on `loan`, or else is on the shelves.
 pub fn Bookmobile.add_copy(edit self, barcode: Str, book: Book, loan: Loan? = none) {
-  claim every other, item in old @copies { @copies.get(other) == item }
+  spec was = old self
+  claim succeeds
+    == (not was.copies.has(barcode)
+      and if loan is some(lent) { was.route.readers.has(lent.reader) })
+  claim if fails { identical(self, was) }
+  claim if succeeds {
+    @copies.size == was.copies.size + 1
+      and if loan is some(lent) {
+        @copies.get(barcode) == BookCopy { book, place: :with_reader(lent) }
+          and identical(@line, was.line)
+      } else {
+        @copies.get(barcode) == BookCopy { book, place: :shelves } and @went_to_next(barcode, was)
+      }
+  }
+
+  claim every other, item in was.copies { @copies.get(other) == item }
+  claim same_places(was.line, @line) and identical(@route, was.route)
 
   if @copies.has(barcode) { fail Refusal.barcode_taken }
   if loan is some(lent) {
@@ -130,8 +192,23 @@ pub fn Bookmobile.add_copy(edit self, barcode: Str, book: Book, loan: Loan? = no
 // Strikes off a copy that's lost, or has gone back to the main library. A reader that it was set
 // aside for gets a spare, or goes on waiting from the date of their reservation.
 pub fn Bookmobile.remove_copy(edit self, barcode: Str) {
-  claim every other, item in old @copies { other == barcode or @copies.get(other) == item }
-  claim every ticket, wish in old @line { @line.get(ticket)?.since == wish.since }
+  spec was = old self
+  claim succeeds == was.copies.has(barcode)
+  claim if fails { identical(self, was) }
+  claim if succeeds {
+    not @copies.has(barcode) and @copies.size == was.copies.size - 1
+  }
+
+  claim every other, item in was.copies { other == barcode or @copies.get(other) == item }
+  claim @line.size == was.line.size and every ticket, wish in was.line {
+    if wish.set_aside == barcode {
+      keeps_place(@line, ticket, Reservation { ..wish, set_aside: none })
+    } else {
+      @line.get(ticket) == wish
+    }
+  }
+
+  claim identical(@route, was.route)
 
   if not @copies.has(barcode) { fail Refusal.unknown_copy }
   if @ticket_for(barcode) is some(ticket) {

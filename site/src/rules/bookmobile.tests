@@ -72,6 +72,23 @@ test "a return passes over a reader whom the van has left behind" {
   expect kept_for(van, "E1") == ann
 }
 
+type Freed = returned | added | canceled
+
+test "a copy goes to the same reader however it comes free" {
+  var van = waiting_for_emma([(cy, 6)])
+  van.add_copy("E2", emma)
+  for (reader, day) in [(ann, 1), (di, 4), (bo, 3)] { _ = van.reserve(reader, emma, january(day)) }
+  van.change_route(it => it.close_stop(ford, :served))
+  match each(Freed.returned, :added, :canceled) {
+    :returned => van.take_back("E1")
+    :added => van.add_copy("E3", emma)
+    :canceled => van.cancel(1)
+  }
+
+  served = van.line.values().filter(wish => wish.reader != cy and wish.set_aside is not none)
+  expect served.map(wish => wish.reader) == [bo]
+}
+
 test "a return that nobody wants is shelved, and can be lent" {
   var van = waiting_for_emma([])
   _ = van.reserve(bo, dune, january(1))

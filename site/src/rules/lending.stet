@@ -8,14 +8,12 @@ pub fn Bookmobile.take_back(edit self, barcode: Str) {
   claim if fails { identical(self, was) }
 
   // It's in the crate of whoever was next in line, or on the shelves if nobody was waiting.
+  claim if succeeds { @went_to_next(barcode, was) }
   claim if succeeds {
-    book = was.copies[barcode].book
     if @ticket_for(barcode) is some(ticket) {
-      is_next(was.line, was.route, book, ticket)
-        and @copies[barcode].place == :crate(@route.meeting_stop(@line[ticket].reader))
+      @copies[barcode].place == :crate(@route.meeting_stop(@line[ticket].reader))
     } else {
       @copies[barcode].place == :shelves
-        and every _, wish in was.line { wish.book != book or wish.set_aside is not none }
     }
   }
 

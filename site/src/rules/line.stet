@@ -36,6 +36,13 @@ pub spec fn is_next(line: Line, route: Route, book: Book, ticket: Ticket) -> Boo
     }
 }
 
+// The rule leaves no choice, so a copy goes to the same reader however it came free.
+pub proof fn only_one_is_next(line: Line, route: Route, book: Book, one: Ticket, other: Ticket) {
+  require is_next(line, route, book, one) and is_next(line, route, book, other)
+
+  claim one == other
+}
+
 pub fn next_in_line(line: Line, route: Route, book: Book) -> Ticket? {
   claim if result is some(ticket) { is_next(line, route, book, ticket) }
   claim if result is none {
@@ -48,12 +55,14 @@ pub fn next_in_line(line: Line, route: Route, book: Book) -> Ticket? {
   )
 }
 
-// The same readers are in line for the same books from the same dates, and nobody has lost a copy
-// that was set aside for them.
+// The reservation is still in line, with the same reader, book and date, and any copy that it had.
+pub spec fn keeps_place(later: Line, ticket: Ticket, wish: Reservation) -> Bool {
+  later.has(ticket)
+    and later[ticket] == Reservation { ..wish, set_aside: later[ticket].set_aside }
+    and (wish.set_aside is none or later[ticket].set_aside == wish.set_aside)
+}
+
+// Everyone keeps their place, and nobody has joined.
 pub spec fn same_places(earlier: Line, later: Line) -> Bool {
-  later.size == earlier.size and every ticket, wish in earlier {
-    later.has(ticket)
-      and later[ticket] == Reservation { ..wish, set_aside: later[ticket].set_aside }
-      and (wish.set_aside is none or later[ticket].set_aside == wish.set_aside)
-  }
+  later.size == earlier.size and every ticket, wish in earlier { keeps_place(later, ticket, wish) }
 }
