@@ -1,5 +1,7 @@
 import calls { CallError }
 import site
+import ./rules/bookmobile { Bookmobile }
+import ./rules/logbook { Logbook }
 import ./views/crates
 import ./views/fortnight
 import ./views/layout { Layout }
@@ -9,6 +11,11 @@ import ./views/today
 
 // There's often no signal on the road.
 const config = site.Config { offline: site.Offline { files: ["icon.svg"] } }
+
+// No button moves a book across the counter without putting it in the day's record.
+claim never uses Bookmobile.take_back except [Logbook.take_back]
+claim never uses Bookmobile.hand_over except [Logbook.hand_over]
+claim never uses Bookmobile.lend except [Logbook.lend]
 
 view NotFound(error: CallError) at else in Layout {
   <title>"Not found"</title>

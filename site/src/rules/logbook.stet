@@ -23,7 +23,31 @@ fn Logbook.record(edit self, deed: Deed, barcode: Str, id: ReaderId) {
   @exchanges.push(Exchange { stop: @van.route.current_stop(), deed, barcode, book, reader })
 }
 
+// The day's record has one more entry, for this book and reader at the stop where the van is.
+spec fn Logbook.has_recorded(self, deed: Deed, barcode: Str, id: ReaderId, was: Logbook) -> Bool {
+  @is_sample == was.is_sample
+    and @exchanges
+      == was.exchanges + [
+        Exchange {
+          stop: was.van.route.current_stop(),
+          deed,
+          barcode,
+          book: was.van.copies[barcode].book,
+          reader: was.van.route.readers[id].name,
+        },
+      ]
+}
+
 pub fn Logbook.take_back(edit self, barcode: Str) {
+  spec was = old self
+  claim succeeds == was.van.is_out(barcode)
+  claim if fails { identical(self, was) }
+  claim if succeeds { @van.has_taken_back(barcode, was.van) }
+  claim if succeeds {
+    was.van.copies[barcode].place is :with_reader(loan)
+      and @has_recorded(:returned, barcode, loan.reader, was)
+  }
+
   item = copy (@van.copies.get(barcode) else fail Refusal.unknown_copy)
   :with_reader(loan) = item.place else fail Refusal.not_on_loan
   @van.take_back(barcode)
@@ -31,12 +55,27 @@ pub fn Logbook.take_back(edit self, barcode: Str) {
 }
 
 pub fn Logbook.hand_over(edit self, ticket: Ticket) {
+  spec was = old self
+  claim succeeds == was.van.can_hand_over(ticket)
+  claim if fails { identical(self, was) }
+  claim if succeeds { @van.has_handed_over(ticket, was.van) }
+  claim if succeeds {
+    wish = was.van.line[ticket]
+    wish.set_aside is some(barcode) and @has_recorded(:handed_over, barcode, wish.reader, was)
+  }
+
   reader = @van.line.get(ticket)?.reader else fail Refusal.unknown_reservation
   barcode = @van.hand_over(ticket)
   @record(:handed_over, barcode, reader)
 }
 
 pub fn Logbook.lend(edit self, barcode: Str, reader: ReaderId) {
+  spec was = old self
+  claim succeeds == was.van.can_lend(barcode, reader)
+  claim if fails { identical(self, was) }
+  claim if succeeds { @van.has_lent(barcode, reader, was.van) }
+  claim if succeeds { @has_recorded(:lent, barcode, reader, was) }
+
   @van.lend(barcode, reader)
   @record(:lent, barcode, reader)
 }
