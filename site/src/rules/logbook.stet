@@ -81,6 +81,16 @@ pub fn Logbook.lend(edit self, barcode: Str, reader: ReaderId) {
 }
 
 pub fn Logbook.start_next_run(edit self) {
+  spec was = old self
+  claim succeeds == (not was.van.route.stops.is_empty() and was.van.route.current_stop() is none)
+  claim if fails { identical(self, was) } else { @exchanges.is_empty() }
+  claim identical(@van.line, was.van.line) and identical(@van.copies, was.van.copies)
+  claim identical(@van.route.stops, was.van.route.stops)
+  claim if succeeds {
+    @van.route.current_stop() is not none
+      and every _, stop in @van.route.stops { stop.next_visit >= @van.route.today }
+  }
+
   @van.change_route(it => it.start_next_run())
   @exchanges.clear()
 }

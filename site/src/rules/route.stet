@@ -36,6 +36,16 @@ pub type Route {
   claim every _, reader in @readers {
     if reader.alternate is some(stop) { @stops.has(stop) }
   }
+  // Only starting a run changes the day.
+  claim every method except [start_next_run] { @today == old @today }
+  // No stop is left with a visit in the past, which the van would never make.
+  claim every method {
+    if (old self).has_no_visit_past() { @has_no_visit_past() }
+  }
+
+spec fn Route.has_no_visit_past(self) -> Bool {
+  every _, stop in @stops { stop.next_visit >= @today }
+}
 
 pub Route is Json
 
@@ -74,13 +84,29 @@ pub fn Route.is_reader_ahead(self, id: ReaderId) -> Bool {
   @readers.has(id) and @is_stop_ahead(@meeting_stop(id))
 }
 
-pub fn Route.in_order(self) -> List<StopId> { @stops.keys().sorted_by(id => @stops[id].rank) }
+pub fn Route.in_order(self) -> List<StopId> {
+  claim is_permutation(result, @stops.keys())
+  claim every at in 1..result.size { @stops[result[at - 1]].rank <= @stops[result[at]].rank }
+
+  @stops.keys().sorted_by(id => @stops[id].rank)
+}
 
 pub fn Route.todays_stops(self) -> List<StopId> {
+  claim every id: StopId {
+    result.has(id) == (@is_stop_ahead(id) or @outcome_today(id) is not none)
+  }
+
   @in_order().filter(id => @is_stop_ahead(id) or @outcome_today(id) is not none)
 }
 
-pub fn Route.current_stop(self) -> StopId? { @in_order().first_where(id => @is_stop_ahead(id)) }
+pub fn Route.current_stop(self) -> StopId? {
+  claim if result is some(here) { @is_stop_ahead(here) }
+  claim every _, stop in @stops {
+    if stop.next_visit == @today { result is some(here) and @stops[here].rank <= stop.rank }
+  }
+
+  @in_order().first_where(id => @is_stop_ahead(id))
+}
 
 pub fn Route.in_two_weeks(self) -> Date {
   @today.plus_days(days_between_visits) else fail Refusal.beyond_the_calendar
@@ -89,7 +115,10 @@ pub fn Route.in_two_weeks(self) -> Date {
 // Puts a stop behind the van until its next visit.
 pub fn Route.close_stop(edit self, id: StopId, outcome: Outcome) {
   claim if fails { identical(self, old self) }
+  claim succeeds == ((old self).is_stop_ahead(id) and @today.plus_days(14) is not none)
   claim if succeeds { @stops[id].next_visit == @today.plus_days(14) }
+  claim if succeeds { @outcome_today(id) == outcome }
+  claim @only_changed(id, old self)
 
   if not @is_stop_ahead(id) { fail Refusal.stop_not_ahead }
   next_visit = @in_two_weeks()
@@ -99,14 +128,40 @@ pub fn Route.close_stop(edit self, id: StopId, outcome: Outcome) {
 
 // Puts a stop back on today's route, as when its road has been cleared.
 pub fn Route.reopen_stop(edit self, id: StopId) {
+  claim succeeds == ((old self).outcome_today(id) is not none)
+  claim if fails { identical(self, old self) } else { @is_stop_ahead(id) }
+  claim @only_changed(id, old self)
+
   if @outcome_today(id) is none { fail Refusal.stop_not_behind }
   @stops[id].next_visit = @today
   @stops[id].last_visit = none
 }
 
+// The day, the readers and every other stop are as they were.
+pub spec fn Route.only_changed(self, id: StopId, was: Route) -> Bool {
+  @today == was.today
+    and identical(@readers, was.readers)
+    and every other: StopId { other == id or @stops.get(other) == was.stops.get(other) }
+}
+
 pub fn Route.next_run(self) -> Date? { @stops.values().map(stop => stop.next_visit).min() }
 
 pub fn Route.start_next_run(edit self) {
+  spec was = old self
+  claim succeeds
+    == (not was.stops.is_empty() and every _, stop in was.stops { stop.next_visit != was.today })
+  claim if fails { identical(self, was) }
+  claim identical(@stops, was.stops) and identical(@readers, was.readers)
+
+  // The new day has a stop to drive to, and no stop's day is skipped.
+  claim if succeeds {
+    any _, stop in @stops { stop.next_visit == @today }
+  }
+
+  claim if succeeds {
+    every _, stop in @stops { stop.next_visit >= @today }
+  }
+
   if @current_stop() is not none { fail Refusal.run_unfinished }
   @today = @next_run() else fail Refusal.unknown_stop
 }
