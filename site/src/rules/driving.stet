@@ -3,11 +3,8 @@ part of bookmobile
 
 pub fn Bookmobile.miss_stop(edit self, stop: StopId) {
   spec was = old self
-  claim succeeds == (was.route.is_stop_ahead(stop) and was.route.today.plus_days(14) is not none)
-
-  // Nobody's place in line changes, nobody loses a copy, and no book moves until it's repacked.
-  claim identical(@line, was.line) and identical(@copies, was.copies)
-  claim identical(@route.readers, was.route.readers) and @route.today == was.route.today
+  claim succeeds == was.route.can_close(stop)
+  claim if fails { identical(self, was) } else { @has_missed(stop, was) }
 
   // Its readers are met at their alternate if that's within two weeks, or else at the next visit.
   claim if succeeds {
@@ -32,11 +29,26 @@ pub fn Bookmobile.miss_stop(edit self, stop: StopId) {
   @route.close_stop(stop, :missed)
 }
 
+// Nobody's place in line changes, nobody loses a copy, and no book moves until it's repacked.
+pub spec fn Bookmobile.has_missed(self, stop: StopId, was: Bookmobile) -> Bool {
+  identical(@line, was.line)
+    and identical(@copies, was.copies)
+    and @route.only_changed(stop, was.route)
+    and @route.outcome_today(stop) == :missed
+    and @route.stops[stop].next_visit == was.route.today.plus_days(14)
+}
+
 // Misses every stop that's still ahead, as after a breakdown.
 pub fn Bookmobile.call_off_run(edit self) {
-  claim identical(@line, old @line) and identical(@copies, old @copies)
+  spec was = old self
+  claim if was.route.today.plus_days(14) is not none { succeeds }
+  claim identical(@line, was.line) and identical(@copies, was.copies)
+  claim if succeeds { @route.has_missed_just(was.route.stops.keys(), was.route) }
 
-  for stop in @route.todays_stops() {
+  stops = @route.todays_stops()
+  for at, stop in stops {
+    invariant @route.has_missed_just(stops[..at], was.route)
+
     if @route.is_stop_ahead(stop) { @miss_stop(stop) }
   }
 }

@@ -51,6 +51,8 @@ pub fn collections(van: Bookmobile, stop: StopId) -> List<Barcode> {
 // Returns the van as it would be after missing a stop, or none if the stop can't be missed.
 pub fn if_missed(take van: Bookmobile, stop: StopId) -> Bookmobile? {
   spec was = old van
+  claim (result is not none) == was.route.can_close(stop)
+  claim if result is some(later) { later.has_missed(stop, was) }
 
   // Nobody who was expected at the stop is left off its lists of readers to phone.
   claim if result is some(later) {
@@ -72,6 +74,26 @@ pub fn if_missed(take van: Bookmobile, stop: StopId) -> Bookmobile? {
   }
 
   van
+}
+
+// When a run is called off, no stop that was ahead has anything left off its lists either.
+pub proof fn calling_off_lists_everyone(was: Bookmobile, later: Bookmobile, stop: StopId) {
+  require identical(later.line, was.line) and identical(later.copies, was.copies)
+  require later.route.has_missed_just(was.route.stops.keys(), was.route)
+  require was.route.is_stop_ahead(stop)
+
+  claim every ticket, _ in was.line {
+    if deliveries(was, stop).has(ticket) { missed_deliveries(later, stop).has(ticket) }
+  }
+
+  claim every barcode, _ in was.copies {
+    if collections(was, stop).has(barcode) { missed_collections(later, stop).has(barcode) }
+  }
+
+  prove later.route.outcome_today(stop) is not none
+  prove every id, _ in was.route.readers {
+    if was.route.meeting_stop(id) == stop { would_meet_at(later.route, id, stop) }
+  }
 }
 
 // The van would meet this reader at the stop, if it went there today.

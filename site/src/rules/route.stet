@@ -115,7 +115,7 @@ pub fn Route.in_two_weeks(self) -> Date {
 // Puts a stop behind the van until its next visit.
 pub fn Route.close_stop(edit self, id: StopId, outcome: Outcome) {
   claim if fails { identical(self, old self) }
-  claim succeeds == ((old self).is_stop_ahead(id) and @today.plus_days(14) is not none)
+  claim succeeds == (old self).can_close(id)
   claim if succeeds { @stops[id].next_visit == @today.plus_days(14) }
   claim if succeeds { @outcome_today(id) == outcome }
   claim @only_changed(id, old self)
@@ -124,6 +124,21 @@ pub fn Route.close_stop(edit self, id: StopId, outcome: Outcome) {
   next_visit = @in_two_weeks()
   @stops[id].next_visit = next_visit
   @stops[id].last_visit = Visit { day: @today, outcome }
+}
+
+pub spec fn Route.can_close(self, id: StopId) -> Bool {
+  @is_stop_ahead(id) and @today.plus_days(14) is not none
+}
+
+// Of these stops, each that was ahead is now missed. Nothing else has changed.
+pub spec fn Route.has_missed_just(self, ids: [StopId], was: Route) -> Bool {
+  @today == was.today and identical(@readers, was.readers) and every id: StopId {
+    if ids.has(id) and was.is_stop_ahead(id) {
+      @outcome_today(id) == :missed and @stops[id].next_visit == was.today.plus_days(14)
+    } else {
+      @stops.get(id) == was.stops.get(id)
+    }
+  }
 }
 
 // Puts a stop back on today's route, as when its road has been cleared.
