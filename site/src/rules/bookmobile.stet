@@ -2,7 +2,8 @@
 import json { Json }
 import time { Date }
 import ./line {
-  Barcode, Book, Line, Reservation, Ticket, is_next, keeps_place, next_in_line, same_places,
+  Barcode, Book, Line, Reservation, Ticket, has_no_repeats, is_next, keeps_place, next_in_line,
+  same_places,
 }
 import ./refusal { Refusal }
 import ./route { ReaderId, Route, StopId }
@@ -58,6 +59,23 @@ pub type Bookmobile {
         }
       }
     }
+  }
+  // The rest hold for every change, including any that's added later. No copy comes or goes
+  // unless the driver adds it or strikes it off, and none turns into another book.
+  claim every method except [add_copy] {
+    every barcode, item in @copies { (old @copies).get(barcode)?.book == item.book }
+  }
+  claim every method except [remove_copy] {
+    every barcode, item in old @copies { @copies.get(barcode)?.book == item.book }
+  }
+  // A reader leaves the line only by canceling or by getting the book, and loses a copy that was
+  // set aside only if it's struck off. Those three methods make the same claim of everyone else.
+  claim every method except [cancel, hand_over, remove_copy] {
+    every ticket, wish in old @line { keeps_place(@line, ticket, wish) }
+  }
+  // Nobody has two places in line for one book.
+  claim every method {
+    if has_no_repeats(old @line) { has_no_repeats(@line) }
   }
 
 pub Bookmobile is Json

@@ -56,6 +56,7 @@ pub fn Bookmobile.call_off_run(edit self) {
 // Makes any other change to the stops or the readers, unless it would strand a book.
 pub fn Bookmobile.change_route(edit self, change: fn(edit Route) fails Refusal) fails Refusal {
   claim identical(@line, old @line) and identical(@copies, old @copies)
+  claim if fails { identical(self, old self) }
 
   var changed = copy @route
   change(edit changed)
@@ -75,6 +76,10 @@ pub fn Bookmobile.proper_place(self, barcode: Str) -> Place {
     if wish.set_aside == barcode { result == :crate(@route.meeting_stop(wish.reader)) }
   }
 
+  claim if @ticket_for(barcode) is none {
+    result == if @is_out(barcode) { @copies[barcode].place } else { :shelves }
+  }
+
   if @ticket_for(barcode) is some(ticket) {
     return :crate(@route.meeting_stop(@line[ticket].reader))
   }
@@ -86,7 +91,11 @@ pub fn Bookmobile.proper_place(self, barcode: Str) -> Place {
 pub fn Bookmobile.repack(edit self, barcode: Str) {
   claim succeeds == (old self).copies.has(barcode)
   claim if succeeds { @copies[barcode].place == (old self).proper_place(barcode) }
-  claim identical(@line, old @line) and @only_moved(barcode, old self)
+  claim identical(@line, old @line) and identical(@route, old @route)
+  claim @only_moved(barcode, old self)
+
+  // A moved copy never has to be moved again straight away.
+  claim if succeeds { @copies[barcode].place == @proper_place(barcode) }
 
   if not @copies.has(barcode) { fail Refusal.unknown_copy }
   place = @proper_place(barcode)

@@ -66,3 +66,11 @@ pub spec fn keeps_place(later: Line, ticket: Ticket, wish: Reservation) -> Bool 
 pub spec fn same_places(earlier: Line, later: Line) -> Bool {
   later.size == earlier.size and every ticket, wish in earlier { keeps_place(later, ticket, wish) }
 }
+
+pub spec fn has_no_repeats(line: Line) -> Bool {
+  every ticket, wish in line {
+    every other, rival in line {
+      ticket == other or wish.reader != rival.reader or wish.book != rival.book
+    }
+  }
+}
