@@ -1,12 +1,13 @@
 // The lists that the driver works from. Each is worked out afresh, so none can go stale.
 import time { Date }
 import ./bookmobile { Bookmobile, Place }
-import ./line { Barcode, Book, Ticket }
+import ./line { Barcode, Book, Ticket, has_waited_longest }
 import ./logbook { Deed, Logbook }
 import ./route { ReaderId, Route, StopId, days_between_visits }
 
 pub fn contents(van: Bookmobile, place: Place) -> List<Barcode> {
   claim every barcode, item in van.copies { result.has(barcode) == (item.place == place) }
+  claim result.size == van.copies.keys().count(barcode => van.copies[barcode].place == place)
 
   van.copies.keys().filter(barcode => van.copies[barcode].place == place)
 }
@@ -154,6 +155,13 @@ pub fn missed_collections(van: Bookmobile, stop: StopId) -> List<Barcode> {
 
 // Returns the reservations for a book that have no copy yet, with the longest wait first.
 pub fn waiting_for(van: Bookmobile, book: Book) -> List<Ticket> {
+  claim is_permutation(
+    result,
+    van.line.keys()
+      .filter(ticket => van.line[ticket].book == book and van.line[ticket].set_aside is none),
+  )
+  claim every at in 1..result.size { has_waited_longest(van.line, result[at - 1], result[at]) }
+
   waiting = van.line.keys().filter(ticket => van.line[ticket].is_waiting_for(book))
   waiting.sorted_by(ticket => (van.line[ticket].since, ticket))
 }
@@ -169,6 +177,20 @@ pub fn Handover.unfinished(self) -> List<Task> {
 }
 
 pub fn handover(log: Logbook, stop: StopId) -> Handover {
+  spec van = log.van
+
+  // Each book to go out or come back has a row, with its own barcode, title and reader.
+  claim every ticket in deliveries(van, stop) {
+    any task in result.outgoing { task.job == :hand_over(ticket) }
+  }
+
+  claim every barcode in collections(van, stop) {
+    any task in result.incoming { task.barcode == barcode and task.job is :take_back(_) }
+  }
+
+  claim every task in result.outgoing { task.is_true_of(van, stop) }
+  claim every task in result.incoming { task.is_true_of(van, stop) }
+
   var tasks = to_hand_over(log.van, stop) + due_back(log.van, stop) + finished(log, stop)
   tasks.sort_by(task => (task.reader[..], task.book.title[..], task.barcode[..]))
   Handover {
@@ -177,7 +199,31 @@ pub fn handover(log: Logbook, stop: StopId) -> Handover {
   }
 }
 
+// A row with a button names the book and the reader that the button acts on.
+pub spec fn Task.is_true_of(self, van: Bookmobile, stop: StopId) -> Bool {
+  match @job {
+    :hand_over(ticket) => van.line.get(ticket) is some(wish)
+      and wish.set_aside == @barcode
+      and wish.book == @book
+      and van.route.readers[wish.reader].name == @reader
+      and van.route.meeting_stop(wish.reader) == stop
+    :take_back(due) => van.copies.get(@barcode) is some(item)
+      and item.book == @book
+      and item.place is :with_reader(loan)
+      and loan.due == due
+      and time.days_between(van.route.today, due) < 14
+      and van.route.readers[loan.reader].name == @reader
+      and van.route.meeting_stop(loan.reader) == stop
+    :done(_) => true
+  }
+}
+
 fn to_hand_over(van: Bookmobile, stop: StopId) -> List<Task> {
+  claim every task in result { task.is_true_of(van, stop) }
+  claim every ticket in deliveries(van, stop) {
+    any task in result { task.job == :hand_over(ticket) }
+  }
+
   deliveries(van, stop).filter_map(ticket => {
     wish = van.line[ticket]
     reader = van.route.readers[wish.reader].name
@@ -186,6 +232,11 @@ fn to_hand_over(van: Bookmobile, stop: StopId) -> List<Task> {
 }
 
 fn due_back(van: Bookmobile, stop: StopId) -> List<Task> {
+  claim every task in result { task.is_true_of(van, stop) }
+  claim every barcode in collections(van, stop) {
+    any task in result { task.barcode == barcode and task.job is :take_back(_) }
+  }
+
   collections(van, stop).filter_map(barcode => {
     item = van.copies[barcode]
     :with_reader(loan) = item.place else return none
@@ -195,6 +246,8 @@ fn due_back(van: Bookmobile, stop: StopId) -> List<Task> {
 }
 
 fn finished(log: Logbook, stop: StopId) -> List<Task> {
+  claim every task in result { task.job is :done(_) }
+
   here = log.exchanges.filter(done => done.stop == stop)
   here.map(done => Task {
     barcode: done.barcode,
