@@ -38,6 +38,7 @@ pub fn sample_log() -> Logbook {
 
 // Saves a change as one step that Undo can take back. If it fails, nothing is saved.
 pub fn change<E>(name: Str, make_change: pure fn(edit Logbook) fails E) fails E {
+  catch_up()
   before = Version { log: @log, change: @last_change }
   @saved.change(make_change)
   @history.record(before)
@@ -55,6 +56,7 @@ pub fn attempt(name: Str, make_change: pure fn(edit Logbook) fails Refusal) -> i
 }
 
 pub fn undo_change() {
+  catch_up()
   var version = Version { log: @log, change: @last_change }
   if not @history.undo(edit version) { return }
   toasts.show("Undone: {@last_change}")
@@ -62,11 +64,15 @@ pub fn undo_change() {
 }
 
 pub fn redo_change() {
+  catch_up()
   var version = Version { log: @log, change: @last_change }
   if not @history.redo(edit version) { return }
   toasts.show("Redone: {version.change}")
   go_to(version)
 }
+
+// A tab that was frozen may not have heard of another's change, which its history would then erase.
+fn catch_up() { @saved.read_again() }
 
 fn go_to(version: Version) {
   @saved.set(version.log)

@@ -1,0 +1,50 @@
+import json
+import test_tabs { BrowserTab, css, open_tab }
+import ./views/driver { places, saved, take_back }
+
+with test_tabs
+
+// A tab that's frozen in the background isn't told of what another one saves.
+fn return_unheard(tab: BrowserTab, barcode: Str) {
+  var theirs = saved(tab)
+  theirs.take_back(barcode)
+  tab.store(:unsent, "logbook", json.encode(theirs), is_heard: false)
+}
+
+test "undoing a change keeps what another tab saved just before it" {
+  tab = open_tab("/")
+  return_unheard(tab, "B102")
+  tab.click("Hand over Gilead to Mabel Okafor")
+  expect places(tab, ["B102", "B201"]) == ["Shelves", "Mabel Okafor"]
+  tab.click("Undo")
+  expect places(tab, ["B102", "B201"]) == ["Shelves", "Alder Ford crate"]
+}
+
+test "Undo and Redo don't erase a change that this tab hasn't heard of" {
+  tab = open_tab("/")
+  tab.click("Hand over Gilead to Mabel Okafor")
+  button = each("Undo", "Redo")
+  if button == "Redo" { tab.click("Undo") }
+  return_unheard(tab, "B102")
+  before = saved(tab)
+  tab.click(button)
+  expect places(tab, ["B102"]) == ["Shelves"] and saved(tab) == before
+  expect tab.is_disabled("Undo") and tab.is_disabled("Redo")
+}
+
+test "a full device says so, and its changes are saved once there's room" {
+  tab = open_tab("/")
+  notice = "Your changes couldn't be saved on this device."
+  tab.click("Hand over Gilead to Mabel Okafor")
+  tab.set_storage_full(true)
+  take_back(tab, "The Hobbit", "Tom Reddick")
+  expect tab.has_text(css("body"), notice) and places(tab, ["B102"]) == ["Tom Reddick"]
+  take_back(tab, "Braiding Sweetgrass", "Mabel Okafor")
+  tab.click("Undo")
+  expect tab.texts(css(".done cite")) == ["The Hobbit", "Gilead"]
+
+  tab.set_storage_full(false)
+  tab.click("Hand over Charlotte's Web to June Whitlock")
+  expect places(tab, ["B101", "B102", "B201", "B202"])
+    == ["Mabel Okafor", "Shelves", "Mabel Okafor", "June Whitlock"]
+}
