@@ -1,5 +1,6 @@
 import calls { CallError }
 import site
+import widgets/dialog
 import ./rules/bookmobile { Bookmobile }
 import ./rules/logbook { Logbook }
 import ./views/crates
@@ -16,6 +17,11 @@ const config = site.Config { offline: site.Offline { files: ["icon.svg"] } }
 claim never uses Bookmobile.take_back except [Logbook.take_back]
 claim never uses Bookmobile.hand_over except [Logbook.hand_over]
 claim never uses Bookmobile.lend except [Logbook.lend]
+
+// Nobody loses a place in line, a copy or a day's deliveries until the driver has said yes.
+claim before Bookmobile.cancel(_, _) { dialog.confirm returned true }
+claim before Bookmobile.remove_copy(_, _) { dialog.confirm returned true }
+claim before Bookmobile.call_off_run(_) { dialog.confirm returned true }
 
 view NotFound(error: CallError) at else in Layout {
   <title>"Not found"</title>

@@ -1,5 +1,5 @@
 import test_tabs { BrowserTab, css, open_tab }
-import ./driver { open_empty }
+import ./driver { open_empty, saved }
 
 with test_tabs
 
@@ -59,6 +59,23 @@ test "each screen of an empty van says so" {
     tab.click(link)
     expect tab.is_visible(sentence)
   }
+}
+
+test "the records are replaced only after a yes, and Undo brings them back" {
+  tab = open_tab("/")
+  tab.click("Hand over Gilead to Mabel Okafor")
+  before = saved(tab)
+  tab.click("Load")
+  button = each("Start empty…", "Use the sample…")
+  tab.click(button)
+  tab.click("Cancel")
+  expect saved(tab) == before
+
+  tab.click(button)
+  tab.click("Replace")
+  expect saved(tab).exchanges.is_empty()
+  tab.click("Undo")
+  expect saved(tab) == before
 }
 
 test "a backup carries the run to another device, and a damaged one is refused" {
