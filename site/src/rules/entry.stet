@@ -99,5 +99,9 @@ pub fn add_copy(
   book: Book,
   loan: Loan? = none,
 ) {
-  van.add_copy(required(read_barcode(barcode), "barcode"), titles.find_or_add(book), loan: loan)
+  code = required(read_barcode(barcode), "barcode")
+
+  // This comes first, so that a row that's refused doesn't leave its title in the catalog.
+  if van.copies.has(code) { fail Refusal.barcode_taken }
+  van.add_copy(code, titles.find_or_add(book), loan: loan)
 }

@@ -42,6 +42,14 @@ test "bad rows are skipped and named, and a second load changes nothing" {
   expect load_today(edit van, :due_back, text).loaded == 0 and van == before
 }
 
+test "a row that's skipped doesn't make its title ambiguous for the next" {
+  var van = Bookmobile(valley())
+  _ = load_today(edit van, :shelves, "barcode,title,author\nE1,Emma,Austen")
+  report = load_today(edit van, :shelves, "barcode,title,author\nE1,Emma,Jane Austen\nE2,Emma,")
+  expect report.skipped == [Skipped { row: 2, reason: "Another book already has that barcode." }]
+  expect van.copies["E2"].book == van.copies["E1"].book
+}
+
 test "a sheet that can't be read adds nothing" {
   var van = Bookmobile(valley())
   text = each(
