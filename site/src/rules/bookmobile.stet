@@ -103,6 +103,16 @@ pub spec fn Bookmobile.went_to_next(self, barcode: Str, was: Bookmobile) -> Bool
   }
 }
 
+// Every stop, reader, copy and reservation of `was` is unchanged, except that someone who was
+// waiting may now have a copy.
+pub spec fn Bookmobile.only_added_to(self, was: Bookmobile) -> Bool {
+  @route.today == was.route.today
+    and (every id, stop in was.route.stops { @route.stops.get(id) == stop })
+    and (every id, reader in was.route.readers { @route.readers.get(id) == reader })
+    and (every barcode, item in was.copies { @copies.get(barcode) == item })
+    and (every ticket, wish in was.line { keeps_place(@line, ticket, wish) })
+}
+
 pub spec fn Bookmobile.is_in_line(self, reader: ReaderId, book: Book) -> Bool {
   any _, wish in @line { wish.reader == reader and wish.book == book }
 }

@@ -48,6 +48,10 @@ pub fn scan_in_name(van: Bookmobile, typed: Str, parts: [Text]) -> Text? {
 
 // Changes the stop `id`, or adds one if that's none.
 pub fn save_stop(edit van: Bookmobile, id: StopId?, typed_name: Str, note: Str, next_visit: Date) {
+  claim if fails { identical(van, old van) }
+  claim identical(van.line, old van.line) and identical(van.copies, old van.copies)
+  claim if id is none { van.only_added_to(old van) }
+
   name = required(typed_name, "stop's name")
   if van.route.stops.any((other, stop) => other != id and is_same_name(stop.name, name)) {
     fail Refusal.name_taken(name)
@@ -61,6 +65,10 @@ pub fn save_stop(edit van: Bookmobile, id: StopId?, typed_name: Str, note: Str, 
 
 // Changes the reader `id`, or adds one if that's none.
 pub fn save_reader(edit van: Bookmobile, id: ReaderId?, details: ReaderDetails) {
+  claim if fails { identical(van, old van) }
+  claim identical(van.line, old van.line) and identical(van.copies, old van.copies)
+  claim if id is none { van.only_added_to(old van) }
+
   name = required(details.name, "reader's name")
   if van.route.readers.any((other, reader) => other != id and is_same_name(reader.name, name)) {
     fail Refusal.name_taken(name)
@@ -88,6 +96,9 @@ pub fn add_reservation(
   since: Date,
   clock_date: Date,
 ) -> Ticket {
+  claim if fails { identical(van, old van) } else { van.only_added_to(old van) }
+  claim if succeeds { van.line[result].since == since and since <= clock_date }
+
   if since > clock_date { fail Refusal.reserved_in_the_future }
   van.reserve(find_reader(van.route, reader), titles.find_or_add(book), since)
 }
@@ -99,6 +110,8 @@ pub fn add_copy(
   book: Book,
   loan: Loan? = none,
 ) {
+  claim if fails { identical(van, old van) } else { van.only_added_to(old van) }
+
   code = required(read_barcode(barcode), "barcode")
 
   // This comes first, so that a row that's refused doesn't leave its title in the catalog.

@@ -182,6 +182,16 @@ pub fn Route.start_next_run(edit self) {
 }
 
 pub fn Route.add_stop(edit self, name: Str, note: Str, next_visit: Date) -> StopId {
+  claim succeeds == (next_visit >= @today)
+  claim if fails { identical(self, old self) }
+  claim if succeeds {
+    not (old @stops).has(result) and @only_changed(result, old self)
+  }
+
+  claim if succeeds {
+    @stops[result].name == name and @stops[result].next_visit == next_visit
+  }
+
   if next_visit < @today { fail Refusal.visit_in_the_past }
   id = StopId((@stops.keys().map(other => Int(other)).max() else 0) + 1)
   rank = (@stops.values().map(stop => stop.rank).max() else 0) + 1
@@ -210,6 +220,9 @@ pub fn Route.remove_stop(edit self, id: StopId) {
 }
 
 pub fn Route.unused_reader_id(self) -> ReaderId {
+  // A new reader who took another's id would take over their loans and their places in line.
+  claim not @readers.has(result)
+
   ReaderId((@readers.keys().map(id => Int(id)).max() else 0) + 1)
 }
 

@@ -65,6 +65,8 @@ fn read_rows(sheet: Sheet, text: Str) -> List<Row> {
 }
 
 fn add_row(edit van: Bookmobile, edit titles: Catalog, sheet: Sheet, row: Row, clock_date: Date) {
+  claim if fails { identical(van, old van) } else { van.only_added_to(old van) }
+
   match sheet {
     :route => entry.save_stop(edit van, none, row.text("stop"), row.text("note"), row.date("date"))
     :readers => entry.save_reader(edit van, none, ReaderDetails {
@@ -94,6 +96,8 @@ fn add_row(edit van: Bookmobile, edit titles: Catalog, sheet: Sheet, row: Row, c
 
 // Adds each row that's valid, and reports the rest.
 pub fn load(edit van: Bookmobile, sheet: Sheet, text: Str, clock_date: Date) -> Report {
+  claim if fails { identical(van, old van) } else { van.only_added_to(old van) }
+
   var rows = read_rows(sheet, text) catch csv.ParseError(error) {
     fail Unreadable { reason: "Line {error.line} can't be read: {error.kind.message()}." }
   }
@@ -103,6 +107,8 @@ pub fn load(edit van: Bookmobile, sheet: Sheet, text: Str, clock_date: Date) -> 
 
   var report = Report {}, titles = Catalog(van)
   for row in rows {
+    invariant van.only_added_to(old van)
+
     add_row(edit van, edit titles, sheet, row, clock_date) catch refusal {
       report.skipped.push(Skipped { row: row.number, reason: "{refusal}" })
       continue

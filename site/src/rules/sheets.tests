@@ -62,6 +62,15 @@ test "a sheet that can't be read adds nothing" {
   expect van.copies.is_empty()
 }
 
+test "a loan is loaded even if its reader is in line for the title, and they keep their place" {
+  var van = Bookmobile(valley())
+  _ = load_today(edit van, :reservations, "reader,title,author,reserved\nBo,Emma,Austen,2027-01-02")
+  before = copy van.line
+  _ = load_today(edit van, :due_back, "barcode,title,reader,due\nE1,Emma,Bo,2027-01-08")
+  expect van.copies["E1"].place == :with_reader(Loan { reader: bo, due: january(8) })
+  expect van.line == before
+}
+
 test "an old sheet doesn't put a reader back in line for the book that they've been given" {
   var van = Bookmobile(valley())
   _ = load_today(edit van, :shelves, "barcode,title,author\nE1,Emma,Austen")
