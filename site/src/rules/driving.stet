@@ -21,6 +21,15 @@ pub fn Bookmobile.miss_stop(edit self, stop: StopId) {
     }
   }
 
+  // Whether it was their own stop or their alternate, nobody waits more than two weeks for the van.
+  claim if succeeds {
+    every id, _ in @route.readers {
+      if was.route.meeting_stop(id) == stop {
+        @route.stops[@route.meeting_stop(id)].next_visit <= @route.stops[stop].next_visit
+      }
+    }
+  }
+
   // Nobody else's delivery is disturbed.
   claim every id, _ in @route.readers {
     was.route.meeting_stop(id) == stop or @route.meeting_stop(id) == was.route.meeting_stop(id)

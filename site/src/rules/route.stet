@@ -71,6 +71,11 @@ pub fn Route.meeting_stop(self, id: ReaderId) -> StopId {
   claim result == own or (result == @readers[id].alternate and @stops[own].was_missed())
   claim result == own or @stops[result].next_visit < @stops[own].next_visit
 
+  // And then they always are, even if the miss was on an earlier day.
+  claim if @readers[id].alternate is some(other) and @stops[own].last_visit?.outcome == :missed {
+    @stops[result].next_visit <= @stops[other].next_visit
+  }
+
   reader = @readers[id]
   home = @stops[reader.home]
   alternate = reader.alternate else return reader.home

@@ -1,0 +1,245 @@
+// A plain model of the van, written from the README's rules and sharing no code with them. The
+// claims each cover one change, and this follows many changes over several runs.
+import time
+import ./bookmobile { Bookmobile }
+import ./fixtures { january, valley }
+import ./line { Book }
+import ./lists
+import ./logbook { Logbook }
+import ./route { ReaderId, StopId }
+
+// There are few of everything, so that steps often meet. Days count from the start of January.
+type Who = Int where 1 <= it <= 5
+type Which = Int where 1 <= it <= 4
+
+type Step =
+  | reserve(Who, title: Which, day: Which)
+  | cancel(Who, title: Which)
+  | hand_over(Who, title: Which)
+  | add_copy(Which)
+  | lose_copy(Which)
+  | lend(Which, Who)
+  | take_back(Which)
+  | repack(Which)
+  | miss(Which)
+  | reopen(Which)
+  | call_off
+  | drive_on
+
+type Spot = shelves | crate(Int) | out(reader: Int, due: Int)
+data Wish { reader: Int, title: Int, since: Int, held: Int? = none }
+data Halt { next: Int, last: Int = 0, was_missed: Bool = false }
+
+// `wishes` is in the order of entry.
+data Model {
+  today: Int = 8,
+  stops: Map<Int, Halt> =
+    Map.of([(1, 8), (2, 8), (3, 8), (4, 15)], it => (it.0, Halt { next: it.1 })),
+  spots: Map<Int, Spot> = Map(),
+  wishes: List<Wish> = [],
+}
+
+data Refused {}
+
+fn title_of(item: Int) -> Int { item % 2 }
+
+// Each reader's own stop and alternate in the fixtures' valley. Zero stands for none.
+const readers_stops = [(1, 0), (2, 3), (2, 1), (2, 4), (3, 0)]
+
+fn Model.meeting(self, reader: Int) -> Int {
+  (home, other) = readers_stops[reader - 1]
+  is_diverted = other != 0 and @stops[home].was_missed and @stops[other].next < @stops[home].next
+  if is_diverted { other } else { home }
+}
+
+fn Model.ahead(self) -> List<Int> { @stops.keys().filter(stop => @stops[stop].next == @today) }
+fn Model.holder(self, item: Int) -> Int? { @wishes.find_where(wish => wish.held == item) }
+
+fn Model.wish_of(self, reader: Int, title: Int) -> Int? {
+  @wishes.find_where(wish => wish.reader == reader and wish.title == title)
+}
+
+fn Model.is_spare(self, item: Int) -> Bool {
+  @spots.get(item) is some(:shelves | :crate(_)) and @holder(item) is none
+}
+
+fn Model.spare(self, title: Int) -> Int? {
+  @spots.keys().first_where(item => title_of(item) == title and @is_spare(item))
+}
+
+fn Model.pass_on(edit self, item: Int) {
+  for must_be_ahead in [true, false] {
+    var best: Int? = none
+    for at, wish in @wishes {
+      if wish.title != title_of(item) or wish.held is not none { continue }
+      if must_be_ahead and not @ahead().has(@meeting(wish.reader)) { continue }
+      if best is some(leader) and @wishes[leader].since <= wish.since { continue }
+      best = at
+    }
+
+    if best is some(at) {
+      @wishes[at].held = item
+      return
+    }
+  }
+}
+
+fn Model.put_away(edit self, item: Int) {
+  spot = @holder(item).map(at => Spot.crate(@meeting(@wishes[at].reader))) else :shelves
+  @spots[item] = spot
+}
+
+fn Model.leave(edit self, stop: Int, was_missed: Bool) {
+  @stops[stop] = Halt { next: @today + 14, last: @today, was_missed }
+}
+
+fn needs(condition: Bool) {
+  if not condition { fail Refused {} }
+}
+
+fn Model.take_step(edit self, step: Step) {
+  match step {
+    :reserve(reader, which, since) => {
+      title = title_of(which)
+      needs(@wish_of(reader, title) is none)
+      needs(not @spots.any((item, spot) => {
+        title_of(item) == title and spot is :out(holder, _) and holder == reader
+      }))
+
+      held = @spare(title)
+      @wishes.push(Wish { reader, title, since, held })
+    }
+    :cancel(reader, which) => {
+      wish = @wishes.remove(@wish_of(reader, title_of(which)) else fail Refused {})
+      if wish.held is some(item) { @pass_on(item) }
+    }
+    :hand_over(reader, which) => {
+      at = @wish_of(reader, title_of(which)) else fail Refused {}
+      @spots[@wishes[at].held else fail Refused {}] = :out(reader, @today + 14)
+      @wishes.remove(at)
+    }
+    :add_copy(item) => {
+      needs(not @spots.has(item))
+      @spots[item] = :shelves
+      @pass_on(item)
+    }
+    :lose_copy(item) => {
+      _ = @spots.swap_remove(item) else fail Refused {}
+      spare = @spare(title_of(item))
+      if @holder(item) is some(at) { @wishes[at].held = spare }
+    }
+    :lend(item, reader) => {
+      needs(@is_spare(item) and @wish_of(reader, title_of(item)) is none)
+      @spots[item] = :out(reader, @today + 14)
+    }
+    :take_back(item) => {
+      needs(@spots.get(item) is some(:out(_, _)))
+      @pass_on(item)
+      @put_away(item)
+    }
+    :repack(item) => if (@spots.get(item) else fail Refused {}) is not :out(_, _) {
+      @put_away(item)
+    }
+    :miss(stop) => {
+      needs(@ahead().has(stop))
+      @leave(stop, true)
+    }
+    :reopen(stop) => {
+      needs(@stops[stop].last == @today)
+      @stops[stop] = Halt { next: @today }
+    }
+    :call_off => for stop in @ahead() { @leave(stop, true) }
+    :drive_on => match @ahead().first() {
+      some(stop) => @leave(stop, false)
+      none => @today = @stops.values().map(stop => stop.next).min() else panic("there are stops")
+    }
+  }
+}
+
+fn book(which: Int) -> Book { Book { title: "{title_of(which)}" } }
+
+// No reservation has ticket zero.
+fn ticket(van: Bookmobile, reader: Int, which: Int) -> Int {
+  van.line.keys().first_where(
+    ticket => van.line[ticket].reader == ReaderId(reader) and van.line[ticket].book == book(which)
+  ) else 0
+}
+
+fn take_step(edit log: Logbook, step: Step) {
+  match step {
+    :reserve(who, which, day) => _ = log.van.reserve(ReaderId(who), book(which), january(day))
+    :cancel(who, which) => log.van.cancel(ticket(log.van, who, which))
+    :hand_over(who, which) => log.hand_over(ticket(log.van, who, which))
+    :add_copy(which) => log.van.add_copy("{which}", book(which))
+    :lose_copy(which) => log.van.remove_copy("{which}")
+    :lend(which, who) => log.lend("{which}", ReaderId(who))
+    :take_back(which) => log.take_back("{which}")
+    :repack(which) => log.van.repack("{which}")
+    :miss(stop) => log.van.miss_stop(StopId(stop))
+    :reopen(stop) => log.van.change_route(it => it.reopen_stop(StopId(stop)))
+    :call_off => log.van.call_off_run()
+    :drive_on => match log.van.route.current_stop() {
+      some(stop) => log.van.change_route(it => it.close_stop(stop, :served))
+      none => log.start_next_run()
+    }
+  }
+}
+
+fn day_of(date: time.Date) -> Int { time.days_between(january(1), date) + 1 }
+fn number(text: Str) -> Int { text.to_int() else panic("the tests' names are numbers") }
+
+fn expect_same(log: Logbook, model: Model) {
+  van = log.van
+  expect day_of(van.route.today) == model.today
+  expect van.line.keys().sorted().map(ticket => {
+    wish = van.line[ticket]
+    Wish {
+      reader: Int(wish.reader),
+      title: number(wish.book.title),
+      since: day_of(wish.since),
+      held: wish.set_aside.map(barcode => number(barcode)),
+    }
+  }) == model.wishes
+
+  expect van.copies.size == model.spots.size
+  for barcode, item in van.copies {
+    expect model.spots[number(barcode)] == match item.place {
+      :shelves => :shelves
+      :crate(stop) => :crate(Int(stop))
+      :with_reader(loan) => :out(Int(loan.reader), day_of(loan.due))
+    }
+  }
+
+  for stop, halt in model.stops {
+    expect day_of(van.route.stops[StopId(stop)].next_visit) == halt.next
+    going =
+      model.wishes.filter(wish => model.meeting(wish.reader) == stop).filter_map(wish => wish.held)
+    coming = model.spots.filter((_, spot) => {
+      spot is :out(reader, due) and model.meeting(reader) == stop and due < model.today + 14
+    })
+
+    listed = lists.handover(log, StopId(stop)).unfinished().map(task => number(task.barcode))
+    expect listed.sorted() == (going + coming.keys()).sorted()
+  }
+}
+
+// Every copy is out and several readers want each, so that returns are contested.
+const busy_start: List<Step> = [
+  :add_copy(1), :add_copy(2), :add_copy(3), :lend(1, 5), :lend(2, 1), :lend(3, 5),
+  :reserve(4, 1, 2), :reserve(3, 1, 2), :reserve(1, 1, 1), :reserve(2, 1, 3), :reserve(5, 2, 3),
+  :reserve(2, 2, 3),
+]
+
+test "the van agrees with a plain model, over any days of driving" (
+  steps: List<Step>,
+  is_busy: Bool,
+) {
+  var log = Logbook { van: Bookmobile(valley()) }, model = Model {}
+  for step in if is_busy { busy_start + steps } else { steps } {
+    var refusals = (false, false)
+    model.take_step(step) catch _ { refusals.0 = true }
+    take_step(edit log, step) catch _ { refusals.1 = true }
+    expect refusals.0 == refusals.1
+    expect_same(log, model)
+  }
+}
