@@ -25,6 +25,10 @@ fn find_stop(route: Route, typed: Str) -> StopId {
 }
 
 pub fn find_reader(route: Route, typed: Str) -> ReaderId {
+  claim if succeeds {
+    unicode.name_key(route.readers[result].name) == unicode.name_key(unicode.trim(typed))
+  }
+
   name = required(typed, "reader")
   route.readers.keys().first_where(id => is_same_name(route.readers[id].name, name))
     else fail Refusal.no_reader_named(name)
@@ -63,11 +67,21 @@ pub fn save_stop(edit van: Bookmobile, id: StopId?, typed_name: Str, note: Str, 
   })
 }
 
+// Books are lent and reserved by name, so a namesake would get another reader's.
+spec fn has_distinct_names(route: Route) -> Bool {
+  every id, reader in route.readers {
+    every other, namesake in route.readers {
+      id == other or unicode.name_key(reader.name) != unicode.name_key(namesake.name)
+    }
+  }
+}
+
 // Changes the reader `id`, or adds one if that's none.
 pub fn save_reader(edit van: Bookmobile, id: ReaderId?, details: ReaderDetails) {
   claim if fails { identical(van, old van) }
   claim identical(van.line, old van.line) and identical(van.copies, old van.copies)
   claim if id is none { van.only_added_to(old van) }
+  claim if has_distinct_names((old van).route) { has_distinct_names(van.route) }
 
   name = required(details.name, "reader's name")
   if van.route.readers.any((other, reader) => other != id and is_same_name(reader.name, name)) {
