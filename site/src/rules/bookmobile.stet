@@ -244,5 +244,16 @@ pub fn Bookmobile.remove_copy(edit self, barcode: Str) {
     @line[ticket].set_aside = spare
   }
 
+  // Every other copy that was promised still is, so none has become a spare.
+  prove every ticket, wish in was.line {
+    wish.set_aside == barcode or @line.get(ticket)?.set_aside == wish.set_aside
+  }
+
+  prove every other, _ in was.copies {
+    if other != barcode and was.ticket_for(other) is some(ticket) {
+      @line.has(ticket) and @line[ticket].set_aside == other
+    }
+  }
+
   @copies.swap_remove(barcode)
 }
