@@ -183,7 +183,11 @@ pub fn Bookmobile.cancel(edit self, ticket: Ticket) {
 
   wish = @line.swap_remove(ticket) else fail Refusal.unknown_reservation
   barcode = wish.set_aside else return
-  if next_in_line(@line, @route, wish.book) is some(next) { @line[next].set_aside = barcode }
+  if next_in_line(@line, @route, wish.book) is some(next) {
+    // The canceled reservation had a copy, so it was never a rival.
+    prove is_next(was.line, was.route, wish.book, next)
+    @line[next].set_aside = barcode
+  }
 }
 
 // Adds a copy that's out on `loan`, or else is on the shelves.

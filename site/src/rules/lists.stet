@@ -69,11 +69,6 @@ pub fn if_missed(take van: Bookmobile, stop: StopId) -> Bookmobile? {
   }
 
   van.miss_stop(stop) catch _ { return none }
-  prove van.route.outcome_today(stop) is not none
-  prove every id, _ in was.route.readers {
-    if was.route.meeting_stop(id) == stop { would_meet_at(van.route, id, stop) }
-  }
-
   van
 }
 

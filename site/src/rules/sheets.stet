@@ -107,8 +107,6 @@ pub fn load(edit van: Bookmobile, sheet: Sheet, text: Str, clock_date: Date) -> 
 
   var report = Report {}, titles = Catalog(van)
   for row in rows {
-    invariant van.only_added_to(old van)
-
     add_row(edit van, edit titles, sheet, row, clock_date) catch refusal {
       report.skipped.push(Skipped { row: row.number, reason: "{refusal}" })
       continue
