@@ -2,7 +2,9 @@ import calls { CallError }
 import site
 import widgets/dialog
 import ./rules/bookmobile { Bookmobile }
+import ./rules/entry
 import ./rules/logbook { Logbook }
+import ./rules/route { Route }
 import ./views/crates
 import ./views/fortnight
 import ./views/layout { Layout }
@@ -17,6 +19,9 @@ const config = site.Config { offline: site.Offline { files: ["icon.svg"] } }
 claim never uses Bookmobile.take_back except [Logbook.take_back]
 claim never uses Bookmobile.hand_over except [Logbook.hand_over]
 claim never uses Bookmobile.lend except [Logbook.lend]
+
+// A reader is only ever saved by the function that keeps their names apart.
+claim never uses Route.put_reader except [entry.save_reader]
 
 // Nobody loses a place in line, a copy or a day's deliveries until the driver has said yes.
 claim before Bookmobile.cancel(_, _) { dialog.confirm returned true }
