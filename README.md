@@ -42,7 +42,8 @@ Where the brief is silent, these choices were made.
 - Loans last two weeks. A stop asks for each book that would be overdue by its next visit.
 - The day changes when the driver starts the next run, and not with the clock.
 - Loading a sheet only adds. Rows that are invalid or already known are listed and skipped.
-- Readers need distinct names, and can't reserve a title that they have out.
+- Readers need distinct names, and can't reserve a title that they have out. A loan that's entered
+  after such a reservation is still accepted, and the reader keeps their place.
 
 ## Scanning
 
@@ -70,42 +71,75 @@ other record. The last two points below give the limits of that.
 
 ## What's proved
 
-The claims are in [site/src/rules](site/src/rules). They say nothing of a call that panics.
+The claims are in [site/src/rules](site/src/rules), and those about the whole page are in
+[site/src/app.stet](site/src/app.stet).
 
 - **One place.** A copy has a single place, and its crate or its reader exists. Returning, lending,
-  handing over or moving one copy moves no other, and none appears or disappears.
+  handing over or moving one copy moves no other. None appears or disappears unless it's added or
+  struck off.
 - **Promises.** A copy that's set aside is the right book, is on the van, and is for one reservation.
   It can't be lent to anyone else. Nobody waits for a book while the van has a spare copy.
+- **The line.** A reservation is accepted unless its reader is unknown, is already in line for the
+  title or has it out. It holds the reader, book and date that were given, and keeps them until it's
+  canceled or handed over. It loses its copy only if that's struck off. Each title's waiting list is
+  in order of date, and then of entry.
 - **Returns.** Any copy that's out can be taken back. It goes in the crate of the longest-waiting
-  reader ahead, and is never kept for another day while someone ahead is waiting. Every other
-  reservation keeps its date, and any copy that it had.
+  reader ahead, and is never kept for another day while someone ahead is waiting. A new copy, or one
+  freed by a cancellation, is set aside for the very reader that a return would be.
+- **Loans.** A copy that's set aside can be handed over, and a spare can be lent to any reader who
+  isn't in line for its title. It ends up with that reader, due two weeks from the day of the run.
+  Each return, handover and loan goes in the day's record, and one that's refused changes nothing.
 - **Missed stops.** Missing a stop, or any other change to the route, leaves every reservation and
   every copy as it was. A missed stop's readers are met at their alternate if that's sooner than
-  two weeks, and otherwise at their own stop in two weeks. Nobody who was to be met elsewhere is
-  sent to a different stop.
-- **Readers to phone.** When a stop is missed, every book that was to go out or come back there is
-  among those found for its preview and its card. Drawing their readers and days is only tested.
+  two weeks, and otherwise at their own stop in two weeks. Nobody who was expected there waits
+  longer than that, and nobody who was to be met elsewhere is sent to a different stop. Calling off
+  a run misses every stop that's still ahead, and changes no other.
+- **Readers to phone.** Any stop that's ahead has a preview of its miss. When a stop is missed, alone
+  or with the rest of the run, every book that was to go out or come back there is among those found
+  for its card.
+- **Lists.** A stop's handover list has a row for each book to go out or come back there, with the
+  right barcode, title and reader, and asks for no other. What's in each crate and what needs moving
+  are proved too.
+- **The route.** The van is at the first stop in driving order that's still ahead. The next run can
+  start only when none is, and its day is the earliest on which a stop is due.
+- **Loading.** A sheet alters no stop, reader, copy or reservation, except that a reader who's waiting
+  may get a new copy. No two readers are given the same name.
+- **Questions.** The page cancels a reservation, strikes off a copy or calls off a run only after the
+  driver has said yes to a question. This rests on Stet's experimental model of a page.
+
+### Where the proofs stop
+
+- They say nothing of a call that panics, and a run in the calendar's last two weeks can't lend a
+  book or leave a stop.
+- They cover one change at a time. Undo, Redo and restoring a backup put a whole logbook in place,
+  which is only tested.
+- A logbook that's read from the browser or a backup is checked at run time, and is refused unless
+  every place and reader exists and **Promises** holds. It isn't checked for two readers with one
+  name, two places in one line, or a visit in the past. The page is proved never to bring those
+  about, but a backup that was edited by hand could.
 
 ## What's only tested
 
-- All that the page draws, and that its buttons call the right rule. Which reservations and books
-  due back belong to a stop, what's in a crate and what needs moving are proved, but the lists made
-  from them are tested.
-- That every reader is named when the rest of a run is called off.
-- The numbered places in line, the order of stops and the change of day.
+- All that the page draws, and that each button calls the right rule for the right book and reader.
+  That includes the numbers in line, the readers and days on a missed stop's card, the order of a
+  handover list and its finished rows, and the day's figures.
+- That editing or dragging a stop, or editing a reader, saves what was entered.
+- Whole days and fortnights. Drawn steps are compared with a plain model of the rules.
 - Scanning. Drawn days of presses, stray keys and scans check the saved records after each scan, and
   a stack has to end up as it would with "Done, it's there" pressed between its books.
-- Reading sheets, and matching the names and titles that people type.
-- Saving, backups, Undo, and two tabs at once.
+- That a sheet's valid rows are read and added, and matching the names and titles that people type.
+- Saving, a full device, backups, Undo, and two tabs at once, even if one hasn't heard of the other's
+  change. The browser has no lock, so if both save within a few milliseconds, one change may be lost.
+- Opening offline. [test/offline.mjs](test/offline.mjs) opens the built site once, and restarts
+  Chromium with the server stalled and then gone. It opens every screen and takes back a book.
 - A van with 36 stops, 400 readers, 400 reservations and 3,000 copies.
-
-Opening offline was tried by hand, and has no test.
 
 ## The code
 
 `site/src/rules` has no vars or views, `site/src/state.stet` saves each change, and `site/src/views`
-draws. Check it with `stet prove --thorough` and `stet test --thorough --scripts`. `stet release`
-writes the site to `site/dist`. Serve that at the top of a site, with `index.html` for unknown paths.
+draws. Check it with `stet prove --thorough` and `stet test --thorough --scripts`, which needs node
+and Chromium. `stet release` writes the site to `site/dist`. Serve that at the top of a site, with
+`index.html` for unknown paths.
 
 It uses Stet's look, icons, dialogs, toasts, tabs, combobox, data table, sortable list, undo history
 and file button. It leaves the upload queue, since files are only read on the device, and the
