@@ -79,3 +79,26 @@ test "an old sheet doesn't put a reader back in line for the book that they've b
   _ = van.hand_over(1)
   expect load_today(edit van, :reservations, text).loaded == 0 and van.line.is_empty()
 }
+
+fn authors_wanted(van: Bookmobile) -> List<Text> {
+  van.line.values().map(wish => "{van.route.readers[wish.reader].name} {wish.book.author}").sorted()
+}
+
+test "an author that's given once serves the rows below it, even if they're older" {
+  var van = Bookmobile(valley())
+  text = "reader,title,author,reserved\nAnn,Emma,Austen,2027-01-05\nBo,Emma,,2027-01-02"
+  expect load_today(edit van, :reservations, text).skipped == []
+  expect authors_wanted(van) == ["Ann Austen", "Bo Austen"]
+}
+
+test "a blank author isn't taken from an older row farther down" {
+  var van = Bookmobile(valley())
+  text = """
+    reader,title,author,reserved
+    Ann,Poems,Frost,2027-01-05
+    Bo,Poems,,2027-01-03
+    Cy,Poems,Bishop,2027-01-01
+    """
+  _ = load_today(edit van, :reservations, text)
+  expect authors_wanted(van) == ["Ann Frost", "Bo Frost", "Cy Bishop"]
+}
