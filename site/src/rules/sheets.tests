@@ -1,3 +1,4 @@
+import random
 import ./fixtures { bo, january, valley }
 import ./route { Route }
 
@@ -80,15 +81,19 @@ test "an old sheet doesn't put a reader back in line for the book that they've b
   expect load_today(edit van, :reservations, text).loaded == 0 and van.line.is_empty()
 }
 
-fn authors_wanted(van: Bookmobile) -> List<Text> {
-  van.line.values().map(wish => "{van.route.readers[wish.reader].name} {wish.book.author}").sorted()
+fn books_wanted(van: Bookmobile) -> List<Text> {
+  van.line.values()
+    .map(wish => {
+      "{van.route.readers[wish.reader].name}: {wish.book.author}'s {wish.book.title}"
+    })
+    .sorted()
 }
 
 test "an author that's given once serves the rows below it, even if they're older" {
   var van = Bookmobile(valley())
   text = "reader,title,author,reserved\nAnn,Emma,Austen,2027-01-05\nBo,Emma,,2027-01-02"
   expect load_today(edit van, :reservations, text).skipped == []
-  expect authors_wanted(van) == ["Ann Austen", "Bo Austen"]
+  expect books_wanted(van) == ["Ann: Austen's Emma", "Bo: Austen's Emma"]
 }
 
 test "a blank author isn't taken from an older row farther down" {
@@ -100,5 +105,28 @@ test "a blank author isn't taken from an older row farther down" {
     Cy,Poems,Bishop,2027-01-01
     """
   _ = load_today(edit van, :reservations, text)
-  expect authors_wanted(van) == ["Ann Frost", "Bo Frost", "Cy Bishop"]
+  expect books_wanted(van) == ["Ann: Frost's Poems", "Bo: Frost's Poems", "Cy: Bishop's Poems"]
+}
+
+// The form is the judge of each row. The sheet only adds that the oldest get the spare copies.
+test "a sheet reserves the same books as its rows would, entered one by one" (seed: Int) {
+  var chance = random.new(seed), van = Bookmobile(valley())
+  _ = load_today(edit van, :shelves, "barcode,title,author\nE1,Emma,Austen")
+  var by_hand = copy van, text = "reader,title,author,reserved"
+  for _ in 0..chance.below(9) {
+    reader = ["Ann", "Bo", "Cy", "Di", "Nobody"][chance.below(5)]
+    title = ["Emma", "Poems"][chance.below(2)]
+    book = Book { title, author: ["", "", "Austen", "Frost"][chance.below(4)] }
+    since = january(1 + chance.below(9))
+    text += "\n{reader},{book.title},{book.author},{since}"
+    var titles = Catalog(by_hand)
+    _ = entry.add_reservation(edit by_hand, edit titles, reader, book, since, january(8)) catch _ {}
+  }
+
+  expect load_today(edit van, :reservations, text).loaded == by_hand.line.size
+  expect books_wanted(van) == books_wanted(by_hand)
+  if van.ticket_for("E1") is some(ticket) {
+    first = van.line[ticket]
+    expect van.line.all((_, wish) => wish.book != first.book or wish.since >= first.since)
+  }
 }
