@@ -100,8 +100,25 @@ pub fn save_reader(edit van: Bookmobile, id: ReaderId?, details: ReaderDetails) 
   van.change_route(it => it.put_reader(id else it.unused_reader_id(), reader))
 }
 
+// A reservation that has been read, and isn't in line yet.
+pub data Request { reader: ReaderId, book: Book, since: Date }
+
 // A mistyped year would put a reader behind everyone who comes later, so `since` can't be after
 // the date on the clock.
+pub fn read_request(
+  route: Route,
+  edit titles: Catalog,
+  reader: Str,
+  book: Book,
+  since: Date,
+  clock_date: Date,
+) -> Request {
+  claim if succeeds { result.since == since and since <= clock_date }
+
+  if since > clock_date { fail Refusal.reserved_in_the_future }
+  Request { reader: find_reader(route, reader), book: titles.find_or_add(book), since }
+}
+
 pub fn add_reservation(
   edit van: Bookmobile,
   edit titles: Catalog,
@@ -113,8 +130,8 @@ pub fn add_reservation(
   claim if fails { identical(van, old van) } else { van.only_added_to(old van) }
   claim if succeeds { van.line[result].since == since and since <= clock_date }
 
-  if since > clock_date { fail Refusal.reserved_in_the_future }
-  van.reserve(find_reader(van.route, reader), titles.find_or_add(book), since)
+  request = read_request(van.route, edit titles, reader, book, since, clock_date)
+  van.reserve(request.reader, request.book, request.since)
 }
 
 pub fn add_copy(

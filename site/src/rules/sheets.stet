@@ -4,7 +4,7 @@ import csv
 import time { Date }
 import ./bookmobile { Bookmobile, Loan }
 import ./catalog { Catalog }
-import ./entry { ReaderDetails }
+import ./entry { ReaderDetails, Request }
 import ./line { Book }
 import ./refusal { Refusal }
 
@@ -64,7 +64,15 @@ fn read_rows(sheet: Sheet, text: Str) -> List<Row> {
   rows
 }
 
-fn add_row(edit van: Bookmobile, edit titles: Catalog, sheet: Sheet, row: Row, clock_date: Date) {
+// A reservation is only read here, and waits in `requests` under its row's number.
+fn add_row(
+  edit van: Bookmobile,
+  edit titles: Catalog,
+  edit requests: List<(Int, Request)>,
+  sheet: Sheet,
+  row: Row,
+  clock_date: Date,
+) {
   claim if fails { identical(van, old van) } else { van.only_added_to(old van) }
 
   match sheet {
@@ -77,14 +85,15 @@ fn add_row(edit van: Bookmobile, edit titles: Catalog, sheet: Sheet, row: Row, c
     })
     :reservations => {
       since = row.date("reserved")
-      _ = entry.add_reservation(
-        edit van,
+      request = entry.read_request(
+        van.route,
         edit titles,
         row.text("reader"),
         row.book(),
         since,
         clock_date,
       )
+      requests.push((row.number, request))
     }
     :due_back => {
       loan = Loan { reader: entry.find_reader(van.route, row.text("reader")), due: row.date("due") }
@@ -98,23 +107,25 @@ fn add_row(edit van: Bookmobile, edit titles: Catalog, sheet: Sheet, row: Row, c
 pub fn load(edit van: Bookmobile, sheet: Sheet, text: Str, clock_date: Date) -> Report {
   claim if fails { identical(van, old van) } else { van.only_added_to(old van) }
 
-  var rows = read_rows(sheet, text) catch csv.ParseError(error) {
+  rows = read_rows(sheet, text) catch csv.ParseError(error) {
     fail Unreadable { reason: "Line {error.line} can't be read: {error.kind.message()}." }
   }
 
-  // The oldest reservations go in first, so that they get any spare copies.
-  if sheet == :reservations { rows.sort_by(row => row.text("reserved")) }
-
-  var report = Report {}, titles = Catalog(van)
+  // Rows are read from the top, since one may leave out an author that's given above it.
+  var skipped = List<Skipped>(), titles = Catalog(van), requests = List<(Int, Request)>()
   for row in rows {
-    add_row(edit van, edit titles, sheet, row, clock_date) catch refusal {
-      report.skipped.push(Skipped { row: row.number, reason: "{refusal}" })
-      continue
+    add_row(edit van, edit titles, edit requests, sheet, row, clock_date) catch refusal {
+      skipped.push(Skipped { row: row.number, reason: "{refusal}" })
     }
-
-    report.loaded += 1
   }
 
-  report.skipped.sort_by(skipped => skipped.row)
-  report
+  // The oldest reservations go in first, so that they get any spare copies.
+  requests.sort_by(((_, request)) => request.since)
+  for (row, request) in requests {
+    _ = van.reserve(request.reader, request.book, request.since) catch refusal {
+      skipped.push(Skipped { row, reason: "{refusal}" })
+    }
+  }
+
+  Report { loaded: rows.size - skipped.size, skipped: skipped.sorted_by(it => it.row) }
 }
