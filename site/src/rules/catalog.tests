@@ -1,3 +1,4 @@
+import random
 import ./bookmobile { Loan }
 import ./entry
 import ./fixtures { ed, january, valley }
@@ -22,4 +23,36 @@ test "a return finds a reader whose reservation was typed on another keyboard" {
     Book { title: "Charlotte's Web", author: "E. B. White" },
     Book { title, author },
   )
+}
+
+// Each list has the ways of typing one piece of a name.
+const pieces: List<List<Text>> = [
+  ["Web", "web", "WEB"],
+  ["é", "e\u{301}", "É"],
+  ["e"],
+  ["'s", "’s", "‘s", "ʼs"],
+  ["\"A\"", "“A”", "„A“"],
+  ["1-2", "1–2", "1—2", "1‑2"],
+  ["x y", "x  y", "x\u{a0}y", "x\ty", "x. y", "x.y", "x… y", "x... y"],
+  ["xy"],
+  ["C"],
+  ["C++"],
+  ["C#"],
+]
+
+fn spell(name: [Int], edit chance: random.Rng) -> Text {
+  name.map(at => pieces[at][chance.below(pieces[at].size)]).join(" ")
+}
+
+test "a return finds its reader however the book was typed, and no other book's" (seed: Int) {
+  var chance = random.new(seed)
+  name = List.filled_by(4, _ => chance.below(pieces.size))
+  var other = copy name
+  if chance.below(2) == 0 { other[chance.below(4)] = chance.below(pieces.size) }
+  [returned, reserved] = [name, other].map(it => Book {
+    title: spell(it[..2], edit chance),
+    author: spell(it[2..], edit chance),
+  }) else panic("there are two")
+
+  expect goes_to_bo(returned, reserved) == (name == other)
 }
