@@ -42,6 +42,9 @@ Where the brief is silent, these choices were made.
 - Loans last two weeks. A stop asks for each book that would be overdue by its next visit.
 - The day changes when the driver starts the next run, and not with the clock.
 - Loading a sheet only adds. Rows that are invalid or already known are listed and skipped.
+- A title and its author match whatever their case, spacing, periods, and style of quotes or dashes.
+  Any other difference makes another book. A blank author is that of the one book with the title
+  that's already known, or is given higher up the sheet.
 - Readers need distinct names, and can't reserve a title that they have out. A loan that's entered
   after such a reservation is still accepted, and the reader keeps their place.
 

@@ -11,14 +11,29 @@ pub fn known_books(van: Bookmobile) -> List<Book> {
   books.filter(book => seen.add(book))
 }
 
+// Keyboards and lists differ in their quotes, dashes, periods and spaces. Any other mark counts,
+// since it may be all that tells two books apart, as with C++ and C#.
+fn match_key(name: Str) -> Text {
+  var plain = ""
+  for char in unicode.name_key(name).chars {
+    plain.push_char(match char {
+      '‘' | '’' | 'ʼ' => '\''
+      '“' | '”' | '„' => '"'
+      '‐'..='—' => '-'
+      '.' | '…' => ' '
+      else => char
+    })
+  }
+
+  unicode.words(plain).join(" ")
+}
+
 // One of these serves a whole sheet, so that a row's lookup doesn't search every book.
 pub type Catalog { by_title: Map<Text, List<Book>> }
 
 pub fn Catalog.new(van: Bookmobile) -> Catalog {
   var by_title = Map<Text, List<Book>>()
-  for book in known_books(van) {
-    by_title.get_or_insert(unicode.name_key(book.title), []).push(book)
-  }
+  for book in known_books(van) { by_title.get_or_insert(match_key(book.title), []).push(book) }
 
   Catalog { by_title }
 }
@@ -27,14 +42,14 @@ pub fn Catalog.new(van: Bookmobile) -> Catalog {
 pub fn Catalog.find_or_add(edit self, typed: Book) -> Book {
   book = Book { title: unicode.trim(typed.title), author: unicode.trim(typed.author) }
   if book.title.is_empty() { fail Refusal.blank("title") }
-  edit namesakes = @by_title.get_or_insert(unicode.name_key(book.title), [])
+  edit namesakes = @by_title.get_or_insert(match_key(book.title), [])
   if book.author.is_empty() {
     if namesakes.size > 1 { fail Refusal.several_authors(book.title) }
     return namesakes.first() else fail Refusal.needs_author(book.title)
   }
 
-  author = unicode.name_key(book.author)
-  if namesakes.first_where(other => unicode.name_key(other.author) == author) is some(known) {
+  author = match_key(book.author)
+  if namesakes.first_where(other => match_key(other.author) == author) is some(known) {
     return known
   }
 

@@ -56,3 +56,13 @@ test "a return finds its reader however the book was typed, and no other book's"
 
   expect goes_to_bo(returned, reserved) == (name == other)
 }
+
+test "where two spellings were saved apart, a new entry gets the one that has copies" {
+  var van = Bookmobile(valley())
+  stocked = Book { title: "Charlotte's Web", author: "White" }
+  wanted = Book { ..stocked, title: "Charlotte’s Web" }
+  _ = van.reserve(ed, wanted, january(1))
+  van.add_copy("1", stocked)
+  var titles = Catalog(van)
+  expect titles.find_or_add(wanted) == stocked
+}
