@@ -130,3 +130,11 @@ test "a sheet reserves the same books as its rows would, entered one by one" (se
     expect van.line.all((_, wish) => wish.book != first.book or wish.since >= first.since)
   }
 }
+
+test "a pasted title may have quotes in it" {
+  var van = Bookmobile(valley())
+  title = each(`"A" Is for Alibi`, `The "Genius"`)
+  pasted = "barcode\ttitle\tauthor\n1\t{title}\tSomeone\n2\tDune\tHerbert\n"
+  expect load_today(edit van, :shelves, pasted).loaded == 2
+  expect van.copies["1"].book.title == title
+}
