@@ -36,7 +36,10 @@ fn Row.date(self, column: Str) -> Date {
 
 fn read_rows(sheet: Sheet, text: Str) -> List<Row> {
   separator = csv.guess_separator(text)
-  repaired = csv.repair(text, separator)
+
+  // Pasted cells keep their quotes as written. In a file, a stray one may mean a cell was split.
+  quotes: csv.QuoteMode = if separator == '\t' { :allow_stray } else { :strict }
+  repaired = csv.repair(text, separator, csv.Leniency { quotes })
   var reader = csv.reader(repaired, separator)
   if not reader.next() { fail Unreadable { reason: "There are no rows." } }
   columns = reader.row.map(name => name.trim().lower_ascii())
