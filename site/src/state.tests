@@ -1,6 +1,6 @@
 import json
 import test_tabs { BrowserTab, css, open_tab }
-import ./views/driver { places, saved, take_back }
+import ./views/driver { miss_stop, places, saved, take_back }
 
 with test_tabs
 
@@ -47,4 +47,30 @@ test "a full device says so, and its changes are saved once there's room" {
   tab.click("Hand over Charlotte's Web to June Whitlock")
   expect places(tab, ["B101", "B102", "B201", "B202"])
     == ["Mabel Okafor", "Shelves", "Mabel Okafor", "June Whitlock"]
+}
+
+test "a stop's form that was left open doesn't put a missed stop back on the route" {
+  (first, second) = (open_tab("/route"), open_tab("/"))
+  first.click("Edit Alder Ford")
+  miss_stop(second, "Alder Ford")
+  first.type("When and where", "9:30")
+  first.click("Save")
+  expect second.is_visible("5 of 6 stops to go")
+}
+
+fn add_reader(tab: BrowserTab, name: Str) {
+  tab.click("Add a reader")
+  tab.type("Name", name)
+  tab.type("Usual stop", "Millrace")
+  tab.click("Save")
+}
+
+test "a reader's form that was left open doesn't replace another reader" {
+  (first, second) = (open_tab("/records?show=readers"), open_tab("/records?show=readers"))
+  add_reader(first, "Abe")
+  first.click("Abe")
+  second.click("Remove Abe")
+  add_reader(second, "Bea")
+  first.click("Save")
+  expect second.is_visible("Bea")
 }
