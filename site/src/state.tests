@@ -56,6 +56,7 @@ test "a stop's form that was left open doesn't put a missed stop back on the rou
   first.type("When and where", "9:30")
   first.click("Save")
   expect second.is_visible("5 of 6 stops to go")
+  expect first.is_visible("Another tab has changed this since you opened it. Open it again.")
 }
 
 fn add_reader(tab: BrowserTab, name: Str) {

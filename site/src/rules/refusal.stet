@@ -27,6 +27,7 @@ pub type Refusal =
   | alternate_is_home
   | reserved_in_the_future
   | not_a_date(Text)
+  | changed_elsewhere
 
 pub Refusal is Shown {
   fn text(self) -> Text {
@@ -58,6 +59,12 @@ pub Refusal is Shown {
       :alternate_is_home => "The alternate has to be a different stop."
       :reserved_in_the_future => "A reservation can't be dated in the future."
       :not_a_date(text) => "“{text}” isn't a date. Write it as 2027-03-09."
+      :changed_elsewhere => "Another tab has changed this since you opened it. Open it again."
     }
   }
+}
+
+// A form or a question can stay open while another tab changes what it's about.
+pub fn check_unchanged<T: Equal>(now: T, when_opened: T) {
+  if now != when_opened { fail Refusal.changed_elsewhere }
 }

@@ -4,8 +4,8 @@ import time { Date }
 import extra/sortable { Sortable }
 import widgets/toasts
 import ../rules/entry
-import ../rules/refusal { Refusal }
-import ../rules/route { StopId }
+import ../rules/refusal { Refusal, check_unchanged }
+import ../rules/route { Stop, StopId }
 import ../state
 import ./forms { FormDialog }
 import ./labels { hue, long_date, stop_name }
@@ -40,12 +40,12 @@ fn remove(stop: StopId) {
   }
 }
 
-fn save_stop(draft: StopDraft) {
+fn save_stop(draft: StopDraft, original: Stop?) {
   day = draft.next_visit else fail Refusal.blank("date")
-  state.change(
-    "saving a stop",
-    it => entry.save_stop(edit it.van, draft.id, draft.name, draft.note, day),
-  )
+  state.change("saving a stop", it => {
+    if draft.id is some(id) { check_unchanged(it.van.route.stops.get(id), original) }
+    entry.save_stop(edit it.van, draft.id, draft.name, draft.note, day)
+  })
 }
 
 view Fortnight() at "/route" in Layout {
@@ -106,10 +106,11 @@ view StopRow(stop: StopId, on.change: StopDraft) {
 
 view StopForm(first: StopDraft, on.close) {
   var draft = first
+  var original: Stop? = if first.id is some(id) { state.route.stops.get(id) } else { none }
   var problem = ""
 
   fn save() {
-    save_stop(@draft)
+    save_stop(@draft, @original)
     on.close()
   }
 

@@ -3,7 +3,8 @@ import icons { Icon }
 import extra/data_table { DataTable, actions_column, column }
 import widgets/toasts
 import ../rules/entry { ReaderDetails }
-import ../rules/route { ReaderId }
+import ../rules/refusal { check_unchanged }
+import ../rules/route { Reader, ReaderId }
 import ../state
 import ./forms { FormDialog }
 import ./labels { stop_name }
@@ -69,16 +70,20 @@ pub view Readers() {
   if @editing is some(row) { <ReaderForm row={row} on.close={@editing = none}/> }
 }
 
-fn save_reader(id: ReaderId?, details: ReaderDetails) {
-  state.change("saving a reader", it => entry.save_reader(edit it.van, id, details))
+fn save_reader(id: ReaderId?, details: ReaderDetails, original: Reader?) {
+  state.change("saving a reader", it => {
+    if id is some(known) { check_unchanged(it.van.route.readers.get(known), original) }
+    entry.save_reader(edit it.van, id, details)
+  })
 }
 
 view ReaderForm(row: Row, on.close) {
   var details = row.details
+  var original: Reader? = if row.id is some(id) { state.route.readers.get(id) } else { none }
   var problem = ""
 
   fn save() {
-    save_reader(row.id, @details)
+    save_reader(row.id, @details, @original)
     on.close()
   }
 

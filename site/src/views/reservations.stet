@@ -9,7 +9,7 @@ import ../rules/catalog { Catalog }
 import ../rules/entry
 import ../rules/line { Book, Ticket }
 import ../rules/lists
-import ../rules/refusal { Refusal }
+import ../rules/refusal { Refusal, check_unchanged }
 import ../state
 import ./forms { BookFields, FormDialog, ReaderField }
 import ./labels { reader_name, stop_name }
@@ -40,6 +40,7 @@ fn rows() -> List<Row> {
 action cancel(row: Row) {
   skip if running
 
+  original = copy state.van.line.get(row.ticket)
   is_sure = await dialog.confirm(
     "Take {row.reader} out of the line for {row.title}?",
     detail: "Any copy that's set aside for them passes to the next reader.",
@@ -48,7 +49,10 @@ action cancel(row: Row) {
     is_destructive: true,
   )
   if is_sure {
-    state.attempt("canceling a reservation", it => it.van.cancel(row.ticket))
+    state.attempt("canceling a reservation", it => {
+      check_unchanged(it.van.line.get(row.ticket), original)
+      it.van.cancel(row.ticket)
+    })
   }
 }
 

@@ -3,15 +3,20 @@ import icons { Icon }
 import locale
 import widgets/dialog
 import ../rules/logbook { Deed }
+import ../rules/refusal { check_unchanged }
 import ../state
 import ./labels { long_date, stop_name }
 
 action call_off() {
   skip if running
 
+  day = state.route.today
   detail = "Every stop that's still ahead counts as missed. Nobody loses their place in line."
   if await dialog.confirm("Call off the rest of the run?", detail: detail, accept: "Call it off") {
-    state.attempt("calling off the run", it => it.van.call_off_run())
+    state.attempt("calling off the run", it => {
+      check_unchanged(it.van.route.today, day)
+      it.van.call_off_run()
+    })
   }
 }
 

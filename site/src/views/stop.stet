@@ -2,6 +2,7 @@
 import icons { Icon }
 import widgets/dialog
 import ../rules/lists
+import ../rules/refusal { check_unchanged }
 import ../rules/route { StopId }
 import ../state
 import ./handover { HandoverList }
@@ -11,7 +12,7 @@ import ./missed { Diversions, MissDialog }
 action drive_on(stop: StopId) {
   skip if running
 
-  name = stop_name(stop)
+  (name, day) = (stop_name(stop), state.route.today)
   left = lists.handover(state.log, stop).unfinished().size
   if left > 0 {
     is_sure = await dialog.confirm(
@@ -23,10 +24,10 @@ action drive_on(stop: StopId) {
     if not is_sure { return }
   }
 
-  state.attempt(
-    "leaving {name}",
-    it => it.van.change_route(route => route.close_stop(stop, :served)),
-  )
+  state.attempt("leaving {name}", it => {
+    check_unchanged(it.van.route.today, day)
+    it.van.change_route(route => route.close_stop(stop, :served))
+  })
   Window.scroll("html", 0, 0)
 }
 
