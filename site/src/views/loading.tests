@@ -97,3 +97,12 @@ test "a backup carries the run to another device, and a damaged one is refused" 
   phone.click("Today")
   expect phone.texts(css(".done cite")) == ["Gilead"]
 }
+
+test "rows that haven't been loaded are still there after a look at another screen" {
+  tab = open_tab("/load")
+  rows = "reader,stop\nAnn,Crow Gap"
+  paste_sheet(tab, "Readers", rows)
+  for link in ["Records", "Load"] { tab.click(link) }
+  expect tab.value("Rows to load") == rows
+  expect tab.texts(css(".skipped li")) == ["Row 2: There's no stop called “Crow Gap” on the route."]
+}
