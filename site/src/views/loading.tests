@@ -1,4 +1,5 @@
 import test_tabs { BrowserTab, css, open_tab }
+import ../rules/sheets { Sheet }
 import ./driver { open_empty, saved }
 
 with test_tabs
@@ -105,4 +106,16 @@ test "rows that haven't been loaded are still there after a look at another scre
   for link in ["Records", "Load"] { tab.click(link) }
   expect tab.value("Rows to load") == rows
   expect tab.texts(css(".skipped li")) == ["Row 2: There's no stop called “Crow Gap” on the route."]
+}
+
+test "each list keeps its rows, wherever the driver goes and however she comes back" {
+  tab = open_tab("/load")
+  labels = Sheet.all.map(sheet => Text(sheet.label))
+  for label in labels { paste_sheet(tab, label, "rows for {label}") }
+  tab.click(each("Today", "Crates", "Records"))
+  if each(true, false) { tab.click("Load") } else { tab.back() }
+  for label in labels {
+    tab.click(css("[role=tab]", showing: label))
+    expect tab.value("Rows to load") == "rows for {label}"
+  }
 }
