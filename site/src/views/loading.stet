@@ -14,6 +14,10 @@ import ./layout { Layout }
 
 type Preview = ready(Report) | unreadable(Text)
 
+// These outlast the screen, since mending a skipped row often takes a visit to another.
+var shown = Sheet.route
+var texts = List.filled(Sheet.all.size, Text(""))
+
 fn preview(take van: Bookmobile, sheet: Sheet, text: Str, clock_date: Date) -> Preview {
   if text.is_blank() { return :ready(Report {}) }
   report = sheets.load(edit van, sheet, text, clock_date) catch error {
@@ -38,9 +42,6 @@ fn count(sheet: Sheet) -> Int {
 }
 
 view Loading() at "/load" in Layout {
-  var sheet = Sheet.route
-  var texts = List.filled(Sheet.all.size, Text(""))
-
   <title>"Load · Stop Companion"</title>
   <header>
     <hgroup>
@@ -62,8 +63,8 @@ view Loading() at "/load" in Layout {
         id="sheets"
         aria-label="List to load"
         items={Sheet.all}
-        selected={@sheet}
-        on.select={@sheet = value}
+        selected={@shown}
+        on.select={@shown = value}
       >
         view label(choice) {
           "{choice.label} " <span class="badge">{count(choice)}</span>
@@ -71,7 +72,7 @@ view Loading() at "/load" in Layout {
       </tabs.Tabs>
       // allow(old-index): There is one text for each sheet, and they never move.
       <tabs.Panel id="sheets">
-        <SheetForm key={@sheet} sheet={@sheet} text={edit @texts[Int(@sheet)]}/>
+        <SheetForm key={@shown} sheet={@shown} text={edit @texts[Int(@shown)]}/>
       </tabs.Panel>
     </div>
     <BackupCard/>
