@@ -1,3 +1,4 @@
+import json
 import test_tabs { BrowserTab, css, open_tab }
 import ../rules/sheets { Sheet }
 import ./driver { open_empty, saved }
@@ -118,4 +119,19 @@ test "each list keeps its rows, wherever the driver goes and however she comes b
     tab.click(css("[role=tab]", showing: label))
     expect tab.value("Rows to load") == "rows for {label}"
   }
+}
+
+test "a backup that was edited into something that the page never allows is refused" {
+  (from, to) = each(
+    (`"next_visit":"2027-03-08"`, `"next_visit":"2027-02-08"`),
+    ("Tom Reddick", "Mabel Okafor"),
+    (`"reader":4,"book"`, `"reader":9,"book"`),
+    ("Millrace", "Alder Ford"),
+  )
+  tab = open_tab("/load")
+  edited = json.encode(saved(tab)).replace(from, to)
+  tab.add_file("edited.json", "application/json", edited.bytes)
+  tab.click("Restore a backup")
+  tab.type(css("input[accept='.json']"), "edited.json")
+  expect tab.is_visible("That file isn't a backup from this page, or it's damaged.")
 }
