@@ -50,11 +50,21 @@ pub fn scan_in_name(van: Bookmobile, typed: Str, parts: [Text]) -> Text? {
   )
 }
 
+// A reader's stops are chosen by name, so a namesake would get another stop's readers.
+pub spec fn has_distinct_stops(route: Route) -> Bool {
+  every id, stop in route.stops {
+    every other, namesake in route.stops {
+      id == other or unicode.name_key(stop.name) != unicode.name_key(namesake.name)
+    }
+  }
+}
+
 // Changes the stop `id`, or adds one if that's none.
 pub fn save_stop(edit van: Bookmobile, id: StopId?, typed_name: Str, note: Str, next_visit: Date) {
   claim if fails { identical(van, old van) }
   claim identical(van.line, old van.line) and identical(van.copies, old van.copies)
   claim if id is none { van.only_added_to(old van) }
+  claim if has_distinct_stops((old van).route) { has_distinct_stops(van.route) }
 
   name = required(typed_name, "stop's name")
   if van.route.stops.any((other, stop) => other != id and is_same_name(stop.name, name)) {
@@ -68,7 +78,7 @@ pub fn save_stop(edit van: Bookmobile, id: StopId?, typed_name: Str, note: Str, 
 }
 
 // Books are lent and reserved by name, so a namesake would get another reader's.
-spec fn has_distinct_names(route: Route) -> Bool {
+pub spec fn has_distinct_names(route: Route) -> Bool {
   every id, reader in route.readers {
     every other, namesake in route.readers {
       id == other or unicode.name_key(reader.name) != unicode.name_key(namesake.name)

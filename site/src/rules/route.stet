@@ -43,7 +43,7 @@ pub type Route {
     if (old self).has_no_visit_past() { @has_no_visit_past() }
   }
 
-spec fn Route.has_no_visit_past(self) -> Bool {
+pub spec fn Route.has_no_visit_past(self) -> Bool {
   every _, stop in @stops { stop.next_visit >= @today }
 }
 

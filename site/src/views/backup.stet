@@ -7,6 +7,7 @@ import widgets/dialog
 import widgets/toasts
 import ../rules/bookmobile { Bookmobile }
 import ../rules/logbook { Logbook }
+import ../rules/restoring { read_backup }
 import ../rules/route { Route }
 import ../state
 
@@ -31,7 +32,7 @@ action restore(file: File) {
   skip if running
 
   text = (await Files.read_text(file)) else ""
-  if json.try_decode<Logbook>(text) is some(log) {
+  if read_backup(text) is some(log) {
     replace_all(log, "Restore this backup?")
   } else {
     toasts.show("That file isn't a backup from this page, or it's damaged.", kind: :error)

@@ -28,6 +28,7 @@ action drive_on(stop: StopId) {
     check_unchanged(it.van.route.today, day)
     it.van.change_route(route => route.close_stop(stop, :served))
   })
+
   Window.scroll("html", 0, 0)
 }
 
