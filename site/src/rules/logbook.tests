@@ -1,6 +1,7 @@
 import ./bookmobile { Place }
 import ./fixtures { january, valley }
 import ./lists
+import ./restoring
 
 // There are few of everything, so that steps often meet.
 type Who = Int where 1 <= it <= 5
@@ -50,7 +51,7 @@ test "on any day, each copy is listed once and the logbook reads back" (steps: L
     listed = places.flat_map(place => lists.contents(log.van, place))
     lent = log.van.copies.filter((_, item) => not item.is_aboard()).keys()
     expect (listed + lent).sorted() == log.van.copies.keys().sorted()
-    expect json.try_decode<Logbook>(json.encode(log)) == log
+    expect restoring.read_backup(json.encode(log)) == log
   }
 }
 
