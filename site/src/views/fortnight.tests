@@ -1,4 +1,5 @@
-import test_tabs { css, open_tab }
+import test_tabs { BrowserTab, css, open_tab }
+import ./driver { drive_on, look_at, scan }
 
 with test_tabs
 
@@ -29,4 +30,27 @@ test "a stop can be added, moved to another day and removed" {
   tab.click("Remove Saltmarsh")
   expect tab.is_visible("That stop still has readers, or books in its crate.")
   expect tab.texts(css(".day:last-child b")) == ["Pine Hollow", "Saltmarsh"]
+}
+
+fn add_stop(tab: BrowserTab, name: Str) {
+  tab.click("Add a stop")
+  tab.type("Name", name)
+  tab.click("Save")
+}
+
+test "a new stop doesn't list what was done at one that was removed" {
+  tab = open_tab("/route")
+  add_stop(tab, "County Fair")
+  tab.click("Today")
+  drive_on(tab, stops: 6)
+  scan(tab, "B102")
+  tab.click("Done, it's there")
+  expect tab.texts(css(".stop cite")) == ["The Hobbit"]
+
+  for button in ["Route", "Remove County Fair"] { tab.click(button) }
+  add_stop(tab, "Crow Gap")
+  tab.click("Today")
+  expect tab.texts(css(".stop h2, .stop cite")) == ["Crow Gap"]
+  look_at(tab, "Library")
+  expect tab.texts(css(".stats dd")) == ["1", "0", "0", "0"]
 }
