@@ -20,6 +20,10 @@ claim never uses Bookmobile.take_back except [Logbook.take_back]
 claim never uses Bookmobile.hand_over except [Logbook.hand_over]
 claim never uses Bookmobile.lend except [Logbook.lend]
 
+// Nor does any leave that record pointing at a stop that's gone, or carry it into another day.
+claim never uses Route.remove_stop except [Logbook.remove_stop]
+claim never uses Route.start_next_run except [Logbook.start_next_run]
+
 // A reader is only ever saved by the function that keeps their names apart.
 claim never uses Route.put_reader except [entry.save_reader]
 

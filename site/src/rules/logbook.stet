@@ -95,4 +95,21 @@ pub fn Logbook.start_next_run(edit self) {
   @exchanges.clear()
 }
 
+// A later stop may be given the same id, so the day's record has to let go of it.
+pub fn Logbook.remove_stop(edit self, id: StopId) {
+  spec was = old self
+  claim if fails { identical(self, was) }
+  claim if succeeds {
+    not @van.route.stops.has(id) and every done in @exchanges { done.stop != id }
+  }
+
+  // Each entry still counts in the day's figures.
+  claim @exchanges.size == was.exchanges.size and every at, done in was.exchanges {
+    @exchanges[at] == done
+      or (done.stop == id and @exchanges[at] == Exchange { ..done, stop: none })
+  }
+
+  @van.change_route(it => it.remove_stop(id))
+}
+
 pub fn Logbook.tally(self, deed: Deed) -> Int { @exchanges.count(done => done.deed == deed) }

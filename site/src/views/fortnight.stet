@@ -35,9 +35,7 @@ fn reorder(move: sortable.Move<StopId>) {
 
 fn remove(stop: StopId) {
   name = stop_name(stop)
-  if state.attempt("removing {name}", it => it.van.change_route(route => route.remove_stop(stop))) {
-    toasts.show("Removed {name}.")
-  }
+  if state.attempt("removing {name}", it => it.remove_stop(stop)) { toasts.show("Removed {name}.") }
 }
 
 fn save_stop(draft: StopDraft, original: Stop?) {
