@@ -24,8 +24,10 @@ claim never uses Bookmobile.lend except [Logbook.lend]
 claim never uses Route.remove_stop except [Logbook.remove_stop]
 claim never uses Route.start_next_run except [Logbook.start_next_run]
 
-// A reader is only ever saved by the function that keeps their names apart.
+// A reader or a stop is only ever saved by the function that keeps their names apart.
 claim never uses Route.put_reader except [entry.save_reader]
+claim never uses Route.add_stop except [entry.save_stop]
+claim never uses Route.edit_stop except [entry.save_stop]
 
 // Nobody loses a place in line, a copy or a day's deliveries until the driver has said yes.
 claim before Bookmobile.cancel(_, _) { dialog.confirm returned true }

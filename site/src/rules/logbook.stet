@@ -110,7 +110,8 @@ pub fn Logbook.remove_stop(edit self, id: StopId) {
   }
 
   @van.change_route(it => it.remove_stop(id))
-  @exchanges = @exchanges.map(done => if done.stop == id { Exchange { ..done, stop: none } } else { done })
+  @exchanges =
+    @exchanges.map(done => if done.stop == id { Exchange { ..done, stop: none } } else { done })
 }
 
 pub fn Logbook.tally(self, deed: Deed) -> Int { @exchanges.count(done => done.deed == deed) }
