@@ -6,6 +6,32 @@ records in the browser, and opens without a signal once it has been loaded.
 
 It's written in Stet. Stet's pages are experimental, and this one has been tried only in Chromium.
 
+## Open questions
+
+The brief doesn't settle these, and every claim allows them. The examples use the sample.
+
+1. **Should a missed reader keep the next copy?** Miss Quarry Hill and return B105. It goes to Rosa,
+   while Otis, who has waited longer, stays first in line with no book. Rule 2 demands that, but
+   he'd have had it but for the miss. It could be kept for his next visit.
+2. **Should a loan end its reader's reservation?** Load a loan of Braiding Sweetgrass to Cal, who's
+   in line for it. When he returns it, it's offered straight back to him, and the others go on
+   waiting. Entering the loan could count as his handover, though loading would then not only add.
+3. **Should an old sheet bring back what's over?** A reservation that was canceled, or filled and
+   returned, loads again with its old date, ahead of newer ones. So does a copy that was struck off.
+   To skip them, the page would have to remember them.
+4. **Is a known title with a new author another book?** It is now, without a warning. So a reader
+   who reserves The Hobbit by "Tolkien, J. R. R." sees its return shelved. The page could ask.
+5. **Who waits when a copy is lost?** Its own reader does, even if someone who reserved later has
+   another copy set aside. That copy could pass to the longer wait.
+6. **Where does a reopened stop go?** It takes its old place in the order, so the van is drawn back
+   there until the stop is dragged later. Nothing lists the readers to phone again. It could go
+   next or last, with such a list.
+7. **Should Load name the columns that it ignores?** Under the heading "alternate stop", every
+   reader loads with no alternate, and no warning. Of two columns with one heading, the later wins.
+8. **Should the page stop when its records can't be read?** It shows the sample and a warning, which
+   the first scan or change removes. The damaged text stays in the browser, under `logbook.unread`,
+   but the page can't download it. It could refuse changes until a backup is restored.
+
 ## Using it
 
 Run `stet run --watch`, and open the address that it prints. The page starts with a sample valley.
@@ -16,7 +42,8 @@ Run `stet run --watch`, and open the address that it prints. The page starts wit
   closed…**, which shows whom to phone, and where their books will now come back or go out.
 - **Crates** draws what's in the van, and lists any books that have to be moved.
 - **Records** and **Route** edit the reservations, books, readers and stops.
-- **Load** takes your own lists, pasted from a spreadsheet or as CSV files, and makes backups.
+- **Load** takes your own lists, pasted from a spreadsheet or as CSV files, and makes backups. Rows
+  that haven't been loaded stay there until the page is reloaded.
 - **Undo** takes back the last 50 changes, until the page is reloaded or another tab makes one.
 
 ## The rules
@@ -47,6 +74,8 @@ Where the brief is silent, these choices were made.
   that's already known, or is given higher up the sheet.
 - Readers need distinct names, and can't reserve a title that they have out. A loan that's entered
   after such a reservation is still accepted, and the reader keeps their place.
+- Saving a stop or a reader, or canceling a reservation, is refused if another tab has changed it
+  since the form or question opened. So is leaving a stop or calling off a run, if the day has.
 
 ## Scanning
 
@@ -104,9 +133,12 @@ The claims are in [site/src/rules](site/src/rules), and those about the whole pa
   right barcode, title and reader, and asks for no other. What's in each crate and what needs moving
   are proved too.
 - **The route.** The van is at the first stop in driving order that's still ahead. The next run can
-  start only when none is, and its day is the earliest on which a stop is due.
+  start only when none is, and its day is the earliest on which a stop is due. Removing a stop
+  keeps its entries in the day's record, and no other stop inherits them.
 - **Loading.** A sheet alters no stop, reader, copy or reservation, except that a reader who's waiting
-  may get a new copy. No two readers are given the same name.
+  may get a new copy. No two readers are given the same name, and nor are two stops.
+- **Backups.** A file that reads as a logbook is accepted unless it has a visit in the past, two
+  readers or stops with one name, or a reader with two places in one line.
 - **Questions.** The page cancels a reservation, strikes off a copy or calls off a run only after the
   driver has said yes to a question. This rests on Stet's experimental model of a page.
 
@@ -114,12 +146,13 @@ The claims are in [site/src/rules](site/src/rules), and those about the whole pa
 
 - They say nothing of a call that panics, and a run in the calendar's last two weeks can't lend a
   book or leave a stop.
-- They cover one change at a time. Undo, Redo and restoring a backup put a whole logbook in place,
-  which is only tested.
+- They cover one change at a time. Undo, Redo, starting afresh and restoring a backup put a whole
+  logbook in place. That's only tested, and so is asking first for the last two.
+- They take a reservation and a copy to be of one book if they were saved with the same title and
+  author. Matching what was typed to a known book is only tested.
 - A logbook that's read from the browser or a backup is checked at run time, and is refused unless
-  every place and reader exists and **Promises** holds. It isn't checked for two readers with one
-  name, two places in one line, or a visit in the past. The page is proved never to bring those
-  about, but a backup that was edited by hand could.
+  every place and reader exists and **Promises** holds. Only a backup gets the further checks
+  under **Backups**, so editing the browser's storage by hand could get around those.
 
 ## What's only tested
 
@@ -131,8 +164,10 @@ The claims are in [site/src/rules](site/src/rules), and those about the whole pa
 - Scanning. Drawn days of presses, stray keys and scans check the saved records after each scan, and
   a stack has to end up as it would with "Done, it's there" pressed between its books.
 - That a sheet's valid rows are read and added, and matching the names and titles that people type.
+  Drawn sheets of reservations are compared with their rows entered one by one.
 - Saving, a full device, backups, Undo, and two tabs at once, even if one hasn't heard of the other's
   change. The browser has no lock, so if both save within a few milliseconds, one change may be lost.
+- Forms and questions that stay open while another tab makes a change.
 - Opening offline. [test/offline.mjs](test/offline.mjs) opens the built site once, and restarts
   Chromium with the server stalled and then gone. It opens every screen and takes back a book.
 - A van with 36 stops, 400 readers, 400 reservations and 3,000 copies.
