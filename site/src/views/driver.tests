@@ -48,6 +48,19 @@ pub fn open_empty() -> BrowserTab {
   tab
 }
 
+pub fn paste_sheet(tab: BrowserTab, label: Str, text: Str) {
+  tab.click(css("[role=tab]", showing: label))
+  tab.type("Rows to load", text)
+}
+
+// This is for the Load screen, and answers yes to the question.
+pub fn restore(tab: BrowserTab, backup: [u8]) {
+  tab.add_file("backup.json", "application/json", backup)
+  tab.click("Restore a backup")
+  tab.type(css("input[accept='.json']"), "backup.json")
+  tab.click("Replace")
+}
+
 pub fn destination(tab: BrowserTab) -> List<Text> { tab.texts(css(".destination h2")) }
 
 pub fn sample_log() -> Logbook {

@@ -1,14 +1,9 @@
 import json
-import test_tabs { BrowserTab, css, open_tab }
+import test_tabs { css, open_tab }
 import ../rules/sheets { Sheet }
-import ./driver { open_empty, saved }
+import ./driver { open_empty, paste_sheet, restore, saved }
 
 with test_tabs
-
-fn paste_sheet(tab: BrowserTab, label: Str, text: Str) {
-  tab.click(css("[role=tab]", showing: label))
-  tab.type("Rows to load", text)
-}
 
 test "a driver loads her own lists, packs, and passes a return on" {
   tab = open_empty()
@@ -92,10 +87,7 @@ test "a backup carries the run to another device, and a damaged one is refused" 
   phone.click("Restore a backup")
   phone.type(css("input[accept='.json']"), "cut.json")
   expect phone.is_visible("That file isn't a backup from this page, or it's damaged.")
-  phone.add_file("whole.json", "application/json", saved)
-  phone.click("Restore a backup")
-  phone.type(css("input[accept='.json']"), "whole.json")
-  phone.click("Replace")
+  restore(phone, saved)
   phone.click("Today")
   expect phone.texts(css(".done cite")) == ["Gilead"]
 }

@@ -1,5 +1,5 @@
 import test_tabs { BrowserTab, css, open_tab }
-import ./driver { miss_stop }
+import ./driver { destination, miss_stop, paste_sheet, restore, scan }
 
 with test_tabs
 
@@ -38,4 +38,72 @@ test "canceling passes the copy on, and asks for it to be moved" {
   tab.click("Cancel the reservation")
   tab.click("Today")
   expect tab.texts(css(".way .tag")) == ["Quarry Hill crate", "Larkspur crate"]
+}
+
+const cals_row = "reader,title,reserved\nCal Yazzie,Braiding Sweetgrass,2027-01-18"
+const over = "That reservation is over. To bring it back, use Add a reservation."
+
+fn cancel_cals() -> BrowserTab {
+  tab = open_tab("/records")
+  tab.click("Cancel Braiding Sweetgrass for Cal Yazzie")
+  tab.click("Cancel the reservation")
+  tab
+}
+
+fn skipped_rows(tab: BrowserTab, reservations: Str) -> List<Text> {
+  tab.click("Load")
+  paste_sheet(tab, "Reservations", reservations)
+  tab.texts(css(".skipped li"))
+}
+
+// Each reader who's in line for Braiding Sweetgrass, followed by their standing.
+fn sweetgrass_line(tab: BrowserTab) -> List<Text> {
+  tab.click("Records")
+  tab.texts(css("tbody td"))
+    .chunks(6)
+    .filter(cells => cells[0] == "Braiding Sweetgrass")
+    .map(cells => "{cells[1]}: {cells[4]}")
+}
+
+test "an old sheet skips what was canceled or filled, here and wherever a backup is restored" {
+  tab = cancel_cals()
+  for label in ["Today", "Hand over Gilead to Mabel Okafor"] { tab.click(label) }
+  scan(tab, "B201")
+  tab.reload()
+  rows = "{cals_row}\nMabel Okafor,gilead,2027-02-15"
+  expect skipped_rows(tab, rows) == ["Row 2: {over}", "Row 3: {over}"]
+  expect tab.is_disabled("Load 0 rows")
+  tab.click("Today")
+  scan(tab, "B101")
+  expect destination(tab) == ["Millrace crate"] and tab.has_text(css(".slip"), "for Ines Carvalho")
+
+  for label in ["Done, it's there", "Load", "Download a backup"] { tab.click(label) }
+  phone = open_tab("/load", browser: "phone")
+  restore(phone, tab.downloads()[0].body)
+  expect skipped_rows(phone, rows) == ["Row 2: {over}", "Row 3: {over}"]
+}
+
+test "a row with another date is a new reservation" {
+  tab = cancel_cals()
+  expect skipped_rows(tab, cals_row.replace("01-18", "02-28")) == []
+  tab.click("Load 1 row")
+  expect sweetgrass_line(tab).last() == "Cal Yazzie: No. 3 in line"
+}
+
+test "Add a reservation takes the date of one that's over" {
+  tab = cancel_cals()
+  tab.click("Add a reservation")
+  tab.type("Reader", "Cal Yazzie")
+  tab.type(css("dialog [aria-label=Title]"), "Braiding Sweetgrass")
+  tab.type("Reserved on", "2027-01-18")
+  tab.click("Save")
+  expect sweetgrass_line(tab)[1] == "Cal Yazzie: No. 2 in line"
+}
+
+test "Undo takes back the memory of an ending, and Redo restores it" {
+  tab = cancel_cals()
+  tab.click("Undo")
+  expect skipped_rows(tab, cals_row) == ["Row 2: That reader is already in line for this title."]
+  tab.click("Redo")
+  expect skipped_rows(tab, cals_row) == ["Row 2: {over}"]
 }
