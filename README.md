@@ -16,9 +16,6 @@ The brief doesn't settle these, and every claim allows them. The examples use th
 2. **Should a loan end its reader's reservation?** Load a loan of Braiding Sweetgrass to Cal, who's
    in line for it. When he returns it, it's offered straight back to him, and the others go on
    waiting. Entering the loan could count as his handover, though loading would then not only add.
-3. **Should an old sheet bring back what's over?** A reservation that was canceled, or filled and
-   returned, loads again with its old date, ahead of newer ones. So does a copy that was struck off.
-   To skip them, the page would have to remember them.
 4. **Is a known title with a new author another book?** It is now, without a warning. So a reader
    who reserves The Hobbit by "Tolkien, J. R. R." sees its return shelved. The page could ask.
 5. **Who waits when a copy is lost?** Its own reader does, even if someone who reserved later has
@@ -69,6 +66,12 @@ Where the brief is silent, these choices were made.
 - Loans last two weeks. A stop asks for each book that would be overdue by its next visit.
 - The day changes when the driver starts the next run, and not with the clock.
 - Loading a sheet only adds. Rows that are invalid or already known are listed and skipped.
+- A sheet skips a row with the reader, book and date of a reservation that has ended in any way, and
+  says that it's over. Another date is a new reservation, and **Add a reservation** still takes the
+  old date. A struck-off copy may load again.
+- That memory goes by the reader's name, so it outlasts removing them and adding them again, and
+  covers both names if they're renamed. Backups carry it, and Undo takes it back with the change.
+  It's never cleared, and has nothing that ended before the page began to keep it.
 - A title and its author match whatever their case, spacing, periods, and style of quotes or dashes.
   Any other difference makes another book. A blank author is that of the one book with the title
   that's already known, or is given higher up the sheet.

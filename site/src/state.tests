@@ -1,6 +1,6 @@
 import json
 import test_tabs { BrowserTab, css, open_tab }
-import ./views/driver { miss_stop, places, saved, take_back }
+import ./views/driver { miss_stop, places, restore, saved, take_back }
 
 with test_tabs
 
@@ -74,4 +74,25 @@ test "a reader's form that was left open doesn't replace another reader" {
   add_reader(second, "Bea")
   first.click("Save")
   expect second.is_visible("Bea")
+}
+
+// The page wrote this before it remembered what had ended. Ann has The Hobbit out and is in line
+// for it, and Bo's reservation is under another spelling of its author.
+const earlier_records: List<Text> = [
+  `{"van":{"route":{"today":"2027-03-01",`,
+  `"stops":[[1,{"name":"Ford","note":"","rank":1,"next_visit":"2027-03-01"}]],`,
+  `"readers":[[1,{"name":"Ann","phone":"","home":1}],[2,{"name":"Bo","phone":"","home":1}]]},`,
+  `"copies":{"H1":{"book":{"title":"The Hobbit","author":"J. R. R. Tolkien"},`,
+  `"place":{"with_reader":{"reader":1,"due":"2027-03-01"}}}},"line":[`,
+  `[2,{"reader":1,"book":{"title":"The Hobbit","author":"J. R. R. Tolkien"},"since":"2027-02-01"}],`,
+  `[3,{"reader":2,"book":{"title":"The Hobbit","author":"Tolkien, J. R. R."},"since":"2027-02-02"}]`,
+  `],"next_ticket":4},"exchanges":[],"is_sample":false}`,
+]
+
+test "records and backups from an earlier page open as they are" {
+  (tab, text) = (open_tab("/load"), earlier_records.join(""))
+  if each(true, false) { restore(tab, text.bytes) } else { tab.store(:unsent, "logbook", text) }
+  tab.visit("/records")
+  expect tab.texts(css("td .badge")) == ["No. 1 in line", "No. 1 in line, no copy in stock"]
+  expect json.encode(saved(tab)).replace(`,"ended":[]`, "") == text
 }

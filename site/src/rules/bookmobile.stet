@@ -2,11 +2,12 @@
 import json { Json }
 import time { Date }
 import ./line {
-  Barcode, Book, Line, Reservation, Ticket, has_no_repeats, is_next, keeps_place, next_in_line,
-  same_places,
+  Barcode, Book, Ended, Line, Reservation, Ticket, has_no_repeats, is_next, keeps_place,
+  next_in_line, same_places,
 }
 import ./refusal { Refusal }
 import ./route { ReaderId, Route, StopId }
+import ./spelling { is_same_name }
 
 part driving, lending
 
@@ -32,6 +33,7 @@ pub type Bookmobile {
   pub readonly copies: Map<Barcode, BookCopy> = Map(),
   pub readonly line: Line = Map(),
   next_ticket: Ticket = 1,
+  pub readonly ended: Set<Ended> = Set(),
 }
   // Every copy is in a real place, and every reservation has a real reader.
   claim every _, item in @copies { item.place.exists_on(@route) }
@@ -73,6 +75,11 @@ pub type Bookmobile {
   claim every method except [cancel, hand_over, remove_copy] {
     every ticket, wish in old @line { keeps_place(@line, ticket, wish) }
   }
+  // However a reservation ends, it's remembered, and it's never forgotten.
+  claim every method {
+    every ticket, wish in old @line { @line.has(ticket) or @ended.has(wish.ended(old @route)) }
+  }
+  claim every method { @ended.has_all(old @ended) }
   // Nobody has two places in line for one book.
   claim every method {
     if has_no_repeats(old @line) { has_no_repeats(@line) }
@@ -182,6 +189,7 @@ pub fn Bookmobile.cancel(edit self, ticket: Ticket) {
   claim identical(@copies, was.copies) and identical(@route, was.route)
 
   wish = @line.swap_remove(ticket) else fail Refusal.unknown_reservation
+  @ended.add(wish.ended(@route))
   barcode = wish.set_aside else return
   if next_in_line(@line, @route, wish.book) is some(next) {
     // The canceled reservation had a copy, so it was never a rival.

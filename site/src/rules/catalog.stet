@@ -4,28 +4,12 @@ import unicode
 import ./bookmobile { Bookmobile }
 import ./line { Book }
 import ./refusal { Refusal }
+import ./spelling { match_key }
 
 pub fn known_books(van: Bookmobile) -> List<Book> {
   var seen = Set<Book>()
   books = van.copies.map((_, item) => item.book) + van.line.map((_, wish) => wish.book)
   books.filter(book => seen.add(book))
-}
-
-// Keyboards and lists differ in their quotes, dashes, periods and spaces. Any other mark counts,
-// since it may be all that tells two books apart, as with C++ and C#.
-fn match_key(name: Str) -> Text {
-  var plain = ""
-  for char in unicode.name_key(name).chars {
-    plain.push_char(match char {
-      '‘' | '’' | 'ʼ' => '\''
-      '“' | '”' | '„' => '"'
-      '‐'..='—' => '-'
-      '.' | '…' => ' '
-      else => char
-    })
-  }
-
-  unicode.words(plain).join(" ")
 }
 
 // One of these serves a whole sheet, so that a row's lookup doesn't search every book.

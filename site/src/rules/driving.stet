@@ -74,7 +74,22 @@ pub fn Bookmobile.change_route(edit self, change: fn(edit Route) fails Refusal) 
     fail if stranded.is_aboard() { Refusal.stop_in_use } else { Refusal.reader_in_use }
   }
 
+  @ended.extend(under_new_names(@ended, @route, changed))
   @route = changed
+}
+
+// A later sheet may have either name for a reader who's been renamed, so both are remembered.
+fn under_new_names(ended: Set<Ended>, was: Route, now: Route) -> List<Ended> {
+  var renamed = List<Ended>()
+  for id, reader in was.readers {
+    name = now.readers.get(id)?.name else continue
+    if name == reader.name { continue }
+    for over in ended {
+      if is_same_name(over.reader, reader.name) { renamed.push(Ended { ..over, reader: name }) }
+    }
+  }
+
+  renamed
 }
 
 // Returns where a copy ought to be. A copy's `place` is where it really is, so the two differ

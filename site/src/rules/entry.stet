@@ -7,10 +7,9 @@ import ./catalog { Catalog }
 import ./line { Barcode, Book, Ticket }
 import ./refusal { Refusal }
 import ./route { Reader, ReaderId, Route, StopId }
+import ./spelling { is_same_name }
 
 pub data ReaderDetails { name: Text = "", phone: Text = "", home: Text = "", alternate: Text = "" }
-
-fn is_same_name(a: Str, b: Str) -> Bool { unicode.name_key(a) == unicode.name_key(b) }
 
 fn required(text: Str, field: Str) -> Text {
   trimmed = unicode.trim(text)

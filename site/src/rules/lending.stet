@@ -56,6 +56,7 @@ pub fn Bookmobile.hand_over(edit self, ticket: Ticket) -> Barcode {
   wish = @line.get(ticket) else fail Refusal.unknown_reservation
   barcode = copy (wish.set_aside else fail Refusal.no_copy_ready)
   loan = Loan { reader: wish.reader, due: @route.in_two_weeks() }
+  @ended.add(wish.ended(@route))
   @copies[barcode].place = :with_reader(loan)
   @line.swap_remove(ticket)
   barcode

@@ -1,6 +1,7 @@
 // Reservations, and who is next in line for a copy.
 import time { Date }
 import ./route { ReaderId, Route }
+import ./spelling { is_same_book, is_same_name }
 
 pub type Barcode = Text
 pub data Book { title: Text, author: Text = "" }
@@ -11,6 +12,20 @@ pub type Ticket = Int
 // A reservation lasts until its book is handed over, so setting a copy aside doesn't end it.
 pub data Reservation { reader: ReaderId, book: Book, since: Date, set_aside: Barcode? = none }
 pub type Line = Map<Ticket, Reservation>
+
+// A reservation that's over. It goes by its reader's name, as a sheet does, since a reader who's
+// removed and added again has another id, and their old one may go to someone else.
+pub data Ended { reader: Text, book: Book, since: Date }
+
+pub fn Ended.is_of(self, reader: Str, book: Book, since: Date) -> Bool {
+  @since == since and is_same_name(@reader, reader) and is_same_book(@book, book)
+}
+
+pub fn Reservation.ended(self, route: Route) -> Ended {
+  require route.readers.has(@reader)
+
+  Ended { reader: route.readers[@reader].name, book: @book, since: @since }
+}
 
 pub fn Reservation.is_waiting_for(self, book: Book) -> Bool { @book == book and @set_aside is none }
 

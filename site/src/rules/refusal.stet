@@ -14,6 +14,7 @@ pub type Refusal =
   | barcode_taken
   | already_reserved
   | already_borrowed
+  | reservation_over
   | not_on_loan
   | on_loan
   | no_copy_ready
@@ -46,6 +47,7 @@ pub Refusal is Shown {
       :barcode_taken => "Another book already has that barcode."
       :already_reserved => "That reader is already in line for this title."
       :already_borrowed => "That reader already has this title out."
+      :reservation_over => "That reservation is over. To bring it back, use Add a reservation."
       :not_on_loan => "That book is already on the van."
       :on_loan => "That book is out with a reader."
       :no_copy_ready => "No copy has been set aside for that reservation yet."

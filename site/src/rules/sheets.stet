@@ -67,6 +67,19 @@ fn read_rows(sheet: Sheet, text: Str) -> List<Row> {
   rows
 }
 
+// A row may be over even if it can't be read, as when its reader or its book has since gone.
+fn read_request(van: Bookmobile, edit titles: Catalog, row: Row, clock_date: Date) -> Request {
+  (reader, book, since) = (row.text("reader"), row.book(), row.date("reserved"))
+  entry.read_request(van.route, edit titles, reader, book, since, clock_date) catch refusal {
+    is_over = van.ended.any(over => {
+      author = if book.author.is_empty() { over.book.author } else { book.author }
+      over.is_of(reader, Book { ..book, author }, since)
+    })
+
+    fail if is_over { Refusal.reservation_over } else { refusal }
+  }
+}
+
 // A reservation is only read here, and waits in `requests` under its row's number.
 fn add_row(
   edit van: Bookmobile,
@@ -86,18 +99,7 @@ fn add_row(
       home: row.text("stop"),
       alternate: row.text("alternate"),
     })
-    :reservations => {
-      since = row.date("reserved")
-      request = entry.read_request(
-        van.route,
-        edit titles,
-        row.text("reader"),
-        row.book(),
-        since,
-        clock_date,
-      )
-      requests.push((row.number, request))
-    }
+    :reservations => requests.push((row.number, read_request(van, edit titles, row, clock_date)))
     :due_back => {
       loan = Loan { reader: entry.find_reader(van.route, row.text("reader")), due: row.date("due") }
       entry.add_copy(edit van, edit titles, row.text("barcode"), row.book(), loan: loan)
@@ -106,9 +108,28 @@ fn add_row(
   }
 }
 
+fn reserve_unless_over(edit van: Bookmobile, request: Request) {
+  name = van.route.readers.get(request.reader)?.name else fail Refusal.unknown_reader
+  if van.ended.any(over => over.is_of(name, request.book, request.since)) {
+    fail Refusal.reservation_over
+  }
+
+  _ = van.reserve(request.reader, request.book, request.since)
+}
+
+// Nobody has joined the line with the name, book and date of a reservation that had ended.
+spec fn brings_none_back(van: Bookmobile, was: Bookmobile) -> Bool {
+  every ticket, wish in van.line {
+    was.line.has(ticket) or every over in was.ended {
+      not over.is_of(van.route.readers[wish.reader].name, wish.book, wish.since)
+    }
+  }
+}
+
 // Adds each row that's valid, and reports the rest.
 pub fn load(edit van: Bookmobile, sheet: Sheet, text: Str, clock_date: Date) -> Report {
   claim if fails { identical(van, old van) } else { van.only_added_to(old van) }
+  claim brings_none_back(van, old van)
 
   rows = read_rows(sheet, text) catch csv.ParseError(error) {
     fail Unreadable { reason: "Line {error.line} can't be read: {error.kind.message()}." }
@@ -117,6 +138,9 @@ pub fn load(edit van: Bookmobile, sheet: Sheet, text: Str, clock_date: Date) -> 
   // Rows are read from the top, since one may leave out an author that's given above it.
   var skipped = List<Skipped>(), titles = Catalog(van), requests = List<(Int, Request)>()
   for row in rows {
+    invariant van.only_added_to(old van) and van.ended.has_all((old van).ended)
+    invariant every ticket, _ in van.line { (old van).line.has(ticket) }
+
     add_row(edit van, edit titles, edit requests, sheet, row, clock_date) catch refusal {
       skipped.push(Skipped { row: row.number, reason: "{refusal}" })
     }
@@ -125,7 +149,10 @@ pub fn load(edit van: Bookmobile, sheet: Sheet, text: Str, clock_date: Date) -> 
   // The oldest reservations go in first, so that they get any spare copies.
   requests.sort_by(((_, request)) => request.since)
   for (row, request) in requests {
-    _ = van.reserve(request.reader, request.book, request.since) catch refusal {
+    invariant van.only_added_to(old van) and van.ended.has_all((old van).ended)
+    invariant brings_none_back(van, old van)
+
+    reserve_unless_over(edit van, request) catch refusal {
       skipped.push(Skipped { row, reason: "{refusal}" })
     }
   }

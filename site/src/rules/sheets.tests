@@ -1,5 +1,5 @@
 import random
-import ./fixtures { bo, january, valley }
+import ./fixtures { ann, bo, january, valley }
 import ./route { Route }
 
 fn load_today(edit van: Bookmobile, sheet: Sheet, text: Str) -> Report {
@@ -137,4 +137,44 @@ test "a pasted title may have quotes in it" {
   pasted = "barcode\ttitle\tauthor\n1\t{title}\tSomeone\n2\tDune\tHerbert\n"
   expect load_today(edit van, :shelves, pasted).loaded == 2
   expect van.copies["1"].book.title == title
+}
+
+const over = "That reservation is over. To bring it back, use Add a reservation."
+
+fn after_canceling(row: Str) -> Bookmobile {
+  var van = Bookmobile(valley())
+  _ = load_today(edit van, :reservations, "reader,title,author,reserved\n{row}")
+  van.cancel(1)
+  van
+}
+
+test "a row is over even if the van has no other trace of its book, and it gives no author" {
+  var van = after_canceling("Ann,Emma,Austen,2027-01-02")
+  text = "reader,title,reserved\nAnn,Emma,2027-01-02\nAnn,Emma,2027-01-03"
+  expect load_today(edit van, :reservations, text).skipped == [
+    Skipped { row: 2, reason: over },
+    Skipped { row: 3, reason: "“Emma” is a new title, so give its author too." },
+  ]
+}
+
+test "a row that's over still gives its author to the rows below it" {
+  var van = after_canceling("Ann,Emma,Austen,2027-01-02")
+  text = "reader,title,author,reserved\nAnn,Emma,Austen,2027-01-02\nBo,Emma,,2027-01-03"
+  expect load_today(edit van, :reservations, text).skipped == [Skipped { row: 2, reason: over }]
+  expect books_wanted(van) == ["Bo: Austen's Emma"]
+}
+
+test "a mistyped author that was canceled doesn't make its title ambiguous" {
+  var van = after_canceling("Ann,Emma,Austin,2027-01-02")
+  _ = load_today(edit van, :shelves, "barcode,title,author\nE1,Emma,Austen")
+  _ = load_today(edit van, :reservations, "reader,title,reserved\nAnn,Emma,2027-01-02")
+  expect books_wanted(van) == ["Ann: Austen's Emma"]
+}
+
+test "old lists don't bring a reservation back under a name that has since been corrected" {
+  var van = after_canceling("Ann,Emma,Austen,2027-01-02")
+  entry.save_reader(edit van, ann, ReaderDetails { name: "Anne", home: "Ford" })
+  expect load_today(edit van, :readers, "reader,stop\nAnn,Ford").loaded == 1
+  text = "reader,title,author,reserved\nAnn,Emma,Austen,2027-01-02"
+  expect load_today(edit van, :reservations, text).skipped == [Skipped { row: 2, reason: over }]
 }
