@@ -1,5 +1,5 @@
 import test_tabs { BrowserTab, css, open_tab }
-import ./driver { destination, miss_stop, paste_sheet, restore, scan }
+import ./driver { destination, look_at, miss_stop, paste_sheet, restore, sample_log, saved, scan }
 
 with test_tabs
 
@@ -106,4 +106,37 @@ test "Undo takes back the memory of an ending, and Redo restores it" {
   expect skipped_rows(tab, cals_row) == ["Row 2: That reader is already in line for this title."]
   tab.click("Redo")
   expect skipped_rows(tab, cals_row) == ["Row 2: {over}"]
+}
+
+test "a loan in a sheet ends its reader's reservation, so their return goes to the next in line" {
+  tab = open_tab("/load")
+  loan = "barcode,title,reader,due\nB300,Braiding Sweetgrass,Cal Yazzie,2027-03-01"
+  paste_sheet(tab, "Due back", loan)
+  expect tab.texts(css(".ending li")) == ["Cal Yazzie's reservation for Braiding Sweetgrass"]
+  expect tab.is_visible("1 reservation will end, since its reader has the book")
+  tab.click("Load 1 row")
+  expect sweetgrass_line(tab) == ["Gus Tremblay: No. 1 in line", "Ines Carvalho: No. 2 in line"]
+  tab.click("Today")
+  scan(tab, "B300")
+  expect destination(tab) == ["Millrace crate"] and tab.has_text(css(".slip"), "for Ines Carvalho")
+  tab.click("Done, it's there")
+  look_at(tab, "Library")
+  expect tab.texts(css(".stats dd")) == ["1", "0", "0", "0"]
+  expect skipped_rows(tab, cals_row) == ["Row 2: {over}"]
+}
+
+test "a loan in the form passes its reader's copy on, and one Undo takes it all back" {
+  tab = open_tab("/records?show=books")
+  tab.click("Add a book")
+  tab.type(css("[name=barcode]"), "B301")
+  tab.type(css("dialog [aria-label=Title]"), "Piranesi")
+  tab.click("It's out with a reader")
+  tab.type("Reader", "Hattie Boone")
+  for label in ["Save", "Reservations"] { tab.click(label) }
+  expect not tab.has_text(css("tbody"), "Hattie Boone")
+  expect tab.has_text(css("tr", showing: "B204 set aside"), "Rosa Medina")
+  tab.click("Today")
+  expect tab.texts(css(".way .tag")) == ["Quarry Hill crate", "Larkspur crate"]
+  tab.click("Undo")
+  expect saved(tab) == sample_log()
 }
