@@ -20,6 +20,10 @@ pub data BookCopy { book: Book, place: Place }
 
 pub fn BookCopy.is_aboard(self) -> Bool { @place is not :with_reader(_) }
 
+pub fn BookCopy.is_lent_to(self, reader: ReaderId) -> Bool {
+  @place is :with_reader(loan) and loan.reader == reader
+}
+
 fn Place.exists_on(self, route: Route) -> Bool {
   match self {
     :shelves => true
@@ -84,6 +88,21 @@ pub type Bookmobile {
   claim every method {
     if has_no_repeats(old @line) { has_no_repeats(@line) }
   }
+  // Nobody is newly both in line for a book and holding a copy, whose return would go back to them.
+  claim every method {
+    if has_no_repeats(old @line) { @has_no_new_overlap(old self) }
+  }
+
+// Wherever a reader is in line for a book that they have out, `was` had that reservation and loan.
+pub spec fn Bookmobile.has_no_new_overlap(self, was: Bookmobile) -> Bool {
+  every ticket, wish in @line {
+    every barcode, item in @copies {
+      if item.book == wish.book and item.is_lent_to(wish.reader) {
+        was.line.has(ticket) and was.copies.get(barcode) == item
+      }
+    }
+  }
+}
 
 pub Bookmobile is Json
 
@@ -129,9 +148,7 @@ fn Bookmobile.has_reserved(self, reader: ReaderId, book: Book) -> Bool {
 }
 
 fn Bookmobile.has_borrowed(self, reader: ReaderId, book: Book) -> Bool {
-  @copies.any(
-    (_, item) => item.place is :with_reader(loan) and loan.reader == reader and item.book == book
-  )
+  @copies.any((_, item) => item.is_lent_to(reader) and item.book == book)
 }
 
 fn Bookmobile.spare_copy(self, book: Book) -> Barcode? {

@@ -1,7 +1,7 @@
 // A plain model of the van, written from the README's rules and sharing no code with them. The
 // claims each cover one change, and this follows many changes over several runs.
 import time
-import ./bookmobile { Bookmobile }
+import ./bookmobile { Bookmobile, Loan }
 import ./fixtures { january, valley }
 import ./line { Book }
 import ./lists
@@ -17,6 +17,7 @@ type Step =
   | cancel(Who, title: Which)
   | hand_over(Who, title: Which)
   | add_copy(Which)
+  | enter_loan(Which, Who)
   | lose_copy(Which)
   | lend(Which, Who)
   | take_back(Which)
@@ -84,6 +85,10 @@ fn Model.pass_on(edit self, item: Int) {
   }
 }
 
+fn Model.drop(edit self, at: Int) {
+  if @wishes.remove(at).held is some(item) { @pass_on(item) }
+}
+
 fn Model.put_away(edit self, item: Int) {
   spot = @holder(item).map(at => Spot.crate(@meeting(@wishes[at].reader))) else :shelves
   @spots[item] = spot
@@ -109,10 +114,7 @@ fn Model.take_step(edit self, step: Step) {
       held = @spare(title)
       @wishes.push(Wish { reader, title, since, held })
     }
-    :cancel(reader, which) => {
-      wish = @wishes.remove(@wish_of(reader, title_of(which)) else fail Refused {})
-      if wish.held is some(item) { @pass_on(item) }
-    }
+    :cancel(reader, which) => @drop(@wish_of(reader, title_of(which)) else fail Refused {})
     :hand_over(reader, which) => {
       at = @wish_of(reader, title_of(which)) else fail Refused {}
       @spots[@wishes[at].held else fail Refused {}] = :out(reader, @today + 14)
@@ -122,6 +124,11 @@ fn Model.take_step(edit self, step: Step) {
       needs(not @spots.has(item))
       @spots[item] = :shelves
       @pass_on(item)
+    }
+    :enter_loan(item, reader) => {
+      needs(not @spots.has(item))
+      @spots[item] = :out(reader, 8)
+      if @wish_of(reader, title_of(item)) is some(at) { @drop(at) }
     }
     :lose_copy(item) => {
       _ = @spots.swap_remove(item) else fail Refused {}
@@ -171,6 +178,10 @@ fn take_step(edit log: Logbook, step: Step) {
     :cancel(who, which) => log.van.cancel(ticket(log.van, who, which))
     :hand_over(who, which) => log.hand_over(ticket(log.van, who, which))
     :add_copy(which) => log.van.add_copy("{which}", book(which))
+    :enter_loan(which, who) => {
+      loan = Loan { reader: ReaderId(who), due: january(8) }
+      log.van.add_copy("{which}", book(which), loan: loan)
+    }
     :lose_copy(which) => log.van.remove_copy("{which}")
     :lend(which, who) => log.lend("{which}", ReaderId(who))
     :take_back(which) => log.take_back("{which}")
