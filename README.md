@@ -13,9 +13,6 @@ The brief doesn't settle these, and every claim allows them. The examples use th
 1. **Should a missed reader keep the next copy?** Miss Quarry Hill and return B105. It goes to Rosa,
    while Otis, who has waited longer, stays first in line with no book. Rule 2 demands that, but
    he'd have had it but for the miss. It could be kept for his next visit.
-2. **Should a loan end its reader's reservation?** Load a loan of Braiding Sweetgrass to Cal, who's
-   in line for it. When he returns it, it's offered straight back to him, and the others go on
-   waiting. Entering the loan could count as his handover, though loading would then not only add.
 4. **Is a known title with a new author another book?** It is now, without a warning. So a reader
    who reserves The Hobbit by "Tolkien, J. R. R." sees its return shelved. The page could ask.
 5. **Who waits when a copy is lost?** Its own reader does, even if someone who reserved later has
@@ -65,7 +62,11 @@ Where the brief is silent, these choices were made.
 - A book stays in its old crate until the driver says that she has moved it.
 - Loans last two weeks. A stop asks for each book that would be overdue by its next visit.
 - The day changes when the driver starts the next run, and not with the clock.
-- Loading a sheet only adds. Rows that are invalid or already known are listed and skipped.
+- Readers need distinct names, and can't reserve a title that they have out.
+- Entering a loan, by sheet or form, ends that reader's reservation for the book, whatever its date.
+  Any copy that was set aside for it passes on as after a cancellation, and the day's figures don't
+  count it. Load's preview names each reservation that will end.
+- Otherwise, loading only adds. Rows that are invalid or already known are listed and skipped.
 - A sheet skips a row with the reader, book and date of a reservation that has ended in any way, and
   says that it's over. Another date is a new reservation, and **Add a reservation** still takes the
   old date. A struck-off copy may load again.
@@ -75,8 +76,6 @@ Where the brief is silent, these choices were made.
 - A title and its author match whatever their case, spacing, periods, and style of quotes or dashes.
   Any other difference makes another book. A blank author is that of the one book with the title
   that's already known, or is given higher up the sheet.
-- Readers need distinct names, and can't reserve a title that they have out. A loan that's entered
-  after such a reservation is still accepted, and the reader keeps their place.
 - Saving a stop or a reader, or canceling a reservation, is refused if another tab has changed it
   since the form or question opened. So is leaving a stop or calling off a run, if the day has.
 

@@ -75,9 +75,13 @@ pub type Bookmobile {
     every barcode, item in old @copies { @copies.get(barcode)?.book == item.book }
   }
   // A reader leaves the line only by canceling or by getting the book, and loses a copy that was
-  // set aside only if it's struck off. Those three methods make the same claim of everyone else.
-  claim every method except [cancel, hand_over, remove_copy] {
+  // set aside only if it's struck off. Those methods make the same claim of everyone else.
+  claim every method except [leave_line, cancel, hand_over, add_copy, remove_copy] {
     every ticket, wish in old @line { keeps_place(@line, ticket, wish) }
+  }
+  // Nobody joins the line except by reserving.
+  claim every method except [reserve] {
+    every ticket, _ in @line { (old @line).has(ticket) }
   }
   // However a reservation ends, it's remembered, and it's never forgotten.
   claim every method {
@@ -130,21 +134,35 @@ pub spec fn Bookmobile.went_to_next(self, barcode: Str, was: Bookmobile) -> Bool
 }
 
 // Every stop, reader, copy and reservation of `was` is unchanged, except that someone who was
-// waiting may now have a copy.
+// waiting may now have a copy, and that a new loan may have ended its reader's reservation.
 pub spec fn Bookmobile.only_added_to(self, was: Bookmobile) -> Bool {
   @route.today == was.route.today
     and (every id, stop in was.route.stops { @route.stops.get(id) == stop })
     and (every id, reader in was.route.readers { @route.readers.get(id) == reader })
     and (every barcode, item in was.copies { @copies.get(barcode) == item })
-    and (every ticket, wish in was.line { keeps_place(@line, ticket, wish) })
+    and every ticket, wish in was.line {
+      keeps_place(@line, ticket, wish) or @has_new_loan(wish, was)
+    }
+}
+
+pub proof fn adding_again(first: Bookmobile, second: Bookmobile, third: Bookmobile) {
+  require second.only_added_to(first) and third.only_added_to(second)
+
+  claim third.only_added_to(first)
+}
+
+spec fn Bookmobile.has_new_loan(self, wish: Reservation, was: Bookmobile) -> Bool {
+  any barcode, item in @copies {
+    not was.copies.has(barcode) and item.is_lent_to(wish.reader) and item.book == wish.book
+  }
 }
 
 pub spec fn Bookmobile.is_in_line(self, reader: ReaderId, book: Book) -> Bool {
   any _, wish in @line { wish.reader == reader and wish.book == book }
 }
 
-fn Bookmobile.has_reserved(self, reader: ReaderId, book: Book) -> Bool {
-  @line.any((_, wish) => wish.reader == reader and wish.book == book)
+fn Bookmobile.reservation_of(self, reader: ReaderId, book: Book) -> Ticket? {
+  @line.keys().first_where(ticket => @line[ticket].reader == reader and @line[ticket].book == book)
 }
 
 fn Bookmobile.has_borrowed(self, reader: ReaderId, book: Book) -> Bool {
@@ -186,7 +204,7 @@ pub fn Bookmobile.reserve(edit self, reader: ReaderId, book: Book, since: Date) 
   claim identical(@copies, was.copies) and identical(@route, was.route)
 
   if not @route.readers.has(reader) { fail Refusal.unknown_reader }
-  if @has_reserved(reader, book) { fail Refusal.already_reserved }
+  if @reservation_of(reader, book) is not none { fail Refusal.already_reserved }
   if @has_borrowed(reader, book) { fail Refusal.already_borrowed }
   ticket = @next_ticket
   set_aside = @spare_copy(book)
@@ -195,27 +213,42 @@ pub fn Bookmobile.reserve(edit self, reader: ReaderId, book: Book, since: Date) 
   ticket
 }
 
-// If a copy was set aside for the reservation, it passes to the next in line.
 pub fn Bookmobile.cancel(edit self, ticket: Ticket) {
   spec was = old self
   claim succeeds == was.line.has(ticket)
-  claim if fails { identical(self, was) }
-  claim if succeeds { not @line.has(ticket) and @line.size == was.line.size - 1 }
-  claim if was.line.get(ticket)?.set_aside is some(barcode) { @went_to_next(barcode, was) }
-  claim every other, wish in was.line { other == ticket or keeps_place(@line, other, wish) }
+  claim if fails { identical(self, was) } else { @has_left_line(ticket, was) }
   claim identical(@copies, was.copies) and identical(@route, was.route)
 
-  wish = @line.swap_remove(ticket) else fail Refusal.unknown_reservation
+  if not @line.has(ticket) { fail Refusal.unknown_reservation }
+  @leave_line(ticket)
+}
+
+// That reservation alone has ended, and any copy that it had has passed to the next in line.
+pub spec fn Bookmobile.has_left_line(self, ticket: Ticket, was: Bookmobile) -> Bool {
+  not @line.has(ticket)
+    and @line.size == was.line.size - 1
+    and (every other, wish in was.line { other == ticket or keeps_place(@line, other, wish) })
+    and if was.line[ticket].set_aside is some(barcode) { @went_to_next(barcode, was) }
+}
+
+fn Bookmobile.leave_line(edit self, ticket: Ticket) {
+  require @line.has(ticket)
+  spec was = old self
+  claim @has_left_line(ticket, was)
+  claim identical(@copies, was.copies) and identical(@route, was.route)
+
+  wish = @line.swap_remove(ticket) else panic("the ticket is in line")
   @ended.add(wish.ended(@route))
   barcode = wish.set_aside else return
   if next_in_line(@line, @route, wish.book) is some(next) {
-    // The canceled reservation had a copy, so it was never a rival.
+    // The reservation that ended had a copy, so it was never a rival.
     prove is_next(was.line, was.route, wish.book, next)
     @line[next].set_aside = barcode
   }
 }
 
-// Adds a copy that's out on `loan`, or else is on the shelves.
+// Adds a copy that's out on `loan`, or else is on the shelves. A loan ends its reader's
+// reservation.
 pub fn Bookmobile.add_copy(edit self, barcode: Str, book: Book, loan: Loan? = none) {
   spec was = old self
   claim succeeds
@@ -226,18 +259,25 @@ pub fn Bookmobile.add_copy(edit self, barcode: Str, book: Book, loan: Loan? = no
     @copies.size == was.copies.size + 1
       and if loan is some(lent) {
         @copies.get(barcode) == BookCopy { book, place: :with_reader(lent) }
-          and identical(@line, was.line)
       } else {
         @copies.get(barcode) == BookCopy { book, place: :shelves } and @went_to_next(barcode, was)
       }
   }
 
   claim every other, item in was.copies { @copies.get(other) == item }
-  claim same_places(was.line, @line) and identical(@route, was.route)
+  claim identical(@route, was.route)
+  claim if succeeds and loan is some(lent) and was.is_in_line(lent.reader, book) {
+    any ticket, wish in was.line {
+      wish.reader == lent.reader and wish.book == book and @has_left_line(ticket, was)
+    }
+  } else {
+    same_places(was.line, @line) and (loan is none or identical(@line, was.line))
+  }
 
   if @copies.has(barcode) { fail Refusal.barcode_taken }
   if loan is some(lent) {
     if not @route.readers.has(lent.reader) { fail Refusal.unknown_reader }
+    if @reservation_of(lent.reader, book) is some(ticket) { @leave_line(ticket) }
     @copies[barcode] = BookCopy { book, place: :with_reader(lent) }
     return
   }

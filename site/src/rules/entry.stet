@@ -137,6 +137,7 @@ pub fn add_reservation(
   clock_date: Date,
 ) -> Ticket {
   claim if fails { identical(van, old van) } else { van.only_added_to(old van) }
+  claim identical(van.copies, old van.copies)
   claim if succeeds { van.line[result].since == since and since <= clock_date }
 
   request = read_request(van.route, edit titles, reader, book, since, clock_date)

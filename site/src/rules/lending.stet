@@ -92,7 +92,7 @@ pub fn Bookmobile.lend(edit self, barcode: Str, reader: ReaderId) {
   if not @route.readers.has(reader) { fail Refusal.unknown_reader }
   if not item.is_aboard() { fail Refusal.on_loan }
   if @ticket_for(barcode) is not none { fail Refusal.set_aside }
-  if @has_reserved(reader, item.book) { fail Refusal.already_reserved }
+  if @reservation_of(reader, item.book) is not none { fail Refusal.already_reserved }
   loan = Loan { reader, due: @route.in_two_weeks() }
   @copies[barcode].place = :with_reader(loan)
 }

@@ -1,6 +1,6 @@
 // Drawn days, after each step of which every row that a sheet could have is tried.
 import random
-import ./bookmobile { Bookmobile }
+import ./bookmobile { Bookmobile, Loan }
 import ./entry { ReaderDetails }
 import ./fixtures { january, valley }
 import ./line { Book }
@@ -28,7 +28,7 @@ fn Days.take_step(edit self, edit chance: random.Rng) {
   }
 
   ticket = @van.line.keys().first_where(it => @van.line[it].reader == id) else 0
-  match chance.below(9) {
+  match chance.below(10) {
     0 | 1 => _ = @van.reserve(id, books[book], january(1 + chance.below(2)))
     2 => @van.cancel(ticket)
     3 => _ = @van.hand_over(ticket)
@@ -38,7 +38,8 @@ fn Days.take_step(edit self, edit chance: random.Rng) {
       @van.add_copy("{book}", books[book])
     }
     5 => @van.remove_copy("{book}")
-    6 => {
+    6 => @van.add_copy("{book}", books[book], loan: Loan { reader: id, due: january(8) })
+    7 => {
       @names[person] += " Jr"
       entry.save_reader(edit @van, id, ReaderDetails { ..details, name: @names[person] })
     }

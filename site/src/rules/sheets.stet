@@ -1,11 +1,11 @@
-// Loads rows from a spreadsheet. Loading only adds, so a sheet that's loaded twice, or is out of
-// date, can't move a book or alter a reservation.
+// Loads rows from a spreadsheet. Loading only adds, except that a loan ends its reader's
+// reservation. So a sheet that's loaded twice, or is out of date, can't cost anyone their turn.
 import csv
 import time { Date }
-import ./bookmobile { Bookmobile, Loan }
+import ./bookmobile { Bookmobile, Loan, adding_again }
 import ./catalog { Catalog }
 import ./entry { ReaderDetails, Request }
-import ./line { Book }
+import ./line { Book, Ticket }
 import ./refusal { Refusal }
 
 // These are in the order of loading, since each may name what's in those above it.
@@ -18,7 +18,9 @@ pub table Sheet | label: Str     | required: Str                 | optional: Str
 }
 
 pub data Skipped { key row: Int, reason: Text }
-pub data Report { loaded: Int = 0, skipped: List<Skipped> = [] }
+
+// `ending` has the reservations that the sheet's loans end.
+pub data Report { loaded: Int = 0, skipped: List<Skipped> = [], ending: List<Ticket> = [] }
 
 // The failure for a sheet that can't be read at all.
 pub data Unreadable { reason: Text }
@@ -90,6 +92,8 @@ fn add_row(
   clock_date: Date,
 ) {
   claim if fails { identical(van, old van) } else { van.only_added_to(old van) }
+  claim van.ended.has_all((old van).ended)
+  claim every ticket, _ in van.line { (old van).line.has(ticket) }
 
   match sheet {
     :route => entry.save_stop(edit van, none, row.text("stop"), row.text("note"), row.date("date"))
@@ -109,6 +113,10 @@ fn add_row(
 }
 
 fn reserve_unless_over(edit van: Bookmobile, request: Request) {
+  claim van.only_added_to(old van) and brings_none_back(van, old van)
+  claim identical(van.ended, old van.ended) and identical(van.route, old van.route)
+  claim every ticket, wish in (old van).line { van.line.get(ticket) == wish }
+
   name = van.route.readers.get(request.reader)?.name else fail Refusal.unknown_reader
   if van.ended.any(over => over.is_of(name, request.book, request.since)) {
     fail Refusal.reservation_over
@@ -130,7 +138,13 @@ spec fn brings_none_back(van: Bookmobile, was: Bookmobile) -> Bool {
 pub fn load(edit van: Bookmobile, sheet: Sheet, text: Str, clock_date: Date) -> Report {
   claim if fails { identical(van, old van) } else { van.only_added_to(old van) }
   claim brings_none_back(van, old van)
+  claim if succeeds {
+    every ticket: Ticket {
+      result.ending.has(ticket) == ((old van).line.has(ticket) and not van.line.has(ticket))
+    }
+  }
 
+  tickets = van.line.keys()
   rows = read_rows(sheet, text) catch csv.ParseError(error) {
     fail Unreadable { reason: "Line {error.line} can't be read: {error.kind.message()}." }
   }
@@ -141,9 +155,12 @@ pub fn load(edit van: Bookmobile, sheet: Sheet, text: Str, clock_date: Date) -> 
     invariant van.only_added_to(old van) and van.ended.has_all((old van).ended)
     invariant every ticket, _ in van.line { (old van).line.has(ticket) }
 
+    spec before = van
     add_row(edit van, edit titles, edit requests, sheet, row, clock_date) catch refusal {
       skipped.push(Skipped { row: row.number, reason: "{refusal}" })
     }
+
+    proof adding_again(old van, before, van)
   }
 
   // The oldest reservations go in first, so that they get any spare copies.
@@ -152,10 +169,17 @@ pub fn load(edit van: Bookmobile, sheet: Sheet, text: Str, clock_date: Date) -> 
     invariant van.only_added_to(old van) and van.ended.has_all((old van).ended)
     invariant brings_none_back(van, old van)
 
+    spec before = van
     reserve_unless_over(edit van, request) catch refusal {
       skipped.push(Skipped { row, reason: "{refusal}" })
     }
+
+    proof adding_again(old van, before, van)
   }
 
-  Report { loaded: rows.size - skipped.size, skipped: skipped.sorted_by(it => it.row) }
+  Report {
+    loaded: rows.size - skipped.size,
+    skipped: skipped.sorted_by(it => it.row),
+    ending: tickets.filter(ticket => not van.line.has(ticket)),
+  }
 }

@@ -63,13 +63,17 @@ test "a sheet that can't be read adds nothing" {
   expect van.copies.is_empty()
 }
 
-test "a loan is loaded even if its reader is in line for the title, and they keep their place" {
+test "a loan ends its reader's reservation, whatever its date, and a skipped loan ends none" {
   var van = Bookmobile(valley())
-  _ = load_today(edit van, :reservations, "reader,title,author,reserved\nBo,Emma,Austen,2027-01-02")
-  before = copy van.line
-  _ = load_today(edit van, :due_back, "barcode,title,reader,due\nE1,Emma,Bo,2027-01-08")
-  expect van.copies["E1"].place == :with_reader(Loan { reader: bo, due: january(8) })
-  expect van.line == before
+  _ = load_today(edit van, :shelves, "barcode,title,author\nE1,Emma,Austen")
+  for (reader, day) in [("Ann", 1), ("Bo", 8), ("Cy", 8)] {
+    _ = load_today(edit van, :reservations, "reader,title,reserved\n{reader},Emma,{january(day)}")
+  }
+
+  loans = "barcode,title,reader,due\nE2,Emma,Bo,2027-01-02\nE1,Emma,Cy,2027-01-08"
+  expect load_today(edit van, :due_back, loans).ending == [2]
+  expect van.copies["E2"].place == :with_reader(Loan { reader: bo, due: january(2) })
+  expect books_wanted(van) == ["Ann: Austen's Emma", "Cy: Austen's Emma"]
 }
 
 test "an old sheet doesn't put a reader back in line for the book that they've been given" {

@@ -8,4 +8,4 @@ textarea {
   field-sizing: fixed;
 }
 
-.skipped ul { max-height: 12rem; overflow-y: auto }
+[role=status] ul { max-height: 12rem; overflow-y: auto }

@@ -10,6 +10,7 @@ import ../rules/sheets { Report, Sheet }
 import ../state
 import ./backup { BackupCard, start_empty }
 import ./forms { Problem }
+import ./labels { reader_name }
 import ./layout { Layout }
 
 type Preview = ready(Report) | unreadable(Text)
@@ -122,7 +123,10 @@ view SheetForm(sheet: Sheet, edit text: Text) {
     </label>
     match @outcome {
       :unreadable(reason) => <Problem text={reason}/>
-      :ready(report) => <SkippedRows report={report}/>
+      :ready(report) => {
+        <SkippedRows report={report}/>
+        <Endings report={report}/>
+      }
     }
     <footer>
       <uploads.FileButton
@@ -146,6 +150,20 @@ view SkippedRows(report: Report) {
     <b class="warning">"{report.skipped.size.with_noun("row", "rows")} will be skipped"</b>
     <ul>
       for skipped in report.skipped { <li>"Row {skipped.row}: {skipped.reason}"</li> }
+    </ul>
+  </div>
+}
+
+view Endings(report: Report) {
+  if report.ending.is_empty() { return }
+
+  <div class="ending" role="status">
+    <b class="warning">"A loan ends its reader's reservation"</b>
+    <ul>
+      for ticket in report.ending {
+        wish = state.van.line[ticket]
+        <li>"{reader_name(wish.reader)}'s reservation for {wish.book.title} will end."</li>
+      }
     </ul>
   </div>
 }

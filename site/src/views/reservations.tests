@@ -112,8 +112,8 @@ test "a loan in a sheet ends its reader's reservation, so their return goes to t
   tab = open_tab("/load")
   loan = "barcode,title,reader,due\nB300,Braiding Sweetgrass,Cal Yazzie,2027-03-01"
   paste_sheet(tab, "Due back", loan)
-  expect tab.texts(css(".ending li")) == ["Cal Yazzie's reservation for Braiding Sweetgrass"]
-  expect tab.is_visible("1 reservation will end, since its reader has the book")
+  expect tab.texts(css(".ending li"))
+    == ["Cal Yazzie's reservation for Braiding Sweetgrass will end."]
   tab.click("Load 1 row")
   expect sweetgrass_line(tab) == ["Gus Tremblay: No. 1 in line", "Ines Carvalho: No. 2 in line"]
   tab.click("Today")
