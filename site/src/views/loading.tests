@@ -1,7 +1,7 @@
 import json
 import test_tabs { css, open_tab }
 import ../rules/sheets { Sheet }
-import ./driver { open_empty, paste_sheet, restore, saved }
+import ./driver { destination, open_empty, paste_sheet, restore, saved, scan }
 
 with test_tabs
 
@@ -126,4 +126,19 @@ test "a backup that was edited into something that the page never allows is refu
   tab.click("Restore a backup")
   tab.type(css("input[accept='.json']"), "edited.json")
   expect tab.is_visible("That file isn't a backup from this page, or it's damaged.")
+}
+
+test "an author's surname may come first, and a row that makes another book is noted" {
+  (author, notes, place) = each(
+    (`"Tolkien, J. R. R."`, List<Text>(), "Heron Landing crate"),
+    ("Tolkien", ["Row 2 makes another book than The Hobbit by J. R. R. Tolkien."], "Shelves"),
+  )
+  tab = open_tab("/load")
+  row = "Nora Finch,The Hobbit,{author},2027-02-01"
+  paste_sheet(tab, "Reservations", "reader,title,author,reserved\n{row}")
+  expect tab.texts(css("form li")) == notes
+  for label in ["Load 1 row", "Today"] { tab.click(label) }
+  scan(tab, "B102")
+  expect destination(tab) == [place]
+  expect tab.has_text(css(".slip"), "for Nora Finch") == notes.is_empty()
 }
