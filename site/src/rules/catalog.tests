@@ -44,17 +44,35 @@ fn spell(name: [Int], edit chance: random.Rng) -> Text {
   name.map(at => pieces[at][chance.below(pieces[at].size)]).join(" ")
 }
 
+fn spell_author(take name: List<Int>, edit chance: random.Rng) -> Text {
+  chance.shuffle(edit name)
+  name.map(at => spell([at], edit chance) + [" ", ",", ", ", " , "][chance.below(4)]).join("")
+}
+
+// The first two pieces of a name are its title, and the rest are its author.
 test "a return finds its reader however the book was typed, and no other book's" (seed: Int) {
   var chance = random.new(seed)
-  name = List.filled_by(4, _ => chance.below(pieces.size))
+  name = List.filled_by(5, _ => chance.below(pieces.size))
   var other = copy name
-  if chance.below(2) == 0 { other[chance.below(4)] = chance.below(pieces.size) }
+  match chance.below(8) {
+    0..=2 => other[chance.below(5)] = chance.below(pieces.size)
+    3 => other.swap(chance.below(5), chance.below(5))
+    4 => other.push(name[4])
+    else => {}
+  }
+
   [returned, reserved] = [name, other].map(it => Book {
     title: spell(it[..2], edit chance),
-    author: spell(it[2..], edit chance),
+    author: spell_author(it[2..], edit chance),
   }) else panic("there are two")
 
-  expect goes_to_bo(returned, reserved) == (name == other)
+  is_same = name[..2] == other[..2] and name[2..].sorted() == other[2..].sorted()
+  expect goes_to_bo(returned, reserved) == is_same
+}
+
+test "a comma still counts in a title" {
+  book = Book { title: "Eats, Shoots and Leaves", author: "Truss" }
+  expect not goes_to_bo(book, Book { ..book, title: "Eats Shoots and Leaves" })
 }
 
 test "where two spellings were saved apart, a new entry gets the one that has copies" {
