@@ -74,8 +74,13 @@ Where the brief is silent, these choices were made.
   covers both names if they're renamed. Backups carry it, and Undo takes it back with the change.
   It's never cleared, and has nothing that ended before the page began to keep it.
 - A title and its author match whatever their case, spacing, periods, and style of quotes or dashes.
-  Any other difference makes another book. A blank author is that of the one book with the title
-  that's already known, or is given higher up the sheet.
+  Authors also match whatever their commas and the order of their words. Any other difference makes
+  another book, so "Tolkien" and "JRR Tolkien" are neither of them "J. R. R. Tolkien".
+- A blank author is that of the one book with the title that's already known, or is given higher up
+  the sheet.
+- A book that was once saved under two spellings stays two books, and new entries go to one that
+  has copies. A reader's own reservation or loan counts under either. To move a reservation across,
+  cancel it, and add it again with its date.
 - Saving a stop or a reader, or canceling a reservation, is refused if another tab has changed it
   since the form or question opened. So is leaving a stop or calling off a run, if the day has.
 

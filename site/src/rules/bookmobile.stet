@@ -7,7 +7,7 @@ import ./line {
 }
 import ./refusal { Refusal }
 import ./route { ReaderId, Route, StopId }
-import ./spelling { is_same_name }
+import ./spelling { is_same_book, is_same_name }
 
 part driving, lending
 
@@ -153,20 +153,32 @@ pub proof fn adding_again(first: Bookmobile, second: Bookmobile, third: Bookmobi
 
 spec fn Bookmobile.has_new_loan(self, wish: Reservation, was: Bookmobile) -> Bool {
   any barcode, item in @copies {
-    not was.copies.has(barcode) and item.is_lent_to(wish.reader) and item.book == wish.book
+    not was.copies.has(barcode)
+      and item.is_lent_to(wish.reader)
+      and is_same_book(item.book, wish.book)
   }
 }
 
 pub spec fn Bookmobile.is_in_line(self, reader: ReaderId, book: Book) -> Bool {
-  any _, wish in @line { wish.reader == reader and wish.book == book }
+  any _, wish in @line { wish.reader == reader and is_same_book(wish.book, book) }
 }
 
+// Older records may have one book under two spellings, and a reader's own count under either.
 fn Bookmobile.reservation_of(self, reader: ReaderId, book: Book) -> Ticket? {
-  @line.keys().first_where(ticket => @line[ticket].reader == reader and @line[ticket].book == book)
+  // If there's one under this very spelling, it's the one that's found.
+  claim every _, wish in @line {
+    if wish.reader == reader and wish.book == book {
+      result is some(ticket) and @line[ticket].book == book
+    }
+  }
+
+  own = @line.keys()
+    .filter(ticket => @line[ticket].reader == reader and is_same_book(@line[ticket].book, book))
+  own.min_by(ticket => @line[ticket].book != book)
 }
 
 fn Bookmobile.has_borrowed(self, reader: ReaderId, book: Book) -> Bool {
-  @copies.any((_, item) => item.is_lent_to(reader) and item.book == book)
+  @copies.any((_, item) => item.is_lent_to(reader) and is_same_book(item.book, book))
 }
 
 fn Bookmobile.spare_copy(self, book: Book) -> Barcode? {
@@ -182,7 +194,9 @@ pub fn Bookmobile.reserve(edit self, reader: ReaderId, book: Book, since: Date) 
     == (was.route.readers.has(reader)
       and not was.is_in_line(reader, book)
       and every _, item in was.copies {
-        if item.place is :with_reader(loan) { loan.reader != reader or item.book != book }
+        if item.place is :with_reader(loan) {
+          loan.reader != reader or not is_same_book(item.book, book)
+        }
       })
 
   claim if fails { identical(self, was) }
@@ -268,7 +282,7 @@ pub fn Bookmobile.add_copy(edit self, barcode: Str, book: Book, loan: Loan? = no
   claim identical(@route, was.route)
   claim if succeeds and loan is some(lent) and was.is_in_line(lent.reader, book) {
     any ticket, wish in was.line {
-      wish.reader == lent.reader and wish.book == book and @has_left_line(ticket, was)
+      wish.reader == lent.reader and is_same_book(wish.book, book) and @has_left_line(ticket, was)
     }
   } else {
     same_places(was.line, @line) and (loan is none or identical(@line, was.line))

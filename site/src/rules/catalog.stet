@@ -4,7 +4,7 @@ import unicode
 import ./bookmobile { Bookmobile }
 import ./line { Book }
 import ./refusal { Refusal }
-import ./spelling { match_key }
+import ./spelling { author_key, title_key }
 
 pub fn known_books(van: Bookmobile) -> List<Book> {
   var seen = Set<Book>()
@@ -17,7 +17,7 @@ pub type Catalog { by_title: Map<Text, List<Book>> }
 
 pub fn Catalog.new(van: Bookmobile) -> Catalog {
   var by_title = Map<Text, List<Book>>()
-  for book in known_books(van) { by_title.get_or_insert(match_key(book.title), []).push(book) }
+  for book in known_books(van) { by_title.get_or_insert(title_key(book.title), []).push(book) }
 
   Catalog { by_title }
 }
@@ -26,14 +26,14 @@ pub fn Catalog.new(van: Bookmobile) -> Catalog {
 pub fn Catalog.find_or_add(edit self, typed: Book) -> Book {
   book = Book { title: unicode.trim(typed.title), author: unicode.trim(typed.author) }
   if book.title.is_empty() { fail Refusal.blank("title") }
-  edit namesakes = @by_title.get_or_insert(match_key(book.title), [])
+  edit namesakes = @by_title.get_or_insert(title_key(book.title), [])
   if book.author.is_empty() {
     if namesakes.size > 1 { fail Refusal.several_authors(book.title) }
     return namesakes.first() else fail Refusal.needs_author(book.title)
   }
 
-  author = match_key(book.author)
-  if namesakes.first_where(other => match_key(other.author) == author) is some(known) {
+  author = author_key(book.author)
+  if namesakes.first_where(other => author_key(other.author) == author) is some(known) {
     return known
   }
 

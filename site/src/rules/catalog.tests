@@ -84,3 +84,24 @@ test "where two spellings were saved apart, a new entry gets the one that has co
   var titles = Catalog(van)
   expect titles.find_or_add(wanted) == stocked
 }
+
+test "where two spellings were saved apart, a reader's reservation counts under either" {
+  var van = Bookmobile(valley())
+  stocked = Book { title: "The Hobbit", author: "J. R. R. Tolkien" }
+  wanted = Book { ..stocked, author: "Tolkien, J. R. R." }
+  _ = van.reserve(ed, wanted, january(1))
+  van.add_copy("1", stocked)
+  var titles = Catalog(van)
+  expect entry.add_reservation(
+    edit van,
+    edit titles,
+    "Ed",
+    wanted,
+    january(1),
+    january(8),
+  ) fails Refusal.already_reserved
+  expect van.lend("1", ed) fails Refusal.already_reserved
+  entry.add_copy(edit van, edit titles, "2", wanted, loan: Loan { reader: ed, due: january(8) })
+  expect van.line.is_empty() and van.copies["2"].book == stocked
+  expect van.reserve(ed, wanted, january(2)) fails Refusal.already_borrowed
+}

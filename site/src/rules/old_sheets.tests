@@ -6,7 +6,10 @@ import ./fixtures { january, valley }
 import ./line { Book }
 import ./sheets
 
-const books = [Book { title: "Emma", author: "Austen" }, Book { title: "Emma", author: "Tennant" }]
+const books = [
+  Book { title: "Emma", author: "Jane Austen" },
+  Book { title: "Emma", author: "Tennant" },
+]
 
 // A person is the same one after a change of name, or after being removed and added again.
 data Row { person: Int, book: Int, day: Int }
@@ -51,7 +54,7 @@ fn Days.take_step(edit self, edit chance: random.Rng) {
 fn Days.expect_answer(self, row: Row) {
   (name, book) = (@names[row.person].upper_ascii(), books[row.book])
   var van = copy @van
-  cells = "{name},{book.title.lower_ascii()},{book.author}.,{january(row.day)}"
+  cells = "{name},{book.title.lower_ascii()},\"{book.author.words().list().reversed().join(", ")}\",{january(row.day)}"
   report = sheets.load(edit van, :reservations, "reader,title,author,reserved\n{cells}", january(8))
   is_over = report.skipped.any(it => it.reason.contains("is over"))
   expect is_over == @ended.has(row)

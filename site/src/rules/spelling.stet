@@ -6,7 +6,7 @@ pub fn is_same_name(a: Str, b: Str) -> Bool { unicode.name_key(a) == unicode.nam
 
 // Keyboards and lists differ in their quotes, dashes, periods and spaces. Any other mark counts,
 // since it may be all that tells two books apart, as with C++ and C#.
-pub fn match_key(name: Str) -> Text {
+fn plain_words(name: Str) -> List<Text> {
   var plain = ""
   for char in unicode.name_key(name).chars {
     plain.push_char(match char {
@@ -18,9 +18,14 @@ pub fn match_key(name: Str) -> Text {
     })
   }
 
-  unicode.words(plain).join(" ")
+  unicode.words(plain).map(word => Text(word))
 }
 
+pub fn title_key(title: Str) -> Text { plain_words(title).join(" ") }
+
+// A library's lists put the surname first.
+pub fn author_key(author: Str) -> Text { plain_words(author.replace(",", " ")).sorted().join(" ") }
+
 pub fn is_same_book(a: Book, b: Book) -> Bool {
-  match_key(a.title) == match_key(b.title) and match_key(a.author) == match_key(b.author)
+  title_key(a.title) == title_key(b.title) and author_key(a.author) == author_key(b.author)
 }
