@@ -13,8 +13,6 @@ The brief doesn't settle these, and every claim allows them. The examples use th
 1. **Should a missed reader keep the next copy?** Miss Quarry Hill and return B105. It goes to Rosa,
    while Otis, who has waited longer, stays first in line with no book. Rule 2 demands that, but
    he'd have had it but for the miss. It could be kept for his next visit.
-4. **Is a known title with a new author another book?** It is now, without a warning. So a reader
-   who reserves The Hobbit by "Tolkien, J. R. R." sees its return shelved. The page could ask.
 5. **Who waits when a copy is lost?** Its own reader does, even if someone who reserved later has
    another copy set aside. That copy could pass to the longer wait.
 6. **Where does a reopened stop go?** It takes its old place in the order, so the van is drawn back
@@ -76,6 +74,8 @@ Where the brief is silent, these choices were made.
 - A title and its author match whatever their case, spacing, periods, and style of quotes or dashes.
   Authors also match whatever their commas and the order of their words. Any other difference makes
   another book, so "Tolkien" and "JRR Tolkien" are neither of them "J. R. R. Tolkien".
+- Load's preview notes each row whose book is new though its title isn't, even if that title was
+  first given higher up the sheet, and names the known authors. The row still loads.
 - A blank author is that of the one book with the title that's already known, or is given higher up
   the sheet.
 - A book that was once saved under two spellings stays two books, and new entries go to one that

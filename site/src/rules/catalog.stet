@@ -13,7 +13,7 @@ pub fn known_books(van: Bookmobile) -> List<Book> {
 }
 
 // One of these serves a whole sheet, so that a row's lookup doesn't search every book.
-pub type Catalog { by_title: Map<Text, List<Book>> }
+pub type Catalog { by_title: Map<Text, List<Book>>, added: Set<Book> = Set() }
 
 pub fn Catalog.new(van: Bookmobile) -> Catalog {
   var by_title = Map<Text, List<Book>>()
@@ -38,5 +38,14 @@ pub fn Catalog.find_or_add(edit self, typed: Book) -> Book {
   }
 
   namesakes.push(book)
+  @added.add(book)
   book
+}
+
+// If `typed` was added here as a new book, returns those that had its title before it.
+pub fn Catalog.earlier_namesakes(self, typed: Book) -> List<Book> {
+  namesakes = @by_title.get(title_key(typed.title)) else return []
+  author = author_key(typed.author)
+  at = namesakes.find_where(other => author_key(other.author) == author) else return []
+  if @added.has(namesakes[at]) { namesakes[..at] } else { [] }
 }

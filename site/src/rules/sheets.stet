@@ -19,8 +19,16 @@ pub table Sheet | label: Str     | required: Str                 | optional: Str
 
 pub data Skipped { key row: Int, reason: Text }
 
+// A row that makes another book of a known title, which is often a slip in its author.
+pub data Namesake { row: Int, known: List<Book> }
+
 // `ending` has the reservations that the sheet's loans end.
-pub data Report { loaded: Int = 0, skipped: List<Skipped> = [], ending: List<Ticket> = [] }
+pub data Report {
+  loaded: Int = 0,
+  skipped: List<Skipped> = [],
+  ending: List<Ticket> = [],
+  namesakes: List<Namesake> = [],
+}
 
 // The failure for a sheet that can't be read at all.
 pub data Unreadable { reason: Text }
@@ -125,6 +133,15 @@ fn reserve_unless_over(edit van: Bookmobile, request: Request) {
   _ = van.reserve(request.reader, request.book, request.since)
 }
 
+fn find_namesakes(titles: Catalog, rows: [Row], skipped: [Skipped]) -> List<Namesake> {
+  left_out = Set.of(skipped.map(it => it.row))
+  rows.filter_map(row => {
+    known = titles.earlier_namesakes(row.book())
+    if known.is_empty() or left_out.has(row.number) { return none }
+    some(Namesake { row: row.number, known })
+  })
+}
+
 // Nobody has joined the line with the name, book and date of a reservation that had ended.
 spec fn brings_none_back(van: Bookmobile, was: Bookmobile) -> Bool {
   every ticket, wish in van.line {
@@ -181,5 +198,6 @@ pub fn load(edit van: Bookmobile, sheet: Sheet, text: Str, clock_date: Date) -> 
     loaded: rows.size - skipped.size,
     skipped: skipped.sorted_by(it => it.row),
     ending: tickets.filter(ticket => not van.line.has(ticket)),
+    namesakes: find_namesakes(titles, rows, skipped),
   }
 }

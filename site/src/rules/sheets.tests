@@ -182,3 +182,38 @@ test "old lists don't bring a reservation back under a name that has since been 
   text = "reader,title,author,reserved\nAnn,Emma,Austen,2027-01-02"
   expect load_today(edit van, :reservations, text).skipped == [Skipped { row: 2, reason: over }]
 }
+
+test "each loaded row is noted if its book is new and its title isn't" (seed: Int) {
+  var chance = random.new(seed), van = Bookmobile(valley())
+  var seen = [
+    Book { title: "Poems", author: "Frost" },
+    Book { title: "Poems", author: "Bishop" },
+  ][..chance.below(3)].map(it => it)
+  for book in seen { van.add_copy(book.author, book) }
+  stocked = seen.size
+  var text = "barcode,title,author,reader,due,reserved", expected = List<Namesake>()
+  for at, reader in ["Ann", "Bo", "Cy", "Di", "Ed"] {
+    book = Book {
+      title: ["Poems", "Emma"][chance.below(2)],
+      author: ["Frost", "Bishop", "Austen"][chance.below(3)],
+    }
+
+    text += "\n{at},{book.title},{book.author},{reader},2027-01-08,2027-01-08"
+    if not seen.has(book) { seen.push(book) }
+    place = seen.find(book) else panic("it has been seen")
+    known = seen[..place].filter(other => other.title == book.title)
+    if place >= stocked and not known.is_empty() { expected.push(Namesake { row: at + 2, known }) }
+  }
+
+  sheet = each(Sheet.reservations, :due_back, :shelves)
+  report = load_today(edit van, sheet, text)
+  expect report.loaded == 5 and report.namesakes == expected
+}
+
+test "a row that's skipped isn't noted as making another book" {
+  var van = after_canceling("Ann,Emma,Austin,2027-01-02")
+  _ = load_today(edit van, :shelves, "barcode,title,author\nE1,Emma,Austen")
+  text = "reader,title,author,reserved\nAnn,Emma,Austin,2027-01-02"
+  expect load_today(edit van, :reservations, text)
+    == Report { skipped: [Skipped { row: 2, reason: over }] }
+}

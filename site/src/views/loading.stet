@@ -5,8 +5,9 @@ import uploads
 import widgets/tabs
 import widgets/toasts
 import ../rules/bookmobile { Bookmobile }
+import ../rules/line { Ticket }
 import ../rules/sample
-import ../rules/sheets { Report, Sheet }
+import ../rules/sheets { Namesake, Report, Sheet }
 import ../state
 import ./backup { BackupCard, start_empty }
 import ./forms { Problem }
@@ -123,10 +124,7 @@ view SheetForm(sheet: Sheet, edit text: Text) {
     </label>
     match @outcome {
       :unreadable(reason) => <Problem text={reason}/>
-      :ready(report) => {
-        <SkippedRows report={report}/>
-        <Endings report={report}/>
-      }
+      :ready(report) => <Findings report={report}/>
     }
     <footer>
       <uploads.FileButton
@@ -143,27 +141,40 @@ view SheetForm(sheet: Sheet, edit text: Text) {
   </form>
 }
 
-view SkippedRows(report: Report) {
-  if report.skipped.is_empty() { return }
-
-  <div class="skipped" role="status">
-    <b class="warning">"{report.skipped.size.with_noun("row", "rows")} will be skipped"</b>
-    <ul>
-      for skipped in report.skipped { <li>"Row {skipped.row}: {skipped.reason}"</li> }
-    </ul>
-  </div>
+view Findings(report: Report) {
+  <Notice
+    class="skipped"
+    heading="{report.skipped.size.with_noun("row", "rows")} will be skipped"
+    lines={report.skipped.map(it => "Row {it.row}: {it.reason}")}
+  />
+  <Notice
+    class="ending"
+    heading="A loan ends its reader's reservation"
+    lines={report.ending.map(ticket => ending_line(ticket))}
+  />
+  <Notice
+    heading="A known title has a new author"
+    lines={report.namesakes.map(it => namesake_line(it))}
+  />
 }
 
-view Endings(report: Report) {
-  if report.ending.is_empty() { return }
+fn ending_line(ticket: Ticket) -> Text {
+  wish = state.van.line[ticket]
+  "{reader_name(wish.reader)}'s reservation for {wish.book.title} will end."
+}
 
-  <div class="ending" role="status">
-    <b class="warning">"A loan ends its reader's reservation"</b>
+fn namesake_line(namesake: Namesake) -> Text {
+  known = namesake.known.map(book => "{book.title} by {book.author}")
+  "Row {namesake.row} makes another book than {known.join(" or ")}."
+}
+
+view Notice(heading: Str, lines: [Text], ...div) {
+  if lines.is_empty() { return }
+
+  <div role="status" ...>
+    <b class="warning">{heading}</b>
     <ul>
-      for ticket in report.ending {
-        wish = state.van.line[ticket]
-        <li>"{reader_name(wish.reader)}'s reservation for {wish.book.title} will end."</li>
-      }
+      for at, line in lines key at { <li>{line}</li> }
     </ul>
   </div>
 }
