@@ -1,6 +1,6 @@
 import random
 import test_tabs { BrowserTab, css, open_tab, wait }
-import ./driver { field, saved, scan_at_focus }
+import ./driver { field, places, saved, scan_at_focus, take_back }
 
 with test_tabs
 
@@ -108,4 +108,18 @@ test "whatever came before, a scan takes back its own book if that's out, and ch
     if chance.below(3) == 0 and saved(tab).van.copies.has(keys) { leave_keys(tab, edit chance) }
     expect_scan_to_count(tab, keys)
   }
+}
+
+const scan_on_today = "To scan a book, go to Today."
+
+test "a scan on Crates doesn't press Undo, but Enter or Space alone does" {
+  tab = open_tab("/")
+  tab.click("Hand over Gilead to Mabel Okafor")
+  take_back(tab, "The Hobbit", "Tom Reddick")
+  for label in ["Crates", "Undo"] { tab.click(label) }
+  scan_at_focus(tab, "B103")
+  expect places(tab, ["B201", "B103"]) == ["Mabel Okafor", "Ines Carvalho"]
+  expect tab.is_visible(scan_on_today)
+  tab.press(each("enter", "space"))
+  expect places(tab, ["B201"]) == ["Alder Ford crate"]
 }
