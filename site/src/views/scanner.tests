@@ -1,5 +1,6 @@
 import random
 import test_tabs { BrowserTab, css, open_tab, wait }
+import ../rules/route { StopId }
 import ./driver { field, places, saved, scan_at_focus, take_back }
 
 with test_tabs
@@ -122,4 +123,59 @@ test "a scan on Crates doesn't press Undo, but Enter or Space alone does" {
   expect tab.is_visible(scan_on_today)
   tab.press(each("enter", "space"))
   expect places(tab, ["B201"]) == ["Alder Ford crate"]
+}
+
+// Every other screen, and each kind of dialog on them.
+table Scene | address: Str            | opener: Str {
+  crates    | "/crates"               | ""
+  card      | "/crates"               | "Piranesi, B204"
+  line      | "/records"              | ""
+  question  | "/records"              | "Cancel Pachinko for Wen Liu"
+  books     | "/records?show=books"   | ""
+  new_book  | "/records?show=books"   | "Add a book"
+  readers   | "/records?show=readers" | ""
+  reader    | "/records?show=readers" | "Tom Reddick"
+  route     | "/route"                | ""
+  load      | "/load"                 | ""
+  not_found | "/nowhere"              | ""
+}
+
+const text_field = "textarea:focus, input:focus:not([type=checkbox], [type=file])"
+
+fn what_shows(tab: BrowserTab) -> List<Text> { [tab.address()] + tab.texts(css("main, dialog")) }
+
+test "off Today, a scan presses nothing and changes nothing, whichever control has the focus" {
+  set_time_limit(120s)
+  scene = each(Scene.all)
+  tab = open_tab(scene.address)
+  if not scene.opener.is_empty() { tab.click(scene.opener) }
+  before = what_shows(tab)
+
+  // The screen's own controls come after the six links. Past the first rows, they only repeat.
+  for at in 0..if scene.opener.is_empty() { 22 } else { 7 } {
+    tab.press("tab")
+    if at < 5 and scene.opener.is_empty() { continue }
+    if tab.count(css(text_field)) > 0 { continue }
+    scan_at_focus(tab, "m 1")
+    expect what_shows(tab) == before and tab.stored(:unsent, "logbook") is none
+    expect tab.is_visible(scan_on_today) == scene.opener.is_empty()
+    if scene == :reader { expect tab.value("Usual stop") == "Alder Ford" }
+  }
+}
+
+test "a scan doesn't drop a stop that's being moved by the keys" {
+  tab = open_tab("/route")
+  tab.press_in("Move Alder Ford", "space")
+  tab.press("down")
+  scan_at_focus(tab, "3 99")
+  expect tab.stored(:unsent, "logbook") is none
+  tab.press("space")
+  expect saved(tab).van.route.current_stop() == StopId(2)
+}
+
+test "keys that were typed in a field don't make a scan of an Enter on a button" {
+  tab = open_tab("/load")
+  tab.type("Rows to load", "stop,date\nCrow Gap,2027-03-01")
+  tab.press_in("Load 1 row", "enter")
+  expect tab.is_visible("Loaded 1 row.")
 }
