@@ -86,8 +86,10 @@ Where the brief is silent, these choices were made.
 
 ## Scanning
 
-Scanning is for Today alone. On other screens a scanner is just a keyboard, so its Enter presses
-whatever has the focus, and scanning another book over a slip only closes the slip.
+Scanning is for Today alone. On other screens, a scan outside a text field presses nothing and
+changes no record, and the page says to go to Today unless a dialog is open. Scanning another book
+over a slip only closes the slip. Enter or Space alone still presses a button. In a text or date
+field, a scanner is just a keyboard. A closed drop-down list isn't such a field, so it ignores letters.
 
 On Today, with no question open, scanning a book that's out takes it back, and a scan changes no
 other record. The last two points below give the limits of that.

@@ -7,6 +7,15 @@ import ./copy_card { CopyCard }
 import ./scanner { Scanner }
 import ./slip { ReturnSlip }
 
+// Only Today acts on a scan. Elsewhere, scanning another book over a slip just closes it.
+fn turn_away(barcode: Text) {
+  if Window.find("dialog[open]", "open").is_empty() {
+    toasts.show("To scan a book, go to Today.")
+  } else if barcode != slip.shown {
+    slip.close()
+  }
+}
+
 pub view Layout(children: view()) {
   live section = router.segments().first() else ""
 
@@ -57,10 +66,7 @@ pub view Layout(children: view()) {
     // Today's counter draws the card itself, so that it hears a scan in the Reader field.
     if @section != "" { <CopyCard/> }
     <ReturnSlip/>
-    // Only Today acts on a scan. Elsewhere, scanning another book just closes the slip.
-    if @section != "" and slip.shown is not none {
-      <Scanner on.scan={if value != slip.shown { slip.close() }}/>
-    }
+    if @section != "" { <Scanner on.scan={turn_away(value)}/> }
     <dialog.ConfirmDialog/>
     <toasts.ToastList/>
   </div>

@@ -18,6 +18,7 @@ pub fn burst_in(typed: Str) -> Text? {
 pub view Scanner(on.scan: Barcode) {
   var keying = Keying()
   var last_key_at = Clock.monotonic()
+  var was_typing = false
 
   // A key never leaves a dialog, so only the window can hear them all, on their way in.
   task listen {
@@ -29,6 +30,10 @@ pub view Scanner(on.scan: Barcode) {
     // After a change of screen, Stet sends a copy of each key ahead of the real one.
     if not key.is_trusted { return }
 
+    // What was typed in a field stays there, however the focus left it.
+    if @was_typing and not is_typing(key) { @keying = Keying() }
+    @was_typing = is_typing(key)
+
     match key.key {
       "Tab" | "Escape" => @keying = Keying()
       "Enter" => finish(key)
@@ -37,8 +42,13 @@ pub view Scanner(on.scan: Barcode) {
         @keying.add(key.key, Clock.monotonic() - @last_key_at)
         @last_key_at = Clock.monotonic()
 
+        if is_typing(key) { return }
+
+        // A widget may have keys of its own, such as the Space that drops a row.
+        key.stop_propagation()
+
         // Alt and a letter may be one of the browser's own shortcuts.
-        if not key.in_text_field and not key.alt_key { key.prevent_default() }
+        if not key.alt_key { key.prevent_default() }
       }
       else => {}
     }
@@ -49,11 +59,17 @@ pub view Scanner(on.scan: Barcode) {
     @burst = if state.van.copies.has(entry.read_barcode(quick)) { quick } else { none }
     barcode = entry.read_barcode(@burst else @keying.text)
     @keying = Keying()
-    if enter.in_text_field or barcode.is_empty() { return }
+    if is_typing(enter) or barcode.is_empty() { return }
     enter.prevent_default()
     enter.stop_propagation()
     on.scan(barcode)
   }
+}
+
+// A select counts as a text field to the browser, but a scan there would pick an option and save
+// it.
+fn is_typing(key: KeyboardEvent) -> Bool {
+  key.in_text_field and key.target_element?.tag_name != "SELECT"
 }
 
 // Some layouts type a character with AltGr, which Windows reports as Ctrl and Alt together.
