@@ -142,3 +142,14 @@ test "an author's surname may come first, and a row that makes another book is n
   expect destination(tab) == [place]
   expect tab.has_text(css(".slip"), "for Nora Finch") == notes.is_empty()
 }
+
+test "the preview names each heading that it ignores, and refuses one that's repeated" {
+  tab = open_tab("/load")
+  row = "Ada Pike,Quarry Hill,Larkspur,555-0120"
+  paste_sheet(tab, "Readers", "reader,stop,alternate stop,phone number\n{row}")
+  expect tab.texts(css("form li")) == ["“alternate stop” is ignored.", "“phone number” is ignored."]
+  expect tab.is_enabled("Load 1 row")
+  paste_sheet(tab, "Readers", "reader,stop,phone,Phone\n{row}")
+  expect tab.is_visible("The heading “phone” is repeated. Keep just one such column.")
+  expect tab.is_disabled("Load 0 rows")
+}
