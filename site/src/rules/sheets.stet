@@ -22,12 +22,16 @@ pub data Skipped { key row: Int, reason: Text }
 // A row that makes another book of a known title, which is often a slip in its author.
 pub data Namesake { row: Int, known: List<Book> }
 
+// A column that isn't used. One with no heading goes by its number, which counts from 1.
+pub type Ignored = heading(Text) | unheaded(column: Int)
+
 // `ending` has the reservations that the sheet's loans end.
 pub data Report {
   loaded: Int = 0,
   skipped: List<Skipped> = [],
   ending: List<Ticket> = [],
   namesakes: List<Namesake> = [],
+  ignored: List<Ignored> = [],
 }
 
 // The failure for a sheet that can't be read at all.

@@ -217,3 +217,55 @@ test "a row that's skipped isn't noted as making another book" {
   expect load_today(edit van, :reservations, text)
     == Report { skipped: [Skipped { row: 2, reason: over }] }
 }
+
+// Two values for a cell that load differently. A route's stop is new, and a reader's is known.
+table two_cells(sheet: Sheet, heading: Str) -> (Text, Text) {
+  :readers                   | "stop"                        => ("Ford", "Mill")
+  :readers                   | "alternate"                   => ("Ridge", "Lake")
+  :reservations or :due_back | "reader"                      => ("Ann", "Bo")
+  _                          | "date" or "reserved" or "due" => ("2027-01-08", "2027-01-09")
+  _                          | _                             => ("One", "Two")
+}
+
+// Returns the van after loading one row, in which the column at `altered` has its other value.
+fn after_row(sheet: Sheet, headings: [Text], altered: Int? = none) -> (Bookmobile, Report) {
+  var van = Bookmobile(valley())
+  _ = load_today(edit van, :shelves, "barcode,title,author\n1,One,Known")
+  cells = List.filled_by(headings.size, at => {
+    (usual, other) = two_cells(sheet, headings[at].lower_ascii())
+    if at == altered { other } else { usual }
+  })
+
+  report = load_today(edit van, sheet, "{headings.join(",")}\n{cells.join(",")}")
+  (van, report)
+}
+
+const spare_headings: List<Text> = [
+  "note", "Phone", "alternate", "author", "Author", "title", "Stop", "due", "phone number", "",
+]
+
+test "each column is either used or named as ignored, and a used heading can't repeat" (seed: Int) {
+  var chance = random.new(seed)
+  sheet = each(Sheet.all)
+  var headings = sheet.required.split_text(", ").map(name => Text(name))
+  for _ in 0..chance.below(4) {
+    headings.push(spare_headings[chance.below(spare_headings.size)])
+  }
+
+  chance.shuffle(edit headings)
+
+  names = headings.map(heading => heading.lower_ascii())
+  known = "{sheet.required}, {sheet.optional}".split_text(", ")
+  repeated = names.filter(name => known.has(name) and names.count(other => other == name) > 1)
+  (van, report) = after_row(sheet, headings) catch Unreadable(error) {
+    expect repeated.any(name => error.reason.contains("“{name}” is repeated"))
+    return
+  }
+
+  expect repeated == [] and report.loaded == 1
+  for at, heading in headings {
+    is_used = after_row(sheet, headings, altered: at).0 != van
+    name: Ignored = if heading.is_empty() { :unheaded(at + 1) } else { :heading(heading) }
+    expect report.ignored.count(it => it == name) == if is_used { 0 } else { 1 }
+  }
+}
