@@ -18,8 +18,6 @@ The brief doesn't settle these, and every claim allows them. The examples use th
 6. **Where does a reopened stop go?** It takes its old place in the order, so the van is drawn back
    there until the stop is dragged later. Nothing lists the readers to phone again. It could go
    next or last, with such a list.
-7. **Should Load name the columns that it ignores?** Under the heading "alternate stop", every
-   reader loads with no alternate, and no warning. Of two columns with one heading, the later wins.
 8. **Should the page stop when its records can't be read?** It shows the sample and a warning, which
    the first scan or change removes. The damaged text stays in the browser, under `logbook.unread`,
    but the page can't download it. It could refuse changes until a backup is restored.
@@ -65,6 +63,8 @@ Where the brief is silent, these choices were made.
   Any copy that was set aside for it passes on as after a cancellation, and the day's figures don't
   count it. Load's preview names each reservation that will end.
 - Otherwise, loading only adds. Rows that are invalid or already known are listed and skipped.
+- The preview names each heading that it ignores, and any column of cells with no heading. The rows
+  still load. A sheet is refused if a heading that's used appears twice, whatever its case.
 - A sheet skips a row with the reader, book and date of a reservation that has ended in any way, and
   says that it's over. Another date is a new reservation, and **Add a reservation** still takes the
   old date. A struck-off copy may load again.

@@ -22,7 +22,7 @@ pub data Skipped { key row: Int, reason: Text }
 // A row that makes another book of a known title, which is often a slip in its author.
 pub data Namesake { row: Int, known: List<Book> }
 
-// A column that isn't used. One with no heading goes by its number, which counts from 1.
+// A column that isn't used. If it has cells but no heading, it goes by its number, from 1.
 pub type Ignored = heading(Text) | unheaded(column: Int)
 
 // `ending` has the reservations that the sheet's loans end.
@@ -48,7 +48,28 @@ fn Row.date(self, column: Str) -> Date {
   Date.parse(text) else fail Refusal.not_a_date(text)
 }
 
-fn read_rows(sheet: Sheet, text: Str) -> List<Row> {
+// Returns the headings that the sheet has no use for.
+fn check_headings(sheet: Sheet, headings: [Text]) -> Set<Ignored> {
+  var used = Set<Text>(), ignored = Set<Ignored>()
+  for heading in headings {
+    column = heading.trim().lower_ascii()
+    if not "{sheet.required}, {sheet.optional}".split_text(", ").has(column) {
+      if not column.is_empty() { ignored.add(:heading(heading.trim())) }
+    } else if not used.add(column) {
+      fail Unreadable { reason: "The heading “{column}” is repeated. Keep just one such column." }
+    }
+  }
+
+  for column in sheet.required.split_text(", ") {
+    if not used.has(column) {
+      fail Unreadable { reason: "The first row needs a column called “{column}”." }
+    }
+  }
+
+  ignored
+}
+
+fn read_rows(sheet: Sheet, text: Str) -> (List<Row>, List<Ignored>) {
   separator = csv.guess_separator(text)
 
   // Pasted cells keep their quotes as written. In a file, a stray one may mean a cell was split.
@@ -57,12 +78,7 @@ fn read_rows(sheet: Sheet, text: Str) -> List<Row> {
   var reader = csv.reader(repaired, separator)
   if not reader.next() { fail Unreadable { reason: "There are no rows." } }
   columns = reader.row.map(name => name.trim().lower_ascii())
-  for column in sheet.required.split_text(", ") {
-    if not columns.has(column) {
-      fail Unreadable { reason: "The first row needs a column called “{column}”." }
-    }
-  }
-
+  var ignored = check_headings(sheet, reader.row)
   var rows = List<Row>()
   while reader.next() {
     var cells = Map<Text, Text>()
@@ -72,13 +88,14 @@ fn read_rows(sheet: Sheet, text: Str) -> List<Row> {
         reason: "Row {reader.row_number} has too many cells. Put a title with a comma in quotes.",
       }
 
+      if column.is_empty() { ignored.add(:unheaded(at + 1)) }
       cells[column] = cell.trim()
     }
 
     if not cells.is_empty() { rows.push(Row { number: reader.row_number, cells }) }
   }
 
-  rows
+  (rows, ignored.into_list())
 }
 
 // A row may be over even if it can't be read, as when its reader or its book has since gone.
@@ -166,7 +183,7 @@ pub fn load(edit van: Bookmobile, sheet: Sheet, text: Str, clock_date: Date) -> 
   }
 
   tickets = van.line.keys()
-  rows = read_rows(sheet, text) catch csv.ParseError(error) {
+  (rows, ignored) = read_rows(sheet, text) catch csv.ParseError(error) {
     fail Unreadable { reason: "Line {error.line} can't be read: {error.kind.message()}." }
   }
 
@@ -203,5 +220,6 @@ pub fn load(edit van: Bookmobile, sheet: Sheet, text: Str, clock_date: Date) -> 
     skipped: skipped.sorted_by(it => it.row),
     ending: tickets.filter(ticket => not van.line.has(ticket)),
     namesakes: find_namesakes(titles, rows, skipped),
+    ignored,
   }
 }

@@ -9,7 +9,7 @@ fn load_today(edit van: Bookmobile, sheet: Sheet, text: Str) -> Report {
 test "cells pasted from a spreadsheet are found by their headings" {
   var van = Bookmobile(Route(january(8)))
   pasted = "Miles\t Date \tSTOP\r\n4\t2027-01-08\tFord, Upper\r\n\t\t\r\n9\t2027-01-15\tLake\r\n"
-  expect load_today(edit van, :route, pasted) == Report { loaded: 2 }
+  expect load_today(edit van, :route, pasted) == Report { loaded: 2, ignored: [:heading("Miles")] }
   expect van.route.stops.map((_, stop) => "{stop.name} {stop.next_visit}")
     == ["Ford, Upper 2027-01-08", "Lake 2027-01-15"]
   expect load_today(edit van, :readers, "reader,stop,alternate,phone\nAnn,Lake").loaded == 1
@@ -268,4 +268,10 @@ test "each column is either used or named as ignored, and a used heading can't r
     name: Ignored = if heading.is_empty() { :unheaded(at + 1) } else { :heading(heading) }
     expect report.ignored.count(it => it == name) == if is_used { 0 } else { 1 }
   }
+}
+
+test "empty columns at a spreadsheet's edge, and its byte order mark, aren't worth a note" {
+  var van = Bookmobile(valley())
+  text = "\u{feff}reader,stop,,\nFay,Ford,,"
+  expect load_today(edit van, :readers, text) == Report { loaded: 1 }
 }

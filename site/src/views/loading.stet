@@ -7,7 +7,7 @@ import widgets/toasts
 import ../rules/bookmobile { Bookmobile }
 import ../rules/line { Ticket }
 import ../rules/sample
-import ../rules/sheets { Namesake, Report, Sheet }
+import ../rules/sheets { Ignored, Namesake, Report, Sheet }
 import ../state
 import ./backup { BackupCard, start_empty }
 import ./forms { Problem }
@@ -143,6 +143,10 @@ view SheetForm(sheet: Sheet, edit text: Text) {
 
 view Findings(report: Report) {
   <Notice
+    heading="Some columns won't be loaded"
+    lines={report.ignored.map(it => ignored_line(it))}
+  />
+  <Notice
     class="skipped"
     heading="{report.skipped.size.with_noun("row", "rows")} will be skipped"
     lines={report.skipped.map(it => "Row {it.row}: {it.reason}")}
@@ -156,6 +160,13 @@ view Findings(report: Report) {
     heading="A known title has a new author"
     lines={report.namesakes.map(it => namesake_line(it))}
   />
+}
+
+fn ignored_line(ignored: Ignored) -> Text {
+  match ignored {
+    :heading(name) => "“{name}” is ignored."
+    :unheaded(column) => "Column {column} has no heading, and is ignored."
+  }
 }
 
 fn ending_line(ticket: Ticket) -> Text {
