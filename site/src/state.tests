@@ -1,6 +1,6 @@
 import json
 import test_tabs { BrowserTab, css, open_tab }
-import ./views/driver { miss_stop, places, restore, saved, take_back }
+import ./views/driver { destination, miss_stop, places, restore, saved, scan_at_focus, take_back }
 
 with test_tabs
 
@@ -95,4 +95,34 @@ test "records and backups from an earlier page open as they are" {
   tab.visit("/records")
   expect tab.texts(css("td .badge")) == ["No. 1 in line", "No. 1 in line, no copy in stock"]
   expect json.encode(saved(tab)).replace(`,"ended":[]`, "") == text
+}
+
+const warning = "The records saved in this browser can't be read"
+const refused = "Nothing can be changed while the saved records can't be read."
+
+fn is_warning(tab: BrowserTab) -> Bool { tab.has_text(css("main"), warning) }
+
+fn open_damaged(address: Str, text: Str = "half a file") -> BrowserTab {
+  tab = open_tab(address)
+  tab.store(:unsent, "logbook", text)
+  tab.reload()
+  tab
+}
+
+test "a scan is refused while the records can't be read, until a backup is restored" {
+  tab = open_damaged("/")
+  scan_at_focus(tab, "B101")
+  expect destination(tab) == [] and is_warning(tab) and tab.is_visible(refused)
+  tab.reload()
+  expect is_warning(tab)
+  tab.click("Download the damaged text")
+  expect tab.downloads().map(file => file.body.utf8()) == [some("half a file")]
+
+  tab.click("Load")
+  restore(tab, json.encode(driver.sample_log()).bytes)
+  expect not is_warning(tab)
+  tab.click("Today")
+  scan_at_focus(tab, "B101")
+  expect destination(tab) == ["Heron Landing crate"]
+    and tab.has_text(css(".slip"), "for Cal Yazzie")
 }
