@@ -126,3 +126,64 @@ test "a scan is refused while the records can't be read, until a backup is resto
   expect destination(tab) == ["Heron Landing crate"]
     and tab.has_text(css(".slip"), "for Cal Yazzie")
 }
+
+// Each change that the sample offers. In `steps`, an equals sign types into a field.
+table Change  | address: Str            | steps: Str {
+  take_back   | "/"                     | "Take back The Hobbit from Tom Reddick"
+  hand_over   | "/"                     | "Hand over Gilead to Mabel Okafor"
+  drive_on    | "/"                     | "Drive on; Leave anyway"
+  miss        | "/"                     | "Road closed…; Miss this stop"
+  call_off    | "/"                     | "Library End of the run; Call off the rest of the run…; Call it off"
+  lend        | "/crates"               | "Persuasion, B210; Reader=Wen Liu; Lend for two weeks"
+  strike_off  | "/crates"               | "Persuasion, B210; Lost or withdrawn…; Strike off"
+  cancel      | "/records"              | "Cancel Pachinko for Wen Liu; Cancel the reservation"
+  reserve     | "/records"              | "Add a reservation; Save"
+  add_book    | "/records?show=books"   | "Add a book; Save"
+  save_reader | "/records?show=readers" | "Wen Liu; Save"
+  drop_reader | "/records?show=readers" | "Remove Wen Liu"
+  save_stop   | "/route"                | "Edit Millrace; Save"
+  drop_stop   | "/route"                | "Remove Millrace"
+  load        | "/load"                 | "Rows to load=stop,date\nFair,2027-03-01; Load 1 row"
+}
+
+// The damage may also come from another tab, which this one hasn't yet heard.
+test "every change is refused while the records can't be read, and leaves them as they are" {
+  set_time_limit(120s)
+  change = each(Change.all)
+  tab = open_tab(change.address)
+  tab.store(:unsent, "logbook", "half a file", is_heard: each(true, false))
+  for step in change.steps.split_text("; ") {
+    match step.cut('=') {
+      (label, some(text)) => tab.type(label, text)
+      (label, none) => tab.click(label)
+    }
+  }
+
+  expect tab.stored(:unsent, "logbook") == "half a file"
+  expect tab.is_visible(refused) and is_warning(tab) and tab.is_disabled("Undo")
+}
+
+test "Undo and Redo don't overwrite records that have become unreadable" {
+  tab = open_tab("/")
+  tab.click("Hand over Gilead to Mabel Okafor")
+  (button, is_heard) = (each("Undo", "Redo"), each(true, false))
+  if button == "Redo" { tab.click("Undo") }
+  tab.store(:unsent, "logbook", "half a file", is_heard: is_heard)
+  if not is_heard { tab.click(button) }
+  expect tab.stored(:unsent, "logbook") == "half a file" and is_warning(tab)
+  expect tab.is_disabled(button) and (is_heard or tab.is_visible(refused))
+}
+
+test "starting empty or with the sample ends the warning, and Undo can't slip the sample in" {
+  text = each("", "\{\"van\":\r\n\u{feff}é ")
+  tab = open_damaged("/load", text: text)
+  tab.click("Download the damaged text")
+  expect tab.downloads()[0].body.utf8() == text
+  button = each("Start empty…", "Use the sample…")
+  for label in [button, "Cancel"] { tab.click(label) }
+  expect is_warning(tab)
+  for label in [button, "Replace"] { tab.click(label) }
+  expect not is_warning(tab) and tab.is_disabled("Undo")
+  tab.reload()
+  expect not is_warning(tab) and saved(tab).is_sample == (button == "Use the sample…")
+}
