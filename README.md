@@ -18,9 +18,6 @@ The brief doesn't settle these, and every claim allows them. The examples use th
 6. **Where does a reopened stop go?** It takes its old place in the order, so the van is drawn back
    there until the stop is dragged later. Nothing lists the readers to phone again. It could go
    next or last, with such a list.
-8. **Should the page stop when its records can't be read?** It shows the sample and a warning, which
-   the first scan or change removes. The damaged text stays in the browser, under `logbook.unread`,
-   but the page can't download it. It could refuse changes until a backup is restored.
 
 ## Using it
 
@@ -83,6 +80,9 @@ Where the brief is silent, these choices were made.
   cancel it, and add it again with its date.
 - Saving a stop or a reader, or canceling a reservation, is refused if another tab has changed it
   since the form or question opened. So is leaving a stop or calling off a run, if the day has.
+- While the saved records can't be read, every screen shows the sample under a warning, which offers
+  the damaged text as a download. Every change is refused with a message, except restoring a backup,
+  starting empty or choosing the sample. Undo can't take those back then, and their question says so.
 
 ## Scanning
 

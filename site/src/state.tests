@@ -186,4 +186,24 @@ test "starting empty or with the sample ends the warning, and Undo can't slip th
   expect not is_warning(tab) and tab.is_disabled("Undo")
   tab.reload()
   expect not is_warning(tab) and saved(tab).is_sample == (button == "Use the sample…")
+  expect tab.stored(:unsent, "logbook.unread") == text
+}
+
+test "on a full device, the warning stays until the new records have been saved" {
+  tab = open_damaged("/load")
+  tab.set_storage_full(true)
+  for label in ["Start empty…", "Replace"] { tab.click(label) }
+  expect is_warning(tab) and tab.is_visible("The new records couldn't be saved on this device.")
+  tab.set_storage_full(false)
+  for label in ["Start empty…", "Replace"] { tab.click(label) }
+  expect not is_warning(tab) and saved(tab).van.copies.is_empty()
+}
+
+test "one tab's restore ends the warning in another" {
+  (first, second) = (open_damaged("/load"), open_tab("/"))
+  expect is_warning(second)
+  restore(first, json.encode(driver.sample_log()).bytes)
+  expect not is_warning(second)
+  take_back(second, "The Hobbit", "Tom Reddick")
+  expect places(first, ["B102"]) == ["Shelves"]
 }

@@ -29,6 +29,7 @@ pub type Refusal =
   | reserved_in_the_future
   | not_a_date(Text)
   | changed_elsewhere
+  | records_unreadable
 
 pub Refusal is Shown {
   fn text(self) -> Text {
@@ -62,6 +63,7 @@ pub Refusal is Shown {
       :reserved_in_the_future => "A reservation can't be dated in the future."
       :not_a_date(text) => "“{text}” isn't a date. Write it as 2027-03-09."
       :changed_elsewhere => "Another tab has changed this since you opened it. Open it again."
+      :records_unreadable => "Nothing can be changed while the saved records can't be read."
     }
   }
 }

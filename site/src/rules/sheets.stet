@@ -36,6 +36,7 @@ pub data Report {
 
 // The failure for a sheet that can't be read at all.
 pub data Unreadable { reason: Text }
+pub Unreadable is Shown { fn text(self) -> Text { @reason } }
 
 data Row { number: Int, cells: Map<Text, Text> }
 

@@ -14,9 +14,14 @@ import ../state
 action replace_all(log: Logbook, question: Text) {
   skip if running
 
-  detail = "This replaces every stop, reader, book and reservation. Undo brings them back until you leave or reload the page."
+  detail = if state.is_unreadable {
+    "This replaces the records that can't be read. Undo won't bring them back, so download them first."
+  } else {
+    "This replaces every stop, reader, book and reservation. Undo brings them back until you leave or reload the page."
+  }
+
   if await dialog.confirm(question, detail: detail, accept: "Replace", is_destructive: true) {
-    state.attempt("replacing the records", it => it = copy log)
+    state.replace_log(log)
   }
 }
 

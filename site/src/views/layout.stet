@@ -1,3 +1,4 @@
+import browser
 import icons { Icon }
 import router
 import widgets/dialog
@@ -56,11 +57,7 @@ pub view Layout(children: view()) {
       </div>
     </header>
     <main class="flow">
-      if state.is_unreadable {
-        <p class="alert danger" role="alert">
-          "The records saved in this browser can't be read, so this is the sample. Restore a backup to carry on."
-        </p>
-      }
+      if state.is_unreadable { <UnreadableWarning/> }
       children()
     </main>
     // Today's counter draws the card itself, so that it hears a scan in the Reader field.
@@ -69,5 +66,21 @@ pub view Layout(children: view()) {
     if @section != "" { <Scanner on.scan={turn_away(value)}/> }
     <dialog.ConfirmDialog/>
     <toasts.ToastList/>
+  </div>
+}
+
+fn download_damaged() {
+  text = state.saved_text() else return
+  Files.download(File([text], "bookmobile-damaged-{state.clock_date()}.txt"))
+}
+
+view UnreadableWarning() {
+  <div class="alert danger row" role="alert">
+    <span>
+      "The records saved in this browser can't be read, so this is the sample, and it can't be changed. To carry on, "
+      <a href="/load">"restore a backup or start afresh"</a>
+      "."
+    </span>
+    <button class="end" on.click={download_damaged()}><Icon name={icons.download}/>"Download the damaged text"</button>
   </div>
 }

@@ -99,7 +99,7 @@ view SheetForm(sheet: Sheet, edit text: Text) {
 
   fn submit() {
     rows = @valid_rows.with_noun("row", "rows")
-    load(sheet, @text, @clock_date) catch error { return toasts.show(error.reason, kind: :error) }
+    load(sheet, @text, @clock_date) catch error { return toasts.show("{error}", kind: :error) }
     toasts.show("Loaded {rows}.", kind: :success)
     @text = ""
   }
