@@ -3,29 +3,34 @@ import ./views/driver { miss_stop, open_empty, scan, scan_at_focus }
 
 with test_tabs
 
-fn load_rows(tab: BrowserTab, sheet: Str, columns: Str, count: Size, row: fn(Int) -> Text) {
+fn preview_rows(tab: BrowserTab, sheet: Str, columns: Str, count: Size, row: fn(Int) -> Text) {
   text = "{columns}\n{List.filled_by(count, n => row(n)).join("\n")}"
   tab.click(css("[role=tab]", showing: sheet))
   tab.add_file("{sheet}.csv", "text/csv", text.bytes)
   tab.type(css("input[accept^='.csv']"), "{sheet}.csv")
+}
+
+fn load_rows(tab: BrowserTab, sheet: Str, columns: Str, count: Size, row: fn(Int) -> Text) {
+  preview_rows(tab, sheet, columns, count, row)
   tab.click(css("form .primary"))
 }
 
 // There are two copies of each title.
 fn book(n: Int) -> Text { "The Collected Almanac Volume {n % 1500},Author {n % 1500}" }
 
-test "a full-sized van can be loaded, reopened and driven" {
-  set_time_limit(120s)
+fn reservation(n: Int) -> Text { "Reader {n},{book(n % 200)},2027-02-01" }
+
+fn open_with_reservations() -> BrowserTab {
   tab = open_empty()
   load_rows(tab, "Route", "stop,date", 36, n => "Stop {n},2027-03-0{n / 9 + 1}")
   load_rows(tab, "Readers", "reader,stop", 400, n => "Reader {n},Stop {n % 36}")
-  load_rows(
-    tab,
-    "Reservations",
-    "reader,title,author,reserved",
-    400,
-    n => "Reader {n},{book(n % 200)},2027-02-01",
-  )
+  load_rows(tab, "Reservations", "reader,title,author,reserved", 400, reservation)
+  tab
+}
+
+test "a full-sized van can be loaded, reopened and driven" {
+  set_time_limit(120s)
+  tab = open_with_reservations()
   load_rows(
     tab,
     "Due back",
@@ -53,4 +58,15 @@ test "a full-sized van can be loaded, reopened and driven" {
   // Stop 0 has twelve readers, with two books out each.
   miss_stop(tab, "Stop 0")
   expect tab.count(css(".meeting")) == 24
+}
+
+test "a sheet of loans can end every reservation, and the old sheet then brings none back" {
+  set_time_limit(120s)
+  tab = open_with_reservations()
+  preview_rows(tab, "Due back", "barcode,reader,title,author,due", 400, n => "{n},{reservation(n)}")
+  expect tab.count(css(".ending li")) == 400
+  tab.click("Load 400 rows")
+  tab.reload()
+  preview_rows(tab, "Reservations", "reader,title,author,reserved", 400, reservation)
+  expect tab.count(css(".skipped li"), showing: "is over") == 400
 }

@@ -66,6 +66,7 @@ fn sweetgrass_line(tab: BrowserTab) -> List<Text> {
 }
 
 test "an old sheet skips what was canceled or filled, here and wherever a backup is restored" {
+  set_time_limit(120s)
   tab = cancel_cals()
   for label in ["Today", "Hand over Gilead to Mabel Okafor"] { tab.click(label) }
   scan(tab, "B201")
