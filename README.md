@@ -6,19 +6,6 @@ records in the browser, and opens without a signal once it has been loaded.
 
 It's written in Stet. Stet's pages are experimental, and this one has been tried only in Chromium.
 
-## Open questions
-
-The brief doesn't settle these, and every claim allows them. The examples use the sample.
-
-1. **Should a missed reader keep the next copy?** Miss Quarry Hill and return B105. It goes to Rosa,
-   while Otis, who has waited longer, stays first in line with no book. Rule 2 demands that, but
-   he'd have had it but for the miss. It could be kept for his next visit.
-5. **Who waits when a copy is lost?** Its own reader does, even if someone who reserved later has
-   another copy set aside. That copy could pass to the longer wait.
-6. **Where does a reopened stop go?** It takes its old place in the order, so the van is drawn back
-   there until the stop is dragged later. Nothing lists the readers to phone again. It could go
-   next or last, with such a list.
-
 ## Using it
 
 Run `stet run --watch`, and open the address that it prints. The page starts with a sample valley.
@@ -51,45 +38,58 @@ Where the brief is silent, these choices were made.
 - A missed stop names every reader with a book still to come back or go out, with any phone number,
   and where and when they'll now be met. A book leaves its card once it's returned or handed over.
 - A slip for a reader who'll be met at their alternate says so, and gives any phone number.
-- A copy that's set aside stays its reader's until it's collected, canceled or struck off.
+- A reopened stop takes its old place in the order, so the van goes back there unless it's dragged.
+- A copy that's set aside stays its reader's until it's collected or struck off, or the reservation
+  ends. If it's lost and there's no spare, its own reader waits, and nobody else gives up theirs.
 - A book stays in its old crate until the driver says that she has moved it.
 - Loans last two weeks. A stop asks for each book that would be overdue by its next visit.
 - The day changes when the driver starts the next run, and not with the clock.
 - Readers need distinct names, and can't reserve a title that they have out.
 - Entering a loan, by sheet or form, ends that reader's reservation for the book, whatever its date.
   Any copy that was set aside for it passes on as after a cancellation, and the day's figures don't
-  count it. Load's preview names each reservation that will end.
-- Otherwise, loading only adds. Rows that are invalid or already known are listed and skipped.
-- The preview names each heading that it ignores, and any column of cells with no heading. The rows
-  still load. A sheet is refused if a heading that's used appears twice, whatever its case.
-- A sheet skips a row with the reader, book and date of a reservation that has ended in any way, and
-  says that it's over. Another date is a new reservation, and **Add a reservation** still takes the
-  old date. A struck-off copy may load again.
-- That memory goes by the reader's name, so it outlasts removing them and adding them again, and
-  covers both names if they're renamed. Backups carry it, and Undo takes it back with the change.
-  It's never cleared, and has nothing that ended before the page began to keep it.
-- A title and its author match whatever their case, spacing, periods, and style of quotes or dashes.
-  Authors also match whatever their commas and the order of their words. Any other difference makes
-  another book, so "Tolkien" and "JRR Tolkien" are neither of them "J. R. R. Tolkien".
-- Load's preview notes each row whose book is new though its title isn't, even if that title was
-  first given higher up the sheet, and names the known authors. The row still loads.
-- A blank author is that of the one book with the title that's already known, or is given higher up
-  the sheet.
-- A book that was once saved under two spellings stays two books, and new entries go to one that
-  has copies. A reader's own reservation or loan counts under either. To move a reservation across,
-  cancel it, and add it again with its date.
+  count it. So no change leaves a reader newly both in line for a book and holding a copy.
 - Saving a stop or a reader, or canceling a reservation, is refused if another tab has changed it
   since the form or question opened. So is leaving a stop or calling off a run, if the day has.
+- The browser has no lock, so if two tabs save within a few milliseconds, one change may be lost.
+- A run in the calendar's last two weeks, in the year 9999, can't lend a book or leave a stop.
 - While the saved records can't be read, every screen shows the sample under a warning, which offers
   the damaged text as a download. Every change is refused with a message, except restoring a backup,
   starting empty or choosing the sample. Undo can't take those back then, and their question says so.
+
+### Sheets
+
+- Loading only adds, except that a loan ends its reader's reservation, and the preview names each one
+  that will end. Rows that are invalid or already known are listed and skipped.
+- No sheet brings back a reservation that has ended in any way. A row with its reader, book and date
+  is skipped as over. Another date is a new reservation, and **Add a reservation** still takes the old
+  date. A struck-off copy may load again.
+- That memory goes by the reader's name. It outlasts removing them and adding them again, and if
+  they're later renamed, it covers both names. Backups carry it, and Undo takes it back with the
+  change. It has nothing that ended before the page began to keep it, and it's never trimmed: each
+  entry takes about 120 bytes of the browser's 5 MB.
+- The preview names each heading that it ignores, and any column of cells with no heading. The rows
+  still load. A sheet is refused if a heading that's used appears twice, whatever its case.
+- The preview notes each row whose book is new though its title isn't, even if that title was first
+  given higher up the sheet, and names the known authors. The row still loads.
+
+### Which book is which
+
+- A title and its author match whatever their case, spacing, periods, and style of quotes or dashes.
+  Authors also match whatever their commas and the order of their words. Any other difference makes
+  another book, so neither "Tolkien" nor "JRR Tolkien" matches "J. R. R. Tolkien".
+- A blank author is that of the one book with the title that's already known, or is given higher up
+  the sheet. A book is known while it has a copy or a reservation.
+- A book that was once saved under two spellings stays two books, and new entries go to one that has
+  copies. A reader's own reservation or loan counts under either when they reserve or borrow. To move
+  a reservation across, cancel it, and add it again with its date.
 
 ## Scanning
 
 Scanning is for Today alone. On other screens, a scan outside a text field presses nothing and
 changes no record, and the page says to go to Today unless a dialog is open. Scanning another book
 over a slip only closes the slip. Enter or Space alone still presses a button. In a text or date
-field, a scanner is just a keyboard. A closed drop-down list isn't such a field, so it ignores letters.
+field, a scanner is just a keyboard. A closed drop-down list isn't such a field, so it ignores
+letters, and takes the arrow keys.
 
 On Today, with no question open, scanning a book that's out takes it back, and a scan changes no
 other record. The last two points below give the limits of that.
@@ -122,8 +122,11 @@ The claims are in [site/src/rules](site/src/rules), and those about the whole pa
   It can't be lent to anyone else. Nobody waits for a book while the van has a spare copy.
 - **The line.** A reservation is accepted unless its reader is unknown, is already in line for the
   title or has it out. It holds the reader, book and date that were given, and keeps them until it's
-  canceled or handed over. It loses its copy only if that's struck off. Each title's waiting list is
-  in order of date, and then of entry.
+  canceled or handed over, or a loan of the book is entered for its reader. It loses its copy only if
+  that's struck off. Each title's waiting list is in order of date, and then of entry.
+- **Endings.** Entering a loan ends its reader's reservation and no other, and any copy passes on as
+  after a cancellation. If nobody has two places in one line, no change leaves a reader newly both in
+  line for a book and holding a copy. Each reservation that ends is remembered, and none is forgotten.
 - **Returns.** Any copy that's out can be taken back. It goes in the crate of the longest-waiting
   reader ahead, and is never kept for another day while someone ahead is waiting. A new copy, or one
   freed by a cancellation, is set aside for the very reader that a return would be.
@@ -144,8 +147,10 @@ The claims are in [site/src/rules](site/src/rules), and those about the whole pa
 - **The route.** The van is at the first stop in driving order that's still ahead. The next run can
   start only when none is, and its day is the earliest on which a stop is due. Removing a stop
   keeps its entries in the day's record, and no other stop inherits them.
-- **Loading.** A sheet alters no stop, reader, copy or reservation, except that a reader who's waiting
-  may get a new copy. No two readers are given the same name, and nor are two stops.
+- **Loading.** A sheet alters no stop, reader or copy. Each reservation keeps its place and any copy,
+  unless the sheet has a new loan of that book to that reader, and the sheet's report has just those
+  that end. Nobody joins the line with the name, book and date of a reservation that's remembered as
+  over. No two readers are given the same name, and nor are two stops.
 - **Backups.** A file that reads as a logbook is accepted unless it has a visit in the past, two
   readers or stops with one name, or a reader with two places in one line.
 - **Questions.** The page cancels a reservation, strikes off a copy or calls off a run only after the
@@ -153,12 +158,12 @@ The claims are in [site/src/rules](site/src/rules), and those about the whole pa
 
 ### Where the proofs stop
 
-- They say nothing of a call that panics, and a run in the calendar's last two weeks can't lend a
-  book or leave a stop.
+- They say nothing of a call that panics.
 - They cover one change at a time. Undo, Redo, starting afresh and restoring a backup put a whole
   logbook in place. That's only tested, and so is asking first for the last two.
 - They take a reservation and a copy to be of one book if they were saved with the same title and
-  author. Matching what was typed to a known book is only tested.
+  author. Matching other spellings, whether to a known book, a reader's own or one that's over, is
+  only tested. So is carrying what's over across a reader's change of name.
 - A logbook that's read from the browser or a backup is checked at run time, and is refused unless
   every place and reader exists and **Promises** holds. Only a backup gets the further checks
   under **Backups**, so editing the browser's storage by hand could get around those.
@@ -171,11 +176,14 @@ The claims are in [site/src/rules](site/src/rules), and those about the whole pa
 - That editing or dragging a stop, or editing a reader, saves what was entered.
 - Whole days and fortnights. Drawn steps are compared with a plain model of the rules.
 - Scanning. Drawn days of presses, stray keys and scans check the saved records after each scan, and
-  a stack has to end up as it would with "Done, it's there" pressed between its books.
+  a stack has to end up as it would with "Done, it's there" pressed between its books. On the other
+  screens and their dialogs, a scan is tried with the focus on each kind of control.
 - That a sheet's valid rows are read and added, and matching the names and titles that people type.
-  Drawn sheets of reservations are compared with their rows entered one by one.
+  Drawn sheets of reservations are compared with their rows entered one by one. Other drawn sheets
+  check which rows are called over, and the notes on authors and columns.
 - Saving, a full device, backups, Undo, and two tabs at once, even if one hasn't heard of the other's
-  change. The browser has no lock, so if both save within a few milliseconds, one change may be lost.
+  change.
+- That records from an earlier page open as they are, and that unreadable ones can't be changed.
 - Forms and questions that stay open while another tab makes a change.
 - Opening offline. [test/offline.mjs](test/offline.mjs) opens the built site once, and restarts
   Chromium with the server stalled and then gone. It opens every screen and takes back a book.
