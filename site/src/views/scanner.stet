@@ -30,8 +30,8 @@ pub view Scanner(on.scan: Barcode) {
     // After a change of screen, Stet sends a copy of each key ahead of the real one.
     if not key.is_trusted { return }
 
-    // What was typed in a field stays there, however the focus left it.
-    if @was_typing and not is_typing(key) { @keying = Keying() }
+    // Enter or Space on a button is alone, even if the key before it was typed in a field.
+    if @was_typing and not is_typing(key) and key.key is "Enter" | " " { @keying = Keying() }
     @was_typing = is_typing(key)
 
     match key.key {
@@ -66,8 +66,7 @@ pub view Scanner(on.scan: Barcode) {
   }
 }
 
-// A select counts as a text field to the browser, but a scan there would pick an option and save
-// it.
+// `in_text_field` counts a select too, where a scan would pick an option and save the form.
 fn is_typing(key: KeyboardEvent) -> Bool {
   key.in_text_field and key.target_element?.tag_name != "SELECT"
 }

@@ -176,6 +176,14 @@ test "a scan doesn't drop a stop that's being moved by the keys" {
 test "keys that were typed in a field don't make a scan of an Enter on a button" {
   tab = open_tab("/load")
   tab.type("Rows to load", "stop,date\nCrow Gap,2027-03-01")
-  tab.press_in("Load 1 row", "enter")
+  tab.press_in("Load 1 row", each("enter", "space"))
   expect tab.is_visible("Loaded 1 row.")
+}
+
+test "a scan is read whole if the focus leaves the field partway through it" {
+  tab = open_tab("/")
+  tab.press_in(field, "b")
+  tab.focus("Drive on")
+  scan_at_focus(tab, "102")
+  expect places(tab, ["B102"]) == ["Shelves"]
 }
