@@ -145,6 +145,7 @@ pub spec fn Bookmobile.only_added_to(self, was: Bookmobile) -> Bool {
     }
 }
 
+// What holds for each row of a sheet holds for the whole of it.
 pub proof fn adding_again(first: Bookmobile, second: Bookmobile, third: Bookmobile) {
   require second.only_added_to(first) and third.only_added_to(second)
 
@@ -261,8 +262,7 @@ fn Bookmobile.leave_line(edit self, ticket: Ticket) {
   }
 }
 
-// Adds a copy that's out on `loan`, or else is on the shelves. A loan ends its reader's
-// reservation.
+// Adds a copy that's on the shelves, or one that's out on `loan`, which ends its reader's wait.
 pub fn Bookmobile.add_copy(edit self, barcode: Str, book: Book, loan: Loan? = none) {
   spec was = old self
   claim succeeds

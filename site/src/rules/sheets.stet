@@ -1,5 +1,6 @@
 // Loads rows from a spreadsheet. Loading only adds, except that a loan ends its reader's
-// reservation. So a sheet that's loaded twice, or is out of date, can't cost anyone their turn.
+// reservation. So a sheet that's loaded twice, or is out of date, can't move a book or revive a
+// reservation.
 import csv
 import time { Date }
 import ./bookmobile { Bookmobile, Loan, adding_again }
@@ -36,7 +37,10 @@ pub data Report {
 
 // The failure for a sheet that can't be read at all.
 pub data Unreadable { reason: Text }
-pub Unreadable is Shown { fn text(self) -> Text { @reason } }
+
+pub Unreadable is Shown {
+  fn text(self) -> Text { @reason }
+}
 
 data Row { number: Int, cells: Map<Text, Text> }
 

@@ -81,6 +81,8 @@ view UnreadableWarning() {
       <a href="/load">"restore a backup or start afresh"</a>
       "."
     </span>
-    <button class="end" on.click={download_damaged()}><Icon name={icons.download}/>"Download the damaged text"</button>
+    <button class="end" on.click={download_damaged()}>
+      <Icon name={icons.download}/>"Download the damaged text"
+    </button>
   </div>
 }
