@@ -106,7 +106,16 @@ pub fn save_reader(edit van: Bookmobile, id: ReaderId?, details: ReaderDetails) 
 
   if alternate == home { fail Refusal.alternate_is_home }
   reader = Reader { name, phone: unicode.trim(details.phone), home, alternate }
-  van.change_route(it => it.put_reader(id else it.unused_reader_id(), reader))
+  saved_id = id else van.route.unused_reader_id()
+  van.change_route(it => it.put_reader(saved_id, reader))
+
+  // Everyone else is as they were, and none of them has this name.
+  prove van.route.readers.get(saved_id) == reader
+  prove every other, namesake in van.route.readers {
+    other == saved_id
+      or ((old van).route.readers.get(other) == namesake
+        and not is_same_name(namesake.name, reader.name))
+  }
 }
 
 // A reservation that has been read, and isn't in line yet.
