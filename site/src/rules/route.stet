@@ -232,6 +232,11 @@ pub fn Route.unused_reader_id(self) -> ReaderId {
 }
 
 pub fn Route.put_reader(edit self, id: ReaderId, reader: Reader) {
+  claim if succeeds { @readers.get(id) == reader }
+  claim every other: ReaderId {
+    other == id or @readers.get(other) == (old @readers).get(other)
+  }
+
   if not @stops.has(reader.home) { fail Refusal.unknown_stop }
   if reader.alternate is some(stop) and not @stops.has(stop) { fail Refusal.unknown_stop }
   @readers[id] = reader
