@@ -24,7 +24,10 @@ Run `stet run --watch`, and open the address that it prints. The page starts wit
 
 1. Every copy is in exactly one place: a crate, the shelves or with a reader.
 2. A returned book goes to the longest-waiting reader still ahead on today's route.
-3. Missing a stop never costs anyone their place in line.
+3. Missing a stop never costs anyone their place in line, and never counts against a reader.
+4. No copy is set aside for a reader who's away, and nobody else waits while the van has a spare.
+5. Going away and coming back never change a reservation's date or order, or take a copy from anyone
+   else.
 
 Where the brief is silent, these choices were made.
 
@@ -39,8 +42,8 @@ Where the brief is silent, these choices were made.
   and where and when they'll now be met. A book leaves its card once it's returned or handed over.
 - A slip for a reader who'll be met at their alternate says so, and gives any phone number.
 - A reopened stop takes its old place in the order, so the van goes back there unless it's dragged.
-- A copy that's set aside stays its reader's until it's collected or struck off, or the reservation
-  ends. If it's lost and there's no spare, its own reader waits, and nobody else gives up theirs.
+- A copy that's set aside stays its reader's until it's collected or struck off, the reservation ends
+  or they go away. If it's lost and there's no spare, its reader waits, and nobody gives up theirs.
 - A book stays in its old crate until the driver says that she has moved it.
 - Loans last two weeks. A stop asks for each book that would be overdue by its next visit.
 - The day changes when the driver starts the next run, and not with the clock.
@@ -48,13 +51,44 @@ Where the brief is silent, these choices were made.
 - Entering a loan, by sheet or form, ends that reader's reservation for the book, whatever its date.
   Any copy that was set aside for it passes on as after a cancellation, and the day's figures don't
   count it. So no change leaves a reader newly both in line for a book and holding a copy.
-- Saving a stop or a reader, or canceling a reservation, is refused if another tab has changed it
-  since the form or question opened. So is leaving a stop or calling off a run, if the day has.
+- Saving a stop, a reader or an absence, or canceling a reservation, is refused if another tab has
+  changed it since the form or question opened. So is leaving a stop or calling off a run, if the day
+  has.
 - The browser has no lock, so if two tabs save within a few milliseconds, one change may be lost.
 - A run in the calendar's last two weeks, in the year 9999, can't lend a book or leave a stop.
 - While the saved records can't be read, every screen shows the sample under a warning, which offers
   the damaged text as a download. Every change is refused with a message, except restoring a backup,
   starting empty or choosing the sample. Undo can't take those back then, and their question says so.
+
+### Away and back
+
+- A reader is away until further notice, or until a date after the run's day. Either can be changed.
+- Their reservations, old or new, keep their dates and order and get no copies. Records shows "Away"
+  in place of their number, others' numbers skip them, and a slip names them apart.
+- Their copies pass on as after a cancellation, oldest reservation first, and are listed to be moved.
+  A copy that only away readers want is a spare.
+- Their loans are still asked for, taken back and entered, but lending to them is refused.
+- Their own stop's card lists them, with any phone number and date.
+- They're back when the driver presses **Back**, or starts a run on or after their date. Spares of
+  their titles are then set aside as returns would be on that day, among everyone who's back.
+- Being away changes none of the day's figures. Editing a reader or loading a sheet marks nobody away
+  or back. Removing a reader forgets their absence and their no-shows.
+
+### No-shows
+
+- Driving on from a reader's own stop, with a book still to go out to them, is a no-show.
+- It counts once a day at most, even if it was cleared in between, and not if they were handed or lent
+  a book earlier that day. A loan that's entered by sheet or form is neither.
+- A stop that was missed or called off doesn't count that day, however it's put back on the route. Nor
+  does a visit to an alternate. None of these clears a no-show, and nor does reopening a stop.
+- A handover or a loan at the counter clears it. So does having no copy set aside, as on going away.
+- After one, their rows to go out say "Last chance". The second marks them away until further notice.
+  Their copies pass on once the stop is behind the van and all such readers are away.
+- The question on leaving names those readers and where each copy will go. Leaving is refused if
+  another tab has changed that. One Undo takes back the leaving and all that came of it.
+- The end-of-run card lists that day's no-shows and no earlier ones, with any phone number. Each stays
+  until it's cleared, with the titles now set aside and their stop's next visit. One who goes away,
+  even by hand, stays until they're back, with the titles that they gave up.
 
 ### Sheets
 
