@@ -2,14 +2,14 @@
 import json { Json }
 import time { Date }
 import ./line {
-  Barcode, Book, Ended, Line, Reservation, Ticket, has_no_repeats, is_next, keeps_place,
-  next_in_line, same_places,
+  Absence, Away, Barcode, Book, Ended, Line, Reservation, Ticket, goes_before, has_no_repeats,
+  is_next, keeps_place, next_in_line, same_places,
 }
 import ./refusal { Refusal }
 import ./route { ReaderId, Route, StopId }
 import ./spelling { is_same_book, is_same_name }
 
-part driving, lending
+part absences, driving, lending
 
 pub data Loan { reader: ReaderId, due: Date }
 pub type Place = shelves | crate(StopId) | with_reader(Loan)
@@ -38,10 +38,14 @@ pub type Bookmobile {
   pub readonly line: Line = Map(),
   next_ticket: Ticket = 1,
   pub readonly ended: Set<Ended> = Set(),
+  pub readonly away: Away = Map(),
 }
   // Every copy is in a real place, and every reservation has a real reader.
   claim every _, item in @copies { item.place.exists_on(@route) }
   claim every ticket, wish in @line { @route.readers.has(wish.reader) and ticket < @next_ticket }
+  claim every reader, _ in @away { @route.readers.has(reader) }
+  // No copy is set aside for a reader who's away.
+  claim every _, wish in @line { wish.set_aside is none or not @away.has(wish.reader) }
   // What's set aside is a copy of the right book, and is on the van.
   claim every _, wish in @line {
     if wish.set_aside is some(barcode) {
@@ -55,10 +59,10 @@ pub type Bookmobile {
       ticket == other or wish.set_aside is none or wish.set_aside != rival.set_aside
     }
   }
-  // Nobody waits for a book while the van carries a spare copy of it.
+  // Nobody else waits for a book while the van carries a spare copy of it.
   // allow(slow-guard): One van has a few hundred reservations, which size.tests tries.
   claim every _, wish in @line {
-    if wish.set_aside is none {
+    if wish.set_aside is none and not @away.has(wish.reader) {
       every barcode, item in @copies {
         if item.book == wish.book and item.is_aboard() {
           any _, other in @line { other.set_aside == barcode }
@@ -75,9 +79,10 @@ pub type Bookmobile {
     every barcode, item in old @copies { @copies.get(barcode)?.book == item.book }
   }
   // A reader leaves the line only by canceling or by getting the book, and loses a copy that was
-  // set aside only if it's struck off. Those methods make the same claim of everyone else.
+  // set aside only if it's struck off or they go away. Those methods make the same claim of
+  // everyone else.
   claim every method except [leave_line, cancel, hand_over, add_copy, remove_copy] {
-    every ticket, wish in old @line { keeps_place(@line, ticket, wish) }
+    @keeps_places(old self)
   }
   // Nobody joins the line except by reserving.
   claim every method except [reserve] {
@@ -96,6 +101,17 @@ pub type Bookmobile {
   claim every method {
     if has_no_repeats(old @line) { @has_no_new_overlap(old self) }
   }
+
+// Each reservation has the same reader, book and date, and the same copy unless its reader is away.
+pub spec fn Bookmobile.keeps_places(self, was: Bookmobile) -> Bool {
+  every ticket, wish in was.line {
+    if @away.has(wish.reader) {
+      @line.get(ticket) == Reservation { ..wish, set_aside: none }
+    } else {
+      keeps_place(@line, ticket, wish)
+    }
+  }
+}
 
 // Wherever a reader is in line for a book that they have out, `was` had that reservation and loan.
 pub spec fn Bookmobile.has_no_new_overlap(self, was: Bookmobile) -> Bool {
@@ -127,9 +143,9 @@ pub fn Bookmobile.ticket_for(self, barcode: Str) -> Ticket? {
 pub spec fn Bookmobile.went_to_next(self, barcode: Str, was: Bookmobile) -> Bool {
   book = @copies[barcode].book
   if @ticket_for(barcode) is some(ticket) {
-    is_next(was.line, was.route, book, ticket)
+    is_next(was.line, was.route, was.away, book, ticket)
   } else {
-    every _, wish in was.line { wish.book != book or wish.set_aside is not none }
+    every _, wish in was.line { not wish.is_waiting_for(book, was.away) }
   }
 }
 
@@ -139,6 +155,7 @@ pub spec fn Bookmobile.only_added_to(self, was: Bookmobile) -> Bool {
   @route.today == was.route.today
     and (every id, stop in was.route.stops { @route.stops.get(id) == stop })
     and (every id, reader in was.route.readers { @route.readers.get(id) == reader })
+    and (every id: ReaderId { @away.get(id) == was.away.get(id) })
     and (every barcode, item in was.copies { @copies.get(barcode) == item })
     and every ticket, wish in was.line {
       keeps_place(@line, ticket, wish) or @has_new_loan(wish, was)
@@ -202,7 +219,8 @@ pub fn Bookmobile.reserve(edit self, reader: ReaderId, book: Book, since: Date) 
 
   claim if fails { identical(self, was) }
 
-  // The type's own claims say which copy it gets: a spare of the right book, if there is one.
+  // The type's own claims say which copy it gets: a spare of the right book, if there is one and
+  // its reader isn't away.
   claim if succeeds {
     not was.line.has(result)
       and @line.size == was.line.size + 1
@@ -222,7 +240,7 @@ pub fn Bookmobile.reserve(edit self, reader: ReaderId, book: Book, since: Date) 
   if @reservation_of(reader, book) is not none { fail Refusal.already_reserved }
   if @has_borrowed(reader, book) { fail Refusal.already_borrowed }
   ticket = @next_ticket
-  set_aside = @spare_copy(book)
+  set_aside = if @away.has(reader) { none } else { @spare_copy(book) }
   @next_ticket += 1
   @line[ticket] = Reservation { reader, book, since, set_aside }
   ticket
@@ -255,9 +273,9 @@ fn Bookmobile.leave_line(edit self, ticket: Ticket) {
   wish = @line.swap_remove(ticket) else panic("the ticket is in line")
   @ended.add(wish.ended(@route))
   barcode = wish.set_aside else return
-  if next_in_line(@line, @route, wish.book) is some(next) {
+  if next_in_line(@line, @route, @away, wish.book) is some(next) {
     // The reservation that ended had a copy, so it was never a rival.
-    prove is_next(was.line, was.route, wish.book, next)
+    prove is_next(was.line, was.route, was.away, wish.book, next)
     @line[next].set_aside = barcode
   }
 }
@@ -297,7 +315,7 @@ pub fn Bookmobile.add_copy(edit self, barcode: Str, book: Book, loan: Loan? = no
   }
 
   @copies[barcode] = BookCopy { book, place: :shelves }
-  if next_in_line(@line, @route, book) is some(next) { @line[next].set_aside = barcode }
+  if next_in_line(@line, @route, @away, book) is some(next) { @line[next].set_aside = barcode }
 }
 
 // Strikes off a copy that's lost, or has gone back to the main library. A reader that it was set

@@ -153,3 +153,37 @@ test "a stop can't be removed until its crate is empty" {
   van.repack("E1")
   van.change_route(it => it.remove_stop(ford))
 }
+
+test "an away reader's copy passes on, and their reservation waits with its date" {
+  var van = waiting_for_emma([(ann, 1), (bo, 2)])
+  van.take_back("E1")
+  van.mark_away(ann, none)
+  expect kept_for(van, "E1") == bo and van.copies["E1"].place == :crate(ford)
+  expect van.line[1] == Reservation { reader: ann, book: emma, since: january(1) }
+}
+
+test "a copy that only away readers want is a spare, which can't be lent to them" {
+  var van = waiting_for_emma([(ann, 1)])
+  for reader in [ann, bo] { van.mark_away(reader, none) }
+  van.take_back("E1")
+  _ = van.reserve(bo, emma, january(2))
+  expect van.ticket_for("E1") is none and van.copies["E1"].place == :shelves
+  expect van.lend("E1", ann) fails Refusal.reader_away
+  van.lend("E1", cy)
+}
+
+test "an absence ends after the run's day, and its date can be changed" {
+  var van = Bookmobile(valley())
+  expect van.mark_away(ann, january(each(7, 8))) fails Refusal.away_too_briefly
+  for until in [some(january(9)), none, january(20)] {
+    van.mark_away(ann, until)
+    expect van.away[ann].until == until
+  }
+}
+
+test "a new reader doesn't inherit the absence of one who was removed" {
+  var van = Bookmobile(valley())
+  van.mark_away(ed, none)
+  van.change_route(it => it.remove_reader(ed))
+  expect van.route.unused_reader_id() == ed and van.away.is_empty()
+}

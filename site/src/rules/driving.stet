@@ -76,6 +76,9 @@ pub fn Bookmobile.change_route(edit self, change: fn(edit Route) fails Refusal) 
 
   @ended.extend(under_new_names(@ended, @route, changed))
   @route = changed
+
+  // A later reader may be given the id of one who's removed.
+  @away.retain((reader, _) => changed.readers.has(reader))
 }
 
 // A later sheet may have either name for a reader who's been renamed, so both are remembered.

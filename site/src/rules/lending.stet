@@ -11,7 +11,7 @@ pub fn Bookmobile.take_back(edit self, barcode: Str) {
   // The van never carries it past a reader who's waiting for it, to keep it for another day.
   claim if succeeds {
     every _, wish in was.line {
-      if wish.is_waiting_for(@copies[barcode].book) and @route.is_reader_ahead(wish.reader) {
+      if wish.is_waiting_for(@copies[barcode].book, @away) and @route.is_reader_ahead(wish.reader) {
         @copies[barcode].place is :crate(stop) and @route.stops[stop].next_visit == @route.today
       }
     }
@@ -19,7 +19,7 @@ pub fn Bookmobile.take_back(edit self, barcode: Str) {
 
   item = @copies.get(barcode) else fail Refusal.unknown_copy
   if item.is_aboard() { fail Refusal.not_on_loan }
-  if next_in_line(@line, @route, item.book) is some(ticket) {
+  if next_in_line(@line, @route, @away, item.book) is some(ticket) {
     @line[ticket].set_aside = barcode
     @copies[barcode].place = :crate(@route.meeting_stop(@line[ticket].reader))
   } else {
@@ -84,12 +84,13 @@ pub fn Bookmobile.lend(edit self, barcode: Str, reader: ReaderId) {
   // Nobody walks off with a book that someone else has been promised, or is waiting for.
   claim if succeeds {
     every _, wish in @line {
-      wish.set_aside != barcode and not wish.is_waiting_for(@copies[barcode].book)
+      wish.set_aside != barcode and not wish.is_waiting_for(@copies[barcode].book, @away)
     }
   }
 
   item = @copies.get(barcode) else fail Refusal.unknown_copy
   if not @route.readers.has(reader) { fail Refusal.unknown_reader }
+  if @away.has(reader) { fail Refusal.reader_away }
   if not item.is_aboard() { fail Refusal.on_loan }
   if @ticket_for(barcode) is not none { fail Refusal.set_aside }
   if @reservation_of(reader, item.book) is not none { fail Refusal.already_reserved }
@@ -101,6 +102,7 @@ pub spec fn Bookmobile.can_lend(self, barcode: Str, reader: ReaderId) -> Bool {
   @copies.has(barcode)
     and not @is_out(barcode)
     and @route.readers.has(reader)
+    and not @away.has(reader)
     and not @is_in_line(reader, @copies[barcode].book)
     and @route.today.plus_days(14) is not none
     and every _, wish in @line { wish.set_aside != barcode }

@@ -27,7 +27,16 @@ pub fn Reservation.ended(self, route: Route) -> Ended {
   Ended { reader: route.readers[@reader].name, book: @book, since: @since }
 }
 
-pub fn Reservation.is_waiting_for(self, book: Book) -> Bool { @book == book and @set_aside is none }
+// With no date, a reader is away until further notice.
+pub data Absence { until: Date? = none }
+pub type Away = Map<ReaderId, Absence>
+
+// A reader who's away is still in line, but isn't waiting.
+pub fn Reservation.is_waiting_for(self, book: Book, away: Away) -> Bool {
+  claim result == (@book == book and @set_aside is none and away.get(@reader) is none)
+
+  @book == book and @set_aside is none and not away.has(@reader)
+}
 
 pub spec fn has_waited_longest(line: Line, first: Ticket, other: Ticket) -> Bool {
   line[first].since < line[other].since
@@ -36,35 +45,41 @@ pub spec fn has_waited_longest(line: Line, first: Ticket, other: Ticket) -> Bool
 
 // The rule for a copy that comes free. It goes to the longest-waiting reader who is still ahead
 // today. If there's nobody ahead, it goes to the longest-waiting reader of all.
-pub spec fn is_next(line: Line, route: Route, book: Book, ticket: Ticket) -> Bool {
-  line.has(ticket)
-    and line[ticket].book == book
-    and line[ticket].set_aside is none
-    and every other, rival in line {
-      if rival.book == book and rival.set_aside is none {
-        if route.is_reader_ahead(line[ticket].reader) {
-          not route.is_reader_ahead(rival.reader) or has_waited_longest(line, ticket, other)
-        } else {
-          not route.is_reader_ahead(rival.reader) and has_waited_longest(line, ticket, other)
-        }
-      }
-    }
+pub spec fn is_next(line: Line, route: Route, away: Away, book: Book, ticket: Ticket) -> Bool {
+  line.has(ticket) and line[ticket].is_waiting_for(book, away) and every other, rival in line {
+    if rival.is_waiting_for(book, away) { goes_before(line, route, ticket, other) }
+  }
+}
+
+pub spec fn goes_before(line: Line, route: Route, ticket: Ticket, other: Ticket) -> Bool {
+  if route.is_reader_ahead(line[ticket].reader) {
+    not route.is_reader_ahead(line[other].reader) or has_waited_longest(line, ticket, other)
+  } else {
+    not route.is_reader_ahead(line[other].reader) and has_waited_longest(line, ticket, other)
+  }
 }
 
 // The rule leaves no choice, so a copy goes to the same reader however it came free.
-pub proof fn only_one_is_next(line: Line, route: Route, book: Book, one: Ticket, other: Ticket) {
-  require is_next(line, route, book, one) and is_next(line, route, book, other)
+pub proof fn only_one_is_next(
+  line: Line,
+  route: Route,
+  away: Away,
+  book: Book,
+  one: Ticket,
+  other: Ticket,
+) {
+  require is_next(line, route, away, book, one) and is_next(line, route, away, book, other)
 
   claim one == other
 }
 
-pub fn next_in_line(line: Line, route: Route, book: Book) -> Ticket? {
-  claim if result is some(ticket) { is_next(line, route, book, ticket) }
+pub fn next_in_line(line: Line, route: Route, away: Away, book: Book) -> Ticket? {
+  claim if result is some(ticket) { is_next(line, route, away, book, ticket) }
   claim if result is none {
-    every _, other in line { not other.is_waiting_for(book) }
+    every _, other in line { not other.is_waiting_for(book, away) }
   }
 
-  waiting = line.keys().filter(ticket => line[ticket].is_waiting_for(book))
+  waiting = line.keys().filter(ticket => line[ticket].is_waiting_for(book, away))
   waiting.min_by(
     ticket => (not route.is_reader_ahead(line[ticket].reader), line[ticket].since, ticket)
   )

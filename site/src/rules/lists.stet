@@ -148,16 +148,15 @@ pub fn missed_collections(van: Bookmobile, stop: StopId) -> List<Barcode> {
   collections(reopened, stop)
 }
 
-// Returns the reservations for a book that have no copy yet, with the longest wait first.
+// Returns the reservations that are waiting for a copy of a book, with the longest wait first.
 pub fn waiting_for(van: Bookmobile, book: Book) -> List<Ticket> {
   claim is_permutation(
     result,
-    van.line.keys()
-      .filter(ticket => van.line[ticket].book == book and van.line[ticket].set_aside is none),
+    van.line.keys().filter(ticket => van.line[ticket].is_waiting_for(book, van.away)),
   )
   claim every at in 1..result.size { has_waited_longest(van.line, result[at - 1], result[at]) }
 
-  waiting = van.line.keys().filter(ticket => van.line[ticket].is_waiting_for(book))
+  waiting = van.line.keys().filter(ticket => van.line[ticket].is_waiting_for(book, van.away))
   waiting.sorted_by(ticket => (van.line[ticket].since, ticket))
 }
 

@@ -24,6 +24,7 @@ type Step =
   | repack(Which)
   | miss(Which)
   | reopen(Which)
+  | go_away(Who, weeks: Which?)
   | call_off
   | drive_on
 
@@ -38,6 +39,7 @@ data Model {
     Map.of([(1, 8), (2, 8), (3, 8), (4, 15)], it => (it.0, Halt { next: it.1 })),
   spots: Map<Int, Spot> = Map(),
   wishes: List<Wish> = [],
+  away: Map<Int, Int?> = Map(),
 }
 
 data Refused {}
@@ -73,6 +75,7 @@ fn Model.pass_on(edit self, item: Int) {
     var best: Int? = none
     for at, wish in @wishes {
       if wish.title != title_of(item) or wish.held is not none { continue }
+      if @away.has(wish.reader) { continue }
       if must_be_ahead and not @ahead().has(@meeting(wish.reader)) { continue }
       if best is some(leader) and @wishes[leader].since <= wish.since { continue }
       best = at
@@ -88,6 +91,20 @@ fn Model.pass_on(edit self, item: Int) {
 fn Model.drop(edit self, at: Int) {
   if @wishes.remove(at).held is some(item) { @pass_on(item) }
 }
+
+// Gives up the copies of everyone who's away, oldest reservation first.
+fn Model.release(edit self) {
+  loop {
+    places = List
+      .filled_by(@wishes.size, at => at)
+      .filter(at => @away.has(@wishes[at].reader) and @wishes[at].held is not none)
+    at = places.min_by(at => (@wishes[at].since, at)) else return
+    if @wishes[at].held.take() is some(item) { @pass_on(item) }
+  }
+}
+
+// A date falls on a run's day, or the day after one.
+fn back_on(today: Int, weeks: Int) -> Int { today + weeks / 2 * 7 + weeks % 2 }
 
 fn Model.put_away(edit self, item: Int) {
   spot = @holder(item).map(at => Spot.crate(@meeting(@wishes[at].reader))) else :shelves
@@ -111,7 +128,7 @@ fn Model.take_step(edit self, step: Step) {
         title_of(item) == title and spot is :out(holder, _) and holder == reader
       }))
 
-      held = @spare(title)
+      held = if @away.has(reader) { none } else { @spare(title) }
       @wishes.push(Wish { reader, title, since, held })
     }
     :cancel(reader, which) => @drop(@wish_of(reader, title_of(which)) else fail Refused {})
@@ -136,7 +153,7 @@ fn Model.take_step(edit self, step: Step) {
       if @holder(item) is some(at) { @wishes[at].held = spare }
     }
     :lend(item, reader) => {
-      needs(@is_spare(item) and @wish_of(reader, title_of(item)) is none)
+      needs(@is_spare(item) and @wish_of(reader, title_of(item)) is none and not @away.has(reader))
       @spots[item] = :out(reader, @today + 14)
     }
     :take_back(item) => {
@@ -154,6 +171,10 @@ fn Model.take_step(edit self, step: Step) {
     :reopen(stop) => {
       needs(@stops[stop].last == @today)
       @stops[stop] = Halt { next: @today }
+    }
+    :go_away(reader, weeks) => {
+      @away[reader] = weeks.map(count => back_on(@today, count))
+      @release()
     }
     :call_off => for stop in @ahead() { @leave(stop, true) }
     :drive_on => match @ahead().first() {
@@ -188,6 +209,10 @@ fn take_step(edit log: Logbook, step: Step) {
     :repack(which) => log.van.repack("{which}")
     :miss(stop) => log.van.miss_stop(StopId(stop))
     :reopen(stop) => log.van.change_route(it => it.reopen_stop(StopId(stop)))
+    :go_away(who, weeks) => {
+      until = weeks.map(count => date_of(back_on(day_of(log.van.route.today), count)))
+      log.van.mark_away(ReaderId(who), until)
+    }
     :call_off => log.van.call_off_run()
     :drive_on => match log.van.route.current_stop() {
       some(stop) => log.van.change_route(it => it.close_stop(stop, :served))
@@ -197,6 +222,7 @@ fn take_step(edit log: Logbook, step: Step) {
 }
 
 fn day_of(date: time.Date) -> Int { time.days_between(january(1), date) + 1 }
+fn date_of(day: Int) -> time.Date { january(1).plus_days(day - 1) else panic("the day is near") }
 fn number(text: Str) -> Int { text.to_int() else panic("the tests' names are numbers") }
 
 fn expect_same(log: Logbook, model: Model) {
@@ -211,6 +237,9 @@ fn expect_same(log: Logbook, model: Model) {
       held: wish.set_aside.map(barcode => number(barcode)),
     }
   }) == model.wishes
+
+  expect Map.of(van.away.keys(), id => (Int(id), van.away[id].until.map(day => day_of(day))))
+    == model.away
 
   expect van.copies.size == model.spots.size
   for barcode, item in van.copies {

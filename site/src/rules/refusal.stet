@@ -19,6 +19,8 @@ pub type Refusal =
   | on_loan
   | no_copy_ready
   | set_aside
+  | reader_away
+  | away_too_briefly
   | blank(field: Text)
   | no_stop_named(Text)
   | no_reader_named(Text)
@@ -53,6 +55,8 @@ pub Refusal is Shown {
       :on_loan => "That book is out with a reader."
       :no_copy_ready => "No copy has been set aside for that reservation yet."
       :set_aside => "That copy is set aside for a reservation."
+      :reader_away => "That reader is away. Mark them back first."
+      :away_too_briefly => "The date has to be after the day of the run that you're on."
       :blank(field) => "The {field} is missing."
       :no_stop_named(name) => "There's no stop called “{name}” on the route."
       :no_reader_named(name) => "There's no reader called “{name}”."
