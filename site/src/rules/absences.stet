@@ -21,6 +21,32 @@ pub fn Bookmobile.mark_away(edit self, reader: ReaderId, until: Date?) {
   @away[reader].until = until
 }
 
+// All of them are back before any spare is set aside, so that they take their turns together.
+pub fn Bookmobile.mark_back(edit self, readers: [ReaderId]) {
+  spec was = old self
+  claim every id: ReaderId {
+    @away.get(id) == if readers.has(id) { none } else { was.away.get(id) }
+  }
+
+  claim @has_served_in_turn(was) and identical(@route, was.route)
+
+  // Nobody else gains or gives up a copy.
+  claim every ticket, wish in was.line {
+    (was.away.has(wish.reader) and readers.has(wish.reader)) or @line[ticket] == wish
+  }
+
+  @away.retain((reader, _) => not readers.has(reader))
+  wanted = Set.of(@line.values().filter(wish => readers.has(wish.reader)).map(wish => wish.book))
+  spares = @copies.keys().filter(barcode => {
+    item = @copies[barcode]
+    wanted.has(item.book)
+      and item.is_aboard()
+      and not @line.any((_, wish) => wish.set_aside == barcode)
+  })
+
+  pass_on(edit @line, @route, @away, @copies, spares)
+}
+
 // No copy has moved, and everyone keeps their place. Whoever has gained a copy goes before all who
 // are still waiting for that book, as they would for a return.
 pub spec fn Bookmobile.has_served_in_turn(self, was: Bookmobile) -> Bool {

@@ -187,3 +187,14 @@ test "a new reader doesn't inherit the absence of one who was removed" {
   van.change_route(it => it.remove_reader(ed))
   expect van.route.unused_reader_id() == ed and van.away.is_empty()
 }
+
+test "readers who come back share the spares in turn, and take nobody's copy" {
+  var van = waiting_for_emma([(ann, 1), (bo, 2), (cy, 3), (di, 4)])
+  for reader in [ann, bo, cy] { van.mark_away(reader, none) }
+  van.take_back("E1")
+  van.add_copy("E2", emma)
+  van.change_route(it => it.close_stop(ford, :served))
+  van.mark_back([ann, cy, bo])
+  expect kept_for(van, "E1") == di and kept_for(van, "E2") == bo
+  expect van.copies["E2"].place == :shelves and van.proper_place("E2") == :crate(mill)
+}

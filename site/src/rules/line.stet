@@ -31,6 +31,8 @@ pub fn Reservation.ended(self, route: Route) -> Ended {
 pub data Absence { until: Date? = none }
 pub type Away = Map<ReaderId, Absence>
 
+pub fn Absence.is_over_by(self, day: Date) -> Bool { @until is some(until) and until <= day }
+
 // A reader who's away is still in line, but isn't waiting.
 pub fn Reservation.is_waiting_for(self, book: Book, away: Away) -> Bool {
   claim result == (@book == book and @set_aside is none and away.get(@reader) is none)

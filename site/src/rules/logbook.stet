@@ -84,7 +84,20 @@ pub fn Logbook.start_next_run(edit self) {
   spec was = old self
   claim succeeds == (not was.van.route.stops.is_empty() and was.van.route.current_stop() is none)
   claim if fails { identical(self, was) } else { @exchanges.is_empty() }
-  claim identical(@van.line, was.van.line) and identical(@van.copies, was.van.copies)
+  claim identical(@van.copies, was.van.copies)
+
+  // Readers whose date has come are back, and only they may gain a copy.
+  claim if succeeds {
+    @van.has_served_in_turn(was.van) and every id, absence in was.van.away {
+      is_back = absence.until is some(day) and day <= @van.route.today
+      @van.away.get(id) == if is_back { none } else { some(absence) }
+    }
+  }
+
+  claim every ticket, wish in was.van.line {
+    was.van.away.has(wish.reader) or @van.line.get(ticket) == wish
+  }
+
   claim identical(@van.route.stops, was.van.route.stops)
   claim if succeeds {
     @van.route.current_stop() is not none
@@ -92,6 +105,7 @@ pub fn Logbook.start_next_run(edit self) {
   }
 
   @van.change_route(it => it.start_next_run())
+  @van.mark_back(@van.away.keys().filter(id => @van.away[id].is_over_by(@van.route.today)))
   @exchanges.clear()
 }
 

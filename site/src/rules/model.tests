@@ -25,6 +25,7 @@ type Step =
   | miss(Which)
   | reopen(Which)
   | go_away(Who, weeks: Which?)
+  | come_back(Who)
   | call_off
   | drive_on
 
@@ -103,6 +104,13 @@ fn Model.release(edit self) {
   }
 }
 
+// Offering every spare comes to the same, since nobody else is waiting for one.
+fn Model.offer_spares(edit self) {
+  for item in @spots.keys() {
+    if @is_spare(item) { @pass_on(item) }
+  }
+}
+
 // A date falls on a run's day, or the day after one.
 fn back_on(today: Int, weeks: Int) -> Int { today + weeks / 2 * 7 + weeks % 2 }
 
@@ -176,10 +184,19 @@ fn Model.take_step(edit self, step: Step) {
       @away[reader] = weeks.map(count => back_on(@today, count))
       @release()
     }
+    :come_back(reader) => {
+      @away.swap_remove(reader)
+      @offer_spares()
+    }
     :call_off => for stop in @ahead() { @leave(stop, true) }
     :drive_on => match @ahead().first() {
       some(stop) => @leave(stop, false)
-      none => @today = @stops.values().map(stop => stop.next).min() else panic("there are stops")
+      none => {
+        today = @stops.values().map(stop => stop.next).min() else panic("there are stops")
+        @today = today
+        @away.retain((_, until) => if until is some(day) { today < day } else { true })
+        @offer_spares()
+      }
     }
   }
 }
@@ -213,6 +230,7 @@ fn take_step(edit log: Logbook, step: Step) {
       until = weeks.map(count => date_of(back_on(day_of(log.van.route.today), count)))
       log.van.mark_away(ReaderId(who), until)
     }
+    :come_back(who) => log.van.mark_back([ReaderId(who)])
     :call_off => log.van.call_off_run()
     :drive_on => match log.van.route.current_stop() {
       some(stop) => log.van.change_route(it => it.close_stop(stop, :served))
