@@ -140,6 +140,7 @@ table Change  | address: Str            | steps: Str {
   reserve     | "/records"              | "Add a reservation; Save"
   add_book    | "/records?show=books"   | "Add a book; Save"
   save_reader | "/records?show=readers" | "Wen Liu; Save"
+  mark_away | "/records?show=readers" | "Mark Wen Liu away; Save"
   drop_reader | "/records?show=readers" | "Remove Wen Liu"
   save_stop   | "/route"                | "Edit Millrace; Save"
   drop_stop   | "/route"                | "Remove Millrace"

@@ -27,6 +27,71 @@ pub fn miss_stop(tab: BrowserTab, stop: Str) {
   tab.click("Miss this stop")
 }
 
+// This is for the Away form. With no date, it's until further notice.
+pub fn save_absence(tab: BrowserTab, until: Str = "") {
+  if tab.is_checked("Until further notice") != until.is_empty() { tab.click("Until further notice") }
+  if not until.is_empty() { tab.type("Away until", until) }
+  tab.click("Save")
+}
+
+pub fn mark_away(tab: BrowserTab, reader: Str, until: Str = "") {
+  for label in ["Records", "Readers", "Mark {reader} away"] { tab.click(label) }
+  save_absence(tab, until: until)
+}
+
+// Each reservation of a title, as its reader, date and standing.
+pub fn line_for(tab: BrowserTab, title: Str) -> List<Text> {
+  for label in ["Records", "Reservations"] { tab.click(label) }
+  tab.texts(css("tbody td"))
+    .chunks(6)
+    .filter(cells => cells[0] == title)
+    .map(cells => "{cells[1]}, {cells[3].replace(", 2027", "")}: {cells[4]}")
+}
+
+// Each book that's listed to be moved, as its barcode and reader, where it is and where it goes.
+pub fn moves(tab: BrowserTab) -> List<Text> {
+  tab.click("Today")
+  tab.texts(css(".repack small, .way .tag")).chunks(3).map(it => "{it[0]}: {it[1]} to {it[2]}")
+}
+
+pub fn reserve(tab: BrowserTab, reader: Str, title: Str) {
+  for label in ["Records", "Reservations", "Add a reservation"] { tab.click(label) }
+  tab.type("Reader", reader)
+  tab.type(css("dialog [aria-label=Title]"), title)
+  tab.click("Save")
+}
+
+pub fn lend(tab: BrowserTab, barcode: Str, reader: Str) {
+  tab.click("Today")
+  scan(tab, barcode)
+  tab.type("Reader", reader)
+  tab.click("Lend for two weeks")
+}
+
+// Hands every book to everyone but Hattie, and takes nothing back.
+pub fn hand_over_as_usual(tab: BrowserTab) {
+  (titles, readers) = (tab.texts(css(".outgoing cite")), tab.texts(css(".outgoing b")))
+  for at, reader in readers {
+    button = "Hand over {titles[at]} to {reader}"
+    if reader != "Hattie Boone" and tab.is_visible(button) { tab.click(button) }
+  }
+}
+
+// Drives on and starts each next run, until the van is at a stop or the "Library" on that day.
+pub fn drive_as_usual(tab: BrowserTab, day: Str, place: Str) {
+  tab.click("Today")
+  loop {
+    here = tab.texts(css(".stop h2")).first() else "Library"
+    if here == place and tab.texts(css("h1")) == ["Monday, {day}"] { return }
+    if here == "Library" {
+      tab.click("Start the next run")
+    } else {
+      hand_over_as_usual(tab)
+      drive_on(tab)
+    }
+  }
+}
+
 pub fn scan(tab: BrowserTab, barcode: Str) {
   tab.type(field, barcode)
   tab.press("enter")

@@ -4,6 +4,7 @@ import router
 import widgets/dialog
 import widgets/toasts
 import ../state
+import ./away { AwayDialog }
 import ./copy_card { CopyCard }
 import ./scanner { Scanner }
 import ./slip { ReturnSlip }
@@ -63,6 +64,7 @@ pub view Layout(children: view()) {
     // Today's counter draws the card itself, so that it hears a scan in the Reader field.
     if @section != "" { <CopyCard/> }
     <ReturnSlip/>
+    <AwayDialog/>
     if @section != "" { <Scanner on.scan={turn_away(value)}/> }
     <dialog.ConfirmDialog/>
     <toasts.ToastList/>

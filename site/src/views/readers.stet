@@ -6,11 +6,12 @@ import ../rules/entry { ReaderDetails }
 import ../rules/refusal { check_unchanged }
 import ../rules/route { Reader, ReaderId }
 import ../state
+import ./away { AwayButton, BackButton, away_label }
 import ./forms { FormDialog }
 import ./labels { stop_name }
 
 // A reader who's being added has no id yet.
-data Row { id: ReaderId? = none, details: ReaderDetails = ReaderDetails {} }
+data Row { id: ReaderId? = none, details: ReaderDetails = ReaderDetails {}, away: Text = "" }
 Row is fields.Fields
 
 fn rows() -> List<Row> {
@@ -22,6 +23,7 @@ fn rows() -> List<Row> {
       home: stop_name(reader.home),
       alternate: reader.alternate.map(stop => stop_name(stop)) else "",
     },
+    away: state.van.away.get(id).map(absence => away_label(absence)) else "",
   })
 }
 
@@ -42,6 +44,7 @@ pub view Readers() {
     column("details.home", "Stop", filter: true),
     column("details.alternate", "Alternate"),
     column("details.phone", "Phone"),
+    column("away", "Away"),
     actions_column("Remove"),
   ]
   live table =
@@ -56,6 +59,13 @@ pub view Readers() {
     view cell(row, field) {
       match field {
         "details.name" => <button class="link" on.click={@editing = row}>{row.details.name}</button>
+        "away" => if row.id is some(id) {
+          <div class="row">
+            if not row.away.is_empty() { <span class="badge warning">{row.away}</span> }
+            <AwayButton reader={id}/>
+            if not row.away.is_empty() { <BackButton reader={id}/> }
+          </div>
+        }
         "actions" => <button
           class="ghost icon"
           aria-label="Remove {row.details.name}"

@@ -11,6 +11,7 @@ import ../rules/line { Book, Ticket }
 import ../rules/lists
 import ../rules/refusal { Refusal, check_unchanged }
 import ../state
+import ./away { away_label }
 import ./forms { BookFields, FormDialog, ReaderField }
 import ./labels { reader_name, stop_name }
 
@@ -20,10 +21,12 @@ Row is fields.Fields
 fn standing(ticket: Ticket) -> Text {
   wish = state.van.line[ticket]
   if wish.set_aside is some(barcode) { return "{barcode} set aside" }
+  is_stocked = state.van.copies.any((_, item) => item.book == wish.book)
+  stock = if is_stocked { "" } else { ", no copy in stock" }
+  if state.van.away.get(wish.reader) is some(absence) { return "{away_label(absence)}{stock}" }
   before = lists.waiting_for(state.van, wish.book).find(ticket)
     else panic("it has no copy, so it's waiting")
-  is_stocked = state.van.copies.any((_, item) => item.book == wish.book)
-  "No. {before + 1} in line{if is_stocked { "" } else { ", no copy in stock" }}"
+  "No. {before + 1} in line{stock}"
 }
 
 fn rows() -> List<Row> {

@@ -1,0 +1,83 @@
+// Marking a reader away and back.
+import locale
+import time { Date }
+import ../rules/line { Absence }
+import ../rules/refusal { Refusal, check_unchanged }
+import ../rules/route { Reader, ReaderId }
+import ../state
+import ./forms { FormDialog }
+import ./labels { reader_name, short_date }
+
+// What the form was opened on. It outlasts the row, which another tab may take away.
+data Subject { id: ReaderId, reader: Reader, absence: Absence? }
+
+var subject: Subject? = none
+
+// Says "Away", with any date. Another year is shown, since it may be a slip.
+pub fn away_label(absence: Absence) -> Text {
+  day = absence.until else return "Away"
+  "Away until {if day.year == state.route.today.year { short_date(day) } else { locale.date(day) }}"
+}
+
+fn open(id: ReaderId) {
+  @subject = Subject { id, reader: state.route.readers[id], absence: state.van.away.get(id) }
+}
+
+pub view AwayButton(reader: ReaderId) {
+  name = state.route.readers.get(reader)?.name else return
+
+  if state.van.away.has(reader) {
+    <button class="link" aria-label="Change {name}'s date" on.click={open(reader)}>
+      "Change date…"
+    </button>
+  } else {
+    <button class="link" aria-label="Mark {name} away" on.click={open(reader)}>"Mark away…"</button>
+  }
+}
+
+fn mark_back(reader: ReaderId) {
+  state.attempt("marking {reader_name(reader)} back", it => it.van.mark_back([reader]))
+}
+
+pub view BackButton(reader: ReaderId) {
+  name = state.route.readers.get(reader)?.name else return
+
+  <button aria-label="Mark {name} back" on.click={mark_back(reader)}>"Back"</button>
+}
+
+fn send_away(opened: Subject, until: Date?) {
+  state.change("marking {opened.reader.name} away", it => {
+    check_unchanged(it.van.route.readers.get(opened.id), some(opened.reader))
+    check_unchanged(it.van.away.get(opened.id), opened.absence)
+    it.van.mark_away(opened.id, until)
+  })
+}
+
+pub view AwayDialog() {
+  if @subject is some(opened) { <AwayForm opened={opened} on.close={@subject = none}/> }
+}
+
+view AwayForm(opened: Subject, on.close) {
+  var until: Date? = opened.absence?.until
+  var is_open_ended = opened.absence?.until is none
+  var problem = ""
+
+  fn save() {
+    if not @is_open_ended and @until is none { fail Refusal.blank("date") }
+    send_away(opened, if @is_open_ended { none } else { @until })
+    on.close()
+  }
+
+  <FormDialog
+    title="How long is {opened.reader.name} away?"
+    problem={@problem}
+    on.save={save() catch refusal { @problem = "{refusal}" }}
+    on.close={on.close()}
+  >
+    <p>"They keep their place in line. Any copy that's set aside for them passes on."</p>
+    <label><input type="checkbox" checked={edit @is_open_ended}/>"Until further notice"</label>
+    if not @is_open_ended {
+      <label>"Away until" <input type="date" value={edit @until}/></label>
+    }
+  </FormDialog>
+}

@@ -1,0 +1,92 @@
+import test_tabs { css, open_tab }
+import ./driver {
+  drive_as_usual, lend, line_for, mark_away, moves, paste_sheet, reserve, sample_log, save_absence,
+  saved,
+}
+
+with test_tabs
+
+test "a reader who's away until a date gets nothing, and is back when that run starts" {
+  set_time_limit(120s)
+  tab = open_tab("/")
+  mark_away(tab, "Mabel Okafor", until: "2027-03-01")
+  expect tab.is_visible("The date has to be after the day of the run that you're on.")
+  expect saved(tab) == sample_log()
+  save_absence(tab, until: "2027-03-15")
+  expect tab.texts(css("td .badge")) == ["Away until Mar 15"]
+  expect moves(tab) == ["B201: Alder Ford crate to Shelves"]
+
+  reserve(tab, "Mabel Okafor", "Persuasion")
+  expect line_for(tab, "Persuasion") == ["Mabel Okafor, Mar 1: Away until Mar 15"]
+  expect saved(tab).van.ticket_for("B210") is none
+  lend(tab, "B216", "Mabel Okafor")
+  expect tab.is_visible("That reader is away. Mark them back first.")
+  tab.click("Close")
+  lend(tab, "B201", "Tom Reddick")
+
+  drive_as_usual(tab, "Mar 8", "Library")
+  expect line_for(tab, "Gilead") == ["Mabel Okafor, Feb 15: Away until Mar 15"]
+  drive_as_usual(tab, "Mar 15", "Alder Ford")
+  expect moves(tab) == ["B210 · for Mabel Okafor: Shelves to Alder Ford crate"]
+  expect line_for(tab, "Gilead") == ["Mabel Okafor, Feb 15: No. 1 in line"]
+}
+
+test "readers who are back on the same run share the spares as returns would be shared" {
+  set_time_limit(120s)
+  tab = open_tab("/")
+  for reader in ["Hattie Boone", "Rosa Medina", "Wen Liu"] {
+    mark_away(tab, reader, until: "2027-03-08")
+  }
+
+  reserve(tab, "Wen Liu", "Piranesi")
+  drive_as_usual(tab, "Mar 8", "Pine Hollow")
+  expect saved(tab).van.away.is_empty()
+  expect line_for(tab, "Piranesi") == [
+    "Hattie Boone, Feb 1: No. 1 in line",
+    "Rosa Medina, Feb 24: No. 2 in line",
+    "Wen Liu, Mar 1: B204 set aside",
+  ]
+  expect line_for(tab, "Beloved") == ["Rosa Medina, Feb 15: B208 set aside"]
+  expect line_for(tab, "Pachinko") == ["Wen Liu, Feb 22: B209 set aside"]
+}
+
+test "a date can be changed or dropped, but not left blank, and Undo takes back each step" {
+  tab = open_tab("/")
+  mark_away(tab, "Wen Liu", until: "2028-03-15")
+  tab.click("Change Wen Liu's date")
+  expect tab.value("Away until") == "2028-03-15"
+  tab.type("Away until", "")
+  tab.click("Save")
+  expect tab.is_visible("The date is missing.")
+  save_absence(tab)
+  tab.click("Mark Wen Liu back")
+  expect saved(tab) == sample_log()
+
+  for label in ["Away", "Away until Mar 15, 2028"] {
+    tab.click("Undo")
+    expect tab.texts(css("td .badge")) == [label]
+  }
+}
+
+test "editing a reader or loading a sheet leaves them away, and a loaded reservation waits" {
+  tab = open_tab("/")
+  mark_away(tab, "Wen Liu", until: "2027-03-08")
+  tab.click("Wen Liu")
+  tab.type("Name", "Wen Li")
+  for label in ["Save", "Load"] { tab.click(label) }
+  paste_sheet(tab, "Reservations", "reader,title,reserved\nWen Li,Dune,2027-02-02")
+  tab.click("Load 1 row")
+  paste_sheet(tab, "Due back", "barcode,title,reader,due\nB300,Holes,Wen Li,2027-03-08")
+  tab.click("Load 1 row")
+  tab.reload()
+  expect line_for(tab, "Dune") == ["Wen Li, Feb 2: Away until Mar 8"]
+}
+
+test "an Away form is refused once another tab has changed that absence" {
+  (first, second) = (open_tab("/records?show=readers"), open_tab("/"))
+  first.click("Mark Wen Liu away")
+  mark_away(second, "Wen Liu", until: "2027-03-08")
+  first.click("Save")
+  expect first.is_visible("Another tab has changed this since you opened it. Open it again.")
+  expect second.texts(css("td .badge")) == ["Away until Mar 8"]
+}
