@@ -160,8 +160,30 @@ pub fn waiting_for(van: Bookmobile, book: Book) -> List<Ticket> {
   waiting.sorted_by(ticket => (van.line[ticket].since, ticket))
 }
 
+// Returns the reservations for a book whose readers are away, with the longest wait first.
+pub fn away_in_line(van: Bookmobile, book: Book) -> List<Ticket> {
+  claim every ticket, wish in van.line {
+    result.has(ticket) == (wish.book == book and van.away.has(wish.reader))
+  }
+
+  van.line.keys()
+    .filter(ticket => van.line[ticket].book == book and van.away.has(van.line[ticket].reader))
+    .sorted_by(ticket => (van.line[ticket].since, ticket))
+}
+
+// Returns the readers who are away, of those whose own stop this is.
+pub fn away_from(van: Bookmobile, stop: StopId) -> List<ReaderId> {
+  claim every id, reader in van.route.readers {
+    result.has(id) == (reader.home == stop and van.away.has(id))
+  }
+
+  van.away.keys()
+    .filter(id => van.route.readers[id].home == stop)
+    .sorted_by(id => van.route.readers[id].name[..])
+}
+
 pub type Job = hand_over(Ticket) | take_back(due: Date) | done(Deed)
-pub data Task { barcode: Barcode, book: Book, reader: Text, job: Job }
+pub data Task { barcode: Barcode, book: Book, reader: Text, reader_id: ReaderId?, job: Job }
 
 // Finished tasks stay in their places, so that the rows don't shift under the driver's finger.
 pub data Handover { incoming: List<Task>, outgoing: List<Task> }
@@ -200,6 +222,7 @@ pub spec fn Task.is_true_of(self, van: Bookmobile, stop: StopId) -> Bool {
       and wish.set_aside == @barcode
       and wish.book == @book
       and van.route.readers[wish.reader].name == @reader
+      and wish.reader == @reader_id
       and van.route.meeting_stop(wish.reader) == stop
     :take_back(due) => van.copies.get(@barcode) is some(item)
       and item.book == @book
@@ -207,6 +230,7 @@ pub spec fn Task.is_true_of(self, van: Bookmobile, stop: StopId) -> Bool {
       and loan.due == due
       and time.days_between(van.route.today, due) < 14
       and van.route.readers[loan.reader].name == @reader
+      and loan.reader == @reader_id
       and van.route.meeting_stop(loan.reader) == stop
     :done(_) => true
   }
@@ -221,7 +245,7 @@ fn to_hand_over(van: Bookmobile, stop: StopId) -> List<Task> {
   deliveries(van, stop).filter_map(ticket => {
     wish = van.line[ticket]
     reader = van.route.readers[wish.reader].name
-    some(Task { barcode: try wish.set_aside, book: wish.book, reader, job: :hand_over(ticket) })
+    some(Task { barcode: try wish.set_aside, book: wish.book, reader, reader_id: wish.reader, job: :hand_over(ticket) })
   })
 }
 
@@ -235,7 +259,7 @@ fn due_back(van: Bookmobile, stop: StopId) -> List<Task> {
     item = van.copies[barcode]
     :with_reader(loan) = item.place else return none
     reader = van.route.readers[loan.reader].name
-    some(Task { barcode, book: item.book, reader, job: :take_back(loan.due) })
+    some(Task { barcode, book: item.book, reader, reader_id: loan.reader, job: :take_back(loan.due) })
   })
 }
 
@@ -247,6 +271,7 @@ fn finished(log: Logbook, stop: StopId) -> List<Task> {
     barcode: done.barcode,
     book: done.book,
     reader: done.reader,
+    reader_id: done.reader_id,
     job: :done(done.deed),
   })
 }

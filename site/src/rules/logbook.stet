@@ -3,7 +3,7 @@ import json { Json }
 import ./bookmobile { Bookmobile }
 import ./line { Barcode, Book, Ticket }
 import ./refusal { Refusal }
-import ./route { ReaderId, StopId }
+import ./route { ReaderId, Route, StopId }
 
 pub table Deed | label: Str {
   returned     | "Returned"
@@ -12,7 +12,12 @@ pub table Deed | label: Str {
 }
 
 // This has its own copy of the names, so that it still reads well if a book is struck off.
-pub data Exchange { stop: StopId?, deed: Deed, barcode: Barcode, book: Book, reader: Text }
+pub data Exchange { stop: StopId?, deed: Deed, barcode: Barcode, book: Book, reader: Text, reader_id: ReaderId? = none }
+
+// The id follows a reader who's renamed. An earlier page saved only the name.
+pub fn Exchange.is_with(self, id: ReaderId, route: Route) -> Bool {
+  if @reader_id is some(known) { known == id } else { route.readers.get(id)?.name == @reader }
+}
 
 pub data Logbook { van: Bookmobile, exchanges: List<Exchange> = [], is_sample: Bool = false }
 pub Logbook is Json
@@ -20,7 +25,7 @@ pub Logbook is Json
 fn Logbook.record(edit self, deed: Deed, barcode: Str, id: ReaderId) {
   book = @van.copies[barcode].book
   reader = @van.route.readers[id].name
-  @exchanges.push(Exchange { stop: @van.route.current_stop(), deed, barcode, book, reader })
+  @exchanges.push(Exchange { stop: @van.route.current_stop(), deed, barcode, book, reader, reader_id: id })
 }
 
 // The day's record has one more entry, for this book and reader at the stop where the van is.
@@ -34,6 +39,7 @@ spec fn Logbook.has_recorded(self, deed: Deed, barcode: Str, id: ReaderId, was: 
           barcode,
           book: was.van.copies[barcode].book,
           reader: was.van.route.readers[id].name,
+          reader_id: id,
         },
       ]
 }
@@ -126,6 +132,24 @@ pub fn Logbook.remove_stop(edit self, id: StopId) {
   @van.change_route(it => it.remove_stop(id))
   @exchanges =
     @exchanges.map(done => if done.stop == id { Exchange { ..done, stop: none } } else { done })
+}
+
+// The same goes for a reader's id.
+pub fn Logbook.remove_reader(edit self, id: ReaderId) {
+  spec was = old self
+  claim if fails { identical(self, was) }
+  claim if succeeds {
+    not @van.route.readers.has(id) and every done in @exchanges { done.reader_id != id }
+  }
+
+  claim @exchanges.size == was.exchanges.size and every at, done in was.exchanges {
+    @exchanges[at] == done
+      or (done.reader_id == id and @exchanges[at] == Exchange { ..done, reader_id: none })
+  }
+
+  @van.change_route(it => it.remove_reader(id))
+  @exchanges =
+    @exchanges.map(done => if done.reader_id == id { Exchange { ..done, reader_id: none } } else { done })
 }
 
 pub fn Logbook.tally(self, deed: Deed) -> Int { @exchanges.count(done => done.deed == deed) }

@@ -2,11 +2,12 @@
 import locale
 import time { Date }
 import ../rules/line { Absence }
+import ../rules/lists
 import ../rules/refusal { Refusal, check_unchanged }
-import ../rules/route { Reader, ReaderId }
+import ../rules/route { Reader, ReaderId, StopId }
 import ../state
 import ./forms { FormDialog }
-import ./labels { reader_name, short_date }
+import ./labels { Contact, reader_name, short_date }
 
 // What the form was opened on. It outlasts the row, which another tab may take away.
 data Subject { id: ReaderId, reader: Reader, absence: Absence? }
@@ -17,6 +18,10 @@ var subject: Subject? = none
 pub fn away_label(absence: Absence) -> Text {
   day = absence.until else return "Away"
   "Away until {if day.year == state.route.today.year { short_date(day) } else { locale.date(day) }}"
+}
+
+pub fn away_until(absence: Absence) -> Text {
+  if absence.until is none { "Away until further notice" } else { away_label(absence) }
 }
 
 fn open(id: ReaderId) {
@@ -43,6 +48,35 @@ pub view BackButton(reader: ReaderId) {
   name = state.route.readers.get(reader)?.name else return
 
   <button aria-label="Mark {name} back" on.click={mark_back(reader)}>"Back"</button>
+}
+
+// The foot of a reader's row on Today, under their book.
+pub view Attendance(reader: ReaderId) {
+  <div class="attendance row">
+    if state.van.away.get(reader) is some(absence) {
+      <span class="badge warning">{away_label(absence)}</span>
+    }
+    <AwayButton reader={reader}/>
+  </div>
+}
+
+pub view AwayList(stop: StopId) {
+  live readers = lists.away_from(state.van, stop)
+
+  if @readers.is_empty() { return }
+
+  <div class="away">
+    <h3 class="eyebrow">"Away"</h3>
+    <ul class="rows">
+      for id in @readers {
+        absence = state.van.away.get(id) else continue
+        <li>
+          <Contact reader={state.route.readers[id]}>{away_until(absence)}</Contact>
+          <div class="choices row end"><AwayButton reader={id}/><BackButton reader={id}/></div>
+        </li>
+      }
+    </ul>
+  </div>
 }
 
 fn send_away(opened: Subject, until: Date?) {

@@ -1,7 +1,7 @@
 import test_tabs { css, open_tab }
 import ./driver {
-  drive_as_usual, lend, line_for, mark_away, moves, paste_sheet, reserve, sample_log, save_absence,
-  saved,
+  destination, look_at, miss_stop, scan, take_back, drive_as_usual, lend, line_for, mark_away,
+  moves, paste_sheet, reserve, sample_log, save_absence, saved,
 }
 
 with test_tabs
@@ -89,4 +89,81 @@ test "an Away form is refused once another tab has changed that absence" {
   first.click("Save")
   expect first.is_visible("Another tab has changed this since you opened it. Open it again.")
   expect second.texts(css("td .badge")) == ["Away until Mar 8"]
+}
+
+test "a reader who's marked away from their row is listed at their stop, and comes back in turn" {
+  tab = open_tab("/")
+  look_at(tab, "Quarry Hill")
+  tab.click(css(".outgoing [aria-label='Mark Hattie Boone away']"))
+  save_absence(tab)
+  expect moves(tab) == ["B204 · for Rosa Medina: Quarry Hill crate to Larkspur crate"]
+  expect line_for(tab, "Piranesi")
+    == ["Hattie Boone, Feb 1: Away", "Rosa Medina, Feb 24: B204 set aside"]
+
+  tab.click("Today")
+  expect tab.count(css(".away")) == 0
+  look_at(tab, "Quarry Hill")
+  expect tab.texts(css(".away .contact > *"))
+    == ["Hattie Boone · 555-0106", "Away until further notice"]
+  expect tab.texts(css(".incoming small")) == ["Hattie Boone · B104"]
+  tab.click("Mark Hattie Boone back")
+  expect line_for(tab, "Piranesi")
+    == ["Hattie Boone, Feb 1: No. 1 in line", "Rosa Medina, Feb 24: B204 set aside"]
+
+  for _ in 0..2 { tab.click("Undo") }
+  expect moves(tab) == [] and saved(tab) == sample_log()
+}
+
+test "numbers in line skip a reader who's away, and a slip names them apart" {
+  tab = open_tab("/")
+  mark_away(tab, "Cal Yazzie")
+  expect line_for(tab, "Braiding Sweetgrass") == [
+    "Gus Tremblay, Jan 11: No. 1 in line",
+    "Cal Yazzie, Jan 18: Away",
+    "Ines Carvalho, Feb 15: No. 2 in line",
+  ]
+  tab.click("Today")
+  scan(tab, "B101")
+  expect destination(tab) == ["Millrace crate"] and tab.has_text(css(".slip"), "for Ines Carvalho")
+  expect tab.texts(css(".others b")) == ["Gus Tremblay"]
+  expect tab.texts(css(".slip .away li")) == ["Cal Yazzie, in line since Jan 18 · Away"]
+
+  for label in ["Done, it's there", "Records", "Readers", "Mark Cal Yazzie back"] {
+    tab.click(label)
+  }
+
+  expect line_for(tab, "Braiding Sweetgrass")[..2]
+    == ["Gus Tremblay, Jan 11: No. 1 in line", "Cal Yazzie, Jan 18: No. 2 in line"]
+  tab.click("Today")
+  scan(tab, "B107")
+  expect destination(tab) == ["Heron Landing crate"]
+  expect tab.is_visible("for Cal Yazzie, waiting since Jan 18")
+}
+
+test "a return that only an away reader wants is shelved, and its slip names them" {
+  tab = open_tab("/")
+  mark_away(tab, "Eli Stoltz", until: "2027-04-01")
+  tab.click("Today")
+  scan(tab, "B103")
+  expect destination(tab) == ["Shelves"]
+  expect tab.texts(css(".slip .away li")) == ["Eli Stoltz, in line since Feb 9 · Away until Apr 1"]
+}
+
+test "a reader can be marked away from a finished row or a missed stop's, and still returns books" {
+  set_time_limit(120s)
+  tab = open_tab("/")
+  take_back(tab, "The Hobbit", "Tom Reddick")
+  tab.click("Mark Tom Reddick away")
+  save_absence(tab)
+  expect tab.texts(css(".away b")) == ["Tom Reddick"]
+
+  miss_stop(tab, "Quarry Hill")
+  tab.click(css(".diversions [aria-label='Mark Hattie Boone away']"))
+  save_absence(tab, until: "2027-03-20")
+  expect tab.texts(css(".away .contact > *")) == ["Hattie Boone · 555-0106", "Away until Mar 20"]
+  tab.click("Show Alder Ford")
+  drive_as_usual(tab, "Mar 1", "Two Churches")
+  expect tab.count(css(".away")) == 0
+  take_back(tab, "Rebecca", "Hattie Boone")
+  expect tab.texts(css(".incoming .attendance .badge")) == ["Away until Mar 20"]
 }

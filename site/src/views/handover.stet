@@ -3,6 +3,7 @@ import icons { Icon }
 import ../rules/lists { Task }
 import ../rules/route { StopId }
 import ../state
+import ./away { Attendance }
 import ./labels { BookLine, PlaceTag, short_date }
 import ./slip
 
@@ -23,6 +24,7 @@ view Tasks(stop: StopId, heading: Str, tasks: [Task], ...div) {
           <BookLine book={task.book}><b>{task.reader}</b>" · {task.barcode}"</BookLine>
           <div class="remark"><Remark stop={stop} task={task}/></div>
           <TaskButton task={task} is_here={stop == state.route.current_stop()}/>
+          if task.reader_id is some(reader) { <Attendance reader={reader}/> }
         </li>
       }
     </ul>

@@ -11,7 +11,8 @@
 }
 
 .book { display: flex; align-items: center; gap: 0.8rem; min-width: 0 }
-.book > div { display: grid; gap: 2px; overflow-wrap: anywhere }
+.book > div, .contact { display: grid; gap: 2px; overflow-wrap: anywhere }
+.phone { display: inline-block }
 
 .cover {
   flex: none;

@@ -4,7 +4,7 @@ import locale
 import time { Date }
 import ../rules/bookmobile { Place }
 import ../rules/line { Book }
-import ../rules/route { ReaderId, StopId }
+import ../rules/route { Reader, ReaderId, StopId }
 import ../state
 
 const hues = [30, 245, 85, 190, 325, 140, 55, 285, 0, 215, 110]
@@ -53,5 +53,16 @@ pub view BookLine(book: Book, children: view()) {
   <div class="book">
     <span class="cover painted" style.--hue="{cover_seed(book) % 360}"></span>
     <div><cite>{book.title}</cite><small>children()</small></div>
+  </div>
+}
+
+// A reader's name and any phone number, with `children` as the lines under them.
+pub view Contact(reader: Reader, children: view()) {
+  <div class="contact">
+    <span>
+      <b>{reader.name}</b>
+      if not reader.phone.is_empty() { " · " <span class="phone">{reader.phone}</span> }
+    </span>
+    <small>children()</small>
   </div>
 }

@@ -6,6 +6,7 @@ import ../rules/line { Barcode, Book, Ticket }
 import ../rules/lists
 import ../rules/route { Reader, ReaderId, Route, StopId }
 import ../state
+import ./away { Attendance }
 import ./labels { BookLine, PlaceTag, StopTag, short_date, stop_name }
 
 fn miss(stop: StopId) {
@@ -24,7 +25,12 @@ pub view MissDialog(stop: StopId, on.close) {
     >
       // With the focus on a button, a long list would open scrolled past its first readers.
       <h2 tabindex="-1" autofocus>"Can't get to {stop_name(stop)}?"</h2>
-      <Diversions van={preview} stop={stop} empty="No books were waiting for this stop."/>
+      <Diversions
+        van={preview}
+        stop={stop}
+        empty="No books were waiting for this stop."
+        is_preview
+      />
       <footer>
         <button type="button" on.click={on.close()}>"Cancel"</button>
         <button class="primary">"Miss this stop"</button>
@@ -34,7 +40,7 @@ pub view MissDialog(stop: StopId, on.close) {
 }
 
 // In `van`, the stop has already been missed.
-pub view Diversions(van: Bookmobile, stop: StopId, empty: Str) {
+pub view Diversions(van: Bookmobile, stop: StopId, empty: Str, is_preview: Bool = false) {
   live barcodes = lists.missed_collections(van, stop)
   live tickets = lists.missed_deliveries(van, stop)
 
@@ -43,11 +49,15 @@ pub view Diversions(van: Bookmobile, stop: StopId, empty: Str) {
     "Everyone keeps their place in line, and any book that's set aside for them."
   </p>
   if @barcodes.is_empty() and @tickets.is_empty() { <p class="muted">{empty}</p> }
-  if not @barcodes.is_empty() { <ComingBack van={van} barcodes={@barcodes}/> }
-  if not @tickets.is_empty() { <GoingOut van={van} tickets={@tickets}/> }
+  if not @barcodes.is_empty() {
+    <ComingBack van={van} barcodes={@barcodes} is_preview={is_preview}/>
+  }
+  if not @tickets.is_empty() {
+    <GoingOut van={van} tickets={@tickets} is_preview={is_preview}/>
+  }
 }
 
-view ComingBack(van: Bookmobile, barcodes: [Barcode]) {
+view ComingBack(van: Bookmobile, barcodes: [Barcode], is_preview: Bool) {
   <div>
     <h3 class="eyebrow">"Coming back"</h3>
     <ul class="rows">
@@ -60,13 +70,14 @@ view ComingBack(van: Bookmobile, barcodes: [Barcode]) {
             <StopTag stop={van.route.meeting_stop(loan.reader)}/>
             <small>{occasion(van.route, loan.reader)}</small>
           </div>
+          if not is_preview { <Attendance reader={loan.reader}/> }
         </li>
       }
     </ul>
   </div>
 }
 
-view GoingOut(van: Bookmobile, tickets: [Ticket]) {
+view GoingOut(van: Bookmobile, tickets: [Ticket], is_preview: Bool) {
   <div>
     <h3 class="eyebrow">"Going out"</h3>
     <ul class="rows diversions">
@@ -78,6 +89,7 @@ view GoingOut(van: Bookmobile, tickets: [Ticket]) {
             <PlaceTag place={:crate(van.route.meeting_stop(wish.reader))}/>
             <small>{occasion(van.route, wish.reader)}</small>
           </div>
+          if not is_preview { <Attendance reader={wish.reader}/> }
         </li>
       }
     </ul>

@@ -6,6 +6,11 @@ import ./driver { drive_on, look_at, miss_stop, scan, take_back }
 
 with test_tabs
 
+// On a stop's card, each row ends with a button, which away.tests tries.
+fn read_rows(tab: BrowserTab, selector: Str) -> List<Text> {
+  tab.texts(css(selector)).map(row => Text(row.strip_suffix(" Mark away…") else row))
+}
+
 test "the dialog shows where each book would go, and Cancel changes nothing" {
   tab = open_tab("/")
   look_at(tab, "Quarry Hill")
@@ -92,7 +97,7 @@ test "a reader who only has a book to bring back is named" {
   look_at(tab, "Two Churches")
   for (button, place) in [("Road closed…", "dialog"), ("Miss this stop", ".stop")] {
     tab.click(button)
-    expect tab.texts(css("{place} h3, {place} li"))
+    expect read_rows(tab, "{place} h3, {place} li")
       == ["Coming back", "Hatchet Eli Stoltz · 555-0111 Larkspur Alternate stop, today"]
     expect not tab.has_text(css(place), "No books")
   }
@@ -133,7 +138,7 @@ test "books that are coming back are listed apart from those that are going out"
 
   for (button, place) in [("Road closed…", "dialog"), ("Miss this stop", ".stop")] {
     tab.click(button)
-    expect tab.texts(css("{place} h3, {place} li")) == rows
+    expect read_rows(tab, "{place} h3, {place} li") == rows
   }
 }
 
@@ -161,7 +166,7 @@ test "each stop of a run that was called off names its readers" {
   tab.click("Call off the rest of the run…")
   tab.click("Call it off")
   look_at(tab, "Two Churches")
-  expect tab.texts(css(".stop li"))
+  expect read_rows(tab, ".stop li")
     .has("Hatchet Eli Stoltz · 555-0111 Two Churches Next visit, Mar 15")
 }
 
@@ -173,7 +178,7 @@ test "a reader with no phone is still named, and their slip still mentions the a
   tab.click("Save")
   tab.click("Today")
   miss_stop(tab, "Two Churches")
-  expect tab.texts(css(".stop li")) == ["Hatchet Eli Stoltz Larkspur Alternate stop, today"]
+  expect read_rows(tab, ".stop li") == ["Hatchet Eli Stoltz Larkspur Alternate stop, today"]
   scan(tab, "B103")
   expect tab.is_visible("Larkspur is Eli Stoltz's alternate stop, so let them know.")
 }
@@ -196,7 +201,7 @@ fn call_for(name: Str, missed: [Text]) -> Call {
 }
 
 fn expect_named(tab: BrowserTab, place: Str, titles: [Text], readers: [Text], missed: [Text]) {
-  rows = tab.texts(css("{place} li"))
+  rows = read_rows(tab, "{place} li")
   expect rows.size == titles.size and tab.has_text(css(place), "No books") == titles.is_empty()
   for at, title in titles {
     call = call_for(readers[at], missed)

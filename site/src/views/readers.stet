@@ -29,10 +29,7 @@ fn rows() -> List<Row> {
 
 fn remove(row: Row) {
   id = row.id else return
-  if state.attempt(
-    "removing a reader",
-    it => it.van.change_route(route => route.remove_reader(id)),
-  ) {
+  if state.attempt("removing a reader", it => it.remove_reader(id)) {
     toasts.show("Removed {row.details.name}.")
   }
 }

@@ -14,5 +14,5 @@
 .destination :global(svg) { width: 2.2rem; height: 2.2rem }
 .destination h2 { margin: 0; font: 700 2.1rem / 1.1 var(--font-heading); text-wrap: wrap }
 .destination p { margin: 0 }
-.others { margin: 0; font-size: 0.92rem }
+.others, .away { margin: 0; font-size: 0.92rem }
 button { width: 100%; min-height: 3rem }

@@ -4,6 +4,7 @@ import widgets/dialog
 import ../rules/line { Barcode, Book, Reservation, Ticket }
 import ../rules/lists
 import ../state
+import ./away { away_label }
 import ./labels { BookLine, hue, long_date, place_name, reader_name, short_date, stop_name }
 
 var returned: Barcode? = none
@@ -50,6 +51,7 @@ view Slip(barcode: Str, book: Book) {
           <p>"Nobody is waiting for it."</p>
         </div>
       }
+      <AwayInLine book={book}/>
       <button class="primary" autofocus on.click={close()}>"Done, it's there"</button>
     </div>
   </dialog.AlertDialog>
@@ -99,4 +101,21 @@ view OthersInLine(chosen: Ticket) {
       </li>
     }
   </ol>
+}
+
+view AwayInLine(book: Book) {
+  tickets = lists.away_in_line(state.van, book)
+
+  if tickets.is_empty() { return }
+
+  <h3 class="eyebrow">"Away, and keeping their place"</h3>
+  <ul class="away">
+    for ticket in tickets {
+      wish = state.van.line[ticket]
+      <li>
+        <b>{reader_name(wish.reader)}</b>
+        ", in line since {short_date(wish.since)} · {away_label(state.van.away[wish.reader])}"
+      </li>
+    }
+  </ul>
 }

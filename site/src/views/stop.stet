@@ -5,6 +5,7 @@ import ../rules/lists
 import ../rules/refusal { check_unchanged }
 import ../rules/route { StopId }
 import ../state
+import ./away { AwayList }
 import ./handover { HandoverList }
 import ./labels { hue, long_date, stop_name }
 import ./missed { Diversions, MissDialog }
@@ -67,6 +68,7 @@ pub view StopCard(stop: StopId, on.find_van) {
     } else {
       <HandoverList stop={stop}/>
     }
+    <AwayList stop={stop}/>
     <footer class="row">
       <RoadButton stop={stop}/>
       current = state.route.current_stop()

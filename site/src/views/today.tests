@@ -26,7 +26,7 @@ test "a return goes to the longest wait ahead, and joins that stop's list" {
 
   look_at(tab, "Heron Landing")
   expect tab.texts(css(".outgoing cite")) == ["Braiding Sweetgrass", "H Is for Hawk"]
-  expect tab.count(css(".outgoing button")) == 0
+  expect tab.count(css(".outgoing button"), showing: "Hand over") == 0
 }
 
 test "a return that nobody wants goes on the shelves, even after a double click" {
