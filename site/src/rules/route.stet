@@ -11,16 +11,27 @@ pub type ReaderId = distinct Int
 pub type Outcome = served | missed
 pub data Visit { day: Date, outcome: Outcome }
 
-// `rank` is the stop's place in the order of driving.
+// `rank` is the stop's place in the order of driving. `earlier_miss` is the day of the latest miss
+// that `last_visit` no longer shows.
 pub data Stop {
   name: Text,
   note: Text = "",
   rank: Int = 0,
   next_visit: Date,
   last_visit: Visit? = none,
+  earlier_miss: Date? = none,
 }
 
 pub fn Stop.was_missed(self) -> Bool { @last_visit?.outcome == :missed }
+
+fn Stop.last_miss(self) -> Date? {
+  if @was_missed() { @last_visit?.day } else { @earlier_miss }
+}
+
+fn Stop.set_visits(edit self, last_visit: Visit?, next_visit: Date) {
+  @earlier_miss = @last_miss()
+  (@last_visit, @next_visit) = (last_visit, next_visit)
+}
 
 pub data Reader { name: Text, phone: Text = "", home: StopId, alternate: StopId? = none }
 
@@ -38,6 +49,12 @@ pub type Route {
   }
   // Only starting a run changes the day.
   claim every method except [start_next_run] { @today == old @today }
+  // A miss is remembered all day, however the stop is put back on the route.
+  claim every method except [start_next_run] {
+    every id, _ in @stops {
+      if (old self).was_missed_today(id) { @was_missed_today(id) }
+    }
+  }
   // No stop is left with a visit in the past, which the van would never make.
   claim every method {
     if (old self).has_no_visit_past() { @has_no_visit_past() }
@@ -58,6 +75,12 @@ pub fn Route.is_stop_ahead(self, id: StopId) -> Bool { @stops.get(id)?.next_visi
 pub fn Route.outcome_today(self, id: StopId) -> Outcome? {
   visit = try (try @stops.get(id)).last_visit
   if visit.day == @today and not @is_stop_ahead(id) { visit.outcome } else { none }
+}
+
+pub fn Route.was_missed_today(self, id: StopId) -> Bool {
+  claim if @outcome_today(id) == :missed { result }
+
+  @stops.get(id) is some(stop) and stop.last_miss() == @today
 }
 
 // Returns the stop where the van will next meet a reader. This is worked out and never stored, so
@@ -123,12 +146,15 @@ pub fn Route.close_stop(edit self, id: StopId, outcome: Outcome) {
   claim succeeds == (old self).can_close(id)
   claim if succeeds { @stops[id].next_visit == @today.plus_days(14) }
   claim if succeeds { @outcome_today(id) == outcome }
+  claim if succeeds {
+    @was_missed_today(id) == (outcome == :missed or (old self).was_missed_today(id))
+  }
+
   claim @only_changed(id, old self)
 
   if not @is_stop_ahead(id) { fail Refusal.stop_not_ahead }
   next_visit = @in_two_weeks()
-  @stops[id].next_visit = next_visit
-  @stops[id].last_visit = Visit { day: @today, outcome }
+  @stops[id].set_visits(Visit { day: @today, outcome }, next_visit)
 }
 
 pub spec fn Route.can_close(self, id: StopId) -> Bool {
@@ -150,11 +176,11 @@ pub spec fn Route.has_missed_just(self, ids: [StopId], was: Route) -> Bool {
 pub fn Route.reopen_stop(edit self, id: StopId) {
   claim succeeds == ((old self).outcome_today(id) is not none)
   claim if fails { identical(self, old self) } else { @is_stop_ahead(id) }
+  claim @was_missed_today(id) == (old self).was_missed_today(id)
   claim @only_changed(id, old self)
 
   if @outcome_today(id) is none { fail Refusal.stop_not_behind }
-  @stops[id].next_visit = @today
-  @stops[id].last_visit = none
+  @stops[id].set_visits(none, @today)
 }
 
 // The day, the readers and every other stop are as they were.

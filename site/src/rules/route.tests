@@ -27,8 +27,24 @@ test "a cleared road brings its readers back" {
   route.close_stop(mill, :missed)
   expect route.close_stop(mill, :missed) fails Refusal.stop_not_ahead
   route.reopen_stop(mill)
-  expect route == valley()
+  var expected = valley()
+  expected.stops[mill].earlier_miss = january(8)
+  expect route == expected
   expect route.reopen_stop(lake) fails Refusal.stop_not_behind
+}
+
+test "a miss is remembered for the day, however the stop is put back" {
+  var route = valley()
+  route.close_stop(mill, :missed)
+  for is_edited in each([true, false], [false, true]) {
+    if is_edited { route.edit_stop(mill, "Mill", "", january(8)) } else { route.reopen_stop(mill) }
+    expect route.was_missed_today(mill) and not route.was_missed_today(ford)
+    route.close_stop(mill, :served)
+  }
+
+  for id in [ford, ridge] { route.close_stop(id, :served) }
+  route.start_next_run()
+  expect not route.was_missed_today(mill)
 }
 
 test "runs follow each other through the fortnight" {
