@@ -25,6 +25,10 @@ claim never uses Route.remove_stop except [Logbook.remove_stop]
 claim never uses Route.remove_reader except [Logbook.remove_reader]
 claim never uses Route.start_next_run except [Logbook.start_next_run]
 
+// However a stop is left, its no-shows are counted by that record.
+claim never uses Route.close_stop except [Bookmobile.miss_stop, Bookmobile.leave_stop]
+claim never uses Bookmobile.leave_stop except [Logbook.leave_stop]
+
 // A reader or a stop is only ever saved by the function that keeps their names apart.
 claim never uses Route.put_reader except [entry.save_reader]
 claim never uses Route.add_stop except [entry.save_stop]

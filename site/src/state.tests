@@ -94,7 +94,7 @@ test "records and backups from an earlier page open as they are" {
   if each(true, false) { restore(tab, text.bytes) } else { tab.store(:unsent, "logbook", text) }
   tab.visit("/records")
   expect tab.texts(css("td .badge")) == ["No. 1 in line", "No. 1 in line, no copy in stock"]
-  expect json.encode(saved(tab)).replace(`,"ended":[],"away":[]`, "") == text
+  expect json.encode(saved(tab)).replace(`,"ended":[],"away":[],"last_chance":[],"last_no_show":[]`, "") == text
 }
 
 const warning = "The records saved in this browser can't be read"

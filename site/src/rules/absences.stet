@@ -72,11 +72,17 @@ fn Bookmobile.send_away(edit self, readers: [ReaderId]) {
   spec was = old self
   claim @has_served_in_turn(was) and identical(@route, was.route)
 
-  for reader in readers { _ = @away.get_or_insert(reader, Absence {}) }
+  theirs = ready_for(@line, readers)
+  for reader in readers {
+    had_no_show = @last_chance.swap_remove(reader)
+    uncollected = theirs
+      .filter(ticket => had_no_show and @line[ticket].reader == reader)
+      .map(ticket => @line[ticket].book)
+    _ = @away.get_or_insert(reader, Absence { uncollected })
+  }
 
   var freed = List<Barcode>()
-  theirs = @line.keys().filter(ticket => readers.has(@line[ticket].reader))
-  for ticket in theirs.sorted_by(ticket => (@line[ticket].since, ticket)) {
+  for ticket in theirs {
     if @line[ticket].set_aside.take() is some(barcode) { freed.push(barcode) }
   }
 

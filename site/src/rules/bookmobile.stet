@@ -2,14 +2,14 @@
 import json { Json }
 import time { Date }
 import ./line {
-  Absence, Away, Barcode, Book, Ended, Line, Reservation, Ticket, goes_before, has_no_repeats,
-  is_next, keeps_place, next_in_line, same_places,
+  Absence, Away, Barcode, Book, Ended, Line, Reservation, Ticket, goes_before, has_copy_ready,
+  ready_for, has_no_repeats, is_next, keeps_place, next_in_line, same_places,
 }
 import ./refusal { Refusal }
 import ./route { ReaderId, Route, StopId }
 import ./spelling { is_same_book, is_same_name }
 
-part absences, driving, lending
+part absences, driving, lending, no_shows
 
 pub data Loan { reader: ReaderId, due: Date }
 pub type Place = shelves | crate(StopId) | with_reader(Loan)
@@ -32,6 +32,8 @@ fn Place.exists_on(self, route: Route) -> Bool {
   }
 }
 
+// `last_chance` has the readers with a no-show against them. `last_no_show` has the day of each
+// reader's latest, even if it has been cleared.
 pub type Bookmobile {
   pub readonly route: Route,
   pub readonly copies: Map<Barcode, BookCopy> = Map(),
@@ -39,11 +41,16 @@ pub type Bookmobile {
   next_ticket: Ticket = 1,
   pub readonly ended: Set<Ended> = Set(),
   pub readonly away: Away = Map(),
+  pub readonly last_chance: Set<ReaderId> = Set(),
+  pub readonly last_no_show: Map<ReaderId, Date> = Map(),
 }
   // Every copy is in a real place, and every reservation has a real reader.
   claim every _, item in @copies { item.place.exists_on(@route) }
   claim every ticket, wish in @line { @route.readers.has(wish.reader) and ticket < @next_ticket }
   claim every reader, _ in @away { @route.readers.has(reader) }
+  claim every reader, _ in @last_no_show { @route.readers.has(reader) }
+  // A no-show lasts only while its reader has a copy set aside.
+  claim every reader in @last_chance { has_copy_ready(@line, reader) }
   // No copy is set aside for a reader who's away.
   claim every _, wish in @line { wish.set_aside is none or not @away.has(wish.reader) }
   // What's set aside is a copy of the right book, and is on the van.
@@ -83,6 +90,16 @@ pub type Bookmobile {
   // everyone else.
   claim every method except [leave_line, cancel, hand_over, add_copy, remove_copy] {
     @keeps_places(old self)
+  }
+  // Only driving on counts against a reader, and so missing a stop never does.
+  claim every method except [leave_stop] { (old @last_chance).has_all(@last_chance) }
+  // A no-show is cleared only by borrowing a book, or by having no copy set aside.
+  claim every method except [hand_over, lend] {
+    every reader in old @last_chance { @last_chance.has(reader) == has_copy_ready(@line, reader) }
+  }
+  // Nothing else marks a reader away or back, or changes their date.
+  claim every method except [mark_away, mark_back, send_away, leave_stop] {
+    every id, _ in @route.readers { @away.get(id) == (old @away).get(id) }
   }
   // Nobody joins the line except by reserving.
   claim every method except [reserve] {
@@ -272,6 +289,7 @@ fn Bookmobile.leave_line(edit self, ticket: Ticket) {
 
   wish = @line.swap_remove(ticket) else panic("the ticket is in line")
   @ended.add(wish.ended(@route))
+  if not has_copy_ready(@line, wish.reader) { @last_chance.swap_remove(wish.reader) }
   barcode = wish.set_aside else return
   if next_in_line(@line, @route, @away, wish.book) is some(next) {
     // The reservation that ended had a copy, so it was never a rival.
@@ -343,6 +361,8 @@ pub fn Bookmobile.remove_copy(edit self, barcode: Str) {
   if @ticket_for(barcode) is some(ticket) {
     spare = @spare_copy(@line[ticket].book)
     @line[ticket].set_aside = spare
+    reader = @line[ticket].reader
+    if not has_copy_ready(@line, reader) { @last_chance.swap_remove(reader) }
   }
 
   // Every other copy that was promised still is, so none has become a spare.

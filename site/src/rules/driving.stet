@@ -42,6 +42,7 @@ pub fn Bookmobile.miss_stop(edit self, stop: StopId) {
 pub spec fn Bookmobile.has_missed(self, stop: StopId, was: Bookmobile) -> Bool {
   identical(@line, was.line)
     and identical(@copies, was.copies)
+    and @has_same_attendance(was)
     and @route.only_changed(stop, was.route)
     and @route.outcome_today(stop) == :missed
     and @route.stops[stop].next_visit == was.route.today.plus_days(14)
@@ -52,11 +53,13 @@ pub fn Bookmobile.call_off_run(edit self) {
   spec was = old self
   claim if was.route.today.plus_days(14) is not none { succeeds }
   claim identical(@line, was.line) and identical(@copies, was.copies)
+  claim @has_same_attendance(was)
   claim if succeeds { @route.has_missed_just(was.route.stops.keys(), was.route) }
 
   stops = @route.todays_stops()
   for at, stop in stops {
     invariant @route.has_missed_just(stops[..at], was.route)
+    invariant @has_same_attendance(was)
 
     if @route.is_stop_ahead(stop) { @miss_stop(stop) }
   }
@@ -79,6 +82,7 @@ pub fn Bookmobile.change_route(edit self, change: fn(edit Route) fails Refusal) 
 
   // A later reader may be given the id of one who's removed.
   @away.retain((reader, _) => changed.readers.has(reader))
+  @last_no_show.retain((reader, _) => changed.readers.has(reader))
 }
 
 // A later sheet may have either name for a reader who's been renamed, so both are remembered.

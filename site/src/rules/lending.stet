@@ -57,6 +57,7 @@ pub fn Bookmobile.hand_over(edit self, ticket: Ticket) -> Barcode {
   barcode = copy (wish.set_aside else fail Refusal.no_copy_ready)
   loan = Loan { reader: wish.reader, due: @route.in_two_weeks() }
   @ended.add(wish.ended(@route))
+  @last_chance.swap_remove(loan.reader)
   @copies[barcode].place = :with_reader(loan)
   @line.swap_remove(ticket)
   barcode
@@ -95,6 +96,7 @@ pub fn Bookmobile.lend(edit self, barcode: Str, reader: ReaderId) {
   if @ticket_for(barcode) is not none { fail Refusal.set_aside }
   if @reservation_of(reader, item.book) is not none { fail Refusal.already_reserved }
   loan = Loan { reader, due: @route.in_two_weeks() }
+  @last_chance.swap_remove(reader)
   @copies[barcode].place = :with_reader(loan)
 }
 
@@ -112,13 +114,17 @@ pub spec fn Bookmobile.has_lent(self, barcode: Str, reader: ReaderId, was: Bookm
   @went_out(barcode, reader, was) and identical(@line, was.line)
 }
 
-// The copy is with this reader, and is due two weeks from the day of the run.
+// The copy is with this reader, and is due two weeks from the day of the run. Their no-show is
+// cleared, and nobody else's.
 pub spec fn Bookmobile.went_out(self, barcode: Str, reader: ReaderId, was: Bookmobile) -> Bool {
   @only_moved(barcode, was)
     and identical(@route, was.route)
     and @copies[barcode].place is :with_reader(loan)
     and loan.reader == reader
     and loan.due == was.route.today.plus_days(14)
+    and every id: ReaderId {
+      @last_chance.has(id) == (id != reader and was.last_chance.has(id))
+    }
 }
 
 // No copy has come or gone, and none but this one has changed its place.

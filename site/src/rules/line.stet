@@ -27,8 +27,9 @@ pub fn Reservation.ended(self, route: Route) -> Ended {
   Ended { reader: route.readers[@reader].name, book: @book, since: @since }
 }
 
-// With no date, a reader is away until further notice.
-pub data Absence { until: Date? = none }
+// With no date, a reader is away until further notice. If they left with a no-show against them,
+// `uncollected` has the books that they gave up.
+pub data Absence { until: Date? = none, uncollected: List<Book> = [] }
 pub type Away = Map<ReaderId, Absence>
 
 pub fn Absence.is_over_by(self, day: Date) -> Bool { @until is some(until) and until <= day }
@@ -38,6 +39,23 @@ pub fn Reservation.is_waiting_for(self, book: Book, away: Away) -> Bool {
   claim result == (@book == book and @set_aside is none and away.get(@reader) is none)
 
   @book == book and @set_aside is none and not away.has(@reader)
+}
+
+pub fn has_copy_ready(line: Line, reader: ReaderId) -> Bool {
+  line.any((_, wish) => wish.reader == reader and wish.set_aside is not none)
+}
+
+// Returns these readers' reservations that have a copy set aside, with the oldest first.
+pub fn ready_for(line: Line, readers: [ReaderId]) -> List<Ticket> {
+  claim every ticket: Ticket {
+    result.has(ticket) == (line.get(ticket) is some(wish) and readers.has(wish.reader) and wish.set_aside is not none)
+  }
+
+  claim every at in 1..result.size { has_waited_longest(line, result[at - 1], result[at]) }
+
+  line.keys()
+    .filter(ticket => readers.has(line[ticket].reader) and line[ticket].set_aside is not none)
+    .sorted_by(ticket => (line[ticket].since, ticket))
 }
 
 pub spec fn has_waited_longest(line: Line, first: Ticket, other: Ticket) -> Bool {

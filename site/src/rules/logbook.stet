@@ -12,7 +12,14 @@ pub table Deed | label: Str {
 }
 
 // This has its own copy of the names, so that it still reads well if a book is struck off.
-pub data Exchange { stop: StopId?, deed: Deed, barcode: Barcode, book: Book, reader: Text, reader_id: ReaderId? = none }
+pub data Exchange {
+  stop: StopId?,
+  deed: Deed,
+  barcode: Barcode,
+  book: Book,
+  reader: Text,
+  reader_id: ReaderId? = none,
+}
 
 // The id follows a reader who's renamed. An earlier page saved only the name.
 pub fn Exchange.is_with(self, id: ReaderId, route: Route) -> Bool {
@@ -25,7 +32,14 @@ pub Logbook is Json
 fn Logbook.record(edit self, deed: Deed, barcode: Str, id: ReaderId) {
   book = @van.copies[barcode].book
   reader = @van.route.readers[id].name
-  @exchanges.push(Exchange { stop: @van.route.current_stop(), deed, barcode, book, reader, reader_id: id })
+  @exchanges.push(Exchange {
+    stop: @van.route.current_stop(),
+    deed,
+    barcode,
+    book,
+    reader,
+    reader_id: id,
+  })
 }
 
 // The day's record has one more entry, for this book and reader at the stop where the van is.
@@ -84,6 +98,26 @@ pub fn Logbook.lend(edit self, barcode: Str, reader: ReaderId) {
 
   @van.lend(barcode, reader)
   @record(:lent, barcode, reader)
+}
+
+// Returns the readers who have been handed or lent a book today.
+fn Logbook.borrowers(self) -> List<ReaderId> {
+  claim every id, _ in @van.route.readers {
+    result.has(id)
+      == any done in @exchanges { done.deed != :returned and done.is_with(id, @van.route) }
+  }
+
+  @van.route.readers.keys()
+    .filter(id => @exchanges.any(done => done.deed != :returned and done.is_with(id, @van.route)))
+}
+
+pub fn Logbook.leave_stop(edit self, stop: StopId) {
+  spec was = old self
+  claim succeeds == was.van.route.can_close(stop)
+  claim if fails { identical(self, was) } else { @van.has_left(stop, was.borrowers(), was.van) }
+  claim identical(@exchanges, was.exchanges)
+
+  @van.leave_stop(stop, @borrowers())
 }
 
 pub fn Logbook.start_next_run(edit self) {
@@ -148,8 +182,11 @@ pub fn Logbook.remove_reader(edit self, id: ReaderId) {
   }
 
   @van.change_route(it => it.remove_reader(id))
-  @exchanges =
-    @exchanges.map(done => if done.reader_id == id { Exchange { ..done, reader_id: none } } else { done })
+  @exchanges = @exchanges.map(done => if done.reader_id == id {
+    Exchange { ..done, reader_id: none }
+  } else {
+    done
+  })
 }
 
 pub fn Logbook.tally(self, deed: Deed) -> Int { @exchanges.count(done => done.deed == deed) }

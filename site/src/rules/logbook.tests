@@ -1,7 +1,8 @@
 import ./bookmobile { Place }
-import ./fixtures { january, valley }
+import ./fixtures { bo, cy, di, ed, ford, january, mill, ridge, valley }
 import ./lists
 import ./restoring
+import ./route { Reader }
 
 // There are few of everything, so that steps often meet.
 type Who = Int where 1 <= it <= 5
@@ -18,6 +19,8 @@ type Step =
   | repack(Which)
   | miss(Which)
   | reopen(Which)
+  | go_away(Who)
+  | come_back(Who)
   | drive_on
 
 fn title(which: Which) -> Book { Book { title: "Volume {which % 2}" } }
@@ -34,8 +37,10 @@ fn take_step(edit log: Logbook, step: Step) {
     :repack(which) => log.van.repack("{which}")
     :miss(stop) => log.van.miss_stop(StopId(stop))
     :reopen(stop) => log.van.change_route(it => it.reopen_stop(StopId(stop)))
+    :go_away(who) => log.van.mark_away(ReaderId(who), none)
+    :come_back(who) => log.van.mark_back([ReaderId(who)])
     :drive_on => match log.van.route.current_stop() {
-      some(stop) => log.van.change_route(it => it.close_stop(stop, :served))
+      some(stop) => log.leave_stop(stop)
       none => log.start_next_run()
     }
   }
@@ -63,4 +68,76 @@ test "saved text that promises a copy twice can't be read" {
 
   tampered = json.encode(log).replace(`"set_aside":"3"`, `"set_aside":"1"`)
   expect json.try_decode<Logbook>(tampered) is none
+}
+
+// Bo and Cy, at Mill, each have a copy of one title. Di, at Mill too, is waiting for it, and so are
+// Ann at Ford and Ed at Ridge. The van is at Mill.
+fn at_mill() -> Logbook {
+  var log = Logbook { van: Bookmobile(valley()) }
+  for which in [1, 2, 3] { take_step(edit log, :add_copy(which)) }
+  for (who, day) in [(3, 3), (2, 2), (4, 1), (1, 2), (5, 4)] {
+    take_step(edit log, :reserve(who, 1, day))
+  }
+
+  log.leave_stop(ford)
+  log
+}
+
+fn drive_on(edit log: Logbook, times: Int) {
+  for _ in 0..times { take_step(edit log, :drive_on) }
+}
+
+fn holder(log: Logbook, barcode: Str) -> ReaderId? {
+  log.van.line[try log.van.ticket_for(barcode)].reader
+}
+
+test "second no-shows all go away, and then their copies pass on with the stop behind the van" {
+  var log = at_mill()
+  drive_on(edit log, 6)
+  expect log.van.route.current_stop() == mill and log.van.last_chance == Set.of([bo, cy])
+  log.leave_stop(mill)
+  expect log.van.away.keys() == [bo, cy] and log.van.last_chance.is_empty()
+
+  // Bo's is the older reservation, so his copy goes first, to the one reader who's still ahead.
+  expect holder(log, "3") == ed and holder(log, "1") == di
+}
+
+test "a no-show counts once a day, even if it was cleared in between" {
+  var log = at_mill()
+  log.leave_stop(mill)
+  log.van.remove_copy("3")
+  for ticket in [3, 4, 5] { log.van.cancel(ticket) }
+  take_step(edit log, :add_copy(3))
+  expect holder(log, "3") == bo and log.van.last_chance.keys() == [cy]
+  take_step(edit log, :reopen(2))
+  log.leave_stop(mill)
+  expect log.van.last_chance.keys() == [cy] and log.van.away.is_empty()
+}
+
+test "a loan excuses its reader for the day, under a new name or in an earlier page's record" {
+  var log = at_mill()
+  log.lend("2", bo)
+  if each(true, false) {
+    log.van.change_route(it => {
+      it.put_reader(bo, Reader { name: "Bob", home: mill })
+      it.put_reader(cy, Reader { name: "Bo", home: mill })
+    })
+  } else {
+    log.exchanges[0].reader_id = none
+  }
+
+  log.leave_stop(mill)
+  expect log.van.last_chance.keys() == [cy]
+}
+
+test "a new reader doesn't inherit the day of one who was removed" {
+  var log = Logbook { van: Bookmobile(valley()) }
+  for step in [Step.add_copy(1), :reserve(5, 1, 1)] { take_step(edit log, step) }
+  log.leave_stop(ridge)
+  for step in [Step.hand_over(1), :take_back(1), :reopen(3)] { take_step(edit log, step) }
+  log.remove_reader(ed)
+  log.van.change_route(it => it.put_reader(ed, Reader { name: "Flo", home: ridge }))
+  take_step(edit log, :reserve(5, 1, 2))
+  log.leave_stop(ridge)
+  expect log.van.last_chance.keys() == [ed]
 }

@@ -41,6 +41,10 @@ data Model {
   spots: Map<Int, Spot> = Map(),
   wishes: List<Wish> = [],
   away: Map<Int, Int?> = Map(),
+  warned: Set<Int> = Set(),
+  // These last for a day.
+  excused: Set<Int> = Set(),
+  missed: Set<Int> = Set(),
 }
 
 data Refused {}
@@ -121,6 +125,26 @@ fn Model.put_away(edit self, item: Int) {
 
 fn Model.leave(edit self, stop: Int, was_missed: Bool) {
   @stops[stop] = Halt { next: @today + 14, last: @today, was_missed }
+  if was_missed { @missed.add(stop) }
+  if @missed.has(stop) { return }
+
+  for reader in 1..=5 {
+    if readers_stops[reader - 1].0 != stop or not @has_copy(reader) { continue }
+    if not @excused.add(reader) { continue }
+    if not @warned.add(reader) { @away[reader] = none }
+  }
+
+  @release()
+}
+
+fn Model.has_copy(self, reader: Int) -> Bool {
+  @wishes.any(wish => wish.reader == reader and wish.held is not none)
+}
+
+fn Model.borrow(edit self, item: Int, reader: Int) {
+  @spots[item] = :out(reader, @today + 14)
+  @excused.add(reader)
+  @warned.swap_remove(reader)
 }
 
 fn needs(condition: Bool) {
@@ -142,7 +166,7 @@ fn Model.take_step(edit self, step: Step) {
     :cancel(reader, which) => @drop(@wish_of(reader, title_of(which)) else fail Refused {})
     :hand_over(reader, which) => {
       at = @wish_of(reader, title_of(which)) else fail Refused {}
-      @spots[@wishes[at].held else fail Refused {}] = :out(reader, @today + 14)
+      @borrow(@wishes[at].held else fail Refused {}, reader)
       @wishes.remove(at)
     }
     :add_copy(item) => {
@@ -162,7 +186,7 @@ fn Model.take_step(edit self, step: Step) {
     }
     :lend(item, reader) => {
       needs(@is_spare(item) and @wish_of(reader, title_of(item)) is none and not @away.has(reader))
-      @spots[item] = :out(reader, @today + 14)
+      @borrow(item, reader)
     }
     :take_back(item) => {
       needs(@spots.get(item) is some(:out(_, _)))
@@ -193,12 +217,14 @@ fn Model.take_step(edit self, step: Step) {
       some(stop) => @leave(stop, false)
       none => {
         today = @stops.values().map(stop => stop.next).min() else panic("there are stops")
-        @today = today
+        (@today, @excused, @missed) = (today, Set(), Set())
         @away.retain((_, until) => if until is some(day) { today < day } else { true })
         @offer_spares()
       }
     }
   }
+
+  @warned = @warned.filter(reader => @has_copy(reader))
 }
 
 fn book(which: Int) -> Book { Book { title: "{title_of(which)}" } }
@@ -233,7 +259,7 @@ fn take_step(edit log: Logbook, step: Step) {
     :come_back(who) => log.van.mark_back([ReaderId(who)])
     :call_off => log.van.call_off_run()
     :drive_on => match log.van.route.current_stop() {
-      some(stop) => log.van.change_route(it => it.close_stop(stop, :served))
+      some(stop) => log.leave_stop(stop)
       none => log.start_next_run()
     }
   }
@@ -258,6 +284,7 @@ fn expect_same(log: Logbook, model: Model) {
 
   expect Map.of(van.away.keys(), id => (Int(id), van.away[id].until.map(day => day_of(day))))
     == model.away
+  expect van.last_chance.map(id => Int(id)).sorted() == model.warned.keys().sorted()
 
   expect van.copies.size == model.spots.size
   for barcode, item in van.copies {
@@ -288,12 +315,15 @@ const busy_start: List<Step> = [
   :reserve(2, 2, 3),
 ]
 
-test "the van agrees with a plain model, over any days of driving" (
-  steps: List<Step>,
-  is_busy: Bool,
-) {
+// A fortnight later, the van is at Mill, where two readers are on their last chance for one title.
+const late_start: List<Step> = [
+  :add_copy(1), :add_copy(2), :add_copy(3), :reserve(3, 1, 3), :reserve(2, 1, 2), :reserve(2, 2, 1),
+  :reserve(4, 1, 1), :reserve(5, 1, 4), :reserve(1, 1, 1), :reserve(3, 2, 2),
+] + List.filled(7, Step.drive_on)
+
+test "the van agrees with a plain model, over any days of driving" (steps: List<Step>) {
   var log = Logbook { van: Bookmobile(valley()) }, model = Model {}
-  for step in if is_busy { busy_start + steps } else { steps } {
+  for step in each(List<Step>(), busy_start, late_start) + steps {
     var refusals = (false, false)
     model.take_step(step) catch _ { refusals.0 = true }
     take_step(edit log, step) catch _ { refusals.1 = true }

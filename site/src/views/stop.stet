@@ -27,7 +27,7 @@ action drive_on(stop: StopId) {
 
   state.attempt("leaving {name}", it => {
     check_unchanged(it.van.route.today, day)
-    it.van.change_route(route => route.close_stop(stop, :served))
+    it.leave_stop(stop)
   })
 
   Window.scroll("html", 0, 0)
