@@ -1,7 +1,7 @@
 // The lists that the driver works from. Each is worked out afresh, so none can go stale.
 import time { Date }
 import ./bookmobile { Bookmobile, Place }
-import ./line { Barcode, Book, Ticket, has_waited_longest }
+import ./line { Barcode, Book, Ticket, has_waited_longest, ready_for }
 import ./logbook { Deed, Logbook }
 import ./route { ReaderId, Route, StopId, days_between_visits }
 
@@ -180,6 +180,30 @@ pub fn away_from(van: Bookmobile, stop: StopId) -> List<ReaderId> {
   van.away.keys()
     .filter(id => van.route.readers[id].home == stop)
     .sorted_by(id => van.route.readers[id].name[..])
+}
+
+// A copy that a reader gives up, where it goes, and who it's then for.
+pub data Forfeit { reader: Text, barcode: Barcode, book: Book, place: Place, next_reader: Text? }
+
+// Returns what readers would give up by being marked away if the van left a stop now. It's in order
+// of reader, and each of them has a copy to give up.
+pub fn if_left(log: Logbook, stop: StopId) -> List<Forfeit> {
+  var later = copy log
+  later.leave_stop(stop) catch _ { return [] }
+  (was, van) = (log.van, later.van)
+  ready_for(was.line, van.away.keys())
+    .filter_map(ticket => {
+      wish = was.line[ticket]
+      barcode = try wish.set_aside
+      some(Forfeit {
+        reader: van.route.readers[wish.reader].name,
+        barcode,
+        book: wish.book,
+        place: van.proper_place(barcode),
+        next_reader: van.ticket_for(barcode).map(next => van.route.readers[van.line[next].reader].name),
+      })
+    })
+    .sorted_by(it => it.reader[..])
 }
 
 pub type Job = hand_over(Ticket) | take_back(due: Date) | done(Deed)

@@ -51,10 +51,13 @@ pub view BackButton(reader: ReaderId) {
 }
 
 // The foot of a reader's row on Today, under their book.
-pub view Attendance(reader: ReaderId) {
+pub view Attendance(reader: ReaderId, is_going_out: Bool = false) {
   <div class="attendance row">
     if state.van.away.get(reader) is some(absence) {
       <span class="badge warning">{away_label(absence)}</span>
+    }
+    if is_going_out and state.van.last_chance.has(reader) {
+      <span class="badge danger">"Last chance"</span>
     }
     <AwayButton reader={reader}/>
   </div>

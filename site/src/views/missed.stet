@@ -89,7 +89,7 @@ view GoingOut(van: Bookmobile, tickets: [Ticket], is_preview: Bool) {
             <PlaceTag place={:crate(van.route.meeting_stop(wish.reader))}/>
             <small>{occasion(van.route, wish.reader)}</small>
           </div>
-          if not is_preview { <Attendance reader={wish.reader}/> }
+          if not is_preview { <Attendance reader={wish.reader} is_going_out/> }
         </li>
       }
     </ul>

@@ -1,24 +1,46 @@
 // The card for one of today's stops.
 import icons { Icon }
 import widgets/dialog
-import ../rules/lists
+import ../rules/lists { Forfeit }
 import ../rules/refusal { check_unchanged }
 import ../rules/route { StopId }
 import ../state
 import ./away { AwayList }
 import ./handover { HandoverList }
-import ./labels { hue, long_date, stop_name }
+import ./labels { hue, long_date, place_name, stop_name }
 import ./missed { Diversions, MissDialog }
+
+fn leaving_detail(forfeits: [Forfeit]) -> Text {
+  var detail = ""
+  for at, it in forfeits {
+    if at == 0 or forfeits[at - 1].reader != it.reader {
+      detail.add("{it.reader} will be marked away, after a second no-show.\n")
+    }
+
+    place = if it.next_reader is some(name) {
+      "{place_name(it.place)}, for {name}"
+    } else {
+      "shelves"
+    }
+
+    detail.add("• {it.barcode}, {it.book.title}, goes to the {place}.\n")
+    if forfeits.get(at + 1)?.reader != it.reader { detail.add("\n") }
+  }
+
+  books = if forfeits.is_empty() { "Books" } else { "Other books" }
+  "{detail}{books} that weren't collected stay set aside for their readers. Books that didn't come back are asked for next time."
+}
 
 action drive_on(stop: StopId) {
   skip if running
 
   (name, day) = (stop_name(stop), state.route.today)
   left = lists.handover(state.log, stop).unfinished().size
+  forfeits = lists.if_left(state.log, stop)
   if left > 0 {
     is_sure = await dialog.confirm(
       "Leave {name} with {left.with_noun("book", "books")} still on the list?",
-      detail: "Books that weren't collected stay set aside for their readers. Books that didn't come back are asked for next time.",
+      detail: leaving_detail(forfeits),
       accept: "Leave anyway",
       decline: "Stay",
     )
@@ -27,7 +49,9 @@ action drive_on(stop: StopId) {
 
   state.attempt("leaving {name}", it => {
     check_unchanged(it.van.route.today, day)
+    forfeits_now = lists.if_left(it, stop)
     it.leave_stop(stop)
+    check_unchanged(forfeits_now, forfeits)
   })
 
   Window.scroll("html", 0, 0)

@@ -57,7 +57,7 @@ test "leaving early asks first, and keeps what wasn't collected" {
   expect tab.attribute(css(".van"), "style") == "--position: 1;"
   look_at(tab, "Alder Ford")
   expect tab.texts(css(".outgoing .badge, .outgoing .deed"))
-    == ["Kept for the next visit", "Handed over"]
+    == ["Kept for the next visit", "Last chance", "Handed over"]
   tab.click("Put back on today's route")
   tab.click("Hand over Charlotte's Web to June Whitlock")
 }

@@ -1,0 +1,109 @@
+import json
+import test_tabs { BrowserTab, css, open_tab }
+import ../rules/logbook { Logbook }
+import ../rules/route { ReaderId }
+import ./driver { drive_as_usual, drive_on, line_for, miss_stop, moves, sample_log, saved }
+
+with test_tabs
+
+// The readers whose rows on the stop's card say so.
+fn last_chances(tab: BrowserTab) -> List<Text> { tab.texts(css(".stop li:has(.danger) b")) }
+
+// Nobody has come for anything, and the van is back at Alder Ford.
+fn after_a_fortnight() -> Logbook {
+  var log = sample_log()
+  for _ in 0..2 {
+    while log.van.route.current_stop() is some(stop) { log.leave_stop(stop) }
+    log.start_next_run()
+  }
+
+  log
+}
+
+fn open_with(log: Logbook) -> BrowserTab {
+  tab = open_tab("/")
+  tab.store(:unsent, "logbook", json.encode(log))
+  tab.reload()
+  tab
+}
+
+test "the question on leaving names each reader who'll be away, and where each copy goes" {
+  var log = after_a_fortnight()
+  _ = log.van.reserve(ReaderId(1), log.van.copies["B210"].book, log.van.route.today)
+  _ = log.van.reserve(ReaderId(14), log.van.copies["B201"].book, log.van.route.today)
+  tab = open_with(log)
+  expect last_chances(tab) == ["June Whitlock", "Mabel Okafor", "Mabel Okafor"]
+  tab.click("Drive on")
+  expect tab.texts(css("dialog p")) == [
+    [
+      "June Whitlock will be marked away, after a second no-show.",
+      "• B202, Charlotte's Web, goes to the shelves.",
+      "Mabel Okafor will be marked away, after a second no-show.",
+      "• B201, Gilead, goes to the Saltmarsh crate, for Wen Liu.",
+      "• B210, Persuasion, goes to the shelves.",
+      "Other books that weren't collected stay set aside for their readers.",
+      "Books that didn't come back are asked for next time.",
+    ].join(" "),
+  ]
+  tab.click("Stay")
+  expect saved(tab) == log
+
+  drive_on(tab)
+  expect moves(tab) == [
+    "B201 · for Wen Liu: Alder Ford crate to Saltmarsh crate",
+    "B202: Alder Ford crate to Shelves",
+  ]
+}
+
+type Meanwhile = collects | is_wanted | loses_excuse | returns_a_book
+
+test "leaving is refused if another tab has changed who'll be away, or where a copy goes" {
+  set_time_limit(120s)
+  meanwhile = each(Meanwhile.all)
+  var ours = after_a_fortnight(), theirs = after_a_fortnight()
+  match meanwhile {
+    :collects => theirs.lend("B210", ReaderId(1))
+    :is_wanted =>
+      _ = theirs.van.reserve(ReaderId(14), ours.van.copies["B201"].book, ours.van.route.today)
+    // The question named nobody, and then the other tab undid these loans.
+    :loses_excuse => for (barcode, id) in [("B210", 1), ("B211", 3)] {
+      ours.lend(barcode, ReaderId(id))
+    }
+    :returns_a_book => theirs.take_back("B102")
+  }
+
+  tab = open_with(ours)
+  tab.click("Drive on")
+  tab.store(:unsent, "logbook", json.encode(theirs), is_heard: each(true, false))
+  tab.click("Leave anyway")
+  is_refused = tab.is_visible("Another tab has changed this since you opened it. Open it again.")
+  expect is_refused == (meanwhile != :returns_a_book) and is_refused == (saved(tab) == theirs)
+}
+
+test "a missed stop and a visit to an alternate neither count nor clear a no-show" {
+  set_time_limit(120s)
+  tab = open_tab("/")
+  drive_as_usual(tab, "Mar 15", "Quarry Hill")
+  miss_stop(tab, "Quarry Hill")
+  expect last_chances(tab) == ["Hattie Boone"]
+  tab.click("Show Heron Landing")
+  drive_as_usual(tab, "Mar 15", "Library")
+  expect line_for(tab, "Piranesi")[0] == "Hattie Boone, Feb 1: B204 set aside"
+
+  drive_as_usual(tab, "Mar 29", "Quarry Hill")
+  expect last_chances(tab) == ["Hattie Boone"]
+  drive_on(tab)
+  expect line_for(tab, "Piranesi")[0] == "Hattie Boone, Feb 1: Away"
+}
+
+test "a stop that was missed doesn't count when it's reopened that day" {
+  set_time_limit(120s)
+  tab = open_tab("/")
+  miss_stop(tab, "Alder Ford")
+  tab.click("Put back on today's route")
+  tab.reload()
+  drive_on(tab)
+  drive_as_usual(tab, "Mar 15", "Alder Ford")
+  expect tab.texts(css(".outgoing b")) == ["June Whitlock", "Mabel Okafor"]
+  expect last_chances(tab) == []
+}
