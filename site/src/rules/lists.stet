@@ -182,6 +182,25 @@ pub fn away_from(van: Bookmobile, stop: StopId) -> List<ReaderId> {
     .sorted_by(id => van.route.readers[id].name[..])
 }
 
+// Returns the day's no-shows. One who's away stays until they're back, and any other until it's
+// cleared.
+pub fn no_shows_to_phone(van: Bookmobile) -> List<ReaderId> {
+  claim every id, _ in van.route.readers {
+    result.has(id) == (van.last_no_show.get(id) == van.route.today
+      and (van.last_chance.has(id) or (van.away.has(id) and van.away[id].uncollected.size > 0)))
+  }
+
+  van.last_no_show.keys()
+    .filter(id => van.last_no_show[id] == van.route.today and (van.last_chance.has(id) or van.away.get(id)?.uncollected.is_empty() == false))
+    .sorted_by(id => van.route.readers[id].name[..])
+}
+
+// Returns the books that are kept for a reader, or that they gave up if they're away.
+pub fn uncollected(van: Bookmobile, reader: ReaderId) -> List<Book> {
+  if van.away.get(reader) is some(absence) { return absence.uncollected }
+  ready_for(van.line, [reader]).map(ticket => van.line[ticket].book)
+}
+
 // A copy that a reader gives up, where it goes, and who it's then for.
 pub data Forfeit { reader: Text, barcode: Barcode, book: Book, place: Place, next_reader: Text? }
 

@@ -14,14 +14,14 @@ data Subject { id: ReaderId, reader: Reader, absence: Absence? }
 
 var subject: Subject? = none
 
-// Says "Away", with any date. Another year is shown, since it may be a slip.
-pub fn away_label(absence: Absence) -> Text {
-  day = absence.until else return "Away"
-  "Away until {if day.year == state.route.today.year { short_date(day) } else { locale.date(day) }}"
+// Another year is shown, since it may be a slip.
+pub fn how_long(absence: Absence) -> Text {
+  day = absence.until else return "until further notice"
+  "until {if day.year == state.route.today.year { short_date(day) } else { locale.date(day) }}"
 }
 
-pub fn away_until(absence: Absence) -> Text {
-  if absence.until is none { "Away until further notice" } else { away_label(absence) }
+pub fn away_label(absence: Absence) -> Text {
+  if absence.until is none { "Away" } else { "Away {how_long(absence)}" }
 }
 
 fn open(id: ReaderId) {
@@ -74,7 +74,9 @@ pub view AwayList(stop: StopId) {
       for id in @readers {
         absence = state.van.away.get(id) else continue
         <li>
-          <Contact reader={state.route.readers[id]}>{away_until(absence)}</Contact>
+          <Contact reader={state.route.readers[id]}>
+            <small>"Away {how_long(absence)}"</small>
+          </Contact>
           <div class="choices row end"><AwayButton reader={id}/><BackButton reader={id}/></div>
         </li>
       }

@@ -54,6 +54,12 @@ pub fn moves(tab: BrowserTab) -> List<Text> {
   tab.texts(css(".repack small, .way .tag")).chunks(3).map(it => "{it[0]}: {it[1]} to {it[2]}")
 }
 
+// The lines of the end-of-run card's list.
+pub fn to_phone(tab: BrowserTab) -> List<Text> {
+  look_at(tab, "Library")
+  tab.texts(css(".no-shows .contact > *"))
+}
+
 pub fn reserve(tab: BrowserTab, reader: Str, title: Str) {
   for label in ["Records", "Reservations", "Add a reservation"] { tab.click(label) }
   tab.type("Reader", reader)

@@ -63,6 +63,6 @@ pub view Contact(reader: Reader, children: view()) {
       <b>{reader.name}</b>
       if not reader.phone.is_empty() { " · " <span class="phone">{reader.phone}</span> }
     </span>
-    <small>children()</small>
+    children()
   </div>
 }

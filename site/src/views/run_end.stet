@@ -2,10 +2,13 @@
 import icons { Icon }
 import locale
 import widgets/dialog
+import ../rules/lists
 import ../rules/logbook { Deed }
 import ../rules/refusal { check_unchanged }
+import ../rules/route { ReaderId }
 import ../state
-import ./labels { long_date, stop_name }
+import ./away { AwayButton, how_long }
+import ./labels { Contact, long_date, short_date, stop_name }
 
 action call_off() {
   skip if running
@@ -43,6 +46,7 @@ pub view RunEnd() {
       }
       <div><dt>"Stops missed"</dt><dd>{@missed}</dd></div>
     </dl>
+    <NoShows/>
     if not @is_over {
       <button on.click={call_off()}>
         <Icon name={icons.construction}/>"Call off the rest of the run…"
@@ -61,5 +65,34 @@ pub view RunEnd() {
         </button>
       </footer>
     }
+  </div>
+}
+
+fn what_follows(reader: ReaderId) -> Text {
+  if state.van.away.get(reader) is some(absence) { return "Marked away {how_long(absence)}" }
+  home = state.route.readers[reader].home
+  day = if state.route.is_stop_ahead(home) { "today" } else { short_date(state.route.stops[home].next_visit) }
+  "Next visit to {stop_name(home)}, {day}"
+}
+
+view NoShows() {
+  live readers = lists.no_shows_to_phone(state.van)
+
+  if @readers.is_empty() { return }
+
+  <div class="no-shows">
+    <h3 class="eyebrow">"No-shows to phone"</h3>
+    <ul class="rows">
+      for id in @readers {
+        reader = state.route.readers.get(id) else continue
+        <li>
+          <Contact reader={reader}>
+            for at, book in lists.uncollected(state.van, id) key at { <cite>{book.title}</cite> }
+            <small>{what_follows(id)}</small>
+          </Contact>
+          <AwayButton reader={id}/>
+        </li>
+      }
+    </ul>
   </div>
 }

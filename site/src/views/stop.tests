@@ -2,7 +2,10 @@ import json
 import test_tabs { BrowserTab, css, open_tab }
 import ../rules/logbook { Logbook }
 import ../rules/route { ReaderId }
-import ./driver { drive_as_usual, drive_on, line_for, miss_stop, moves, sample_log, saved }
+import ./driver {
+  drive_as_usual, drive_on, line_for, miss_stop, moves, sample_log, saved, save_absence, lend,
+  look_at, mark_away, restore, to_phone,
+}
 
 with test_tabs
 
@@ -88,6 +91,7 @@ test "a missed stop and a visit to an alternate neither count nor clear a no-sho
   expect last_chances(tab) == ["Hattie Boone"]
   tab.click("Show Heron Landing")
   drive_as_usual(tab, "Mar 15", "Library")
+  expect to_phone(tab) == []
   expect line_for(tab, "Piranesi")[0] == "Hattie Boone, Feb 1: B204 set aside"
 
   drive_as_usual(tab, "Mar 29", "Quarry Hill")
@@ -103,7 +107,89 @@ test "a stop that was missed doesn't count when it's reopened that day" {
   tab.click("Put back on today's route")
   tab.reload()
   drive_on(tab)
+  expect to_phone(tab) == []
+  look_at(tab, "Millrace")
   drive_as_usual(tab, "Mar 15", "Alder Ford")
   expect tab.texts(css(".outgoing b")) == ["June Whitlock", "Mabel Okafor"]
   expect last_chances(tab) == []
+}
+
+test "a second no-show marks a reader away, which a backup keeps and one Undo takes back" {
+  set_time_limit(120s)
+  tab = open_tab("/")
+  drive_as_usual(tab, "Mar 1", "Library")
+  expect to_phone(tab)
+    == ["Hattie Boone · 555-0106", "Piranesi", "Next visit to Quarry Hill, Mar 15"]
+  tab.reload()
+  drive_as_usual(tab, "Mar 15", "Quarry Hill")
+  expect last_chances(tab) == ["Hattie Boone"]
+  before = saved(tab)
+  tab.click("Drive on")
+  expect tab.has_text(css("dialog"), "Hattie Boone will be marked away")
+  expect tab.has_text(css("dialog"), "B204, Piranesi, goes to the Larkspur crate, for Rosa Medina.")
+  tab.click("Leave anyway")
+  card: List<Text> = ["Hattie Boone · 555-0106", "Piranesi", "Marked away until further notice"]
+  expect to_phone(tab) == card
+
+  for label in ["Load", "Download a backup", "Today"] { tab.click(label) }
+  phone = open_tab("/load", browser: "phone")
+  restore(phone, tab.downloads()[0].body)
+  phone.click("Today")
+  expect to_phone(phone) == card and saved(phone) == saved(tab)
+
+  tab.click("Undo")
+  expect tab.texts(css(".stop h2, .outgoing small")) == ["Quarry Hill", "Hattie Boone · B204"]
+  expect last_chances(tab) == ["Hattie Boone"] and saved(tab) == before
+}
+
+fn put_back(tab: BrowserTab, stop: Str) {
+  look_at(tab, stop)
+  tab.click("Put back on today's route")
+}
+
+const mabels_call: List<Text> = [
+  "Mabel Okafor · 555-0101",
+  "Gilead",
+  "Next visit to Alder Ford, Mar 15",
+]
+
+// June has been lent a book, and so Mabel is the only no-show.
+fn leave_without_mabel() -> BrowserTab {
+  tab = open_tab("/")
+  lend(tab, "B210", "June Whitlock")
+  drive_on(tab)
+  tab
+}
+
+test "a no-show counts once a day, not after a loan, and is cleared by a handover" {
+  set_time_limit(120s)
+  tab = leave_without_mabel()
+  expect to_phone(tab) == mabels_call
+  put_back(tab, "Alder Ford")
+  drive_on(tab)
+  expect to_phone(tab) == mabels_call
+  expect line_for(tab, "Gilead") == ["Mabel Okafor, Feb 15: B201 set aside"]
+  tab.click("Today")
+  put_back(tab, "Alder Ford")
+  tab.click("Hand over Gilead to Mabel Okafor")
+  expect to_phone(tab) == []
+}
+
+test "a no-show who's marked away by hand stays on the card until they're back" {
+  set_time_limit(120s)
+  tab = leave_without_mabel()
+  look_at(tab, "Library")
+  tab.click("Mark Mabel Okafor away")
+  save_absence(tab)
+  tab.click("Change Mabel Okafor's date")
+  save_absence(tab, until: "2027-03-29")
+  expect to_phone(tab) == mabels_call[..2] + ["Marked away until Mar 29"]
+
+  look_at(tab, "Alder Ford")
+  tab.click("Mark Mabel Okafor back")
+  expect tab.count(css(".outgoing li"), showing: "Gilead") == 1 and last_chances(tab) == []
+  expect to_phone(tab) == []
+  mark_away(tab, "Mabel Okafor")
+  tab.click("Today")
+  expect to_phone(tab) == []
 }
