@@ -51,8 +51,8 @@ cite { font: 600 1.12em/1.25 var(--font-heading) }
 
 dialog.roomy { width: 38rem }
 
-/* A question's detail may have several lines. */
-dialog p { white-space: pre-line }
+/* The look pulls a question's detail up into a margin that these headings don't have. */
+dialog > h2 + p { margin-top: 0.5rem }
 
 /* A main card, with a narrower column beside it. */
 .desk { display: grid; grid-template-columns: minmax(0, 1fr); gap: 1rem; align-items: start }

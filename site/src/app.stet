@@ -20,7 +20,8 @@ claim never uses Bookmobile.take_back except [Logbook.take_back]
 claim never uses Bookmobile.hand_over except [Logbook.hand_over]
 claim never uses Bookmobile.lend except [Logbook.lend]
 
-// Nor does any leave that record pointing at a stop or a reader that's gone, or carry it into another day.
+// Nor does any leave that record pointing at a stop or a reader that's gone, or carry it into
+// another day.
 claim never uses Route.remove_stop except [Logbook.remove_stop]
 claim never uses Route.remove_reader except [Logbook.remove_reader]
 claim never uses Route.start_next_run except [Logbook.start_next_run]

@@ -94,7 +94,9 @@ test "records and backups from an earlier page open as they are" {
   if each(true, false) { restore(tab, text.bytes) } else { tab.store(:unsent, "logbook", text) }
   tab.visit("/records")
   expect tab.texts(css("td .badge")) == ["No. 1 in line", "No. 1 in line, no copy in stock"]
-  expect json.encode(saved(tab)).replace(`,"ended":[],"away":[],"last_chance":[],"last_no_show":[]`, "") == text
+  expect json.encode(saved(tab))
+      .replace(`,"ended":[],"away":[],"last_chance":[],"last_no_show":[]`, "")
+    == text
 }
 
 const warning = "The records saved in this browser can't be read"
@@ -140,7 +142,7 @@ table Change  | address: Str            | steps: Str {
   reserve     | "/records"              | "Add a reservation; Save"
   add_book    | "/records?show=books"   | "Add a book; Save"
   save_reader | "/records?show=readers" | "Wen Liu; Save"
-  mark_away | "/records?show=readers" | "Mark Wen Liu away; Save"
+  mark_away   | "/records?show=readers" | "Mark Wen Liu away; Save"
   drop_reader | "/records?show=readers" | "Remove Wen Liu"
   save_stop   | "/route"                | "Edit Millrace; Save"
   drop_stop   | "/route"                | "Remove Millrace"

@@ -48,7 +48,10 @@ pub fn has_copy_ready(line: Line, reader: ReaderId) -> Bool {
 // Returns these readers' reservations that have a copy set aside, with the oldest first.
 pub fn ready_for(line: Line, readers: [ReaderId]) -> List<Ticket> {
   claim every ticket: Ticket {
-    result.has(ticket) == (line.get(ticket) is some(wish) and readers.has(wish.reader) and wish.set_aside is not none)
+    result.has(ticket)
+      == (line.get(ticket) is some(wish)
+        and readers.has(wish.reader)
+        and wish.set_aside is not none)
   }
 
   claim every at in 1..result.size { has_waited_longest(line, result[at - 1], result[at]) }

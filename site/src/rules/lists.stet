@@ -186,12 +186,16 @@ pub fn away_from(van: Bookmobile, stop: StopId) -> List<ReaderId> {
 // cleared.
 pub fn no_shows_to_phone(van: Bookmobile) -> List<ReaderId> {
   claim every id, _ in van.route.readers {
-    result.has(id) == (van.last_no_show.get(id) == van.route.today
-      and (van.last_chance.has(id) or (van.away.has(id) and van.away[id].uncollected.size > 0)))
+    result.has(id)
+      == (van.last_no_show.get(id) == van.route.today
+        and (van.last_chance.has(id) or (van.away.has(id) and van.away[id].uncollected.size > 0)))
   }
 
   van.last_no_show.keys()
-    .filter(id => van.last_no_show[id] == van.route.today and (van.last_chance.has(id) or van.away.get(id)?.uncollected.is_empty() == false))
+    .filter(
+      id => van.last_no_show[id] == van.route.today
+        and (van.last_chance.has(id) or van.away.get(id)?.uncollected.is_empty() == false)
+    )
     .sorted_by(id => van.route.readers[id].name[..])
 }
 
@@ -201,28 +205,32 @@ pub fn uncollected(van: Bookmobile, reader: ReaderId) -> List<Book> {
   ready_for(van.line, [reader]).map(ticket => van.line[ticket].book)
 }
 
-// A copy that a reader gives up, where it goes, and who it's then for.
-pub data Forfeit { reader: Text, barcode: Barcode, book: Book, place: Place, next_reader: Text? }
+// A copy that a reader gives up. It goes to the shelves, or to a stop's crate for the next reader.
+// These have names and not ids, since they're what the driver reads and agrees to.
+pub data Forfeit { reader: Text, barcode: Barcode, book: Book, next: Recipient? }
+pub data Recipient { reader: Text, stop: Text }
 
 // Returns what readers would give up by being marked away if the van left a stop now. It's in order
 // of reader, and each of them has a copy to give up.
 pub fn if_left(log: Logbook, stop: StopId) -> List<Forfeit> {
   var later = copy log
   later.leave_stop(stop) catch _ { return [] }
-  (was, van) = (log.van, later.van)
-  ready_for(was.line, van.away.keys())
+  ready_for(log.van.line, later.van.away.keys())
     .filter_map(ticket => {
-      wish = was.line[ticket]
+      wish = log.van.line[ticket]
       barcode = try wish.set_aside
-      some(Forfeit {
-        reader: van.route.readers[wish.reader].name,
-        barcode,
-        book: wish.book,
-        place: van.proper_place(barcode),
-        next_reader: van.ticket_for(barcode).map(next => van.route.readers[van.line[next].reader].name),
-      })
+      reader = log.van.route.readers[wish.reader].name
+      some(Forfeit { reader, barcode, book: wish.book, next: recipient(later.van, barcode) })
     })
     .sorted_by(it => it.reader[..])
+}
+
+fn recipient(van: Bookmobile, barcode: Str) -> Recipient? {
+  id = van.line[try van.ticket_for(barcode)].reader
+  Recipient {
+    reader: van.route.readers[id].name,
+    stop: van.route.stops[van.route.meeting_stop(id)].name,
+  }
 }
 
 pub type Job = hand_over(Ticket) | take_back(due: Date) | done(Deed)
@@ -288,7 +296,13 @@ fn to_hand_over(van: Bookmobile, stop: StopId) -> List<Task> {
   deliveries(van, stop).filter_map(ticket => {
     wish = van.line[ticket]
     reader = van.route.readers[wish.reader].name
-    some(Task { barcode: try wish.set_aside, book: wish.book, reader, reader_id: wish.reader, job: :hand_over(ticket) })
+    some(Task {
+      barcode: try wish.set_aside,
+      book: wish.book,
+      reader,
+      reader_id: wish.reader,
+      job: :hand_over(ticket),
+    })
   })
 }
 
@@ -302,7 +316,13 @@ fn due_back(van: Bookmobile, stop: StopId) -> List<Task> {
     item = van.copies[barcode]
     :with_reader(loan) = item.place else return none
     reader = van.route.readers[loan.reader].name
-    some(Task { barcode, book: item.book, reader, reader_id: loan.reader, job: :take_back(loan.due) })
+    some(Task {
+      barcode,
+      book: item.book,
+      reader,
+      reader_id: loan.reader,
+      job: :take_back(loan.due),
+    })
   })
 }
 

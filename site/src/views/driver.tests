@@ -29,7 +29,10 @@ pub fn miss_stop(tab: BrowserTab, stop: Str) {
 
 // This is for the Away form. With no date, it's until further notice.
 pub fn save_absence(tab: BrowserTab, until: Str = "") {
-  if tab.is_checked("Until further notice") != until.is_empty() { tab.click("Until further notice") }
+  if tab.is_checked("Until further notice") != until.is_empty() {
+    tab.click("Until further notice")
+  }
+
   if not until.is_empty() { tab.type("Away until", until) }
   tab.click("Save")
 }

@@ -24,7 +24,9 @@ view Tasks(stop: StopId, heading: Str, tasks: [Task], ...div) {
           <BookLine book={task.book}><b>{task.reader}</b>" · {task.barcode}"</BookLine>
           <div class="remark"><Remark stop={stop} task={task}/></div>
           <TaskButton task={task} is_here={stop == state.route.current_stop()}/>
-          if task.reader_id is some(reader) { <Attendance reader={reader} is_going_out={task.job is :hand_over(_)}/> }
+          if task.reader_id is some(reader) {
+            <Attendance reader={reader} is_going_out={task.job is :hand_over(_)}/>
+          }
         </li>
       }
     </ul>

@@ -12,6 +12,7 @@
 
 .book { display: flex; align-items: center; gap: 0.8rem; min-width: 0 }
 .book > div, .contact { display: grid; gap: 2px; overflow-wrap: anywhere }
+.contact { min-width: min(15rem, 100%) }
 .phone { display: inline-block }
 
 .cover {

@@ -71,7 +71,12 @@ pub view RunEnd() {
 fn what_follows(reader: ReaderId) -> Text {
   if state.van.away.get(reader) is some(absence) { return "Marked away {how_long(absence)}" }
   home = state.route.readers[reader].home
-  day = if state.route.is_stop_ahead(home) { "today" } else { short_date(state.route.stops[home].next_visit) }
+  day = if state.route.is_stop_ahead(home) {
+    "today"
+  } else {
+    short_date(state.route.stops[home].next_visit)
+  }
+
   "Next visit to {stop_name(home)}, {day}"
 }
 

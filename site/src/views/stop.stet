@@ -1,5 +1,6 @@
 // The card for one of today's stops.
 import icons { Icon }
+import time { Date }
 import widgets/dialog
 import ../rules/lists { Forfeit }
 import ../rules/refusal { check_unchanged }
@@ -7,54 +8,84 @@ import ../rules/route { StopId }
 import ../state
 import ./away { AwayList }
 import ./handover { HandoverList }
-import ./labels { hue, long_date, place_name, stop_name }
+import ./labels { hue, long_date, stop_name }
 import ./missed { Diversions, MissDialog }
 
-fn leaving_detail(forfeits: [Forfeit]) -> Text {
-  var detail = ""
-  for at, it in forfeits {
-    if at == 0 or forfeits[at - 1].reader != it.reader {
-      detail.add("{it.reader} will be marked away, after a second no-show.\n")
-    }
+// What the driver was shown when she pressed Drive on.
+data Leaving { stop: StopId, name: Text, day: Date, books_left: Int, forfeits: List<Forfeit> }
 
-    place = if it.next_reader is some(name) {
-      "{place_name(it.place)}, for {name}"
-    } else {
-      "shelves"
-    }
+const what_stays = "that weren't collected stay set aside for their readers. Books that didn't come back are asked for next time."
 
-    detail.add("• {it.barcode}, {it.book.title}, goes to the {place}.\n")
-    if forfeits.get(at + 1)?.reader != it.reader { detail.add("\n") }
+fn plan_leaving(stop: StopId) -> Leaving {
+  Leaving {
+    stop,
+    name: stop_name(stop),
+    day: state.route.today,
+    books_left: lists.handover(state.log, stop).unfinished().size,
+    forfeits: lists.if_left(state.log, stop),
   }
-
-  books = if forfeits.is_empty() { "Books" } else { "Other books" }
-  "{detail}{books} that weren't collected stay set aside for their readers. Books that didn't come back are asked for next time."
 }
 
-action drive_on(stop: StopId) {
+fn Leaving.question(self) -> Text {
+  "Leave {@name} with {@books_left.with_noun("book", "books")} still on the list?"
+}
+
+fn leave(plan: Leaving) {
+  state.attempt("leaving {plan.name}", it => {
+    check_unchanged(it.van.route.today, plan.day)
+    forfeits = lists.if_left(it, plan.stop)
+    it.leave_stop(plan.stop)
+    check_unchanged(forfeits, plan.forfeits)
+  })
+
+  Window.scroll("html", 0, 0)
+}
+
+action drive_on(plan: Leaving) {
   skip if running
 
-  (name, day) = (stop_name(stop), state.route.today)
-  left = lists.handover(state.log, stop).unfinished().size
-  forfeits = lists.if_left(state.log, stop)
-  if left > 0 {
+  if plan.books_left > 0 {
     is_sure = await dialog.confirm(
-      "Leave {name} with {left.with_noun("book", "books")} still on the list?",
-      detail: leaving_detail(forfeits),
+      plan.question(),
+      detail: "Books {what_stays}",
       accept: "Leave anyway",
       decline: "Stay",
     )
     if not is_sure { return }
   }
 
-  state.attempt("leaving {name}", it => {
-    check_unchanged(it.van.route.today, day)
-    forfeits_now = lists.if_left(it, stop)
-    it.leave_stop(stop)
-    check_unchanged(forfeits_now, forfeits)
-  })
+  leave(plan)
+}
 
-  Window.scroll("html", 0, 0)
+// The same question, when it has readers to list.
+view LeaveDialog(plan: Leaving, on.close) {
+  <dialog.AlertDialog class="roomy" aria-label={plan.question()} on.close={on.close()}>
+    <form
+      on.submit={
+        leave(plan)
+        on.close()
+      }
+    >
+      // With the focus on a button, a long list would open scrolled past its first readers.
+      <h2 tabindex="-1" autofocus>{plan.question()}</h2>
+      for reader in Set.of(plan.forfeits.map(it => it.reader)).into_list() {
+        <div class="forfeits">
+          <p><b>{reader}</b>" will be marked away, after a second no-show."</p>
+          <ul>
+            for it in plan.forfeits.filter(it => it.reader == reader) key it.barcode {
+              place = it.next.map(next => "{next.stop} crate, for {next.reader}") else "shelves"
+              <li>"{it.barcode}, {it.book.title}, goes to the {place}."</li>
+            }
+          </ul>
+        </div>
+      }
+      <p class="muted">"Other books {what_stays}"</p>
+      <footer>
+        <button type="button" on.click={on.close()}>"Stay"</button>
+        <button class="primary">"Leave anyway"</button>
+      </footer>
+    </form>
+  </dialog.AlertDialog>
 }
 
 fn reopen(stop: StopId) {
@@ -78,6 +109,13 @@ fn standing(stop: StopId) -> Text {
 }
 
 pub view StopCard(stop: StopId, on.find_van) {
+  var asking: Leaving? = none
+
+  fn ask_to_leave() {
+    plan = plan_leaving(stop)
+    if plan.forfeits.is_empty() { drive_on(plan) } else { @asking = plan }
+  }
+
   details = state.route.stops.get(stop) else return
 
   <div class="stop card stack painted" style.--hue="{hue(stop)}" tabindex="-1">
@@ -97,7 +135,7 @@ pub view StopCard(stop: StopId, on.find_van) {
       <RoadButton stop={stop}/>
       current = state.route.current_stop()
       if stop == current {
-        <button class="primary end" on.click={drive_on(stop)}>
+        <button class="primary end" on.click={ask_to_leave()}>
           "Drive on"<Icon name={icons.arrow_right}/>
         </button>
       } else {
@@ -108,6 +146,7 @@ pub view StopCard(stop: StopId, on.find_van) {
       }
     </footer>
   </div>
+  if @asking is some(plan) { <LeaveDialog plan={plan} on.close={@asking = none}/> }
 }
 
 view RoadButton(stop: StopId) {

@@ -3,8 +3,8 @@ import test_tabs { BrowserTab, css, open_tab }
 import ../rules/logbook { Logbook }
 import ../rules/route { ReaderId }
 import ./driver {
-  drive_as_usual, drive_on, line_for, miss_stop, moves, sample_log, saved, save_absence, lend,
-  look_at, mark_away, restore, to_phone,
+  scan_at_focus, drive_as_usual, drive_on, line_for, miss_stop, moves, sample_log, saved,
+  save_absence, lend, look_at, mark_away, restore, to_phone,
 }
 
 with test_tabs
@@ -37,17 +37,16 @@ test "the question on leaving names each reader who'll be away, and where each c
   tab = open_with(log)
   expect last_chances(tab) == ["June Whitlock", "Mabel Okafor", "Mabel Okafor"]
   tab.click("Drive on")
-  expect tab.texts(css("dialog p")) == [
-    [
-      "June Whitlock will be marked away, after a second no-show.",
-      "• B202, Charlotte's Web, goes to the shelves.",
-      "Mabel Okafor will be marked away, after a second no-show.",
-      "• B201, Gilead, goes to the Saltmarsh crate, for Wen Liu.",
-      "• B210, Persuasion, goes to the shelves.",
-      "Other books that weren't collected stay set aside for their readers.",
-      "Books that didn't come back are asked for next time.",
-    ].join(" "),
+  expect tab.texts(css(".forfeits p, .forfeits li")) == [
+    "June Whitlock will be marked away, after a second no-show.",
+    "B202, Charlotte's Web, goes to the shelves.",
+    "Mabel Okafor will be marked away, after a second no-show.",
+    "B201, Gilead, goes to the Saltmarsh crate, for Wen Liu.",
+    "B210, Persuasion, goes to the shelves.",
   ]
+
+  // A scan doesn't answer it.
+  scan_at_focus(tab, "B102")
   tab.click("Stay")
   expect saved(tab) == log
 
@@ -192,4 +191,25 @@ test "a no-show who's marked away by hand stays on the card until they're back" 
   mark_away(tab, "Mabel Okafor")
   tab.click("Today")
   expect to_phone(tab) == []
+}
+
+fn expect_easy_to_press(tab: BrowserTab, button: Str) {
+  box = tab.bounding_box(button)
+  expect box.height >= 44 and box.width >= 44 and not tab.overflows_horizontally(css("html"))
+}
+
+test "on a phone, a long question opens at its top, and the new buttons are easy to press" {
+  set_time_limit(120s)
+  tab = open_with(after_a_fortnight())
+  tab.resize(360, 420)
+  expect_easy_to_press(tab, "Mark Tom Reddick away")
+  tab.click("Drive on")
+  expect tab.bounding_box(css("dialog h2")).y > 0 and not tab.overflows_horizontally(css("dialog"))
+  tab.click("Leave anyway")
+  look_at(tab, "Library")
+  expect_easy_to_press(tab, "Change June Whitlock's date")
+  look_at(tab, "Alder Ford")
+  expect_easy_to_press(tab, "Mark June Whitlock back")
+  for label in ["Records", "Readers"] { tab.click(label) }
+  expect_easy_to_press(tab, "Mark June Whitlock back")
 }
