@@ -2,8 +2,8 @@
 import json { Json }
 import time { Date }
 import ./line {
-  Absence, Away, Barcode, Book, Ended, Line, Reservation, Ticket, goes_before, has_copy_ready,
-  ready_for, has_no_repeats, is_next, keeps_place, next_in_line, same_places,
+  Absence, Away, Barcode, Book, Ended, Line, Reservation, Ticket, books_ready, goes_before,
+  has_copy_ready, ready_for, has_no_repeats, is_next, keeps_place, next_in_line, same_places,
 }
 import ./refusal { Refusal }
 import ./route { ReaderId, Route, StopId }
@@ -289,13 +289,14 @@ fn Bookmobile.leave_line(edit self, ticket: Ticket) {
 
   wish = @line.swap_remove(ticket) else panic("the ticket is in line")
   @ended.add(wish.ended(@route))
-  if not has_copy_ready(@line, wish.reader) { @last_chance.swap_remove(wish.reader) }
   barcode = wish.set_aside else return
   if next_in_line(@line, @route, @away, wish.book) is some(next) {
     // The reservation that ended had a copy, so it was never a rival.
     prove is_next(was.line, was.route, was.away, wish.book, next)
     @line[next].set_aside = barcode
   }
+
+  if not has_copy_ready(@line, wish.reader) { @last_chance.swap_remove(wish.reader) }
 }
 
 // Adds a copy that's on the shelves, or one that's out on `loan`, which ends its reader's wait.

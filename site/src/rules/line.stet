@@ -61,6 +61,12 @@ pub fn ready_for(line: Line, readers: [ReaderId]) -> List<Ticket> {
     .sorted_by(ticket => (line[ticket].since, ticket))
 }
 
+pub fn books_ready(line: Line, reader: ReaderId) -> List<Book> {
+  claim result.is_empty() != has_copy_ready(line, reader)
+
+  ready_for(line, [reader]).map(ticket => line[ticket].book)
+}
+
 pub spec fn has_waited_longest(line: Line, first: Ticket, other: Ticket) -> Bool {
   line[first].since < line[other].since
     or (line[first].since == line[other].since and first <= other)

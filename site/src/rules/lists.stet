@@ -1,7 +1,7 @@
 // The lists that the driver works from. Each is worked out afresh, so none can go stale.
 import time { Date }
 import ./bookmobile { Bookmobile, Place }
-import ./line { Barcode, Book, Ticket, has_waited_longest, ready_for }
+import ./line { Barcode, Book, Ticket, books_ready, has_waited_longest, ready_for }
 import ./logbook { Deed, Logbook }
 import ./route { ReaderId, Route, StopId, days_between_visits }
 
@@ -202,7 +202,7 @@ pub fn no_shows_to_phone(van: Bookmobile) -> List<ReaderId> {
 // Returns the books that are kept for a reader, or that they gave up if they're away.
 pub fn uncollected(van: Bookmobile, reader: ReaderId) -> List<Book> {
   if van.away.get(reader) is some(absence) { return absence.uncollected }
-  ready_for(van.line, [reader]).map(ticket => van.line[ticket].book)
+  books_ready(van.line, reader)
 }
 
 // A copy that a reader gives up. It goes to the shelves, or to a stop's crate for the next reader.

@@ -8,17 +8,32 @@ pub fn Bookmobile.leave_stop(edit self, stop: StopId, borrowers: [ReaderId]) {
   claim if fails { identical(self, was) } else { @has_left(stop, borrowers, was) }
 
   // A missed stop never counts against a reader.
-  claim if was.route.was_missed_today(stop) { @has_same_attendance(was) and @line == was.line }
+  claim if was.route.was_missed_today(stop) {
+    @has_same_attendance(was) and identical(@line, was.line)
+  }
 
   absent = @route.readers.keys().filter(id => @is_no_show(id, stop) and not borrowers.has(id))
   again = absent.filter(id => @last_chance.has(id))
+  prove if absent.size > 0 { @is_no_show(absent[0], stop) }
+  prove if @route.was_missed_today(stop) { absent.is_empty() and again.is_empty() }
   @route.close_stop(stop, :served)
-  for id in absent {
-    @last_chance.add(id)
-    @last_no_show[id] = @route.today
+  @last_chance.extend(absent)
+  set_days(edit @last_no_show, absent, @route.today)
+  @send_away(again)
+}
+
+fn set_days(edit days: Map<ReaderId, Date>, readers: [ReaderId], day: Date) {
+  claim every id: ReaderId {
+    days.get(id) == if readers.has(id) { some(day) } else { (old days).get(id) }
   }
 
-  @send_away(again)
+  for at, reader in readers {
+    invariant every id: ReaderId {
+      days.get(id) == if readers[..at].has(id) { some(day) } else { (old days).get(id) }
+    }
+
+    days[reader] = day
+  }
 }
 
 fn Bookmobile.is_no_show(self, id: ReaderId, stop: StopId) -> Bool {
@@ -49,7 +64,7 @@ pub spec fn Bookmobile.has_left(
         and @last_no_show.get(id)
           == (if counts { some(was.route.today) } else { was.last_no_show.get(id) })
         and if counts and was.last_chance.has(id) {
-          @away.has(id) and @away[id].until is none
+          @away.has(id) and @away[id].until is none and not @away[id].uncollected.is_empty()
         } else {
           @away.get(id) == was.away.get(id)
         }
