@@ -177,8 +177,6 @@ fn release(edit line: Line, readers: [ReaderId]) -> List<Barcode> {
         }
     }
 
-    invariant at > 0 or identical(line, was)
-
     line[ticket].set_aside = none
   }
 

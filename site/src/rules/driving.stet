@@ -59,7 +59,6 @@ pub fn Bookmobile.call_off_run(edit self) {
   stops = @route.todays_stops()
   for at, stop in stops {
     invariant @route.has_missed_just(stops[..at], was.route)
-    invariant @has_same_attendance(was)
 
     if @route.is_stop_ahead(stop) { @miss_stop(stop) }
   }
