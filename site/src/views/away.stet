@@ -8,6 +8,7 @@ import ../rules/route { Reader, ReaderId, StopId }
 import ../state
 import ./forms { FormDialog }
 import ./labels { Contact, reader_name, short_date }
+import ./scanner
 
 // What the form was opened on. It outlasts the row, which another tab may take away.
 data Subject { id: ReaderId, reader: Reader, absence: Absence? }
@@ -116,7 +117,10 @@ view AwayForm(opened: Subject, on.close) {
     <p>"They keep their place in line. Any copy that's set aside for them passes on."</p>
     <label><input type="checkbox" checked={edit @is_open_ended}/>"Until further notice"</label>
     if not @is_open_ended {
-      <label>"Away until" <input type="date" value={edit @until}/></label>
+      // This form opens on Today too, where a scan's digits and its Enter would save a wrong date.
+      <label on.keydown.enter={if scanner.was_burst() { event.prevent_default() }}>
+        "Away until" <input type="date" value={edit @until}/>
+      </label>
     }
   </FormDialog>
 }

@@ -1,7 +1,7 @@
-import test_tabs { css, open_tab }
+import test_tabs { css, open_tab, wait }
 import ./driver {
-  destination, look_at, miss_stop, scan, take_back, drive_as_usual, lend, line_for, mark_away,
-  moves, paste_sheet, reserve, sample_log, save_absence, saved,
+  destination, look_at, miss_stop, scan, scan_at_focus, take_back, drive_as_usual, lend, line_for,
+  mark_away, moves, paste_sheet, reserve, sample_log, save_absence, saved,
 }
 
 with test_tabs
@@ -166,4 +166,18 @@ test "a reader can be marked away from a finished row or a missed stop's, and st
   expect tab.count(css(".away")) == 0
   take_back(tab, "Rebecca", "Hattie Boone")
   expect tab.texts(css(".incoming .attendance .badge")) == ["Away until Mar 20"]
+}
+
+test "a scan doesn't save the Away form, but Enter alone in its date does" {
+  tab = open_tab("/")
+  tab.click("Mark Tom Reddick away")
+  scan_at_focus(tab, "B102")
+  tab.click("Until further notice")
+  tab.type("Away until", "2027-04-01")
+  scan_at_focus(tab, "B102")
+  expect saved(tab) == sample_log() and tab.count(css("dialog .alert")) == 0
+  tab.type("Away until", "2027-04-01")
+  wait(1s)
+  tab.press("enter")
+  expect tab.texts(css(".away small")) == ["Away until Apr 1"]
 }

@@ -14,6 +14,8 @@ pub fn burst_in(typed: Str) -> Text? {
   if typed.contains(keys) { keys } else { none }
 }
 
+pub fn was_burst() -> Bool { @burst is not none }
+
 // While this is drawn, a scan outside a text field goes to `on.scan`, and presses nothing.
 pub view Scanner(on.scan: Barcode) {
   var keying = Keying()

@@ -135,6 +135,7 @@ table Scene | address: Str            | opener: Str {
   new_book  | "/records?show=books"   | "Add a book"
   readers   | "/records?show=readers" | ""
   reader    | "/records?show=readers" | "Tom Reddick"
+  away      | "/records?show=readers" | "Mark Tom Reddick away"
   route     | "/route"                | ""
   load      | "/load"                 | ""
   not_found | "/nowhere"              | ""
