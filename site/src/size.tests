@@ -1,5 +1,6 @@
+import json
 import test_tabs { BrowserTab, css, open_tab }
-import ./views/driver { miss_stop, open_empty, scan, scan_at_focus }
+import ./views/driver { drive_on, miss_stop, open_empty, saved, scan, scan_at_focus }
 
 with test_tabs
 
@@ -69,4 +70,37 @@ test "a sheet of loans can end every reservation, and the old sheet then brings 
   tab.reload()
   preview_rows(tab, "Reservations", "reader,title,author,reserved", 400, reservation)
   expect tab.count(css(".skipped li"), showing: "is over") == 400
+}
+
+test "every reader of a full-sized van can be a no-show, and all can be back on one run" {
+  set_time_limit(120s)
+  tab = open_with_reservations()
+  load_rows(tab, "On the van", "barcode,title,author", 3000, n => "{n},{book(n)}")
+
+  // Nobody comes for a fortnight, and each of the 400 readers has a copy set aside.
+  var log = saved(tab)
+  for _ in 0..4 {
+    while log.van.route.current_stop() is some(stop) { log.leave_stop(stop) }
+    log.start_next_run()
+  }
+
+  for barcode in log.van.line.values().filter_map(wish => wish.set_aside) {
+    log.van.repack(barcode)
+  }
+
+  tab.store(:unsent, "logbook", json.encode(log))
+  tab.visit("/")
+  tab.click("Drive on")
+  expect tab.count(css(".forfeits li")) == 12
+  tab.click("Leave anyway")
+  drive_on(tab, stops: 8)
+  expect tab.count(css(".no-shows li")) == 103
+
+  log = saved(tab)
+  for id in log.van.route.readers.keys() { log.van.mark_away(id, log.van.route.next_run()) }
+  tab.store(:unsent, "logbook", json.encode(log))
+  tab.reload()
+  tab.click("Start the next run")
+  van = saved(tab).van
+  expect van.away.is_empty() and van.line.all((_, wish) => wish.set_aside is not none)
 }

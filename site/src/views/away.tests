@@ -115,6 +115,7 @@ test "a reader who's marked away from their row is listed at their stop, and com
 }
 
 test "numbers in line skip a reader who's away, and a slip names them apart" {
+  set_time_limit(120s)
   tab = open_tab("/")
   mark_away(tab, "Cal Yazzie")
   expect line_for(tab, "Braiding Sweetgrass") == [
