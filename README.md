@@ -14,6 +14,9 @@ Run `stet run --watch`, and open the address that it prints. The page starts wit
   in. Scan or search for any other book to return or lend it. A stack can be scanned one book after
   another, with no need to click the field. For a washed-out road, pick the stop and press **Road
   closed…**, which shows whom to phone, and where their books will now come back or go out.
+- **Mark away…**, on a reader's row on Today or under Readers in Records, lets their books go to others
+  and keeps their place until they're **Back**. **Library**, at the end of the road, lists the day's
+  no-shows to phone.
 - **Crates** draws what's in the van, and lists any books that have to be moved.
 - **Records** and **Route** edit the reservations, books, readers and stops.
 - **Load** takes your own lists, pasted from a spreadsheet or as CSV files, and makes backups. Rows
@@ -122,8 +125,8 @@ Where the brief is silent, these choices were made.
 Scanning is for Today alone. On other screens, a scan outside a text field presses nothing and
 changes no record, and the page says to go to Today unless a dialog is open. Scanning another book
 over a slip only closes the slip. Enter or Space alone still presses a button. In a text or date
-field, a scanner is just a keyboard. A closed drop-down list isn't such a field, so it ignores
-letters, and takes the arrow keys.
+field, a scanner is just a keyboard, except that scanning a known book doesn't save the Away form. A
+closed drop-down list isn't such a field, so it ignores letters, and takes the arrow keys.
 
 On Today, with no question open, scanning a book that's out takes it back, and a scan changes no
 other record. The last two points below give the limits of that.
@@ -153,11 +156,13 @@ The claims are in [site/src/rules](site/src/rules), and those about the whole pa
   handing over or moving one copy moves no other. None appears or disappears unless it's added or
   struck off.
 - **Promises.** A copy that's set aside is the right book, is on the van, and is for one reservation.
-  It can't be lent to anyone else. Nobody waits for a book while the van has a spare copy.
+  It can't be lent to anyone else. None is set aside for a reader who's away, and nobody else waits
+  for a book while the van has a spare copy.
 - **The line.** A reservation is accepted unless its reader is unknown, is already in line for the
   title or has it out. It holds the reader, book and date that were given, and keeps them until it's
   canceled or handed over, or a loan of the book is entered for its reader. It loses its copy only if
-  that's struck off. Each title's waiting list is in order of date, and then of entry.
+  that's struck off or its reader goes away. Each title's waiting list leaves out just the readers
+  who have a copy or are away, and is in order of date, and then of entry.
 - **Endings.** Entering a loan ends its reader's reservation and no other, and any copy passes on as
   after a cancellation. If nobody has two places in one line, no change leaves a reader newly both in
   line for a book and holding a copy. Each reservation that ends is remembered, and none is forgotten.
@@ -165,8 +170,18 @@ The claims are in [site/src/rules](site/src/rules), and those about the whole pa
   reader ahead, and is never kept for another day while someone ahead is waiting. A new copy, or one
   freed by a cancellation, is set aside for the very reader that a return would be.
 - **Loans.** A copy that's set aside can be handed over, and a spare can be lent to any reader who
-  isn't in line for its title. It ends up with that reader, due two weeks from the day of the run.
-  Each return, handover and loan goes in the day's record, and one that's refused changes nothing.
+  isn't away or in line for its title. It ends up with that reader, due two weeks from the day of the
+  run. Each return, handover and loan goes in the day's record, and one that's refused changes nothing.
+- **Away and back.** A reader can be marked away with no date, or with one after the run's day. Going
+  away and coming back move no copy, change no reservation's date or order, and take no copy from
+  anyone else. Whoever gains one goes before all who are left waiting, by the rule for a return.
+  Starting a run brings back just those whose date has come. Editing a reader, loading a sheet or
+  changing the route marks nobody away or back.
+- **No-shows.** Driving on counts against just the stop's own readers who have a copy set aside,
+  weren't counted already that day, and have no handover or loan in the day's record. The first is a
+  last chance, and the second marks them away until further notice. Nothing else counts against a
+  reader. A miss is remembered all day, and leaving that stop then counts and clears nothing. A
+  no-show is cleared by a handover, a loan at the counter or having no copy, and by nothing else.
 - **Missed stops.** Missing a stop, or any other change to the route, leaves every reservation and
   every copy as it was. A missed stop's readers are met at their alternate if that's sooner than
   two weeks, and otherwise at their own stop in two weeks. Nobody who was expected there waits
@@ -177,7 +192,7 @@ The claims are in [site/src/rules](site/src/rules), and those about the whole pa
   for its card.
 - **Lists.** A stop's handover list has a row for each book to go out or come back there, with the
   right barcode, title and reader, and asks for no other. What's in each crate and what needs moving
-  are proved too.
+  are proved too. So is who's listed as away for a stop or a title, and who's a no-show to phone.
 - **The route.** The van is at the first stop in driving order that's still ahead. The next run can
   start only when none is, and its day is the earliest on which a stop is due. Removing a stop
   keeps its entries in the day's record, and no other stop inherits them.
@@ -198,6 +213,10 @@ The claims are in [site/src/rules](site/src/rules), and those about the whole pa
 - They take a reservation and a copy to be of one book if they were saved with the same title and
   author. Matching other spellings, whether to a known book, a reader's own or one that's over, is
   only tested. So is carrying what's over across a reader's change of name.
+- When several copies of a title pass on at once, they say who gets one. Which copy each gets, with
+  the oldest reservation's going first, is only tested.
+- They take an entry in the day's record to be a reader's by its id, or by name if an earlier page
+  saved it. That this follows a change of name is only tested.
 - A logbook that's read from the browser or a backup is checked at run time, and is refused unless
   every place and reader exists and **Promises** holds. Only a backup gets the further checks
   under **Backups**, so editing the browser's storage by hand could get around those.
@@ -207,6 +226,7 @@ The claims are in [site/src/rules](site/src/rules), and those about the whole pa
 - All that the page draws, and that each button calls the right rule for the right book and reader.
   That includes the numbers in line, the readers and days on a missed stop's card, the order of a
   handover list and its finished rows, and the day's figures.
+- The readers and copies in the question on leaving, and the titles and days on the end-of-run card.
 - That editing or dragging a stop, or editing a reader, saves what was entered.
 - Whole days and fortnights. Drawn steps are compared with a plain model of the rules.
 - Scanning. Drawn days of presses, stray keys and scans check the saved records after each scan, and
@@ -221,7 +241,8 @@ The claims are in [site/src/rules](site/src/rules), and those about the whole pa
 - Forms and questions that stay open while another tab makes a change.
 - Opening offline. [test/offline.mjs](test/offline.mjs) opens the built site once, and restarts
   Chromium with the server stalled and then gone. It opens every screen and takes back a book.
-- A van with 36 stops, 400 readers, 400 reservations and 3,000 copies.
+- A van with 36 stops, 400 readers, 400 reservations and 3,000 copies, even with every reader away.
+- That the screens and the buttons for absences fit a phone.
 
 ## The code
 
