@@ -14,9 +14,9 @@ Run `stet run --watch`, and open the address that it prints. The page starts wit
   in. Scan or search for any other book to return or lend it. A stack can be scanned one book after
   another, with no need to click the field. For a washed-out road, pick the stop and press **Road
   closed…**, which shows whom to phone, and where their books will now come back or go out.
-- **Mark away…**, on a reader's row on Today or under Readers in Records, lets their books go to others
-  and keeps their place until they're **Back**. **Library**, at the end of the road, lists the day's
-  no-shows to phone.
+- **Mark away…**, on a reader's row on Today or under Readers in Records, lets their books go to
+  others and keeps their place until they're **Back**. **Library**, at the end of the road, lists the
+  day's no-shows to phone.
 - **Crates** draws what's in the van, and lists any books that have to be moved.
 - **Records** and **Route** edit the reservations, books, readers and stops.
 - **Load** takes your own lists, pasted from a spreadsheet or as CSV files, and makes backups. Rows
@@ -171,7 +171,7 @@ The claims are in [site/src/rules](site/src/rules), and those about the whole pa
   freed by a cancellation, is set aside for the very reader that a return would be.
 - **Loans.** A copy that's set aside can be handed over, and a spare can be lent to any reader who
   isn't away or in line for its title. It ends up with that reader, due two weeks from the day of the
-  run. Each return, handover and loan goes in the day's record, and one that's refused changes nothing.
+  run. Each return, handover and loan goes in the day's record, and a refused one changes nothing.
 - **Away and back.** A reader can be marked away with no date, or with one after the run's day. Going
   away and coming back move no copy, change no reservation's date or order, and take no copy from
   anyone else. Whoever gains one goes before all who are left waiting, by the rule for a return.
