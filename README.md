@@ -17,6 +17,8 @@ Run `stet run --watch`, and open the address that it prints. The page starts wit
 - **Mark away…**, on a reader's row on Today or under Readers in Records, lets their books go to
   others and keeps their place until they're **Back**. **Library**, at the end of the road, lists the
   day's no-shows to phone.
+- **Correct…**, on any copy's card, puts its title and author right. A card opens from a title under
+  Books in Records, or from a book that's on the van on Today or in Crates.
 - **Crates** draws what's in the van, and lists any books that have to be moved.
 - **Records** and **Route** edit the reservations, books, readers and stops.
 - **Load** takes your own lists, pasted from a spreadsheet or as CSV files, and makes backups. Rows
@@ -31,6 +33,9 @@ Run `stet run --watch`, and open the address that it prints. The page starts wit
 4. No copy is set aside for a reader who's away, and nobody else waits while the van has a spare.
 5. Going away and coming back never change a reservation's date or order, or take a copy from anyone
    else.
+6. No change leaves a reader newly both in line for a book and holding a copy of it.
+7. Correcting a copy never moves it, or changes who has it out or when it's due. A refused correction
+   changes nothing.
 
 Where the brief is silent, these choices were made.
 
@@ -45,15 +50,16 @@ Where the brief is silent, these choices were made.
   and where and when they'll now be met. A book leaves its card once it's returned or handed over.
 - A slip for a reader who'll be met at their alternate says so, and gives any phone number.
 - A reopened stop takes its old place in the order, so the van goes back there unless it's dragged.
-- A copy that's set aside stays its reader's until it's collected or struck off, the reservation ends
-  or they go away. If it's lost and there's no spare, its reader waits, and nobody gives up theirs.
+- A copy that's set aside stays its reader's until it's collected, struck off or corrected to another
+  book, the reservation ends or they go away. If it's lost and there's no spare, its reader waits, and
+  nobody gives up theirs.
 - A book stays in its old crate until the driver says that she has moved it.
 - Loans last two weeks. A stop asks for each book that would be overdue by its next visit.
 - The day changes when the driver starts the next run, and not with the clock.
 - Readers need distinct names, and can't reserve a title that they have out.
 - Entering a loan, by sheet or form, ends that reader's reservation for the book, whatever its date.
   Any copy that was set aside for it passes on as after a cancellation, and the day's figures don't
-  count it. So no change leaves a reader newly both in line for a book and holding a copy.
+  count it.
 - Saving a stop, a reader or an absence, or canceling a reservation, is refused if another tab has
   changed it since the form or question opened. So is leaving a stop or calling off a run, if the day
   has.
@@ -93,6 +99,25 @@ Where the brief is silent, these choices were made.
   until it's cleared, with the titles now set aside and their stop's next visit. One who goes away,
   even by hand, stays until they're back, with the titles that they gave up.
 
+### Correcting a copy
+
+- A correction changes one copy's title and author, there and in today's finished rows. It changes no
+  other copy, no reservation's title, and none of the day's figures. It's one step of Undo.
+- What's typed is read as in **Add a book**, leaving this copy out of the known books. So a lone copy's
+  capitals can be fixed, but not while another copy or a reservation has the old spelling.
+- A blank title is refused, and so is a blank author unless just one known book has the title. So is
+  saving if another tab has struck the copy off, or left it with another title or author. The form
+  says why.
+- Saving what's already there changes nothing, and isn't a step of Undo.
+- The line ends up as if the copy had been struck off and entered again, and the form first names each
+  reservation that will change.
+  - A reader that it was set aside for keeps their place, and gets a spare or waits.
+  - On the van, it's set aside as a new copy would be, and is listed to be moved if need be.
+  - If it's out with a reader who's in line for the corrected book, that reservation ends, by rule 6.
+- A reservation that has ended stays over, even if it was this copy that was handed over for it. A
+  mistyped reservation has to be canceled, and added again with its date.
+- A finished row keeps its title if its copy was struck off and the barcode went to another book.
+
 ### Sheets
 
 - Loading only adds, except that a loan ends its reader's reservation, and the preview names each one
@@ -125,8 +150,9 @@ Where the brief is silent, these choices were made.
 Scanning is for Today alone. On other screens, a scan outside a text field presses nothing and
 changes no record, and the page says to go to Today unless a dialog is open. Scanning another book
 over a slip only closes the slip. Enter or Space alone still presses a button. In a text or date
-field, a scanner is just a keyboard, except that scanning a known book doesn't save the Away form. A
-closed drop-down list isn't such a field, so it ignores letters, and takes the arrow keys.
+field, a scanner is just a keyboard, except that scanning a known book doesn't save the Away form or
+a correction. A closed drop-down list isn't such a field, so it ignores letters, and takes the arrow
+keys.
 
 On Today, with no question open, scanning a book that's out takes it back, and a scan changes no
 other record. The last two points below give the limits of that.
