@@ -20,6 +20,9 @@ claim never uses Bookmobile.take_back except [Logbook.take_back]
 claim never uses Bookmobile.hand_over except [Logbook.hand_over]
 claim never uses Bookmobile.lend except [Logbook.lend]
 
+// Nor does any correct a copy and leave the mistake in that record.
+claim never uses Bookmobile.correct_copy except [Logbook.correct_copy]
+
 // Nor does any leave that record pointing at a stop or a reader that's gone, or carry it into
 // another day.
 claim never uses Route.remove_stop except [Logbook.remove_stop]

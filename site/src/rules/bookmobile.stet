@@ -9,7 +9,7 @@ import ./refusal { Refusal }
 import ./route { ReaderId, Route, StopId }
 import ./spelling { is_same_book, is_same_name }
 
-part absences, driving, lending, no_shows
+part absences, corrections, driving, lending, no_shows
 
 pub data Loan { reader: ReaderId, due: Date }
 pub type Place = shelves | crate(StopId) | with_reader(Loan)
@@ -78,17 +78,18 @@ pub type Bookmobile {
     }
   }
   // The rest hold for every change, including any that's added later. No copy comes or goes
-  // unless the driver adds it or strikes it off, and none turns into another book.
-  claim every method except [add_copy] {
+  // unless the driver adds it or strikes it off, and none turns into another book unless she
+  // corrects it.
+  claim every method except [add_copy, correct_copy] {
     every barcode, item in @copies { (old @copies).get(barcode)?.book == item.book }
   }
-  claim every method except [remove_copy] {
+  claim every method except [remove_copy, correct_copy] {
     every barcode, item in old @copies { @copies.get(barcode)?.book == item.book }
   }
   // A reader leaves the line only by canceling or by getting the book, and loses a copy that was
-  // set aside only if it's struck off or they go away. Those methods make the same claim of
-  // everyone else.
-  claim every method except [leave_line, cancel, hand_over, add_copy, remove_copy] {
+  // set aside only if it's struck off, it's corrected or they go away. Those methods make the same
+  // claim of everyone else.
+  claim every method except [leave_line, cancel, hand_over, add_copy, remove_copy, correct_copy] {
     @keeps_places(old self)
   }
   // Only driving on counts against a reader, and so missing a stop never does.

@@ -100,6 +100,17 @@ pub fn Logbook.lend(edit self, barcode: Str, reader: ReaderId) {
   @record(:lent, barcode, reader)
 }
 
+// An entry with this barcode and another book is about a copy that has since been struck off.
+pub fn Logbook.correct_copy(edit self, barcode: Str, book: Book) {
+  mistaken = copy (@van.copies.get(barcode)?.book else fail Refusal.unknown_copy)
+  @van.correct_copy(barcode, book)
+  @exchanges = @exchanges.map(done => if done.barcode == barcode and done.book == mistaken {
+    Exchange { ..done, book }
+  } else {
+    done
+  })
+}
+
 // Returns the readers who have been handed or lent a book today.
 fn Logbook.borrowers(self) -> List<ReaderId> {
   claim every id, _ in @van.route.readers {

@@ -1,5 +1,5 @@
 import ./bookmobile { Place }
-import ./fixtures { bo, cy, di, ed, ford, january, mill, ridge, valley }
+import ./fixtures { ann, bo, cy, di, ed, ford, january, mill, ridge, valley }
 import ./lists
 import ./restoring
 import ./route { Reader }
@@ -13,6 +13,7 @@ type Step =
   | cancel(Which)
   | add_copy(Which)
   | lose_copy(Which)
+  | correct(Which, title: Which)
   | lend(Which, Who)
   | take_back(Which)
   | hand_over(Which)
@@ -31,6 +32,7 @@ fn take_step(edit log: Logbook, step: Step) {
     :cancel(ticket) => log.van.cancel(ticket)
     :add_copy(which) => log.van.add_copy("{which}", title(which))
     :lose_copy(which) => log.van.remove_copy("{which}")
+    :correct(which, other) => log.correct_copy("{which}", title(other))
     :lend(which, who) => log.lend("{which}", ReaderId(who))
     :take_back(which) => log.take_back("{which}")
     :hand_over(ticket) => log.hand_over(ticket)
@@ -140,4 +142,51 @@ test "a new reader doesn't inherit the day of one who was removed" {
   take_step(edit log, :reserve(5, 1, 2))
   log.leave_stop(ridge)
   expect log.van.last_chance.keys() == [ed]
+}
+
+test "a corrected copy's reader gets a spare or waits, and it goes to the next for its own book" {
+  var log = at_mill()
+  expect holder(log, "1") == cy and holder(log, "3") == bo
+  for who in [1, 4, 5] { take_step(edit log, :reserve(who, 2, 1)) }
+  expect holder(log, "2") == ann
+  log.correct_copy("1", title(2))
+  expect holder(log, "1") == di and holder(log, "3") == bo
+  expect lists.waiting_for(log.van, title(1)).map(it => log.van.line[it].reader)
+    == [di, ann, cy, ed]
+
+  for ticket in [3, 4, 5] { log.van.cancel(ticket) }
+  log.correct_copy("1", title(1))
+  log.van.add_copy("5", title(1))
+  log.correct_copy("3", title(2))
+  expect holder(log, "1") == cy and holder(log, "5") == bo and holder(log, "3") == di
+}
+
+test "a correction clears a no-show only if it leaves that reader with no copy" {
+  var log = at_mill()
+  log.leave_stop(mill)
+  for who in [1, 2] { take_step(edit log, :reserve(who, 2, 1)) }
+  for barcode in ["3", "1"] { log.correct_copy(barcode, title(2)) }
+  expect holder(log, "3") == bo and log.van.last_chance.keys() == [bo]
+}
+
+test "correcting a loan to a book that its reader is in line for ends that reservation" {
+  var log = at_mill()
+  log.lend("2", bo)
+  loan = copy log.van.copies["2"].place
+  log.correct_copy("2", title(1))
+  expect log.van.copies["2"].place == loan and holder(log, "3") == di
+  expect log.van.ended.map(over => over.reader) == ["Bo"] and log.van.line.size == 4
+  expect log.exchanges.map(done => (done.deed, done.book)) == [(Deed.lent, title(1))]
+}
+
+test "a correction leaves the day's entries for other copies, even one that had its barcode" {
+  var log = Logbook { van: Bookmobile(valley()) }
+  for step in [Step.add_copy(1), :add_copy(2), :lend(1, 1), :lend(2, 1), :lose_copy(1)] {
+    take_step(edit log, step)
+  }
+
+  log.van.add_copy("1", title(2))
+  for step in [Step.lend(1, 2), :take_back(1)] { take_step(edit log, step) }
+  log.correct_copy("1", Book { title: "Emma" })
+  expect log.exchanges.map(done => done.book.title) == ["Volume 1", "Volume 0", "Emma", "Emma"]
 }

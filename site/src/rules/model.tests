@@ -19,6 +19,7 @@ type Step =
   | add_copy(Which)
   | enter_loan(Which, Who)
   | lose_copy(Which)
+  | correct(Which, title: Which)
   | lend(Which, Who)
   | take_back(Which)
   | repack(Which)
@@ -39,6 +40,7 @@ data Model {
   stops: Map<Int, Halt> =
     Map.of([(1, 8), (2, 8), (3, 8), (4, 15)], it => (it.0, Halt { next: it.1 })),
   spots: Map<Int, Spot> = Map(),
+  corrected: Map<Int, Int> = Map(),
   wishes: List<Wish> = [],
   away: Map<Int, Int?> = Map(),
   warned: Set<Int> = Set(),
@@ -50,6 +52,7 @@ data Model {
 data Refused {}
 
 fn title_of(item: Int) -> Int { item % 2 }
+fn Model.title(self, item: Int) -> Int { @corrected.get(item) else title_of(item) }
 
 // Each reader's own stop and alternate in the fixtures' valley. Zero stands for none.
 const readers_stops = [(1, 0), (2, 3), (2, 1), (2, 4), (3, 0)]
@@ -72,14 +75,14 @@ fn Model.is_spare(self, item: Int) -> Bool {
 }
 
 fn Model.spare(self, title: Int) -> Int? {
-  @spots.keys().first_where(item => title_of(item) == title and @is_spare(item))
+  @spots.keys().first_where(item => @title(item) == title and @is_spare(item))
 }
 
 fn Model.pass_on(edit self, item: Int) {
   for must_be_ahead in [true, false] {
     var best: Int? = none
     for at, wish in @wishes {
-      if wish.title != title_of(item) or wish.held is not none { continue }
+      if wish.title != @title(item) or wish.held is not none { continue }
       if @away.has(wish.reader) { continue }
       if must_be_ahead and not @ahead().has(@meeting(wish.reader)) { continue }
       if best is some(leader) and @wishes[leader].since <= wish.since { continue }
@@ -91,6 +94,11 @@ fn Model.pass_on(edit self, item: Int) {
       return
     }
   }
+}
+
+fn Model.replace(edit self, item: Int) {
+  spare = @spare(@title(item))
+  if @holder(item) is some(at) { @wishes[at].held = spare }
 }
 
 fn Model.drop(edit self, at: Int) {
@@ -157,7 +165,7 @@ fn Model.take_step(edit self, step: Step) {
       title = title_of(which)
       needs(@wish_of(reader, title) is none)
       needs(not @spots.any((item, spot) => {
-        title_of(item) == title and spot is :out(holder, _) and holder == reader
+        @title(item) == title and spot is :out(holder, _) and holder == reader
       }))
 
       held = if @away.has(reader) { none } else { @spare(title) }
@@ -181,11 +189,22 @@ fn Model.take_step(edit self, step: Step) {
     }
     :lose_copy(item) => {
       _ = @spots.swap_remove(item) else fail Refused {}
-      spare = @spare(title_of(item))
-      if @holder(item) is some(at) { @wishes[at].held = spare }
+      @replace(item)
+      @corrected.swap_remove(item)
+    }
+    // It's struck off and entered again, in the same spot.
+    :correct(item, which) => {
+      spot = copy (@spots.get(item) else fail Refused {})
+      if @title(item) == title_of(which) { return }
+      @replace(item)
+      @corrected[item] = title_of(which)
+      match spot {
+        :out(reader, _) => if @wish_of(reader, title_of(which)) is some(at) { @drop(at) }
+        else => @pass_on(item)
+      }
     }
     :lend(item, reader) => {
-      needs(@is_spare(item) and @wish_of(reader, title_of(item)) is none and not @away.has(reader))
+      needs(@is_spare(item) and @wish_of(reader, @title(item)) is none and not @away.has(reader))
       @borrow(item, reader)
     }
     :take_back(item) => {
@@ -247,6 +266,7 @@ fn take_step(edit log: Logbook, step: Step) {
       log.van.add_copy("{which}", book(which), loan: loan)
     }
     :lose_copy(which) => log.van.remove_copy("{which}")
+    :correct(which, title) => log.correct_copy("{which}", book(title))
     :lend(which, who) => log.lend("{which}", ReaderId(who))
     :take_back(which) => log.take_back("{which}")
     :repack(which) => log.van.repack("{which}")
@@ -288,6 +308,7 @@ fn expect_same(log: Logbook, model: Model) {
 
   expect van.copies.size == model.spots.size
   for barcode, item in van.copies {
+    expect number(item.book.title) == model.title(number(barcode))
     expect model.spots[number(barcode)] == match item.place {
       :shelves => :shelves
       :crate(stop) => :crate(Int(stop))
