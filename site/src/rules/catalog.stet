@@ -6,18 +6,22 @@ import ./line { Book }
 import ./refusal { Refusal }
 import ./spelling { author_key, title_key }
 
-pub fn known_books(van: Bookmobile) -> List<Book> {
+// `without` is the barcode of a copy to leave out.
+pub fn known_books(van: Bookmobile, without: Str? = none) -> List<Book> {
   var seen = Set<Book>()
-  books = van.copies.map((_, item) => item.book) + van.line.map((_, wish) => wish.book)
+  stocked = van.copies.keys().filter(barcode => barcode != without)
+  books = stocked.map(barcode => van.copies[barcode].book) + van.line.map((_, wish) => wish.book)
   books.filter(book => seen.add(book))
 }
 
 // One of these serves a whole sheet, so that a row's lookup doesn't search every book.
 pub type Catalog { by_title: Map<Text, List<Book>>, added: Set<Book> = Set() }
 
-pub fn Catalog.new(van: Bookmobile) -> Catalog {
+pub fn Catalog.new(van: Bookmobile, without: Str? = none) -> Catalog {
   var by_title = Map<Text, List<Book>>()
-  for book in known_books(van) { by_title.get_or_insert(title_key(book.title), []).push(book) }
+  for book in known_books(van, without: without) {
+    by_title.get_or_insert(title_key(book.title), []).push(book)
+  }
 
   Catalog { by_title }
 }

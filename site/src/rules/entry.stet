@@ -5,7 +5,8 @@ import unicode
 import ./bookmobile { Bookmobile, Loan }
 import ./catalog { Catalog }
 import ./line { Barcode, Book, Ticket }
-import ./refusal { Refusal }
+import ./logbook { Logbook }
+import ./refusal { Refusal, check_unchanged }
 import ./route { Reader, ReaderId, Route, StopId }
 import ./spelling { is_same_name }
 
@@ -167,4 +168,14 @@ pub fn add_copy(
   // This comes first, so that a row that's refused doesn't leave its title in the catalog.
   if van.copies.has(code) { fail Refusal.barcode_taken }
   van.add_copy(code, titles.find_or_add(book), loan: loan)
+}
+
+// `shown` is the book that the copy was when the form opened.
+pub fn correct_copy(edit log: Logbook, barcode: Str, shown: Book, typed: Book) {
+  check_unchanged(log.van.copies.get(barcode)?.book else fail Refusal.struck_off, shown)
+
+  // Older records may have another spelling of this very book, which the catalog would give it.
+  if typed == shown { return }
+  var titles = Catalog(log.van, without: barcode)
+  log.correct_copy(barcode, titles.find_or_add(typed))
 }

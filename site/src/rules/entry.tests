@@ -66,3 +66,57 @@ test "a stop or a reader can keep their name, but can't take another's" {
     alternate: "Mill",
   }) fails Refusal.alternate_is_home
 }
+
+const frost = Book { title: "Poems", author: "Robert Frost" }
+const namesake = Book { title: "Poems", author: "Elizabeth Bishop" }
+
+// Each copy's barcode is its place in the list.
+fn stocked_with(books: [Book]) -> Logbook {
+  var van = Bookmobile(valley())
+  for at, book in books { van.add_copy("{at}", book) }
+
+  Logbook { van }
+}
+
+// Returns what the first copy becomes.
+fn corrected(take log: Logbook, title: Str, author: Str) -> Book {
+  correct_copy(edit log, "0", copy log.van.copies["0"].book, Book { title, author })
+  log.van.copies["0"].book
+}
+
+test "a correction is saved as typed, unless another copy or a reservation has that book" {
+  var log = stocked_with([frost])
+  expect corrected(log, " POEMS ", "Frost, Robert ")
+    == Book { title: "POEMS", author: "Frost, Robert" }
+  if each(true, false) {
+    log.van.add_copy("1", frost)
+  } else {
+    _ = log.van.reserve(ann, frost, january(1))
+  }
+
+  expect corrected(log, " POEMS ", "Frost, Robert ") == frost
+}
+
+test "a correction's blank author has to come from just one book, and not from the copy itself" {
+  expect corrected(stocked_with([frost]), "Poems", " ") fails Refusal.needs_author("Poems")
+  expect corrected(stocked_with([frost, namesake]), "poems", "") == namesake
+  expect corrected(
+    stocked_with([frost, namesake, frost]),
+    "Poems",
+    "",
+  ) fails Refusal.several_authors("Poems")
+  expect corrected(stocked_with([frost]), " ", "Robert Frost") fails Refusal.blank("title")
+}
+
+test "saving what's there changes nothing, even where two spellings were saved apart" {
+  log = stocked_with([frost, Book { ..frost, author: "Frost, Robert" }])
+  expect corrected(log, "Poems", "Robert Frost") == frost
+}
+
+test "a correction is refused if the copy has gone, or isn't the book that was shown" {
+  var log = stocked_with([frost])
+  typed = each(frost, namesake)
+  expect correct_copy(edit log, "0", namesake, typed) fails Refusal.changed_elsewhere
+  expect correct_copy(edit log, "1", frost, typed) fails Refusal.struck_off
+  expect log == stocked_with([frost])
+}

@@ -31,6 +31,7 @@ pub type Refusal =
   | reserved_in_the_future
   | not_a_date(Text)
   | changed_elsewhere
+  | struck_off
   | records_unreadable
 
 pub Refusal is Shown {
@@ -67,6 +68,7 @@ pub Refusal is Shown {
       :reserved_in_the_future => "A reservation can't be dated in the future."
       :not_a_date(text) => "“{text}” isn't a date. Write it as 2027-03-09."
       :changed_elsewhere => "Another tab has changed this since you opened it. Open it again."
+      :struck_off => "Another tab has struck this copy off since you opened it."
       :records_unreadable => "Nothing can be changed while the saved records can't be read."
     }
   }
