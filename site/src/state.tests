@@ -138,6 +138,7 @@ table Change  | address: Str            | steps: Str {
   call_off    | "/"                     | "Library End of the run; Call off the rest of the run…; Call it off"
   lend        | "/crates"               | "Persuasion, B210; Reader=Wen Liu; Lend for two weeks"
   strike_off  | "/crates"               | "Persuasion, B210; Lost or withdrawn…; Strike off"
+  correct     | "/crates"               | "Persuasion, B210; Correct…; Title=Emma; Save"
   cancel      | "/records"              | "Cancel Pachinko for Wen Liu; Cancel the reservation"
   reserve     | "/records"              | "Add a reservation; Save"
   add_book    | "/records?show=books"   | "Add a book; Save"

@@ -4,6 +4,7 @@ import widgets/toasts
 import ../rules/entry
 import ../rules/line { Barcode, Ticket }
 import ../state
+import ./correction
 import ./forms { Problem, ReaderField }
 import ./labels { BookLine, PlaceTag, reader_name, short_date }
 import ./scanner
@@ -57,7 +58,16 @@ pub view CopyCard(hears_scans: Bool = false, on.scan: Barcode) {
       } else {
         <LendForm barcode={barcode} hears_scans={hears_scans} on.scan={on.scan(value)}/>
       }
-      <div class="row">
+      <div class="choices row">
+        <button
+          class="link"
+          on.click={
+            correction.open(barcode, item.book)
+            close()
+          }
+        >
+          "Correct…"
+        </button>
         <button class="link" on.click={strike_off(barcode)}>"Lost or withdrawn…"</button>
         <button class="end" on.click={close()}>"Close"</button>
       </div>

@@ -47,10 +47,13 @@ pub view ReaderField(edit name: Text) {
   />
 }
 
-pub view BookFields(edit book: Book) {
-  live titles = known_books(state.van).map(known => known.title)
+// `correcting` is the barcode of a copy whose own title isn't suggested.
+pub view BookFields(edit book: Book, correcting: Str? = none) {
+  live titles = known_books(state.van, without: correcting).map(known => known.title)
 
-  <SuggestingField label="Title" text={edit @book.title} choices={@titles}/>
+  // A correction's form is so short that a list of any titles would cover Save.
+  is_quiet = correcting is not none and @book.title.is_blank()
+  <SuggestingField label="Title" text={edit @book.title} choices={if is_quiet { [] } else { @titles }}/>
   <label>
     "Author" <input placeholder="Only needed for a new title" value={edit @book.author}/>
   </label>

@@ -6,6 +6,7 @@ import widgets/toasts
 import ../state
 import ./away { AwayDialog }
 import ./copy_card { CopyCard }
+import ./correction { CorrectionDialog }
 import ./scanner { Scanner }
 import ./slip { ReturnSlip }
 
@@ -65,6 +66,7 @@ pub view Layout(children: view()) {
     if @section != "" { <CopyCard/> }
     <ReturnSlip/>
     <AwayDialog/>
+    <CorrectionDialog/>
     if @section != "" { <Scanner on.scan={turn_away(value)}/> }
     <dialog.ConfirmDialog/>
     <toasts.ToastList/>

@@ -1,0 +1,55 @@
+// The form that puts a copy's title and author right.
+import widgets/toasts
+import ../rules/entry
+import ../rules/line { Barcode, Book }
+import ../state
+import ./forms { BookFields, FormDialog }
+
+// What the form was opened on. It outlasts the copy, which another tab may strike off.
+data Subject { barcode: Barcode, book: Book }
+
+// Failing with this keeps a save that changes nothing from becoming a step of Undo.
+data AlreadyRight {}
+
+var subject: Subject? = none
+
+pub fn open(barcode: Str, book: Book) { @subject = Subject { barcode, book } }
+
+fn full_name(book: Book) -> Text { "{book.title}, by {book.author}" }
+
+fn correct(opened: Subject, typed: Book) {
+  state.change("correcting {opened.barcode}", it => {
+    entry.correct_copy(edit it, opened.barcode, opened.book, typed)
+    if it.van.copies[opened.barcode].book == opened.book { fail AlreadyRight {} }
+  }) catch AlreadyRight(_) {
+    return toasts.show("{opened.barcode} is already {full_name(opened.book)}.")
+  }
+
+  book = state.van.copies[opened.barcode].book
+  toasts.show("{opened.barcode} is now {full_name(book)}.", kind: :success)
+}
+
+pub view CorrectionDialog() {
+  if @subject is some(opened) {
+    <CorrectionForm opened={opened} on.close={@subject = none}/>
+  }
+}
+
+view CorrectionForm(opened: Subject, on.close) {
+  var book = opened.book
+  var problem = ""
+
+  fn save() {
+    correct(opened, @book)
+    on.close()
+  }
+
+  <FormDialog
+    title="Correct {opened.barcode}"
+    problem={@problem}
+    on.save={save() catch refusal { @problem = "{refusal}" }}
+    on.close={on.close()}
+  >
+    <BookFields book={edit @book} correcting={opened.barcode}/>
+  </FormDialog>
+}

@@ -1,0 +1,197 @@
+import json
+import test_tabs { BrowserTab, css, open_tab }
+import ./driver {
+  destination, field, look_at, paste_sheet, places, restore, sample_log, saved, scan, take_back,
+}
+
+with test_tabs
+
+const title_field = "dialog [aria-label=Title]"
+const author_field = "dialog [placeholder^=Only]"
+
+fn find_in_records(tab: BrowserTab, barcode: Str) {
+  for label in ["Records", "Books"] { tab.click(label) }
+  tab.type(css("input[type=search]"), barcode)
+}
+
+// A copy's title, author and place, as Records lists them.
+fn listed(tab: BrowserTab, barcode: Str) -> Text {
+  find_in_records(tab, barcode)
+  cells = tab.texts(css("tbody td"))
+  "{cells[0]}, by {cells[1]}: {cells[3]}"
+}
+
+fn open_card(tab: BrowserTab, barcode: Str) {
+  find_in_records(tab, barcode)
+  tab.click(css("tbody button"))
+}
+
+fn open_form(tab: BrowserTab, barcode: Str) {
+  open_card(tab, barcode)
+  tab.click("Correct…")
+}
+
+fn fill_in(tab: BrowserTab, title: Str, author: Str? = none) {
+  tab.type(css(title_field), title)
+  if author is some(name) { tab.type(css(author_field), name) }
+}
+
+fn correct_to(tab: BrowserTab, barcode: Str, title: Str, author: Str? = none) {
+  open_form(tab, barcode)
+  fill_in(tab, title, author: author)
+  tab.click("Save")
+}
+
+fn add_book(tab: BrowserTab, barcode: Str, title: Str, author: Str) {
+  for label in ["Records", "Books", "Add a book"] { tab.click(label) }
+  tab.type(css("[name=barcode]"), barcode)
+  fill_in(tab, title, author: author)
+  tab.click("Save")
+}
+
+fn search(tab: BrowserTab, typed: Str) -> List<Text> {
+  tab.click("Today")
+  tab.type(field, typed)
+  tab.texts(css("[role=option] small"))
+}
+
+fn problems(tab: BrowserTab) -> List<Text> { tab.texts(css("dialog .alert.danger")) }
+
+test "a correction shows in Records and in a search, and one Undo takes it back" {
+  tab = open_tab("/")
+  open_form(tab, "B210")
+  expect tab.value(css(title_field)) == "Persuasion"
+    and tab.value(css(author_field)) == "Jane Austen"
+  fill_in(tab, "Emma")
+  tab.click("Save")
+  expect tab.is_visible("B210 is now Emma, by Jane Austen.") and tab.count(css("dialog")) == 0
+  expect listed(tab, "B210") == "Emma, by Jane Austen: Shelves"
+  expect search(tab, "Emma") == ["B210 · Shelves"] and search(tab, "Persuasion") == []
+  tab.click("Undo")
+  expect listed(tab, "B210") == "Persuasion, by Jane Austen: Shelves" and saved(tab) == sample_log()
+}
+
+test "a corrected loan keeps its reader and due date, after a reload or from a backup" {
+  set_time_limit(120s)
+  first = open_tab("/")
+  correct_to(first, "B102", "The Silmarillion")
+  tab = open_tab("/load", browser: "other")
+  if each(true, false) {
+    restore(tab, json.encode(saved(first)).bytes)
+  } else {
+    tab.store(:unsent, "logbook", json.encode(saved(first)))
+  }
+
+  tab.click("Today")
+  tab.reload()
+  expect tab.texts(css(".incoming cite, .incoming small, .incoming .badge"))[2..]
+    == ["The Silmarillion", "Tom Reddick · B102", "Was due Feb 15"]
+  tab.click("Take back The Silmarillion from Tom Reddick")
+  expect tab.texts(css(".slip cite")) == ["The Silmarillion"] and destination(tab) == ["Shelves"]
+}
+
+test "a finished row shows a correction, and the day's figures stay" {
+  tab = open_tab("/")
+  take_back(tab, "The Hobbit", "Tom Reddick")
+  scan(tab, "B102")
+  tab.click("Correct…")
+  fill_in(tab, "The Silmarillion")
+  tab.click("Save")
+  expect tab.texts(css(".done cite, .done small")) == ["The Silmarillion", "Tom Reddick · B102"]
+  look_at(tab, "Library")
+  expect tab.texts(css(".stats dd")) == ["1", "0", "0", "0"]
+}
+
+test "a correction takes a known book's spelling, and leaves other copies alone" {
+  tab = open_tab("/")
+  add_book(tab, "B300", "Dnue", "Frank Herbet")
+  correct_to(tab, "B300", "dune", author: "Herbert, Frank")
+  for barcode in ["B300", "B216"] {
+    expect listed(tab, barcode) == "Dune, by Frank Herbert: Shelves"
+  }
+
+  correct_to(tab, "B216", "Dune Messiah")
+  expect listed(tab, "B216") == "Dune Messiah, by Frank Herbert: Shelves"
+  expect listed(tab, "B300") == "Dune, by Frank Herbert: Shelves"
+}
+
+test "a lone copy's capitals can be fixed, and an old sheet doesn't bring them back" {
+  tab = open_tab("/")
+  add_book(tab, "B301", "pale fire", "vladimir nabokov")
+  correct_to(tab, "B301", "Pale Fire", author: "Vladimir Nabokov")
+  expect listed(tab, "B301") == "Pale Fire, by Vladimir Nabokov: Shelves"
+  tab.click("Load")
+  paste_sheet(
+    tab,
+    "On the van",
+    "barcode,title,author\nB301,pale fire,vladimir nabokov\nB302,Holes,",
+  )
+  expect tab.count(css(".skipped li"), showing: "Another book already has that barcode.") == 1
+  tab.click("Load 1 row")
+  expect listed(tab, "B301") == "Pale Fire, by Vladimir Nabokov: Shelves"
+}
+
+test "a blank title is refused, and so is a new title with no author" {
+  tab = open_tab("/")
+  correct_to(tab, "B211", "")
+  expect problems(tab) == ["The title is missing."]
+  fill_in(tab, "Shardik", author: "")
+  tab.click("Save")
+  expect problems(tab) == ["“Shardik” is a new title, so give its author too."]
+  tab.click("Cancel")
+  expect listed(tab, "B211") == "Watership Down, by Richard Adams: Shelves"
+  expect tab.is_disabled("Undo") and saved(tab) == sample_log()
+}
+
+test "the form suggests other books' titles, and not the mistake" {
+  tab = open_tab("/")
+  open_form(tab, "B219")
+  fill_in(tab, "Ho")
+  expect tab.texts(css("dialog [role=option]")) == ["Housekeeping", "The Hobbit"]
+}
+
+test "saving what's already there is no step of Undo, and leaves Redo" {
+  tab = open_tab("/")
+  correct_to(tab, "B210", "Emma")
+  tab.click("Undo")
+
+  // Mabel's reservation has the spelling, so these capitals come to the same.
+  correct_to(tab, "B201", each("Gilead", "GILEAD"))
+  expect tab.is_visible("B201 is already Gilead, by Marilynne Robinson.")
+  expect tab.count(css("dialog")) == 0 and saved(tab) == sample_log()
+  expect tab.is_disabled("Undo") and tab.is_enabled("Redo")
+}
+
+test "saving is refused once another tab has corrected that copy" {
+  (first, second) = (open_tab("/"), open_tab("/"))
+  open_form(first, "B213")
+  correct_to(second, "B213", "Eventide")
+  fill_in(first, each("Benediction", "Plainsong"))
+  first.click("Save")
+  expect problems(first) == ["Another tab has changed this since you opened it. Open it again."]
+  first.click("Cancel")
+  expect listed(first, "B213") == "Eventide, by Kent Haruf: Shelves"
+  expect listed(second, "B213") == "Eventide, by Kent Haruf: Shelves"
+}
+
+test "the form stays to say that another tab has struck its copy off, even if it hadn't heard" {
+  tab = open_tab("/")
+  open_form(tab, "B213")
+  var theirs = sample_log()
+  theirs.van.remove_copy("B213")
+  tab.store(:unsent, "logbook", json.encode(theirs), is_heard: each(true, false))
+  fill_in(tab, "Benediction")
+  tab.click("Save")
+  expect problems(tab) == ["Another tab has struck this copy off since you opened it."]
+  expect saved(tab) == theirs
+}
+
+test "a correction keeps what another tab has done with that copy meanwhile" {
+  (first, second) = (open_tab("/"), open_tab("/"))
+  open_form(first, "B102")
+  take_back(second, "The Hobbit", "Tom Reddick")
+  fill_in(first, "The Silmarillion")
+  first.click("Save")
+  expect second.texts(css(".done cite")) == ["The Silmarillion"]
+  expect places(second, ["B102"]) == ["Shelves"]
+}
