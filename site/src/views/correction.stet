@@ -4,6 +4,7 @@ import ../rules/entry
 import ../rules/line { Barcode, Book }
 import ../state
 import ./forms { BookFields, FormDialog }
+import ./scanner
 
 // What the form was opened on. It outlasts the copy, which another tab may strike off.
 data Subject { barcode: Barcode, book: Book }
@@ -44,12 +45,20 @@ view CorrectionForm(opened: Subject, on.close) {
     on.close()
   }
 
+  fn hear_enter(enter: KeyEvent) {
+    if not scanner.ended_in_barcode() { return }
+    enter.prevent_default()
+    @problem = "That looked like a scan, so nothing was saved. Check the title and author."
+  }
+
   <FormDialog
     title="Correct {opened.barcode}"
     problem={@problem}
     on.save={save() catch refusal { @problem = "{refusal}" }}
     on.close={on.close()}
   >
-    <BookFields book={edit @book} correcting={opened.barcode}/>
+    <div class="stack" on.keydown.enter={hear_enter(event)}>
+      <BookFields book={edit @book} correcting={opened.barcode}/>
+    </div>
   </FormDialog>
 }

@@ -1,7 +1,8 @@
 import json
-import test_tabs { BrowserTab, css, open_tab }
+import test_tabs { BrowserTab, css, open_tab, wait }
 import ./driver {
-  destination, field, look_at, paste_sheet, places, restore, sample_log, saved, scan, take_back,
+  destination, field, look_at, paste_sheet, places, restore, sample_log, saved, scan, scan_at_focus,
+  take_back,
 }
 
 with test_tabs
@@ -194,4 +195,39 @@ test "a correction keeps what another tab has done with that copy meanwhile" {
   first.click("Save")
   expect second.texts(css(".done cite")) == ["The Silmarillion"]
   expect places(second, ["B102"]) == ["Shelves"]
+}
+
+const looked_like_a_scan =
+  "That looked like a scan, so nothing was saved. Check the title and author."
+
+test "a scan doesn't save the form or take a book back, wherever the focus is" {
+  set_time_limit(120s)
+  tab = open_tab("/")
+  scan_at_focus(tab, "B219")
+  tab.click("Correct…")
+  expect tab.is_focused(css(title_field))
+  for _ in 0..4 {
+    scan_at_focus(tab, "B102")
+    expect problems(tab) == [looked_like_a_scan] and saved(tab) == sample_log()
+    tab.press("tab")
+  }
+
+  tab.click("Cancel")
+  expect listed(tab, "B219") == "Holes, by Louis Sachar: Shelves"
+  expect listed(tab, "B102") == "The Hobbit, by J. R. R. Tolkien: With Tom Reddick"
+}
+
+test "nor does a slow scan or one straight after typing, but Enter after a title does" {
+  tab = open_tab("/")
+  open_form(tab, "B219")
+  gap = each(0s, 1500ms)
+  for key in ["x", "b", "1", "0", "2", "enter"] {
+    wait(gap)
+    tab.press(key)
+  }
+
+  expect problems(tab) == [looked_like_a_scan] and saved(tab) == sample_log()
+  fill_in(tab, "Small Step")
+  scan_at_focus(tab, "s")
+  expect listed(tab, "B219") == "Small Steps, by Louis Sachar: Shelves"
 }

@@ -8,6 +8,9 @@ import ../state
 // The keys before the latest Enter, if they were a known barcode at a scanner's speed.
 var burst: Text? = none
 
+// All the keys before the latest Enter.
+var entered = ""
+
 // For a field that has just had an Enter, finds a scan among whatever else was left in it.
 pub fn burst_in(typed: Str) -> Text? {
   keys = try @burst
@@ -15,6 +18,12 @@ pub fn burst_in(typed: Str) -> Text? {
 }
 
 pub fn was_burst() -> Bool { @burst is not none }
+
+// Whether the latest Enter may have been a scan, however slow it was, or soon after typing.
+pub fn ended_in_barcode() -> Bool {
+  keys = entry.read_barcode(@entered)
+  state.van.copies.any((barcode, _) => keys.ends_with(barcode))
+}
 
 // While this is drawn, a scan outside a text field goes to `on.scan`, and presses nothing.
 pub view Scanner(on.scan: Barcode) {
@@ -60,6 +69,7 @@ pub view Scanner(on.scan: Barcode) {
     quick = @keying.burst(Clock.monotonic() - @last_key_at) else ""
     @burst = if state.van.copies.has(entry.read_barcode(quick)) { quick } else { none }
     barcode = entry.read_barcode(@burst else @keying.text)
+    @entered = @keying.text
     @keying = Keying()
     if is_typing(enter) or barcode.is_empty() { return }
     enter.prevent_default()
