@@ -59,6 +59,15 @@ test "a full-sized van can be loaded, reopened and driven" {
   // Stop 0 has twelve readers, with two books out each.
   miss_stop(tab, "Stop 0")
   expect tab.count(css(".meeting")) == 24
+
+  // A spare turns out to be volume 100, which Reader 300 lost a tie for.
+  scan(tab, "2999")
+  tab.click("Correct…")
+  tab.type("Title", "the collected almanac volume 100")
+  tab.type(css("dialog [placeholder^=Only]"), "")
+  expect tab.has_text(css("dialog .alert"), "2999 will be set aside for Reader 300,")
+  tab.click("Save")
+  expect tab.is_visible("2999 is now The Collected Almanac Volume 100, by Author 100.")
 }
 
 test "a sheet of loans can end every reservation, and the old sheet then brings none back" {

@@ -1,6 +1,7 @@
 // The lists that the driver works from. Each is worked out afresh, so none can go stale.
 import time { Date }
 import ./bookmobile { Bookmobile, Place }
+import ./entry
 import ./line { Barcode, Book, Ticket, books_ready, has_waited_longest, ready_for }
 import ./logbook { Deed, Logbook }
 import ./route { ReaderId, Route, StopId, days_between_visits }
@@ -231,6 +232,23 @@ fn recipient(van: Bookmobile, barcode: Str) -> Recipient? {
     reader: van.route.readers[id].name,
     stop: van.route.stops[van.route.meeting_stop(id)].name,
   }
+}
+
+// What a correction does to a reservation.
+pub type Upshot = ends | waits | gets(Barcode)
+
+// Returns the reservations that saving a correction would change, which is none if it's refused.
+pub fn if_corrected(log: Logbook, barcode: Str, shown: Book, typed: Book) -> List<(Ticket, Upshot)> {
+  var later = copy log
+  entry.correct_copy(edit later, barcode, shown, typed) catch _ { return [] }
+  log.van.line.keys()
+    .filter(ticket => later.van.line.get(ticket) != log.van.line[ticket])
+    .map(ticket => (ticket, upshot(later.van, ticket)))
+}
+
+fn upshot(later: Bookmobile, ticket: Ticket) -> Upshot {
+  wish = later.line.get(ticket) else return :ends
+  if wish.set_aside is some(barcode) { :gets(barcode) } else { :waits }
 }
 
 pub type Job = hand_over(Ticket) | take_back(due: Date) | done(Deed)

@@ -1,9 +1,11 @@
 // The form that puts a copy's title and author right.
 import widgets/toasts
 import ../rules/entry
-import ../rules/line { Barcode, Book }
+import ../rules/line { Barcode, Book, Ticket }
+import ../rules/lists { Upshot }
 import ../state
 import ./forms { BookFields, FormDialog }
+import ./labels { reader_name }
 import ./scanner
 
 // What the form was opened on. It outlasts the copy, which another tab may strike off.
@@ -30,6 +32,16 @@ fn correct(opened: Subject, typed: Book) {
   toasts.show("{opened.barcode} is now {full_name(book)}.", kind: :success)
 }
 
+fn describe(ticket: Ticket, upshot: Upshot) -> Text {
+  wish = state.van.line[ticket]
+  (name, title) = (reader_name(wish.reader), wish.book.title)
+  match upshot {
+    :ends => "{name} has this copy out, so their reservation for {title} will end."
+    :waits => "{name} will wait for another copy of {title}, and keep their place in line."
+    :gets(barcode) => "{barcode} will be set aside for {name}, who reserved {title}."
+  }
+}
+
 pub view CorrectionDialog() {
   if @subject is some(opened) {
     <CorrectionForm opened={opened} on.close={@subject = none}/>
@@ -39,6 +51,7 @@ pub view CorrectionDialog() {
 view CorrectionForm(opened: Subject, on.close) {
   var book = opened.book
   var problem = ""
+  live upshots = lists.if_corrected(state.log, opened.barcode, opened.book, @book)
 
   fn save() {
     correct(opened, @book)
@@ -60,5 +73,8 @@ view CorrectionForm(opened: Subject, on.close) {
     <div class="stack" on.keydown.enter={hear_enter(event)}>
       <BookFields book={edit @book} correcting={opened.barcode}/>
     </div>
+    for (ticket, upshot) in @upshots key ticket {
+      <p class="alert warning" role="status">{describe(ticket, upshot)}</p>
+    }
   </FormDialog>
 }

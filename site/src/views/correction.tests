@@ -1,8 +1,8 @@
 import json
 import test_tabs { BrowserTab, css, open_tab, wait }
 import ./driver {
-  destination, field, look_at, paste_sheet, places, restore, sample_log, saved, scan, scan_at_focus,
-  take_back,
+  destination, field, line_for, look_at, moves, paste_sheet, places, restore, sample_log, saved,
+  scan, scan_at_focus, take_back,
 }
 
 with test_tabs
@@ -230,4 +230,44 @@ test "nor does a slow scan or one straight after typing, but Enter after a title
   fill_in(tab, "Small Step")
   scan_at_focus(tab, "s")
   expect listed(tab, "B219") == "Small Steps, by Louis Sachar: Shelves"
+}
+
+fn upshots(tab: BrowserTab) -> List<Text> { tab.texts(css("dialog .alert.warning")) }
+
+test "a set-aside copy that's another book stays in its crate, and the form says who gains and waits" {
+  set_time_limit(120s)
+  tab = open_tab("/")
+  open_form(tab, "B201")
+  expect upshots(tab) == []
+  fill_in(tab, "Piranesi", author: "")
+  expect upshots(tab) == [
+    "Mabel Okafor will wait for another copy of Gilead, and keep their place in line.",
+    "B201 will be set aside for Rosa Medina, who reserved Piranesi.",
+  ]
+  tab.click("Save")
+  expect moves(tab) == ["B201 · for Rosa Medina: Alder Ford crate to Larkspur crate"]
+  expect tab.texts(css(".outgoing cite")) == ["Charlotte's Web"]
+  expect line_for(tab, "Gilead") == ["Mabel Okafor, Feb 15: No. 1 in line, no copy in stock"]
+
+  // The two barcodes were on each other's rows.
+  correct_to(tab, "B214", "Gilead")
+  expect line_for(tab, "Gilead") == ["Mabel Okafor, Feb 15: B214 set aside"]
+  for _ in 0..2 { tab.click("Undo") }
+  expect saved(tab) == sample_log()
+}
+
+test "a loan that turns out to be its reader's reserved book ends that wait, and the form says so" {
+  set_time_limit(120s)
+  tab = open_tab("/")
+  open_form(tab, "B104")
+  fill_in(tab, "Piranesi", author: "Susanna Clarke")
+  expect upshots(tab) == [
+    "Hattie Boone has this copy out, so their reservation for Piranesi will end.",
+    "B204 will be set aside for Rosa Medina, who reserved Piranesi.",
+  ]
+  tab.click("Save")
+  expect line_for(tab, "Piranesi") == ["Rosa Medina, Feb 24: B204 set aside"]
+  expect places(tab, ["B104", "B204"]) == ["Hattie Boone", "Quarry Hill crate"]
+  tab.click("Undo")
+  expect saved(tab) == sample_log()
 }
