@@ -238,7 +238,12 @@ fn recipient(van: Bookmobile, barcode: Str) -> Recipient? {
 pub type Upshot = ends | waits | gets(Barcode)
 
 // Returns the reservations that saving a correction would change, which is none if it's refused.
-pub fn if_corrected(log: Logbook, barcode: Str, shown: Book, typed: Book) -> List<(Ticket, Upshot)> {
+pub fn if_corrected(
+  log: Logbook,
+  barcode: Str,
+  shown: Book,
+  typed: Book,
+) -> List<(Ticket, Upshot)> {
   var later = copy log
   entry.correct_copy(edit later, barcode, shown, typed) catch _ { return [] }
   log.van.line.keys()

@@ -51,7 +51,12 @@ pub view BackButton(reader: ReaderId) {
   <button aria-label="Mark {name} back" on.click={mark_back(reader)}>"Back"</button>
 }
 
-// The foot of a reader's row on Today, under their book.
+// For the end of a row on Today. It's seldom needed, so its label wraps to a fingertip's width.
+pub view NarrowAwayButton(reader: ReaderId) {
+  <div class="narrow-away"><AwayButton reader={reader}/></div>
+}
+
+// The badges on a reader's row on Today.
 pub view Attendance(reader: ReaderId, is_going_out: Bool = false) {
   <div class="attendance row">
     if state.van.away.get(reader) is some(absence) {
@@ -60,7 +65,6 @@ pub view Attendance(reader: ReaderId, is_going_out: Bool = false) {
     if is_going_out and state.van.last_chance.has(reader) {
       <span class="badge danger">"Last chance"</span>
     }
-    <AwayButton reader={reader}/>
   </div>
 }
 

@@ -53,7 +53,12 @@ pub view BookFields(edit book: Book, correcting: Str? = none) {
 
   // A correction's form is so short that a list of any titles would cover Save.
   is_quiet = correcting is not none and @book.title.is_blank()
-  <SuggestingField label="Title" text={edit @book.title} choices={if is_quiet { [] } else { @titles }}/>
+
+  <SuggestingField
+    label="Title"
+    text={edit @book.title}
+    choices={if is_quiet { [] } else { @titles }}
+  />
   <label>
     "Author" <input placeholder="Only needed for a new title" value={edit @book.author}/>
   </label>

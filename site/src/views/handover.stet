@@ -3,7 +3,7 @@ import icons { Icon }
 import ../rules/lists { Task }
 import ../rules/route { StopId }
 import ../state
-import ./away { Attendance }
+import ./away { Attendance, NarrowAwayButton }
 import ./labels { BookLine, PlaceTag, short_date }
 import ./slip
 
@@ -26,6 +26,7 @@ view Tasks(stop: StopId, heading: Str, tasks: [Task], ...div) {
           <TaskButton task={task} is_here={stop == state.route.current_stop()}/>
           if task.reader_id is some(reader) {
             <Attendance reader={reader} is_going_out={task.job is :hand_over(_)}/>
+            <NarrowAwayButton reader={reader}/>
           }
         </li>
       }

@@ -6,7 +6,7 @@ import ../rules/line { Barcode, Book, Ticket }
 import ../rules/lists
 import ../rules/route { Reader, ReaderId, Route, StopId }
 import ../state
-import ./away { Attendance }
+import ./away { Attendance, NarrowAwayButton }
 import ./labels { BookLine, PlaceTag, StopTag, short_date, stop_name }
 
 fn miss(stop: StopId) {
@@ -64,13 +64,16 @@ view ComingBack(van: Bookmobile, barcodes: [Barcode], is_preview: Bool) {
       for barcode in barcodes {
         item = van.copies[barcode]
         :with_reader(loan) = item.place else continue
-        <li>
+        <li class.has-button={not is_preview}>
           <BookAndReader book={item.book} reader={van.route.readers[loan.reader]}/>
           <div class="meeting">
             <StopTag stop={van.route.meeting_stop(loan.reader)}/>
             <small>{occasion(van.route, loan.reader)}</small>
           </div>
-          if not is_preview { <Attendance reader={loan.reader}/> }
+          if not is_preview {
+            <Attendance reader={loan.reader}/>
+            <NarrowAwayButton reader={loan.reader}/>
+          }
         </li>
       }
     </ul>
@@ -83,13 +86,16 @@ view GoingOut(van: Bookmobile, tickets: [Ticket], is_preview: Bool) {
     <ul class="rows diversions">
       for ticket in tickets {
         wish = van.line[ticket]
-        <li>
+        <li class.has-button={not is_preview}>
           <BookAndReader book={wish.book} reader={van.route.readers[wish.reader]}/>
           <div class="instead">
             <PlaceTag place={:crate(van.route.meeting_stop(wish.reader))}/>
             <small>{occasion(van.route, wish.reader)}</small>
           </div>
-          if not is_preview { <Attendance reader={wish.reader} is_going_out/> }
+          if not is_preview {
+            <Attendance reader={wish.reader} is_going_out/>
+            <NarrowAwayButton reader={wish.reader}/>
+          }
         </li>
       }
     </ul>

@@ -7,7 +7,7 @@ import ../rules/logbook { Deed }
 import ../rules/refusal { check_unchanged }
 import ../rules/route { ReaderId }
 import ../state
-import ./away { AwayButton, how_long }
+import ./away { NarrowAwayButton, how_long }
 import ./labels { Contact, long_date, short_date, stop_name }
 
 action call_off() {
@@ -95,7 +95,7 @@ view NoShows() {
             for at, book in lists.uncollected(state.van, id) key at { <cite>{book.title}</cite> }
             <small>{what_follows(id)}</small>
           </Contact>
-          <AwayButton reader={id}/>
+          <NarrowAwayButton reader={id}/>
         </li>
       }
     </ul>

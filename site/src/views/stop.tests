@@ -198,6 +198,28 @@ fn expect_easy_to_press(tab: BrowserTab, button: Str) {
   expect box.height >= 44 and box.width >= 44 and not tab.overflows_horizontally(css("html"))
 }
 
+// The button is within the height of the book beside it, give or take its padding.
+fn expect_no_line_of_its_own(tab: BrowserTab, list: Str) {
+  for row in 1..=2 {
+    book = tab.bounding_box(css("{list} li:nth-child({row}) .book"))
+    button = tab.bounding_box(css("{list} li:nth-child({row}) [aria-label^=Mark]"))
+    expect button.y >= book.y - 4 and button.y + button.height <= book.y + book.height + 4
+    expect button.height >= 44 and button.width >= 44
+  }
+
+  expect not tab.overflows_horizontally(css("html"))
+}
+
+test "Mark away takes no line of its own on a row, at any width" {
+  set_time_limit(120s)
+  tab = open_tab("/")
+  tab.resize(each(320, 360, 600, 920, 1280), 800)
+  for list in [".incoming", ".outgoing"] { expect_no_line_of_its_own(tab, list) }
+
+  miss_stop(tab, "Alder Ford")
+  expect_no_line_of_its_own(tab, ".diversions")
+}
+
 test "on a phone, a long question opens at its top, and the new buttons are easy to press" {
   set_time_limit(120s)
   tab = open_with(after_a_fortnight())
