@@ -114,6 +114,8 @@ Where the brief is silent, these choices were made.
   - A reader that it was set aside for keeps their place, and gets a spare or waits.
   - On the van, it's set aside as a new copy would be, and is listed to be moved if need be.
   - If it's out with a reader who's in line for the corrected book, that reservation ends, by rule 6.
+- Enter doesn't save the form if the keys before it end in a known barcode, at any speed. They stay in
+  the field, and the form says so. **Save**, or Enter again, still saves.
 - A reservation that has ended stays over, even if it was this copy that was handed over for it. A
   mistyped reservation has to be canceled, and added again with its date.
 - A finished row keeps its title if its copy was struck off and the barcode went to another book.
@@ -186,9 +188,10 @@ The claims are in [site/src/rules](site/src/rules), and those about the whole pa
   for a book while the van has a spare copy.
 - **The line.** A reservation is accepted unless its reader is unknown, is already in line for the
   title or has it out. It holds the reader, book and date that were given, and keeps them until it's
-  canceled or handed over, or a loan of the book is entered for its reader. It loses its copy only if
-  that's struck off or its reader goes away. Each title's waiting list leaves out just the readers
-  who have a copy or are away, and is in order of date, and then of entry.
+  canceled or handed over, or a loan to its reader is entered as that book or corrected to it. It
+  loses its copy only if that's struck off or corrected to another book, or its reader goes away.
+  Each title's waiting list leaves out just the readers who have a copy or are away, and is in order
+  of date, and then of entry.
 - **Endings.** Entering a loan ends its reader's reservation and no other, and any copy passes on as
   after a cancellation. If nobody has two places in one line, no change leaves a reader newly both in
   line for a book and holding a copy. Each reservation that ends is remembered, and none is forgotten.
@@ -198,6 +201,12 @@ The claims are in [site/src/rules](site/src/rules), and those about the whole pa
 - **Loans.** A copy that's set aside can be handed over, and a spare can be lent to any reader who
   isn't away or in line for its title. It ends up with that reader, due two weeks from the day of the
   run. Each return, handover and loan goes in the day's record, and a refused one changes nothing.
+- **Corrections.** Correcting a copy changes no other, moves none, and keeps each loan's reader and due
+  date. Its entries in the day's record get the new title and author, and are otherwise as they were.
+  On the van, it's set aside for the reader that a return would be, and only its own reader loses a
+  copy. If it's out, its reader's reservation for the book ends, and no other. It's refused if the copy
+  has gone or isn't the book that the form was opened on. A refused correction changes nothing, and
+  nor does saving what's there. Which book the typed words come to is only tested.
 - **Away and back.** A reader can be marked away with no date, or with one after the run's day. Going
   away and coming back move no copy, change no reservation's date or order, and take no copy from
   anyone else. Whoever gains one goes before all who are left waiting, by the rule for a return.
@@ -253,6 +262,8 @@ The claims are in [site/src/rules](site/src/rules), and those about the whole pa
   That includes the numbers in line, the readers and days on a missed stop's card, the order of a
   handover list and its finished rows, and the day's figures.
 - The readers and copies in the question on leaving, and the titles and days on the end-of-run card.
+- What a correction's form says will change, its refusal of blanks, and that saving what's there isn't
+  a step of Undo.
 - That editing or dragging a stop, or editing a reader, saves what was entered.
 - Whole days and fortnights. Drawn steps are compared with a plain model of the rules.
 - Scanning. Drawn days of presses, stray keys and scans check the saved records after each scan, and
@@ -268,7 +279,8 @@ The claims are in [site/src/rules](site/src/rules), and those about the whole pa
 - Opening offline. [test/offline.mjs](test/offline.mjs) opens the built site once, and restarts
   Chromium with the server stalled and then gone. It opens every screen and takes back a book.
 - A van with 36 stops, 400 readers, 400 reservations and 3,000 copies, even with every reader away.
-- That the screens and the buttons for absences fit a phone.
+- That the screens and the buttons for absences fit a phone, and that **Mark away…** takes no line of
+  its own on a stop's rows.
 
 ## The code
 

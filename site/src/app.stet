@@ -38,6 +38,10 @@ claim never uses Route.put_reader except [entry.save_reader]
 claim never uses Route.add_stop except [entry.save_stop]
 claim never uses Route.edit_stop except [entry.save_stop]
 
+// A copy is only ever corrected by the function that reads what was typed, and checks for other
+// tabs.
+claim never uses Logbook.correct_copy except [entry.correct_copy]
+
 // Nobody loses a place in line, a copy or a day's deliveries until the driver has said yes.
 claim before Bookmobile.cancel(_, _) { dialog.confirm returned true }
 claim before Bookmobile.remove_copy(_, _) { dialog.confirm returned true }

@@ -172,6 +172,17 @@ pub fn add_copy(
 
 // `shown` is the book that the copy was when the form opened.
 pub fn correct_copy(edit log: Logbook, barcode: Str, shown: Book, typed: Book) {
+  spec was = old log
+  claim if fails { identical(log, was) }
+  claim if was.van.copies.get(barcode)?.book != shown { fails }
+  claim if typed == shown { identical(log, was) }
+  claim if succeeds {
+    log.van.has_corrected(barcode, log.van.copies[barcode].book, was.van)
+  }
+
+  // No copy moves, and each loan keeps its reader and its date.
+  claim every other, item in was.van.copies { log.van.copies.get(other)?.place == item.place }
+
   check_unchanged(log.van.copies.get(barcode)?.book else fail Refusal.struck_off, shown)
 
   // Older records may have another spelling of this very book, which the catalog would give it.

@@ -102,6 +102,19 @@ pub fn Logbook.lend(edit self, barcode: Str, reader: ReaderId) {
 
 // An entry with this barcode and another book is about a copy that has since been struck off.
 pub fn Logbook.correct_copy(edit self, barcode: Str, book: Book) {
+  spec was = old self
+  claim succeeds == was.van.copies.has(barcode)
+  claim if fails { identical(self, was) } else { @van.has_corrected(barcode, book, was.van) }
+  claim if succeeds and was.van.copies[barcode].book == book { self == was }
+
+  // That copy's entries have the correction, and each entry still counts in the day's figures.
+  claim if succeeds {
+    @exchanges.size == was.exchanges.size and every at, done in was.exchanges {
+      is_of_copy = done.barcode == barcode and done.book == was.van.copies[barcode].book
+      @exchanges[at] == if is_of_copy { Exchange { ..done, book } } else { done }
+    }
+  }
+
   mistaken = copy (@van.copies.get(barcode)?.book else fail Refusal.unknown_copy)
   @van.correct_copy(barcode, book)
   @exchanges = @exchanges.map(done => if done.barcode == barcode and done.book == mistaken {
