@@ -205,8 +205,9 @@ The claims are in [site/src/rules](site/src/rules), and those about the whole pa
   date. Its entries in the day's record get the new title and author, and are otherwise as they were.
   On the van, it's set aside for the reader that a return would be, and only its own reader loses a
   copy. If it's out, its reader's reservation for the book ends, and no other. It's refused if the copy
-  has gone or isn't the book that the form was opened on. A refused correction changes nothing, and
-  nor does saving what's there. Which book the typed words come to is only tested.
+  has gone or isn't the book that the form was opened on, and otherwise only for a blank. A refused
+  correction changes nothing, and nor does saving what's there. Which book the typed words come to is
+  only tested.
 - **Away and back.** A reader can be marked away with no date, or with one after the run's day. Going
   away and coming back move no copy, change no reservation's date or order, and take no copy from
   anyone else. Whoever gains one goes before all who are left waiting, by the rule for a return.

@@ -175,6 +175,10 @@ pub fn correct_copy(edit log: Logbook, barcode: Str, shown: Book, typed: Book) {
   spec was = old log
   claim if fails { identical(log, was) }
   claim if was.van.copies.get(barcode)?.book != shown { fails }
+  claim if was.van.copies.get(barcode)?.book == shown {
+    succeeds or unicode.trim(typed.title).is_empty() or unicode.trim(typed.author).is_empty()
+  }
+
   claim if typed == shown { identical(log, was) }
   claim if succeeds {
     log.van.has_corrected(barcode, log.van.copies[barcode].book, was.van)
