@@ -188,8 +188,9 @@ fn Model.take_step(edit self, step: Step) {
       if @wish_of(reader, title_of(item)) is some(at) { @drop(at) }
     }
     :lose_copy(item) => {
-      _ = @spots.swap_remove(item) else fail Refused {}
+      needs(@spots.has(item))
       @replace(item)
+      @spots.swap_remove(item)
       @corrected.swap_remove(item)
     }
     // It's struck off and entered again, in the same spot.
@@ -342,9 +343,14 @@ const late_start: List<Step> = [
   :reserve(4, 1, 1), :reserve(5, 1, 4), :reserve(1, 1, 1), :reserve(3, 2, 2),
 ] + List.filled(7, Step.drive_on)
 
+// A correction makes a third copy of one title, so that a lost copy has two spares to choose from.
+const two_spares: List<Step> = [
+  :add_copy(1), :correct(1, 2), :add_copy(2), :add_copy(4), :reserve(1, 2, 1), :lose_copy(1),
+]
+
 test "the van agrees with a plain model, over any days of driving" (steps: List<Step>) {
   var log = Logbook { van: Bookmobile(valley()) }, model = Model {}
-  for step in each(List<Step>(), busy_start, late_start) + steps {
+  for step in each(List<Step>(), busy_start, late_start, two_spares) + steps {
     var refusals = (false, false)
     model.take_step(step) catch _ { refusals.0 = true }
     take_step(edit log, step) catch _ { refusals.1 = true }
