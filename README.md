@@ -186,15 +186,15 @@ The claims are in [site/src/rules](site/src/rules), and those about the whole pa
 - **Promises.** A copy that's set aside is the right book, is on the van, and is for one reservation.
   It can't be lent to anyone else. None is set aside for a reader who's away, and nobody else waits
   for a book while the van has a spare copy.
-- **The line.** A reservation is accepted unless its reader is unknown, is already in line for the
-  title or has it out. It holds the reader, book and date that were given, and keeps them until it's
-  canceled or handed over, or a loan to its reader is entered as that book or corrected to it. It
-  loses its copy only if that's struck off or corrected to another book, or its reader goes away.
-  Each title's waiting list leaves out just the readers who have a copy or are away, and is in order
-  of date, and then of entry.
-- **Endings.** Entering a loan ends its reader's reservation and no other, and any copy passes on as
-  after a cancellation. If nobody has two places in one line, no change leaves a reader newly both in
-  line for a book and holding a copy. Each reservation that ends is remembered, and none is forgotten.
+- **The line.** Once its reader, book and date have been read, a reservation is refused only if that
+  reader is already in line for the book or has it out, or if it's from a sheet and is over. It keeps
+  its reader, book and date until it's canceled or handed over, or a loan to its reader is entered as
+  that book or corrected to it. It loses its copy only if that's struck off or corrected to another
+  book, or its reader goes away. Each book's waiting list leaves out just the readers who have a copy
+  or are away, and is in order of date, and then of entry.
+- **Endings.** Entering a loan ends its reader's reservation for that book and no other, and any copy
+  passes on as after a cancellation. No change gives a reader two places in one line, or leaves them
+  newly both in line for a book and holding a copy. Each reservation that ends is remembered for good.
 - **Returns.** Any copy that's out can be taken back. It goes in the crate of the longest-waiting
   reader ahead, and is never kept for another day while someone ahead is waiting. A new copy, or one
   freed by a cancellation, is set aside for the very reader that a return would be.
@@ -203,11 +203,10 @@ The claims are in [site/src/rules](site/src/rules), and those about the whole pa
   run. Each return, handover and loan goes in the day's record, and a refused one changes nothing.
 - **Corrections.** Correcting a copy changes no other, moves none, and keeps each loan's reader and due
   date. Its entries in the day's record get the new title and author, and are otherwise as they were.
-  On the van, it's set aside for the reader that a return would be, and only its own reader loses a
-  copy. If it's out, its reader's reservation for the book ends, and no other. It's refused if the copy
-  has gone or isn't the book that the form was opened on, and otherwise only for a blank. A refused
-  correction changes nothing, and nor does saving what's there. Which book the typed words come to is
-  only tested.
+  A copy on the van is set aside as a return would be, and only a reader that it was kept for loses a
+  copy. If it's out, its reader's reservation for the corrected book ends, and no other. A correction
+  is refused if the copy has gone or isn't the book that the form was opened on, and otherwise only
+  for a blank. A refused one changes nothing, and nor does saving what's there.
 - **Away and back.** A reader can be marked away with no date, or with one after the run's day. Going
   away and coming back move no copy, change no reservation's date or order, and take no copy from
   anyone else. Whoever gains one goes before all who are left waiting, by the rule for a return.
@@ -218,42 +217,44 @@ The claims are in [site/src/rules](site/src/rules), and those about the whole pa
   last chance, and the second marks them away until further notice. Nothing else counts against a
   reader. A miss is remembered all day, and leaving that stop then counts and clears nothing. A
   no-show is cleared by a handover, a loan at the counter or having no copy, and by nothing else.
-- **Missed stops.** Missing a stop, or any other change to the route, leaves every reservation and
+- **Missed stops.** Missing a stop, putting it back or editing the route leaves every reservation and
   every copy as it was. A missed stop's readers are met at their alternate if that's sooner than
   two weeks, and otherwise at their own stop in two weeks. Nobody who was expected there waits
   longer than that, and nobody who was to be met elsewhere is sent to a different stop. Calling off
   a run misses every stop that's still ahead, and changes no other.
-- **Readers to phone.** Any stop that's ahead has a preview of its miss. When a stop is missed, alone
-  or with the rest of the run, every book that was to go out or come back there is among those found
-  for its card.
+- **Readers to phone.** Missing any stop that's ahead can be previewed. When a stop is missed, alone
+  or with the rest of the run, the list behind its card has every book that was to go out or come
+  back there.
 - **Lists.** A stop's handover list has a row for each book to go out or come back there, with the
   right barcode, title and reader, and asks for no other. What's in each crate and what needs moving
   are proved too. So is who's listed as away for a stop or a title, and who's a no-show to phone.
 - **The route.** The van is at the first stop in driving order that's still ahead. The next run can
   start only when none is, and its day is the earliest on which a stop is due. Removing a stop
   keeps its entries in the day's record, and no other stop inherits them.
-- **Loading.** A sheet alters no stop, reader or copy. Each reservation keeps its place and any copy,
-  unless the sheet has a new loan of that book to that reader, and the sheet's report has just those
-  that end. Nobody joins the line with the name, book and date of a reservation that's remembered as
-  over. No two readers are given the same name, and nor are two stops.
-- **Backups.** A file that reads as a logbook is accepted unless it has a visit in the past, two
-  readers or stops with one name, or a reader with two places in one line.
+- **Loading.** A sheet alters no stop, reader or copy that's already there. Each reservation keeps its
+  place and any copy, unless the sheet has a new loan of that book to that reader, and the preview
+  finds just those that end. No sheet adds a reservation with the same name, title, author and date as
+  one that's over. That's only part of the rule that none comes back, since a row with no author
+  takes the one that the book has now. No two readers are given the same name, and nor are two stops.
+- **Backups.** A file that can be read as this page's records is accepted unless it has a visit in the
+  past, two readers or stops with one name, or a reader with two places in one line.
 - **Questions.** The page cancels a reservation, strikes off a copy or calls off a run only after the
   driver has said yes to a question. This rests on Stet's experimental model of a page.
 
 ### Where the proofs stop
 
 - They say nothing of a call that panics.
-- They cover one change at a time. Undo, Redo, starting afresh and restoring a backup put a whole
-  logbook in place. That's only tested, and so is asking first for the last two.
+- They cover one change at a time. Undo, Redo, starting afresh and restoring a backup replace all the
+  records at once. That's only tested, and so is asking first for the last two.
+- They start once a form or a sheet has been read. Splitting a sheet into rows and cells is only
+  tested, and so is which book is meant by another spelling or a blank author, even in a correction.
 - They take a reservation and a copy to be of one book if they were saved with the same title and
-  author. Matching other spellings, whether to a known book, a reader's own or one that's over, is
-  only tested. So is carrying what's over across a reader's change of name.
+  author. So a correction can part a copy from readers who reserved it under the mistake.
+- That a reservation stays over after its reader is renamed is only tested.
 - When several copies of a title pass on at once, they say who gets one. Which copy each gets, with
   the oldest reservation's going first, is only tested.
-- They take an entry in the day's record to be a reader's by its id, or by name if an earlier page
-  saved it. That this follows a change of name is only tested.
-- A logbook that's read from the browser or a backup is checked at run time, and is refused unless
+- That a handover or a loan still excuses a reader who's renamed later that day is only tested.
+- Records that are read from the browser or a backup are checked each time, and are refused unless
   every place and reader exists and **Promises** holds. Only a backup gets the further checks
   under **Backups**, so editing the browser's storage by hand could get around those.
 
