@@ -1,6 +1,10 @@
 // What the page says while the device is too full to save.
+import json
+import random
 import test_tabs { BrowserTab, css, open_tab, wait }
-import ./views/driver { places, restore, take_back }
+import ./rules/logbook { Logbook }
+import ./rules/line { Book }
+import ./views/driver { paste_sheet, places, restore, saved, take_back }
 
 with test_tabs
 
@@ -34,4 +38,76 @@ test "every screen warns of unsaved changes and offers a backup of them, until t
   tab.reload()
   expect tab.texts(css(".done cite")) == ["Braiding Sweetgrass", "The Hobbit", "Gilead"]
   expect places(tab, ["B101", "B102", "B201"]) == ["Heron Landing crate", "Shelves", "Mabel Okafor"]
+}
+
+type Step = add_stop | undo | redo | use_sample | start_empty | other_tab | reload
+
+// Each is taken on the Load screen. `number` keeps one step's change from being another's.
+fn take_step(tab: BrowserTab, step: Step, number: Int) {
+  match step {
+    :add_stop => {
+      paste_sheet(tab, "Route", "stop,date\nFair {number},2027-03-01")
+      tab.click("Load 1 row")
+    }
+    :undo => if tab.is_enabled("Undo") { tab.click("Undo") }
+    :redo => if tab.is_enabled("Redo") { tab.click("Redo") }
+    :use_sample => for label in ["Use the sample…", "Replace"] { tab.click(label) }
+    :start_empty => for label in ["Start empty…", "Replace"] { tab.click(label) }
+    :other_tab => {
+      var theirs = saved(tab)
+      theirs.van.add_copy("X{number}", Book { title: "Emma", author: "Jane Austen" })
+      tab.store(:unsent, "logbook", json.encode(theirs))
+    }
+    :reload => tab.reload()
+  }
+}
+
+// A backup has the records that the page is showing.
+fn shown(tab: BrowserTab) -> Logbook {
+  tab.click("Download a backup")
+  json.decode<Logbook>(tab.downloads().last()?.text() else panic("one was just made"))
+}
+
+test "the page warns just when the records that it shows aren't those that are saved" {
+  set_time_limit(120s)
+
+  // Each day takes some seconds in Chromium, so just a few are drawn.
+  var chance = random.new(each(0..6))
+  var steps = Step.all[..] + [:add_stop, :add_stop, :undo, :undo, :redo]
+  chance.shuffle(edit steps)
+  tab = open_tab("/load")
+  for number, step in steps {
+    tab.set_storage_full(chance.below(3) > 0)
+    take_step(tab, step, number)
+    wait(1m)
+    expect is_warning(tab) == (shown(tab) != saved(tab))
+  }
+}
+
+fn expect_clear_of_buttons(tab: BrowserTab, selector: Str) {
+  banner = tab.bounding_box(css(".shell > header [role=alert]"))
+  expect tab.bounding_boxes(css(selector)).all(button => not button.overlaps(banner))
+}
+
+test "the warning covers no button, and stays in sight however far the page is scrolled" {
+  set_time_limit(120s)
+  (width, height) = each((320, 568), (390, 664), (620, 800), (844, 390), (1280, 720))
+  tab = open_tab("/")
+  tab.resize(width, height)
+  tab.set_storage_full(true)
+  tab.click("Take back The Hobbit from Tom Reddick")
+  expect tab.has_text(css(".slip"), warning)
+  tab.click("Done, it's there")
+  for link in ["Crates", "Records", "Route", "Load", "Today"] {
+    tab.click(link)
+    expect_clear_of_buttons(tab, "a, main button, .ghost")
+    expect not tab.overflows_horizontally(css("html"))
+  }
+
+  at_top = tab.bounding_box(css(".shell > header [role=alert]"))
+  tab.scroll_by(css("h1"), 0, 5000)
+  wait(1s)
+  expect tab.bounding_box(css("h1")).y < at_top.y
+  expect tab.bounding_box(css(".shell > header [role=alert]")) == at_top
+  expect at_top.y >= 0 and at_top.y + at_top.height < F64(height) / 3
 }
