@@ -36,6 +36,7 @@ Run `stet run --watch`, and open the address that it prints. The page starts wit
 6. No change leaves a reader newly both in line for a book and holding a copy of it.
 7. Correcting a copy never moves it, or changes who has it out or when it's due. A refused correction
    changes nothing.
+8. A change that couldn't be saved never looks saved.
 
 Where the brief is silent, these choices were made.
 
@@ -68,6 +69,15 @@ Where the brief is silent, these choices were made.
 - While the saved records can't be read, every screen shows the sample under a warning, which offers
   the damaged text as a download. Every change is refused with a message, except restoring a backup,
   starting empty or choosing the sample. Undo can't take those back then, and their question says so.
+
+### Unsaved changes
+
+- While any change is unsaved, as on a full device, every screen's top bar and every slip say so. The
+  warning can't be dismissed, and its **Download backup** has those changes. A reload loses them.
+- Work can go on. Each change tries again to save them all, and the warning goes when one succeeds, or
+  when Undo has left nothing to save.
+- If another tab saves meanwhile, this one can't save again, since that would erase the other's work.
+  Its warning stays until it's reloaded.
 
 ### Away and back
 
@@ -274,8 +284,9 @@ The claims are in [site/src/rules](site/src/rules), and those about the whole pa
 - That a sheet's valid rows are read and added, and matching the names and titles that people type.
   Drawn sheets of reservations are compared with their rows entered one by one. Other drawn sheets
   check which rows are called over, and the notes on authors and columns.
-- Saving, a full device, backups, Undo, and two tabs at once, even if one hasn't heard of the other's
-  change.
+- Saving, backups, Undo, and two tabs at once, even if one hasn't heard of the other's change.
+- A full device. Drawn days check that the warning shows just when the records aren't those that are
+  saved. It's also checked to stay in sight, and clear of the buttons, at five sizes.
 - That records from an earlier page open as they are, and that unreadable ones can't be changed.
 - Forms and questions that stay open while another tab makes a change.
 - Opening offline. [test/offline.mjs](test/offline.mjs) opens the built site once, and restarts

@@ -17,9 +17,16 @@ const key = "logbook"
 var first_log = sample_log()
 var history = undo.History<Version>.new(max_steps: 50)
 var last_change = ""
+var was_nothing_saved = false
 
 // A tablet in a van may lose power, and :unsent is the area that outlasts that.
-live saved = storage.slot(key, @first_log, area: :unsent, on.outside_change: @history.clear())
+live saved = storage.slot(
+  key,
+  @first_log,
+  area: :unsent,
+  shows_notice: false,
+  on.outside_change: @history.clear(),
+)
 
 pub live log = @saved.value
 pub live van = @log.van
@@ -27,6 +34,9 @@ pub live route = @van.route
 pub live is_unreadable = @saved.is_unreadable
 pub live can_undo = @history.can_undo() and not @is_unreadable
 pub live can_redo = @history.can_redo() and not @is_unreadable
+
+// The sample that the page starts with has no changes to lose, so it doesn't need saving.
+pub live is_unsaved = @saved.has_failed and not (@was_nothing_saved and @log == @first_log)
 
 pub fn is_aboard(barcode: Str) -> Bool { @van.copies.get(barcode)?.is_aboard() == true }
 
@@ -107,7 +117,10 @@ pub fn redo_change() {
 fn explain(refusal: Refusal) { toasts.show("{refusal}", kind: :error) }
 
 // A tab that was frozen may not have heard of another's change, which its history would then erase.
-fn catch_up() { @saved.read_again() }
+fn catch_up() {
+  @saved.read_again()
+  @was_nothing_saved = saved_text() is none
+}
 
 fn go_to(version: Version) {
   @saved.set(version.log)

@@ -34,7 +34,7 @@ test "Undo and Redo don't erase a change that this tab hasn't heard of" {
 
 test "a full device says so, and its changes are saved once there's room" {
   tab = open_tab("/")
-  notice = "Your changes couldn't be saved on this device."
+  notice = "Your changes aren't saved."
   tab.click("Hand over Gilead to Mabel Okafor")
   tab.set_storage_full(true)
   take_back(tab, "The Hobbit", "Tom Reddick")

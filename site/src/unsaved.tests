@@ -91,7 +91,7 @@ fn expect_clear_of_buttons(tab: BrowserTab, selector: Str) {
 
 test "the warning covers no button, and stays in sight however far the page is scrolled" {
   set_time_limit(120s)
-  (width, height) = each((320, 568), (390, 664), (620, 800), (844, 390), (1280, 720))
+  (width, height) = each((320, 568), (390, 664), (660, 800), (844, 390), (1280, 720))
   tab = open_tab("/")
   tab.resize(width, height)
   tab.set_storage_full(true)
@@ -110,4 +110,15 @@ test "the warning covers no button, and stays in sight however far the page is s
   expect tab.bounding_box(css("h1")).y < at_top.y
   expect tab.bounding_box(css(".shell > header [role=alert]")) == at_top
   expect at_top.y >= 0 and at_top.y + at_top.height < F64(height) / 3
+}
+
+test "the warning goes when Undo leaves nothing to save, even if nothing was ever saved" {
+  tab = open_tab("/")
+  if each(true, false) { tab.click("Hand over Gilead to Mabel Okafor") }
+  tab.set_storage_full(true)
+  take_back(tab, "The Hobbit", "Tom Reddick")
+  tab.click("Undo")
+  expect not is_warning(tab)
+  tab.click("Redo")
+  expect is_warning(tab)
 }

@@ -29,7 +29,7 @@ pub fn start_empty() {
   replace_all(Logbook { van: Bookmobile(Route(state.clock_date())) }, "Start with an empty van?")
 }
 
-fn download() {
+pub fn download() {
   Files.download(File([json.encode(state.log)], "bookmobile-{state.route.today}.json"))
 }
 

@@ -5,6 +5,7 @@ import widgets/dialog
 import widgets/toasts
 import ../state
 import ./away { AwayDialog }
+import ./backup
 import ./copy_card { CopyCard }
 import ./correction { CorrectionDialog }
 import ./scanner { Scanner }
@@ -57,6 +58,7 @@ pub view Layout(children: view()) {
           <Icon name={icons.redo_2}/>
         </button>
       </div>
+      if state.is_unsaved { <UnsavedWarning/> }
     </header>
     <main class="flow">
       if state.is_unreadable { <UnreadableWarning/> }
@@ -70,6 +72,14 @@ pub view Layout(children: view()) {
     if @section != "" { <Scanner on.scan={turn_away(value)}/> }
     <dialog.ConfirmDialog/>
     <toasts.ToastList/>
+  </div>
+}
+
+// This is part of the top bar, so that it's in sight wherever the page is scrolled to.
+view UnsavedWarning() {
+  <div class="unsaved alert danger" role="alert">
+    <span><b>"Your changes aren't saved."</b> " This device may be full."</span>
+    <button on.click={backup.download()}>"Download backup"</button>
   </div>
 }
 
