@@ -122,3 +122,16 @@ test "the warning goes when Undo leaves nothing to save, even if nothing was eve
   tab.click("Redo")
   expect is_warning(tab)
 }
+
+test "a tab with unsaved changes goes on warning, and doesn't erase what another has saved since" {
+  (first, second) = (open_tab("/"), open_tab("/"))
+  first.set_storage_full(true)
+  first.click("Hand over Gilead to Mabel Okafor")
+  take_back(first, "The Hobbit", "Tom Reddick")
+  first.click("Undo")
+  first.set_storage_full(false)
+  take_back(second, "Braiding Sweetgrass", "Mabel Okafor")
+  theirs = saved(second)
+  first.click(each("Redo", "Undo", "Hand over Charlotte's Web to June Whitlock"))
+  expect saved(second) == theirs and is_warning(first) and not is_warning(second)
+}
