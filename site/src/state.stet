@@ -122,7 +122,8 @@ fn catch_up() {
   @was_nothing_saved = saved_text() is none
 }
 
+// A tab with unsaved changes doesn't catch up, so the slot's `set` could erase another's work.
 fn go_to(version: Version) {
-  @saved.set(version.log)
+  @saved.change(it => it = copy version.log)
   @last_change = version.change
 }
