@@ -153,3 +153,40 @@ test "the preview names each heading that it ignores, and refuses one that's rep
   expect tab.is_visible("The heading “phone” is repeated. Keep just one such column.")
   expect tab.is_disabled("Load 0 rows")
 }
+
+const with_dittos: List<Text> = [
+  "reader\ttitle\tauthor\treserved",
+  "Tom Reddick\tPersuasion\tJane Austen\t2027-02-01",
+  "Walt Dunning\tEmma\t\"\t2027-02-02",
+  "Nora Finch\tSanditon\t\"\t2027-02-20",
+]
+
+test "a sheet with ditto marks is refused at the first, whether it's pasted or from a file" {
+  text = with_dittos[..each(4, 3)].join("\n").replace("\t", each("\t", ","))
+  tab = open_tab("/load")
+  if each(true, false) {
+    paste_sheet(tab, "Reservations", text)
+  } else {
+    tab.click(css("[role=tab]", showing: "Reservations"))
+    tab.add_file("reservations.csv", "text/csv", text.bytes)
+    tab.type(css("input[accept^='.csv']"), "reservations.csv")
+  }
+
+  expect tab.is_visible("Line 3 has a cell of just a quote mark. Write that cell out in full.")
+  expect tab.is_disabled("Load 0 rows")
+}
+
+test "other quoted cells load, and the preview names a row that runs over several lines" {
+  tab = open_tab("/load")
+  rows = "Ada New,Millrace,\"1 Mill Lane\nMillrace\"\nBen New,Millrace,2 Mill Lane"
+  paste_sheet(tab, "Readers", "reader,stop,address\n{rows}")
+  expect tab.texts(css("form li"))
+    == ["“address” is ignored.", "Row 2 runs over several lines, from line 2 to line 3."]
+  tab.click("Load 2 rows")
+  expect saved(tab).van.route.readers.values()[14..].map(it => it.name) == ["Ada New", "Ben New"]
+
+  paste_sheet(tab, "On the van", "barcode\ttitle\tauthor\nB413\t\"C\" Is for Corpse\tSue Grafton")
+  expect tab.texts(css("form li")) == []
+  tab.click("Load 1 row")
+  expect saved(tab).van.copies["B413"].book.title == `"C" Is for Corpse`
+}
