@@ -26,6 +26,9 @@ pub data Namesake { row: Int, known: List<Book> }
 // A column that isn't used. If it has cells but no heading, it goes by its number, from 1.
 pub type Ignored = heading(Text) | unheaded(column: Int)
 
+// A row with a line break in a quoted cell. If that quote was a slip, it has swallowed other rows.
+pub data LongRow { row: Int, first_line: Int, last_line: Int }
+
 // `ending` has the reservations that the sheet's loans end.
 pub data Report {
   loaded: Int = 0,
@@ -33,6 +36,7 @@ pub data Report {
   ending: List<Ticket> = [],
   namesakes: List<Namesake> = [],
   ignored: List<Ignored> = [],
+  long_rows: List<LongRow> = [],
 }
 
 // The failure for a sheet that can't be read at all.
