@@ -37,6 +37,7 @@ Run `stet run --watch`, and open the address that it prints. The page starts wit
 7. Correcting a copy never moves it, or changes who has it out or when it's due. A refused correction
    changes nothing.
 8. A change that couldn't be saved never looks saved.
+9. Each row of a sheet is loaded or named in the preview, or else the sheet is refused.
 
 Where the brief is silent, these choices were made.
 
@@ -143,6 +144,13 @@ Where the brief is silent, these choices were made.
   entry takes about 120 bytes of the browser's 5 MB.
 - The preview names each heading that it ignores, and any column of cells with no heading. The rows
   still load. A sheet is refused if a heading that's used appears twice, whatever its case.
+- A sheet is refused if any cell is just a quote mark, such as a ditto, and the first such line is
+  named. That covers single, double and curled marks, and one that a spreadsheet has saved as `""""`.
+- Other quoted cells load, and the preview names each row that runs over several lines, with its first
+  and last. The page can't tell every ditto from a cell's own quotes, which sets two limits.
+  - A quoted cell that starts with a separator or a line break looks like a ditto, and is refused.
+  - A ditto that comes after a quote that was left open closes that cell, and isn't refused. Any rows
+    between them become part of the cell, and only the note on its lines shows that.
 - The preview notes each row whose book is new though its title isn't, even if that title was first
   given higher up the sheet, and names the known authors. The row still loads.
 
@@ -283,7 +291,8 @@ The claims are in [site/src/rules](site/src/rules), and those about the whole pa
   screens and their dialogs, a scan is tried with the focus on each kind of control.
 - That a sheet's valid rows are read and added, and matching the names and titles that people type.
   Drawn sheets of reservations are compared with their rows entered one by one. Other drawn sheets
-  check which rows are called over, and the notes on authors and columns.
+  check which rows are called over, the notes on authors and columns, which line is refused for a
+  ditto mark, and that stray quotes never lose a line unannounced.
 - Saving, backups, Undo, and two tabs at once, even if one hasn't heard of the other's change.
 - A full device. Drawn days check that the warning shows just when the records aren't those that are
   saved. It's also checked to stay in sight, and clear of the buttons, at five sizes.

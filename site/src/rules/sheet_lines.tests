@@ -35,7 +35,7 @@ data Style { separator: Text, line_break: Text }
 fn draw_style(edit chance: random.Rng) -> Style {
   Style {
     separator: ["\t", ",", ";", "|"][chance.below(4)],
-    line_break: ["\n", "\r\n", "\r"][chance.below(3)],
+    line_break: ["\n", "\r\n", "\r", "\r\r\n"][chance.below(4)],
   }
 }
 
@@ -101,4 +101,23 @@ test "wherever its quotes are, a sheet has each line loaded or named, or is refu
     row += 1
     expect van.copies.has("{line}") != report.skipped.any(skipped => skipped.row == row)
   }
+}
+
+test "headings that swallow a row are named too" {
+  style = Style { separator: ",", line_break: "\n" }
+  (_, report) = load_books(style, `barcode|title|author|"size/1|Emma|Austen|9"/2|Dune|Herbert|8`)
+  expect report.loaded == 1
+  expect report.long_rows == [LongRow { row: 1, first_line: 1, last_line: 2 }]
+}
+
+test "a mark among the headings, or a quoted cell that starts like one, is refused" {
+  style = Style { separator: each(",", "\t"), line_break: "\n" }
+  (text, line) = each(
+    ("barcode|title|\"/1|Emma|Austen", 1),
+    ("\u{feff}\"|barcode|title/x|1|Emma", 1),
+    (`barcode|title|author/1|"/Emma"|Austen`, 2),
+    (`barcode|title|author/1|"| Emma"|Austen`, 2),
+  )
+  reason = "Line {line} has a cell of just a quote mark. Write that cell out in full."
+  expect load_books(style, text) fails Unreadable { reason }
 }

@@ -5,6 +5,7 @@ import csv
 import time { Date }
 import ./bookmobile { Bookmobile, Loan, adding_again }
 import ./catalog { Catalog }
+import ./dittos { count_line_breaks, first_ditto_line }
 import ./entry { ReaderDetails, Request }
 import ./line { Book, Ticket }
 import ./refusal { Refusal }
@@ -78,8 +79,25 @@ fn check_headings(sheet: Sheet, headings: [Text]) -> Set<Ignored> {
   ignored
 }
 
-fn read_rows(sheet: Sheet, text: Str) -> (List<Row>, List<Ignored>) {
+fn refuse_dittos(text: Str, separator: csv.Separator) {
+  line = first_ditto_line(text, separator) else return
+  fail Unreadable {
+    reason: "Line {line} has a cell of just a quote mark. Write that cell out in full.",
+  }
+}
+
+// The reader's own `line` leaves out an old Mac's line breaks if they're in quotes.
+fn note_if_long(edit long_rows: List<LongRow>, reader: csv.Reader) {
+  breaks = reader.row.sum(cell => count_line_breaks(cell))
+  if breaks == 0 { return }
+  row = reader.row_number
+  first_line = if long_rows.last() is some(above) { above.last_line + row - above.row } else { row }
+  long_rows.push(LongRow { row, first_line, last_line: first_line + breaks })
+}
+
+fn read_rows(sheet: Sheet, text: Str) -> (List<Row>, List<Ignored>, List<LongRow>) {
   separator = csv.guess_separator(text)
+  refuse_dittos(text, separator)
 
   // Pasted cells keep their quotes as written. In a file, a stray one may mean a cell was split.
   quotes: csv.QuoteMode = if separator == '\t' { :allow_stray } else { :strict }
@@ -88,8 +106,10 @@ fn read_rows(sheet: Sheet, text: Str) -> (List<Row>, List<Ignored>) {
   if not reader.next() { fail Unreadable { reason: "There are no rows." } }
   columns = reader.row.map(name => name.trim().lower_ascii())
   var ignored = check_headings(sheet, reader.row)
-  var rows = List<Row>()
+  var rows = List<Row>(), long_rows = List<LongRow>()
+  note_if_long(edit long_rows, reader)
   while reader.next() {
+    note_if_long(edit long_rows, reader)
     var cells = Map<Text, Text>()
     for at, cell in reader.row {
       if cell.is_blank() { continue }
@@ -104,7 +124,7 @@ fn read_rows(sheet: Sheet, text: Str) -> (List<Row>, List<Ignored>) {
     if not cells.is_empty() { rows.push(Row { number: reader.row_number, cells }) }
   }
 
-  (rows, ignored.into_list())
+  (rows, ignored.into_list(), long_rows)
 }
 
 // A row may be over even if it can't be read, as when its reader or its book has since gone.
@@ -192,7 +212,9 @@ pub fn load(edit van: Bookmobile, sheet: Sheet, text: Str, clock_date: Date) -> 
   }
 
   tickets = van.line.keys()
-  (rows, ignored) = read_rows(sheet, text) catch csv.ParseError(error) {
+  (rows, ignored, long_rows) = read_rows(sheet, text) catch csv.ParseError(error) {
+    // A ditto mark among the headings spoils the guess at a separator.
+    refuse_dittos(text, csv.guess_separator(text.replace(`"`, "")))
     fail Unreadable { reason: "Line {error.line} can't be read: {error.kind.message()}." }
   }
 
@@ -230,5 +252,6 @@ pub fn load(edit van: Bookmobile, sheet: Sheet, text: Str, clock_date: Date) -> 
     ending: tickets.filter(ticket => not van.line.has(ticket)),
     namesakes: find_namesakes(titles, rows, skipped),
     ignored,
+    long_rows,
   }
 }

@@ -7,7 +7,7 @@ import widgets/toasts
 import ../rules/bookmobile { Bookmobile }
 import ../rules/line { Ticket }
 import ../rules/sample
-import ../rules/sheets { Ignored, Namesake, Report, Sheet }
+import ../rules/sheets { Ignored, LongRow, Namesake, Report, Sheet }
 import ../state
 import ./backup { BackupCard, start_empty }
 import ./forms { Problem }
@@ -147,6 +147,10 @@ view Findings(report: Report) {
     lines={report.ignored.map(it => ignored_line(it))}
   />
   <Notice
+    heading="Check that a stray quote hasn't joined rows together"
+    lines={report.long_rows.map(it => long_row_line(it))}
+  />
+  <Notice
     class="skipped"
     heading="{report.skipped.size.with_noun("row", "rows")} will be skipped"
     lines={report.skipped.map(it => "Row {it.row}: {it.reason}")}
@@ -167,6 +171,10 @@ fn ignored_line(ignored: Ignored) -> Text {
     :heading(name) => "“{name}” is ignored."
     :unheaded(column) => "Column {column} has no heading, and is ignored."
   }
+}
+
+fn long_row_line(long: LongRow) -> Text {
+  "Row {long.row} runs over several lines, from line {long.first_line} to line {long.last_line}."
 }
 
 fn ending_line(ticket: Ticket) -> Text {
