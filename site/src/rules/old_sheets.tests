@@ -13,7 +13,13 @@ const books = [
 
 // A person is the same one after a change of name, or after being removed and added again.
 data Row { person: Int, book: Int, day: Int }
-data Days { van: Bookmobile, names: List<Text> = ["Fay", "Gil"], ended: List<Row> = [] }
+
+data Days {
+  van: Bookmobile,
+  names: List<Text> = ["Fay", "Gil"],
+  names_ever: List<List<Text>> = [["Fay"], ["Gil"]],
+  ended: List<Row> = [],
+}
 
 fn Days.rows_in_line(self) -> List<Row> {
   @van.line.map((_, wish) => Row {
@@ -31,7 +37,7 @@ fn Days.take_step(edit self, edit chance: random.Rng) {
   }
 
   ticket = @van.line.keys().first_where(it => @van.line[it].reader == id) else 0
-  match chance.below(10) {
+  match chance.below(11) {
     0 | 1 => _ = @van.reserve(id, books[book], january(1 + chance.below(2)))
     2 => @van.cancel(ticket)
     3 => _ = @van.hand_over(ticket)
@@ -43,22 +49,36 @@ fn Days.take_step(edit self, edit chance: random.Rng) {
     5 => @van.remove_copy("{book}")
     6 => @van.add_copy("{book}", books[book], loan: Loan { reader: id, due: january(8) })
     7 => {
-      @names[person] += " Jr"
+      // The new name may be one that they've had before.
+      @names[person] = "{@names_ever[person][0]} {chance.below(4)}"
+      @names_ever[person].push(@names[person])
       entry.save_reader(edit @van, id, ReaderDetails { ..details, name: @names[person] })
     }
+    8 => @van.correct_copy("{book}", books[chance.below(2)])
     // The next reader to be added may get this one's id.
     else => @van.change_route(it => it.remove_reader(id))
   }
 }
 
-fn Days.expect_answer(self, row: Row) {
-  (name, book) = (@names[row.person].upper_ascii(), books[row.book])
+// The row has any name that its reader has had, which may have been loaded as another reader.
+fn Days.expect_answer(self, row: Row, edit chance: random.Rng) {
+  (names, book) = (@names_ever[row.person], books[row.book])
+  name = names[chance.below(names.size)].upper_ascii()
   var van = copy @van
-  cells = "{name},{book.title.lower_ascii()},\"{book.author.words().list().reversed().join(", ")}\",{january(row.day)}"
+  if chance.below(2) == 0 {
+    _ = sheets.load(edit van, :readers, "reader,stop\n{name},Ford", january(8))
+  }
+
+  has_author = chance.below(2) == 0
+  surname_first = book.author.words().list().reversed().join(", ")
+  author = if has_author { surname_first } else { ["", "\u{a0}"][chance.below(2)] }
+  cells = "{name},{book.title.lower_ascii()},\"{author}\",{january(row.day)}"
+  before = copy van
   report = sheets.load(edit van, :reservations, "reader,title,author,reserved\n{cells}", january(8))
   is_over = report.skipped.any(it => it.reason.contains("is over"))
-  expect is_over == @ended.has(row)
-  if is_over { expect van == @van }
+  expect is_over
+    == (@ended.has(row) or (not has_author and @ended.has(Row { ..row, book: 1 - row.book })))
+  if is_over { expect van == before }
 }
 
 test "a sheet skips a row as over just when its reservation has ended" (seed: Int) {
@@ -69,7 +89,7 @@ test "a sheet skips a row as over just when its reservation has ended" (seed: In
     after = days.rows_in_line()
     days.ended += before.filter(row => not after.has(row))
     for at in 0..8 {
-      days.expect_answer(Row { person: at % 2, book: at / 2 % 2, day: 1 + at / 4 })
+      days.expect_answer(Row { person: at % 2, book: at / 2 % 2, day: 1 + at / 4 }, edit chance)
     }
   }
 }
