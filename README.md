@@ -38,6 +38,8 @@ Run `stet run --watch`, and open the address that it prints. The page starts wit
    changes nothing.
 8. A change that couldn't be saved never looks saved.
 9. Each row of a sheet is loaded or named in the preview, or else the sheet is refused.
+10. Correcting a book or renaming a reader never lets a sheet that was already loaded bring back a
+    reservation that has ended.
 
 Where the brief is silent, these choices were made.
 
@@ -136,12 +138,15 @@ Where the brief is silent, these choices were made.
 - Loading only adds, except that a loan ends its reader's reservation, and the preview names each one
   that will end. Rows that are invalid or already known are listed and skipped.
 - No sheet brings back a reservation that has ended in any way. A row with its reader, book and date
-  is skipped as over. Another date is a new reservation, and **Add a reservation** still takes the old
-  date. A struck-off copy may load again.
-- That memory goes by the reader's name. It outlasts removing them and adding them again, and if
-  they're later renamed, it covers both names. Backups carry it, and Undo takes it back with the
-  change. It has nothing that ended before the page began to keep it, and it's never trimmed: each
-  entry takes about 120 bytes of the browser's 5 MB.
+  is skipped as over. So is a row with no author that has its reader, title and date, whoever the
+  author was. Another date is a new reservation, and **Add a reservation** still takes the old date. A
+  struck-off copy may load again.
+- That memory goes by the reader's name. It covers every name that they've had, before or since it
+  ended, and outlasts removing them and adding them again. Backups carry it, and Undo takes it back
+  with the change. It has no ending or renaming from before the page began to keep those, and it's
+  never trimmed: each entry takes about 120 bytes of the browser's 5 MB for each name.
+- A renamed reader's old name loads as another reader. If their reservation hasn't ended yet, its old
+  row then loads as that other reader's.
 - The preview names each heading that it ignores, and any column of cells with no heading. The rows
   still load. A sheet is refused if a heading that's used appears twice, whatever its case.
 - A sheet is refused if any cell is just a quote mark, such as a ditto, and the first such line is

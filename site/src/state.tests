@@ -95,7 +95,7 @@ test "records and backups from an earlier page open as they are" {
   tab.visit("/records")
   expect tab.texts(css("td .badge")) == ["No. 1 in line", "No. 1 in line, no copy in stock"]
   expect json.encode(saved(tab))
-      .replace(`,"ended":[],"away":[],"last_chance":[],"last_no_show":[]`, "")
+      .replace(`,"ended":[],"away":[],"last_chance":[],"last_no_show":[],"renamings":[]`, "")
     == text
 }
 

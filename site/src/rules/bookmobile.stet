@@ -2,7 +2,7 @@
 import json { Json }
 import time { Date }
 import ./line {
-  Absence, Away, Barcode, Book, Ended, Line, Reservation, Ticket, books_ready, goes_before,
+  Absence, Away, Barcode, Book, Ended, Line, Renaming, Reservation, Ticket, books_ready, goes_before,
   has_copy_ready, ready_for, has_no_repeats, is_next, keeps_place, next_in_line, same_places,
 }
 import ./refusal { Refusal }
@@ -43,6 +43,7 @@ pub type Bookmobile {
   pub readonly away: Away = Map(),
   pub readonly last_chance: Set<ReaderId> = Set(),
   pub readonly last_no_show: Map<ReaderId, Date> = Map(),
+  pub readonly renamings: Set<Renaming> = Set(),
 }
   // Every copy is in a real place, and every reservation has a real reader.
   claim every _, item in @copies { item.place.exists_on(@route) }
@@ -289,7 +290,7 @@ fn Bookmobile.leave_line(edit self, ticket: Ticket) {
   claim identical(@copies, was.copies) and identical(@route, was.route)
 
   wish = @line.swap_remove(ticket) else panic("the ticket is in line")
-  @ended.add(wish.ended(@route))
+  @ended.extend(wish.ended(@route).under_each_name(@renamings))
   barcode = wish.set_aside else return
   if next_in_line(@line, @route, @away, wish.book) is some(next) {
     // The reservation that ended had a copy, so it was never a rival.

@@ -76,7 +76,9 @@ pub fn Bookmobile.change_route(edit self, change: fn(edit Route) fails Refusal) 
     fail if stranded.is_aboard() { Refusal.stop_in_use } else { Refusal.reader_in_use }
   }
 
-  @ended.extend(under_new_names(@ended, @route, changed))
+  renamed = changed_names(@route, changed)
+  @ended.extend(under_new_names(@ended, renamed))
+  @renamings = followed_by(@renamings, renamed)
   @route = changed
 
   // A later reader may be given the id of one who's removed.
@@ -84,18 +86,30 @@ pub fn Bookmobile.change_route(edit self, change: fn(edit Route) fails Refusal) 
   @last_no_show.retain((reader, _) => changed.readers.has(reader))
 }
 
-// A later sheet may have either name for a reader who's been renamed, so both are remembered.
-fn under_new_names(ended: Set<Ended>, was: Route, now: Route) -> List<Ended> {
-  var renamed = List<Ended>()
-  for id, reader in was.readers {
-    name = now.readers.get(id)?.name else continue
-    if name == reader.name { continue }
-    for over in ended {
-      if is_same_name(over.reader, reader.name) { renamed.push(Ended { ..over, reader: name }) }
-    }
-  }
+fn changed_names(was: Route, now: Route) -> List<Renaming> {
+  was.readers.keys()
+    .filter(id => now.readers.has(id) and now.readers[id].name != was.readers[id].name)
+    .map(id => Renaming { former: was.readers[id].name, current: now.readers[id].name })
+}
 
-  renamed
+// A later sheet may have either name for a reader who's been renamed, so both are remembered.
+fn under_new_names(ended: Set<Ended>, renamed: [Renaming]) -> List<Ended> {
+  renamed.flat_map(it => {
+    own = ended.filter(over => is_same_name(over.reader, it.former))
+    own.map(over => Ended { ..over, reader: it.current })
+  })
+}
+
+// A reader's earlier names go with them, and not to whoever has their old name next.
+fn followed_by(earlier: Set<Renaming>, renamed: [Renaming]) -> Set<Renaming> {
+  var later = earlier.filter(past => not renamed.any(it => is_same_name(past.current, it.former)))
+  carried = renamed.flat_map(it => {
+    own = earlier.filter(past => is_same_name(past.current, it.former))
+    own.map(past => Renaming { ..past, current: it.current })
+  })
+
+  later.extend(carried + renamed)
+  later
 }
 
 // Returns where a copy ought to be. A copy's `place` is where it really is, so the two differ

@@ -1,7 +1,7 @@
 // Reservations, and who is next in line for a copy.
 import time { Date }
 import ./route { ReaderId, Route }
-import ./spelling { is_same_book, is_same_name }
+import ./spelling { is_same_book, is_same_name, title_key }
 
 pub type Barcode = Text
 pub data Book { title: Text, author: Text = "" }
@@ -17,14 +17,30 @@ pub type Line = Map<Ticket, Reservation>
 // removed and added again has another id, and their old one may go to someone else.
 pub data Ended { reader: Text, book: Book, since: Date }
 
+// A book with no author stands for any with its title.
 pub fn Ended.is_of(self, reader: Str, book: Book, since: Date) -> Bool {
-  @since == since and is_same_name(@reader, reader) and is_same_book(@book, book)
+  @since == since
+    and is_same_name(@reader, reader)
+    and if book.author.is_empty() {
+      title_key(@book.title) == title_key(book.title)
+    } else {
+      is_same_book(@book, book)
+    }
 }
+
+// The reader who's called `current` was once called `former`. This goes by name for the same reason.
+pub data Renaming { former: Text, current: Text }
 
 pub fn Reservation.ended(self, route: Route) -> Ended {
   require route.readers.has(@reader)
 
   Ended { reader: route.readers[@reader].name, book: @book, since: @since }
+}
+
+// An old sheet may have any name that the reader has had.
+pub fn Ended.under_each_name(self, renamings: Set<Renaming>) -> List<Ended> {
+  own = renamings.filter(it => is_same_name(it.current, @reader))
+  own.map(it => Ended { ..self, reader: it.former }) + [self]
 }
 
 // With no date, a reader is away until further notice. If they left with a no-show against them,

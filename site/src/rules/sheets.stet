@@ -3,6 +3,7 @@
 // reservation.
 import csv
 import time { Date }
+import unicode
 import ./bookmobile { Bookmobile, Loan, adding_again }
 import ./catalog { Catalog }
 import ./dittos { count_line_breaks, first_ditto_line }
@@ -50,7 +51,10 @@ pub Unreadable is Shown {
 data Row { number: Int, cells: Map<Text, Text> }
 
 fn Row.text(self, column: Str) -> Text { @cells.get(column) else "" }
-fn Row.book(self) -> Book { Book { title: @text("title"), author: @text("author") } }
+
+fn Row.book(self) -> Book {
+  Book { title: @text("title"), author: unicode.trim(@text("author")) }
+}
 
 fn Row.date(self, column: Str) -> Date {
   text = @text(column)
@@ -131,20 +135,16 @@ fn read_rows(sheet: Sheet, text: Str) -> (List<Row>, List<Ignored>, List<LongRow
 fn read_request(van: Bookmobile, edit titles: Catalog, row: Row, clock_date: Date) -> Request {
   (reader, book, since) = (row.text("reader"), row.book(), row.date("reserved"))
   entry.read_request(van.route, edit titles, reader, book, since, clock_date) catch refusal {
-    is_over = van.ended.any(over => {
-      author = if book.author.is_empty() { over.book.author } else { book.author }
-      over.is_of(reader, Book { ..book, author }, since)
-    })
-
+    is_over = van.ended.any(over => over.is_of(reader, book, since))
     fail if is_over { Refusal.reservation_over } else { refusal }
   }
 }
 
-// A reservation is only read here, and waits in `requests` under its row's number.
+// A reservation is only read here, and waits in `requests` with its row.
 fn add_row(
   edit van: Bookmobile,
   edit titles: Catalog,
-  edit requests: List<(Int, Request)>,
+  edit requests: List<(Row, Request)>,
   sheet: Sheet,
   row: Row,
   clock_date: Date,
@@ -161,7 +161,7 @@ fn add_row(
       home: row.text("stop"),
       alternate: row.text("alternate"),
     })
-    :reservations => requests.push((row.number, read_request(van, edit titles, row, clock_date)))
+    :reservations => requests.push((row, read_request(van, edit titles, row, clock_date)))
     :due_back => {
       loan = Loan { reader: entry.find_reader(van.route, row.text("reader")), due: row.date("due") }
       entry.add_copy(edit van, edit titles, row.text("barcode"), row.book(), loan: loan)
@@ -170,15 +170,21 @@ fn add_row(
   }
 }
 
-fn reserve_unless_over(edit van: Bookmobile, request: Request) {
+fn reserve_unless_over(edit van: Bookmobile, request: Request, row: Row) {
   claim van.only_added_to(old van) and brings_none_back(van, old van)
   claim identical(van.ended, old van.ended) and identical(van.route, old van.route)
   claim every ticket, wish in (old van).line { van.line.get(ticket) == wish }
 
   name = van.route.readers.get(request.reader)?.name else fail Refusal.unknown_reader
-  if van.ended.any(over => over.is_of(name, request.book, request.since)) {
-    fail Refusal.reservation_over
+
+  // The author that a blank stands for now may not be the one that it stood for before.
+  book = if row.book().author.is_empty() {
+    Book { title: request.book.title }
+  } else {
+    request.book
   }
+
+  if van.ended.any(over => over.is_of(name, book, request.since)) { fail Refusal.reservation_over }
 
   _ = van.reserve(request.reader, request.book, request.since)
 }
@@ -219,7 +225,7 @@ pub fn load(edit van: Bookmobile, sheet: Sheet, text: Str, clock_date: Date) -> 
   }
 
   // Rows are read from the top, since one may leave out an author that's given above it.
-  var skipped = List<Skipped>(), titles = Catalog(van), requests = List<(Int, Request)>()
+  var skipped = List<Skipped>(), titles = Catalog(van), requests = List<(Row, Request)>()
   for row in rows {
     invariant van.only_added_to(old van) and van.ended.has_all((old van).ended)
     invariant every ticket, _ in van.line { (old van).line.has(ticket) }
@@ -239,8 +245,8 @@ pub fn load(edit van: Bookmobile, sheet: Sheet, text: Str, clock_date: Date) -> 
     invariant brings_none_back(van, old van)
 
     spec before = van
-    reserve_unless_over(edit van, request) catch refusal {
-      skipped.push(Skipped { row, reason: "{refusal}" })
+    reserve_unless_over(edit van, request, row) catch refusal {
+      skipped.push(Skipped { row: row.number, reason: "{refusal}" })
     }
 
     proof adding_again(old van, before, van)

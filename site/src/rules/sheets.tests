@@ -171,7 +171,7 @@ test "a row that's over still gives its author to the rows below it" {
 test "a mistyped author that was canceled doesn't make its title ambiguous" {
   var van = after_canceling("Ann,Emma,Austin,2027-01-02")
   _ = load_today(edit van, :shelves, "barcode,title,author\nE1,Emma,Austen")
-  _ = load_today(edit van, :reservations, "reader,title,reserved\nAnn,Emma,2027-01-02")
+  _ = load_today(edit van, :reservations, "reader,title,reserved\nAnn,Emma,2027-01-03")
   expect books_wanted(van) == ["Ann: Austen's Emma"]
 }
 
@@ -274,4 +274,23 @@ test "empty columns at a spreadsheet's edge, and its byte order mark, aren't wor
   var van = Bookmobile(valley())
   text = "\u{feff}reader,stop,,\nFay,Ford,,"
   expect load_today(edit van, :readers, text) == Report { loaded: 1 }
+}
+
+test "a row with no author is over whoever the author was, and one with another author isn't" {
+  var van = after_canceling("Ann,Emma,Austin,2027-01-02")
+  _ = load_today(edit van, :shelves, "barcode,title,author\nE1,Emma,Austen")
+  text = "reader,title,author,reserved\nAnn,Emma,,2027-01-02\nAnn,Emma,Austen,2027-01-02"
+  expect load_today(edit van, :reservations, text).skipped == [Skipped { row: 2, reason: over }]
+  expect books_wanted(van) == ["Ann: Austen's Emma"]
+}
+
+test "a reader's earlier names don't pass to whoever takes one of them" {
+  var van = Bookmobile(valley())
+  for name in ["Anne", "Annie"] {
+    entry.save_reader(edit van, ann, ReaderDetails { name, home: "Ford" })
+  }
+
+  entry.save_reader(edit van, bo, ReaderDetails { name: "Anne", home: "Mill" })
+  van.cancel(van.reserve(bo, Book { title: "Emma", author: "Austen" }, january(2)))
+  expect van.ended.map(it => it.reader).sorted() == ["Anne", "Bo"]
 }
