@@ -271,3 +271,42 @@ test "a loan that turns out to be its reader's reserved book ends that wait, and
   tab.click("Undo")
   expect saved(tab) == sample_log()
 }
+
+fn pick(tab: BrowserTab, typed: Str, title: Str) {
+  fill_in(tab, typed)
+  tab.click(css("dialog [role=option]", text: title))
+}
+
+test "picking a suggested title fills in its author, so the copy finds its readers" {
+  set_time_limit(120s)
+  tab = open_tab("/")
+  open_form(tab, "B210")
+  pick(tab, "Braid", "Braiding Sweetgrass")
+  expect tab.value(css(author_field)) == "Robin Wall Kimmerer"
+  expect upshots(tab)
+    == ["B210 will be set aside for Cal Yazzie, who reserved Braiding Sweetgrass."]
+  tab.click("Save")
+  expect moves(tab) == ["B210 · for Cal Yazzie: Shelves to Heron Landing crate"]
+  expect line_for(tab, "Braiding Sweetgrass") == [
+    "Gus Tremblay, Jan 11: No. 1 in line",
+    "Cal Yazzie, Jan 18: B210 set aside",
+    "Ines Carvalho, Feb 15: No. 2 in line",
+  ]
+}
+
+test "typing a known title keeps the author, and the form says that this makes another book" {
+  set_time_limit(120s)
+  tab = open_tab("/")
+  open_form(tab, "B210")
+  fill_in(tab, "Lonesome Dove")
+  expect tab.value(css(author_field)) == "Jane Austen"
+  expect upshots(tab) == ["This makes another book than Lonesome Dove by Larry McMurtry."]
+  tab.click("Save")
+  expect listed(tab, "B210") == "Lonesome Dove, by Jane Austen: Shelves"
+  expect line_for(tab, "Lonesome Dove")
+    == ["Otis Lindqvist, Jan 20: No. 1 in line", "Rosa Medina, Feb 1: No. 2 in line"]
+
+  open_form(tab, "B211")
+  tab.type(css(author_field), "R. Adams")
+  expect upshots(tab) == []
+}
