@@ -1,5 +1,7 @@
 import json
+import random
 import test_tabs { BrowserTab, css, open_tab, wait }
+import ../rules/line { Book }
 import ./driver {
   destination, field, line_for, look_at, moves, paste_sheet, places, restore, sample_log, saved,
   scan, scan_at_focus, take_back,
@@ -309,4 +311,44 @@ test "typing a known title keeps the author, and the form says that this makes a
   open_form(tab, "B211")
   tab.type(css(author_field), "R. Adams")
   expect upshots(tab) == []
+}
+
+// The books with this title that any other copy or any reservation is saved as.
+fn others_called(tab: BrowserTab, title: Str, barcode: Str) -> Set<Book> {
+  van = saved(tab).van
+  stocked = van.copies.keys().filter(other => other != barcode).map(other => van.copies[other].book)
+  books = stocked + van.line.map((_, wish) => wish.book)
+  Set.of(books.filter(book => book.title.lower_ascii() == title.lower_ascii()))
+}
+
+test "no correction makes another book of a known title unless the form said so" {
+  set_time_limit(120s)
+
+  // Each correction takes a second or so, so just a few are drawn.
+  var chance = random.new(each(0..4))
+  tab = open_tab("/")
+  for _ in 0..10 {
+    barcode = ["B210", "B211", "B216"][chance.below(3)]
+    title = ["Lonesome Dove", "LONESOME DOVE", "Dune", "Emma"][chance.below(4)]
+    (before, known) = (saved(tab).van.copies[barcode].book, others_called(tab, title, barcode))
+    open_form(tab, barcode)
+    if chance.below(2) == 0 and known.any(book => book.title == title) {
+      pick(tab, title[..3], title)
+      authors = known.map(book => book.author)
+      expect tab.value(css(author_field)) == if authors.size == 1 { authors[0] } else { "" }
+    } else {
+      fill_in(tab, title)
+      expect tab.value(css(author_field)) == before.author
+      author = [before.author, "", "Jane Austen", "McMurtry, Larry"][chance.below(4)]
+      tab.type(css(author_field), author)
+    }
+
+    notes = upshots(tab).filter(note => note.contains("another book"))
+    tab.click("Save")
+    if problems(tab) != [] { tab.click("Cancel") }
+    after = saved(tab).van.copies[barcode].book
+    is_another = after != before and not known.is_empty() and not known.has(after)
+    expect notes.size == if is_another { 1 } else { 0 }
+    expect notes.all(note => known.all(book => note.contains(book.author)))
+  }
 }
