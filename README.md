@@ -118,6 +118,10 @@ Where the brief is silent, these choices were made.
   other copy, no reservation's title, and none of the day's figures. It's one step of Undo.
 - What's typed is read as in **Add a book**, leaving this copy out of the known books. So a lone copy's
   capitals can be fixed, but not while another copy or a reservation has the old spelling.
+- Picking a suggested title fills in its author if just one known book has it, and otherwise clears the
+  author. Typing a title leaves the author alone.
+- If saving would make a new book under a known title, the form says so, and names the known authors.
+  **Save** still saves.
 - A blank title is refused, and so is a blank author unless just one known book has the title. So is
   saving if another tab has struck the copy off, or left it with another title or author. The form
   says why.
@@ -288,7 +292,8 @@ The claims are in [site/src/rules](site/src/rules), and those about the whole pa
   handover list and its finished rows, and the day's figures.
 - The readers and copies in the question on leaving, and the titles and days on the end-of-run card.
 - What a correction's form says will change, its refusal of blanks, and that saving what's there isn't
-  a step of Undo.
+  a step of Undo. Drawn corrections check the author that a picked title brings, and the note on
+  making another book.
 - That editing or dragging a stop, or editing a reader, saves what was entered.
 - Whole days and fortnights. Drawn steps are compared with a plain model of the rules.
 - Scanning. Drawn days of presses, stray keys and scans check the saved records after each scan, and

@@ -2,8 +2,9 @@
 import json { Json }
 import time { Date }
 import ./line {
-  Absence, Away, Barcode, Book, Ended, Line, Renaming, Reservation, Ticket, books_ready, goes_before,
-  has_copy_ready, ready_for, has_no_repeats, is_next, keeps_place, next_in_line, same_places,
+  Absence, Away, Barcode, Book, Ended, Line, Renaming, Reservation, Ticket, books_ready,
+  goes_before, has_copy_ready, ready_for, has_no_repeats, is_next, keeps_place, next_in_line,
+  same_places,
 }
 import ./refusal { Refusal }
 import ./route { ReaderId, Route, StopId }

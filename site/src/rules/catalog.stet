@@ -46,6 +46,11 @@ pub fn Catalog.find_or_add(edit self, typed: Book) -> Book {
   book
 }
 
+pub fn Catalog.sole_author(self, title: Str) -> Text? {
+  namesakes = try @by_title.get(title_key(title))
+  if namesakes.size == 1 { namesakes[0].author } else { none }
+}
+
 // If `typed` was added here as a new book, returns those that had its title before it.
 pub fn Catalog.earlier_namesakes(self, typed: Book) -> List<Book> {
   namesakes = @by_title.get(title_key(typed.title)) else return []

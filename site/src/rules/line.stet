@@ -28,7 +28,8 @@ pub fn Ended.is_of(self, reader: Str, book: Book, since: Date) -> Bool {
     }
 }
 
-// The reader who's called `current` was once called `former`. This goes by name for the same reason.
+// The reader who's called `current` was once called `former`. This goes by name for the same
+// reason.
 pub data Renaming { former: Text, current: Text }
 
 pub fn Reservation.ended(self, route: Route) -> Ended {

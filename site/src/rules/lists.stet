@@ -1,6 +1,7 @@
 // The lists that the driver works from. Each is worked out afresh, so none can go stale.
 import time { Date }
 import ./bookmobile { Bookmobile, Place }
+import ./catalog { Catalog }
 import ./entry
 import ./line { Barcode, Book, Ticket, books_ready, has_waited_longest, ready_for }
 import ./logbook { Deed, Logbook }
@@ -249,6 +250,13 @@ pub fn if_corrected(
   log.van.line.keys()
     .filter(ticket => later.van.line.get(ticket) != log.van.line[ticket])
     .map(ticket => (ticket, upshot(later.van, ticket)))
+}
+
+// If a correction would make another book of a known title, returns those that have it. `others`
+// leaves out the copy that's being corrected.
+pub fn namesakes_if_corrected(take others: Catalog, shown: Book, typed: Book) -> List<Book> {
+  book = others.find_or_add(typed) catch _ { return [] }
+  if book == shown { [] } else { others.earlier_namesakes(book) }
 }
 
 fn upshot(later: Bookmobile, ticket: Ticket) -> Upshot {

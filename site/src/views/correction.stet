@@ -1,11 +1,12 @@
 // The form that puts a copy's title and author right.
 import widgets/toasts
+import ../rules/catalog { Catalog }
 import ../rules/entry
 import ../rules/line { Barcode, Book, Ticket }
 import ../rules/lists { Upshot }
 import ../state
 import ./forms { BookFields, FormDialog }
-import ./labels { reader_name }
+import ./labels { any_of, reader_name }
 import ./scanner
 
 // What the form was opened on. It outlasts the copy, which another tab may strike off.
@@ -52,6 +53,8 @@ view CorrectionForm(opened: Subject, on.close) {
   var book = opened.book
   var problem = ""
   live upshots = lists.if_corrected(state.log, opened.barcode, opened.book, @book)
+  live others = Catalog(state.van, without: opened.barcode)
+  live namesakes = lists.namesakes_if_corrected(@others, opened.book, @book)
 
   fn save() {
     correct(opened, @book)
@@ -71,8 +74,17 @@ view CorrectionForm(opened: Subject, on.close) {
     on.close={on.close()}
   >
     <div class="stack" on.keydown.enter={hear_enter(event)}>
-      <BookFields book={edit @book} correcting={opened.barcode}/>
+      <BookFields
+        book={edit @book}
+        correcting={opened.barcode}
+        on.pick_title={@book.author = @others.sole_author(value) else ""}
+      />
     </div>
+    if not @namesakes.is_empty() {
+      <p class="alert warning" role="status">
+        "This makes another book than {any_of(@namesakes)}."
+      </p>
+    }
     for (ticket, upshot) in @upshots key ticket {
       <p class="alert warning" role="status">{describe(ticket, upshot)}</p>
     }

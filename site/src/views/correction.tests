@@ -313,6 +313,25 @@ test "typing a known title keeps the author, and the form says that this makes a
   expect upshots(tab) == []
 }
 
+test "picking a title that two books have clears the author, and Add a book leaves it alone" {
+  set_time_limit(120s)
+  tab = open_tab("/")
+  for label in ["Records", "Books", "Add a book"] { tab.click(label) }
+  tab.type(css("[name=barcode]"), "B300")
+  tab.type(css(author_field), "Brian Herbert")
+  pick(tab, "Dun", "Dune")
+  tab.click("Save")
+
+  open_form(tab, "B210")
+  fill_in(tab, "Dune")
+  expect upshots(tab)
+    == ["This makes another book than Dune by Frank Herbert or Dune by Brian Herbert."]
+  fill_in(tab, "Dun")
+  for key in ["down", "enter"] { tab.press(key) }
+  expect tab.value(css(title_field)) == "Dune" and tab.value(css(author_field)) == ""
+  expect upshots(tab) == [] and problems(tab) == []
+}
+
 // The books with this title that any other copy or any reservation is saved as.
 fn others_called(tab: BrowserTab, title: Str, barcode: Str) -> Set<Book> {
   van = saved(tab).van

@@ -13,7 +13,7 @@ pub view Problem(text: Str) {
   if not text.is_empty() { <p class="alert danger" role="alert">{text}</p> }
 }
 
-pub view SuggestingField(label: Str, edit text: Text, choices: [Text]) {
+pub view SuggestingField(label: Str, edit text: Text, choices: [Text], on.pick: Text) {
   <label>
     {label}
     <combobox.Combobox
@@ -22,7 +22,10 @@ pub view SuggestingField(label: Str, edit text: Text, choices: [Text]) {
       options={suggestions(choices, @text)}
       no_options=""
       on.input={@text = value}
-      on.pick={@text = value}
+      on.pick={
+        @text = value
+        on.pick(value)
+      }
     >
       view row(choice) { {choice} }
     </combobox.Combobox>
@@ -48,7 +51,7 @@ pub view ReaderField(edit name: Text) {
 }
 
 // `correcting` is the barcode of a copy whose own title isn't suggested.
-pub view BookFields(edit book: Book, correcting: Str? = none) {
+pub view BookFields(edit book: Book, correcting: Str? = none, on.pick_title: Text) {
   live titles = known_books(state.van, without: correcting).map(known => known.title)
 
   // A correction's form is so short that a list of any titles would cover Save.
@@ -58,6 +61,7 @@ pub view BookFields(edit book: Book, correcting: Str? = none) {
     label="Title"
     text={edit @book.title}
     choices={if is_quiet { [] } else { @titles }}
+    on.pick={on.pick_title(value)}
   />
   <label>
     "Author" <input placeholder="Only needed for a new title" value={edit @book.author}/>

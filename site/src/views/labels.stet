@@ -15,6 +15,10 @@ pub fn short_date(day: Date) -> Text { locale.date(day, :month_and_day) }
 
 pub fn long_date(day: Date) -> Text { "{locale.weekday_name(day.weekday())}, {short_date(day)}" }
 
+pub fn any_of(books: [Book]) -> Text {
+  books.map(book => "{book.title} by {book.author}").join(" or ")
+}
+
 pub fn stop_name(stop: StopId) -> Text { state.route.stops[stop].name }
 
 pub fn reader_name(reader: ReaderId) -> Text { state.route.readers[reader].name }

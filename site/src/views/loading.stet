@@ -11,7 +11,7 @@ import ../rules/sheets { Ignored, LongRow, Namesake, Report, Sheet }
 import ../state
 import ./backup { BackupCard, start_empty }
 import ./forms { Problem }
-import ./labels { reader_name }
+import ./labels { any_of, reader_name }
 import ./layout { Layout }
 
 type Preview = ready(Report) | unreadable(Text)
@@ -183,8 +183,7 @@ fn ending_line(ticket: Ticket) -> Text {
 }
 
 fn namesake_line(namesake: Namesake) -> Text {
-  known = namesake.known.map(book => "{book.title} by {book.author}")
-  "Row {namesake.row} makes another book than {known.join(" or ")}."
+  "Row {namesake.row} makes another book than {any_of(namesake.known)}."
 }
 
 view Notice(heading: Str, lines: [Text], ...div) {
