@@ -1,6 +1,6 @@
 import random
-import test_tabs { BrowserTab, css, open_tab }
-import ./driver { destination, field, look_at, scan, scan_at_focus }
+import test_tabs { BrowserTab, css, open_tab, wait }
+import ./driver { destination, field, look_at, paste_sheet, scan, scan_at_focus }
 
 with test_tabs
 
@@ -149,4 +149,47 @@ test "any stack ends up as it does with Done pressed between its scans" {
   }
 
   expect hasty.is_disabled("Undo")
+}
+
+// The book, its destination and its reader are inside the slip's frame, with nothing over them.
+fn expect_head_in_sight(tab: BrowserTab, window_height: Int) {
+  wait(1s)
+  frame = tab.bounding_box(css("dialog"))
+  expect frame.y >= 0 and frame.y + frame.height <= F64(window_height)
+  covers = tab.bounding_boxes(css("dialog button, dialog footer"))
+  lines = tab.bounding_boxes(css(".slip cite, .destination h2, .destination p"))
+  expect lines.size == 4
+  for line in lines {
+    expect line.y >= frame.y and line.y + line.height <= frame.y + frame.height
+    expect not covers.any(cover => cover.overlaps(line))
+  }
+}
+
+test "with twenty more in line, a slip opens on its book, its crate and its reader" {
+  set_time_limit(120s)
+  (width, height) = each((390, 664), (844, 390), (1280, 720))
+  tab = open_tab("/load")
+  for (sheet, headings, cells) in [
+    ("Readers", "reader,stop", "Larkspur"),
+    ("Reservations", "reader,title,reserved", "Braiding Sweetgrass,2027-02-20"),
+  ] {
+    rows = List.filled_by(20, at => "Reader {at + 1},{cells}")
+    paste_sheet(tab, sheet, "{headings}\n{rows.join("\n")}")
+    tab.click("Load 20 rows")
+  }
+
+  tab.click("Today")
+  tab.resize(width, height)
+  tab.click("Take back Braiding Sweetgrass from Mabel Okafor")
+  expect destination(tab) == ["Heron Landing crate"]
+  expect tab.has_text(css(".destination"), "for Cal Yazzie")
+  expect_head_in_sight(tab, height)
+  if each(true, false) {
+    tab.press("enter")
+    expect tab.count(css("dialog")) == 0
+  } else {
+    scan_at_focus(tab, "B102")
+    expect destination(tab) == ["Shelves"]
+    expect_head_in_sight(tab, height)
+  }
 }
