@@ -1,6 +1,11 @@
+import json
 import random
 import test_tabs { BrowserTab, css, open_tab, wait }
-import ./driver { destination, field, look_at, paste_sheet, scan, scan_at_focus }
+import ../rules/entry { ReaderDetails }
+import ../rules/bookmobile { Loan }
+import ../rules/line { Book }
+import ../rules/logbook { Logbook }
+import ./driver { destination, field, look_at, paste_sheet, sample_log, scan, scan_at_focus }
 
 with test_tabs
 
@@ -191,5 +196,50 @@ test "with twenty more in line, a slip opens on its book, its crate and its read
     scan_at_focus(tab, "B102")
     expect destination(tab) == ["Shelves"]
     expect_head_in_sight(tab, height)
+  }
+}
+
+// Tom has L1 and L2 out, and forty readers are in line. Their own stop was missed, so a slip has
+// all of its notes.
+fn with_long_line(away: Int) -> Logbook {
+  var log = sample_log()
+  book = Book {
+    title: "The Guernsey Literary and Potato Peel Pie Society: A Novel in Letters",
+    author: "Mary Ann Shaffer and Annie Barrows",
+  }
+
+  today = log.van.route.today
+  loan = Loan { reader: entry.find_reader(log.van.route, "Tom Reddick"), due: today }
+  for barcode in ["L1", "L2"] { log.van.add_copy(barcode, book, loan: loan) }
+  for number in 0..40 {
+    name = "Wilhelmina Featherstonehaugh {number}"
+    details = ReaderDetails {
+      name,
+      phone: "555-0150",
+      home: "Alder Ford",
+      alternate: "Pine Hollow",
+    }
+
+    entry.save_reader(edit log.van, none, details)
+    reader = entry.find_reader(log.van.route, name)
+    _ = log.van.reserve(reader, book, today)
+    if number < away { log.van.mark_away(reader, none) }
+  }
+
+  log.van.miss_stop(log.van.route.current_stop() else panic("the run has just begun"))
+  log
+}
+
+test "whatever its lists and notes, each slip of a stack opens with its head in sight" {
+  set_time_limit(120s)
+  tab = open_tab("/")
+  tab.store(:unsent, "logbook", json.encode(with_long_line(each(0, 20, 40))))
+  tab.set_storage_full(true)
+  (width, height) = each((320, 568), (667, 375), (844, 340), (1280, 720))
+  tab.resize(width, height)
+  for barcode in ["L1", "L2"] {
+    scan_at_focus(tab, barcode)
+    expect_head_in_sight(tab, height)
+    tab.scroll_by(css("dialog"), 0, 5000)
   }
 }
