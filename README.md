@@ -53,6 +53,8 @@ Where the brief is silent, these choices were made.
 - A missed stop names every reader with a book still to come back or go out, with any phone number,
   and where and when they'll now be met. A book leaves its card once it's returned or handed over.
 - A slip for a reader who'll be met at their alternate says so, and gives any phone number.
+- A slip opens with the book, its destination and its reader in sight. Long lists scroll under its
+  button.
 - A reopened stop takes its old place in the order, so the van goes back there unless it's dragged.
 - A copy that's set aside stays its reader's until it's collected, struck off or corrected to another
   book, the reservation ends or they go away. If it's lost and there's no spare, its reader waits, and
@@ -313,6 +315,8 @@ The claims are in [site/src/rules](site/src/rules), and those about the whole pa
 - A van with 36 stops, 400 readers, 400 reservations and 3,000 copies, even with every reader away.
 - That the screens and the buttons for absences fit a phone, and that **Mark away…** takes no line of
   its own on a stop's rows.
+- That a slip opens with its book, destination and reader in sight, in windows down to 320 pixels wide
+  or 340 high.
 
 ## The code
 

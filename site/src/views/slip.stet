@@ -52,9 +52,11 @@ view Slip(barcode: Str, book: Book) {
         </div>
       }
       <AwayInLine book={book}/>
-      // A slip can hide the top bar's warning for a whole stack of returns.
-      if state.is_unsaved { <b class="danger">"Your changes aren't saved."</b> }
-      <button class="primary" autofocus on.click={close()}>"Done, it's there"</button>
+      <footer>
+        // A slip can hide the top bar's warning for a whole stack of returns.
+        if state.is_unsaved { <b class="danger">"Your changes aren't saved."</b> }
+        <button class="primary" autofocus on.click={close()}>"Done, it's there"</button>
+      </footer>
     </div>
   </dialog.AlertDialog>
 }
