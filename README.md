@@ -223,7 +223,10 @@ The claims are in [site/src/rules](site/src/rules), and those about the whole pa
   or are away, and is in order of date, and then of entry.
 - **Endings.** Entering a loan ends its reader's reservation for that book and no other, and any copy
   passes on as after a cancellation. No change gives a reader two places in one line, or leaves them
-  newly both in line for a book and holding a copy. Each reservation that ends is remembered for good.
+  newly both in line for a book and holding a copy. Each reservation that ends is remembered for good,
+  under its reader's name and each earlier one that's on record. Renaming a reader puts the old name
+  on record, carries their earlier names and ended reservations to the new one, and loses nobody
+  else's.
 - **Returns.** Any copy that's out can be taken back. It goes in the crate of the longest-waiting
   reader ahead, and is never kept for another day while someone ahead is waiting. A new copy, or one
   freed by a cancellation, is set aside for the very reader that a return would be.
@@ -263,8 +266,7 @@ The claims are in [site/src/rules](site/src/rules), and those about the whole pa
 - **Loading.** A sheet alters no stop, reader or copy that's already there. Each reservation keeps its
   place and any copy, unless the sheet has a new loan of that book to that reader, and the preview
   finds just those that end. No sheet adds a reservation with the same name, title, author and date as
-  one that's over. That's only part of the rule that none comes back, since a row with no author
-  takes the one that the book has now. No two readers are given the same name, and nor are two stops.
+  one that's over. No two readers are given the same name, and nor are two stops.
 - **Backups.** A file that can be read as this page's records is accepted unless it has a visit in the
   past, two readers or stops with one name, or a reader with two places in one line.
 - **Questions.** The page cancels a reservation, strikes off a copy or calls off a run only after the
@@ -279,7 +281,8 @@ The claims are in [site/src/rules](site/src/rules), and those about the whole pa
   tested, and so is which book is meant by another spelling or a blank author, even in a correction.
 - They take a reservation and a copy to be of one book if they were saved with the same title and
   author. So a correction can part a copy from readers who reserved it under the mistake.
-- That a reservation stays over after its reader is renamed is only tested.
+- That a row with no author is over whoever the author was is only tested, and so is that a renaming
+  makes no other row over.
 - When several copies of a title pass on at once, they say who gets one. Which copy each gets, with
   the oldest reservation's going first, is only tested.
 - That a handover or a loan still excuses a reader who's renamed later that day is only tested.

@@ -4,7 +4,7 @@ import time { Date }
 import ./line {
   Absence, Away, Barcode, Book, Ended, Line, Renaming, Reservation, Ticket, books_ready,
   goes_before, has_copy_ready, ready_for, has_no_repeats, is_next, keeps_place, next_in_line,
-  same_places,
+  remember, same_places,
 }
 import ./refusal { Refusal }
 import ./route { ReaderId, Route, StopId }
@@ -113,6 +113,34 @@ pub type Bookmobile {
     every ticket, wish in old @line { @line.has(ticket) or @ended.has(wish.ended(old @route)) }
   }
   claim every method { @ended.has_all(old @ended) }
+  // It's remembered under each of its reader's earlier names too.
+  claim every method {
+    every ticket, wish in old @line {
+      every past in old @renamings {
+        if not @line.has(ticket) and is_same_name(past.current, wish.ended(old @route).reader) {
+          @ended.has(Ended { reader: past.former, book: wish.book, since: wish.since })
+        }
+      }
+    }
+  }
+  // However a reader is renamed, their earlier names and their ended reservations go with them.
+  claim every method {
+    every id, reader in (old @route).readers {
+      if @route.readers.get(id) is some(now) and now.name != reader.name {
+        @has_followed(Renaming { former: reader.name, current: now.name }, old self)
+      }
+    }
+  }
+  // Nobody else's earlier names are lost.
+  claim every method {
+    every past in old @renamings {
+      @renamings.has(past) or any id, reader in (old @route).readers {
+        is_same_name(past.current, reader.name)
+          and @route.readers.has(id)
+          and @route.readers[id].name != reader.name
+      }
+    }
+  }
   // Nobody has two places in line for one book.
   claim every method {
     if has_no_repeats(old @line) { has_no_repeats(@line) }
@@ -131,6 +159,20 @@ pub spec fn Bookmobile.keeps_places(self, was: Bookmobile) -> Bool {
       keeps_place(@line, ticket, wish)
     }
   }
+}
+
+spec fn Bookmobile.has_followed(self, renaming: Renaming, was: Bookmobile) -> Bool {
+  @renamings.has(renaming)
+    and (every past in was.renamings {
+      if is_same_name(past.current, renaming.former) {
+        @renamings.has(Renaming { ..past, current: renaming.current })
+      }
+    })
+    and every over in was.ended {
+      if is_same_name(over.reader, renaming.former) {
+        @ended.has(Ended { ..over, reader: renaming.current })
+      }
+    }
 }
 
 // Wherever a reader is in line for a book that they have out, `was` had that reservation and loan.
@@ -291,7 +333,7 @@ fn Bookmobile.leave_line(edit self, ticket: Ticket) {
   claim identical(@copies, was.copies) and identical(@route, was.route)
 
   wish = @line.swap_remove(ticket) else panic("the ticket is in line")
-  @ended.extend(wish.ended(@route).under_each_name(@renamings))
+  remember(edit @ended, wish.ended(@route), @renamings)
   barcode = wish.set_aside else return
   if next_in_line(@line, @route, @away, wish.book) is some(next) {
     // The reservation that ended had a copy, so it was never a rival.

@@ -39,9 +39,15 @@ pub fn Reservation.ended(self, route: Route) -> Ended {
 }
 
 // An old sheet may have any name that the reader has had.
-pub fn Ended.under_each_name(self, renamings: Set<Renaming>) -> List<Ended> {
-  own = renamings.filter(it => is_same_name(it.current, @reader))
-  own.map(it => Ended { ..self, reader: it.former }) + [self]
+pub fn remember(edit ended: Set<Ended>, over: Ended, renamings: Set<Renaming>) {
+  claim ended.has(over) and ended.has_all(old ended)
+  claim every past in renamings {
+    if is_same_name(past.current, over.reader) { ended.has(Ended { ..over, reader: past.former }) }
+  }
+
+  ended.add(over)
+  own = renamings.filter(past => is_same_name(past.current, over.reader))
+  ended.extend(own.map(past => Ended { ..over, reader: past.former }))
 }
 
 // With no date, a reader is away until further notice. If they left with a no-show against them,
