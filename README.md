@@ -152,7 +152,7 @@ Where the brief is silent, these choices were made.
   with the change. It has no ending or renaming from before the page began to keep those, and it's
   never trimmed: each entry takes about 120 bytes of the browser's 5 MB for each name.
 - A renamed reader's old name loads as another reader. If their reservation hasn't ended yet, its old
-  row then loads as that other reader's.
+  row then loads as that other reader's. Whoever has a name counts what ended under it as their own.
 - The preview names each heading that it ignores, and any column of cells with no heading. The rows
   still load. A sheet is refused if a heading that's used appears twice, whatever its case.
 - A sheet is refused if any cell is just a quote mark, such as a ditto, and the first such line is
@@ -281,8 +281,8 @@ The claims are in [site/src/rules](site/src/rules), and those about the whole pa
   tested, and so is which book is meant by another spelling or a blank author, even in a correction.
 - They take a reservation and a copy to be of one book if they were saved with the same title and
   author. So a correction can part a copy from readers who reserved it under the mistake.
-- That a row with no author is over whoever the author was is only tested, and so is that a renaming
-  makes no other row over.
+- That a row with no author is over whoever the author was is only tested. So is that other rows
+  aren't called over.
 - When several copies of a title pass on at once, they say who gets one. Which copy each gets, with
   the oldest reservation's going first, is only tested.
 - That a handover or a loan still excuses a reader who's renamed later that day is only tested.
