@@ -21,8 +21,9 @@ Run `stet run --watch`, and open the address that it prints. The page starts wit
   Books in Records, or from a book that's on the van on Today or in Crates.
 - **Crates** draws what's in the van, and lists any books that have to be moved.
 - **Records** and **Route** edit the reservations, books, readers and stops.
-- **Load** takes your own lists, pasted from a spreadsheet or as CSV files, and makes backups. Rows
-  that haven't been loaded stay there until the page is reloaded.
+- **Load** takes your own lists, pasted from a spreadsheet or as CSV files, and makes backups. A
+  sheet stays in its box until it's loaded or the page is reloaded. Loading it empties the box, skipped
+  rows included, and Undo doesn't refill it.
 - **Undo** takes back the last 50 changes, until the page is reloaded or another tab makes one.
 
 ## The rules
@@ -63,9 +64,10 @@ Where the brief is silent, these choices were made.
 - Loans last two weeks. A stop asks for each book that would be overdue by its next visit.
 - The day changes when the driver starts the next run, and not with the clock.
 - Readers need distinct names, and can't reserve a title that they have out.
+- A spare is refused to a reader who has another copy of that book set aside.
 - Entering a loan, by sheet or form, ends that reader's reservation for the book, whatever its date.
   Any copy that was set aside for it passes on as after a cancellation, and the day's figures don't
-  count it.
+  count it. **Add a book** doesn't say that it has ended one.
 - Saving a stop, a reader or an absence, or canceling a reservation, is refused if another tab has
   changed it since the form or question opened. So is leaving a stop or calling off a run, if the day
   has.
@@ -181,8 +183,8 @@ Where the brief is silent, these choices were made.
 Scanning is for Today alone. On other screens, a scan outside a text field presses nothing and
 changes no record, and the page says to go to Today unless a dialog is open. Scanning another book
 over a slip only closes the slip. Enter or Space alone still presses a button. In a text or date
-field, a scanner is just a keyboard, except that scanning a known book doesn't save the Away form or
-a correction. A closed drop-down list isn't such a field, so it ignores letters, and takes the arrow
+field, a scanner is just a keyboard, except that scanning a known book doesn't save a correction, and
+at a scanner's speed doesn't save the Away form. A slow scan can save that form. A closed drop-down list isn't such a field, so it ignores letters, and takes the arrow
 keys.
 
 On Today, with no question open, scanning a book that's out takes it back, and a scan changes no
