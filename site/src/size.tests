@@ -1,14 +1,13 @@
 import json
 import test_tabs { BrowserTab, css, open_tab }
-import ./views/driver { drive_on, miss_stop, open_empty, saved, scan, scan_at_focus }
+import ./views/driver {
+  drive_on, miss_stop, open_empty, open_sheet_file, saved, scan, scan_at_focus,
+}
 
 with test_tabs
 
 fn preview_rows(tab: BrowserTab, sheet: Str, columns: Str, count: Size, row: fn(Int) -> Text) {
-  text = "{columns}\n{List.filled_by(count, n => row(n)).join("\n")}"
-  tab.click(css("[role=tab]", showing: sheet))
-  tab.add_file("{sheet}.csv", "text/csv", text.bytes)
-  tab.type(css("input[accept^='.csv']"), "{sheet}.csv")
+  open_sheet_file(tab, sheet, "{columns}\n{List.filled_by(count, n => row(n)).join("\n")}")
 }
 
 fn load_rows(tab: BrowserTab, sheet: Str, columns: Str, count: Size, row: fn(Int) -> Text) {

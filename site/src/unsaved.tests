@@ -4,7 +4,7 @@ import random
 import test_tabs { BrowserTab, css, open_tab, wait }
 import ./rules/logbook { Logbook }
 import ./rules/line { Book }
-import ./views/driver { paste_sheet, places, restore, saved, take_back }
+import ./views/driver { load_sheet, places, restore, saved, take_back }
 
 with test_tabs
 
@@ -45,10 +45,7 @@ type Step = add_stop | undo | redo | use_sample | start_empty | other_tab | relo
 // Each is taken on the Load screen. `number` keeps one step's change from being another's.
 fn take_step(tab: BrowserTab, step: Step, number: Int) {
   match step {
-    :add_stop => {
-      paste_sheet(tab, "Route", "stop,date\nFair {number},2027-03-01")
-      tab.click("Load 1 row")
-    }
+    :add_stop => load_sheet(tab, "Route", "stop,date\nFair {number},2027-03-01")
     :undo => if tab.is_enabled("Undo") { tab.click("Undo") }
     :redo => if tab.is_enabled("Redo") { tab.click("Redo") }
     :use_sample => for label in ["Use the sample…", "Replace"] { tab.click(label) }

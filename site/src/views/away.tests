@@ -1,7 +1,7 @@
 import test_tabs { css, open_tab, wait }
 import ./driver {
   destination, look_at, miss_stop, scan, scan_at_focus, take_back, drive_as_usual, lend, line_for,
-  mark_away, moves, paste_sheet, reserve, sample_log, save_absence, saved,
+  load_sheet, mark_away, moves, reserve, sample_log, save_absence, saved,
 }
 
 with test_tabs
@@ -73,11 +73,9 @@ test "editing a reader or loading a sheet leaves them away, and a loaded reserva
   mark_away(tab, "Wen Liu", until: "2027-03-08")
   tab.click("Wen Liu")
   tab.type("Name", "Wen Li")
-  for label in ["Save", "Load"] { tab.click(label) }
-  paste_sheet(tab, "Reservations", "reader,title,reserved\nWen Li,Dune,2027-02-02")
-  tab.click("Load 1 row")
-  paste_sheet(tab, "Due back", "barcode,title,reader,due\nB300,Holes,Wen Li,2027-03-08")
-  tab.click("Load 1 row")
+  tab.click("Save")
+  load_sheet(tab, "Reservations", "reader,title,reserved\nWen Li,Dune,2027-02-02")
+  load_sheet(tab, "Due back", "barcode,title,reader,due\nB300,Holes,Wen Li,2027-03-08")
   tab.reload()
   expect line_for(tab, "Dune") == ["Wen Li, Feb 2: Away until Mar 8"]
 }

@@ -1,5 +1,5 @@
 import test_tabs { BrowserTab, css, open_tab, wait }
-import ./driver { destination, look_at, places, sample_log, saved, scan_at_focus }
+import ./driver { destination, load_sheet, look_at, places, sample_log, saved, scan_at_focus }
 
 with test_tabs
 
@@ -91,23 +91,18 @@ test "a card's own book is taken back if another tab has lent it" {
   expect first.texts(css("dialog cite, .destination h2")) == ["Persuasion", "Shelves"]
 }
 
-fn add_reader(name: Str) -> BrowserTab {
-  tab = open_tab("/load")
-  tab.click(css("[role=tab]", showing: "Readers"))
-  tab.type("Rows to load", "reader,stop\n{name},Alder Ford")
-  tab.click("Load 1 row")
-  tab.click("Today")
-  tab
-}
-
 test "a barcode that's also a reader's name is a name in the Reader field" {
-  tab = add_reader("b102")
+  tab = open_tab("/load")
+  load_sheet(tab, "Readers", "reader,stop\nb102,Alder Ford")
+  tab.click("Today")
   for keys in ["B210", "B102"] { scan_at_focus(tab, keys) }
   expect places(tab, ["B210", "B102"]) == ["b102", "Tom Reddick"]
 }
 
 test "a reader can be picked from the list after typing a barcode" {
-  tab = add_reader("Room B102")
+  tab = open_tab("/load")
+  load_sheet(tab, "Readers", "reader,stop\nRoom B102,Alder Ford")
+  tab.click("Today")
   scan_at_focus(tab, "B210")
   tab.type("Reader", "B102")
   for key in ["down", "enter"] { tab.press(key) }

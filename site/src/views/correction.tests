@@ -123,7 +123,6 @@ test "a lone copy's capitals can be fixed, and an old sheet doesn't bring them b
   add_book(tab, "B301", "pale fire", "vladimir nabokov")
   correct_to(tab, "B301", "Pale Fire", author: "Vladimir Nabokov")
   expect listed(tab, "B301") == "Pale Fire, by Vladimir Nabokov: Shelves"
-  tab.click("Load")
   paste_sheet(
     tab,
     "On the van",

@@ -122,10 +122,33 @@ pub fn open_empty() -> BrowserTab {
   tab
 }
 
-pub fn paste_sheet(tab: BrowserTab, label: Str, text: Str) {
+pub fn show_sheet(tab: BrowserTab, label: Str) {
+  if tab.address() != "/load" { tab.click("Load") }
   tab.click(css("[role=tab]", showing: label))
-  tab.type("Rows to load", text)
 }
+
+// This replaces any rows that are in the box.
+pub fn paste_sheet(tab: BrowserTab, label: Str, text: Str) {
+  show_sheet(tab, label)
+  tab.type("Rows to load", "")
+  tab.paste("Rows to load", text)
+}
+
+pub fn open_sheet_file(tab: BrowserTab, label: Str, text: Str) {
+  show_sheet(tab, label)
+  tab.add_file("{label}.csv", "text/csv", text.bytes)
+  tab.type(css("input[accept^='.csv']"), "{label}.csv")
+}
+
+// `rows` is how many the page has to offer to load. Returns the preview's notes.
+pub fn load_sheet(tab: BrowserTab, label: Str, text: Str, rows: Int = 1) -> ignorable List<Text> {
+  paste_sheet(tab, label, text)
+  notes = tab.texts(css("form li"))
+  tab.click("Load {rows.with_noun("row", "rows")}")
+  notes
+}
+
+pub fn skipped(tab: BrowserTab) -> List<Text> { tab.texts(css(".skipped li")) }
 
 // This is for the Load screen, and answers yes to the question.
 pub fn restore(tab: BrowserTab, backup: [u8]) {

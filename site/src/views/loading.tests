@@ -1,27 +1,27 @@
 import json
 import test_tabs { css, open_tab }
 import ../rules/sheets { Sheet }
-import ./driver { destination, open_empty, paste_sheet, restore, saved, scan }
+import ./driver {
+  destination, load_sheet, open_empty, open_sheet_file, paste_sheet, restore, saved, scan,
+  show_sheet, skipped,
+}
 
 with test_tabs
 
 test "a driver loads her own lists, packs, and passes a return on" {
   tab = open_empty()
-  paste_sheet(tab, "Route", "stop,date\nFord,2027-03-02\nMill,2027-03-02")
-  tab.click("Load 2 rows")
+  load_sheet(tab, "Route", "stop,date\nFord,2027-03-02\nMill,2027-03-02", rows: 2)
   paste_sheet(tab, "Readers", "reader,stop\nAnn,Ford\nBo,Mill\nCy,Mil")
-  expect tab.texts(css(".skipped li")) == ["Row 4: There's no stop called “Mil” on the route."]
+  expect skipped(tab) == ["Row 4: There's no stop called “Mil” on the route."]
   tab.click("Load 2 rows")
-  paste_sheet(
+  load_sheet(
     tab,
     "Reservations",
     "reader,title,author,reserved\nBo,Emma,Austen,2027-02-01\nAnn,Dune,Herbert,2027-02-02",
+    rows: 2,
   )
-  tab.click("Load 2 rows")
-  paste_sheet(tab, "Due back", "barcode,title,reader,due\n1,emma,ann,2027-03-02")
-  tab.click("Load 1 row")
-  paste_sheet(tab, "On the van", "barcode,title\n2,Dune\n3,Dune\n4,Dune")
-  tab.click("Load 3 rows")
+  load_sheet(tab, "Due back", "barcode,title,reader,due\n1,emma,ann,2027-03-02")
+  load_sheet(tab, "On the van", "barcode,title\n2,Dune\n3,Dune\n4,Dune", rows: 3)
   expect tab.texts(css("[role=tab] .badge")) == ["2", "2", "2", "1", "3"]
 
   tab.click("Today")
@@ -34,12 +34,11 @@ test "a driver loads her own lists, packs, and passes a return on" {
 
 test "a file is previewed and not loaded, and its rows stay with their own list" {
   tab = open_tab("/load")
-  tab.add_file("route.csv", "text/csv", "stop;date\nCrow Gap;2027-03-01".bytes)
-  tab.type(css("input[accept^='.csv']"), "route.csv")
+  open_sheet_file(tab, "Route", "stop;date\nCrow Gap;2027-03-01")
   paste_sheet(tab, "Readers", "name,stop\nAnn,Ford")
   expect tab.is_visible("The first row needs a column called “reader”.")
   expect tab.is_disabled("Load 0 rows")
-  tab.click(css("[role=tab]", showing: "Route"))
+  show_sheet(tab, "Route")
   expect tab.is_visible("Load 1 row") and tab.is_disabled("Undo")
 }
 
@@ -98,7 +97,7 @@ test "rows that haven't been loaded are still there after a look at another scre
   paste_sheet(tab, "Readers", rows)
   for link in ["Records", "Load"] { tab.click(link) }
   expect tab.value("Rows to load") == rows
-  expect tab.texts(css(".skipped li")) == ["Row 2: There's no stop called “Crow Gap” on the route."]
+  expect skipped(tab) == ["Row 2: There's no stop called “Crow Gap” on the route."]
 }
 
 test "each list keeps its rows, wherever the driver goes and however she comes back" {
@@ -135,9 +134,8 @@ test "an author's surname may come first, and a row that makes another book is n
   )
   tab = open_tab("/load")
   row = "Nora Finch,The Hobbit,{author},2027-02-01"
-  paste_sheet(tab, "Reservations", "reader,title,author,reserved\n{row}")
-  expect tab.texts(css("form li")) == notes
-  for label in ["Load 1 row", "Today"] { tab.click(label) }
+  expect load_sheet(tab, "Reservations", "reader,title,author,reserved\n{row}") == notes
+  tab.click("Today")
   scan(tab, "B102")
   expect destination(tab) == [place]
   expect tab.has_text(css(".slip"), "for Nora Finch") == notes.is_empty()
@@ -167,9 +165,7 @@ test "a sheet with ditto marks is refused at the first, whether it's pasted or f
   if each(true, false) {
     paste_sheet(tab, "Reservations", text)
   } else {
-    tab.click(css("[role=tab]", showing: "Reservations"))
-    tab.add_file("reservations.csv", "text/csv", text.bytes)
-    tab.type(css("input[accept^='.csv']"), "reservations.csv")
+    open_sheet_file(tab, "Reservations", text)
   }
 
   expect tab.is_visible("Line 3 has a cell of just a quote mark. Write that cell out in full.")
@@ -179,14 +175,11 @@ test "a sheet with ditto marks is refused at the first, whether it's pasted or f
 test "other quoted cells load, and the preview names a row that runs over several lines" {
   tab = open_tab("/load")
   rows = "Ada New,Millrace,\"1 Mill Lane\nMillrace\"\nBen New,Millrace,2 Mill Lane"
-  paste_sheet(tab, "Readers", "reader,stop,address\n{rows}")
-  expect tab.texts(css("form li"))
+  expect load_sheet(tab, "Readers", "reader,stop,address\n{rows}", rows: 2)
     == ["“address” is ignored.", "Row 2 runs over several lines, from line 2 to line 3."]
-  tab.click("Load 2 rows")
   expect saved(tab).van.route.readers.values()[14..].map(it => it.name) == ["Ada New", "Ben New"]
 
-  paste_sheet(tab, "On the van", "barcode\ttitle\tauthor\nB413\t\"C\" Is for Corpse\tSue Grafton")
-  expect tab.texts(css("form li")) == []
-  tab.click("Load 1 row")
+  pasted = "barcode\ttitle\tauthor\nB413\t\"C\" Is for Corpse\tSue Grafton"
+  expect load_sheet(tab, "On the van", pasted) == []
   expect saved(tab).van.copies["B413"].book.title == `"C" Is for Corpse`
 }

@@ -1,35 +1,26 @@
 // Old sheets that are loaded again after a name or a book has been put right.
 import test_tabs { BrowserTab, css, open_tab }
-import ./driver { destination, line_for, paste_sheet, scan }
+import ./driver { destination, line_for, load_sheet, scan }
 
 with test_tabs
 
 const row_2_is_over = "Row 2: That reservation is over. To bring it back, use Add a reservation."
-
-// Loads a sheet that has one row to add, and returns the preview's notes.
-fn load_one(tab: BrowserTab, label: Str, text: Str) -> List<Text> {
-  tab.click("Load")
-  paste_sheet(tab, label, text)
-  notes = tab.texts(css("form li"))
-  tab.click("Load 1 row")
-  notes
-}
 
 test "a reservation that was filled after a renaming is over under the old name" {
   set_time_limit(120s)
   tab = open_tab("/")
   readers = "reader,stop\nAda Nwe,Alder Ford"
   reservations = "reader,title,reserved\nAda Nwe,Dune,2027-02-01"
-  expect load_one(tab, "Readers", readers) == []
-  expect load_one(tab, "Reservations", reservations) == []
+  expect load_sheet(tab, "Readers", readers) == []
+  expect load_sheet(tab, "Reservations", reservations) == []
   for label in ["Records", "Readers", "Ada Nwe"] { tab.click(label) }
   tab.type("Name", "Ada New")
   tab.click("Save")
   tab.reload()
   for label in ["Today", "Hand over Dune to Ada New"] { tab.click(label) }
 
-  expect load_one(tab, "Readers", readers) == []
-  expect load_one(tab, "Reservations", "{reservations}\nWalt Dunning,Dune,2027-02-25")
+  expect load_sheet(tab, "Readers", readers) == []
+  expect load_sheet(tab, "Reservations", "{reservations}\nWalt Dunning,Dune,2027-02-25")
     == [row_2_is_over]
   tab.click("Today")
   scan(tab, "B216")
@@ -40,8 +31,9 @@ test "a row with no author is still over once its book's author has been correct
   set_time_limit(120s)
   tab = open_tab("/")
   reservations = "reader,title,reserved\nTom Reddick,Pale Fire,2027-02-01"
-  expect load_one(tab, "On the van", "barcode,title,author\nB300,Pale Fire,Vladimir Nabakov") == []
-  expect load_one(tab, "Reservations", reservations) == []
+  expect load_sheet(tab, "On the van", "barcode,title,author\nB300,Pale Fire,Vladimir Nabakov")
+    == []
+  expect load_sheet(tab, "Reservations", reservations) == []
   for label in ["Today", "Hand over Pale Fire to Tom Reddick"] { tab.click(label) }
   scan(tab, "B300")
   tab.click("Done, it's there")
@@ -50,9 +42,9 @@ test "a row with no author is still over once its book's author has been correct
   tab.type(css("dialog [placeholder^=Only]"), "Vladimir Nabokov")
   tab.click("Save")
 
-  expect load_one(tab, "Reservations", "{reservations}\nWalt Dunning,Pale Fire,2027-02-25")
+  expect load_sheet(tab, "Reservations", "{reservations}\nWalt Dunning,Pale Fire,2027-02-25")
     == [row_2_is_over]
-  expect load_one(tab, "Reservations", reservations.replace("02-01", "02-26")) == []
+  expect load_sheet(tab, "Reservations", reservations.replace("02-01", "02-26")) == []
   expect line_for(tab, "Pale Fire")
     == ["Walt Dunning, Feb 25: B300 set aside", "Tom Reddick, Feb 26: No. 1 in line"]
 }

@@ -1,5 +1,8 @@
 import test_tabs { BrowserTab, css, open_tab }
-import ./driver { destination, look_at, miss_stop, paste_sheet, restore, sample_log, saved, scan }
+import ./driver {
+  destination, line_for, load_sheet, look_at, miss_stop, paste_sheet, restore, sample_log, saved,
+  scan, skipped,
+}
 
 with test_tabs
 
@@ -50,21 +53,6 @@ fn cancel_cals() -> BrowserTab {
   tab
 }
 
-fn skipped_rows(tab: BrowserTab, reservations: Str) -> List<Text> {
-  tab.click("Load")
-  paste_sheet(tab, "Reservations", reservations)
-  tab.texts(css(".skipped li"))
-}
-
-// Each reader who's in line for Braiding Sweetgrass, followed by their standing.
-fn sweetgrass_line(tab: BrowserTab) -> List<Text> {
-  tab.click("Records")
-  tab.texts(css("tbody td"))
-    .chunks(6)
-    .filter(cells => cells[0] == "Braiding Sweetgrass")
-    .map(cells => "{cells[1]}: {cells[4]}")
-}
-
 test "an old sheet skips what was canceled or filled, here and wherever a backup is restored" {
   set_time_limit(120s)
   tab = cancel_cals()
@@ -72,7 +60,8 @@ test "an old sheet skips what was canceled or filled, here and wherever a backup
   scan(tab, "B201")
   tab.reload()
   rows = "{cals_row}\nMabel Okafor,gilead,2027-02-15"
-  expect skipped_rows(tab, rows) == ["Row 2: {over}", "Row 3: {over}"]
+  paste_sheet(tab, "Reservations", rows)
+  expect skipped(tab) == ["Row 2: {over}", "Row 3: {over}"]
   expect tab.is_disabled("Load 0 rows")
   tab.click("Today")
   scan(tab, "B101")
@@ -81,14 +70,14 @@ test "an old sheet skips what was canceled or filled, here and wherever a backup
   for label in ["Done, it's there", "Load", "Download a backup"] { tab.click(label) }
   phone = open_tab("/load", browser: "phone")
   restore(phone, tab.downloads()[0].body)
-  expect skipped_rows(phone, rows) == ["Row 2: {over}", "Row 3: {over}"]
+  paste_sheet(phone, "Reservations", rows)
+  expect skipped(phone) == ["Row 2: {over}", "Row 3: {over}"]
 }
 
 test "a row with another date is a new reservation" {
   tab = cancel_cals()
-  expect skipped_rows(tab, cals_row.replace("01-18", "02-28")) == []
-  tab.click("Load 1 row")
-  expect sweetgrass_line(tab).last() == "Cal Yazzie: No. 3 in line"
+  expect load_sheet(tab, "Reservations", cals_row.replace("01-18", "02-28")) == []
+  expect line_for(tab, "Braiding Sweetgrass").last() == "Cal Yazzie, Feb 28: No. 3 in line"
 }
 
 test "Add a reservation takes the date of one that's over" {
@@ -98,15 +87,17 @@ test "Add a reservation takes the date of one that's over" {
   tab.type(css("dialog [aria-label=Title]"), "Braiding Sweetgrass")
   tab.type("Reserved on", "2027-01-18")
   tab.click("Save")
-  expect sweetgrass_line(tab)[1] == "Cal Yazzie: No. 2 in line"
+  expect line_for(tab, "Braiding Sweetgrass")[1] == "Cal Yazzie, Jan 18: No. 2 in line"
 }
 
 test "Undo takes back the memory of an ending, and Redo restores it" {
   tab = cancel_cals()
   tab.click("Undo")
-  expect skipped_rows(tab, cals_row) == ["Row 2: That reader is already in line for this title."]
+  paste_sheet(tab, "Reservations", cals_row)
+  expect skipped(tab) == ["Row 2: That reader is already in line for this title."]
   tab.click("Redo")
-  expect skipped_rows(tab, cals_row) == ["Row 2: {over}"]
+  paste_sheet(tab, "Reservations", cals_row)
+  expect skipped(tab) == ["Row 2: {over}"]
 }
 
 test "a loan in a sheet ends its reader's reservation, so their return goes to the next in line" {
@@ -116,14 +107,16 @@ test "a loan in a sheet ends its reader's reservation, so their return goes to t
   expect tab.texts(css(".ending li"))
     == ["Cal Yazzie's reservation for Braiding Sweetgrass will end."]
   tab.click("Load 1 row")
-  expect sweetgrass_line(tab) == ["Gus Tremblay: No. 1 in line", "Ines Carvalho: No. 2 in line"]
+  expect line_for(tab, "Braiding Sweetgrass")
+    == ["Gus Tremblay, Jan 11: No. 1 in line", "Ines Carvalho, Feb 15: No. 2 in line"]
   tab.click("Today")
   scan(tab, "B300")
   expect destination(tab) == ["Millrace crate"] and tab.has_text(css(".slip"), "for Ines Carvalho")
   tab.click("Done, it's there")
   look_at(tab, "Library")
   expect tab.texts(css(".stats dd")) == ["1", "0", "0", "0"]
-  expect skipped_rows(tab, cals_row) == ["Row 2: {over}"]
+  paste_sheet(tab, "Reservations", cals_row)
+  expect skipped(tab) == ["Row 2: {over}"]
 }
 
 test "a loan in the form passes its reader's copy on, and one Undo takes it all back" {

@@ -5,7 +5,7 @@ import ../rules/entry { ReaderDetails }
 import ../rules/bookmobile { Loan }
 import ../rules/line { Book }
 import ../rules/logbook { Logbook }
-import ./driver { destination, field, look_at, sample_log, scan, scan_at_focus }
+import ./driver { destination, field, load_sheet, look_at, sample_log, scan, scan_at_focus }
 
 with test_tabs
 
@@ -179,9 +179,7 @@ test "with twenty more in line, a slip opens on its book, its crate and its read
     ("Reservations", "reader,title,reserved", "Braiding Sweetgrass,2027-02-20"),
   ] {
     rows = List.filled_by(20, at => "Reader {at + 1},{cells}")
-    tab.click(css("[role=tab]", showing: sheet))
-    tab.paste("Rows to load", "{headings}\n{rows.join("\n")}")
-    tab.click("Load 20 rows")
+    load_sheet(tab, sheet, "{headings}\n{rows.join("\n")}", rows: 20)
   }
 
   tab.click("Today")

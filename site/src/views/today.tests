@@ -1,5 +1,5 @@
 import test_tabs { css, open_tab }
-import ./driver { drive_on, look_at, open_empty, scan, take_back }
+import ./driver { drive_on, load_sheet, look_at, open_empty, scan, take_back }
 
 with test_tabs
 
@@ -102,8 +102,7 @@ test "two tabs share the run, and neither can undo the other's work" {
 
 test "a double click drives on by one stop" {
   tab = open_empty()
-  tab.type("Rows to load", "stop,date\nFord,2027-03-01\nMill,2027-03-01\nRidge,2027-03-01")
-  tab.click("Load 3 rows")
+  load_sheet(tab, "Route", "stop,date\nFord,2027-03-01\nMill,2027-03-01\nRidge,2027-03-01", rows: 3)
   tab.click("Today")
   tab.double_click("Drive on")
   expect tab.texts(css(".stop h2")) == ["Mill"]
