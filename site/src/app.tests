@@ -19,10 +19,3 @@ test "random use never breaks the page" {
   tab = open_tab(each("/", "/crates", "/records", "/route"))
   tab.run_random_steps(60)
 }
-
-test "saved records that can't be read are reported" {
-  tab = open_tab("/")
-  tab.store(:unsent, "logbook", "half a file")
-  tab.reload()
-  expect tab.has_text(css(".alert.danger"), "can't be read")
-}

@@ -1,7 +1,8 @@
 import json
 import test_tabs { BrowserTab, css, open_tab }
 import ./views/driver {
-  drive_on, miss_stop, open_empty, open_sheet_file, saved, scan, scan_at_focus,
+  author_field, drive_on, miss_stop, open_empty, open_sheet_file, saved, scan, scan_at_focus,
+  title_field,
 }
 
 with test_tabs
@@ -62,8 +63,8 @@ test "a full-sized van can be loaded, reopened and driven" {
   // A spare turns out to be volume 100, which Reader 300 lost a tie for.
   scan(tab, "2999")
   tab.click("Correct…")
-  tab.type("Title", "the collected almanac volume 100")
-  tab.type(css("dialog [placeholder^=Only]"), "")
+  tab.type(title_field(), "the collected almanac volume 100")
+  tab.type(author_field(), "")
   expect tab.has_text(css("dialog .alert"), "2999 will be set aside for Reader 300,")
   tab.click("Save")
   expect tab.is_visible("2999 is now The Collected Almanac Volume 100, by Author 100.")

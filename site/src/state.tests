@@ -32,23 +32,6 @@ test "Undo and Redo don't erase a change that this tab hasn't heard of" {
   expect tab.is_disabled("Undo") and tab.is_disabled("Redo")
 }
 
-test "a full device says so, and its changes are saved once there's room" {
-  tab = open_tab("/")
-  notice = "Your changes aren't saved."
-  tab.click("Hand over Gilead to Mabel Okafor")
-  tab.set_storage_full(true)
-  take_back(tab, "The Hobbit", "Tom Reddick")
-  expect tab.has_text(css("body"), notice) and places(tab, ["B102"]) == ["Tom Reddick"]
-  take_back(tab, "Braiding Sweetgrass", "Mabel Okafor")
-  tab.click("Undo")
-  expect tab.texts(css(".done cite")) == ["The Hobbit", "Gilead"]
-
-  tab.set_storage_full(false)
-  tab.click("Hand over Charlotte's Web to June Whitlock")
-  expect places(tab, ["B101", "B102", "B201", "B202"])
-    == ["Mabel Okafor", "Shelves", "Mabel Okafor", "June Whitlock"]
-}
-
 test "a stop's form that was left open doesn't put a missed stop back on the route" {
   (first, second) = (open_tab("/route"), open_tab("/"))
   first.click("Edit Alder Ford")
@@ -102,7 +85,7 @@ test "records and backups from an earlier page open as they are" {
 const warning = "The records saved in this browser can't be read"
 const refused = "Nothing can be changed while the saved records can't be read."
 
-fn is_warning(tab: BrowserTab) -> Bool { tab.has_text(css("main"), warning) }
+fn warns_of_damage(tab: BrowserTab) -> Bool { tab.has_text(css("main"), warning) }
 
 fn open_damaged(address: Str, text: Str = "half a file") -> BrowserTab {
   tab = open_tab(address)
@@ -114,15 +97,15 @@ fn open_damaged(address: Str, text: Str = "half a file") -> BrowserTab {
 test "a scan is refused while the records can't be read, until a backup is restored" {
   tab = open_damaged("/")
   scan_at_focus(tab, "B101")
-  expect destination(tab) == [] and is_warning(tab) and tab.is_visible(refused)
+  expect destination(tab) == [] and warns_of_damage(tab) and tab.is_visible(refused)
   tab.reload()
-  expect is_warning(tab)
+  expect tab.has_text(css(".alert.danger"), warning)
   tab.click("Download the damaged text")
   expect tab.downloads().map(file => file.body.utf8()) == [some("half a file")]
 
   tab.click("Load")
   restore(tab, json.encode(driver.sample_log()).bytes)
-  expect not is_warning(tab)
+  expect not warns_of_damage(tab)
   tab.click("Today")
   scan_at_focus(tab, "B101")
   expect destination(tab) == ["Heron Landing crate"]
@@ -164,7 +147,7 @@ test "every change is refused while the records can't be read, and leaves them a
   }
 
   expect tab.stored(:unsent, "logbook") == "half a file"
-  expect tab.is_visible(refused) and is_warning(tab) and tab.is_disabled("Undo")
+  expect tab.is_visible(refused) and warns_of_damage(tab) and tab.is_disabled("Undo")
 }
 
 test "Undo and Redo don't overwrite records that have become unreadable" {
@@ -174,7 +157,7 @@ test "Undo and Redo don't overwrite records that have become unreadable" {
   if button == "Redo" { tab.click("Undo") }
   tab.store(:unsent, "logbook", "half a file", is_heard: is_heard)
   if not is_heard { tab.click(button) }
-  expect tab.stored(:unsent, "logbook") == "half a file" and is_warning(tab)
+  expect tab.stored(:unsent, "logbook") == "half a file" and warns_of_damage(tab)
   expect tab.is_disabled(button) and (is_heard or tab.is_visible(refused))
 }
 
@@ -185,11 +168,11 @@ test "starting empty or with the sample ends the warning, and Undo can't slip th
   expect tab.downloads()[0].body.utf8() == text
   button = each("Start empty…", "Use the sample…")
   for label in [button, "Cancel"] { tab.click(label) }
-  expect is_warning(tab)
+  expect warns_of_damage(tab)
   for label in [button, "Replace"] { tab.click(label) }
-  expect not is_warning(tab) and tab.is_disabled("Undo")
+  expect not warns_of_damage(tab) and tab.is_disabled("Undo")
   tab.reload()
-  expect not is_warning(tab) and saved(tab).is_sample == (button == "Use the sample…")
+  expect not warns_of_damage(tab) and saved(tab).is_sample == (button == "Use the sample…")
   expect tab.stored(:unsent, "logbook.unread") == text
 }
 
@@ -197,17 +180,18 @@ test "on a full device, the warning stays until the new records have been saved"
   tab = open_damaged("/load")
   tab.set_storage_full(true)
   for label in ["Start empty…", "Replace"] { tab.click(label) }
-  expect is_warning(tab) and tab.is_visible("The new records couldn't be saved on this device.")
+  expect warns_of_damage(tab)
+    and tab.is_visible("The new records couldn't be saved on this device.")
   tab.set_storage_full(false)
   for label in ["Start empty…", "Replace"] { tab.click(label) }
-  expect not is_warning(tab) and saved(tab).van.copies.is_empty()
+  expect not warns_of_damage(tab) and saved(tab).van.copies.is_empty()
 }
 
 test "one tab's restore ends the warning in another" {
   (first, second) = (open_damaged("/load"), open_tab("/"))
-  expect is_warning(second)
+  expect warns_of_damage(second)
   restore(first, json.encode(driver.sample_log()).bytes)
-  expect not is_warning(second)
+  expect not warns_of_damage(second)
   take_back(second, "The Hobbit", "Tom Reddick")
   expect places(first, ["B102"]) == ["Shelves"]
 }

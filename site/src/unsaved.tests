@@ -10,12 +10,12 @@ with test_tabs
 
 const warning = "Your changes aren't saved."
 
-fn is_warning(tab: BrowserTab) -> Bool { tab.has_text(css(".shell > header"), warning) }
+fn warns_of_unsaved(tab: BrowserTab) -> Bool { tab.has_text(css(".shell > header"), warning) }
 
 test "every screen warns of unsaved changes and offers a backup of them, until they're saved" {
   set_time_limit(120s)
   tab = open_tab("/")
-  expect not is_warning(tab)
+  expect not warns_of_unsaved(tab)
   tab.set_storage_full(true)
   take_back(tab, "Braiding Sweetgrass", "Mabel Okafor")
   take_back(tab, "The Hobbit", "Tom Reddick")
@@ -23,21 +23,38 @@ test "every screen warns of unsaved changes and offers a backup of them, until t
   tab.press("escape")
   for link in ["Crates", "Records", "Books", "Readers", "Route", "Load", "Today"] {
     tab.click(link)
-    expect is_warning(tab) and tab.texts(css("[role=alert] button")) == ["Download backup"]
+    expect warns_of_unsaved(tab) and tab.texts(css("[role=alert] button")) == ["Download backup"]
     expect not tab.is_visible("Dismiss")
   }
 
   tab.click("Download backup")
   other = open_tab("/load", browser: "other")
   restore(other, tab.downloads()[0].body)
-  expect places(other, ["B101", "B102"]) == ["Heron Landing crate", "Shelves"] and is_warning(tab)
+  expect places(other, ["B101", "B102"]) == ["Heron Landing crate", "Shelves"]
+    and warns_of_unsaved(tab)
 
   tab.set_storage_full(false)
   tab.click("Hand over Gilead to Mabel Okafor")
-  expect not is_warning(tab)
+  expect not warns_of_unsaved(tab)
   tab.reload()
   expect tab.texts(css(".done cite")) == ["Braiding Sweetgrass", "The Hobbit", "Gilead"]
   expect places(tab, ["B101", "B102", "B201"]) == ["Heron Landing crate", "Shelves", "Mabel Okafor"]
+}
+
+test "a full device says so, and its changes are saved once there's room" {
+  tab = open_tab("/")
+  tab.click("Hand over Gilead to Mabel Okafor")
+  tab.set_storage_full(true)
+  take_back(tab, "The Hobbit", "Tom Reddick")
+  expect warns_of_unsaved(tab) and places(tab, ["B102"]) == ["Tom Reddick"]
+  take_back(tab, "Braiding Sweetgrass", "Mabel Okafor")
+  tab.click("Undo")
+  expect tab.texts(css(".done cite")) == ["The Hobbit", "Gilead"]
+
+  tab.set_storage_full(false)
+  tab.click("Hand over Charlotte's Web to June Whitlock")
+  expect places(tab, ["B101", "B102", "B201", "B202"])
+    == ["Mabel Okafor", "Shelves", "Mabel Okafor", "June Whitlock"]
 }
 
 type Step = add_stop | undo | redo | use_sample | start_empty | other_tab | reload
@@ -77,7 +94,7 @@ test "the page warns just when the records that it shows aren't those that are s
     tab.set_storage_full(chance.below(3) > 0)
     take_step(tab, step, number)
     wait(1m)
-    expect is_warning(tab) == (shown(tab) != saved(tab))
+    expect warns_of_unsaved(tab) == (shown(tab) != saved(tab))
   }
 }
 
@@ -115,9 +132,9 @@ test "the warning goes when Undo leaves nothing to save, even if nothing was eve
   tab.set_storage_full(true)
   take_back(tab, "The Hobbit", "Tom Reddick")
   tab.click("Undo")
-  expect not is_warning(tab)
+  expect not warns_of_unsaved(tab)
   tab.click("Redo")
-  expect is_warning(tab)
+  expect warns_of_unsaved(tab)
 }
 
 test "a tab with unsaved changes goes on warning, and doesn't erase what another has saved since" {
@@ -130,5 +147,5 @@ test "a tab with unsaved changes goes on warning, and doesn't erase what another
   take_back(second, "Braiding Sweetgrass", "Mabel Okafor")
   theirs = saved(second)
   first.click(each("Redo", "Undo", "Hand over Charlotte's Web to June Whitlock"))
-  expect saved(second) == theirs and is_warning(first) and not is_warning(second)
+  expect saved(second) == theirs and warns_of_unsaved(first) and not warns_of_unsaved(second)
 }

@@ -3,14 +3,11 @@ import random
 import test_tabs { BrowserTab, css, open_tab, wait }
 import ../rules/line { Book }
 import ./driver {
-  destination, field, line_for, look_at, moves, paste_sheet, places, restore, sample_log, saved,
-  scan, scan_at_focus, take_back,
+  author_field, destination, field, line_for, look_at, moves, paste_sheet, places, restore,
+  sample_log, saved, scan, scan_at_focus, take_back, title_field,
 }
 
 with test_tabs
-
-const title_field = "dialog [aria-label=Title]"
-const author_field = "dialog [placeholder^=Only]"
 
 fn find_in_records(tab: BrowserTab, barcode: Str) {
   for label in ["Records", "Books"] { tab.click(label) }
@@ -35,8 +32,8 @@ fn open_form(tab: BrowserTab, barcode: Str) {
 }
 
 fn fill_in(tab: BrowserTab, title: Str, author: Str? = none) {
-  tab.type(css(title_field), title)
-  if author is some(name) { tab.type(css(author_field), name) }
+  tab.type(title_field(), title)
+  if author is some(name) { tab.type(author_field(), name) }
 }
 
 fn correct_to(tab: BrowserTab, barcode: Str, title: Str, author: Str? = none) {
@@ -63,8 +60,7 @@ fn problems(tab: BrowserTab) -> List<Text> { tab.texts(css("dialog .alert.danger
 test "a correction shows in Records and in a search, and one Undo takes it back" {
   tab = open_tab("/")
   open_form(tab, "B210")
-  expect tab.value(css(title_field)) == "Persuasion"
-    and tab.value(css(author_field)) == "Jane Austen"
+  expect tab.value(title_field()) == "Persuasion" and tab.value(author_field()) == "Jane Austen"
   fill_in(tab, "Emma")
   tab.click("Save")
   expect tab.is_visible("B210 is now Emma, by Jane Austen.") and tab.count(css("dialog")) == 0
@@ -206,7 +202,7 @@ test "a scan doesn't save the form or take a book back, wherever the focus is" {
   tab = open_tab("/")
   scan_at_focus(tab, "B219")
   tab.click("Correct…")
-  expect tab.is_focused(css(title_field))
+  expect tab.is_focused(title_field())
   for _ in 0..4 {
     scan_at_focus(tab, "B102")
     expect problems(tab) == [looked_like_a_scan] and saved(tab) == sample_log()
@@ -283,7 +279,7 @@ test "picking a suggested title fills in its author, so the copy finds its reade
   tab = open_tab("/")
   open_form(tab, "B210")
   pick(tab, "Braid", "Braiding Sweetgrass")
-  expect tab.value(css(author_field)) == "Robin Wall Kimmerer"
+  expect tab.value(author_field()) == "Robin Wall Kimmerer"
   expect upshots(tab)
     == ["B210 will be set aside for Cal Yazzie, who reserved Braiding Sweetgrass."]
   tab.click("Save")
@@ -300,7 +296,7 @@ test "typing a known title keeps the author, and the form says that this makes a
   tab = open_tab("/")
   open_form(tab, "B210")
   fill_in(tab, "Lonesome Dove")
-  expect tab.value(css(author_field)) == "Jane Austen"
+  expect tab.value(author_field()) == "Jane Austen"
   expect upshots(tab) == ["This makes another book than Lonesome Dove by Larry McMurtry."]
   tab.click("Save")
   expect listed(tab, "B210") == "Lonesome Dove, by Jane Austen: Shelves"
@@ -308,7 +304,7 @@ test "typing a known title keeps the author, and the form says that this makes a
     == ["Otis Lindqvist, Jan 20: No. 1 in line", "Rosa Medina, Feb 1: No. 2 in line"]
 
   open_form(tab, "B211")
-  tab.type(css(author_field), "R. Adams")
+  tab.type(author_field(), "R. Adams")
   expect upshots(tab) == []
 }
 
@@ -317,7 +313,7 @@ test "picking a title that two books have clears the author, and Add a book leav
   tab = open_tab("/")
   for label in ["Records", "Books", "Add a book"] { tab.click(label) }
   tab.type(css("[name=barcode]"), "B300")
-  tab.type(css(author_field), "Brian Herbert")
+  tab.type(author_field(), "Brian Herbert")
   pick(tab, "Dun", "Dune")
   tab.click("Save")
 
@@ -327,7 +323,7 @@ test "picking a title that two books have clears the author, and Add a book leav
     == ["This makes another book than Dune by Frank Herbert or Dune by Brian Herbert."]
   fill_in(tab, "Dun")
   for key in ["down", "enter"] { tab.press(key) }
-  expect tab.value(css(title_field)) == "Dune" and tab.value(css(author_field)) == ""
+  expect tab.value(title_field()) == "Dune" and tab.value(author_field()) == ""
   expect upshots(tab) == [] and problems(tab) == []
 }
 
@@ -353,12 +349,12 @@ test "no correction makes another book of a known title unless the form said so"
     if chance.below(2) == 0 and known.any(book => book.title == title) {
       pick(tab, title[..3], title)
       authors = known.map(book => book.author)
-      expect tab.value(css(author_field)) == if authors.size == 1 { authors[0] } else { "" }
+      expect tab.value(author_field()) == if authors.size == 1 { authors[0] } else { "" }
     } else {
       fill_in(tab, title)
-      expect tab.value(css(author_field)) == before.author
+      expect tab.value(author_field()) == before.author
       author = [before.author, "", "Jane Austen", "McMurtry, Larry"][chance.below(4)]
-      tab.type(css(author_field), author)
+      tab.type(author_field(), author)
     }
 
     notes = upshots(tab).filter(note => note.contains("another book"))

@@ -7,6 +7,11 @@ import ../rules/sample
 
 pub const field = "Return or lend any book"
 
+// These are in the forms for a book, a reservation and a correction.
+pub fn title_field() -> Text { css("dialog [aria-label=Title]") }
+
+pub fn author_field() -> Text { css("dialog [placeholder^=Only]") }
+
 pub fn take_back(tab: BrowserTab, title: Str, reader: Str) {
   tab.click("Take back {title} from {reader}")
   tab.click("Done, it's there")
@@ -66,7 +71,7 @@ pub fn to_phone(tab: BrowserTab) -> List<Text> {
 pub fn reserve(tab: BrowserTab, reader: Str, title: Str) {
   for label in ["Records", "Reservations", "Add a reservation"] { tab.click(label) }
   tab.type("Reader", reader)
-  tab.type(css("dialog [aria-label=Title]"), title)
+  tab.type(title_field(), title)
   tab.click("Save")
 }
 

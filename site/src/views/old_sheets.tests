@@ -1,6 +1,6 @@
 // Old sheets that are loaded again after a name or a book has been put right.
 import test_tabs { BrowserTab, css, open_tab }
-import ./driver { destination, line_for, load_sheet, scan }
+import ./driver { author_field, destination, line_for, load_sheet, scan }
 
 with test_tabs
 
@@ -39,7 +39,7 @@ test "a row with no author is still over once its book's author has been correct
   tab.click("Done, it's there")
   scan(tab, "B300")
   tab.click("Correct…")
-  tab.type(css("dialog [placeholder^=Only]"), "Vladimir Nabokov")
+  tab.type(author_field(), "Vladimir Nabokov")
   tab.click("Save")
 
   expect load_sheet(tab, "Reservations", "{reservations}\nWalt Dunning,Pale Fire,2027-02-25")

@@ -1,5 +1,5 @@
 import test_tabs { css, open_tab }
-import ./driver { miss_stop }
+import ./driver { author_field, miss_stop, title_field }
 
 with test_tabs
 
@@ -7,8 +7,8 @@ test "a book that's entered as on loan joins its stop's list" {
   tab = open_tab("/records?show=books")
   tab.click("Add a book")
   tab.type(css("[name=barcode]"), "b101")
-  tab.type(css("dialog [aria-label=Title]"), "Anna Karenina")
-  tab.type(css("[placeholder^=Only]"), "Leo Tolstoy")
+  tab.type(title_field(), "Anna Karenina")
+  tab.type(author_field(), "Leo Tolstoy")
   tab.click("It's out with a reader")
   tab.type("Reader", "June Whitlock")
   tab.type("Due back on", "2027-03-03")

@@ -1,7 +1,7 @@
 import test_tabs { BrowserTab, css, open_tab }
 import ./driver {
   destination, line_for, load_sheet, look_at, miss_stop, paste_sheet, restore, sample_log, saved,
-  scan, skipped,
+  scan, skipped, title_field,
 }
 
 with test_tabs
@@ -23,7 +23,7 @@ test "a reservation joins the line by its date, and a refusal keeps the form fil
   tab = open_tab("/records")
   tab.click("Add a reservation")
   tab.type("Reader", "Cal Yazzie")
-  tab.type(css("dialog [aria-label=Title]"), "Braiding Sweetgrass")
+  tab.type(title_field(), "Braiding Sweetgrass")
   tab.type("Reserved on", "2027-01-12")
   tab.click("Save")
   expect tab.is_visible("That reader is already in line for this title.")
@@ -84,7 +84,7 @@ test "Add a reservation takes the date of one that's over" {
   tab = cancel_cals()
   tab.click("Add a reservation")
   tab.type("Reader", "Cal Yazzie")
-  tab.type(css("dialog [aria-label=Title]"), "Braiding Sweetgrass")
+  tab.type(title_field(), "Braiding Sweetgrass")
   tab.type("Reserved on", "2027-01-18")
   tab.click("Save")
   expect line_for(tab, "Braiding Sweetgrass")[1] == "Cal Yazzie, Jan 18: No. 2 in line"
@@ -123,7 +123,7 @@ test "a loan in the form passes its reader's copy on, and one Undo takes it all 
   tab = open_tab("/records?show=books")
   tab.click("Add a book")
   tab.type(css("[name=barcode]"), "B301")
-  tab.type(css("dialog [aria-label=Title]"), "Piranesi")
+  tab.type(title_field(), "Piranesi")
   tab.click("It's out with a reader")
   tab.type("Reader", "Hattie Boone")
   for label in ["Save", "Reservations"] { tab.click(label) }

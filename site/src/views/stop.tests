@@ -220,7 +220,7 @@ test "Mark away takes no line of its own on a row, at any width" {
   expect_no_line_of_its_own(tab, ".diversions")
 }
 
-test "on a phone, a long question opens at its top, and the new buttons are easy to press" {
+test "on a phone, a long question opens at its top, and the buttons for absences are easy to press" {
   set_time_limit(120s)
   tab = open_with(after_a_fortnight())
   tab.resize(360, 420)
