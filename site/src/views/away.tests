@@ -1,7 +1,7 @@
 import test_tabs { css, open_tab, wait }
 import ./driver {
-  destination, look_at, miss_stop, scan, scan_at_focus, take_back, drive_as_usual, lend, line_for,
-  load_sheet, mark_away, moves, reserve, sample_log, save_absence, saved,
+  destination, drive_as_usual, key_by_hand, lend, line_for, load_sheet, look_at, mark_away,
+  miss_stop, moves, reserve, sample_log, save_absence, saved, scan, scan_at_focus, take_back,
 }
 
 with test_tabs
@@ -87,6 +87,16 @@ test "an Away form is refused once another tab has changed that absence" {
   first.click("Save")
   expect first.is_visible("Another tab has changed this since you opened it. Open it again.")
   expect second.texts(css("td .badge")) == ["Away until Mar 8"]
+}
+
+test "an Away form is refused once another tab has changed its reader" {
+  (first, second) = (open_tab("/"), open_tab("/records?show=readers"))
+  first.click("Mark Tom Reddick away")
+  second.click("Tom Reddick")
+  second.type("Phone number", "555-0199")
+  for tab in [second, first] { tab.click("Save") }
+  expect first.is_visible("Another tab has changed this since you opened it. Open it again.")
+  expect saved(first).van.away.is_empty()
 }
 
 test "a reader who's marked away from their row is listed at their stop, and comes back in turn" {
@@ -178,5 +188,14 @@ test "a scan doesn't save the Away form, but Enter alone in its date does" {
   tab.type("Away until", "2027-04-01")
   wait(1s)
   tab.press("enter")
+  expect tab.texts(css(".away small")) == ["Away until Apr 1"]
+}
+
+test "a date that's keyed by hand saves the Away form, though it ends in a known barcode" {
+  tab = open_tab("/")
+  load_sheet(tab, "On the van", "barcode,title,author\n2027,Emma,Jane Austen")
+  for label in ["Today", "Mark Tom Reddick away", "Until further notice"] { tab.click(label) }
+  tab.press("tab")
+  key_by_hand(tab, "04012027")
   expect tab.texts(css(".away small")) == ["Away until Apr 1"]
 }

@@ -44,6 +44,16 @@ test "a name that's keyed in on a card is lent the book" {
   expect places(tab, ["B210"]) == ["Tom Reddick"]
 }
 
+test "a spare is refused to a reader who has another copy set aside, and lent to the next" {
+  tab = open_tab("/")
+  load_sheet(tab, "On the van", "barcode,title\nB300,Gilead")
+  driver.lend(tab, "B300", "Mabel Okafor")
+  expect tab.texts(css("dialog .alert")) == ["That reader is already in line for this title."]
+  tab.type("Reader", "Tom Reddick")
+  tab.click("Lend for two weeks")
+  expect places(tab, ["B300", "B201"]) == ["Tom Reddick", "Alder Ford crate"]
+}
+
 test "an unknown barcode in the Reader field is a name, and doesn't spoil the next scan" {
   tab = open_persuasion()
   for barcode in ["B999", "B210"] {

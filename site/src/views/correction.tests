@@ -3,8 +3,8 @@ import random
 import test_tabs { BrowserTab, css, open_tab, wait }
 import ../rules/line { Book }
 import ./driver {
-  author_field, destination, field, line_for, look_at, moves, paste_sheet, places, restore,
-  sample_log, saved, scan, scan_at_focus, take_back, title_field,
+  author_field, destination, field, key_by_hand, line_for, load_sheet, look_at, moves, paste_sheet,
+  places, restore, sample_log, saved, scan, scan_at_focus, take_back, title_field,
 }
 
 with test_tabs
@@ -227,6 +227,19 @@ test "nor does a slow scan or one straight after typing, but Enter after a title
   fill_in(tab, "Small Step")
   scan_at_focus(tab, "s")
   expect listed(tab, "B219") == "Small Steps, by Louis Sachar: Shelves"
+}
+
+test "a title that ends in a known barcode is taken for a scan, and Enter again saves it" {
+  tab = open_tab("/")
+  load_sheet(tab, "On the van", "barcode,title,author\n2027,Emma,Jane Austen")
+  before = saved(tab)
+  open_form(tab, "B219")
+  fill_in(tab, "")
+  key_by_hand(tab, "Almanac 2027")
+  expect problems(tab) == [looked_like_a_scan] and saved(tab) == before
+  wait(1s)
+  tab.press("enter")
+  expect listed(tab, "B219") == "Almanac 2027, by Louis Sachar: Shelves"
 }
 
 fn upshots(tab: BrowserTab) -> List<Text> { tab.texts(css("dialog .alert.warning")) }

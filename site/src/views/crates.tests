@@ -1,5 +1,5 @@
 import test_tabs { BrowserTab, css, open_tab }
-import ./driver { miss_stop, take_back }
+import ./driver { field, load_sheet, miss_stop, take_back }
 
 with test_tabs
 
@@ -33,4 +33,18 @@ test "a book is drawn in its new crate only once it has been moved" {
   expect crate_titles(tab, "Quarry Hill") == ["The Overstory"]
   expect crate_titles(tab, "Two Churches") == ["Piranesi"]
   expect tab.texts(css(".nameplate small")).last() == "1 book · Mar 15"
+}
+
+test "a long shelf is counted in full but drawn in part, and a search offers six of its copies" {
+  tab = open_tab("/")
+  rows = List.filled_by(80, at => "C{at + 1},Dune")
+  load_sheet(tab, "On the van", "barcode,title\n{rows.join("\n")}", rows: 80)
+  tab.click("Crates")
+  expect tab.texts(css(".stats dd")) == ["9", "96", "8", "113"]
+  expect tab.count(css(".shelf .spine")) == 90
+  expect tab.is_visible("And 6 more, which are listed under Records.")
+  tab.click("Today")
+  tab.type(field, "dune")
+  expect tab.texts(css("[role=option] small"))
+    == ["B216", "C1", "C2", "C3", "C4", "C5"].map(barcode => "{barcode} · Shelves")
 }

@@ -1,6 +1,6 @@
 // Steps that several page tests take. The tests' clock starts on Monday, March 1.
 import json
-import test_tabs { BrowserTab, css, open_tab }
+import test_tabs { BrowserTab, css, open_tab, wait }
 import time { Date }
 import ../rules/logbook { Logbook }
 import ../rules/sample
@@ -115,6 +115,16 @@ pub fn scan(tab: BrowserTab, barcode: Str) {
 pub fn scan_at_focus(tab: BrowserTab, barcode: Str) {
   for char in barcode.chars {
     tab.press(if char == ' ' { "space" } else { "{char}" })
+  }
+
+  tab.press("enter")
+}
+
+// Keys that come too slowly for a scanner's, and then Enter.
+pub fn key_by_hand(tab: BrowserTab, text: Str) {
+  for char in text.chars {
+    tab.press(if char == ' ' { "space" } else { "{char}" })
+    wait(300ms)
   }
 
   tab.press("enter")

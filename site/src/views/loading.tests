@@ -100,6 +100,15 @@ test "rows that haven't been loaded are still there after a look at another scre
   expect skipped(tab) == ["Row 2: There's no stop called “Crow Gap” on the route."]
 }
 
+test "loading a sheet empties its box, skipped rows included, and Undo doesn't refill it" {
+  tab = open_tab("/load")
+  rows = "reader,title,reserved\nTom Reddick,Dune,2027-02-01\nAda Pike,Holes,2027-02-02"
+  expect load_sheet(tab, "Reservations", rows) == ["Row 3: There's no reader called “Ada Pike”."]
+  expect tab.value("Rows to load") == ""
+  tab.click("Undo")
+  expect tab.is_visible("Undone: loading a sheet") and tab.value("Rows to load") == ""
+}
+
 test "each list keeps its rows, wherever the driver goes and however she comes back" {
   tab = open_tab("/load")
   labels = Sheet.all.map(sheet => Text(sheet.label))

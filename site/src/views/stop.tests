@@ -146,6 +146,28 @@ fn put_back(tab: BrowserTab, stop: Str) {
   tab.click("Put back on today's route")
 }
 
+fn expect_next_visit(tab: BrowserTab, day: Str) {
+  look_at(tab, "Alder Ford")
+  expect tab.texts(css(".nameplate small")) == ["2 books · {day}"]
+  visit = "Next visit to Alder Ford, {day}"
+  expect to_phone(tab) == [
+    "June Whitlock · 555-0103",
+    "Charlotte's Web",
+    visit,
+    "Mabel Okafor · 555-0101",
+    "Gilead",
+    visit,
+  ]
+}
+
+test "a stop's crate and its no-shows give its next visit, which is today once it's put back" {
+  tab = open_tab("/")
+  drive_on(tab)
+  expect_next_visit(tab, "Mar 15")
+  put_back(tab, "Alder Ford")
+  expect_next_visit(tab, "today")
+}
+
 const mabels_call: List<Text> = [
   "Mabel Okafor · 555-0101",
   "Gilead",
