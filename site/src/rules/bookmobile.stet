@@ -1,10 +1,10 @@
 // Everything that the page knows, and the rules that no change to it may break.
 import json { Json }
 import time { Date }
+import ./endings { Ended, Renaming, ending_of, follow_renamings, remember }
 import ./line {
-  Absence, Away, Barcode, Book, Ended, Line, Renaming, Reservation, Ticket, books_ready,
-  goes_before, has_copy_ready, ready_for, has_no_repeats, is_next, keeps_place, next_in_line,
-  remember, same_places,
+  Absence, Away, Barcode, Book, Line, Reservation, Ticket, books_ready, goes_before, has_copy_ready,
+  ready_for, has_no_repeats, is_next, keeps_place, next_in_line, same_places,
 }
 import ./refusal { Refusal }
 import ./route { ReaderId, Route, StopId }
@@ -110,14 +110,15 @@ pub type Bookmobile {
   }
   // However a reservation ends, it's remembered, and it's never forgotten.
   claim every method {
-    every ticket, wish in old @line { @line.has(ticket) or @ended.has(wish.ended(old @route)) }
+    every ticket, wish in old @line { @line.has(ticket) or @ended.has(ending_of(wish, old @route)) }
   }
   claim every method { @ended.has_all(old @ended) }
   // It's remembered under each of its reader's earlier names too.
   claim every method {
     every ticket, wish in old @line {
       every past in old @renamings {
-        if not @line.has(ticket) and is_same_name(past.current, wish.ended(old @route).reader) {
+        if not @line.has(ticket)
+            and is_same_name(past.current, ending_of(wish, old @route).reader) {
           @ended.has(Ended { reader: past.former, book: wish.book, since: wish.since })
         }
       }
@@ -333,7 +334,7 @@ fn Bookmobile.leave_line(edit self, ticket: Ticket) {
   claim identical(@copies, was.copies) and identical(@route, was.route)
 
   wish = @line.swap_remove(ticket) else panic("the ticket is in line")
-  remember(edit @ended, wish.ended(@route), @renamings)
+  remember(edit @ended, ending_of(wish, @route), @renamings)
   barcode = wish.set_aside else return
   if next_in_line(@line, @route, @away, wish.book) is some(next) {
     // The reservation that ended had a copy, so it was never a rival.

@@ -76,82 +76,12 @@ pub fn Bookmobile.change_route(edit self, change: fn(edit Route) fails Refusal) 
     fail if stranded.is_aboard() { Refusal.stop_in_use } else { Refusal.reader_in_use }
   }
 
-  renamed = changed_names(@route, changed)
-  @ended.extend(under_new_names(@ended, renamed))
-  @renamings = followed_by(@renamings, renamed)
+  follow_renamings(edit @ended, edit @renamings, @route, changed)
   @route = changed
 
   // A later reader may be given the id of one who's removed.
   @away.retain((reader, _) => changed.readers.has(reader))
   @last_no_show.retain((reader, _) => changed.readers.has(reader))
-}
-
-fn changed_names(was: Route, now: Route) -> List<Renaming> {
-  claim every id, reader in was.readers {
-    if now.readers.get(id) is some(later) and later.name != reader.name {
-      result.has(Renaming { former: reader.name, current: later.name })
-    }
-  }
-
-  claim every it in result {
-    any id, reader in was.readers {
-      reader.name == it.former and now.readers.has(id) and now.readers[id].name != reader.name
-    }
-  }
-
-  was.readers.keys()
-    .filter(id => now.readers.has(id) and now.readers[id].name != was.readers[id].name)
-    .map(id => Renaming { former: was.readers[id].name, current: now.readers[id].name })
-}
-
-// A later sheet may have either name for a reader who's been renamed, so both are remembered.
-fn under_new_names(ended: Set<Ended>, renamed: [Renaming]) -> List<Ended> {
-  claim every it in renamed {
-    every over in ended {
-      if is_same_name(over.reader, it.former) { result.has(Ended { ..over, reader: it.current }) }
-    }
-  }
-
-  renamed.flat_map(it => {
-    own = ended.filter(over => is_same_name(over.reader, it.former))
-    own.map(over => Ended { ..over, reader: it.current })
-  })
-}
-
-// A reader's earlier names go with them.
-fn carried_on(earlier: Set<Renaming>, renamed: [Renaming]) -> List<Renaming> {
-  claim every it in renamed {
-    every past in earlier {
-      if is_same_name(past.current, it.former) {
-        result.has(Renaming { ..past, current: it.current })
-      }
-    }
-  }
-
-  renamed.flat_map(it => {
-    own = earlier.filter(past => is_same_name(past.current, it.former))
-    own.map(past => Renaming { ..past, current: it.current })
-  })
-}
-
-// None is left behind for whoever has their old name next.
-fn followed_by(earlier: Set<Renaming>, renamed: [Renaming]) -> Set<Renaming> {
-  claim every it in renamed {
-    result.has(it) and every past in earlier {
-      if is_same_name(past.current, it.former) {
-        result.has(Renaming { ..past, current: it.current })
-      }
-    }
-  }
-
-  claim every past in earlier {
-    result.has(past) or any it in renamed { is_same_name(past.current, it.former) }
-  }
-
-  var later = earlier.filter(past => not renamed.any(it => is_same_name(past.current, it.former)))
-  later.extend(carried_on(earlier, renamed))
-  later.extend(renamed)
-  later
 }
 
 // Returns where a copy ought to be. A copy's `place` is where it really is, so the two differ

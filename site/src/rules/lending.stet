@@ -56,7 +56,7 @@ pub fn Bookmobile.hand_over(edit self, ticket: Ticket) -> Barcode {
   wish = @line.get(ticket) else fail Refusal.unknown_reservation
   barcode = copy (wish.set_aside else fail Refusal.no_copy_ready)
   loan = Loan { reader: wish.reader, due: @route.in_two_weeks() }
-  remember(edit @ended, wish.ended(@route), @renamings)
+  remember(edit @ended, ending_of(wish, @route), @renamings)
   @last_chance.swap_remove(loan.reader)
   @copies[barcode].place = :with_reader(loan)
   @line.swap_remove(ticket)

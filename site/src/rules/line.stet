@@ -1,7 +1,6 @@
 // Reservations, and who is next in line for a copy.
 import time { Date }
 import ./route { ReaderId, Route }
-import ./spelling { is_same_book, is_same_name, title_key }
 
 pub type Barcode = Text
 pub data Book { title: Text, author: Text = "" }
@@ -12,43 +11,6 @@ pub type Ticket = Int
 // A reservation lasts until its book is handed over, so setting a copy aside doesn't end it.
 pub data Reservation { reader: ReaderId, book: Book, since: Date, set_aside: Barcode? = none }
 pub type Line = Map<Ticket, Reservation>
-
-// A reservation that's over. It goes by its reader's name, as a sheet does, since a reader who's
-// removed and added again has another id, and their old one may go to someone else.
-pub data Ended { reader: Text, book: Book, since: Date }
-
-// A book with no author stands for any with its title.
-pub fn Ended.is_of(self, reader: Str, book: Book, since: Date) -> Bool {
-  @since == since
-    and is_same_name(@reader, reader)
-    and if book.author.is_empty() {
-      title_key(@book.title) == title_key(book.title)
-    } else {
-      is_same_book(@book, book)
-    }
-}
-
-// The reader who's called `current` was once called `former`. This goes by name for the same
-// reason.
-pub data Renaming { former: Text, current: Text }
-
-pub fn Reservation.ended(self, route: Route) -> Ended {
-  require route.readers.has(@reader)
-
-  Ended { reader: route.readers[@reader].name, book: @book, since: @since }
-}
-
-// An old sheet may have any name that the reader has had.
-pub fn remember(edit ended: Set<Ended>, over: Ended, renamings: Set<Renaming>) {
-  claim ended.has(over) and ended.has_all(old ended)
-  claim every past in renamings {
-    if is_same_name(past.current, over.reader) { ended.has(Ended { ..over, reader: past.former }) }
-  }
-
-  ended.add(over)
-  own = renamings.filter(past => is_same_name(past.current, over.reader))
-  ended.extend(own.map(past => Ended { ..over, reader: past.former }))
-}
 
 // With no date, a reader is away until further notice. If they left with a no-show against them,
 // `uncollected` has the books that they gave up.

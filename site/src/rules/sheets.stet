@@ -7,6 +7,7 @@ import unicode
 import ./bookmobile { Bookmobile, Loan, adding_again }
 import ./catalog { Catalog }
 import ./dittos { count_line_breaks, first_ditto_line }
+import ./endings { brings_none_back, has_not_ended, read_unless_over }
 import ./entry { ReaderDetails, Request }
 import ./line { Book, Ticket }
 import ./refusal { Refusal }
@@ -131,15 +132,6 @@ fn read_rows(sheet: Sheet, text: Str) -> (List<Row>, List<Ignored>, List<LongRow
   (rows, ignored.into_list(), long_rows)
 }
 
-// A row may be over even if it can't be read, as when its reader or its book has since gone.
-fn read_request(van: Bookmobile, edit titles: Catalog, row: Row, clock_date: Date) -> Request {
-  (reader, book, since) = (row.text("reader"), row.book(), row.date("reserved"))
-  entry.read_request(van.route, edit titles, reader, book, since, clock_date) catch refusal {
-    is_over = van.ended.any(over => over.is_of(reader, book, since))
-    fail if is_over { Refusal.reservation_over } else { refusal }
-  }
-}
-
 // A reservation is only read here, and waits in `requests` with its row.
 fn add_row(
   edit van: Bookmobile,
@@ -152,6 +144,7 @@ fn add_row(
   claim if fails { identical(van, old van) } else { van.only_added_to(old van) }
   claim van.ended.has_all((old van).ended)
   claim every ticket, _ in van.line { (old van).line.has(ticket) }
+  claim every it in requests { (old requests).has(it) or has_not_ended(it.1, old van) }
 
   match sheet {
     :route => entry.save_stop(edit van, none, row.text("stop"), row.text("note"), row.date("date"))
@@ -161,32 +154,17 @@ fn add_row(
       home: row.text("stop"),
       alternate: row.text("alternate"),
     })
-    :reservations => requests.push((row, read_request(van, edit titles, row, clock_date)))
+    :reservations => {
+      (reader, book, since) = (row.text("reader"), row.book(), row.date("reserved"))
+      request = read_unless_over(van, edit titles, reader, book, since, clock_date)
+      requests.push((row, request))
+    }
     :due_back => {
       loan = Loan { reader: entry.find_reader(van.route, row.text("reader")), due: row.date("due") }
       entry.add_copy(edit van, edit titles, row.text("barcode"), row.book(), loan: loan)
     }
     :shelves => entry.add_copy(edit van, edit titles, row.text("barcode"), row.book())
   }
-}
-
-fn reserve_unless_over(edit van: Bookmobile, request: Request, row: Row) {
-  claim van.only_added_to(old van) and brings_none_back(van, old van)
-  claim identical(van.ended, old van.ended) and identical(van.route, old van.route)
-  claim every ticket, wish in (old van).line { van.line.get(ticket) == wish }
-
-  name = van.route.readers.get(request.reader)?.name else fail Refusal.unknown_reader
-
-  // The author that a blank stands for now may not be the one that it stood for before.
-  book = if row.book().author.is_empty() {
-    Book { title: request.book.title }
-  } else {
-    request.book
-  }
-
-  if van.ended.any(over => over.is_of(name, book, request.since)) { fail Refusal.reservation_over }
-
-  _ = van.reserve(request.reader, request.book, request.since)
 }
 
 fn find_namesakes(titles: Catalog, rows: [Row], skipped: [Skipped]) -> List<Namesake> {
@@ -196,15 +174,6 @@ fn find_namesakes(titles: Catalog, rows: [Row], skipped: [Skipped]) -> List<Name
     if known.is_empty() or left_out.has(row.number) { return none }
     some(Namesake { row: row.number, known })
   })
-}
-
-// Nobody has joined the line with the name, book and date of a reservation that had ended.
-spec fn brings_none_back(van: Bookmobile, was: Bookmobile) -> Bool {
-  every ticket, wish in van.line {
-    was.line.has(ticket) or every over in was.ended {
-      not over.is_of(van.route.readers[wish.reader].name, wish.book, wish.since)
-    }
-  }
 }
 
 // Adds each row that's valid, and reports the rest.
@@ -229,6 +198,8 @@ pub fn load(edit van: Bookmobile, sheet: Sheet, text: Str, clock_date: Date) -> 
   for row in rows {
     invariant van.only_added_to(old van) and van.ended.has_all((old van).ended)
     invariant every ticket, _ in van.line { (old van).line.has(ticket) }
+    invariant sheet != :reservations or identical(van, old van)
+    invariant every it in requests { has_not_ended(it.1, old van) }
 
     spec before = van
     add_row(edit van, edit titles, edit requests, sheet, row, clock_date) catch refusal {
@@ -245,7 +216,7 @@ pub fn load(edit van: Bookmobile, sheet: Sheet, text: Str, clock_date: Date) -> 
     invariant brings_none_back(van, old van)
 
     spec before = van
-    reserve_unless_over(edit van, request, row) catch refusal {
+    _ = van.reserve(request.reader, request.book, request.since) catch refusal {
       skipped.push(Skipped { row: row.number, reason: "{refusal}" })
     }
 
