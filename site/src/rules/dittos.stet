@@ -7,13 +7,8 @@ const quote_marks: List<Text> = ["\"", "“", "”", "„", "'", "‘", "’", "
 
 fn is_quote_mark(cell: Str) -> Bool { quote_marks.has(unicode.trim(cell)) }
 
-// These are the ends of lines that the reader accepts. An old Mac's is a return alone.
-pub fn count_line_breaks(text: Str) -> Int {
-  text.replace("\r\r\n", "\n").replace("\r\n", "\n").bytes.count(byte => byte is '\r' | '\n')
-}
-
-// Returns the first line that has a cell of just a quote mark, even one in quotes of its own.
-pub fn first_ditto_line(text: Str, separator: Ascii) -> Int? {
+// Returns where the first cell of just a quote mark starts, even one in quotes of its own.
+pub fn find_ditto(text: Str, separator: Ascii) -> Int? {
   var start = if text.starts_with("\u{feff}") { "\u{feff}".size } else { 0 }
   while start < text.size {
     var end = cell_end(text, start, separator)
@@ -26,7 +21,7 @@ pub fn first_ditto_line(text: Str, separator: Ascii) -> Int? {
         and is_quote_mark(text[start + 1..closing].replace(`""`, `"`))
     }
 
-    if is_mark { return 1 + count_line_breaks(text[..start]) }
+    if is_mark { return start }
     start = end + 1
   }
 

@@ -2,7 +2,8 @@
 import random
 import ./bookmobile { Bookmobile }
 import ./fixtures { january, valley }
-import ./sheets { LongRow, Report, Unreadable }
+import ./sheets { Report }
+import ./splitting { LongRow, Unreadable }
 
 // In `written`, a bar stands for the sheet's separator, and a slash for its line break.
 table Cell      | written: Str  | meant: Str {

@@ -1,16 +1,13 @@
-// Loads rows from a spreadsheet. Loading only adds, except that a loan ends its reader's
+// Loads a sheet's rows into the van. Loading only adds, except that a loan ends its reader's
 // reservation. So a sheet that's loaded twice, or is out of date, can't move a book or revive a
 // reservation.
-import csv
 import time { Date }
-import unicode
 import ./bookmobile { Bookmobile, Loan, adding_again }
 import ./catalog { Catalog }
-import ./dittos { count_line_breaks, first_ditto_line }
 import ./endings { brings_none_back, has_not_ended, read_unless_over }
 import ./entry { ReaderDetails, Request }
 import ./line { Book, Ticket }
-import ./refusal { Refusal }
+import ./splitting { Columns, Contents, Ignored, LongRow, Row }
 
 // These are in the order of loading, since each may name what's in those above it.
 pub table Sheet | label: Str     | required: Str                 | optional: Str {
@@ -26,12 +23,6 @@ pub data Skipped { key row: Int, reason: Text }
 // A row that makes another book of a known title, which is often a slip in its author.
 pub data Namesake { row: Int, known: List<Book> }
 
-// A column that isn't used. If it has cells but no heading, it goes by its number, from 1.
-pub type Ignored = heading(Text) | unheaded(column: Int)
-
-// A row with a line break in a quoted cell. If that quote was a slip, it has swallowed other rows.
-pub data LongRow { row: Int, first_line: Int, last_line: Int }
-
 // `ending` has the reservations that the sheet's loans end.
 pub data Report {
   loaded: Int = 0,
@@ -40,96 +31,6 @@ pub data Report {
   namesakes: List<Namesake> = [],
   ignored: List<Ignored> = [],
   long_rows: List<LongRow> = [],
-}
-
-// The failure for a sheet that can't be read at all.
-pub data Unreadable { reason: Text }
-
-pub Unreadable is Shown {
-  fn text(self) -> Text { @reason }
-}
-
-data Row { number: Int, cells: Map<Text, Text> }
-
-fn Row.text(self, column: Str) -> Text { @cells.get(column) else "" }
-
-fn Row.book(self) -> Book {
-  Book { title: @text("title"), author: unicode.trim(@text("author")) }
-}
-
-fn Row.date(self, column: Str) -> Date {
-  text = @text(column)
-  if text.is_empty() { fail Refusal.blank("date") }
-  Date.parse(text) else fail Refusal.not_a_date(text)
-}
-
-// Returns the headings that the sheet has no use for.
-fn check_headings(sheet: Sheet, headings: [Text]) -> Set<Ignored> {
-  var used = Set<Text>(), ignored = Set<Ignored>()
-  for heading in headings {
-    column = heading.trim().lower_ascii()
-    if not "{sheet.required}, {sheet.optional}".split_text(", ").has(column) {
-      if not column.is_empty() { ignored.add(:heading(heading.trim())) }
-    } else if not used.add(column) {
-      fail Unreadable { reason: "The heading “{column}” is repeated. Keep just one such column." }
-    }
-  }
-
-  for column in sheet.required.split_text(", ") {
-    if not used.has(column) {
-      fail Unreadable { reason: "The first row needs a column called “{column}”." }
-    }
-  }
-
-  ignored
-}
-
-fn refuse_dittos(text: Str, separator: csv.Separator) {
-  line = first_ditto_line(text, separator) else return
-  fail Unreadable {
-    reason: "Line {line} has a cell of just a quote mark. Write that cell out in full.",
-  }
-}
-
-// The reader's own `line` leaves out an old Mac's line breaks if they're in quotes.
-fn note_if_long(edit long_rows: List<LongRow>, reader: csv.Reader) {
-  breaks = reader.row.sum(cell => count_line_breaks(cell))
-  if breaks == 0 { return }
-  row = reader.row_number
-  first_line = if long_rows.last() is some(above) { above.last_line + row - above.row } else { row }
-  long_rows.push(LongRow { row, first_line, last_line: first_line + breaks })
-}
-
-fn read_rows(sheet: Sheet, text: Str) -> (List<Row>, List<Ignored>, List<LongRow>) {
-  separator = csv.guess_separator(text)
-  refuse_dittos(text, separator)
-
-  // Pasted cells keep their quotes as written. In a file, a stray one may mean a cell was split.
-  quotes: csv.QuoteMode = if separator == '\t' { :allow_stray } else { :strict }
-  repaired = csv.repair(text, separator, csv.Leniency { quotes })
-  var reader = csv.reader(repaired, separator)
-  if not reader.next() { fail Unreadable { reason: "There are no rows." } }
-  columns = reader.row.map(name => name.trim().lower_ascii())
-  var ignored = check_headings(sheet, reader.row)
-  var rows = List<Row>(), long_rows = List<LongRow>()
-  note_if_long(edit long_rows, reader)
-  while reader.next() {
-    note_if_long(edit long_rows, reader)
-    var cells = Map<Text, Text>()
-    for at, cell in reader.row {
-      if cell.is_blank() { continue }
-      column = columns.get(at) else fail Unreadable {
-        reason: "Row {reader.row_number} has too many cells. Put a title with a comma in quotes.",
-      }
-
-      if column.is_empty() { ignored.add(:unheaded(at + 1)) }
-      cells[column] = cell.trim()
-    }
-
-    if not cells.is_empty() { rows.push(Row { number: reader.row_number, cells }) }
-  }
-
-  (rows, ignored.into_list(), long_rows)
 }
 
 // A reservation is only read here, and waits in `requests` with its row.
@@ -187,11 +88,8 @@ pub fn load(edit van: Bookmobile, sheet: Sheet, text: Str, clock_date: Date) -> 
   }
 
   tickets = van.line.keys()
-  (rows, ignored, long_rows) = read_rows(sheet, text) catch csv.ParseError(error) {
-    // A ditto mark among the headings spoils the guess at a separator.
-    refuse_dittos(text, csv.guess_separator(text.replace(`"`, "")))
-    fail Unreadable { reason: "Line {error.line} can't be read: {error.kind.message()}." }
-  }
+  Contents { rows, ignored, long_rows } =
+    splitting.split(text, Columns { required: sheet.required, optional: sheet.optional })
 
   // Rows are read from the top, since one may leave out an author that's given above it.
   var skipped = List<Skipped>(), titles = Catalog(van), requests = List<(Row, Request)>()

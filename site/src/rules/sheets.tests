@@ -1,6 +1,7 @@
 import random
 import ./fixtures { ann, bo, january, valley }
 import ./route { Route }
+import ./splitting { Unreadable }
 
 fn load_today(edit van: Bookmobile, sheet: Sheet, text: Str) -> Report {
   load(edit van, sheet, text, january(8))

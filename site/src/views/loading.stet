@@ -7,7 +7,8 @@ import widgets/toasts
 import ../rules/bookmobile { Bookmobile }
 import ../rules/line { Ticket }
 import ../rules/sample
-import ../rules/sheets { Ignored, LongRow, Namesake, Report, Sheet }
+import ../rules/sheets { Namesake, Report, Sheet }
+import ../rules/splitting { Ignored, LongRow }
 import ../state
 import ./backup { BackupCard, start_empty }
 import ./forms { Problem }
