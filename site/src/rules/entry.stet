@@ -34,21 +34,8 @@ pub fn find_reader(route: Route, typed: Str) -> ReaderId {
     else fail Refusal.no_reader_named(name)
 }
 
-fn names_reader(route: Route, typed: Str) -> Bool {
-  route.readers.any((_, reader) => is_same_name(reader.name, unicode.trim(typed)))
-}
-
 // Barcodes are kept in capitals, so that one that's typed matches one that's scanned.
 pub fn read_barcode(typed: Str) -> Barcode { unicode.trim(typed).upper_ascii() }
-
-// Of `parts` of a field for a reader's name, finds the first that counts as a scan. A name always
-// wins, even if it's a barcode too.
-pub fn scan_in_name(van: Bookmobile, typed: Str, parts: [Text]) -> Text? {
-  if names_reader(van.route, typed) { return none }
-  parts.first_where(
-    part => van.copies.has(read_barcode(part)) and not names_reader(van.route, part)
-  )
-}
 
 // A reader's stops are chosen by name, so a namesake would get another stop's readers.
 pub spec fn has_distinct_stops(route: Route) -> Bool {

@@ -122,7 +122,7 @@ view AwayForm(opened: Subject, on.close) {
     <label><input type="checkbox" checked={edit @is_open_ended}/>"Until further notice"</label>
     if not @is_open_ended {
       // This form opens on Today too, where a scan's digits and its Enter would save a wrong date.
-      <label on.keydown.enter={if scanner.was_burst() { event.prevent_default() }}>
+      <label on.keydown.enter={if scanner.entered.is_scan_in_date() { event.prevent_default() }}>
         "Away until" <input type="date" value={edit @until}/>
       </label>
     }

@@ -104,11 +104,8 @@ view LendForm(barcode: Str, hears_scans: Bool, on.scan: Barcode) {
   var problem = ""
   var refused = ""
 
-  // A name that was refused stays in the field to be corrected, so a scan may come after it.
   fn hear_enter(enter: KeyEvent) {
-    added = @name.strip_prefix(@refused) else ""
-    keys = entry.scan_in_name(state.van, @name, [scanner.burst_in(@name) else "", @name, added])
-      else return
+    keys = scanner.entered.scan_in_reader(@name, @refused, state.van) else return
     enter.prevent_default()
     @name = @name.replace(keys, "")
     on.scan(entry.read_barcode(keys))

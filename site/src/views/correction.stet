@@ -62,7 +62,7 @@ view CorrectionForm(opened: Subject, on.close) {
   }
 
   fn hear_enter(enter: KeyEvent) {
-    if not scanner.ended_in_barcode() { return }
+    if not scanner.entered.is_scan_in_correction(state.van) { return }
     enter.prevent_default()
     @problem = "That looked like a scan, so nothing was saved. Check the title and author."
   }

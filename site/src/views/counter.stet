@@ -1,7 +1,6 @@
 // The field for a book that isn't on the list, such as an early return or a pick from the shelves.
 import text_search
 import widgets/combobox
-import ../rules/entry
 import ../rules/line { Barcode }
 import ../state
 import ./copy_card { CopyCard }
@@ -65,11 +64,7 @@ pub view Counter() {
     serve(barcode)
   }
 
-  <form
-    id="counter-card"
-    class="card"
-    on.submit={serve(entry.read_barcode(scanner.burst_in(@typed) else @typed))}
-  >
+  <form id="counter-card" class="card" on.submit={serve(scanner.entered.scan_in_counter(@typed))}>
     <label>
       "Return or lend any book"
       <combobox.Combobox

@@ -1,29 +1,12 @@
 // A barcode scanner is a keyboard, so its keys and its Enter go to wherever the focus is.
 import browser
-import ../rules/entry
 import ../rules/keying { Keying }
 import ../rules/line { Barcode }
+import ../rules/scans { Entered }
 import ../state
 
-// The keys before the latest Enter, if they were a known barcode at a scanner's speed.
-var burst: Text? = none
-
-// All the keys before the latest Enter.
-var entered = ""
-
-// For a field that has just had an Enter, finds a scan among whatever else was left in it.
-pub fn burst_in(typed: Str) -> Text? {
-  keys = try @burst
-  if typed.contains(keys) { keys } else { none }
-}
-
-pub fn was_burst() -> Bool { @burst is not none }
-
-// Whether the latest Enter may have been a scan, however slow it was, or soon after typing.
-pub fn ended_in_barcode() -> Bool {
-  keys = entry.read_barcode(@entered)
-  state.van.copies.any((barcode, _) => keys.ends_with(barcode))
-}
+// A field that has just had an Enter asks this whether it ended a scan.
+pub var entered = Entered()
 
 // While this is drawn, a scan outside a text field goes to `on.scan`, and presses nothing.
 pub view Scanner(on.scan: Barcode) {
@@ -66,12 +49,10 @@ pub view Scanner(on.scan: Barcode) {
   }
 
   fn finish(enter: KeyboardEvent) {
-    quick = @keying.burst(Clock.monotonic() - @last_key_at) else ""
-    @burst = if state.van.copies.has(entry.read_barcode(quick)) { quick } else { none }
-    barcode = entry.read_barcode(@burst else @keying.text)
-    @entered = @keying.text
+    @entered = Entered.after(@keying, Clock.monotonic() - @last_key_at, state.van)
     @keying = Keying()
-    if is_typing(enter) or barcode.is_empty() { return }
+    if is_typing(enter) { return }
+    barcode = @entered.scan_outside_fields() else return
     enter.prevent_default()
     enter.stop_propagation()
     on.scan(barcode)
