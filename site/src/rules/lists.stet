@@ -1,9 +1,7 @@
 // The lists that the driver works from. Each is worked out afresh, so none can go stale.
 import time { Date }
 import ./bookmobile { Bookmobile, Place }
-import ./catalog { Catalog }
-import ./entry
-import ./line { Barcode, Book, Ticket, books_ready, has_waited_longest, ready_for }
+import ./line { Barcode, Book, Ticket, books_ready, has_waited_longest }
 import ./logbook { Deed, Logbook }
 import ./route { ReaderId, Route, StopId, days_between_visits }
 
@@ -49,49 +47,6 @@ pub fn collections(van: Bookmobile, stop: StopId) -> List<Barcode> {
       and van.route.meeting_stop(loan.reader) == stop
       and time.days_between(van.route.today, loan.due) < days_between_visits
   })
-}
-
-// Returns the van as it would be after missing a stop, or none if the stop can't be missed.
-pub fn if_missed(take van: Bookmobile, stop: StopId) -> Bookmobile? {
-  spec was = old van
-  claim (result is not none) == was.route.can_close(stop)
-  claim if result is some(later) { later.has_missed(stop, was) }
-
-  // Nobody who was expected at the stop is left off its lists of readers to phone.
-  claim if result is some(later) {
-    every ticket, _ in was.line {
-      if deliveries(was, stop).has(ticket) { missed_deliveries(later, stop).has(ticket) }
-    }
-  }
-
-  claim if result is some(later) {
-    every barcode, _ in was.copies {
-      if collections(was, stop).has(barcode) { missed_collections(later, stop).has(barcode) }
-    }
-  }
-
-  van.miss_stop(stop) catch _ { return none }
-  van
-}
-
-// When a run is called off, no stop that was ahead has anything left off its lists either.
-pub proof fn calling_off_lists_everyone(was: Bookmobile, later: Bookmobile, stop: StopId) {
-  require identical(later.line, was.line) and identical(later.copies, was.copies)
-  require later.route.has_missed_just(was.route.stops.keys(), was.route)
-  require was.route.is_stop_ahead(stop)
-
-  claim every ticket, _ in was.line {
-    if deliveries(was, stop).has(ticket) { missed_deliveries(later, stop).has(ticket) }
-  }
-
-  claim every barcode, _ in was.copies {
-    if collections(was, stop).has(barcode) { missed_collections(later, stop).has(barcode) }
-  }
-
-  prove later.route.outcome_today(stop) is not none
-  prove every id, _ in was.route.readers {
-    if was.route.meeting_stop(id) == stop { would_meet_at(later.route, id, stop) }
-  }
 }
 
 // The van would meet this reader at the stop, if it went there today.
@@ -150,6 +105,26 @@ pub fn missed_collections(van: Bookmobile, stop: StopId) -> List<Barcode> {
   collections(reopened, stop)
 }
 
+// When a run is called off, no stop that was ahead has anything left off those two lists.
+pub proof fn calling_off_lists_everyone(was: Bookmobile, later: Bookmobile, stop: StopId) {
+  require identical(later.line, was.line) and identical(later.copies, was.copies)
+  require later.route.has_missed_just(was.route.stops.keys(), was.route)
+  require was.route.is_stop_ahead(stop)
+
+  claim every ticket, _ in was.line {
+    if deliveries(was, stop).has(ticket) { missed_deliveries(later, stop).has(ticket) }
+  }
+
+  claim every barcode, _ in was.copies {
+    if collections(was, stop).has(barcode) { missed_collections(later, stop).has(barcode) }
+  }
+
+  prove later.route.outcome_today(stop) is not none
+  prove every id, _ in was.route.readers {
+    if was.route.meeting_stop(id) == stop { would_meet_at(later.route, id, stop) }
+  }
+}
+
 // Returns the reservations that are waiting for a copy of a book, with the longest wait first.
 pub fn waiting_for(van: Bookmobile, book: Book) -> List<Ticket> {
   claim is_permutation(
@@ -205,63 +180,6 @@ pub fn no_shows_to_phone(van: Bookmobile) -> List<ReaderId> {
 pub fn uncollected(van: Bookmobile, reader: ReaderId) -> List<Book> {
   if van.away.get(reader) is some(absence) { return absence.uncollected }
   books_ready(van.line, reader)
-}
-
-// A copy that a reader gives up. It goes to the shelves, or to a stop's crate for the next reader.
-// These have names and not ids, since they're what the driver reads and agrees to.
-pub data Forfeit { reader: Text, barcode: Barcode, book: Book, next: Recipient? }
-pub data Recipient { reader: Text, stop: Text }
-
-// Returns what readers would give up by being marked away if the van left a stop now. It's in order
-// of reader, and each of them has a copy to give up.
-pub fn if_left(log: Logbook, stop: StopId) -> List<Forfeit> {
-  var later = copy log
-  later.leave_stop(stop) catch _ { return [] }
-  ready_for(log.van.line, later.van.away.keys())
-    .filter_map(ticket => {
-      wish = log.van.line[ticket]
-      barcode = try wish.set_aside
-      reader = log.van.route.readers[wish.reader].name
-      some(Forfeit { reader, barcode, book: wish.book, next: recipient(later.van, barcode) })
-    })
-    .sorted_by(it => it.reader[..])
-}
-
-fn recipient(van: Bookmobile, barcode: Str) -> Recipient? {
-  id = van.line[try van.ticket_for(barcode)].reader
-  Recipient {
-    reader: van.route.readers[id].name,
-    stop: van.route.stops[van.route.meeting_stop(id)].name,
-  }
-}
-
-// What a correction does to a reservation.
-pub type Upshot = ends | waits | gets(Barcode)
-
-// Returns the reservations that saving a correction would change, which is none if it's refused.
-pub fn if_corrected(
-  log: Logbook,
-  barcode: Str,
-  shown: Book,
-  typed: Book,
-) -> List<(Ticket, Upshot)> {
-  var later = copy log
-  entry.correct_copy(edit later, barcode, shown, typed) catch _ { return [] }
-  log.van.line.keys()
-    .filter(ticket => later.van.line.get(ticket) != log.van.line[ticket])
-    .map(ticket => (ticket, upshot(later.van, ticket)))
-}
-
-// If a correction would make another book of a known title, returns those that have it. `others`
-// leaves out the copy that's being corrected.
-pub fn namesakes_if_corrected(take others: Catalog, shown: Book, typed: Book) -> List<Book> {
-  book = others.find_or_add(typed) catch _ { return [] }
-  if book == shown { [] } else { others.earlier_namesakes(book) }
-}
-
-fn upshot(later: Bookmobile, ticket: Ticket) -> Upshot {
-  wish = later.line.get(ticket) else return :ends
-  if wish.set_aside is some(barcode) { :gets(barcode) } else { :waits }
 }
 
 pub type Job = hand_over(Ticket) | take_back(due: Date) | done(Deed)

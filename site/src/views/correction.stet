@@ -3,7 +3,7 @@ import widgets/toasts
 import ../rules/catalog { Catalog }
 import ../rules/entry
 import ../rules/line { Barcode, Book, Ticket }
-import ../rules/lists { Upshot }
+import ../rules/previews { Upshot }
 import ../state
 import ./forms { BookFields, FormDialog }
 import ./labels { any_of, reader_name }
@@ -52,9 +52,9 @@ pub view CorrectionDialog() {
 view CorrectionForm(opened: Subject, on.close) {
   var book = opened.book
   var problem = ""
-  live upshots = lists.if_corrected(state.log, opened.barcode, opened.book, @book)
+  live upshots = previews.if_corrected(state.log, opened.barcode, opened.book, @book)
   live others = Catalog(state.van, without: opened.barcode)
-  live namesakes = lists.namesakes_if_corrected(@others, opened.book, @book)
+  live namesakes = previews.namesakes_if_corrected(@others, opened.book, @book)
 
   fn save() {
     correct(opened, @book)

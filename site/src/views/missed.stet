@@ -4,6 +4,7 @@ import widgets/dialog
 import ../rules/bookmobile { Bookmobile }
 import ../rules/line { Barcode, Book, Ticket }
 import ../rules/lists
+import ../rules/previews
 import ../rules/route { Reader, ReaderId, Route, StopId }
 import ../state
 import ./away { Attendance, NarrowAwayButton }
@@ -14,7 +15,7 @@ fn miss(stop: StopId) {
 }
 
 pub view MissDialog(stop: StopId, on.close) {
-  preview = lists.if_missed(state.van, stop) else return
+  preview = previews.if_missed(state.van, stop) else return
 
   <dialog.Dialog class="roomy" aria-label="Miss a stop" on.close={on.close()}>
     <form

@@ -2,7 +2,8 @@
 import icons { Icon }
 import time { Date }
 import widgets/dialog
-import ../rules/lists { Forfeit }
+import ../rules/lists
+import ../rules/previews { Forfeit }
 import ../rules/refusal { check_unchanged }
 import ../rules/route { StopId }
 import ../state
@@ -22,7 +23,7 @@ fn plan_leaving(stop: StopId) -> Leaving {
     name: stop_name(stop),
     day: state.route.today,
     books_left: lists.handover(state.log, stop).unfinished().size,
-    forfeits: lists.if_left(state.log, stop),
+    forfeits: previews.if_left(state.log, stop),
   }
 }
 
@@ -33,7 +34,7 @@ fn Leaving.question(self) -> Text {
 fn leave(plan: Leaving) {
   state.attempt("leaving {plan.name}", it => {
     check_unchanged(it.van.route.today, plan.day)
-    forfeits = lists.if_left(it, plan.stop)
+    forfeits = previews.if_left(it, plan.stop)
     it.leave_stop(plan.stop)
     check_unchanged(forfeits, plan.forfeits)
   })
