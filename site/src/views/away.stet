@@ -104,18 +104,15 @@ pub view AwayDialog() {
 view AwayForm(opened: Subject, on.close) {
   var until: Date? = opened.absence?.until
   var is_open_ended = opened.absence?.until is none
-  var problem = ""
 
   fn save() {
     if not @is_open_ended and @until is none { fail Refusal.blank("date") }
     send_away(opened, if @is_open_ended { none } else { @until })
-    on.close()
   }
 
   <FormDialog
     title="How long is {opened.reader.name} away?"
-    problem={@problem}
-    on.save={save() catch refusal { @problem = "{refusal}" }}
+    save={() => save()}
     on.close={on.close()}
   >
     <p>"They keep their place in line. Any copy that's set aside for them passes on."</p>

@@ -75,7 +75,6 @@ view CopyForm(on.close) {
   var is_lent = false
   var reader = ""
   var due: Date? = state.route.today
-  var problem = ""
 
   fn loan() -> Loan? {
     if not @is_lent { return none }
@@ -85,17 +84,7 @@ view CopyForm(on.close) {
     }
   }
 
-  fn save() {
-    add_copy(@barcode, @book, loan())
-    on.close()
-  }
-
-  <FormDialog
-    title="New book"
-    problem={@problem}
-    on.save={save() catch refusal { @problem = "{refusal}" }}
-    on.close={on.close()}
-  >
+  <FormDialog title="New book" save={() => add_copy(@barcode, @book, loan())} on.close={on.close()}>
     <label>"Barcode" <input name="barcode" value={edit @barcode}/></label>
     <BookFields book={edit @book}/>
     <label><input type="checkbox" checked={edit @is_lent}/>"It's out with a reader"</label>

@@ -56,11 +56,6 @@ view CorrectionForm(opened: Subject, on.close) {
   live others = Catalog(state.van, without: opened.barcode)
   live namesakes = previews.namesakes_if_corrected(@others, opened.book, @book)
 
-  fn save() {
-    correct(opened, @book)
-    on.close()
-  }
-
   fn hear_enter(enter: KeyEvent) {
     if not scanner.entered.is_scan_in_correction(state.van) { return }
     enter.prevent_default()
@@ -69,8 +64,8 @@ view CorrectionForm(opened: Subject, on.close) {
 
   <FormDialog
     title="Correct {opened.barcode}"
-    problem={@problem}
-    on.save={save() catch refusal { @problem = "{refusal}" }}
+    save={() => correct(opened, @book)}
+    problem={edit @problem}
     on.close={on.close()}
   >
     <div class="stack" on.keydown.enter={hear_enter(event)}>

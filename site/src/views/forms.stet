@@ -5,6 +5,7 @@ import widgets/combobox
 import widgets/dialog
 import ../rules/catalog { known_books }
 import ../rules/line { Book }
+import ../rules/refusal { Refusal }
 import ../state
 
 const most_suggestions = 8
@@ -68,13 +69,30 @@ pub view BookFields(edit book: Book, correcting: Str? = none, on.pick_title: Tex
   </label>
 }
 
-// A click outside doesn't close this, since that would lose what has been typed.
-pub view FormDialog(title: Str, problem: Str, on.save, on.close, children: view()) {
+// This closes once `save` succeeds, and otherwise shows why it was refused. A form passes `problem`
+// if it has a message of its own to show there.
+pub view FormDialog(
+  title: Str,
+  save: later nonblocking fn() fails Refusal,
+  edit problem: Text = "",
+  on.close,
+  children: view(),
+) {
+  fn submit() {
+    save() catch refusal {
+      @problem = "{refusal}"
+      return
+    }
+
+    on.close()
+  }
+
+  // A click outside doesn't close this, since that would lose what has been typed.
   <dialog.AlertDialog aria-label={title} on.close={on.close()}>
-    <form on.submit={on.save()}>
+    <form on.submit={submit()}>
       <h2>{title}</h2>
       children()
-      <Problem text={problem}/>
+      <Problem text={@problem}/>
       <footer>
         <button type="button" on.click={on.close()}>"Cancel"</button>
         <button class="primary">"Save"</button>

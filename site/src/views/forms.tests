@@ -1,6 +1,6 @@
 // A form or a question can stay open while another tab changes the records.
 import json
-import test_tabs { BrowserTab, open_tab }
+import test_tabs { BrowserTab, css, open_tab }
 import ../rules/entry { ReaderDetails }
 import ../rules/logbook { Logbook }
 import ../rules/route { ReaderId, StopId }
@@ -81,4 +81,18 @@ test "an answer is refused if it's out of date, and otherwise does what a fresh 
   ask(fresh, asking)
   fresh.click(asking.yes)
   expect saved(tab) == saved(fresh) and saved(tab) != theirs
+}
+
+test "a form that's refused stays open to say why, and doesn't say it again when it's reopened" {
+  (address, button, reason) = each(
+    ("/route", "Add a stop", "The stop's name is missing."),
+    ("/records", "Add a reservation", "The reader is missing."),
+    ("/records?show=books", "Add a book", "The barcode is missing."),
+    ("/records?show=readers", "Add a reader", "The reader's name is missing."),
+  )
+  tab = open_tab(address)
+  for label in [button, "Save"] { tab.click(label) }
+  expect tab.texts(css("dialog .alert")) == [reason]
+  for label in ["Cancel", button] { tab.click(label) }
+  expect tab.is_visible("Save") and tab.texts(css("dialog .alert")) == []
 }

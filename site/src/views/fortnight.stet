@@ -105,17 +105,10 @@ view StopRow(stop: StopId, on.change: StopDraft) {
 view StopForm(first: StopDraft, on.close) {
   var draft = first
   var original: Stop? = if first.id is some(id) { state.route.stops.get(id) } else { none }
-  var problem = ""
-
-  fn save() {
-    save_stop(@draft, @original)
-    on.close()
-  }
 
   <FormDialog
     title={if first.id is none { "New stop" } else { "Edit stop" }}
-    problem={@problem}
-    on.save={save() catch refusal { @problem = "{refusal}" }}
+    save={() => save_stop(@draft, @original)}
     on.close={on.close()}
   >
     <label>"Name" <input value={edit @draft.name}/></label>

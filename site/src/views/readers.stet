@@ -87,17 +87,10 @@ fn save_reader(id: ReaderId?, details: ReaderDetails, original: Reader?) {
 view ReaderForm(row: Row, on.close) {
   var details = row.details
   var original: Reader? = if row.id is some(id) { state.route.readers.get(id) } else { none }
-  var problem = ""
-
-  fn save() {
-    save_reader(row.id, @details, @original)
-    on.close()
-  }
 
   <FormDialog
     title={if row.id is none { "New reader" } else { "Edit reader" }}
-    problem={@problem}
-    on.save={save() catch refusal { @problem = "{refusal}" }}
+    save={() => save_reader(row.id, @details, @original)}
     on.close={on.close()}
   >
     <label>"Name" <input value={edit @details.name}/></label>

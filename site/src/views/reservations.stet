@@ -113,17 +113,10 @@ view ReservationForm(on.close) {
   var reader = ""
   var book = Book { title: "" }
   var since: Date? = state.clock_date()
-  var problem = ""
-
-  fn save() {
-    reserve(@reader, @book, @since)
-    on.close()
-  }
 
   <FormDialog
     title="New reservation"
-    problem={@problem}
-    on.save={save() catch refusal { @problem = "{refusal}" }}
+    save={() => reserve(@reader, @book, @since)}
     on.close={on.close()}
   >
     <ReaderField name={edit @reader}/>
