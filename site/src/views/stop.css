@@ -3,5 +3,3 @@
 .heading .eyebrow { flex-basis: 100%; color: var(--ink) }
 .heading h2 { font-size: 1.8rem }
 footer button { min-height: 2.75rem }
-.forfeits { overflow-wrap: anywhere }
-.forfeits > * { margin: 0 }

@@ -57,6 +57,17 @@ test "the question on leaving names each reader who'll be away, and where each c
   ]
 }
 
+test "the question on leaving says what stays, and Enter alone never leaves" {
+  (log, books, dialogs_after_enter) =
+    each((sample_log(), "Books", 0), (after_a_fortnight(), "Other books", 1))
+  tab = open_with(log)
+  tab.click("Drive on")
+  expect tab.texts(css("dialog p")).last()
+    == "{books} that weren't collected stay set aside for their readers. Books that didn't come back are asked for next time."
+  tab.press("enter")
+  expect tab.count(css("dialog")) == dialogs_after_enter and saved(tab) == log
+}
+
 type Meanwhile = collects | is_wanted | loses_excuse | returns_a_book
 
 test "leaving is refused if another tab has changed who'll be away, or where a copy goes" {

@@ -1,0 +1,3 @@
+footer button { min-height: 2.75rem }
+.forfeits { overflow-wrap: anywhere }
+.forfeits > * { margin: 0 }
