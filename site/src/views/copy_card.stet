@@ -6,6 +6,7 @@ import ../rules/line { Barcode, Ticket }
 import ../state
 import ./correction
 import ./forms { Problem, ReaderField }
+import ./handover { hand_over }
 import ./labels { BookLine, PlaceTag, reader_name, short_date }
 import ./scanner
 import ./slip
@@ -83,7 +84,7 @@ view SetAside(ticket: Ticket) {
   <button
     class="primary"
     on.click={
-      slip.hand_over(ticket)
+      hand_over(ticket)
       close()
     }
   >

@@ -4,7 +4,7 @@ import ../rules/lists
 import ../rules/route { StopId }
 import ../state
 import ./copy_card
-import ./labels { cover_seed, hue, short_date }
+import ./labels { cover_seed, hue, next_visit_day }
 import ./layout { Layout }
 import ./repack { RepackList }
 
@@ -46,7 +46,7 @@ view Crates() at "/crates" in Layout {
 pub view Crate(stop: StopId) {
   details = state.route.stops.get(stop) else return
   barcodes = lists.contents(state.van, :crate(stop))
-  day = if state.route.is_stop_ahead(stop) { "today" } else { short_date(details.next_visit) }
+  day = next_visit_day(state.route, stop)
 
   <figure class="crate painted" style.--hue="{hue(stop)}" aria-label="{details.name} crate">
     <div class="inside"><Spines barcodes={barcodes}/></div>

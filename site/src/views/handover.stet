@@ -1,11 +1,14 @@
 // One stop's books to take back and to hand over.
 import icons { Icon }
+import ../rules/line { Ticket }
 import ../rules/lists { Task }
 import ../rules/route { StopId }
 import ../state
 import ./away { Attendance, NarrowAwayButton }
 import ./labels { BookLine, PlaceTag, short_date }
 import ./slip
+
+pub fn hand_over(ticket: Ticket) { state.attempt("a handover", it => it.hand_over(ticket)) }
 
 pub view HandoverList(stop: StopId) {
   live handover = lists.handover(state.log, stop)
@@ -66,7 +69,7 @@ view TaskButton(task: Task, is_here: Bool) {
     :hand_over(ticket) => {
       <button
         aria-label="Hand over {task.book.title} to {task.reader}"
-        on.click={slip.hand_over(ticket)}
+        on.click={hand_over(ticket)}
       >
         <Icon name={icons.hand_helping}/>"Hand over"
       </button>

@@ -4,7 +4,7 @@ import locale
 import time { Date }
 import ../rules/bookmobile { Place }
 import ../rules/line { Book }
-import ../rules/route { Reader, ReaderId, StopId }
+import ../rules/route { Reader, ReaderId, Route, StopId }
 import ../state
 
 const hues = [30, 245, 85, 190, 325, 140, 55, 285, 0, 215, 110]
@@ -14,6 +14,10 @@ pub fn hue(stop: StopId) -> Int { hues[(Int(stop) - 1).floor_mod(hues.size)] }
 pub fn short_date(day: Date) -> Text { locale.date(day, :month_and_day) }
 
 pub fn long_date(day: Date) -> Text { "{locale.weekday_name(day.weekday())}, {short_date(day)}" }
+
+pub fn next_visit_day(route: Route, stop: StopId) -> Text {
+  if route.is_stop_ahead(stop) { "today" } else { short_date(route.stops[stop].next_visit) }
+}
 
 pub fn any_of(books: [Book]) -> Text {
   books.map(book => "{book.title} by {book.author}").join(" or ")

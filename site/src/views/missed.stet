@@ -2,13 +2,13 @@
 import icons { Icon }
 import widgets/dialog
 import ../rules/bookmobile { Bookmobile }
-import ../rules/line { Barcode, Book, Ticket }
+import ../rules/line { Book }
 import ../rules/lists
 import ../rules/previews
-import ../rules/route { Reader, ReaderId, Route, StopId }
+import ../rules/route { ReaderId, Route, StopId }
 import ../state
 import ./away { Attendance, NarrowAwayButton }
-import ./labels { BookLine, PlaceTag, StopTag, short_date, stop_name }
+import ./labels { BookLine, PlaceTag, StopTag, next_visit_day, stop_name }
 
 fn miss(stop: StopId) {
   state.attempt("missing {stop_name(stop)}", it => it.van.miss_stop(stop))
@@ -51,73 +51,65 @@ pub view Diversions(van: Bookmobile, stop: StopId, empty: Str, is_preview: Bool 
   </p>
   if @barcodes.is_empty() and @tickets.is_empty() { <p class="muted">{empty}</p> }
   if not @barcodes.is_empty() {
-    <ComingBack van={van} barcodes={@barcodes} is_preview={is_preview}/>
+    <div>
+      <h3 class="eyebrow">"Coming back"</h3>
+      <ul class="rows">
+        for barcode in @barcodes {
+          item = van.copies[barcode]
+          :with_reader(loan) = item.place else continue
+          <Diversion route={van.route} book={item.book} id={loan.reader} is_preview={is_preview}/>
+        }
+      </ul>
+    </div>
   }
   if not @tickets.is_empty() {
-    <GoingOut van={van} tickets={@tickets} is_preview={is_preview}/>
+    <div>
+      <h3 class="eyebrow">"Going out"</h3>
+      <ul class="rows diversions">
+        for ticket in @tickets {
+          wish = van.line[ticket]
+          <Diversion
+            route={van.route}
+            book={wish.book}
+            id={wish.reader}
+            is_preview={is_preview}
+            is_going_out
+          />
+        }
+      </ul>
+    </div>
   }
 }
 
-view ComingBack(van: Bookmobile, barcodes: [Barcode], is_preview: Bool) {
-  <div>
-    <h3 class="eyebrow">"Coming back"</h3>
-    <ul class="rows">
-      for barcode in barcodes {
-        item = van.copies[barcode]
-        :with_reader(loan) = item.place else continue
-        <li class.has-button={not is_preview}>
-          <BookAndReader book={item.book} reader={van.route.readers[loan.reader]}/>
-          <div class="meeting">
-            <StopTag stop={van.route.meeting_stop(loan.reader)}/>
-            <small>{occasion(van.route, loan.reader)}</small>
-          </div>
-          if not is_preview {
-            <Attendance reader={loan.reader}/>
-            <NarrowAwayButton reader={loan.reader}/>
-          }
-        </li>
-      }
-    </ul>
-  </div>
-}
+// A book, its reader, and where and when they'll now be met.
+view Diversion(
+  route: Route,
+  book: Book,
+  id: ReaderId,
+  is_preview: Bool,
+  is_going_out: Bool = false,
+) {
+  (reader, stop) = (route.readers[id], route.meeting_stop(id))
 
-view GoingOut(van: Bookmobile, tickets: [Ticket], is_preview: Bool) {
-  <div>
-    <h3 class="eyebrow">"Going out"</h3>
-    <ul class="rows diversions">
-      for ticket in tickets {
-        wish = van.line[ticket]
-        <li class.has-button={not is_preview}>
-          <BookAndReader book={wish.book} reader={van.route.readers[wish.reader]}/>
-          <div class="instead">
-            <PlaceTag place={:crate(van.route.meeting_stop(wish.reader))}/>
-            <small>{occasion(van.route, wish.reader)}</small>
-          </div>
-          if not is_preview {
-            <Attendance reader={wish.reader} is_going_out/>
-            <NarrowAwayButton reader={wish.reader}/>
-          }
-        </li>
-      }
-    </ul>
-  </div>
-}
-
-view BookAndReader(book: Book, reader: Reader) {
-  <BookLine book={book}>
-    <b>{reader.name}</b>
-    if not reader.phone.is_empty() { " · {reader.phone}" }
-  </BookLine>
+  <li class.has-button={not is_preview}>
+    <BookLine book={book}>
+      <b>{reader.name}</b>
+      if not reader.phone.is_empty() { " · {reader.phone}" }
+    </BookLine>
+    <div class={if is_going_out { "instead" } else { "meeting" }}>
+      if is_going_out { <PlaceTag place={:crate(stop)}/> } else { <StopTag stop={stop}/> }
+      <small>{occasion(route, id)}</small>
+    </div>
+    if not is_preview {
+      <Attendance reader={id} is_going_out={is_going_out}/>
+      <NarrowAwayButton reader={id}/>
+    }
+  </li>
 }
 
 // Says when the van will next meet a reader, and whether that's at their own stop.
 fn occasion(route: Route, reader: ReaderId) -> Text {
   meeting = route.meeting_stop(reader)
-  day = if route.is_stop_ahead(meeting) {
-    "today"
-  } else {
-    short_date(route.stops[meeting].next_visit)
-  }
-
+  day = next_visit_day(route, meeting)
   if meeting == route.readers[reader].home { "Next visit, {day}" } else { "Alternate stop, {day}" }
 }

@@ -8,7 +8,7 @@ import ../rules/refusal { check_unchanged }
 import ../rules/route { ReaderId }
 import ../state
 import ./away { NarrowAwayButton, how_long }
-import ./labels { Contact, long_date, short_date, stop_name }
+import ./labels { Contact, long_date, next_visit_day, stop_name }
 
 action call_off() {
   skip if running
@@ -71,13 +71,7 @@ pub view RunEnd() {
 fn what_follows(reader: ReaderId) -> Text {
   if state.van.away.get(reader) is some(absence) { return "Marked away {how_long(absence)}" }
   home = state.route.readers[reader].home
-  day = if state.route.is_stop_ahead(home) {
-    "today"
-  } else {
-    short_date(state.route.stops[home].next_visit)
-  }
-
-  "Next visit to {stop_name(home)}, {day}"
+  "Next visit to {stop_name(home)}, {next_visit_day(state.route, home)}"
 }
 
 view NoShows() {

@@ -22,8 +22,6 @@ pub fn take_back(barcode: Str) {
   if state.attempt("taking back {barcode}", it => it.take_back(barcode)) { @returned = barcode }
 }
 
-pub fn hand_over(ticket: Ticket) { state.attempt("a handover", it => it.hand_over(ticket)) }
-
 pub view ReturnSlip() {
   barcode = @shown else return
 
