@@ -323,6 +323,34 @@ The claims are in [site/src/rules](site/src/rules), and those about the whole pa
 - That a slip opens with its book, destination and reader in sight, in windows down to 320 pixels wide
   or 340 high.
 
+## Known limits
+
+- **The order of sheets matters.** If Due back is loaded first, a reservation that one of its loans
+  filled isn't remembered as over, and can load again once the book is back. Load Reservations before
+  Due back.
+- **Loading a sheet empties its box,** skipped rows included, and Undo doesn't refill it. Keep the
+  spreadsheet, mend what was skipped, and paste it again.
+- **An old Due back sheet lends a struck-off copy again.** Delete that copy's row from the sheet.
+- **Two swapped barcodes can let a newer reservation jump the line,** since they're corrected one at a
+  time. Give the first copy a made-up title, correct the second, and then correct the first.
+- **Correcting a copy strands anyone who reserved it under the mistake,** with no warning if the copy
+  is out. Cancel each such reservation, and add it again with its old date.
+- **A reader who was handed the wrong book isn't put back in line** when that copy is corrected. Use
+  **Add a reservation** with their old date.
+- **A slow scan can save the Away form** with a date that nobody chose. Close the form before
+  scanning, or press **Undo**.
+- **A scanner that ends with two Enters** closes each slip unread, and can save a correction with a
+  barcode in its title. Set the scanner to send one Enter.
+- **A reader can be a no-show for a book that they didn't know was coming,** such as one that came
+  back that morning. Phone them when a slip names them.
+- **Putting a missed stop back doesn't say whom to phone again.** Note the readers on its card first.
+- **A make-up visit moves a stop's day for good,** since its next visit is two weeks after that one.
+  Edit its date on Route afterward.
+- **Route shows no year,** so a mistyped one is easy to miss. Open the stop's form to check its date.
+- **Two tabs can lose a change.** Striking off a copy also drops a loan that another tab has made of it
+  since the question opened, and one of two saves within a few milliseconds may be lost. Work in one
+  tab.
+
 ## The code
 
 `site/src/rules` has no vars or views, `site/src/state.stet` saves each change, and `site/src/views`
