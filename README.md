@@ -1,10 +1,201 @@
 # Bookmobile Stop Companion
 
-A stop-by-stop guide for the driver of a rural bookmobile. It passes returned books on to readers
-farther down the road, and repairs deliveries when a stop is missed. It has no server, keeps its
-records in the browser, and opens without a signal once it has been loaded.
+This page guides the driver of a rural bookmobile from stop to stop. She carries reserved books in a
+crate for each stop, and reaches each hamlet only every other week. The page lists what to hand over
+and take back at each stop. When a wanted book comes back, it tells her which later stop's crate to
+put it in. When a road is closed, it tells her whom to phone and which books to move.
 
-It's written in Stet. Stet's pages are experimental, and this one has been tried only in Chromium.
+The page has no server. It keeps its records in the browser, and opens without a signal once it has
+been loaded. It's written in Stet, whose pages are experimental, and has been tried only in Chromium.
+
+## A first run
+
+1. Run `stet run --watch` in this folder, and open the address that it prints. The page starts with a
+   sample valley. Go to **Load**, and press **Clear the sample** and then **Replace**.
+
+2. Load four small sheets, in this order. For each, pick its tab, paste its rows, and press the
+   **Load** button under the box. The visits are dated far ahead because a stop can't be in the past.
+
+   **Route**
+
+   ```csv
+   stop,date
+   Ford,2040-06-04
+   Mill,2040-06-04
+   Ridge,2040-06-04
+   ```
+
+   **Readers**
+
+   ```csv
+   reader,stop,alternate,phone
+   Ann,Ford,,555-0101
+   Bo,Mill,Ridge,555-0102
+   Cy,Ridge,,555-0103
+   ```
+
+   **Reservations**
+
+   ```csv
+   reader,title,author,reserved
+   Bo,Emma,Jane Austen,2026-11-02
+   Cy,Emma,Jane Austen,2026-12-07
+   ```
+
+   **Due back**
+
+   ```csv
+   barcode,title,reader,due
+   B1,Emma,Ann,2040-06-04
+   ```
+
+3. Go to **Today**, and press **Start the next run**. The van is at Ford, where Ann has Emma to return.
+
+4. Press **Take back**. The slip says "Put it in the Mill crate for Bo, waiting since Nov 2", and lists
+   Cy as still in line. Press **Done, it's there**.
+
+5. The road to Mill has washed out. Pick **Mill** in the picture of the road, and press **Road
+   closed…**. The page gives Bo's phone number, and says "Ridge crate" and "Alternate stop, today".
+
+6. Press **Miss this stop**. Emma is listed as a book to move, from the Mill crate to the Ridge crate.
+   Press **Moved**, and it's ready to hand over to Bo at Ridge.
+
+## What's proved
+
+The claims are in [site/src/rules](site/src/rules), and those about the whole page are in
+[site/src/app.stet](site/src/app.stet).
+
+- **One place.** A copy has a single place, and its crate or its reader exists. Returning, lending,
+  handing over or moving one copy moves no other. None appears or disappears unless it's added or
+  struck off.
+- **Promises.** A copy that's set aside is the right book, is on the van, and is for one reservation.
+  It can't be lent to anyone else. None is set aside for a reader who's away, and nobody else waits
+  for a book while the van has a spare copy.
+- **The line.** Once its reader, book and date have been read, a reservation is refused only if that
+  reader is already in line for the book or has it out, or if it's from a sheet and is over. It keeps
+  its reader, book and date until it's canceled or handed over, or a loan to its reader is entered as
+  that book or corrected to it. It loses its copy only if that's struck off or corrected to another
+  book, or its reader goes away. Each book's waiting list leaves out just the readers who have a copy
+  or are away, and is in order of date, and then of entry.
+- **Endings.** Entering a loan ends its reader's reservation for that book and no other, and any copy
+  passes on as after a cancellation. No change gives a reader two places in one line, or leaves them
+  newly both in line for a book and holding a copy. Each reservation that ends is remembered for good,
+  under its reader's name and each earlier one that's on record. Renaming a reader puts the old name
+  on record, carries their earlier names and ended reservations to the new one, and loses nobody
+  else's.
+- **Returns.** Any copy that's out can be taken back. It goes in the crate of the longest-waiting
+  reader ahead, and is never kept for another day while someone ahead is waiting. A new copy, or one
+  freed by a cancellation, is set aside for the very reader that a return would be.
+- **Loans.** A copy that's set aside can be handed over, and a spare can be lent to any reader who
+  isn't away or in line for its title. It ends up with that reader, due two weeks from the day of the
+  run. Each return, handover and loan goes in the day's record, and a refused one changes nothing.
+- **Corrections.** Correcting a copy changes no other, moves none, and keeps each loan's reader and due
+  date. Its entries in the day's record get the new title and author, and are otherwise as they were.
+  A copy on the van is set aside as a return would be, and only a reader that it was kept for loses a
+  copy. If it's out, its reader's reservation for the corrected book ends, and no other. A correction
+  is refused if the copy has gone or isn't the book that the form was opened on, and otherwise only
+  for a blank. A refused one changes nothing, and nor does saving what's there.
+- **Away and back.** A reader can be marked away with no date, or with one after the run's day. Going
+  away and coming back move no copy, change no reservation's date or order, and take no copy from
+  anyone else. Whoever gains one goes before all who are left waiting, by the rule for a return.
+  Starting a run brings back just those whose date has come. Editing a reader, loading a sheet or
+  changing the route marks nobody away or back.
+- **No-shows.** Driving on counts against just the stop's own readers who have a copy set aside,
+  weren't counted already that day, and have no handover or loan in the day's record. The first is a
+  last chance, and the second marks them away until further notice. Nothing else counts against a
+  reader. A miss is remembered all day, and leaving that stop then counts and clears nothing. A
+  no-show is cleared by a handover, a loan at the counter or having no copy, and by nothing else.
+- **Missed stops.** Missing a stop, putting it back or editing the route leaves every reservation and
+  every copy as it was. A missed stop's readers are met at their alternate if that's sooner than
+  two weeks, and otherwise at their own stop in two weeks. Nobody who was expected there waits
+  longer than that, and nobody who was to be met elsewhere is sent to a different stop. Calling off
+  a run misses every stop that's still ahead, and changes no other.
+- **Readers to phone.** Missing any stop that's ahead can be previewed. When a stop is missed, alone
+  or with the rest of the run, the list behind its card has every book that was to go out or come
+  back there.
+- **Lists.** A stop's handover list has a row for each book to go out or come back there, with the
+  right barcode, title and reader, and asks for no other. What's in each crate and what needs moving
+  are proved too. So is who's listed as away for a stop or a title, and who's a no-show to phone.
+- **The route.** The van is at the first stop in driving order that's still ahead. The next run can
+  start only when none is, and its day is the earliest on which a stop is due. Removing a stop
+  keeps its entries in the day's record, and no other stop inherits them.
+- **Loading.** A sheet alters no stop, reader or copy that's already there. Each reservation keeps its
+  place and any copy, unless the sheet has a new loan of that book to that reader, and the preview
+  finds just those that end. No sheet adds a reservation with the same name, title, author and date as
+  one that's over. No two readers are given the same name, and nor are two stops.
+- **Backups.** A file that can be read as this page's records is accepted unless it has a visit in the
+  past, two readers or stops with one name, or a reader with two places in one line.
+- **Questions.** The page cancels a reservation, strikes off a copy or calls off a run only after the
+  driver has said yes to a question. This rests on Stet's experimental model of a page.
+
+### Where the proofs stop
+
+- The proofs say nothing of a call that panics.
+- They cover one change at a time, and so not Undo, Redo, starting afresh or restoring a backup, which
+  replace all the records at once.
+- They start once a form or a sheet has been read.
+- They take a reservation and a copy to be of one book if they were saved with the same title and
+  author. So a correction can part a copy from readers who reserved it under the mistake.
+- Records that are read from the browser or a backup are checked each time, and are refused unless
+  every place and reader exists and **Promises** holds. Only a backup gets the further checks
+  under **Backups**, so editing the browser's storage by hand could get around those.
+
+## What's only tested
+
+- **The screens.** Tests read back what the page draws, and check that each button calls the right
+  rule for the right book and reader. That covers the numbers in line, the day's figures, the order of
+  a handover list, a missed stop's card, the question on leaving and the end-of-run card. One test
+  follows the first run above.
+- **Forms.** Tests check that editing a reader, or editing or dragging a stop, saves what was entered.
+  They check a correction's notes, the author that a picked title brings, its refusal of blanks, and
+  that saving what's there isn't a step of Undo.
+- **Whole days and fortnights.** Randomly drawn steps are compared with a plain model of the rules.
+  When several copies of a title pass on at once, who gets one is proved, but which copy each gets is
+  only tested. So is that a handover or a loan excuses a reader who's renamed later that day.
+- **Reading sheets and names.** Splitting a sheet into rows and cells is only tested, and so is which
+  reader or book is meant by another spelling or a blank author. Drawn sheets are compared with their
+  rows entered one by one, and check the preview's notes, ditto marks and stray quotes. They also check
+  that a row with no author is over whoever the author was, and that no other row is wrongly called
+  over.
+- **Scanning.** Drawn days of presses, stray keys and scans check the saved records after each scan. A
+  stack has to end up as it would with "Done, it's there" pressed between its books. On the other
+  screens, a scan is tried with the focus on each kind of control.
+- **Saving.** Tests cover Undo, Redo, backups, asking before the records are replaced, and records
+  that are unreadable or from an earlier page. They run two tabs at once, even with a form open or a
+  change unheard. Drawn days on a full device check that its warning shows just when it should.
+- **Opening offline.** [test/offline.mjs](test/offline.mjs) opens the built site once, and restarts
+  Chromium with the server stalled and then gone. It opens every screen and takes back a book.
+- **Size and fit.** Tests drive a van with 36 stops, 400 readers, 400 reservations and 3,000 copies.
+  Others check that the screens, their buttons and the warning of unsaved changes fit a phone, and that
+  a slip's head is in sight in windows down to 320 pixels wide or 340 high.
+
+## Known limits
+
+- **The order of sheets matters.** If Due back is loaded first, a reservation that one of its loans
+  filled isn't remembered as over, and can load again once the book is back. Load Reservations before
+  Due back.
+- **Loading a sheet empties its box,** skipped rows included, and Undo doesn't refill it. Keep the
+  spreadsheet, mend what was skipped, and paste it again.
+- **An old Due back sheet lends a struck-off copy again.** Delete that copy's row from the sheet.
+- **Two swapped barcodes can let a newer reservation jump the line,** since they're corrected one at a
+  time. Give the first copy a made-up title, correct the second, and then correct the first.
+- **Correcting a copy strands anyone who reserved it under the mistake,** with no warning if the copy
+  is out. Cancel each such reservation, and add it again with its old date.
+- **A reader who was handed the wrong book isn't put back in line** when that copy is corrected. Use
+  **Add a reservation** with their old date.
+- **A slow scan can save the Away form** with a date that nobody chose. Close the form before
+  scanning, or press **Undo**.
+- **A scanner that ends with two Enters** closes each slip unread, and can save a correction with a
+  barcode in its title. Set the scanner to send one Enter.
+- **A reader can be a no-show for a book that they didn't know was coming,** such as one that came
+  back that morning. Phone them when a slip names them.
+- **Putting a missed stop back doesn't say whom to phone again.** Note the readers on its card first.
+- **A make-up visit moves a stop's day for good,** since its next visit is two weeks after that one.
+  Edit its date on Route afterward.
+- **Route shows no year,** so a mistyped one is easy to miss. Open the stop's form to check its date.
+- **Two tabs can lose a change.** Striking off a copy also drops a loan that another tab has made of it
+  since the question opened, and one of two saves within a few milliseconds may be lost. Work in one
+  tab.
 
 ## Using it
 
@@ -205,151 +396,6 @@ other record. The last two points below give the limits of that.
 - A barcode may be keyed at any speed. Stray keys or half-typed text before it are passed over if
   it's a known one, and comes after a second's pause at a scanner's speed, which is 80 ms a key or
   less. Otherwise they're read as part of it. Outside a field, a click, Tab or Escape drops them.
-
-## What's proved
-
-The claims are in [site/src/rules](site/src/rules), and those about the whole page are in
-[site/src/app.stet](site/src/app.stet).
-
-- **One place.** A copy has a single place, and its crate or its reader exists. Returning, lending,
-  handing over or moving one copy moves no other. None appears or disappears unless it's added or
-  struck off.
-- **Promises.** A copy that's set aside is the right book, is on the van, and is for one reservation.
-  It can't be lent to anyone else. None is set aside for a reader who's away, and nobody else waits
-  for a book while the van has a spare copy.
-- **The line.** Once its reader, book and date have been read, a reservation is refused only if that
-  reader is already in line for the book or has it out, or if it's from a sheet and is over. It keeps
-  its reader, book and date until it's canceled or handed over, or a loan to its reader is entered as
-  that book or corrected to it. It loses its copy only if that's struck off or corrected to another
-  book, or its reader goes away. Each book's waiting list leaves out just the readers who have a copy
-  or are away, and is in order of date, and then of entry.
-- **Endings.** Entering a loan ends its reader's reservation for that book and no other, and any copy
-  passes on as after a cancellation. No change gives a reader two places in one line, or leaves them
-  newly both in line for a book and holding a copy. Each reservation that ends is remembered for good,
-  under its reader's name and each earlier one that's on record. Renaming a reader puts the old name
-  on record, carries their earlier names and ended reservations to the new one, and loses nobody
-  else's.
-- **Returns.** Any copy that's out can be taken back. It goes in the crate of the longest-waiting
-  reader ahead, and is never kept for another day while someone ahead is waiting. A new copy, or one
-  freed by a cancellation, is set aside for the very reader that a return would be.
-- **Loans.** A copy that's set aside can be handed over, and a spare can be lent to any reader who
-  isn't away or in line for its title. It ends up with that reader, due two weeks from the day of the
-  run. Each return, handover and loan goes in the day's record, and a refused one changes nothing.
-- **Corrections.** Correcting a copy changes no other, moves none, and keeps each loan's reader and due
-  date. Its entries in the day's record get the new title and author, and are otherwise as they were.
-  A copy on the van is set aside as a return would be, and only a reader that it was kept for loses a
-  copy. If it's out, its reader's reservation for the corrected book ends, and no other. A correction
-  is refused if the copy has gone or isn't the book that the form was opened on, and otherwise only
-  for a blank. A refused one changes nothing, and nor does saving what's there.
-- **Away and back.** A reader can be marked away with no date, or with one after the run's day. Going
-  away and coming back move no copy, change no reservation's date or order, and take no copy from
-  anyone else. Whoever gains one goes before all who are left waiting, by the rule for a return.
-  Starting a run brings back just those whose date has come. Editing a reader, loading a sheet or
-  changing the route marks nobody away or back.
-- **No-shows.** Driving on counts against just the stop's own readers who have a copy set aside,
-  weren't counted already that day, and have no handover or loan in the day's record. The first is a
-  last chance, and the second marks them away until further notice. Nothing else counts against a
-  reader. A miss is remembered all day, and leaving that stop then counts and clears nothing. A
-  no-show is cleared by a handover, a loan at the counter or having no copy, and by nothing else.
-- **Missed stops.** Missing a stop, putting it back or editing the route leaves every reservation and
-  every copy as it was. A missed stop's readers are met at their alternate if that's sooner than
-  two weeks, and otherwise at their own stop in two weeks. Nobody who was expected there waits
-  longer than that, and nobody who was to be met elsewhere is sent to a different stop. Calling off
-  a run misses every stop that's still ahead, and changes no other.
-- **Readers to phone.** Missing any stop that's ahead can be previewed. When a stop is missed, alone
-  or with the rest of the run, the list behind its card has every book that was to go out or come
-  back there.
-- **Lists.** A stop's handover list has a row for each book to go out or come back there, with the
-  right barcode, title and reader, and asks for no other. What's in each crate and what needs moving
-  are proved too. So is who's listed as away for a stop or a title, and who's a no-show to phone.
-- **The route.** The van is at the first stop in driving order that's still ahead. The next run can
-  start only when none is, and its day is the earliest on which a stop is due. Removing a stop
-  keeps its entries in the day's record, and no other stop inherits them.
-- **Loading.** A sheet alters no stop, reader or copy that's already there. Each reservation keeps its
-  place and any copy, unless the sheet has a new loan of that book to that reader, and the preview
-  finds just those that end. No sheet adds a reservation with the same name, title, author and date as
-  one that's over. No two readers are given the same name, and nor are two stops.
-- **Backups.** A file that can be read as this page's records is accepted unless it has a visit in the
-  past, two readers or stops with one name, or a reader with two places in one line.
-- **Questions.** The page cancels a reservation, strikes off a copy or calls off a run only after the
-  driver has said yes to a question. This rests on Stet's experimental model of a page.
-
-### Where the proofs stop
-
-- They say nothing of a call that panics.
-- They cover one change at a time. Undo, Redo, starting afresh and restoring a backup replace all the
-  records at once. That's only tested, and so is asking first for the last two.
-- They start once a form or a sheet has been read. Splitting a sheet into rows and cells is only
-  tested, and so is which book is meant by another spelling or a blank author, even in a correction.
-- They take a reservation and a copy to be of one book if they were saved with the same title and
-  author. So a correction can part a copy from readers who reserved it under the mistake.
-- That a row with no author is over whoever the author was is only tested. So is that other rows
-  aren't called over.
-- When several copies of a title pass on at once, they say who gets one. Which copy each gets, with
-  the oldest reservation's going first, is only tested.
-- That a handover or a loan still excuses a reader who's renamed later that day is only tested.
-- Records that are read from the browser or a backup are checked each time, and are refused unless
-  every place and reader exists and **Promises** holds. Only a backup gets the further checks
-  under **Backups**, so editing the browser's storage by hand could get around those.
-
-## What's only tested
-
-- All that the page draws, and that each button calls the right rule for the right book and reader.
-  That includes the numbers in line, the readers and days on a missed stop's card, the order of a
-  handover list and its finished rows, and the day's figures.
-- The readers and copies in the question on leaving, and the titles and days on the end-of-run card.
-- What a correction's form says will change, its refusal of blanks, and that saving what's there isn't
-  a step of Undo. Drawn corrections check the author that a picked title brings, and the note on
-  making another book.
-- That editing or dragging a stop, or editing a reader, saves what was entered.
-- Whole days and fortnights. Drawn steps are compared with a plain model of the rules.
-- Scanning. Drawn days of presses, stray keys and scans check the saved records after each scan, and
-  a stack has to end up as it would with "Done, it's there" pressed between its books. On the other
-  screens and their dialogs, a scan is tried with the focus on each kind of control.
-- That a sheet's valid rows are read and added, and matching the names and titles that people type.
-  Drawn sheets of reservations are compared with their rows entered one by one. Other drawn sheets
-  check which rows are called over, the notes on authors and columns, which line is refused for a
-  ditto mark, and that stray quotes never lose a line unannounced.
-- Saving, backups, Undo, and two tabs at once, even if one hasn't heard of the other's change.
-- A full device. Drawn days check that the warning shows just when the records aren't those that are
-  saved. It's also checked to stay in sight, and clear of the buttons, at five sizes.
-- That records from an earlier page open as they are, and that unreadable ones can't be changed.
-- Forms and questions that stay open while another tab makes a change.
-- Opening offline. [test/offline.mjs](test/offline.mjs) opens the built site once, and restarts
-  Chromium with the server stalled and then gone. It opens every screen and takes back a book.
-- A van with 36 stops, 400 readers, 400 reservations and 3,000 copies, even with every reader away.
-- That the screens and the buttons for absences fit a phone, and that **Mark away…** takes no line of
-  its own on a stop's rows.
-- That a slip opens with its book, destination and reader in sight, in windows down to 320 pixels wide
-  or 340 high.
-
-## Known limits
-
-- **The order of sheets matters.** If Due back is loaded first, a reservation that one of its loans
-  filled isn't remembered as over, and can load again once the book is back. Load Reservations before
-  Due back.
-- **Loading a sheet empties its box,** skipped rows included, and Undo doesn't refill it. Keep the
-  spreadsheet, mend what was skipped, and paste it again.
-- **An old Due back sheet lends a struck-off copy again.** Delete that copy's row from the sheet.
-- **Two swapped barcodes can let a newer reservation jump the line,** since they're corrected one at a
-  time. Give the first copy a made-up title, correct the second, and then correct the first.
-- **Correcting a copy strands anyone who reserved it under the mistake,** with no warning if the copy
-  is out. Cancel each such reservation, and add it again with its old date.
-- **A reader who was handed the wrong book isn't put back in line** when that copy is corrected. Use
-  **Add a reservation** with their old date.
-- **A slow scan can save the Away form** with a date that nobody chose. Close the form before
-  scanning, or press **Undo**.
-- **A scanner that ends with two Enters** closes each slip unread, and can save a correction with a
-  barcode in its title. Set the scanner to send one Enter.
-- **A reader can be a no-show for a book that they didn't know was coming,** such as one that came
-  back that morning. Phone them when a slip names them.
-- **Putting a missed stop back doesn't say whom to phone again.** Note the readers on its card first.
-- **A make-up visit moves a stop's day for good,** since its next visit is two weeks after that one.
-  Edit its date on Route afterward.
-- **Route shows no year,** so a mistyped one is easy to miss. Open the stop's form to check its date.
-- **Two tabs can lose a change.** Striking off a copy also drops a loan that another tab has made of it
-  since the question opened, and one of two saves within a few milliseconds may be lost. Work in one
-  tab.
 
 ## The code
 
