@@ -165,9 +165,10 @@ The claims are in [site/src/rules](site/src/rules), and those about the whole pa
   change unheard. Drawn days on a full device check that its warning shows just when it should.
 - **Opening offline.** [test/offline.mjs](test/offline.mjs) opens the built site once, and restarts
   Chromium with the server stalled and then gone. It opens every screen and takes back a book.
-- **Size and fit.** Tests drive a van with 36 stops, 400 readers, 400 reservations and 3,000 copies.
-  Others check that the screens, their buttons and the warning of unsaved changes fit a phone, and that
-  a slip's head is in sight in windows down to 320 pixels wide or 340 high.
+- **Size and fit.** Tests drive a van with 36 stops, 400 readers, 400 reservations and 3,000 copies,
+  even with every reader away. Others check that the screens and their buttons fit a phone, that **Mark
+  away…** takes no line of its own on a row, and that the warning of unsaved changes covers no button.
+  A slip's book, destination and reader are checked to be in sight down to 320 pixels wide or 340 high.
 
 ## Known limits
 
@@ -194,30 +195,23 @@ The claims are in [site/src/rules](site/src/rules), and those about the whole pa
   Edit its date on Route afterward.
 - **Route shows no year,** so a mistyped one is easy to miss. Open the stop's form to check its date.
 - **Two tabs can lose a change.** Striking off a copy also drops a loan that another tab has made of it
-  since the question opened, and one of two saves within a few milliseconds may be lost. Work in one
-  tab.
+  since the question opened. And the browser has no lock, so one of two saves within a few milliseconds
+  may be lost. Work in one tab.
 
-## Using it
+## The screens
 
-Run `stet run --watch`, and open the address that it prints. The page starts with a sample valley.
-
-- **Today** has each stop's handover list. **Take back** a book, and a slip says which crate it goes
-  in. Scan or search for any other book to return or lend it. A stack can be scanned one book after
-  another, with no need to click the field. For a washed-out road, pick the stop and press **Road
-  closed…**, which shows whom to phone, and where their books will now come back or go out.
-- **Mark away…**, on a reader's row on Today or under Readers in Records, lets their books go to
-  others and keeps their place until they're **Back**. **Library**, at the end of the road, lists the
-  day's no-shows to phone.
-- **Correct…**, on any copy's card, puts its title and author right. A card opens from a title under
-  Books in Records, or from a book that's on the van on Today or in Crates.
+- **Today** has each stop's handover list, and a field to scan or search for any other book to return
+  or lend. **Library**, at the end of the road, has the day's figures and the no-shows to phone.
 - **Crates** draws what's in the van, and lists any books that have to be moved.
 - **Records** and **Route** edit the reservations, books, readers and stops.
-- **Load** takes your own lists, pasted from a spreadsheet or as CSV files, and makes backups. A
-  sheet stays in its box until it's loaded or the page is reloaded. Loading it empties the box, skipped
-  rows included, and Undo doesn't refill it.
-- **Undo** takes back the last 50 changes, until the page is reloaded or another tab makes one.
+- **Load** takes sheets, pasted from a spreadsheet or as CSV files, and makes and restores backups.
+- **Mark away…** is on a reader's row on Today, and under Readers in Records.
+- **Correct…** is on each copy's card, which opens from a title under Books in Records, or from a book
+  that's on the van on Today or in Crates.
 
 ## The rules
+
+These always hold.
 
 1. Every copy is in exactly one place: a crate, the shelves or with a reader.
 2. A returned book goes to the longest-waiting reader still ahead on today's route.
@@ -233,63 +227,51 @@ Run `stet run --watch`, and open the address that it prints. The page starts wit
 10. Correcting a book or renaming a reader never lets a sheet that was already loaded bring back a
     reservation that has ended.
 
-Where the brief is silent, these choices were made.
+The rest are choices that were made where [the brief](SPEC.md) is silent.
+
+### Returns and loans
 
 - A reader at the current stop counts as ahead. Ties go to the reservation that was entered first.
 - If nobody ahead wants a return, it's kept for the longest-waiting reader on a later day. It's
   shelved only if nobody is waiting. A new copy, or one freed by a cancellation, goes the same way.
+- A slip opens with the book, its destination and its reader in sight, and long lists scroll under its
+  button. If the reader will be met at their alternate, it says so, and gives any phone number.
+- A copy that's set aside stays its reader's until it's collected, struck off or corrected to another
+  book, the reservation ends or they go away. If it's struck off or corrected, they keep their place,
+  and get a spare or wait. Nobody else gives up theirs.
+- A book stays in its old crate until the driver says that she has moved it.
+- Readers need distinct names. They can't reserve a title that they have out, and a spare is refused
+  to a reader who has another copy of it set aside.
+- Entering a loan, by sheet or form, ends that reader's reservation for the book, whatever its date. A
+  sheet's preview names each one that will end, but **Add a book** ends it without saying so. Any copy
+  that was set aside passes on as after a cancellation, and the day's figures don't count the loan.
+- Loans last two weeks. A stop asks for each book that would be overdue by its next visit.
+- The day changes when the driver starts the next run, and not with the clock. A run in the calendar's
+  last two weeks, in the year 9999, can't lend a book or leave a stop.
+
+### Missed stops
+
 - An alternate is used only when a reader's own stop was missed, and only if the van gets there
   before it's back at their own. It may be on another day.
-- A missed reader with no alternate ahead is passed over for that day's returns, as rule 2 demands,
-  but keeps the date of their reservation. If the road reopens, those returns aren't taken back.
+- A missed reader with no alternate ahead is passed over for that day's returns, as rule 2 demands.
 - A missed stop names every reader with a book still to come back or go out, with any phone number,
   and where and when they'll now be met. A book leaves its card once it's returned or handed over.
-- A slip for a reader who'll be met at their alternate says so, and gives any phone number.
-- A slip opens with the book, its destination and its reader in sight. Long lists scroll under its
-  button.
 - A reopened stop takes its old place in the order, so the van goes back there unless it's dragged.
-- A copy that's set aside stays its reader's until it's collected, struck off or corrected to another
-  book, the reservation ends or they go away. If it's lost and there's no spare, its reader waits, and
-  nobody gives up theirs.
-- A book stays in its old crate until the driver says that she has moved it.
-- Loans last two weeks. A stop asks for each book that would be overdue by its next visit.
-- The day changes when the driver starts the next run, and not with the clock.
-- Readers need distinct names, and can't reserve a title that they have out.
-- A spare is refused to a reader who has another copy of that book set aside.
-- Entering a loan, by sheet or form, ends that reader's reservation for the book, whatever its date.
-  Any copy that was set aside for it passes on as after a cancellation, and the day's figures don't
-  count it. **Add a book** doesn't say that it has ended one.
-- Saving a stop, a reader or an absence, or canceling a reservation, is refused if another tab has
-  changed it since the form or question opened. So is leaving a stop or calling off a run, if the day
-  has.
-- The browser has no lock, so if two tabs save within a few milliseconds, one change may be lost.
-- A run in the calendar's last two weeks, in the year 9999, can't lend a book or leave a stop.
-- While the saved records can't be read, every screen shows the sample under a warning, which offers
-  the damaged text as a download. Every change is refused with a message, except restoring a backup,
-  starting empty or choosing the sample. Undo can't take those back then, and their question says so.
-
-### Unsaved changes
-
-- While any change is unsaved, as on a full device, every screen's top bar and every slip say so. The
-  warning can't be dismissed, and its **Download backup** has those changes. A reload loses them.
-- Work can go on. Each change tries again to save them all, and the warning goes when one succeeds, or
-  when Undo has left nothing to save.
-- If another tab saves meanwhile, this one can't save again, since that would erase the other's work.
-  Its warning stays until it's reloaded.
+  Returns that went to other readers meanwhile stay theirs.
 
 ### Away and back
 
 - A reader is away until further notice, or until a date after the run's day. Either can be changed.
-- Their reservations, old or new, keep their dates and order and get no copies. Records shows "Away"
-  in place of their number, others' numbers skip them, and a slip names them apart.
+- Their reservations, old or new, get no copies. Records shows "Away" in place of their number, others'
+  numbers skip them, and a slip names them apart. Their own stop's card lists them, with any phone
+  number and date.
 - Their copies pass on as after a cancellation, oldest reservation first, and are listed to be moved.
   A copy that only away readers want is a spare.
-- Their loans are still asked for, taken back and entered, but lending to them is refused.
-- Their own stop's card lists them, with any phone number and date.
+- Lending to them is refused, though their loans are asked for, taken back and entered as anyone's are.
 - They're back when the driver presses **Back**, or starts a run on or after their date. Spares of
   their titles are then set aside as returns would be on that day, among everyone who's back.
-- Being away changes none of the day's figures. Editing a reader or loading a sheet marks nobody away
-  or back. Removing a reader forgets their absence and their no-shows.
+- An absence counts in none of the day's figures, and no sheet or edit of a reader starts or ends one.
+  Removing a reader forgets their absence and their no-shows.
 
 ### No-shows
 
@@ -297,111 +279,133 @@ Where the brief is silent, these choices were made.
 - It counts once a day at most, even if it was cleared in between, and not if they were handed or lent
   a book earlier that day. A loan that's entered by sheet or form is neither.
 - A stop that was missed or called off doesn't count that day, however it's put back on the route. Nor
-  does a visit to an alternate. None of these clears a no-show, and nor does reopening a stop.
-- A handover or a loan at the counter clears it. So does having no copy set aside, as on going away.
+  does a visit to an alternate.
+- Only a handover, a loan at the counter, or having no copy set aside, as on going away, clears it.
 - After one, their rows to go out say "Last chance". The second marks them away until further notice.
   Their copies pass on once the stop is behind the van and all such readers are away.
-- The question on leaving names those readers and where each copy will go. Leaving is refused if
-  another tab has changed that. One Undo takes back the leaving and all that came of it.
+- The question on leaving names those readers and where each copy will go. One Undo takes back the
+  leaving and all that came of it.
 - The end-of-run card lists that day's no-shows and no earlier ones, with any phone number. Each stays
   until it's cleared, with the titles now set aside and their stop's next visit. One who goes away,
   even by hand, stays until they're back, with the titles that they gave up.
-
-### Correcting a copy
-
-- A correction changes one copy's title and author, there and in today's finished rows. It changes no
-  other copy, no reservation's title, and none of the day's figures. It's one step of Undo.
-- What's typed is read as in **Add a book**, leaving this copy out of the known books. So a lone copy's
-  capitals can be fixed, but not while another copy or a reservation has the old spelling.
-- Picking a suggested title fills in its author if just one known book has it, and otherwise clears the
-  author. Typing a title leaves the author alone.
-- If saving would make a new book under a known title, the form says so, and names the known authors.
-  **Save** still saves.
-- A blank title is refused, and so is a blank author unless just one known book has the title. So is
-  saving if another tab has struck the copy off, or left it with another title or author. The form
-  says why.
-- Saving what's already there changes nothing, and isn't a step of Undo.
-- The line ends up as if the copy had been struck off and entered again, and the form first names each
-  reservation that will change.
-  - A reader that it was set aside for keeps their place, and gets a spare or waits.
-  - On the van, it's set aside as a new copy would be, and is listed to be moved if need be.
-  - If it's out with a reader who's in line for the corrected book, that reservation ends, by rule 6.
-- Enter doesn't save the form if the keys before it end in a known barcode, at any speed. They stay in
-  the field, and the form says so. **Save**, or Enter again, still saves.
-- A reservation that has ended stays over, even if it was this copy that was handed over for it. A
-  mistyped reservation has to be canceled, and added again with its date.
-- A finished row keeps its title if its copy was struck off and the barcode went to another book.
-
-### Sheets
-
-- Loading only adds, except that a loan ends its reader's reservation, and the preview names each one
-  that will end. Rows that are invalid or already known are listed and skipped.
-- No sheet brings back a reservation that has ended in any way. A row with its reader, book and date
-  is skipped as over. So is a row with no author that has its reader, title and date, whoever the
-  author was. Another date is a new reservation, and **Add a reservation** still takes the old date. A
-  struck-off copy may load again.
-- That memory goes by the reader's name. It covers every name that they've had, before or since it
-  ended, and outlasts removing them and adding them again. Backups carry it, and Undo takes it back
-  with the change. It has no ending or renaming from before the page began to keep those, and it's
-  never trimmed: each entry takes about 120 bytes of the browser's 5 MB for each name.
-- A renamed reader's old name loads as another reader. If their reservation hasn't ended yet, its old
-  row then loads as that other reader's. Whoever has a name counts what ended under it as their own.
-- The preview names each heading that it ignores, and any column of cells with no heading. The rows
-  still load. A sheet is refused if a heading that's used appears twice, whatever its case.
-- A sheet is refused if any cell is just a quote mark, such as a ditto, and the first such line is
-  named. That covers single, double and curled marks, and one that a spreadsheet has saved as `""""`.
-- Other quoted cells load, and the preview names each row that runs over several lines, with its first
-  and last. The page can't tell every ditto from a cell's own quotes, which sets two limits.
-  - A quoted cell that starts with a separator or a line break looks like a ditto, and is refused.
-  - A ditto that comes after a quote that was left open closes that cell, and isn't refused. Any rows
-    between them become part of the cell, and only the note on its lines shows that.
-- The preview notes each row whose book is new though its title isn't, even if that title was first
-  given higher up the sheet, and names the known authors. The row still loads.
 
 ### Which book is which
 
 - A title and its author match whatever their case, spacing, periods, and style of quotes or dashes.
   Authors also match whatever their commas and the order of their words. Any other difference makes
   another book, so neither "Tolkien" nor "JRR Tolkien" matches "J. R. R. Tolkien".
-- A blank author is that of the one book with the title that's already known, or is given higher up
-  the sheet. A book is known while it has a copy or a reservation.
+- A blank title is refused. A blank author is that of the one book with the title that's already known,
+  or is given higher up the sheet, and is otherwise refused. A book is known while it has a copy or a
+  reservation.
+- If a sheet's row or a correction makes a new book under a known title, the preview or the form says
+  so and names the known authors, and it can be loaded or saved all the same. A title that was first
+  given higher up the sheet counts.
 - A book that was once saved under two spellings stays two books, and new entries go to one that has
-  copies. A reader's own reservation or loan counts under either when they reserve or borrow. To move
-  a reservation across, cancel it, and add it again with its date.
+  copies. A reader's own reservation or loan counts under either when they reserve or borrow.
+- To move a reservation to another spelling, or to mend a mistyped one, cancel it, and add it again
+  with its date.
 
-## Scanning
+### Correcting a copy
 
-Scanning is for Today alone. On other screens, a scan outside a text field presses nothing and
-changes no record, and the page says to go to Today unless a dialog is open. Scanning another book
-over a slip only closes the slip. Enter or Space alone still presses a button. In a text or date
-field, a scanner is just a keyboard, except that scanning a known book doesn't save a correction, and
-at a scanner's speed doesn't save the Away form. A slow scan can save that form. A closed drop-down list isn't such a field, so it ignores letters, and takes the arrow
-keys.
+- A correction changes one copy's title and author, there and in today's finished rows, and is one step
+  of Undo. It changes no other copy, no reservation's title, and none of the day's figures. A finished
+  row keeps its title if its copy was struck off and the barcode went to another book.
+- What's typed is read as in **Add a book**, leaving this copy out of the known books. So a lone copy's
+  capitals can be fixed, but not while another copy or a reservation has the old spelling.
+- Picking a suggested title fills in its author if just one known book has it, and otherwise clears the
+  author. Only picking does that, and not typing.
+- Saving what's already there changes nothing, and isn't a step of Undo.
+- The line ends up as if the copy had been struck off and entered again, and the form first names each
+  reservation that will change. So a copy on the van is set aside as a new one would be, and is listed
+  to be moved if need be. One that's out ends its reader's reservation for the corrected book.
 
-On Today, with no question open, scanning a book that's out takes it back, and a scan changes no
-other record. The last two points below give the limits of that.
+### Sheets
 
-- A scan does what it does in the field, wherever the focus is, and presses no button. Enter or
-  Space alone still does. Pressing a button doesn't put the focus in the field, since that would
-  raise a phone's keyboard. A dialog that closes only hands the focus back.
+- Loading only adds, except that a loan ends its reader's reservation. Rows that are invalid or already
+  known are listed and skipped. A struck-off copy isn't known, and so may load again.
+- A sheet stays in its box until the page is reloaded, or until loading empties the box of every row.
+- The preview names each heading that it ignores, and any column of cells with no heading, and the rows
+  load without them. A sheet is refused if a heading that's used appears twice, whatever its case.
+- A sheet is refused if any cell is just a quote mark, such as a ditto, and the first such line is
+  named. That covers single, double and curled marks, and one that a spreadsheet has saved as `""""`. A
+  quoted cell that starts with a separator or a line break looks like a ditto, and is refused too.
+- Any other quoted cell loads, and the preview names each row that runs over several lines, with its
+  first and last. That note is the only sign of a ditto that comes after a quote that was left open,
+  which closes that cell and makes any rows between them part of it.
+
+### Reservations that have ended
+
+- No sheet brings back a reservation that has ended in any way, even if the copy that filled it has
+  since been corrected. A row with its reader, book and date is skipped as over. So is a row with no
+  author that has its reader, title and date, whoever the author was.
+- A row with another date is a new reservation, and **Add a reservation** takes even the old date.
+- That memory goes by the reader's name. It covers every name that they've had, before or since it
+  ended, and outlasts removing them and adding them again. Whoever has a name counts what ended under
+  it as their own.
+- A renamed reader's old name loads as another reader. If their reservation hasn't ended yet, its old
+  row then loads as that other reader's.
+- Backups carry the memory, and Undo takes it back with the change. It has no ending or renaming from
+  before the page began to keep those, and it's never trimmed: each entry takes about 120 bytes of the
+  browser's 5 MB for each name.
+
+### Scanning
+
+Outside a text field, a scan presses no button on any screen, while Enter or Space alone does. A closed
+drop-down list isn't a text field, so it ignores letters, and takes the arrow keys.
+
+On Today, with no question open, scanning a book that's out takes it back, as one step of Undo. A scan
+changes no other record, within the limits of the last two points below.
+
+- A scan does what it does in the field, wherever the focus is, so a stack can be scanned one book
+  after another. Pressing a button doesn't put the focus in the field, since that would raise a phone's
+  keyboard. A dialog that closes only hands the focus back.
 - While a question is open, a scan is ignored, and doesn't answer it.
 - A scan while a slip is showing counts as "Done, it's there", and then as a scan in the field,
   which gets the focus. Scanning the slip's own book changes nothing, and Enter alone closes it.
-  Each return is one step of Undo.
 - A scan over a book's card closes it without lending or handing over, and then acts as in the
   field. Scanning the card's own book changes nothing, unless that book is out.
 - In a card's Reader field, text is a scan only if it's a known barcode and names no reader. So a
   barcode that's also a reader's name lends them the book. A refused name stays in the field, and a
-  scan after it still counts.
+  scan after it counts.
 - A barcode may be keyed at any speed. Stray keys or half-typed text before it are passed over if
   it's a known one, and comes after a second's pause at a scanner's speed, which is 80 ms a key or
   less. Otherwise they're read as part of it. Outside a field, a click, Tab or Escape drops them.
 
+On other screens, a scan outside a text field changes no record, and the page says to go to Today
+unless a dialog is open. Scanning another book over a slip there only closes the slip.
+
+In any other text or date field, a scanner is just a keyboard, with two exceptions.
+
+- Enter doesn't save a correction if the keys before it end in a known barcode, at any speed. They stay
+  in the field, and the form says so. **Save**, or Enter again, saves it.
+- Enter doesn't save the Away form after a known barcode at a scanner's speed. A slow scan can save it.
+
+### Saving
+
+- **Undo** takes back the last 50 changes, until the page is reloaded or another tab makes one.
+- Saving a stop, a reader, an absence or a correction, or canceling a reservation, is refused with a
+  message if another tab has changed that since the form or question opened. For a correction, that
+  means striking the copy off, or leaving it with another title or author.
+- Leaving a stop or calling off a run is refused if another tab has changed the day. Leaving is also
+  refused if it has changed who'll be marked away, or where their copies will go.
+- While any change is unsaved, as on a full device, every screen's top bar and every slip say so. The
+  warning can't be dismissed, and its **Download backup** has those changes. A reload loses them.
+- Work can go on meanwhile. Each change tries again to save them all, and the warning goes when one
+  succeeds, or when Undo has left nothing to save. But once another tab has saved, this one can't, since
+  that would erase the other's work, and its warning stays until it's reloaded.
+- While the saved records can't be read, every screen shows the sample under a warning, which offers
+  the damaged text as a download. Every change is refused with a message, except restoring a backup,
+  starting empty or choosing the sample. Undo can't take those back then, and their question says so.
+
 ## The code
 
 `site/src/rules` has no vars or views, `site/src/state.stet` saves each change, and `site/src/views`
-draws. Check it with `stet prove --thorough` and `stet test --thorough --scripts`, which needs node
-and Chromium. `stet release` writes the site to `site/dist`. Serve that at the top of a site, with
+draws. Among the rules, `endings.stet` remembers the reservations that are over, `scans.stet` tells a
+scan from typing, `splitting.stet` reads a sheet for `sheets.stet` to load, and `previews.stet` says
+what a change would do. The page tests share the steps in `views/driver.tests`.
+
+Check it with `stet prove --thorough` and `stet test --thorough --scripts`, which needs node and
+Chromium. `stet release` writes the site to `site/dist`. Serve that at the top of a site, with
 `index.html` for unknown paths.
 
 It uses Stet's look, icons, dialogs, toasts, tabs, combobox, data table, sortable list, undo history
